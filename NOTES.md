@@ -1,0 +1,22 @@
+# Notes
+
+## Open questions about the spec
+- **Do the ports need threads of their own?** They are concurrent tasks on one core, which give way
+  to each other after each packet. In a trial with threads, the port that started first took 98% of
+  the shared tokens, and no two runs agreed, so two plans couldn't have been compared.
+- **May a class borrow from above its parent?** Yes. What a parent has spare includes what it can
+  itself borrow at that moment, within its own ceiling. The report names the ancestor whose tokens
+  were spent.
+- **Can a ceiling be saved up?** No, it limits every single tick. Packets are sent whole, so one that
+  is larger than the ceiling of its class or of an ancestor is dropped as it arrives.
+- **What is starving?** Ending a tick with a packet unsent, having sent nothing or less than the
+  guaranteed rate in it. It's flagged if an ancestor could then have paid for that packet.
+- **Has a port a speed of its own?** No. The spec gives none, so only the tree limits a port.
+
+## Rules that must always hold
+1. Every sent byte is charged exactly once to its class, and once to each of that class's ancestors.
+2. Token counts are never negative.
+3. A class never sends more than its ceiling in any tick, even when several ports draw on it at once.
+4. A class borrows only tokens that its parent has spare at that moment.
+5. No token is spent twice, or comes from anywhere but the plan's rates and the buckets' first fill.
+6. Every packet in a trace is either sent or dropped, and is counted once.
