@@ -1,0 +1,138 @@
+// The token arithmetic. Each class has one bucket, and one token pays for one byte.
+//
+// A token is only ever in one bucket. A parent earns just the part of its rate that it hasn't
+// promised to its children, plus what overflows from their buckets, so all that it holds is spare.
+
+// The upper limits are far beyond any real link, and keep the sums from overflowing.
+pub type Rate = Int where 0 <= it <= 1_000_000_000_000  // Bytes in one tick.
+pub type PacketSize = Int where 1 <= it <= 1_000_000
+
+pub type Bucket {
+  pub readonly ceiling: Rate,
+  pub readonly income: Rate,  // The tokens that it earns in each tick.
+  pub readonly capacity: Int,
+  pub readonly tokens: Int,
+  pub readonly sent_this_tick: Int = 0,
+  pub readonly peak: Int = 0,     // The most that was sent in any one tick.
+  pub readonly charged: Int = 0,  // All the bytes that were ever charged to it.
+}
+  claim 0 <= @tokens <= @capacity
+  claim 0 <= @sent_this_tick <= @peak <= @ceiling
+
+// Returns a full bucket. It can keep a ceiling's worth of tokens and still take in a tick's rate,
+// so a class that's saving up for a large packet loses nothing meanwhile.
+pub fn Bucket.new(rate: Rate, ceiling: Rate, promised_to_children: Rate) -> Bucket {
+  require promised_to_children <= rate
+  claim result.ceiling == ceiling and result.income == rate - promised_to_children
+  claim result.tokens == result.capacity == ceiling + rate
+  claim result.charged == 0 and result.peak == 0
+
+  capacity = ceiling + rate
+  Bucket { ceiling, income: rate - promised_to_children, capacity, tokens: capacity }
+}
+
+// Starts the tick that's `elapsed` ticks after the last one. It adds that many ticks' income and
+// what overflowed from the children, and returns what doesn't fit, for the parent.
+pub fn Bucket.refill(edit self, elapsed: Int, from_children: i128) -> i128 {
+  require elapsed >= 1, from_children >= 0
+
+  // No token is made up or lost, and none is passed on while there's room for it.
+  claim @tokens + result == old @tokens + @income * elapsed + from_children
+  claim result == 0 or (result > 0 and @tokens == @capacity)
+  claim @sent_this_tick == 0
+  claim has_same_settings(self, old self) and @charged == old @charged and @peak == old @peak
+
+  total = i128(@tokens) + i128(@income) * i128(elapsed) + from_children
+  @tokens = Int(min(total, i128(@capacity)))
+  @sent_this_tick = 0
+  total - i128(@tokens)
+}
+
+// Says whether a packet can be sent now. `path` has the bucket of its class and then those of all
+// its ancestors, nearest first. Only the first `payers` of them may pay for it.
+pub fn can_send(path: [Bucket], size: PacketSize, payers: Size) -> Bool {
+  require payers <= path.size
+  claim result
+    == ((every bucket in path { bucket.sent_this_tick + size <= bucket.ceiling })
+      and path[..payers].sum(bucket => bucket.tokens) >= size)
+
+  path.all(bucket => size <= bucket.ceiling - bucket.sent_this_tick)
+    and path[..payers].sum(bucket => bucket.tokens) >= size
+}
+
+// Charges a packet to every bucket of `path`, and returns the tokens that each one paid. If the
+// packet can't be sent now, it changes nothing and returns none.
+pub fn charge(edit path: List<Bucket>, size: PacketSize, payers: Size) -> List<Int>? {
+  require payers <= path.size
+  claim (result is not none) == can_send(old path, size, payers)
+  claim if result is none { path == old path }
+  claim if result is some(paid) {
+    paid.size == path.size == (old path).size
+      and every i in 0..path.size { is_charged((old path)[i], path[i], size, paid[i]) }
+  }
+
+  // Each byte costs exactly one token.
+  claim if result is some(paid) { paid.sum() == size }
+
+  // A class only borrows what neither it nor a nearer ancestor has.
+  claim if result is some(paid) {
+    every i in 0..path.size {
+      if paid[i] > 0 {
+        i < payers and every nearer in 0..i { path[nearer].tokens == 0 }
+      }
+    }
+  }
+
+  if not can_send(path, size, payers) { return none }
+  var paid = List<Int>(), owed: Int = size
+  for i in 0..path.size {
+    invariant paid.size == i and path.size == (old path).size
+    invariant every done in 0..i { is_charged((old path)[done], path[done], size, paid[done]) }
+    invariant every later in i..path.size { path[later] == (old path)[later] }
+    invariant paid.sum() + owed == size
+    invariant owed == max(size - (old path)[..min(i, payers)].sum(bucket => bucket.tokens), 0)
+    invariant if owed > 0 {
+      every done in 0..i { path[done].tokens == 0 }
+    }
+
+    invariant every done in 0..i {
+      if paid[done] > 0 {
+        done < payers and every nearer in 0..done { path[nearer].tokens == 0 }
+      }
+    }
+
+    payment = min(owed, path[i].tokens)
+    path[i] = path[i].after_charge(size, payment)
+    paid.push(payment)
+    owed -= payment
+  }
+
+  paid
+}
+
+fn Bucket.after_charge(self, size: PacketSize, payment: Int) -> Bucket {
+  require 0 <= payment <= @tokens, size <= @ceiling - @sent_this_tick
+
+  sent_this_tick = @sent_this_tick + size
+  Bucket {
+    ..self,
+    tokens: @tokens - payment,
+    sent_this_tick,
+    peak: max(@peak, sent_this_tick),
+    charged: @charged + size,
+  }
+}
+
+// The packet was counted once, and the payment came out of tokens that the bucket really had.
+spec fn is_charged(before: Bucket, after: Bucket, size: Int, payment: Int) -> Bool {
+  after.charged == before.charged + size
+    and after.sent_this_tick == before.sent_this_tick + size
+    and after.peak == max(before.peak, after.sent_this_tick)
+    and 0 <= payment <= before.tokens
+    and after.tokens == before.tokens - payment
+    and has_same_settings(before, after)
+}
+
+spec fn has_same_settings(a: Bucket, b: Bucket) -> Bool {
+  a.ceiling == b.ceiling and a.income == b.income and a.capacity == b.capacity
+}

@@ -1,0 +1,36 @@
+fn holding(tokens: Int, ceiling: Rate = 100) -> Bucket {
+  Bucket { ceiling, income: 10, capacity: ceiling + 10, tokens }
+}
+
+test "a packet is paid for by the nearest tokens, and charged all the way up" {
+  var path: List<Bucket> = [holding(10), holding(25), holding(90)]
+  expect charge(edit path, 50, 3) == [10, 25, 15]
+  expect path.map(bucket => bucket.tokens) == [0, 0, 75]
+  expect path.map(bucket => bucket.charged) == [50, 50, 50]
+}
+
+test "only the payers' tokens count, and they may be used to the last one" {
+  var path: List<Bucket> = [holding(10), holding(25), holding(90)]
+  expect charge(edit path, 36, 2) is none
+  expect charge(edit path, 35, 2) == [10, 25, 0]
+}
+
+test "an ancestor's ceiling limits a class that has tokens of its own" {
+  var path: List<Bucket> = [holding(100), holding(0, ceiling: 60)]
+  expect charge(edit path, 60, 1) == [60, 0]
+  expect charge(edit path, 1, 1) is none
+  _ = path[1].refill(1, 0)
+  expect charge(edit path, 1, 1) == [1, 0]
+}
+
+test "a refill passes on what doesn't fit" {
+  var bucket = holding(80)
+  expect bucket.refill(2, 5) == 0 and bucket.tokens == 105
+  expect bucket.refill(1, 5) == 10 and bucket.tokens == 110
+}
+
+test "the longest gap at the highest rate doesn't overflow" {
+  rate = 1_000_000_000_000
+  var bucket = Bucket.new(rate, rate, 0)
+  expect bucket.refill(Int.max_value(), 0) == i128(rate) * i128(Int.max_value())
+}
