@@ -1,0 +1,47 @@
+// The buckets that all the ports share. Each function here acts on them as one step.
+import ./bucket { Bucket, PacketSize }
+import ./plan { ClassId, Plan }
+
+// The first argument is a ClassId, which picks one cell of a list.
+pub port Buckets {
+  get(class: Int) -> Bucket
+  set(class: Int, bucket: Bucket)
+}
+
+pub locked type Cell { bucket: Bucket }
+
+pub Cell is Buckets {
+  fn get(self, _class: Int) -> Bucket { @bucket }
+  fn set(edit self, _class: Int, bucket: Bucket) { @bucket = bucket }
+}
+
+// Returns a provider of `Buckets`, in which every bucket is full.
+pub fn full_buckets(plan: Plan) -> List<Cell> {
+  plan.classes.map(class => Cell {
+    bucket: Bucket.new(class.rate, class.ceiling, class.promised_to_children),
+  })
+}
+
+// Starts the tick that's `elapsed` ticks after the last one. Children are refilled first, so that
+// what they have no room for is their parent's to lend in the same tick.
+pub fn start_tick(plan: Plan, elapsed: Int) {
+  var from_children = List<i128>.filled(plan.classes.size, 0)
+  atomic Buckets {
+    for id, class in reverse plan.classes {
+      var refilled = Buckets.get(id)
+      overflow = refilled.refill(elapsed, from_children[id])
+      Buckets.set(id, refilled)
+      if class.parent is some(parent) { from_children[parent] += overflow }
+    }
+  }
+}
+
+// Charges a packet to all the classes of `path`, or to none, as `bucket.charge` does.
+pub fn charge(path: [ClassId], size: PacketSize, payers: Size) -> List<Int>? {
+  atomic Buckets[..path] {
+    var buckets = path.map(id => Buckets.get(id))
+    paid = try bucket.charge(edit buckets, size, payers)
+    for i, id in path { Buckets.set(id, buckets[i]) }
+    paid
+  }
+}

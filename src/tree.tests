@@ -1,0 +1,143 @@
+import concurrency_check
+import cores
+import ./plan as plans
+
+// The ids are link 0, office 1, web 2, voice 3 and guest 4.
+fn sample_plan() -> Plan {
+  plans.parse("""
+    class,parent,rate,ceiling
+    link,,10,30
+    office,link,6,20
+    web,office,2,12
+    voice,office,3,6
+    guest,link,1,15
+    """)
+}
+
+fn tokens() -> List<Int> { List.filled_by(5, id => Buckets.get(id).tokens) }
+
+test "a parent only gets the tokens that its children have no room for" {
+  plan = sample_plan()
+  var cells = full_buckets(plan)
+  with Buckets = edit cells {
+    expect tokens() == [40, 26, 14, 9, 16]
+    expect charge(plan.path(2), 12, 3) == [12, 0, 0]
+    start_tick(plan, 1)
+    expect charge(plan.path(2), 12, 3) == [4, 8, 0]
+    expect tokens() == [40, 18, 0, 9, 16]
+
+    // The office earns 1 of its own, and the 3 of voice, which is idle.
+    start_tick(plan, 1)
+    expect tokens() == [40, 22, 2, 9, 16]
+  }
+}
+
+table Leaf | path: [ClassId] {
+  web      | [2, 1, 0]
+  voice    | [3, 1, 0]
+  guest    | [4, 0]
+}
+
+type SmallSize = Int where 1 <= it <= 12
+type Step = send(Leaf, SmallSize) | borrow(Leaf, SmallSize) | tick
+type Steps = List<Step> where it.size <= 8
+
+fn take_step(plan: Plan, step: Step) -> List<Int>? {
+  match step {
+    :send(leaf, size) => charge(leaf.path, size, 1)
+    :borrow(leaf, size) => charge(leaf.path, size, leaf.path.size)
+    :tick => {
+      start_tick(plan, 1)
+      none
+    }
+  }
+}
+
+fn buckets_after(steps: [Step], gaps: [Int]) -> List<Bucket> {
+  plan = sample_plan()
+  var cells = full_buckets(plan)
+  with Buckets = edit cells {
+    for step in steps { _ = take_step(plan, step) }
+    for gap in gaps { start_tick(plan, gap) }
+    List.filled_by(5, id => Buckets.get(id))
+  }
+}
+
+test "skipping idle ticks is the same as going through them" (steps: List<Step>, gap: SmallSize) {
+  expect buckets_after(steps, [gap]) == buckets_after(steps, List.filled(gap, 1))
+}
+
+// The sample plan, one token at a time, with none of the real code.
+data Model {
+  tokens: [Int; 5] = [40, 26, 14, 9, 16],
+  room: [Int; 5] = [30, 20, 12, 6, 15],
+  charged: [Int; 5] = [0; 5],
+}
+
+fn Model.take_step(edit self, step: Step) -> List<Int>? {
+  match step {
+    :send(leaf, size) => @send(leaf.path, size, 1)
+    :borrow(leaf, size) => @send(leaf.path, size, leaf.path.size)
+    :tick => {
+      @room = Model {}.room
+      earners: List<(List<Int>, Int)> = [
+        ([2, 1, 0], 2),
+        ([3, 1, 0], 3),
+        ([1, 0], 1),
+        ([4, 0], 1),
+        ([0], 3),
+      ]
+      for (path, income) in earners {
+        for _ in 0..income {
+          id = path.first_where(above => @tokens[above] < Model {}.tokens[above]) else continue
+          @tokens[id] += 1
+        }
+      }
+
+      none
+    }
+  }
+}
+
+fn Model.send(edit self, path: [ClassId], size: Int, payers: Int) -> List<Int>? {
+  var next = self, paid = List.filled(path.size, 0)
+  for _ in 0..size {
+    payer = try path[..payers].find_where(id => next.tokens[id] > 0)
+    next.tokens[path[payer]] -= 1
+    paid[payer] += 1
+    for id in path {
+      if next.room[id] == 0 { return none }
+      next.room[id] -= 1
+      next.charged[id] += 1
+    }
+  }
+
+  self = next
+  paid
+}
+
+// Cores can switch at every operation, so this is a harder test than the program's tasks are.
+test "ports that draw at once act as if they went in some order" (a: Steps, b: Steps, c: Steps) {
+  plan = sample_plan()
+  var cells = full_buckets(plan)
+  with Buckets = edit cells {
+    by_port = simulate(only: [], () => cores.map([a, b, c], steps => steps.map(step => {
+      concurrency_check.call(
+        step,
+        concurrency_check.Timing {},
+        each_step => take_step(plan, each_step),
+      )
+    })))
+
+    calls = concurrency_check.merge(by_port)
+    expect calls.all(call => call.result is not none)
+    violation = concurrency_check.find_violation(Model {}, calls, (model, call) => {
+      call.result is some(paid) and paid == model.take_step(call.request)
+    })
+
+    expect violation is none
+
+    charged = List.filled_by(5, id => Buckets.get(id).charged)
+    expect charged[0] == charged[1] + charged[4] and charged[1] == charged[2] + charged[3]
+  }
+}
