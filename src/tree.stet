@@ -8,6 +8,11 @@ pub port Buckets {
   set(class: Int, bucket: Bucket)
 }
 
+pub data Terms {
+  payers: Size,  // How many classes of the path may pay, starting with the packet's own.
+  within_rate: Bool = false,  // Whether the class has to stay within its rate in this tick.
+}
+
 pub locked type Cell { bucket: Bucket }
 
 pub Cell is Buckets {
@@ -37,10 +42,11 @@ pub fn start_tick(plan: Plan, elapsed: Int) {
 }
 
 // Charges a packet to all the classes of `path`, or to none, as `bucket.charge` does.
-pub fn charge(path: [ClassId], size: PacketSize, payers: Size) -> List<Int>? {
+pub fn charge(path: [ClassId], size: PacketSize, terms: Terms) -> List<Int>? {
   atomic Buckets[..path] {
     var buckets = path.map(id => Buckets.get(id))
-    paid = try bucket.charge(edit buckets, size, payers)
+    if terms.within_rate and buckets[0].sent_this_tick + size > buckets[0].income { return none }
+    paid = try bucket.charge(edit buckets, size, terms.payers)
     for i, id in path { Buckets.set(id, buckets[i]) }
     paid
   }

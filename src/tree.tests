@@ -21,9 +21,9 @@ test "a parent only gets the tokens that its children have no room for" {
   var cells = full_buckets(plan)
   with Buckets = edit cells {
     expect tokens() == [40, 26, 14, 9, 16]
-    expect charge(plan.path(2), 12, 3) == [12, 0, 0]
+    expect charge(plan.path(2), 12, Terms { payers: 3 }) == [12, 0, 0]
     start_tick(plan, 1)
-    expect charge(plan.path(2), 12, 3) == [4, 8, 0]
+    expect charge(plan.path(2), 12, Terms { payers: 3 }) == [4, 8, 0]
     expect tokens() == [40, 18, 0, 9, 16]
 
     // The office earns 1 of its own, and the 3 of voice, which is idle.
@@ -32,20 +32,21 @@ test "a parent only gets the tokens that its children have no room for" {
   }
 }
 
-table Leaf | path: [ClassId] {
-  web      | [2, 1, 0]
-  voice    | [3, 1, 0]
-  guest    | [4, 0]
+table Leaf | path: [ClassId] | rate: Int {
+  web      | [2, 1, 0]       | 2
+  voice    | [3, 1, 0]       | 3
+  guest    | [4, 0]          | 1
 }
 
 type SmallSize = Int where 1 <= it <= 12
-type Step = send(Leaf, SmallSize) | borrow(Leaf, SmallSize) | tick
+type Step = guaranteed(Leaf, SmallSize) | send(Leaf, SmallSize) | borrow(Leaf, SmallSize) | tick
 type Steps = List<Step> where it.size <= 8
 
 fn take_step(plan: Plan, step: Step) -> List<Int>? {
   match step {
-    :send(leaf, size) => charge(leaf.path, size, 1)
-    :borrow(leaf, size) => charge(leaf.path, size, leaf.path.size)
+    :guaranteed(leaf, size) => charge(leaf.path, size, Terms { payers: 1, within_rate: true })
+    :send(leaf, size) => charge(leaf.path, size, Terms { payers: 1 })
+    :borrow(leaf, size) => charge(leaf.path, size, Terms { payers: leaf.path.size })
     :tick => {
       start_tick(plan, 1)
       none
@@ -76,6 +77,10 @@ data Model {
 
 fn Model.take_step(edit self, step: Step) -> List<Int>? {
   match step {
+    :guaranteed(leaf, size) => {
+      sent = Model {}.room[leaf.path[0]] - @room[leaf.path[0]]
+      if sent + size <= leaf.rate { @send(leaf.path, size, 1) } else { none }
+    }
     :send(leaf, size) => @send(leaf.path, size, 1)
     :borrow(leaf, size) => @send(leaf.path, size, leaf.path.size)
     :tick => {

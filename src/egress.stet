@@ -1,0 +1,120 @@
+// One egress port: its trace, and its own queue for each class that the trace names.
+import random
+import tasks
+import ./plan { ClassId, Plan }
+import ./tally { Tally }
+import ./trace { Packet, Trace }
+import ./tree { Terms }
+
+// What a class may spend in one part of a tick.
+pub type Phase =
+  | guaranteed                     // Its own tokens, up to its rate.
+  | saved                          // All its own tokens.
+  | borrowing(lender_depth: Size)  // Those of its ancestors too, up to the one at this depth.
+
+type Queue { path: List<ClassId>, packets: Deque<Packet> = Deque(), tally: Tally = Tally() }
+
+// A queue that has a packet, and hasn't yet been refused in this phase.
+type Contender { class: ClassId, terms: Terms, sent_bytes: Int = 0 }
+
+pub type Egress {
+  trace: Trace,
+  arrived: Size = 0,  // How many of the trace's packets have arrived.
+  queues: Map<ClassId, Queue> = Map(),
+  backlogged: List<ClassId> = [],  // The queues that aren't empty.
+  contenders: List<Contender> = [],
+  rng: random.Rng,
+}
+
+pub fn Egress.new(take trace: Trace, number: Int) -> Egress {
+  Egress { trace, rng: random.stream(0, number) }
+}
+
+// Returns the first tick after `tick` in which this port has something to do.
+pub fn Egress.next_busy_tick(self, tick: Int) -> Int? {
+  if @backlogged.is_empty() { @trace.packets.get(@arrived)?.tick } else { tick + 1 }
+}
+
+// Queues or drops each packet that arrives in this tick.
+pub fn Egress.admit_arrivals(edit self, plan: Plan, tick: Int) {
+  while @trace.packets.get(@arrived) is some(packet) and packet.tick == tick {
+    @arrived += 1
+    class = plan.classes[packet.class]
+    edit queue =
+      @queues.get_or_insert_by(packet.class, () => Queue { path: plan.path(packet.class) })
+    queue.tally.count_arrival(tick)
+    if packet.size > class.largest_packet {
+      queue.tally.count_drop(:too_large)
+    } else if queue.packets.size >= class.queue_limit {
+      queue.tally.count_drop(:queue_full)
+    } else {
+      if queue.packets.is_empty() { @backlogged.push(packet.class) }
+      queue.packets.push_back(packet)
+    }
+  }
+}
+
+pub fn Egress.start_phase(edit self, phase: Phase) {
+  @contenders = @backlogged.filter_map(class => {
+    Contender { class, terms: try terms_in(phase, @queues[class].path.size) }
+  })
+}
+
+// Returns none if the class has no ancestor at the phase's depth.
+fn terms_in(phase: Phase, path_size: Size) -> Terms? {
+  match phase {
+    :guaranteed => Terms { payers: 1, within_rate: true }
+    :saved => Terms { payers: 1 }
+    :borrowing(depth) if depth < path_size - 1 => Terms { payers: path_size - depth }
+    :borrowing(_) => none
+  }
+}
+
+// Returns the lowest quota at which each contender may try a packet, or none if there are none.
+pub fn Egress.quota_needed(self) -> Int? {
+  @contenders
+    .map(contender => contender.sent_bytes + @queues[contender.class].packets[0].size)
+    .max()
+}
+
+// Lets each contender send until its total for this phase would go above `quota`.
+pub fn Egress.drain_round(edit self, quota: Int, tick: Int) {
+  var contenders = replace(edit @contenders, [])
+  @rng.shuffle(edit contenders)
+  for edit contender in contenders {
+    edit queue = @queues[contender.class]
+    if queue.drain(edit contender, quota, tick) { @contenders.push(contender) }
+  }
+}
+
+pub fn Egress.end_phase(edit self) {
+  @backlogged.retain(class => not @queues[class].packets.is_empty())
+}
+
+// Returns true if only the quota stopped it. A refusal is final, as tokens only come with a tick.
+fn Queue.drain(edit self, edit contender: Contender, quota: Int, tick: Int) -> Bool {
+  while @packets.first() is some(packet) {
+    if contender.sent_bytes + packet.size > quota { return true }
+    paid = tree.charge(@path, packet.size, contender.terms) else return false
+    contender.sent_bytes += packet.size
+    @tally.count_departure(packet.tick, tick)
+    for i in 1..paid.size {
+      if paid[i] > 0 { @tally.count_loan(@path[i], paid[i]) }
+    }
+
+    _ = @packets.pop_front()
+    give_way()
+  }
+
+  false
+}
+
+// Lets the other ports send.
+fn give_way() {
+  if tasks.sleep(0s) is not :woke { panic("nothing cancels a port") }
+}
+
+// Adds each queue's tally to its class's.
+pub fn Egress.add_tallies(self, edit tallies: [Tally]) {
+  for class, queue in @queues { tallies[class].include(queue.tally, class) }
+}

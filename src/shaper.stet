@@ -1,0 +1,71 @@
+// Drains all the ports through the tree, tick by tick.
+import random
+import tasks
+import ./egress { Egress, Phase }
+import ./plan { Plan }
+import ./tally { Tally }
+import ./trace { Trace }
+import ./tree { Buckets }
+
+// What became of one class's traffic, including its descendants'.
+pub data ClassResult { sent_bytes: Int, peak: Int, tally: Tally }
+
+// Runs until every packet is sent or dropped, and returns a result for each class of the plan.
+pub fn run(plan: Plan, take traces: List<Trace>) -> List<ClassResult> {
+  var cells = tree.full_buckets(plan)
+  with Buckets = edit cells { drain(plan, traces) }
+}
+
+// This ends because the root earns tokens in every tick, and each queued packet fits under all its
+// ceilings. So if nothing else is sent, the root's bucket fills up and pays for it.
+fn drain(plan: Plan, take traces: List<Trace>) -> List<ClassResult> {
+  var ports = List<Egress>()
+  for trace in take traces { ports.push(Egress(trace, ports.size)) }
+  phases = phases_of(plan)
+
+  // The seed is fixed so that two plans can be compared.
+  var rng = random.new(1), last_tick = -1
+  while ports.filter_map(port => port.next_busy_tick(last_tick)).min() is some(tick) {
+    tree.start_tick(plan, tick - last_tick)
+    for edit port in ports { port.admit_arrivals(plan, tick) }
+    for phase in phases { drain_phase(edit ports, phase, tick, edit rng) }
+    last_tick = tick
+  }
+
+  results(plan, ports)
+}
+
+// The order keeps a burst or a borrower from using up an ancestor's ceiling that another class's
+// guarantee needs. The guaranteed rates go first, and always fit together. Deeper lenders go before
+// higher ones, since a parent's own tokens are guaranteed to its children.
+fn phases_of(plan: Plan) -> List<Phase> {
+  deepest = plan.classes.map(class => class.depth).max() else panic("a plan has a root")
+  var phases: List<Phase> = [:guaranteed, :saved]
+  for depth in reverse 0..deepest { phases.push(:borrowing(depth)) }
+  phases
+}
+
+// Each round raises the bytes that a queue may have sent, so queues share by bytes and not by
+// packets. The order is drawn by lot, as a rotation could fall into step with the traffic.
+fn drain_phase(edit ports: [Egress], phase: Phase, tick: Int, edit rng: random.Rng) {
+  for edit port in ports { port.start_phase(phase) }
+  while ports.filter_map(port => port.quota_needed()).max() is some(quota) {
+    rng.shuffle(edit ports)
+    tasks.each(edit ports, (_, port) => port.drain_round(quota, tick))
+  }
+
+  for edit port in ports { port.end_phase() }
+}
+
+fn results(plan: Plan, ports: [Egress]) -> List<ClassResult> {
+  var tallies = List.filled(plan.classes.size, Tally())
+  for port in ports { port.add_tallies(edit tallies) }
+  for id, class in reverse plan.classes {
+    if class.parent is some(parent) { tallies[parent].include(tallies[id], parent) }
+  }
+
+  List.filled_by(plan.classes.size, id => {
+    bucket = Buckets.get(id)
+    ClassResult { sent_bytes: bucket.charged, peak: bucket.peak, tally: tallies[id] }
+  })
+}
