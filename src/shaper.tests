@@ -1,5 +1,5 @@
 import ./plan as plans
-import ./trace as traces
+import ./trace as traces { Packet }
 
 // `rows` are separated by spaces, and each is class,parent,rate,ceiling,queue.
 fn plan_of(rows: Str) -> Plan {
@@ -43,7 +43,7 @@ test "each port has its own queue, which drops from the tail" {
 test "a class saves up for packets that are larger than its rate" {
   got = shape("link,,20,100, large,link,10,15, greedy,link,10,100,5", [
     flow("large", 15, 102),
-    flow("greedy", 1, 5, ticks: 1) + flow("greedy", 10, 5, ticks: 200),
+    flow("greedy", 10, 5, ticks: 200),
   ])
   expect got["large"].throughput() == 10
 }
@@ -84,4 +84,183 @@ test "no port always wins when there's only room for one packet" {
 test "an idle stretch takes no time, and fills the buckets" {
   got = shape("link,,1,50,", ["0,link,50\n1000000000000000000,link,50\n"])
   expect got["link"].sent_bytes == 100 and got["link"].tally.delays()?.max == 0
+}
+
+// ## Generated plans and traces
+
+type Small = Int where 0 <= it <= 9
+type SmallPositive = Int where 1 <= it <= 12
+
+// A class's rate is its children's plus `extra_rate`, so every generated plan is valid.
+data ClassSeed { parent: Small, extra_rate: Small, headroom: SmallPositive, queue: SmallPositive }
+data Burst { tick: Small, leaf: Small, size: SmallPositive, count: SmallPositive }
+type ClassSeeds = List<ClassSeed> where 1 <= it.size <= 6
+type Bursts = List<Burst> where it.size <= 4
+
+fn generated_plan(seeds: ClassSeeds) -> Plan {
+  var rates = seeds.map(seed => Int(seed.extra_rate)), has_children = seeds.map(_ => false)
+  var rows = List<Text>()
+  rates[0] += 1
+  for i, seed in reverse seeds {
+    parent = if i == 0 { "" } else { "c{seed.parent % i}" }
+    queue = if has_children[i] { "" } else { "{seed.queue}" }
+    rows.push("c{i},{parent},{rates[i]},{rates[i] + seed.headroom - 1},{queue}")
+    if i > 0 {
+      rates[seed.parent % i] += rates[i]
+      has_children[seed.parent % i] = true
+    }
+  }
+
+  plan_of(rows.join(" "))
+}
+
+fn generated_traces(plan: Plan, ports: [Bursts]) -> List<Trace> {
+  leaves = plan.classes.filter(class => class.is_leaf)
+  traces_of(
+    plan,
+    ports.map(
+      bursts => bursts
+        .map(burst => {
+          "{burst.tick},{leaves[burst.leaf % leaves.size].name},{burst.size}\n".repeat(burst.count)
+        })
+        .join("")
+    ),
+  )
+}
+
+fn are_buckets_sound(plan: Plan) -> Bool {
+  buckets = List.filled_by(plan.classes.size, id => Buckets.get(id))
+  var children_charged = buckets.map(_ => 0), children_sent = buckets.map(_ => 0)
+  for id, class in reverse plan.classes {
+    bucket = buckets[id]
+    if bucket.tokens < 0 or bucket.sent_this_tick > class.ceiling { return false }
+    if not class.is_leaf {
+      if bucket.charged != children_charged[id] { return false }
+      if bucket.sent_this_tick != children_sent[id] { return false }
+    }
+
+    if class.parent is some(parent) {
+      children_charged[parent] += bucket.charged
+      children_sent[parent] += bucket.sent_this_tick
+    }
+  }
+
+  true
+}
+
+test "the rules hold at every step, in any order of the ports" (
+  seeds: ClassSeeds,
+  a: Bursts,
+  b: Bursts,
+  c: Bursts,
+) {
+  plan = generated_plan(seeds)
+  ports = generated_traces(plan, [a, b, c])
+  var cells = tree.full_buckets(plan)
+  results = with Buckets = edit cells {
+    always(() => are_buckets_sound(plan), () => simulate(only: [], () => drain(plan, ports)))
+  }
+
+  for id, class in plan.classes {
+    ClassResult { sent_bytes, peak, tally, .. } = results[id]
+    offered = ports.flat_map(each => each.packets.filter(packet => plan.path(packet.class).has(id)))
+    dropped = tally.dropped_when_full + tally.dropped_as_too_large
+    expect tally.offered == offered.size and tally.sent() + dropped == offered.size
+    if dropped == 0 { expect sent_bytes == offered.sum(packet => packet.size) }
+    expect tally.borrowed.all((lender, _) => plan.path(id)[1..].has(lender))
+
+    // What it didn't borrow was earned, or was in the buckets of its subtree at the start.
+    ticks = tally.active_ticks() else continue
+    first_fill = plan.classes
+      .filter(below => plan.find(below.name) is some(below_id) and plan.path(below_id).has(id))
+      .sum(below => below.rate + below.ceiling)
+    expect sent_bytes - tally.borrowed.values().sum() <= first_fill + class.rate * (ticks - 1)
+    expect peak <= class.ceiling and sent_bytes <= peak * ticks
+  }
+}
+
+test "a class that stays within its rate never waits, whatever the others do" (
+  seeds: ClassSeeds,
+  a: Bursts,
+  b: Bursts,
+) {
+  plan = generated_plan(seeds)
+  leaves = plan.classes.filter(class => class.is_leaf)
+  polite = leaves[0]
+  if polite.rate < 2 or leaves.size < 2 { return }
+  ports = [(a, 1), (b, polite.rate - 1)].map(((bursts, polite_size)) => {
+    var rows = flow(polite.name, polite_size, 1, ticks: 12)
+    for burst in bursts {
+      other = leaves[1 + burst.leaf % (leaves.size - 1)]
+      rows.add("{burst.tick},{other.name},{burst.size}\n".repeat(burst.count))
+    }
+
+    rows
+  })
+
+  results = simulate(only: [], () => run(plan, traces_of(plan, ports)))
+  got = results[plan.find(polite.name) else panic("it's in the plan")]
+  expect got.sent_bytes == 12 * polite.rate and got.tally.delays()?.max == 0
+}
+
+// With one queue, there's only one right answer. This works it out a tick and a token at a time.
+// Returns the bytes sent, each sent packet's delay, and the tokens that each class paid.
+fn model_one_queue(plan: Plan, leaf: Size, packets: [Packet]) -> (Int, List<Int>, List<Int>) {
+  classes = plan.classes
+  full = classes.map(class => class.rate + class.ceiling)
+  ceiling = plan.path(leaf).map(id => classes[id].ceiling).min() else panic("a path isn't empty")
+  var tokens = copy full, paid = classes.map(_ => 0), queue = List<Packet>(), delays = List<Int>()
+  var tick = 0, sent_bytes = 0
+  while not queue.is_empty() or packets.any(packet => packet.tick >= tick) {
+    for id, class in classes {
+      for _ in 0
+          ..class.rate - classes.filter(child => child.parent == id).sum(child => child.rate) {
+        if plan.path(id).first_where(above => tokens[above] < full[above]) is some(holder) {
+          tokens[holder] += 1
+        }
+      }
+    }
+
+    for packet in packets {
+      if packet.tick == tick and packet.size <= ceiling and queue.size < classes[leaf].queue_limit {
+        queue.push(packet)
+      }
+    }
+
+    var room: Int = ceiling
+    while not queue.is_empty()
+        and queue[0].size <= min(room, plan.path(leaf).sum(id => tokens[id])) {
+      packet = queue.remove(0)
+      for _ in 0..packet.size {
+        payer = plan.path(leaf).first_where(id => tokens[id] > 0) else panic("they were counted")
+        tokens[payer] -= 1
+        paid[payer] += 1
+      }
+
+      room -= packet.size
+      sent_bytes += packet.size
+      delays.push(tick - packet.tick)
+    }
+
+    tick += 1
+  }
+
+  (sent_bytes, delays, paid)
+}
+
+test "one queue gets just what a slow model gives it" (seeds: ClassSeeds, bursts: Bursts) {
+  plan = generated_plan(seeds)
+  ports = generated_traces(plan, [bursts.map(burst => Burst { ..burst, leaf: bursts[0].leaf })])
+  first = ports[0].packets.first() else return
+  (sent_bytes, delays, paid) = model_one_queue(plan, first.class, ports[0].packets)
+  results = run(plan, ports)
+  path = plan.path(first.class)
+  for i, id in path {
+    tally = results[id].tally
+    expect results[id].sent_bytes == sent_bytes and tally.sent() == delays.size
+    expect tally.delays()?.max == delays.max()
+    if tally.delays() is some(got) { expect got.mean == F64(delays.sum()) / F64(delays.size) }
+    lenders = path[i + 1..].filter(lender => paid[lender] > 0)
+    expect tally.borrowed == Map.of(lenders, lender => (lender, paid[lender]))
+  }
 }
