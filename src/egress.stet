@@ -22,6 +22,7 @@ pub type Egress {
   arrived: Size = 0,  // How many of the trace's packets have arrived.
   queues: Map<ClassId, Queue> = Map(),
   backlogged: List<ClassId> = [],  // The queues that aren't empty.
+  too_large: List<Packet> = [],    // The packets that were dropped for their size in this tick.
   contenders: List<Contender> = [],
   rng: random.Rng,
 }
@@ -37,6 +38,7 @@ pub fn Egress.next_busy_tick(self, tick: Int) -> Int? {
 
 // Queues or drops each packet that arrives in this tick.
 pub fn Egress.admit_arrivals(edit self, plan: Plan, tick: Int) {
+  @too_large.clear()
   while @trace.packets.get(@arrived) is some(packet) and packet.tick == tick {
     @arrived += 1
     class = plan.classes[packet.class]
@@ -45,6 +47,7 @@ pub fn Egress.admit_arrivals(edit self, plan: Plan, tick: Int) {
     queue.tally.count_arrival(tick)
     if packet.size > class.largest_packet {
       queue.tally.count_drop(:too_large)
+      @too_large.push(packet)
     } else if queue.packets.size >= class.queue_limit {
       queue.tally.count_drop(:queue_full)
     } else {
@@ -112,6 +115,11 @@ fn Queue.drain(edit self, edit contender: Contender, quota: Int, tick: Int) -> B
 // Lets the other ports send.
 fn give_way() {
   if tasks.sleep(0s) is not :woke { panic("nothing cancels a port") }
+}
+
+// Returns the packet at the front of each queue, and those that this tick dropped for their size.
+pub fn Egress.unsent(self) -> List<Packet> {
+  @backlogged.map(class => @queues[class].packets[0]) + @too_large
 }
 
 // Adds each queue's tally to its class's.

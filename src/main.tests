@@ -44,6 +44,10 @@ test "a report that was worked out by hand" with scenarios {
         web         7     5          1          1   2.0       2    4    4
       idle          0     0          0          0     -       -    -    -
 
+    Starved while an ancestor had tokens to spare
+    class  spare at  held by ceiling of  ticks  first tick
+    web    link      office                  1           9
+
     """
   with_tool(() => {
     expect run_command("plan.csv a.csv b.csv") == CommandResult { stdout: report }

@@ -4,13 +4,18 @@ import ./plan { Class, Plan }
 import ./shaper { ClassResult }
 
 pub fn render(plan: Plan, results: [ClassResult]) -> Text {
-  [throughput(plan, results), borrowing(plan, results), queues(plan, results)].join("\n")
+  [
+    throughput(plan, results),
+    borrowing(plan, results),
+    queues(plan, results),
+    starved(plan, results),
+  ].join("\n")
 }
 
 fn throughput(plan: Plan, results: [ClassResult]) -> Text {
   var rows = List<List<Text>>()
   for id, class in plan.classes {
-    ClassResult { sent_bytes, peak, tally } = results[id]
+    ClassResult { sent_bytes, peak, tally, .. } = results[id]
     mean = tally.active_ticks().map(ticks => (F64(sent_bytes) / F64(ticks)).to_fixed(1)) else "-"
     borrowed = tally.borrowed.values().sum()
     rows.push([
@@ -56,6 +61,19 @@ fn queues(plan: Plan, results: [ClassResult]) -> Text {
 
   header = ["class", "offered", "sent", "drop:full", "drop:size", "mean", "median", "p99", "max"]
   section("Packets, and their queue delays in ticks", header, rows, name_columns: 1)
+}
+
+fn starved(plan: Plan, results: [ClassResult]) -> Text {
+  var rows = List<List<Text>>()
+  for id, class in plan.classes {
+    for cause, when in results[id].starvation.by_cause {
+      (lender, blocker) = (plan.classes[cause.lender].name, plan.classes[cause.blocker].name)
+      rows.push([class.name, lender, blocker, "{when.ticks}", "{when.first_tick}"])
+    }
+  }
+
+  header = ["class", "spare at", "held by ceiling of", "ticks", "first tick"]
+  section("Starved while an ancestor had tokens to spare", header, rows, name_columns: 3)
 }
 
 fn indented(class: Class) -> Text { "  ".repeat(class.depth) + class.name }

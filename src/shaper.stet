@@ -1,14 +1,16 @@
 // Drains all the ports through the tree, tick by tick.
 import random
 import tasks
+import ./bucket { PacketSize }
 import ./egress { Egress, Phase }
-import ./plan { Plan }
+import ./plan { ClassId, Plan }
+import ./starvation { Starvation }
 import ./tally { Tally }
 import ./trace { Trace }
 import ./tree { Buckets }
 
-// What became of one class's traffic, including its descendants'.
-pub data ClassResult { sent_bytes: Int, peak: Int, tally: Tally }
+// What became of one class's traffic, including its descendants'. Only a leaf can starve.
+pub data ClassResult { sent_bytes: Int, peak: Int, tally: Tally, starvation: Starvation }
 
 // Runs until every packet is sent or dropped, and returns a result for each class of the plan.
 pub fn run(plan: Plan, take traces: List<Trace>) -> List<ClassResult> {
@@ -22,6 +24,7 @@ fn drain(plan: Plan, take traces: List<Trace>) -> List<ClassResult> {
   var ports = List<Egress>()
   for trace in take traces { ports.push(Egress(trace, ports.size)) }
   phases = phases_of(plan)
+  var starvation = List.filled(plan.classes.size, Starvation())
 
   // The seed is fixed so that two plans can be compared.
   var rng = random.new(1), last_tick = -1
@@ -29,10 +32,11 @@ fn drain(plan: Plan, take traces: List<Trace>) -> List<ClassResult> {
     tree.start_tick(plan, tick - last_tick)
     for edit port in ports { port.admit_arrivals(plan, tick) }
     for phase in phases { drain_phase(edit ports, phase, tick, edit rng) }
+    for class, size in smallest_unsent(ports) { starvation[class].observe(plan, class, size, tick) }
     last_tick = tick
   }
 
-  results(plan, ports)
+  results(plan, ports, starvation)
 }
 
 // The order keeps a burst or a borrower from using up an ancestor's ceiling that another class's
@@ -57,7 +61,19 @@ fn drain_phase(edit ports: [Egress], phase: Phase, tick: Int, edit rng: random.R
   for edit port in ports { port.end_phase() }
 }
 
-fn results(plan: Plan, ports: [Egress]) -> List<ClassResult> {
+fn smallest_unsent(ports: [Egress]) -> Map<ClassId, PacketSize> {
+  var sizes = Map<ClassId, PacketSize>()
+  for port in ports {
+    for packet in port.unsent() {
+      edit smallest = sizes.get_or_insert(packet.class, packet.size)
+      smallest = min(smallest, packet.size)
+    }
+  }
+
+  sizes
+}
+
+fn results(plan: Plan, ports: [Egress], starvation: [Starvation]) -> List<ClassResult> {
   var tallies = List.filled(plan.classes.size, Tally())
   for port in ports { port.add_tallies(edit tallies) }
   for id, class in reverse plan.classes {
@@ -66,6 +82,11 @@ fn results(plan: Plan, ports: [Egress]) -> List<ClassResult> {
 
   List.filled_by(plan.classes.size, id => {
     bucket = Buckets.get(id)
-    ClassResult { sent_bytes: bucket.charged, peak: bucket.peak, tally: tallies[id] }
+    ClassResult {
+      sent_bytes: bucket.charged,
+      peak: bucket.peak,
+      tally: tallies[id],
+      starvation: starvation[id],
+    }
   })
 }

@@ -1,4 +1,5 @@
 import ./plan as plans
+import ./starvation { Cause, Starved }
 import ./trace as traces { Packet }
 
 // `rows` are separated by spaces, and each is class,parent,rate,ceiling,queue.
@@ -84,6 +85,54 @@ test "no port always wins when there's only room for one packet" {
 test "an idle stretch takes no time, and fills the buckets" {
   got = shape("link,,1,50,", ["0,link,50\n1000000000000000000,link,50\n"])
   expect got["link"].sent_bytes == 100 and got["link"].tally.delays()?.max == 0
+}
+
+// ## Starvation
+
+fn ClassResult.starved(self) -> List<(Cause, Starved)> {
+  @starvation.by_cause.map((cause, when) => (cause, when))
+}
+
+test "a class is flagged when a sibling uses up their parent's ceiling, below an idle link" {
+  got = shape("link,,100,100, office,link,20,20, voice,office,20,20, backup,office,0,20,", [
+    flow("voice", 20, 1, ticks: 6),
+    "2,backup,5\n",
+    "2,backup,5\n",
+  ])
+  expect got["backup"].starved()
+    == [(Cause { lender: 0, blocker: 1 }, Starved { ticks: 4, first_tick: 2 })]
+  expect got["voice"].starved().is_empty()
+}
+
+test "a class isn't flagged when no ancestor has anything to spare" {
+  got = shape("link,,20,20, voice,link,20,20, backup,link,0,20,", [
+    flow("voice", 20, 1, ticks: 6),
+    "2,backup,5\n",
+  ])
+  expect got["backup"].tally.delays()?.max == 4 and got["backup"].starved().is_empty()
+}
+
+test "a class at its own ceiling is flagged only if whole packets leave it below its rate" {
+  plan = "link,,100,100, web,link,20,20,"
+  expect shape(plan, [flow("web", 10, 9)])["web"].starved().is_empty()
+  expect shape(plan, [flow("web", 15, 9)])["web"].starved()
+    == [(Cause { lender: 0, blocker: 1 }, Starved { ticks: 8, first_tick: 0 })]
+}
+
+test "a class whose packets are too large for it is flagged, if an ancestor could send them" {
+  plan = "link,,100,100, web,link,20,20,"
+  expect shape(plan, [flow("web", 100, 2, ticks: 3) + "7,web,1\n"])["web"].starved()
+    == [(Cause { lender: 0, blocker: 1 }, Starved { ticks: 3, first_tick: 0 })]
+  expect shape(plan, [flow("web", 101, 1)])["web"].starved().is_empty()
+}
+
+test "the smallest packet on any port is the one that an ancestor has to have room for" {
+  got = shape("link,,100,100, web,link,20,20,", [
+    flow("web", 101, 1),
+    flow("web", 21, 1),
+    flow("web", 102, 1),
+  ])
+  expect got["web"].starved().size == 1
 }
 
 // ## Generated plans and traces

@@ -51,3 +51,7 @@ pub fn charge(path: [ClassId], size: PacketSize, terms: Terms) -> List<Int>? {
     paid
   }
 }
+
+pub fn snapshot(path: [ClassId]) -> List<Bucket> {
+  atomic Buckets[..path] { path.map(id => Buckets.get(id)) }
+}

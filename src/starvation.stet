@@ -1,0 +1,36 @@
+// Finds the classes that starved while an ancestor had tokens to spare.
+import ./bucket { Bucket, PacketSize }
+import ./plan { ClassId, Plan }
+import ./tree
+
+// `lender` could have paid for a packet, but the ceiling of `blocker`, its child, was in the way.
+pub data Cause { lender: ClassId, blocker: ClassId }
+
+pub data Starved { ticks: Int, first_tick: Int }
+
+pub type Starvation { pub readonly by_cause: Map<Cause, Starved> = Map() }
+
+pub fn Starvation.new() -> Starvation { Starvation {} }
+
+// Call this at the end of a tick, with the smallest packet that the class had ready and didn't
+// send.
+pub fn Starvation.observe(edit self, plan: Plan, class: ClassId, unsent: PacketSize, tick: Int) {
+  path = plan.path(class)
+  at = find_lender(tree.snapshot(path), plan.classes[class].rate, unsent) else return
+  cause = Cause { lender: path[at], blocker: path[at - 1] }
+  @by_cause.get_or_insert(cause, Starved { ticks: 0, first_tick: tick }).ticks += 1
+}
+
+// If the class at the start of `path` is starving, returns the position of the nearest ancestor
+// that could pay for its packet. The ports have sent all they can, so a ceiling is in the way.
+fn find_lender(path: [Bucket], rate: Int, size: PacketSize) -> Size? {
+  require not bucket.can_send(path, size, path.size)
+
+  sent = path[0].sent_this_tick
+  if sent > 0 and sent >= rate { return none }
+  for at in 1..path.size {
+    if bucket.can_send(path[at..], size, path.size - at) { return at }
+  }
+
+  none
+}
