@@ -73,11 +73,16 @@ fn terms_in(phase: Phase, path_size: Size) -> Terms? {
   }
 }
 
-// Returns the lowest quota at which each contender may try a packet, or none if there are none.
-pub fn Egress.quota_needed(self) -> Int? {
-  @contenders
-    .map(contender => contender.sent_bytes + @queues[contender.class].packets[0].size)
-    .max()
+pub fn Egress.is_contending(self) -> Bool { not @contenders.is_empty() }
+
+// Returns the lowest quota at which each contender may try a packet.
+pub fn Egress.quota_needed(self) -> Int {
+  var quota = 0
+  for contender in @contenders {
+    quota = max(quota, contender.sent_bytes + @queues[contender.class].packets[0].size)
+  }
+
+  quota
 }
 
 // Lets each contender send until its total for this phase would go above `quota`.

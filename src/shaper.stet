@@ -53,12 +53,29 @@ fn phases_of(plan: Plan) -> List<Phase> {
 // packets. The order is drawn by lot, as a rotation could fall into step with the traffic.
 fn drain_phase(edit ports: [Egress], phase: Phase, tick: Int, edit rng: random.Rng) {
   for edit port in ports { port.start_phase(phase) }
-  while ports.filter_map(port => port.quota_needed()).max() is some(quota) {
-    rng.shuffle(edit ports)
-    tasks.each(edit ports, (_, port) => port.drain_round(quota, tick))
+  var count = move_contending_to_front(edit ports)
+  while count > 0 {
+    edit contending = ports[..count]
+    quota = contending.map(port => port.quota_needed()).max() else panic("count is above 0")
+    rng.shuffle(edit contending)
+    tasks.each(edit contending, (_, port) => port.drain_round(quota, tick))
+    count = move_contending_to_front(edit contending)
   }
 
   for edit port in ports { port.end_phase() }
+}
+
+// Returns how many ports are contending.
+fn move_contending_to_front(edit ports: [Egress]) -> Size {
+  var count = 0
+  for i in 0..ports.size {
+    if ports[i].is_contending() {
+      ports.swap(count, i)
+      count += 1
+    }
+  }
+
+  count
 }
 
 fn smallest_unsent(ports: [Egress]) -> Map<ClassId, PacketSize> {
