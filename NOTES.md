@@ -2,8 +2,10 @@
 
 ## Open questions about the spec
 - **Do the ports need threads of their own?** They are concurrent tasks on one core, which give way
-  to each other after each packet. In a trial with threads, the port that started first took 98% of
-  the shared tokens, and no two runs agreed, so two plans couldn't have been compared.
+  to each other after each packet. Nearly all of a port's work is on the shared tree, so in a trial
+  threads were 18 times slower, and the one that started first took 98% of the tokens.
+- **Must two runs agree?** Ports race for the last tokens of a tick, so by default the figures can
+  differ a little. `--repeatable` isn't in the spec. It's there so that plans can be compared.
 - **May a class borrow from above its parent?** Yes. What a parent has spare includes what it can
   itself borrow at that moment, within its own ceiling. The report names the ancestor whose tokens
   were spent.

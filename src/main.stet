@@ -1,4 +1,4 @@
-// linkshare PLAN TRACE...
+// linkshare PLAN TRACE... [--repeatable]
 //
 // Reads a plan and one trace for each egress port, drains the ports, and prints a report.
 import cli
@@ -15,6 +15,7 @@ import ./trace
 data Options {
   plan: cli.File,      // CSV of class,parent,rate,ceiling and optionally queue, in bytes per tick
   traces: TraceFiles,  // CSV of tick,class,bytes, one file for each port
+  repeatable: Bool,    // let ports take turns and not race, so that every run gives the same report
 }
 
 type TraceFiles = List<cli.File> where it.size > 0
@@ -33,7 +34,7 @@ fn load<T: Owned>(file: cli.File, parse: fn(Str) -> T fails Invalid) -> T {
 fn run(options: Options) {
   tree = load(options.plan, plan.parse)
   traces = cores.map(options.traces, file => load(file, text => trace.parse(text, tree)))
-  results = shaper.run(tree, traces)
+  results = shaper.run(tree, traces, if options.repeatable { :in_turn } else { :concurrent })
   io.with_stdout(print => print(report.render(tree, results))) catch e {
     fail Failure { exit_code: 3, message: "the report is incomplete: {e.text()}" }
   }

@@ -51,6 +51,7 @@ test "a report that was worked out by hand" with scenarios {
     """
   with_tool(() => {
     expect run_command("plan.csv a.csv b.csv") == CommandResult { stdout: report }
+    expect run_command("plan.csv a.csv b.csv --repeatable") == CommandResult { stdout: report }
   })
 }
 

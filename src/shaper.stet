@@ -12,26 +12,29 @@ import ./tree { Buckets }
 // What became of one class's traffic, including its descendants'. Only a leaf can starve.
 pub data ClassResult { sent_bytes: Int, peak: Int, tally: Tally, starvation: Starvation }
 
+// How the ports go through each round. Concurrent ones race for the last tokens, and the runtime
+// doesn't repeat the order of its tasks, so only ports that go in turn always give the same
+// results.
+pub type Mode = concurrent | in_turn
+
 // Runs until every packet is sent or dropped, and returns a result for each class of the plan.
-pub fn run(plan: Plan, take traces: List<Trace>) -> List<ClassResult> {
+pub fn run(plan: Plan, take traces: List<Trace>, mode: Mode = :concurrent) -> List<ClassResult> {
   var cells = tree.full_buckets(plan)
-  with Buckets = edit cells { drain(plan, traces) }
+  with Buckets = edit cells { drain(plan, traces, mode) }
 }
 
 // This ends because the root earns tokens in every tick, and each queued packet fits under all its
 // ceilings. So if nothing else is sent, the root's bucket fills up and pays for it.
-fn drain(plan: Plan, take traces: List<Trace>) -> List<ClassResult> {
+fn drain(plan: Plan, take traces: List<Trace>, mode: Mode) -> List<ClassResult> {
   var ports = List<Egress>()
   for trace in take traces { ports.push(Egress(trace, ports.size)) }
   phases = phases_of(plan)
   var starvation = List.filled(plan.classes.size, Starvation())
-
-  // The seed is fixed so that two plans can be compared.
   var rng = random.new(1), last_tick = -1
   while ports.filter_map(port => port.next_busy_tick(last_tick)).min() is some(tick) {
     tree.start_tick(plan, tick - last_tick)
     for edit port in ports { port.admit_arrivals(plan, tick) }
-    for phase in phases { drain_phase(edit ports, phase, tick, edit rng) }
+    for phase in phases { drain_phase(edit ports, phase, tick, mode, edit rng) }
     for class, size in smallest_unsent(ports) { starvation[class].observe(plan, class, size, tick) }
     last_tick = tick
   }
@@ -51,14 +54,18 @@ fn phases_of(plan: Plan) -> List<Phase> {
 
 // Each round raises the bytes that a queue may have sent, so queues share by bytes and not by
 // packets. The order is drawn by lot, as a rotation could fall into step with the traffic.
-fn drain_phase(edit ports: [Egress], phase: Phase, tick: Int, edit rng: random.Rng) {
+fn drain_phase(edit ports: [Egress], phase: Phase, tick: Int, mode: Mode, edit rng: random.Rng) {
   for edit port in ports { port.start_phase(phase) }
   var count = move_contending_to_front(edit ports)
   while count > 0 {
     edit contending = ports[..count]
     quota = contending.map(port => port.quota_needed()).max() else panic("count is above 0")
     rng.shuffle(edit contending)
-    tasks.each(edit contending, (_, port) => port.drain_round(quota, tick))
+    match mode {
+      :concurrent => tasks.each(edit contending, (_, port) => port.drain_round(quota, tick))
+      :in_turn => for edit port in contending { port.drain_round(quota, tick) }
+    }
+
     count = move_contending_to_front(edit contending)
   }
 

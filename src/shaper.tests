@@ -202,12 +202,13 @@ test "the rules hold at every step, in any order of the ports" (
   a: Bursts,
   b: Bursts,
   c: Bursts,
+  mode: Mode,
 ) {
   plan = generated_plan(seeds)
   ports = generated_traces(plan, [a, b, c])
   var cells = tree.full_buckets(plan)
   results = with Buckets = edit cells {
-    always(() => are_buckets_sound(plan), () => simulate(only: [], () => drain(plan, ports)))
+    always(() => are_buckets_sound(plan), () => simulate(only: [], () => drain(plan, ports, mode)))
   }
 
   for id, class in plan.classes {
@@ -226,6 +227,16 @@ test "the rules hold at every step, in any order of the ports" (
     expect sent_bytes - tally.borrowed.values().sum() <= first_fill + class.rate * (ticks - 1)
     expect peak <= class.ceiling and sent_bytes <= peak * ticks
   }
+}
+
+test "ports that go in turn give the same results in any order of tasks" (
+  seeds: ClassSeeds,
+  a: Bursts,
+  b: Bursts,
+) {
+  plan = generated_plan(seeds)
+  ports = generated_traces(plan, [a, b])
+  expect simulate(only: [], () => run(plan, ports, :in_turn)) == run(plan, ports, :in_turn)
 }
 
 test "a class that stays within its rate never waits, whatever the others do" (
