@@ -11,8 +11,10 @@
   were spent.
 - **Can a ceiling be saved up?** No, it limits every single tick. Packets are sent whole, so one that
   is larger than the ceiling of its class or of an ancestor is dropped as it arrives.
-- **What is starving?** Ending a tick with a packet unsent, having sent nothing or less than the
-  guaranteed rate in it. It's flagged if an ancestor could then have paid for that packet.
+- **What is starving?** Ending a tick with a packet unsent, having either sent nothing in it, or
+  fallen so far behind the guaranteed rate that the bucket is about to overflow. It's flagged if an
+  ancestor could then have paid for that packet. A class isn't flagged if others borrowed all there
+  was, which can happen in every tick to one with a rate of 0 and large packets.
 - **Has a port a speed of its own?** No. The spec gives none, so only the tree limits a port.
 
 ## Rules that must always hold

@@ -119,6 +119,11 @@ test "a class at its own ceiling is flagged only if whole packets leave it below
     == [(Cause { lender: 0, blocker: 1 }, Starved { ticks: 8, first_tick: 0 })]
 }
 
+test "a class isn't flagged for one tick below its rate, if it can catch up" {
+  got = shape("link,,100,100, web,link,20,30,", ["0,web,30\n0,web,15\n0,web,30\n"])
+  expect got["web"].throughput() == 25 and got["web"].starved().is_empty()
+}
+
 test "a class whose packets are too large for it is flagged, if an ancestor could send them" {
   plan = "link,,100,100, web,link,20,20,"
   expect shape(plan, [flow("web", 100, 2, ticks: 3) + "7,web,1\n"])["web"].starved()

@@ -16,18 +16,22 @@ pub fn Starvation.new() -> Starvation { Starvation {} }
 // send.
 pub fn Starvation.observe(edit self, plan: Plan, class: ClassId, unsent: PacketSize, tick: Int) {
   path = plan.path(class)
-  at = find_lender(tree.snapshot(path), plan.classes[class].rate, unsent) else return
+  at = find_lender(tree.snapshot(path), unsent) else return
   cause = Cause { lender: path[at], blocker: path[at - 1] }
   @by_cause.get_or_insert(cause, Starved { ticks: 0, first_tick: tick }).ticks += 1
 }
 
+// One tick below the rate does no harm if the class can keep the tokens and catch up.
+fn is_going_without(leaf: Bucket) -> Bool {
+  leaf.sent_this_tick == 0 or leaf.tokens + leaf.income > leaf.capacity
+}
+
 // If the class at the start of `path` is starving, returns the position of the nearest ancestor
 // that could pay for its packet. The ports have sent all they can, so a ceiling is in the way.
-fn find_lender(path: [Bucket], rate: Int, size: PacketSize) -> Size? {
+fn find_lender(path: [Bucket], size: PacketSize) -> Size? {
   require not bucket.can_send(path, size, path.size)
 
-  sent = path[0].sent_this_tick
-  if sent > 0 and sent >= rate { return none }
+  if not is_going_without(path[0]) { return none }
   for at in 1..path.size {
     if bucket.can_send(path[at..], size, path.size - at) { return at }
   }
