@@ -24,3 +24,22 @@
 4. A class borrows only tokens that its parent has spare at that moment.
 5. No token is spent twice, or comes from anywhere but the plan's rates and the buckets' first fill.
 6. Every packet in a trace is either sent or dropped, and is counted once.
+
+## Other rules that a user would notice
+- A tick refills the buckets, then queues all of its arrivals, and then drains the ports. So a queue
+  needs room for a whole tick's packets, and a packet that's sent in the tick it arrives has delay 0.
+- A bucket holds at most its class's rate plus its ceiling, and starts full. So a short run, or one
+  after a pause, can go above the root's rate, up to the root's ceiling.
+- A class's tokens are never lent until its bucket overflows. A parent's bucket gets that overflow,
+  and the part of its rate that it hasn't promised to its children.
+- In each tick, classes first send within their rates, then spend what they've saved, and then
+  borrow, from the deepest lenders first. A packet may be paid for partly by each of several buckets.
+- Queues that compete get equal bytes, to within the largest packet in each tick, whatever their
+  rates. A class that's waiting on two ports has two queues, and so two shares. Who goes first is
+  drawn by lot, from a fixed seed.
+- Each queue is first in, first out, and a full one drops the packet that's arriving.
+- A trace may be in any order. Its packets of one tick arrive in the order of their rows.
+- A plan needs exactly one root, whose rate is above 0. A child's ceiling may be above its parent's,
+  but the parent's still applies. An unknown column in either file is refused.
+- Rates and ceilings go up to 10^12, packets from 1 to 10^6 bytes, and ticks from 0 to 10^18.
+- The median and p99 are by nearest rank. Dropped packets have no delay.
