@@ -88,12 +88,8 @@ pub fn charge(edit path: List<Bucket>, size: PacketSize, payers: Size) -> List<I
   for i in 0..path.size {
     invariant paid.size == i and path.size == (old path).size
     invariant every done in 0..i { is_charged((old path)[done], path[done], size, paid[done]) }
-    invariant every later in i..path.size { path[later] == (old path)[later] }
     invariant paid.sum() + owed == size
     invariant owed == max(size - (old path)[..min(i, payers)].sum(bucket => bucket.tokens), 0)
-    invariant if owed > 0 {
-      every done in 0..i { path[done].tokens == 0 }
-    }
 
     invariant every done in 0..i {
       if paid[done] > 0 {
