@@ -34,9 +34,9 @@
   and the part of its rate that it hasn't promised to its children.
 - In each tick, classes first send within their rates, then spend what they've saved, and then
   borrow, from the deepest lenders first. A packet may be paid for partly by each of several buckets.
-- Queues that compete get equal bytes, to within the largest packet in each tick, whatever their
-  rates. A class that's waiting on two ports has two queues, and so two shares. Who goes first is
-  drawn by lot, from a fixed seed.
+- In each of those steps, queues that compete get equal bytes, to within the largest packet, whatever
+  their rates. A class that's waiting on two ports has two queues, and so two shares. Who goes first
+  is drawn by lot, from a fixed seed.
 - Each queue is first in, first out, and a full one drops the packet that's arriving.
 - A trace may be in any order. Its packets of one tick arrive in the order of their rows.
 - A plan needs exactly one root, whose rate is above 0. A child's ceiling may be above its parent's,

@@ -1,4 +1,6 @@
 fn holding(tokens: Int, ceiling: Rate = 100) -> Bucket {
+  require 0 <= tokens <= ceiling + 10
+
   Bucket { ceiling, income: 10, capacity: ceiling + 10, tokens }
 }
 
