@@ -49,6 +49,22 @@ test "a class saves up for packets that are larger than its rate" {
   expect got["large"].throughput() == 10
 }
 
+test "a class below its rate loses nothing on a busy link, though its packets are above the rate" {
+  got = shape("link,,12500,12500, video,link,1000,3000,50 web,link,11500,12500,200", [
+    flow("web", 500, 30, ticks: 1000),
+    List.filled_by(500, i => "{2 * i},video,1500\n").join(""),
+  ])
+  expect got["video"].tally.sent() == 500 and got["video"].tally.delays()?.max == 1
+}
+
+test "a class gets its rate on a busy link, though its packets don't divide the rate" {
+  got = shape("link,,12500,12500, video,link,2900,6000, web,link,9600,12500,", [
+    flow("web", 400, 30, ticks: 300),
+    flow("video", 1500, 290),
+  ])
+  expect got["video"].throughput() >= 2900
+}
+
 test "a class within its rate never waits for a borrower" {
   got = shape("link,,100,100, voice,link,70,70, bulk,link,0,30,20 spare,link,0,100,20", [
     flow("bulk", 10, 9, ticks: 50),
