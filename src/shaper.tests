@@ -345,3 +345,156 @@ test "one queue gets just what a slow model gives it" (seeds: ClassSeeds, bursts
     expect tally.borrowed == Map.of(lenders, lender => (lender, paid[lender]))
   }
 }
+
+// ## Guarantees on a busy link
+
+// The rival could fill the link's ceiling by itself in every tick. The link is wide enough that
+// whole packets are no excuse.
+test "a waiting class is never a packet behind its rate, whatever the packets' sizes" (
+  rate: SmallPositive,
+  size: SmallPositive,
+  rival_size: SmallPositive,
+  is_nested: Bool,
+  shares_port: Bool,
+) {
+  above = if is_nested { "office,link,{rate},30, slow,office" } else { "slow,link" }
+  slow = flow("slow", size, (20 * rate).ceil_div(size))
+  rival = flow("rival", rival_size, Int(100).ceil_div(rival_size), ticks: 20)
+  plan = plan_of("link,,100,100, {above},{rate},30, rival,link,{100 - rate},100,")
+  ports = traces_of(plan, if shares_port { [slow + rival] } else { [slow, rival] })
+  ticks = sends_by_tick(plan, ports, :concurrent)
+  var sent = 0
+  for tick in 0..20 {
+    sent += ticks[tick].sum(send => if send.class == plan.find("slow") { send.size } else { 0 })
+    expect sent > rate * (tick + 1) - size
+  }
+}
+
+data Send { class: ClassId, size: Int }
+
+// Returns what was charged, in order, in each tick that wasn't skipped.
+fn sends_by_tick(plan: Plan, ports: [Trace], mode: Mode) -> List<List<Send>> {
+  var cells = tree.full_buckets(plan)
+  with Buckets = edit cells { _ = drain(plan, ports, mode) }
+  var ticks = List<List<Send>>(), charged = plan.classes.map(_ => 0)
+  for call in Buckets.set.calls {
+    (class, bucket) = (call.args.class, call.args.bucket)
+    if bucket.sent_this_tick == 0 {
+      if class == 0 { ticks.push([]) }
+    } else if plan.classes[class].is_leaf {
+      ticks[ticks.size - 1].push(Send { class, size: bucket.charged - charged[class] })
+      charged[class] = bucket.charged
+    }
+  }
+
+  ticks
+}
+
+// Follows a run with queues and dues of its own, and judges each packet that's sent. It knows
+// nothing of tokens, so a lack of them is no excuse for a due that isn't met.
+type Referee {
+  plan: Plan,
+  queues: Map<(ClassId, Int), RefereeQueue> = Map(),  // By class and port.
+  owed: List<Int>,
+  sent: List<Int>,  // In this tick.
+}
+
+type RefereeQueue { sizes: List<Int> = [], sent: Int = 0 }
+
+fn Referee.due(self, class: ClassId) -> Int { @plan.classes[class].rate + @owed[class] }
+
+fn Referee.waiting_bytes(self, class: ClassId) -> Int {
+  @queues.map((key, queue) => if key.0 == class { queue.sizes.sum() } else { 0 }).sum()
+}
+
+fn Referee.fits_ceilings(self, class: ClassId, size: Int) -> Bool {
+  @plan.path(class).all(id => @sent[id] + size <= @plan.classes[id].ceiling)
+}
+
+// Returns what has been sent in this tick by each queue that could still send within its due.
+fn Referee.sent_by_entitled(self) -> List<Int> {
+  @queues.filter_map(((class, _), queue) => {
+    size = try queue.sizes.first()
+    if @sent[class] + size > @due(class) or not @fits_ceilings(class, size) { return none }
+    queue.sent
+  })
+}
+
+fn Referee.next_busy_tick(self, ports: [Trace], after: Int) -> Int? {
+  if @queues.any((_, queue) => not queue.sizes.is_empty()) { return after + 1 }
+  ports.filter_map(trace => trace.packets.first_where(packet => packet.tick > after)?.tick).min()
+}
+
+fn Referee.admit(edit self, packet: Packet, port: Int) {
+  edit queue = @queues.get_or_insert((packet.class, port), RefereeQueue {})
+  if @plan.path(packet.class).all(id => packet.size <= @plan.classes[id].ceiling)
+      and queue.sizes.size < @plan.classes[packet.class].queue_limit {
+    queue.sizes.push(packet.size)
+  }
+}
+
+fn Referee.judge_send(edit self, send: Send, port: Int, largest_packet: Int) {
+  expect @fits_ceilings(send.class, send.size)
+  entitled = @sent_by_entitled()
+  if @sent[send.class] + send.size > @due(send.class) { expect entitled.is_empty() }
+  for id in @plan.path(send.class) { @sent[id] += send.size }
+  edit queue = @queues[(send.class, port)]
+  expect queue.sizes.remove(0) == send.size
+  queue.sent += send.size
+
+  // A round may start with queues almost a packet apart, and one of them has to go first.
+  expect entitled.all(sent => queue.sent - sent < 2 * largest_packet)
+}
+
+fn Referee.judge_tick(edit self, sends: [Send], port_of_size: Map<Int, Int>) {
+  leaves = List.filled_by(@plan.classes.size, id => id).filter(id => @plan.classes[id].is_leaf)
+  within_rate = leaves.filter(id => @waiting_bytes(id) <= @plan.classes[id].rate)
+  largest_packet = port_of_size.keys().max() else panic("a tick without packets is skipped")
+  for send in sends { @judge_send(send, port_of_size[send.size], largest_packet) }
+  expect @sent_by_entitled().is_empty()
+  if @owed.sum() == 0 { expect within_rate.all(id => @waiting_bytes(id) == 0) }
+
+  for id in leaves {
+    short = min(max(@due(id) - @sent[id], 0), @plan.classes[id].ceiling)
+    @owed[id] = if @waiting_bytes(id) > 0 { short } else { 0 }
+  }
+
+  for edit sent in @sent { sent = 0 }
+  for key in @queues.keys() { @queues[key].sent = 0 }
+}
+
+// No two ports may have packets of the same size, since the size tells which port sent one.
+fn judge_run(plan: Plan, ports: [Trace], ticks: [List<Send>]) {
+  var port_of_size = Map<Int, Int>()
+  for port, trace in ports {
+    for packet in trace.packets { expect port_of_size.get_or_insert(packet.size, port) == port }
+  }
+
+  zeros = plan.classes.map(_ => 0)
+  var referee = Referee { plan, owed: zeros, sent: zeros }, tick = -1
+  for sends in ticks {
+    tick = referee.next_busy_tick(ports, tick) else panic("the run went on after its last packet")
+    for port, trace in ports {
+      for packet in trace.packets {
+        if packet.tick == tick { referee.admit(packet, port) }
+      }
+    }
+
+    referee.judge_tick(sends, port_of_size)
+  }
+
+  expect referee.next_busy_tick(ports, tick) is none
+}
+
+test "every class gets its due before any gets more, in any order of the ports" (
+  seeds: ClassSeeds,
+  a: Bursts,
+  b: Bursts,
+  mode: Mode,
+) {
+  plan = generated_plan(seeds)
+  odd = a.map(burst => Burst { ..burst, size: burst.size.round_up(2) - 1 })
+  even = b.map(burst => Burst { ..burst, size: burst.size.round_up(2) })
+  ports = generated_traces(plan, [odd, even])
+  judge_run(plan, ports, simulate(only: [], () => sends_by_tick(plan, ports, mode)))
+}
