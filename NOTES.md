@@ -24,6 +24,10 @@
 4. A class borrows only tokens that its parent has spare at that moment.
 5. No token is spent twice, or comes from anywhere but the plan's rates and the buckets' first fill.
 6. Every packet in a trace is either sent or dropped, and is counted once.
+7. No class goes beyond its due in a tick while another could still send a packet within its own.
+8. In a tick when nobody is owed anything, a class whose waiting packets fit within its rate sends
+   them all.
+9. What a class is owed never lifts a ceiling or makes a token.
 
 ## Other rules that a user would notice
 - A tick refills the buckets, then queues all of its arrivals, and then drains the ports. So a queue
@@ -32,8 +36,9 @@
   after a pause, can go above the root's rate, up to the root's ceiling.
 - A class's tokens are never lent until its bucket overflows. A parent's bucket gets that overflow,
   and the part of its rate that it hasn't promised to its children.
-- In each tick, classes first send within their rates, then spend what they've saved, and then
+- In each tick, classes first send within their dues, then spend what they've saved, and then
   borrow, from the deepest lenders first. A packet may be paid for partly by each of several buckets.
+- A dropped packet isn't waiting, so a class is owed nothing for it.
 - In each of those steps, queues that compete get equal bytes, to within the largest packet, whatever
   their rates. A class that's waiting on two ports has two queues, and so two shares. Who goes first
   is drawn by lot, from a fixed seed.

@@ -40,6 +40,23 @@ Each other file is one port's trace, with a row for each packet:
 You choose what a tick stands for. If it's 10 ms, then 1 Mbit/s is 1250 bytes per tick. Packets are
 sent whole, so make a tick long enough for each ceiling to hold several.
 
+## What a guaranteed rate gives
+Each class with no children has a *due* in each tick: its rate, plus what it's owed. Classes first
+send within their dues, from their own tokens, and only then spend saved tokens or borrow.
+
+A class that ends a tick with a packet waiting on any port is then owed that tick's due less all
+that it sent in the tick, but at least 0 and at most its ceiling. Otherwise, and at the start, it's
+owed nothing. All its ports share the one amount. So a class with a rate of 1000 and a packet of
+1500 has a due of 2000 in its second tick, which the packet fits.
+
+While some class is owed something, the dues may not all fit under a ceiling, and the queues that
+compete get equal bytes. A class that stays within its rate may then wait, and is owed in its turn.
+
+There are two limits:
+- Whole packets can leave some of a ceiling unused, so not every due is always met.
+- A parent is owed nothing. So the part of its rate that its busy children aren't themselves
+  guaranteed can still be lost, when their packets are large and others use up a ceiling above it.
+
 ## The report
 The run goes on until every queue is empty. The command above prints:
 
@@ -48,28 +65,28 @@ The run goes on until every queue is empty. The command above prints:
     link        12500    12500    10328.6      12300  144600         0
       office     5000     6000     5828.6       6000   81600         0
         voice    1000     1000      400.0        400    4800         0
-        web      4000     6000     4628.6       5400   64800      2800
-        backup      0     3000      857.1       1500   12000      9000
+        web      4000     6000     4628.6       5400   64800      3800
+        backup      0     3000      857.1       3000   12000      9000
       guest      1500     9000     5250.0       6500   63000     36000
 
     Borrowing
     class   from    bytes
-    web     office   2800
+    web     office   3800
     backup  office   9000
     guest   link    36000
 
     Packets, and their queue delays in ticks
     class       offered  sent  drop:full  drop:size  mean  median  p99  max
-    link            134   130          4          0   0.7       0   11   12
+    link            134   130          4          0   0.7       0   12   12
       office         80    80          0          0   1.2       0   12   12
         voice        24    24          0          0   0.0       0    0    0
         web          48    48          0          0   0.7       0    3    3
-        backup        8     8          0          0   7.8       9   12   12
+        backup        8     8          0          0   8.0       9   12   12
       guest          54    50          4          0   0.0       0    1    1
 
     Starved while an ancestor had tokens to spare
     class   spare at  held by ceiling of  ticks  first tick
-    backup  link      office                  4           0
+    backup  link      office                  5           0
 
 - A parent's figures include its descendants'. What it borrowed is what they got from above it.
 - `mean/tick` is taken from the class's first arrival to its last departure.
@@ -87,12 +104,17 @@ These are proved of the token arithmetic, in src/bucket.stet:
 - Each byte costs exactly one token, which the paying bucket really had. An ancestor pays only what
   the class and the nearer ancestors couldn't.
 - Refilling a bucket neither makes up nor loses a token.
+- Told whether its class is waiting, a refill works out what it's owed as described above. The
+  bucket's own tokens always cover the rest of its due, and the rules above hold whatever it's owed.
 
 These are only tested:
 - That the right buckets are charged, as one step, and refilled once for each tick. Concurrent
   charges are checked against some sequential order of a separate model. On generated plans, in many
   orders of the ports, token counts, ceilings and ancestors' charges are checked at every step.
-- That a class with no children never waits for tokens while it stays within its rate in every tick.
+- Finding the classes that are waiting, and that no class goes beyond its due while another could
+  still send within its own. A separate model of the dues judges each packet of generated runs.
+- That in a tick when nobody is owed anything, a class whose waiting packets fit within its rate
+  sends them all.
 - That every packet is sent or dropped, and counted once.
 - Fair sharing, starvation flags, the report's figures and reading the files.
 

@@ -12,12 +12,17 @@ pub type Bucket {
   pub readonly income: Rate,  // The tokens that it earns in each tick.
   pub readonly capacity: Int,
   pub readonly tokens: Int,
+  pub readonly owed: Rate = 0,  // What a class with no children may make up for in this tick.
   pub readonly sent_this_tick: Int = 0,
   pub readonly peak: Int = 0,     // The most that was sent in any one tick.
   pub readonly charged: Int = 0,  // All the bytes that were ever charged to it.
 }
   claim 0 <= @tokens <= @capacity
   claim 0 <= @sent_this_tick <= @peak <= @ceiling
+  claim @owed <= @ceiling and @income + @ceiling <= @capacity
+
+  // A class never has to borrow to get its due.
+  claim @due() - @sent_this_tick <= @tokens
 
 // Returns a full bucket. It can keep a ceiling's worth of tokens and still take in a tick's rate,
 // so a class that's saving up for a large packet loses nothing meanwhile.
@@ -25,16 +30,22 @@ pub fn Bucket.new(rate: Rate, ceiling: Rate, promised_to_children: Rate) -> Buck
   require promised_to_children <= rate
   claim result.ceiling == ceiling and result.income == rate - promised_to_children
   claim result.tokens == result.capacity == ceiling + rate
-  claim result.charged == 0 and result.peak == 0
+  claim result.charged == 0 and result.peak == 0 and result.owed == 0
 
   capacity = ceiling + rate
   Bucket { ceiling, income: rate - promised_to_children, capacity, tokens: capacity }
 }
 
+// What a class with no children may send in this tick before any class goes beyond its own due. It
+// only decides who goes first, so each packet still needs tokens, and room under every ceiling.
+pub fn Bucket.due(self) -> Int { @income + @owed }
+
 // Starts the tick that's `elapsed` ticks after the last one. It adds that many ticks' income and
-// what overflowed from the children, and returns what doesn't fit, for the parent.
-pub fn Bucket.refill(edit self, elapsed: Int, from_children: i128) -> i128 {
+// what overflunpaid from the children, and returns what doesn't fit, for the parent.
+// `is_waiting` says whether the last tick left a packet in one of the class's own queues.
+pub fn Bucket.refill(edit self, elapsed: Int, from_children: i128, is_waiting: Bool) -> i128 {
   require elapsed >= 1, from_children >= 0
+  require elapsed == 1 or not is_waiting
 
   // No token is made up or lost, and none is passed on while there's room for it.
   claim @tokens + result == old @tokens + @income * elapsed + from_children
@@ -42,6 +53,11 @@ pub fn Bucket.refill(edit self, elapsed: Int, from_children: i128) -> i128 {
   claim @sent_this_tick == 0
   claim has_same_settings(self, old self) and @charged == old @charged and @peak == old @peak
 
+  // A class that's waiting is owed the rest of its due, up to its ceiling.
+  spec shortfall = old @income + old @owed - old @sent_this_tick
+  claim @owed == if is_waiting and shortfall > 0 { min(shortfall, @ceiling) } else { 0 }
+
+  @owed = if is_waiting { (@due() - @sent_this_tick).clamp(0, @ceiling) } else { 0 }
   total = i128(@tokens) + i128(@income) * i128(elapsed) + from_children
   @tokens = Int(min(total, i128(@capacity)))
   @sent_this_tick = 0
@@ -84,12 +100,12 @@ pub fn charge(edit path: List<Bucket>, size: PacketSize, payers: Size) -> List<I
   }
 
   if not can_send(path, size, payers) { return none }
-  var paid = List<Int>(), owed: Int = size
+  var paid = List<Int>(), unpaid: Int = size
   for i in 0..path.size {
     invariant paid.size == i and path.size == (old path).size
     invariant every done in 0..i { is_charged((old path)[done], path[done], size, paid[done]) }
-    invariant paid.sum() + owed == size
-    invariant owed == max(size - (old path)[..min(i, payers)].sum(bucket => bucket.tokens), 0)
+    invariant paid.sum() + unpaid == size
+    invariant unpaid == max(size - (old path)[..min(i, payers)].sum(bucket => bucket.tokens), 0)
 
     invariant every done in 0..i {
       if paid[done] > 0 {
@@ -97,17 +113,17 @@ pub fn charge(edit path: List<Bucket>, size: PacketSize, payers: Size) -> List<I
       }
     }
 
-    payment = min(owed, path[i].tokens)
+    payment = min(unpaid, path[i].tokens)
     path[i] = path[i].after_charge(size, payment)
     paid.push(payment)
-    owed -= payment
+    unpaid -= payment
   }
 
   paid
 }
 
 fn Bucket.after_charge(self, size: PacketSize, payment: Int) -> Bucket {
-  require 0 <= payment <= @tokens, size <= @ceiling - @sent_this_tick
+  require 0 <= payment <= min(size, @tokens), size <= @ceiling - @sent_this_tick
 
   sent_this_tick = @sent_this_tick + size
   Bucket {
@@ -126,6 +142,7 @@ spec fn is_charged(before: Bucket, after: Bucket, size: Int, payment: Int) -> Bo
     and after.peak == max(before.peak, after.sent_this_tick)
     and 0 <= payment <= before.tokens
     and after.tokens == before.tokens - payment
+    and after.owed == before.owed
     and has_same_settings(before, after)
 }
 

@@ -1,7 +1,7 @@
 fn holding(tokens: Int, ceiling: Rate = 100) -> Bucket {
   require 0 <= tokens <= ceiling + 10
 
-  Bucket { ceiling, income: 10, capacity: ceiling + 10, tokens }
+  Bucket { ceiling, income: min(10, tokens), capacity: ceiling + 10, tokens }
 }
 
 test "a packet is paid for by the nearest tokens, and charged all the way up" {
@@ -21,18 +21,37 @@ test "an ancestor's ceiling limits a class that has tokens of its own" {
   var path: List<Bucket> = [holding(100), holding(0, ceiling: 60)]
   expect charge(edit path, 60, 1) == [60, 0]
   expect charge(edit path, 1, 1) is none
-  _ = path[1].refill(1, 0)
+  _ = path[1].refill(1, 0, is_waiting: false)
   expect charge(edit path, 1, 1) == [1, 0]
 }
 
 test "a refill passes on what doesn't fit" {
   var bucket = holding(80)
-  expect bucket.refill(2, 5) == 0 and bucket.tokens == 105
-  expect bucket.refill(1, 5) == 10 and bucket.tokens == 110
+  expect bucket.refill(2, 5, is_waiting: false) == 0 and bucket.tokens == 105
+  expect bucket.refill(1, 5, is_waiting: false) == 10 and bucket.tokens == 110
+}
+
+test "a waiting class is owed what it didn't send, up to its ceiling, until its queues are empty" {
+  var path: List<Bucket> = [Bucket.new(10, 25, 0)], dues = List<Int>()
+  for (size, is_waiting) in [
+    (4, true),
+    (1, true),
+    (1, true),
+    (1, true),
+    (20, true),
+    (1, false),
+    (25, true),
+  ] {
+    expect charge(edit path, size, 1) == [size]
+    _ = path[0].refill(1, 0, is_waiting)
+    dues.push(path[0].due())
+  }
+
+  expect dues == [16, 25, 34, 35, 25, 10, 10]
 }
 
 test "the longest gap at the highest rate doesn't overflow" {
   rate = 1_000_000_000_000
   var bucket = Bucket.new(rate, rate, 0)
-  expect bucket.refill(Int.max_value(), 0) == i128(rate) * i128(Int.max_value())
+  expect bucket.refill(Int.max_value(), 0, is_waiting: false) == i128(rate) * i128(Int.max_value())
 }

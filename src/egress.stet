@@ -8,7 +8,7 @@ import ./tree { Terms }
 
 // What a class may spend in one part of a tick.
 pub type Phase =
-  | guaranteed                     // Its own tokens, up to its rate.
+  | guaranteed                     // Its own tokens, up to its due.
   | saved                          // All its own tokens.
   | borrowing(lender_depth: Size)  // Those of its ancestors too, up to the one at this depth.
 
@@ -66,7 +66,7 @@ pub fn Egress.start_phase(edit self, phase: Phase) {
 // Returns none if the class has no ancestor at the phase's depth.
 fn terms_in(phase: Phase, path_size: Size) -> Terms? {
   match phase {
-    :guaranteed => Terms { payers: 1, within_rate: true }
+    :guaranteed => Terms { payers: 1, within_due: true }
     :saved => Terms { payers: 1 }
     :borrowing(depth) if depth < path_size - 1 => Terms { payers: path_size - depth }
     :borrowing(_) => none
@@ -120,6 +120,11 @@ fn Queue.drain(edit self, edit contender: Contender, quota: Int, tick: Int) -> B
 // Lets the other ports send.
 fn give_way() {
   if tasks.sleep(0s) is not :woke { panic("nothing cancels a port") }
+}
+
+// Marks each class that has a packet in its queue.
+pub fn Egress.mark_waiting(self, edit is_waiting: [Bool]) {
+  for class in @backlogged { is_waiting[class] = true }
 }
 
 // Returns the packet at the front of each queue, and those that this tick dropped for their size.

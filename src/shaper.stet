@@ -32,7 +32,7 @@ fn drain(plan: Plan, take traces: List<Trace>, mode: Mode) -> List<ClassResult> 
   var starvation = List.filled(plan.classes.size, Starvation())
   var rng = random.new(1), last_tick = -1
   while ports.filter_map(port => port.next_busy_tick(last_tick)).min() is some(tick) {
-    tree.start_tick(plan, tick - last_tick)
+    tree.start_tick(plan, tick - last_tick, waiting_classes(plan, ports))
     for edit port in ports { port.admit_arrivals(plan, tick) }
     for phase in phases { drain_phase(edit ports, phase, tick, mode, edit rng) }
     for class, size in smallest_unsent(ports) { starvation[class].observe(plan, class, size, tick) }
@@ -43,8 +43,8 @@ fn drain(plan: Plan, take traces: List<Trace>, mode: Mode) -> List<ClassResult> 
 }
 
 // The order keeps a burst or a borrower from using up an ancestor's ceiling that another class's
-// guarantee needs. The guaranteed rates go first, and always fit together. Deeper lenders go before
-// higher ones, since a parent's own tokens are guaranteed to its children.
+// guarantee needs. The dues go first, and always fit together if nobody is owed anything. Deeper
+// lenders go before higher ones, since a parent's own tokens are guaranteed to its children.
 fn phases_of(plan: Plan) -> List<Phase> {
   deepest = plan.classes.map(class => class.depth).max() else panic("a plan has a root")
   var phases: List<Phase> = [:guaranteed, :saved]
@@ -83,6 +83,13 @@ fn move_contending_to_front(edit ports: [Egress]) -> Size {
   }
 
   count
+}
+
+// Says for each class whether it has a packet in a queue on any port.
+fn waiting_classes(plan: Plan, ports: [Egress]) -> List<Bool> {
+  var is_waiting = List.filled(plan.classes.size, false)
+  for port in ports { port.mark_waiting(edit is_waiting) }
+  is_waiting
 }
 
 fn smallest_unsent(ports: [Egress]) -> Map<ClassId, PacketSize> {

@@ -260,7 +260,7 @@ test "ports that go in turn give the same results in any order of tasks" (
   expect simulate(only: [], () => run(plan, ports, :in_turn)) == run(plan, ports, :in_turn)
 }
 
-test "a class that stays within its rate never waits, whatever the others do" (
+test "a class that stays within its rate only starts to wait when some class is owed something" (
   seeds: ClassSeeds,
   a: Bursts,
   b: Bursts,
@@ -280,7 +280,13 @@ test "a class that stays within its rate never waits, whatever the others do" (
   })
 
   results = simulate(only: [], () => run(plan, traces_of(plan, ports)))
-  got = results[plan.find(polite.name) else panic("it's in the plan")]
+  id = plan.find(polite.name) else panic("it's in the plan")
+  if recorded_ticks(plan)[..12].first_where(tick => tick.sent_by(id) != polite.rate) is some(tick) {
+    expect tick.is_anyone_owed
+    return
+  }
+
+  got = results[id]
   expect got.sent_bytes == 12 * polite.rate and got.tally.delays()?.max == 0
 }
 
@@ -362,27 +368,35 @@ test "a waiting class is never a packet behind its rate, whatever the packets' s
   rival = flow("rival", rival_size, Int(100).ceil_div(rival_size), ticks: 20)
   plan = plan_of("link,,100,100, {above},{rate},30, rival,link,{100 - rate},100,")
   ports = traces_of(plan, if shares_port { [slow + rival] } else { [slow, rival] })
-  ticks = sends_by_tick(plan, ports, :concurrent)
+  _ = run(plan, ports)
+  ticks = recorded_ticks(plan)
   var sent = 0
   for tick in 0..20 {
-    sent += ticks[tick].sum(send => if send.class == plan.find("slow") { send.size } else { 0 })
+    sent += ticks[tick].sent_by(plan.find("slow") else panic("it's in the plan"))
     expect sent > rate * (tick + 1) - size
   }
 }
 
 data Send { class: ClassId, size: Int }
+data Tick { sends: List<Send>, is_anyone_owed: Bool }
 
-// Returns what was charged, in order, in each tick that wasn't skipped.
-fn sends_by_tick(plan: Plan, ports: [Trace], mode: Mode) -> List<List<Send>> {
-  var cells = tree.full_buckets(plan)
-  with Buckets = edit cells { _ = drain(plan, ports, mode) }
-  var ticks = List<List<Send>>(), charged = plan.classes.map(_ => 0)
+fn Tick.sent_by(self, class: ClassId) -> Int {
+  @sends.sum(send => if send.class == class { send.size } else { 0 })
+}
+
+// Returns what was charged, in order, in each tick that the test's one run didn't skip. The root's
+// refill is the last of a tick.
+fn recorded_ticks(plan: Plan) -> List<Tick> {
+  var ticks = List<Tick>(), owed = plan.classes.map(_ => 0), charged = plan.classes.map(_ => 0)
   for call in Buckets.set.calls {
     (class, bucket) = (call.args.class, call.args.bucket)
     if bucket.sent_this_tick == 0 {
-      if class == 0 { ticks.push([]) }
+      owed[class] = bucket.owed
+      if class == 0 {
+        ticks.push(Tick { sends: [], is_anyone_owed: owed.sum() > 0 })
+      }
     } else if plan.classes[class].is_leaf {
-      ticks[ticks.size - 1].push(Send { class, size: bucket.charged - charged[class] })
+      ticks[ticks.size - 1].sends.push(Send { class, size: bucket.charged - charged[class] })
       charged[class] = bucket.charged
     }
   }
@@ -464,7 +478,7 @@ fn Referee.judge_tick(edit self, sends: [Send], port_of_size: Map<Int, Int>) {
 }
 
 // No two ports may have packets of the same size, since the size tells which port sent one.
-fn judge_run(plan: Plan, ports: [Trace], ticks: [List<Send>]) {
+fn judge_run(plan: Plan, ports: [Trace], ticks: [Tick]) {
   var port_of_size = Map<Int, Int>()
   for port, trace in ports {
     for packet in trace.packets { expect port_of_size.get_or_insert(packet.size, port) == port }
@@ -472,7 +486,7 @@ fn judge_run(plan: Plan, ports: [Trace], ticks: [List<Send>]) {
 
   zeros = plan.classes.map(_ => 0)
   var referee = Referee { plan, owed: zeros, sent: zeros }, tick = -1
-  for sends in ticks {
+  for recorded in ticks {
     tick = referee.next_busy_tick(ports, tick) else panic("the run went on after its last packet")
     for port, trace in ports {
       for packet in trace.packets {
@@ -480,7 +494,7 @@ fn judge_run(plan: Plan, ports: [Trace], ticks: [List<Send>]) {
       }
     }
 
-    referee.judge_tick(sends, port_of_size)
+    referee.judge_tick(recorded.sends, port_of_size)
   }
 
   expect referee.next_busy_tick(ports, tick) is none
@@ -496,5 +510,6 @@ test "every class gets its due before any gets more, in any order of the ports" 
   odd = a.map(burst => Burst { ..burst, size: burst.size.round_up(2) - 1 })
   even = b.map(burst => Burst { ..burst, size: burst.size.round_up(2) })
   ports = generated_traces(plan, [odd, even])
-  judge_run(plan, ports, simulate(only: [], () => sends_by_tick(plan, ports, mode)))
+  _ = simulate(only: [], () => run(plan, ports, mode))
+  judge_run(plan, ports, recorded_ticks(plan))
 }

@@ -10,7 +10,7 @@ pub port Buckets {
 
 pub data Terms {
   payers: Size,  // How many classes of the path may pay, starting with the packet's own.
-  within_rate: Bool = false,  // Whether the class has to stay within its rate in this tick.
+  within_due: Bool = false,  // Whether the class has to stay within its due in this tick.
 }
 
 pub locked type Cell { bucket: Bucket }
@@ -28,13 +28,14 @@ pub fn full_buckets(plan: Plan) -> List<Cell> {
 }
 
 // Starts the tick that's `elapsed` ticks after the last one. Children are refilled first, so that
-// what they have no room for is their parent's to lend in the same tick.
-pub fn start_tick(plan: Plan, elapsed: Int) {
+// what they have no room for is their parent's to lend in the same tick. `is_waiting` says
+// for each class whether the last tick left a packet in one of its queues.
+pub fn start_tick(plan: Plan, elapsed: Int, is_waiting: [Bool]) {
   var from_children = List<i128>.filled(plan.classes.size, 0)
   atomic Buckets {
     for id, class in reverse plan.classes {
       var refilled = Buckets.get(id)
-      overflow = refilled.refill(elapsed, from_children[id])
+      overflow = refilled.refill(elapsed, from_children[id], is_waiting[id])
       Buckets.set(id, refilled)
       if class.parent is some(parent) { from_children[parent] += overflow }
     }
@@ -45,7 +46,7 @@ pub fn start_tick(plan: Plan, elapsed: Int) {
 pub fn charge(path: [ClassId], size: PacketSize, terms: Terms) -> List<Int>? {
   atomic Buckets[..path] {
     var buckets = path.map(id => Buckets.get(id))
-    if terms.within_rate and buckets[0].sent_this_tick + size > buckets[0].income { return none }
+    if terms.within_due and buckets[0].sent_this_tick + size > buckets[0].due() { return none }
     paid = try bucket.charge(edit buckets, size, terms.payers)
     for i, id in path { Buckets.set(id, buckets[i]) }
     paid

@@ -14,6 +14,8 @@ fn sample_plan() -> Plan {
     """)
 }
 
+const nobody_waiting = [false; 5]
+
 fn tokens() -> List<Int> { List.filled_by(5, id => Buckets.get(id).tokens) }
 
 test "a parent only gets the tokens that its children have no room for" {
@@ -22,12 +24,12 @@ test "a parent only gets the tokens that its children have no room for" {
   with Buckets = edit cells {
     expect tokens() == [40, 26, 14, 9, 16]
     expect charge(plan.path(2), 12, Terms { payers: 3 }) == [12, 0, 0]
-    start_tick(plan, 1)
+    start_tick(plan, 1, nobody_waiting)
     expect charge(plan.path(2), 12, Terms { payers: 3 }) == [4, 8, 0]
     expect tokens() == [40, 18, 0, 9, 16]
 
     // The office earns 1 of its own, and the 3 of voice, which is idle.
-    start_tick(plan, 1)
+    start_tick(plan, 1, nobody_waiting)
     expect tokens() == [40, 22, 2, 9, 16]
   }
 }
@@ -39,16 +41,22 @@ table Leaf | path: [ClassId] | rate: Int {
 }
 
 type SmallSize = Int where 1 <= it <= 12
-type Step = guaranteed(Leaf, SmallSize) | send(Leaf, SmallSize) | borrow(Leaf, SmallSize) | tick
+
+type Step =
+  | guaranteed(Leaf, SmallSize)
+  | send(Leaf, SmallSize)
+  | borrow(Leaf, SmallSize)
+  | tick(waiting: List<Leaf>)
+
 type Steps = List<Step> where it.size <= 8
 
 fn take_step(plan: Plan, step: Step) -> List<Int>? {
   match step {
-    :guaranteed(leaf, size) => charge(leaf.path, size, Terms { payers: 1, within_rate: true })
+    :guaranteed(leaf, size) => charge(leaf.path, size, Terms { payers: 1, within_due: true })
     :send(leaf, size) => charge(leaf.path, size, Terms { payers: 1 })
     :borrow(leaf, size) => charge(leaf.path, size, Terms { payers: leaf.path.size })
-    :tick => {
-      start_tick(plan, 1)
+    :tick(waiting) => {
+      start_tick(plan, 1, List.filled_by(5, id => waiting.any(leaf => leaf.path[0] == id)))
       none
     }
   }
@@ -59,7 +67,7 @@ fn buckets_after(steps: [Step], gaps: [Int]) -> List<Bucket> {
   var cells = full_buckets(plan)
   with Buckets = edit cells {
     for step in steps { _ = take_step(plan, step) }
-    for gap in gaps { start_tick(plan, gap) }
+    for gap in gaps { start_tick(plan, gap, nobody_waiting) }
     List.filled_by(5, id => Buckets.get(id))
   }
 }
@@ -73,17 +81,29 @@ data Model {
   tokens: [Int; 5] = [40, 26, 14, 9, 16],
   room: [Int; 5] = [30, 20, 12, 6, 15],
   charged: [Int; 5] = [0; 5],
+  owed: [Int; 5] = [0; 5],
+}
+
+fn Model.rest_of_due(self, leaf: Leaf) -> Int {
+  id = leaf.path[0]
+  sent = Model {}.room[id] - @room[id]
+  leaf.rate + @owed[id] - sent
 }
 
 fn Model.take_step(edit self, step: Step) -> List<Int>? {
   match step {
     :guaranteed(leaf, size) => {
-      sent = Model {}.room[leaf.path[0]] - @room[leaf.path[0]]
-      if sent + size <= leaf.rate { @send(leaf.path, size, 1) } else { none }
+      if size <= @rest_of_due(leaf) { @send(leaf.path, size, 1) } else { none }
     }
     :send(leaf, size) => @send(leaf.path, size, 1)
     :borrow(leaf, size) => @send(leaf.path, size, leaf.path.size)
-    :tick => {
+    :tick(waiting) => {
+      for leaf in Leaf.all {
+        id = leaf.path[0]
+        rest = min(max(@rest_of_due(leaf), 0), Model {}.room[id])
+        @owed[id] = if waiting.has(leaf) { rest } else { 0 }
+      }
+
       @room = Model {}.room
       earners: List<(List<Int>, Int)> = [
         ([2, 1, 0], 2),
