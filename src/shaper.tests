@@ -65,6 +65,13 @@ test "a class gets its rate on a busy link, though its packets don't divide the 
   expect got["video"].throughput() >= 2900
 }
 
+test "a packet that's beyond its class's due costs the other classes none of theirs" {
+  got = shape("link,,125,125, video,link,10,15, web,link,115,125, bulk,link,0,125,", [
+    flow("web", 5, 25, ticks: 100) + flow("bulk", 120, 1) + flow("video", 15, 60),
+  ])
+  expect got["video"].throughput() == 10
+}
+
 test "a class within its rate never waits for a borrower" {
   got = shape("link,,100,100, voice,link,70,70, bulk,link,0,30,20 spare,link,0,100,20", [
     flow("bulk", 10, 9, ticks: 50),
