@@ -361,21 +361,26 @@ test "one queue gets just what a slow model gives it" (seeds: ClassSeeds, bursts
 
 // ## Guarantees on a busy link
 
+type UpToLink = Int where 1 <= it <= 100
+
 // The rival could fill the link's ceiling by itself in every tick. The link is wide enough that
 // whole packets are no excuse.
 test "a waiting class is never a packet behind its rate, whatever the packets' sizes" (
   rate: SmallPositive,
   size: SmallPositive,
   rival_size: SmallPositive,
+  bulk_size: UpToLink?,
   is_nested: Bool,
   shares_port: Bool,
+  mode: Mode,
 ) {
   above = if is_nested { "office,link,{rate},30, slow,office" } else { "slow,link" }
   slow = flow("slow", size, (20 * rate).ceil_div(size))
   rival = flow("rival", rival_size, Int(100).ceil_div(rival_size), ticks: 20)
-  plan = plan_of("link,,100,100, {above},{rate},30, rival,link,{100 - rate},100,")
-  ports = traces_of(plan, if shares_port { [slow + rival] } else { [slow, rival] })
-  _ = run(plan, ports)
+  others = rival + (bulk_size.map(bytes => flow("bulk", bytes, 20)) else "")
+  plan = plan_of("link,,100,100, {above},{rate},30, rival,link,{100 - rate},100, bulk,link,0,100,")
+  ports = traces_of(plan, if shares_port { [slow + others] } else { [slow, others] })
+  _ = run(plan, ports, mode)
   ticks = recorded_ticks(plan)
   var sent = 0
   for tick in 0..20 {
@@ -417,7 +422,8 @@ type Referee {
   plan: Plan,
   queues: Map<(ClassId, Int), RefereeQueue> = Map(),  // By class and port.
   owed: List<Int>,
-  sent: List<Int>,  // In this tick.
+  sent: List<Int>,             // In this tick.
+  largest_competing: Int = 0,  // The largest packet that has been ready within a due in this tick.
 }
 
 type RefereeQueue { sizes: List<Int> = [], sent: Int = 0 }
@@ -457,6 +463,12 @@ fn Referee.admit(edit self, packet: Packet, port: Int) {
 fn Referee.judge_send(edit self, send: Send, port: Int, largest_packet: Int) {
   expect @fits_ceilings(send.class, send.size)
   entitled = @sent_by_entitled()
+  for (class, _), queue in @queues {
+    if queue.sizes.first() is some(size) and @sent[class] + size <= @due(class) {
+      @largest_competing = max(@largest_competing, size)
+    }
+  }
+
   if @sent[send.class] + send.size > @due(send.class) { expect entitled.is_empty() }
   for id in @plan.path(send.class) { @sent[id] += send.size }
   edit queue = @queues[(send.class, port)]
@@ -464,7 +476,8 @@ fn Referee.judge_send(edit self, send: Send, port: Int, largest_packet: Int) {
   queue.sent += send.size
 
   // A round may start with queues almost a packet apart, and one of them has to go first.
-  expect entitled.all(sent => queue.sent - sent < 2 * largest_packet)
+  packet = if @owed.sum() > 0 { @largest_competing } else { largest_packet }
+  expect entitled.all(sent => queue.sent - sent < 2 * packet)
 }
 
 fn Referee.judge_tick(edit self, sends: [Send], port_of_size: Map<Int, Int>) {
@@ -480,6 +493,7 @@ fn Referee.judge_tick(edit self, sends: [Send], port_of_size: Map<Int, Int>) {
     @owed[id] = if @waiting_bytes(id) > 0 { short } else { 0 }
   }
 
+  @largest_competing = 0
   for edit sent in @sent { sent = 0 }
   for key in @queues.keys() { @queues[key].sent = 0 }
 }
