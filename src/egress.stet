@@ -4,7 +4,7 @@ import tasks
 import ./plan { ClassId, Plan }
 import ./tally { Tally }
 import ./trace { Packet, Trace }
-import ./tree { Terms }
+import ./tree { Buckets, Terms }
 
 // What a class may spend in one part of a tick.
 pub type Phase =
@@ -71,6 +71,14 @@ fn terms_in(phase: Phase, path_size: Size) -> Terms? {
     :borrowing(depth) if depth < path_size - 1 => Terms { payers: path_size - depth }
     :borrowing(_) => none
   }
+}
+
+// Takes out each contender whose next packet is beyond its class's due. It would be refused anyway,
+// but would first raise the quota, and so let other queues get far ahead of each other.
+pub fn Egress.dismiss_beyond_due(edit self) {
+  @contenders.retain(contender => {
+    Buckets.get(contender.class).is_within_due(@queues[contender.class].packets[0].size)
+  })
 }
 
 pub fn Egress.is_contending(self) -> Bool { not @contenders.is_empty() }

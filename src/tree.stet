@@ -29,24 +29,28 @@ pub fn full_buckets(plan: Plan) -> List<Cell> {
 
 // Starts the tick that's `elapsed` ticks after the last one. Children are refilled first, so that
 // what they have no room for is their parent's to lend in the same tick. `is_waiting` says
-// for each class whether the last tick left a packet in one of its queues.
-pub fn start_tick(plan: Plan, elapsed: Int, is_waiting: [Bool]) {
-  var from_children = List<i128>.filled(plan.classes.size, 0)
+// for each class whether the last tick left a packet in one of its queues. Returns whether any
+// class is now owed something.
+pub fn start_tick(plan: Plan, elapsed: Int, is_waiting: [Bool]) -> Bool {
+  var from_children = List<i128>.filled(plan.classes.size, 0), is_anyone_owed = false
   atomic Buckets {
     for id, class in reverse plan.classes {
       var refilled = Buckets.get(id)
       overflow = refilled.refill(elapsed, from_children[id], is_waiting[id])
       Buckets.set(id, refilled)
       if class.parent is some(parent) { from_children[parent] += overflow }
+      if refilled.owed > 0 { is_anyone_owed = true }
     }
   }
+
+  is_anyone_owed
 }
 
 // Charges a packet to all the classes of `path`, or to none, as `bucket.charge` does.
 pub fn charge(path: [ClassId], size: PacketSize, terms: Terms) -> List<Int>? {
   atomic Buckets[..path] {
     var buckets = path.map(id => Buckets.get(id))
-    if terms.within_due and buckets[0].sent_this_tick + size > buckets[0].due() { return none }
+    if terms.within_due and not buckets[0].is_within_due(size) { return none }
     paid = try bucket.charge(edit buckets, size, terms.payers)
     for i, id in path { Buckets.set(id, buckets[i]) }
     paid
