@@ -1,5 +1,6 @@
 // These tests run the real main on a simulated machine.
-import server/scenarios { CommandResult, run_command, start_command }
+import server/scenarios { CommandResult, run_command, start_command, write_file }
+import ./flows { flow }
 
 const plan_file = """
   class,parent,rate,ceiling,queue
@@ -86,4 +87,178 @@ test "a reader that goes away ends the tool with 141" with scenarios {
     process.close_output()
     expect process.wait_for_exit(1m) == 141
   })
+}
+
+// ## What classes are owed
+
+// The report mustn't depend on whether the ports race.
+fn expect_report(classes: Str, ports: [Text], report: Str) {
+  scenarios.run(main, autostart: false, () => {
+    write_file("plan.csv", "class,parent,rate,ceiling,queue\n{classes.replace(" ", "\n")}")
+    var args = "plan.csv"
+    for i, rows in ports {
+      write_file("eth{i}.csv", "tick,class,bytes\n{rows}")
+      args.add(" eth{i}.csv")
+    }
+
+    expect run_command(args) == CommandResult { stdout: report }
+    expect run_command("--repeatable {args}") == CommandResult { stdout: report }
+  })
+}
+
+test "a class below its rate loses no packet on a busy link" with scenarios {
+  classes = "link,,12500,12500, video,link,1000,3000,2 web,link,11500,12500,30"
+  ports: List<Text> = [
+    flow("web", 500, 30, ticks: 8),
+    "0,video,1500\n2,video,1500\n4,video,1500\n6,video,1500\n",
+  ]
+  report = """
+    Throughput, in bytes
+    class     rate  ceiling  mean/tick  peak/tick    sent  borrowed
+    link     12500    12500    11555.6      12500  104000         0
+      video   1000     3000      750.0       1500    6000         0
+      web    11500    12500    10888.9      12500   98000         0
+
+    Borrowing: none
+
+    Packets, and their queue delays in ticks
+    class    offered  sent  drop:full  drop:size  mean  median  p99  max
+    link         244   200         44          0   0.3       0    1    1
+      video        4     4          0          0   1.0       1    1    1
+      web        240   196         44          0   0.3       0    1    1
+
+    Starved while an ancestor had tokens to spare: none
+
+    """
+  expect_report(classes, ports, report)
+}
+
+test "a class makes up for packets that don't divide its rate" with scenarios {
+  classes = "link,,12500,12500, video,link,2900,6000, web,link,9600,12500,"
+  ports: List<Text> = [flow("web", 400, 30, ticks: 6) + flow("video", 1500, 2, ticks: 6)]
+  report = """
+    Throughput, in bytes
+    class     rate  ceiling  mean/tick  peak/tick   sent  borrowed
+    link     12500    12500    11250.0      12300  90000         0
+      video   2900     6000     2571.4       3000  18000         0
+      web     9600    12500     9000.0      10800  72000         0
+
+    Borrowing: none
+
+    Packets, and their queue delays in ticks
+    class    offered  sent  drop:full  drop:size  mean  median  p99  max
+    link         192   192          0          0   0.7       1    2    2
+      video       12    12          0          0   0.5       0    1    1
+      web        180   180          0          0   0.7       1    2    2
+
+    Starved while an ancestor had tokens to spare: none
+
+    """
+  expect_report(classes, ports, report)
+}
+
+test "a class's ports share what it's owed" with scenarios {
+  classes = "link,,12500,12500, video,link,1000,3000, web,link,11500,12500,"
+  ports: List<Text> = [
+    flow("web", 500, 30, ticks: 6),
+    flow("video", 1500, 2),
+    flow("video", 1500, 2),
+  ]
+  report = """
+    Throughput, in bytes
+    class     rate  ceiling  mean/tick  peak/tick   sent  borrowed
+    link     12500    12500    12000.0      12500  96000         0
+      video   1000     3000     1000.0       1500   6000         0
+      web    11500    12500    11250.0      12500  90000         0
+
+    Borrowing: none
+
+    Packets, and their queue delays in ticks
+    class    offered  sent  drop:full  drop:size  mean  median  p99  max
+    link         184   184          0          0   0.9       1    4    5
+      video        4     4          0          0   3.0       2    5    5
+      web        180   180          0          0   0.9       1    2    2
+
+    Starved while an ancestor had tokens to spare: none
+
+    """
+  expect_report(classes, ports, report)
+}
+
+test "a class within its rate may wait for one that's owed, and is then owed in its turn"
+    with scenarios {
+  classes = "link,,12500,12500, video,link,1000,3000, web,link,11500,12500,"
+  ports: List<Text> = [flow("web", 500, 23, ticks: 6), "0,video,1500\n3,video,1500\n"]
+  report = """
+    Throughput, in bytes
+    class     rate  ceiling  mean/tick  peak/tick   sent  borrowed
+    link     12500    12500    12000.0      12500  72000         0
+      video   1000     3000      600.0       1500   3000         0
+      web    11500    12500    11500.0      12000  69000         0
+
+    Borrowing: none
+
+    Packets, and their queue delays in ticks
+    class    offered  sent  drop:full  drop:size  mean  median  p99  max
+    link         140   140          0          0   0.0       0    1    1
+      video        2     2          0          0   1.0       1    1    1
+      web        138   138          0          0   0.0       0    1    1
+
+    Starved while an ancestor had tokens to spare: none
+
+    """
+  expect_report(classes, ports, report)
+}
+
+test "a class whose queues have emptied is owed nothing" with scenarios {
+  classes = "link,,12500,12500, bulk,link,1000,12500, web,link,11500,12500,"
+  ports: List<Text> = ["0,bulk,1500\n" + "20,bulk,1500\n".repeat(4), "20,web,500\n".repeat(23)]
+  report = """
+    Throughput, in bytes
+    class    rate  ceiling  mean/tick  peak/tick   sent  borrowed
+    link    12500    12500      863.6      11500  19000         0
+      bulk   1000    12500      340.9       6000   7500         0
+      web   11500    12500    11500.0      11500  11500         0
+
+    Borrowing: none
+
+    Packets, and their queue delays in ticks
+    class   offered  sent  drop:full  drop:size  mean  median  p99  max
+    link         28    28          0          0   0.1       0    1    1
+      bulk        5     5          0          0   0.8       1    1    1
+      web        23    23          0          0   0.0       0    0    0
+
+    Starved while an ancestor had tokens to spare: none
+
+    """
+  expect_report(classes, ports, report)
+}
+
+test "a class is owed its rate below a parent, too" with scenarios {
+  classes = "link,,12500,12500, office,link,500,3000, mail,office,500,3000, "
+    + "guests,link,12000,12500, web,guests,12000,12500,"
+  ports: List<Text> = [flow("web", 500, 25, ticks: 7), flow("mail", 1500, 2)]
+  report = """
+    Throughput, in bytes
+    class      rate  ceiling  mean/tick  peak/tick   sent  borrowed
+    link      12500    12500    11312.5      12500  90500         0
+      office    500     3000      500.0       1500   3000         0
+        mail    500     3000      500.0       1500   3000         0
+      guests  12000    12500    10937.5      12500  87500         0
+        web   12000    12500    10937.5      12500  87500         0
+
+    Borrowing: none
+
+    Packets, and their queue delays in ticks
+    class     offered  sent  drop:full  drop:size  mean  median  p99  max
+    link          177   177          0          0   0.2       0    2    5
+      office        2     2          0          0   3.5       2    5    5
+        mail        2     2          0          0   3.5       2    5    5
+      guests      175   175          0          0   0.1       0    1    1
+        web       175   175          0          0   0.1       0    1    1
+
+    Starved while an ancestor had tokens to spare: none
+
+    """
+  expect_report(classes, ports, report)
 }

@@ -1,3 +1,4 @@
+import ./flows { flow }
 import ./plan as plans
 import ./starvation { Cause, Starved }
 import ./trace as traces { Packet }
@@ -5,11 +6,6 @@ import ./trace as traces { Packet }
 // `rows` are separated by spaces, and each is class,parent,rate,ceiling,queue.
 fn plan_of(rows: Str) -> Plan {
   plans.parse("class,parent,rate,ceiling,queue\n{rows.replace(" ", "\n")}")
-}
-
-// Returns the rows of `count` packets in each of the first `ticks` ticks.
-fn flow(class: Str, size: Int, count: Size, ticks: Size = 1) -> Text {
-  List.filled_by(ticks, tick => "{tick},{class},{size}\n".repeat(count)).join("")
 }
 
 fn traces_of(plan: Plan, ports: [Text]) -> List<Trace> {
