@@ -1,6 +1,7 @@
 # Notes
 
-## Open questions about the spec
+## Questions about the spec
+None is open. The owner has accepted these answers, so they're settled.
 - **Do the ports need threads of their own?** They are concurrent tasks on one core, which give way
   to each other after each packet. Nearly all of a port's work is on the shared tree, so in a trial
   threads were 18 times slower, and the one that started first took 98% of the tokens.
