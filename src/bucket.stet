@@ -43,7 +43,7 @@ pub fn Bucket.due(self) -> Int { @income + @owed }
 pub fn Bucket.is_within_due(self, size: PacketSize) -> Bool { @sent_this_tick + size <= @due() }
 
 // Starts the tick that's `elapsed` ticks after the last one. It adds that many ticks' income and
-// what overflunpaid from the children, and returns what doesn't fit, for the parent.
+// what overflowed from the children, and returns what doesn't fit, for the parent.
 // `is_waiting` says whether the last tick left a packet in one of the class's own queues.
 pub fn Bucket.refill(edit self, elapsed: Int, from_children: i128, is_waiting: Bool) -> i128 {
   require elapsed >= 1, from_children >= 0
