@@ -40,9 +40,10 @@ None is open. The owner has accepted these answers, so they're settled.
 - In each tick, classes first send within their dues, then spend what they've saved, and then
   borrow, from the deepest lenders first. A packet may be paid for partly by each of several buckets.
 - A dropped packet isn't waiting, so a class is owed nothing for it.
-- In each of those steps, queues that compete get equal bytes, to within the largest packet, whatever
-  their rates. A class that's waiting on two ports has two queues, and so two shares. Who goes first
-  is drawn by lot, from a fixed seed.
+- In each of those steps, queues that compete get equal bytes, to within two of the largest packets,
+  whatever their rates. While some class is owed something, a packet that's beyond its class's due
+  doesn't count as one of those in the first step. A class that's waiting on two ports has two
+  queues, and so two shares. Who goes first is drawn by lot, from a fixed seed.
 - Each queue is first in, first out, and a full one drops the packet that's arriving.
 - A trace may be in any order. Its packets of one tick arrive in the order of their rows.
 - A plan needs exactly one root, whose rate is above 0. A child's ceiling may be above its parent's,

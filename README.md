@@ -121,5 +121,5 @@ These are only tested:
 At run time, it's checked that no tick ends with a packet that its class could still have sent, for
 the smallest packet at the front of each class's queues.
 
-Four million packets on 8 ports, through an overloaded tree of 1,021 classes, take about 14 seconds
-and 300 MB. Ticks in which no packet is waiting are skipped.
+Four million packets on 8 ports, through an overloaded tree of 1,021 classes, take about 17 seconds
+and 400 MB. Ticks in which no packet is waiting are skipped.
