@@ -1,8 +1,9 @@
+import ./bucket { Bucket }
 import ./flows {
   Burst, Bursts, ClassSeeds, SmallPositive, flow, generated_plan, generated_traces, plan_of,
   traces_of,
 }
-import ./referee { judge_run, recorded_ticks }
+import ./referee { Referee }
 import ./starvation { Cause, Starved }
 import ./trace { Packet }
 
@@ -155,8 +156,12 @@ test "the smallest packet on any port is the one that an ancestor has to have ro
 
 // ## Generated plans and traces
 
+fn all_buckets(plan: Plan) -> List<Bucket> {
+  List.filled_by(plan.classes.size, id => Buckets.get(id))
+}
+
 fn are_buckets_sound(plan: Plan) -> Bool {
-  buckets = List.filled_by(plan.classes.size, id => Buckets.get(id))
+  buckets = all_buckets(plan)
   var children_charged = buckets.map(_ => 0), children_sent = buckets.map(_ => 0)
   for id, class in reverse plan.classes {
     bucket = buckets[id]
@@ -339,7 +344,50 @@ test "a waiting class is never a packet behind its rate, whatever the packets' s
   }
 }
 
-test "every class gets its due before any gets more, in any order of the ports" (
+data Send { class: ClassId, size: Int }
+data Tick { sends: List<Send>, is_anyone_owed: Bool }
+
+fn Tick.sent_by(self, class: ClassId) -> Int {
+  @sends.sum(send => if send.class == class { send.size } else { 0 })
+}
+
+// Returns what was charged, in order, in each tick that the test's one run didn't skip. The root's
+// refill is the last of a tick.
+fn recorded_ticks(plan: Plan) -> List<Tick> {
+  var ticks = List<Tick>(), owed = plan.classes.map(_ => 0), charged = plan.classes.map(_ => 0)
+  for call in Buckets.set.calls {
+    (class, bucket) = (call.args.class, call.args.bucket)
+    if bucket.sent_this_tick == 0 {
+      owed[class] = bucket.owed
+      if class == 0 {
+        ticks.push(Tick { sends: [], is_anyone_owed: owed.sum() > 0 })
+      }
+    } else if plan.classes[class].is_leaf {
+      ticks[ticks.size - 1].sends.push(Send { class, size: bucket.charged - charged[class] })
+      charged[class] = bucket.charged
+    }
+  }
+
+  ticks
+}
+
+// ## Runs that the referee follows
+
+fn judge_run(plan: Plan, ports: [Trace], mode: Mode) {
+  var cells = tree.full_buckets(plan), referee = Referee(plan, ports)
+  with Buckets = edit cells {
+    with Buckets = edit referee {
+      _ = always(
+        () => are_buckets_sound(plan) and Buckets.accounts_for_every_token(all_buckets(plan)),
+        () => simulate(only: [], () => drain(plan, ports, mode)),
+      )
+    }
+  }
+
+  referee.judge_end()
+}
+
+test "every class gets its due first, and every token is accounted for, in any order of the ports" (
   seeds: ClassSeeds,
   a: Bursts,
   b: Bursts,
@@ -348,7 +396,5 @@ test "every class gets its due before any gets more, in any order of the ports" 
   plan = generated_plan(seeds)
   odd = a.map(burst => Burst { ..burst, size: burst.size.round_up(2) - 1 })
   even = b.map(burst => Burst { ..burst, size: burst.size.round_up(2) })
-  ports = generated_traces(plan, [odd, even])
-  _ = simulate(only: [], () => run(plan, ports, mode))
-  judge_run(plan, ports, recorded_ticks(plan))
+  judge_run(plan, generated_traces(plan, [odd, even]), mode)
 }
