@@ -1,4 +1,5 @@
 // Makes plans and traces for the tests.
+import random
 import ./plan { Plan }
 import ./trace { Trace }
 
@@ -62,4 +63,43 @@ pub fn generated_traces(plan: Plan, ports: [Bursts]) -> List<Trace> {
         .join("")
     ),
   )
+}
+
+// ## Crowded runs
+
+// Stet's generated values lean toward small plans, in which few queues compete. This draws a deeper
+// tree, with ceilings that range from less than a packet to dozens of them.
+pub fn crowded_plan(edit rng: random.Rng) -> Plan {
+  size = rng.between(4, 9)
+  parents = List.filled_by(size, i => rng.between(max(i - 4, 0), max(i - 1, 0)))
+  var rates = List.filled_by(size, _ => if rng.chance(0.4) { 0 } else { rng.between(1, 20) })
+  var rows = List<Text>()
+  rates[0] += 1
+  for i in reverse 0..size {
+    parent = if i == 0 { "" } else { "c{parents[i]}" }
+    headroom = rng.below(if rng.chance(0.4) { 10 } else { 120 })
+    queue = if parents.has(i) { "" } else { "{rng.between(1, 20)}" }
+    rows.push("c{i},{parent},{rates[i]},{rates[i] + headroom},{queue}")
+    if i > 0 { rates[parents[i]] += rates[i] }
+  }
+
+  plan_of(rows.join(" "))
+}
+
+// Draws the traces of three ports, which have no size of packet in common. They have two busy
+// spells, and the second may begin before the queues have drained, or after an idle stretch.
+pub fn crowded_traces(plan: Plan, edit rng: random.Rng) -> List<Trace> {
+  leaves = plan.classes.filter(class => class.is_leaf)
+  size_count = rng.between(1, 6)
+  second_spell = rng.between(4, 20)
+  var ports = List<Text>.filled(3, "")
+  for _ in 0..rng.between(4, 24) {
+    port = rng.below(3)
+    tick = rng.below(4) + if rng.chance(0.3) { second_spell } else { 0 }
+    leaf = leaves[rng.below(leaves.size)]
+    size = 3 * rng.below(size_count) + port + 1
+    ports[port].add("{tick},{leaf.name},{size}\n".repeat(rng.between(1, 16)))
+  }
+
+  traces_of(plan, ports)
 }

@@ -16,10 +16,17 @@ pub shared type Referee {
   owed: List<Int>,
   sent: List<Int>,  // In this tick.
   within_rate: List<ClassId> = [],  // The leaves whose packets fitted their rates in this tick.
-  largest_competing: Int = 0,  // The largest packet that has been ready within a due in this tick.
+  largest: Int = 0,  // The largest packet that has been first in a queue in this tick.
+  largest_due: Int = 0,  // The same, of those that were within a due.
 }
 
-type Queue { sizes: List<Int> = [], sent: Int = 0 }
+// A part of a tick. They come in the order of their numbers, and the loans follow these two.
+type Step = Size
+const due_step = 0
+const saved_step = 1
+
+type Queue { sizes: List<Int> = [], sent_by_step: Map<Step, Int> = Map() }
+data Ready { step: Step, sent_in_step: Int }
 
 // No two ports may have packets of the same size, since the size tells which port sent one.
 pub fn Referee.new(plan: Plan, ports: [Trace]) -> Referee {
@@ -125,7 +132,7 @@ fn Referee.admit(edit self, packet: Packet, port: Int) {
 }
 
 fn Referee.end_tick(edit self) {
-  expect @sent_by_entitled().is_empty()
+  expect @ready_queues().is_empty()
   if @owed.sum() == 0 { expect @within_rate.all(id => @waiting_bytes(id) == 0) }
 
   for id in @leaves() {
@@ -133,9 +140,10 @@ fn Referee.end_tick(edit self) {
     @owed[id] = if @waiting_bytes(id) > 0 { short } else { 0 }
   }
 
-  @largest_competing = 0
+  @largest = 0
+  @largest_due = 0
   for edit sent in @sent { sent = 0 }
-  for key in @queues.keys() { @queues[key].sent = 0 }
+  for key in @queues.keys() { @queues[key].sent_by_step.clear() }
 }
 
 // ## Who may send
@@ -146,34 +154,60 @@ fn Referee.fits_ceilings(self, class: ClassId, size: Int) -> Bool {
   @plan.path(class).all(id => @sent[id] + size <= @plan.classes[id].ceiling)
 }
 
-// Returns what has been sent in this tick by each queue that could still send within its due. It
-// doesn't look at tokens, so a lack of them is no excuse for a due that isn't met.
-fn Referee.sent_by_entitled(self) -> List<Int> {
-  @queues.filter_map(((class, _), queue) => {
-    size = try queue.sizes.first()
-    if @sent[class] + size > @due(class) or not @fits_ceilings(class, size) { return none }
-    queue.sent
-  })
-}
-
-fn Referee.judge_send(edit self, class: ClassId, size: Int) {
-  expect @fits_ceilings(class, size)
-  entitled = @sent_by_entitled()
-  for (rival, _), queue in @queues {
-    if queue.sizes.first() is some(next) and @sent[rival] + next <= @due(rival) {
-      @largest_competing = max(@largest_competing, next)
+// Returns the earliest step of a tick in which the packet could go now. A lack of tokens is no
+// excuse for a due that isn't met.
+fn Referee.earliest_step(self, class: ClassId, size: Int) -> Step? {
+  if not @fits_ceilings(class, size) { return none }
+  if @sent[class] + size <= @due(class) { return due_step }
+  var tokens = 0
+  for id in @plan.path(class) {
+    tokens += @tokens[id]
+    if tokens >= size {
+      return if id == class { saved_step } else { @loan_step(id) }
     }
   }
 
-  if @sent[class] + size > @due(class) { expect entitled.is_empty() }
+  none
+}
+
+// The deeper the lender, the earlier the step.
+fn Referee.loan_step(self, lender: ClassId) -> Step {
+  saved_step + 1 + @plan.classes.size - @plan.path(lender).size
+}
+
+// Returns an entry for each queue that could send its first packet now.
+fn Referee.ready_queues(self) -> List<Ready> {
+  @queues.filter_map(((class, _), queue) => {
+    step = try @earliest_step(class, try queue.sizes.first())
+    Ready { step, sent_in_step: queue.sent_by_step.get(step) else 0 }
+  })
+}
+
+fn Referee.note_largest_packets(edit self) {
+  for (class, _), queue in @queues {
+    size = queue.sizes.first() else continue
+    @largest = max(@largest, size)
+    if @sent[class] + size <= @due(class) { @largest_due = max(@largest_due, size) }
+  }
+}
+
+fn Referee.judge_send(edit self, class: ClassId, size: Int) {
+  step = @earliest_step(class, size) else panic("it's above a ceiling, or can't be paid for")
+  ready = @ready_queues()
+  expect ready.all(rival => rival.step >= step)
+
+  @note_largest_packets()
   @pay(class, size)
   for id in @plan.path(class) { @sent[id] += size }
   edit queue = @queues[(class, @port_of_size[size])]
   expect queue.sizes.remove(0) == size
-  queue.sent += size
+  queue.sent_by_step.get_or_insert(step, 0) += size
 
   // A round may start with queues almost a packet apart, and one of them has to go first.
-  largest_packet = @port_of_size.keys().max() else panic("a packet was just sent")
-  packet = if @owed.sum() > 0 { @largest_competing } else { largest_packet }
-  expect entitled.all(sent => queue.sent - sent < 2 * packet)
+  packet = if step == due_step and @owed.sum() > 0 { @largest_due } else { @largest }
+  for rival in ready {
+    if rival.step == step {
+      expect queue.sent_by_step[step] - rival.sent_in_step < 2 * packet
+    }
+  }
 }

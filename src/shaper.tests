@@ -1,7 +1,7 @@
 import ./bucket { Bucket }
 import ./flows {
-  Burst, Bursts, ClassSeeds, SmallPositive, flow, generated_plan, generated_traces, plan_of,
-  traces_of,
+  Burst, Bursts, ClassSeeds, SmallPositive, crowded_plan, crowded_traces, flow, generated_plan,
+  generated_traces, plan_of, traces_of,
 }
 import ./referee { Referee }
 import ./starvation { Cause, Starved }
@@ -387,7 +387,7 @@ fn judge_run(plan: Plan, ports: [Trace], mode: Mode) {
   referee.judge_end()
 }
 
-test "every class gets its due first, and every token is accounted for, in any order of the ports" (
+test "the referee accepts every packet, in any order of the ports" (
   seeds: ClassSeeds,
   a: Bursts,
   b: Bursts,
@@ -397,4 +397,10 @@ test "every class gets its due first, and every token is accounted for, in any o
   odd = a.map(burst => Burst { ..burst, size: burst.size.round_up(2) - 1 })
   even = b.map(burst => Burst { ..burst, size: burst.size.round_up(2) })
   judge_run(plan, generated_traces(plan, [odd, even]), mode)
+}
+
+test "the referee accepts every packet where many queues compete" (seed: u16, mode: Mode) {
+  var rng = random.new(seed)
+  plan = crowded_plan(edit rng)
+  judge_run(plan, crowded_traces(plan, edit rng), mode)
 }
