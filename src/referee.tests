@@ -1,6 +1,7 @@
 // Follows a run as it happens, and judges it by the rules in README.md and NOTES.md. It has queues,
 // dues and tokens of its own, and learns just one thing from the run: which packet was sent next.
 import ./bucket { Bucket }
+import ./history { Departure, History }
 import ./plan { ClassId, Plan }
 import ./trace { Packet, Trace }
 import ./tree { Buckets }
@@ -10,6 +11,7 @@ pub shared type Referee {
   ports: List<Trace>,
   port_of_size: Map<Int, Int>,
   queues: Map<(ClassId, Int), Queue> = Map(),  // By class and port.
+  history: History = History {},
   tick: Int = -1,
   tokens: List<Int>,
   lost_tokens: Int = 0,  // Those that overflowed from the root.
@@ -25,7 +27,7 @@ type Step = Size
 const due_step = 0
 const saved_step = 1
 
-type Queue { sizes: List<Int> = [], sent_by_step: Map<Step, Int> = Map() }
+type Queue { packets: List<Packet> = [], sent_by_step: Map<Step, Int> = Map() }
 data Ready { step: Step, sent_in_step: Int }
 
 // No two ports may have packets of the same size, since the size tells which port sent one.
@@ -56,9 +58,10 @@ pub Referee is Buckets {
 }
 
 // Call this once the run is over.
-pub fn Referee.judge_end(edit self) {
+pub fn Referee.judge_end(edit self, report: Str) {
   @end_tick()
   expect @next_busy_tick() is none
+  @history.judge_report(@plan, report)
 }
 
 // ## Tokens
@@ -90,11 +93,16 @@ fn Referee.earn_one_tick(edit self) {
   }
 }
 
-fn Referee.pay(edit self, class: ClassId, size: Int) {
+// Returns the class that paid for each byte.
+fn Referee.pay(edit self, class: ClassId, size: Int) -> List<ClassId> {
+  var payers = List<ClassId>()
   for _ in 0..size {
     payer = @plan.path(class).first_where(id => @tokens[id] > 0) else panic("no token was left")
     @tokens[payer] -= 1
+    payers.push(payer)
   }
+
+  payers
 }
 
 // ## Ticks
@@ -102,11 +110,13 @@ fn Referee.pay(edit self, class: ClassId, size: Int) {
 fn Referee.leaves(self) -> List<ClassId> { @ids().filter(id => @plan.classes[id].is_leaf) }
 
 fn Referee.waiting_bytes(self, class: ClassId) -> Int {
-  @queues.map((key, queue) => if key.0 == class { queue.sizes.sum() } else { 0 }).sum()
+  @queues
+    .map((key, queue) => if key.0 == class { queue.packets.sum(packet => packet.size) } else { 0 })
+    .sum()
 }
 
 fn Referee.next_busy_tick(self) -> Int? {
-  if @queues.any((_, queue) => not queue.sizes.is_empty()) { return @tick + 1 }
+  if @queues.any((_, queue) => not queue.packets.is_empty()) { return @tick + 1 }
   @ports.filter_map(trace => trace.packets.first_where(packet => packet.tick > @tick)?.tick).min()
 }
 
@@ -124,10 +134,14 @@ fn Referee.start_tick(edit self) {
 }
 
 fn Referee.admit(edit self, packet: Packet, port: Int) {
+  @history.offered.push(packet)
   edit queue = @queues.get_or_insert((packet.class, port), Queue {})
-  if @plan.path(packet.class).all(id => packet.size <= @plan.classes[id].ceiling)
-      and queue.sizes.size < @plan.classes[packet.class].queue_limit {
-    queue.sizes.push(packet.size)
+  if @plan.path(packet.class).any(id => packet.size > @plan.classes[id].ceiling) {
+    @history.too_large.push(packet)
+  } else if queue.packets.size == @plan.classes[packet.class].queue_limit {
+    @history.met_full_queue.push(packet)
+  } else {
+    queue.packets.push(packet)
   }
 }
 
@@ -178,14 +192,14 @@ fn Referee.loan_step(self, lender: ClassId) -> Step {
 // Returns an entry for each queue that could send its first packet now.
 fn Referee.ready_queues(self) -> List<Ready> {
   @queues.filter_map(((class, _), queue) => {
-    step = try @earliest_step(class, try queue.sizes.first())
+    step = try @earliest_step(class, try queue.packets.first()?.size)
     Ready { step, sent_in_step: queue.sent_by_step.get(step) else 0 }
   })
 }
 
 fn Referee.note_largest_packets(edit self) {
   for (class, _), queue in @queues {
-    size = queue.sizes.first() else continue
+    size = queue.packets.first()?.size else continue
     @largest = max(@largest, size)
     if @sent[class] + size <= @due(class) { @largest_due = max(@largest_due, size) }
   }
@@ -197,17 +211,19 @@ fn Referee.judge_send(edit self, class: ClassId, size: Int) {
   expect ready.all(rival => rival.step >= step)
 
   @note_largest_packets()
-  @pay(class, size)
+  payers = @pay(class, size)
   for id in @plan.path(class) { @sent[id] += size }
   edit queue = @queues[(class, @port_of_size[size])]
-  expect queue.sizes.remove(0) == size
+  packet = queue.packets.remove(0)
+  expect packet.size == size
+  @history.departures.push(Departure { packet, tick: @tick, payers })
   queue.sent_by_step.get_or_insert(step, 0) += size
 
   // A round may start with queues almost a packet apart, and one of them has to go first.
-  packet = if step == due_step and @owed.sum() > 0 { @largest_due } else { @largest }
+  largest = if step == due_step and @owed.sum() > 0 { @largest_due } else { @largest }
   for rival in ready {
     if rival.step == step {
-      expect queue.sent_by_step[step] - rival.sent_in_step < 2 * packet
+      expect queue.sent_by_step[step] - rival.sent_in_step < 2 * largest
     }
   }
 }

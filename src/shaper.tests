@@ -4,6 +4,7 @@ import ./flows {
   generated_traces, plan_of, traces_of,
 }
 import ./referee { Referee }
+import ./report
 import ./starvation { Cause, Starved }
 import ./trace { Packet }
 
@@ -375,19 +376,19 @@ fn recorded_ticks(plan: Plan) -> List<Tick> {
 
 fn judge_run(plan: Plan, ports: [Trace], mode: Mode) {
   var cells = tree.full_buckets(plan), referee = Referee(plan, ports)
-  with Buckets = edit cells {
+  results = with Buckets = edit cells {
     with Buckets = edit referee {
-      _ = always(
+      always(
         () => are_buckets_sound(plan) and Buckets.accounts_for_every_token(all_buckets(plan)),
         () => simulate(only: [], () => drain(plan, ports, mode)),
       )
     }
   }
 
-  referee.judge_end()
+  referee.judge_end(report.render(plan, results))
 }
 
-test "the referee accepts every packet, in any order of the ports" (
+test "the referee accepts every packet and the report, in any order of the ports" (
   seeds: ClassSeeds,
   a: Bursts,
   b: Bursts,
@@ -399,7 +400,10 @@ test "the referee accepts every packet, in any order of the ports" (
   judge_run(plan, generated_traces(plan, [odd, even]), mode)
 }
 
-test "the referee accepts every packet where many queues compete" (seed: u16, mode: Mode) {
+test "the referee accepts every packet and the report, where many queues compete" (
+  seed: u16,
+  mode: Mode,
+) {
   var rng = random.new(seed)
   plan = crowded_plan(edit rng)
   judge_run(plan, crowded_traces(plan, edit rng), mode)

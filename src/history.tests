@@ -1,0 +1,77 @@
+// What the referee saw happen to each packet, and the report that should come of it.
+import ./plan { ClassId, Plan }
+import ./trace { Packet }
+
+// `payers` has the class that paid for each of its bytes.
+pub data Departure { packet: Packet, tick: Int, payers: List<ClassId> }
+
+pub data History {
+  offered: List<Packet> = [],
+  departures: List<Departure> = [],
+  met_full_queue: List<Packet> = [],
+  too_large: List<Packet> = [],
+}
+
+// Keeps just the packets of a class and its descendants.
+fn History.below(self, plan: Plan, class: ClassId) -> History {
+  History {
+    offered: @offered.filter(packet => plan.path(packet.class).has(class)),
+    departures: @departures.filter(sent => plan.path(sent.packet.class).has(class)),
+    met_full_queue: @met_full_queue.filter(packet => plan.path(packet.class).has(class)),
+    too_large: @too_large.filter(packet => plan.path(packet.class).has(class)),
+  }
+}
+
+// Whatever wasn't dropped has to have been sent, so this doesn't look at the departures.
+fn History.sent_bytes(self) -> Int {
+  @offered.sum(packet => packet.size) - (@met_full_queue + @too_large).sum(packet => packet.size)
+}
+
+fn History.paid_by(self, lender: ClassId) -> Int {
+  @departures.sum(sent => sent.payers.count(payer => payer == lender))
+}
+
+// Returns the mean and the peak.
+fn History.bytes_per_tick(self) -> Text {
+  last = @departures.last() else return "- 0"
+  mean = F64(@sent_bytes()) / F64(last.tick - @offered[0].tick + 1)
+  ticks = @departures.group_by(sent => sent.tick).values()
+  peak = ticks.map(tick => tick.sum(sent => sent.packet.size)).max() else panic("one was sent")
+  "{mean.to_fixed(1)} {peak}"
+}
+
+// Returns the mean, the median, the p99 and the maximum.
+fn History.delays(self) -> Text {
+  delays = @departures.map(sent => sent.tick - sent.packet.tick).sorted()
+  if delays.is_empty() { return "- - - -" }
+  ranked = [50, 99, 100].map(percent => "{delays[(delays.size * percent).ceil_div(100) - 1]}")
+  "{(F64(delays.sum()) / F64(delays.size)).to_fixed(1)} {ranked.join(" ")}"
+}
+
+// Checks every figure of the report. Its layout is left to main.tests.
+pub fn History.judge_report(self, plan: Plan, report: Str) {
+  var throughput = List<Text>(), loans = List<Text>(), packets = List<Text>()
+  for id, class in plan.classes {
+    own = @below(plan, id)
+    lenders = plan.path(id)[1..].filter(lender => own.paid_by(lender) > 0)
+    totals = "{own.sent_bytes()} {lenders.sum(lender => own.paid_by(lender))}"
+    throughput.push("{class.name} {class.rate} {class.ceiling} {own.bytes_per_tick()} {totals}")
+    for lender in lenders {
+      loans.push("{class.name} {plan.classes[lender].name} {own.paid_by(lender)}")
+    }
+
+    drops = "{own.met_full_queue.size} {own.too_large.size}"
+    packets.push("{class.name} {own.offered.size} {own.departures.size} {drops} {own.delays()}")
+  }
+
+  sections = report.split_text("\n\n").map(section => rows_of(section))
+  expect sections[0] == throughput
+  expect sections[1] == loans
+  expect sections[2] == packets
+}
+
+// Leaves out the title and the header, and puts one space between the cells.
+fn rows_of(section: Str) -> List<Text> {
+  lines = section.lines()
+  lines[min(2, lines.size)..].map(line => line.words().list().join(" "))
+}
