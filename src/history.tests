@@ -5,11 +5,14 @@ import ./trace { Packet }
 // `payers` has the class that paid for each of its bytes.
 pub data Departure { packet: Packet, tick: Int, payers: List<ClassId> }
 
+pub data Flag { class: ClassId, lender: ClassId, blocker: ClassId }
+
 pub data History {
   offered: List<Packet> = [],
   departures: List<Departure> = [],
   met_full_queue: List<Packet> = [],
   too_large: List<Packet> = [],
+  flags: List<(Flag, Int)> = [],  // Each with its tick.
 }
 
 // Keeps just the packets of a class and its descendants.
@@ -65,9 +68,15 @@ pub fn History.judge_report(self, plan: Plan, report: Str) {
   }
 
   sections = report.split_text("\n\n").map(section => rows_of(section))
-  expect sections[0] == throughput
-  expect sections[1] == loans
-  expect sections[2] == packets
+  expect sections == [throughput, loans, packets, @starved_rows(plan)]
+}
+
+fn History.starved_rows(self, plan: Plan) -> List<Text> {
+  by_flag = @flags.sorted_by(((flag, _)) => flag.class).group_by(((flag, _)) => flag)
+  by_flag.map((flag, ticks) => {
+    names = [flag.class, flag.lender, flag.blocker].map(id => plan.classes[id].name)
+    "{names.join(" ")} {ticks.size} {ticks[0].1}"
+  })
 }
 
 // Leaves out the title and the header, and puts one space between the cells.

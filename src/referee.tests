@@ -1,7 +1,7 @@
 // Follows a run as it happens, and judges it by the rules in README.md and NOTES.md. It has queues,
 // dues and tokens of its own, and learns just one thing from the run: which packet was sent next.
 import ./bucket { Bucket }
-import ./history { Departure, History }
+import ./history { Departure, Flag, History }
 import ./plan { ClassId, Plan }
 import ./trace { Packet, Trace }
 import ./tree { Buckets }
@@ -150,6 +150,7 @@ fn Referee.end_tick(edit self) {
   if @owed.sum() == 0 { expect @within_rate.all(id => @waiting_bytes(id) == 0) }
 
   for id in @leaves() {
+    if @flag_for(id) is some(flag) { @history.flags.push((flag, @tick)) }
     short = min(max(@due(id) - @sent[id], 0), @plan.classes[id].ceiling)
     @owed[id] = if @waiting_bytes(id) > 0 { short } else { 0 }
   }
@@ -226,4 +227,31 @@ fn Referee.judge_send(edit self, class: ClassId, size: Int) {
       expect queue.sent_by_step[step] - rival.sent_in_step < 2 * largest
     }
   }
+}
+
+// ## Starvation
+
+// Returns the packets that are first in the class's queues, or that this tick dropped as too large.
+fn Referee.unsent(self, class: ClassId) -> List<Packet> {
+  fronts = @queues.filter_map((_, queue) => queue.packets.first())
+  dropped = @history.too_large.filter(packet => packet.tick == @tick)
+  (fronts + dropped).filter(packet => packet.class == class)
+}
+
+fn Referee.could_pay(self, lender: ClassId, size: Int) -> Bool {
+  @fits_ceilings(lender, size) and @plan.path(lender).sum(id => @tokens[id]) >= size
+}
+
+// Call this at the end of a tick.
+fn Referee.flag_for(self, class: ClassId) -> Flag? {
+  is_about_to_overflow = @tokens[class] + @plan.classes[class].rate > @capacity(class)
+  if @sent[class] > 0 and not is_about_to_overflow { return none }
+  unsent = @unsent(class)
+  path = @plan.path(class)
+  lender = try path[1..].first_where(id => unsent.any(packet => @could_pay(id, packet.size)))
+
+  // The report tells the user to raise this ceiling, so it has to be in the way of every packet.
+  blocker = path.first_where(id => @plan.classes[id].parent == lender) else panic("it's above")
+  expect unsent.all(packet => @sent[blocker] + packet.size > @plan.classes[blocker].ceiling)
+  Flag { class, lender, blocker }
 }

@@ -155,6 +155,15 @@ test "the smallest packet on any port is the one that an ancestor has to have ro
   expect got["web"].starved().size == 1
 }
 
+test "what an ancestor has to spare includes what it could borrow" {
+  got = shape("link,,100,100, office,link,0,30, web,office,0,20,", [
+    flow("web", 20, 3) + "3,web,25\n",
+  ])
+  expect got["web"].tally.borrowed[1] == 30  // That's all that the office ever has.
+  expect got["web"].starved()
+    == [(Cause { lender: 1, blocker: 2 }, Starved { ticks: 1, first_tick: 3 })]
+}
+
 // ## Generated plans and traces
 
 fn all_buckets(plan: Plan) -> List<Bucket> {
