@@ -48,3 +48,74 @@ test "only the queue column may be left out, and a misspelled one is noticed" {
   expect refusal("a,,5,5,9", "class,parent,rate,ceiling,qeue")
     == "the header has an unknown column \"qeue\""
 }
+
+// ## Generated rows
+
+type Small = Int where 0 <= it <= 5
+
+// Row i is for the class "c{i}". Its parent may be any class, itself, or one that doesn't exist.
+data RowSeed { parent: Small?, rate: Small, ceiling: Small }
+type RowSeeds = List<RowSeed> where it.size <= 5
+
+fn csv_of(rows: [RowSeed]) -> Text {
+  var text = "class,parent,rate,ceiling\n"
+  for i, row in rows {
+    text.add("c{i},{row.parent.map(parent => "c{parent}") else ""},{row.rate},{row.ceiling}\n")
+  }
+
+  text
+}
+
+// Returns the row and those of its ancestors, or none if they don't lead to a root.
+fn lineage(rows: [RowSeed], row: Int) -> List<Int>? {
+  var found: List<Int> = [row]
+  while rows[found[found.size - 1]].parent is some(parent) {
+    if parent >= rows.size or found.has(parent) { return none }
+    found.push(parent)
+  }
+
+  found
+}
+
+fn is_valid(rows: [RowSeed]) -> Bool {
+  [root] = rows.filter(row => row.parent is none) else return false
+  for i, row in rows {
+    promised = rows.filter(child => child.parent == i).sum(child => Int(child.rate))
+    if lineage(rows, i) is none or not (promised <= row.rate <= row.ceiling) { return false }
+  }
+
+  root.rate > 0
+}
+
+fn judge_parse(rows: [RowSeed]) {
+  plan = parse(csv_of(rows)) catch _ {
+    expect not is_valid(rows)
+    return
+  }
+
+  expect is_valid(rows) and plan.classes.size == rows.size
+  for i, row in rows {
+    id = plan.find("c{i}") else panic("every row is a class")
+    expect plan.classes[id].rate == row.rate and plan.classes[id].ceiling == row.ceiling
+    expect plan.path(id).map(above => plan.classes[above].name)
+      == lineage(rows, i)?.map(above => "c{above}")
+
+    // The report indents each class, so it has to come among its parent's descendants.
+    if plan.classes[id].parent is some(parent) { expect plan.path(id - 1).has(parent) }
+  }
+}
+
+test "a plan is accepted just if it's valid, and then has the tree of its rows" (rows: RowSeeds) {
+  judge_parse(rows)
+}
+
+// Few generated plans are valid, so this tries every way to give four classes their parents.
+test "so is each plan of four classes" {
+  rates: List<Small> = each([1, 5, 2, 1], [0, 0, 0, 1], [2, 2, 2, 2])
+  for choice in 0..5.pow(4) {
+    judge_parse(List.filled_by(4, i => {
+      digit = choice / 5.pow(i) % 5
+      RowSeed { parent: if digit == 4 { none } else { digit }, rate: rates[i], ceiling: 5 }
+    }))
+  }
+}
