@@ -22,6 +22,37 @@ pub data Class {
 
 // The root is first, and each class is followed by its descendants.
 pub type Plan { pub readonly classes: List<Class>, ids: Map<Text, ClassId> }
+  claim @classes.size > 0 and @classes[0].rate > 0
+  claim every id in 0..@classes.size { follows_parent(@classes, id) }
+
+  // No class promises more than it's guaranteed, or is guaranteed more than it may send.
+  claim every id, class in @classes {
+    class.promised_to_children == children_rates(@classes, id)
+      and class.promised_to_children <= class.rate <= class.ceiling
+      and class.is_leaf == (child_count(@classes, id) == 0)
+  }
+
+// Only the first class has no parent, and no class is its own ancestor.
+pub spec fn follows_parent(classes: [Class], id: Int) -> Bool {
+  require 0 <= id < classes.size
+
+  class = classes[id]
+  if class.parent is some(parent) {
+    parent < id
+      and class.depth == classes[parent].depth + 1
+      and class.largest_packet == min(class.ceiling, classes[parent].largest_packet)
+  } else {
+    id == 0 and class.depth == 0 and class.largest_packet == class.ceiling
+  }
+}
+
+pub spec fn children_rates(classes: [Class], id: Int) -> Int {
+  classes.sum(class => if class.parent == id { class.rate } else { 0 })
+}
+
+pub spec fn child_count(classes: [Class], id: Int) -> Int {
+  classes.count(class => class.parent == id)
+}
 
 pub fn Plan.find(self, name: Str) -> ClassId? { @ids.get(name) }
 
@@ -41,16 +72,15 @@ Row is csv.Csv
 
 // A row, and the names of the rows that give it as their parent.
 type Entry { line: Int, row: Row, children: List<Text> = [] }
+  claim @row.rate <= @row.ceiling
+
+// An entry, and the position of its parent's in the same list.
+type Node { entry: Entry, parent: ClassId? }
 
 pub fn parse(text: Str) -> Plan fails Invalid {
   var entries = read_entries(text)
   root = link_children(edit entries)
-  var plan = Plan { classes: [], ids: Map() }, pending: List<Text> = [root]
-  while pending.pop() is some(name) {
-    plan.add(name, entries)
-    pending.append(entries[name].children.reversed())
-  }
-
+  plan = Plan.of(in_tree_order(entries, root))
   for name, entry in entries {
     if plan.find(name) is none {
       fail invalid_line(entry.line, "the parents of \"{name}\" go round in a circle")
@@ -78,6 +108,8 @@ fn read_entries(text: Str) -> Map<Text, Entry> {
 
 // Fills in each entry's children, and returns the name of the root.
 fn link_children(edit entries: Map<Text, Entry>) -> Text {
+  claim if succeeds { entries.get(result) is some(entry) and entry.row.rate > 0 }
+
   var root: Text? = none
   for name in entries.keys() {
     Entry { line, row, .. } = copy entries[name]
@@ -97,30 +129,88 @@ fn link_children(edit entries: Map<Text, Entry>) -> Text {
   root else fail Invalid { message: "there's no root, which is a class with no parent" }
 }
 
-// Adds a class whose parent has been added.
-fn Plan.add(edit self, name: Str, entries: Map<Text, Entry>) {
-  Entry { line, row, children } = entries[name]
-  promised = children.sum(child => i128(entries[child].row.rate))
+// Returns the root and its descendants, each followed by its own.
+fn in_tree_order(entries: Map<Text, Entry>, root: Str) -> List<Node> {
+  claim is_tree(result) and result[0].entry == entries[root]
+
+  var nodes = List<Node>(), pending: List<Node> = [Node { entry: entries[root], parent: none }]
+  while pending.pop() is some(node) {
+    invariant if nodes.is_empty() {
+      pending.size == 1 and pending[0].entry == entries[root]
+    } else {
+      nodes[0].entry == entries[root]
+    }
+
+    for child in reverse node.entry.children {
+      pending.push(Node { entry: entries[child], parent: nodes.size })
+    }
+
+    nodes.push(node)
+  }
+
+  nodes
+}
+
+spec fn is_tree(nodes: [Node]) -> Bool {
+  nodes.size > 0 and every id, node in nodes {
+    if node.parent is some(parent) { parent < id } else { id == 0 }
+  }
+}
+
+// What a node's children add up to.
+type Children { count: Int = 0, rates: i128 = 0 }
+
+fn children_by_node(nodes: [Node]) -> List<Children> {
+  claim result.size == nodes.size
+  claim every id, children in result {
+    children.count == nodes.count(node => node.parent == id)
+      and children.rates
+        == nodes.sum(node => if node.parent == id { node.entry.row.rate } else { 0 })
+  }
+
+  var totals = List.filled(nodes.size, Children {})
+  for node in nodes {
+    parent = node.parent else continue
+    totals[parent].count += 1
+    totals[parent].rates += node.entry.row.rate
+  }
+
+  totals
+}
+
+fn Plan.of(nodes: [Node]) -> Plan {
+  proved require is_tree(nodes) and nodes[0].entry.row.rate > 0
+
+  children = children_by_node(nodes)
+  var classes = List<Class>(), ids = Map<Text, ClassId>()
+  for id, node in nodes {
+    classes.push(class_of(node, children[id], node.parent.map(parent => classes[parent])))
+    ids[node.entry.row.class] = id
+  }
+
+  Plan { classes, ids }
+}
+
+fn class_of(node: Node, children: Children, above: Class?) -> Class {
+  Entry { line, row, .. } = node.entry
+  promised = children.rates
   if promised > row.rate {
     fail invalid_line(line, "the children's rates add up to {promised}, which is above {row.rate}")
   }
 
-  if row.queue is not none and not children.is_empty() {
-    fail invalid_line(line, "\"{name}\" has children, so it has no queue")
+  if row.queue is not none and children.count > 0 {
+    fail invalid_line(line, "\"{row.class}\" has children, so it has no queue")
   }
 
-  parent = row.parent.map(parent_name => @ids[parent_name])
-  above = parent.map(id => @classes[id])
-  @ids[name] = @classes.size
-  @classes.push(Class {
-    name,
-    parent,
+  Class {
+    name: row.class,
+    parent: node.parent,
     depth: above.map(class => class.depth + 1) else 0,
-    is_leaf: children.is_empty(),
+    is_leaf: children.count == 0,
     rate: row.rate,
     ceiling: row.ceiling,
     promised_to_children: Int(promised),
     largest_packet: min(row.ceiling, above?.largest_packet else row.ceiling),
     queue_limit: row.queue else default_queue_limit,
-  })
+  }
 }
