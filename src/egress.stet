@@ -1,7 +1,7 @@
 // One egress port: its trace, and its own queue for each class that the trace names.
 import random
 import tasks
-import ./plan { ClassId, Plan }
+import ./plan { ClassId, ClassPath, Plan }
 import ./tally { Tally }
 import ./trace { Packet, Trace }
 import ./tree { Buckets, Terms }
@@ -12,7 +12,7 @@ pub type Phase =
   | saved                          // All its own tokens.
   | borrowing(lender_depth: Size)  // Those of its ancestors too, up to the one at this depth.
 
-type Queue { path: List<ClassId>, packets: Deque<Packet> = Deque(), tally: Tally = Tally() }
+type Queue { path: ClassPath, packets: Deque<Packet> = Deque(), tally: Tally = Tally() }
 
 // A queue that has a packet, and hasn't yet been refused in this phase.
 type Contender { class: ClassId, terms: Terms, sent_bytes: Int = 0 }
@@ -59,7 +59,7 @@ pub fn Egress.admit_arrivals(edit self, plan: Plan, tick: Int) {
 
 pub fn Egress.start_phase(edit self, phase: Phase) {
   @contenders = @backlogged.filter_map(class => {
-    Contender { class, terms: try terms_in(phase, @queues[class].path.size) }
+    Contender { class, terms: try terms_in(phase, @queues[class].path.ids.size) }
   })
 }
 
@@ -115,7 +115,7 @@ fn Queue.drain(edit self, edit contender: Contender, quota: Int, tick: Int) -> B
     contender.sent_bytes += packet.size
     @tally.count_departure(packet.tick, tick)
     for i in 1..paid.size {
-      if paid[i] > 0 { @tally.count_loan(@path[i], paid[i]) }
+      if paid[i] > 0 { @tally.count_loan(@path.ids[i], paid[i]) }
     }
 
     _ = @packets.pop_front()

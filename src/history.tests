@@ -18,10 +18,10 @@ pub data History {
 // Keeps just the packets of a class and its descendants.
 fn History.below(self, plan: Plan, class: ClassId) -> History {
   History {
-    offered: @offered.filter(packet => plan.path(packet.class).has(class)),
-    departures: @departures.filter(sent => plan.path(sent.packet.class).has(class)),
-    met_full_queue: @met_full_queue.filter(packet => plan.path(packet.class).has(class)),
-    too_large: @too_large.filter(packet => plan.path(packet.class).has(class)),
+    offered: @offered.filter(packet => plan.path(packet.class).ids.has(class)),
+    departures: @departures.filter(sent => plan.path(sent.packet.class).ids.has(class)),
+    met_full_queue: @met_full_queue.filter(packet => plan.path(packet.class).ids.has(class)),
+    too_large: @too_large.filter(packet => plan.path(packet.class).ids.has(class)),
   }
 }
 
@@ -56,7 +56,7 @@ pub fn History.judge_report(self, plan: Plan, report: Str) {
   var throughput = List<Text>(), loans = List<Text>(), packets = List<Text>()
   for id, class in plan.classes {
     own = @below(plan, id)
-    lenders = plan.path(id)[1..].filter(lender => own.paid_by(lender) > 0)
+    lenders = plan.path(id).ids[1..].filter(lender => own.paid_by(lender) > 0)
     totals = "{own.sent_bytes()} {lenders.sum(lender => own.paid_by(lender))}"
     throughput.push("{class.name} {class.rate} {class.ceiling} {own.bytes_per_tick()} {totals}")
     for lender in lenders {

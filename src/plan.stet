@@ -56,15 +56,40 @@ pub spec fn child_count(classes: [Class], id: Int) -> Int {
 
 pub fn Plan.find(self, name: Str) -> ClassId? { @ids.get(name) }
 
-// Returns the class and then all its ancestors, nearest first.
-pub fn Plan.path(self, class: ClassId) -> List<ClassId> {
-  var path: List<ClassId> = [class], current = class
+// A class and then all its ancestors, nearest first. Only `Plan.path` makes one, so no code can
+// charge a packet to just some of them.
+pub type ClassPath { pub readonly ids: List<ClassId> }
+  claim @ids.size > 0 and @ids[@ids.size - 1] == 0
+  claim every i in 0..@ids.size {
+    every j in 0..i { @ids[i] < @ids[j] }
+  }
+
+pub fn Plan.path(self, class: ClassId) -> ClassPath {
+  require class < @classes.size
+  claim terminates
+  claim result.ids[0] == class and result.ids.size == @classes[class].depth + 1
+  claim every i in 1..result.ids.size { @classes[result.ids[i - 1]].parent == result.ids[i] }
+
+  // A packet is too large for the class just if it's above one of these ceilings.
+  claim every id in result.ids { @classes[class].largest_packet <= @classes[id].ceiling }
+  claim any id in result.ids { @classes[class].largest_packet == @classes[id].ceiling }
+
+  var ids: List<ClassId> = [class], current = class
   while @classes[current].parent is some(parent) {
-    path.push(parent)
+    invariant ids.size > 0 and ids[ids.size - 1] == current
+    invariant every id in ids { current <= id <= class }
+    invariant every i in 1..ids.size { @classes[ids[i - 1]].parent == ids[i] }
+    invariant @classes[class].largest_packet <= @classes[current].largest_packet
+    invariant every id in ids { @classes[class].largest_packet <= @classes[id].ceiling }
+    invariant @classes[class].largest_packet == @classes[current].largest_packet
+      or any id in ids { @classes[class].largest_packet == @classes[id].ceiling }
+    decreases current
+
+    ids.push(parent)
     current = parent
   }
 
-  path
+  ClassPath { ids }
 }
 
 data Row { class: Text, parent: Text?, rate: Rate, ceiling: Rate, queue: QueueLimit? }

@@ -20,7 +20,7 @@ test "classes may come in any order, and are put in the tree's" {
   expect plan.classes.map(class => class.largest_packet) == [100, 80, 80, 20, 50]
   expect plan.classes[2].queue_limit == 5 and plan.classes[3].queue_limit == 1000
   expect plan.find("voice") == 3 and plan.find("video") is none
-  expect plan.path(3) == [3, 1, 0] and plan.path(0) == [0]
+  expect plan.path(3).ids == [3, 1, 0] and plan.path(0).ids == [0]
 }
 
 test refusal {
@@ -97,11 +97,11 @@ fn judge_parse(rows: [RowSeed]) {
   for i, row in rows {
     id = plan.find("c{i}") else panic("every row is a class")
     expect plan.classes[id].rate == row.rate and plan.classes[id].ceiling == row.ceiling
-    expect plan.path(id).map(above => plan.classes[above].name)
+    expect plan.path(id).ids.map(above => plan.classes[above].name)
       == lineage(rows, i)?.map(above => "c{above}")
 
     // The report indents each class, so it has to come among its parent's descendants.
-    if plan.classes[id].parent is some(parent) { expect plan.path(id - 1).has(parent) }
+    if plan.classes[id].parent is some(parent) { expect plan.path(id - 1).ids.has(parent) }
   }
 }
 

@@ -83,7 +83,7 @@ fn Referee.earn_one_tick(edit self) {
   for earner in @ids() {
     promised = @plan.classes.filter(child => child.parent == earner).sum(child => child.rate)
     var left = @plan.classes[earner].rate - promised
-    for id in @plan.path(earner) {
+    for id in @plan.path(earner).ids {
       kept = min(left, @capacity(id) - @tokens[id])
       @tokens[id] += kept
       left -= kept
@@ -97,7 +97,7 @@ fn Referee.earn_one_tick(edit self) {
 fn Referee.pay(edit self, class: ClassId, size: Int) -> List<ClassId> {
   var payers = List<ClassId>()
   for _ in 0..size {
-    payer = @plan.path(class).first_where(id => @tokens[id] > 0) else panic("no token was left")
+    payer = @plan.path(class).ids.first_where(id => @tokens[id] > 0) else panic("no token was left")
     @tokens[payer] -= 1
     payers.push(payer)
   }
@@ -136,7 +136,7 @@ fn Referee.start_tick(edit self) {
 fn Referee.admit(edit self, packet: Packet, port: Int) {
   @history.offered.push(packet)
   edit queue = @queues.get_or_insert((packet.class, port), Queue {})
-  if @plan.path(packet.class).any(id => packet.size > @plan.classes[id].ceiling) {
+  if @plan.path(packet.class).ids.any(id => packet.size > @plan.classes[id].ceiling) {
     @history.too_large.push(packet)
   } else if queue.packets.size == @plan.classes[packet.class].queue_limit {
     @history.met_full_queue.push(packet)
@@ -166,7 +166,7 @@ fn Referee.end_tick(edit self) {
 fn Referee.due(self, class: ClassId) -> Int { @plan.classes[class].rate + @owed[class] }
 
 fn Referee.fits_ceilings(self, class: ClassId, size: Int) -> Bool {
-  @plan.path(class).all(id => @sent[id] + size <= @plan.classes[id].ceiling)
+  @plan.path(class).ids.all(id => @sent[id] + size <= @plan.classes[id].ceiling)
 }
 
 // Returns the earliest step of a tick in which the packet could go now. A lack of tokens is no
@@ -175,7 +175,7 @@ fn Referee.earliest_step(self, class: ClassId, size: Int) -> Step? {
   if not @fits_ceilings(class, size) { return none }
   if @sent[class] + size <= @due(class) { return due_step }
   var tokens = 0
-  for id in @plan.path(class) {
+  for id in @plan.path(class).ids {
     tokens += @tokens[id]
     if tokens >= size {
       return if id == class { saved_step } else { @loan_step(id) }
@@ -187,7 +187,7 @@ fn Referee.earliest_step(self, class: ClassId, size: Int) -> Step? {
 
 // The deeper the lender, the earlier the step.
 fn Referee.loan_step(self, lender: ClassId) -> Step {
-  saved_step + 1 + @plan.classes.size - @plan.path(lender).size
+  saved_step + 1 + @plan.classes.size - @plan.path(lender).ids.size
 }
 
 // Returns an entry for each queue that could send its first packet now.
@@ -213,7 +213,7 @@ fn Referee.judge_send(edit self, class: ClassId, size: Int) {
 
   @note_largest_packets()
   payers = @pay(class, size)
-  for id in @plan.path(class) { @sent[id] += size }
+  for id in @plan.path(class).ids { @sent[id] += size }
   edit queue = @queues[(class, @port_of_size[size])]
   packet = queue.packets.remove(0)
   expect packet.size == size
@@ -239,7 +239,7 @@ fn Referee.unsent(self, class: ClassId) -> List<Packet> {
 }
 
 fn Referee.could_pay(self, lender: ClassId, size: Int) -> Bool {
-  @fits_ceilings(lender, size) and @plan.path(lender).sum(id => @tokens[id]) >= size
+  @fits_ceilings(lender, size) and @plan.path(lender).ids.sum(id => @tokens[id]) >= size
 }
 
 // Call this at the end of a tick.
@@ -247,7 +247,7 @@ fn Referee.flag_for(self, class: ClassId) -> Flag? {
   is_about_to_overflow = @tokens[class] + @plan.classes[class].rate > @capacity(class)
   if @sent[class] > 0 and not is_about_to_overflow { return none }
   unsent = @unsent(class)
-  path = @plan.path(class)
+  path = @plan.path(class).ids
   lender = try path[1..].first_where(id => unsent.any(packet => @could_pay(id, packet.size)))
 
   // The report tells the user to raise this ceiling, so it has to be in the way of every packet.

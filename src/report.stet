@@ -36,7 +36,7 @@ fn throughput(plan: Plan, results: [ClassResult]) -> Text {
 fn borrowing(plan: Plan, results: [ClassResult]) -> Text {
   var rows = List<List<Text>>()
   for id, class in plan.classes {
-    for lender in plan.path(id) {
+    for lender in plan.path(id).ids {
       bytes = results[id].tally.borrowed.get(lender) else continue
       rows.push([class.name, plan.classes[lender].name, "{bytes}"])
     }

@@ -206,16 +206,17 @@ test "the rules hold at every step, in any order of the ports" (
 
   for id, class in plan.classes {
     ClassResult { sent_bytes, peak, tally, .. } = results[id]
-    offered = ports.flat_map(each => each.packets.filter(packet => plan.path(packet.class).has(id)))
+    offered =
+      ports.flat_map(each => each.packets.filter(packet => plan.path(packet.class).ids.has(id)))
     dropped = tally.dropped_when_full + tally.dropped_as_too_large
     expect tally.offered == offered.size and tally.sent() + dropped == offered.size
     if dropped == 0 { expect sent_bytes == offered.sum(packet => packet.size) }
-    expect tally.borrowed.all((lender, _) => plan.path(id)[1..].has(lender))
+    expect tally.borrowed.all((lender, _) => plan.path(id).ids[1..].has(lender))
 
     // What it didn't borrow was earned, or was in the buckets of its subtree at the start.
     ticks = tally.active_ticks() else continue
     first_fill = plan.classes
-      .filter(below => plan.find(below.name) is some(below_id) and plan.path(below_id).has(id))
+      .filter(below => plan.find(below.name) is some(below_id) and plan.path(below_id).ids.has(id))
       .sum(below => below.rate + below.ceiling)
     expect sent_bytes - tally.borrowed.values().sum() <= first_fill + class.rate * (ticks - 1)
     expect peak <= class.ceiling and sent_bytes <= peak * ticks
@@ -267,14 +268,15 @@ test "a class that stays within its rate only starts to wait when some class is 
 fn model_one_queue(plan: Plan, leaf: Size, packets: [Packet]) -> (Int, List<Int>, List<Int>) {
   classes = plan.classes
   full = classes.map(class => class.rate + class.ceiling)
-  ceiling = plan.path(leaf).map(id => classes[id].ceiling).min() else panic("a path isn't empty")
+  ceiling =
+    plan.path(leaf).ids.map(id => classes[id].ceiling).min() else panic("a path isn't empty")
   var tokens = copy full, paid = classes.map(_ => 0), queue = List<Packet>(), delays = List<Int>()
   var tick = 0, sent_bytes = 0
   while not queue.is_empty() or packets.any(packet => packet.tick >= tick) {
     for id, class in classes {
       for _ in 0
           ..class.rate - classes.filter(child => child.parent == id).sum(child => child.rate) {
-        if plan.path(id).first_where(above => tokens[above] < full[above]) is some(holder) {
+        if plan.path(id).ids.first_where(above => tokens[above] < full[above]) is some(holder) {
           tokens[holder] += 1
         }
       }
@@ -288,10 +290,11 @@ fn model_one_queue(plan: Plan, leaf: Size, packets: [Packet]) -> (Int, List<Int>
 
     var room: Int = ceiling
     while not queue.is_empty()
-        and queue[0].size <= min(room, plan.path(leaf).sum(id => tokens[id])) {
+        and queue[0].size <= min(room, plan.path(leaf).ids.sum(id => tokens[id])) {
       packet = queue.remove(0)
       for _ in 0..packet.size {
-        payer = plan.path(leaf).first_where(id => tokens[id] > 0) else panic("they were counted")
+        payer =
+          plan.path(leaf).ids.first_where(id => tokens[id] > 0) else panic("they were counted")
         tokens[payer] -= 1
         paid[payer] += 1
       }
@@ -313,7 +316,7 @@ test "one queue gets just what a slow model gives it" (seeds: ClassSeeds, bursts
   first = ports[0].packets.first() else return
   (sent_bytes, delays, paid) = model_one_queue(plan, first.class, ports[0].packets)
   results = run(plan, ports)
-  path = plan.path(first.class)
+  path = plan.path(first.class).ids
   for i, id in path {
     tally = results[id].tally
     expect results[id].sent_bytes == sent_bytes and tally.sent() == delays.size

@@ -17,7 +17,7 @@ pub fn Starvation.new() -> Starvation { Starvation {} }
 pub fn Starvation.observe(edit self, plan: Plan, class: ClassId, unsent: PacketSize, tick: Int) {
   path = plan.path(class)
   at = find_lender(tree.snapshot(path), unsent) else return
-  cause = Cause { lender: path[at], blocker: path[at - 1] }
+  cause = Cause { lender: path.ids[at], blocker: path.ids[at - 1] }
   @by_cause.get_or_insert(cause, Starved { ticks: 0, first_tick: tick }).ticks += 1
 }
 

@@ -1,6 +1,6 @@
 // The buckets that all the ports share. Each function here acts on them as one step.
 import ./bucket { Bucket, PacketSize }
-import ./plan { ClassId, Plan }
+import ./plan { ClassPath, Plan }
 
 // The first argument is a ClassId, which picks one cell of a list.
 pub port Buckets {
@@ -47,16 +47,16 @@ pub fn start_tick(plan: Plan, elapsed: Int, is_waiting: [Bool]) -> Bool {
 }
 
 // Charges a packet to all the classes of `path`, or to none, as `bucket.charge` does.
-pub fn charge(path: [ClassId], size: PacketSize, terms: Terms) -> List<Int>? {
-  atomic Buckets[..path] {
-    var buckets = path.map(id => Buckets.get(id))
+pub fn charge(path: ClassPath, size: PacketSize, terms: Terms) -> List<Int>? {
+  atomic Buckets[..path.ids] {
+    var buckets = path.ids.map(id => Buckets.get(id))
     if terms.within_due and not buckets[0].is_within_due(size) { return none }
     paid = try bucket.charge(edit buckets, size, terms.payers)
-    for i, id in path { Buckets.set(id, buckets[i]) }
+    for i, id in path.ids { Buckets.set(id, buckets[i]) }
     paid
   }
 }
 
-pub fn snapshot(path: [ClassId]) -> List<Bucket> {
-  atomic Buckets[..path] { path.map(id => Buckets.get(id)) }
+pub fn snapshot(path: ClassPath) -> List<Bucket> {
+  atomic Buckets[..path.ids] { path.ids.map(id => Buckets.get(id)) }
 }

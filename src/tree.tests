@@ -1,6 +1,6 @@
 import concurrency_check
 import cores
-import ./plan as plans
+import ./plan as plans { ClassId }
 
 // The ids are link 0, office 1, web 2, voice 3 and guest 4.
 fn sample_plan() -> Plan {
@@ -52,9 +52,10 @@ type Steps = List<Step> where it.size <= 8
 
 fn take_step(plan: Plan, step: Step) -> List<Int>? {
   match step {
-    :guaranteed(leaf, size) => charge(leaf.path, size, Terms { payers: 1, within_due: true })
-    :send(leaf, size) => charge(leaf.path, size, Terms { payers: 1 })
-    :borrow(leaf, size) => charge(leaf.path, size, Terms { payers: leaf.path.size })
+    :guaranteed(leaf, size) =>
+      charge(plan.path(leaf.path[0]), size, Terms { payers: 1, within_due: true })
+    :send(leaf, size) => charge(plan.path(leaf.path[0]), size, Terms { payers: 1 })
+    :borrow(leaf, size) => charge(plan.path(leaf.path[0]), size, Terms { payers: leaf.path.size })
     :tick(waiting) => {
       _ = start_tick(plan, 1, List.filled_by(5, id => waiting.any(leaf => leaf.path[0] == id)))
       none
