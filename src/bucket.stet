@@ -84,22 +84,7 @@ pub fn charge(edit path: List<Bucket>, size: PacketSize, payers: Size) -> List<I
   require payers <= path.size
   claim (result is not none) == can_send(old path, size, payers)
   claim if result is none { path == old path }
-  claim if result is some(paid) {
-    paid.size == path.size == (old path).size
-      and every i in 0..path.size { is_charged((old path)[i], path[i], size, paid[i]) }
-  }
-
-  // Each byte costs exactly one token.
-  claim if result is some(paid) { paid.sum() == size }
-
-  // A class only borrows what neither it nor a nearer ancestor has.
-  claim if result is some(paid) {
-    every i in 0..path.size {
-      if paid[i] > 0 {
-        i < payers and every nearer in 0..i { path[nearer].tokens == 0 }
-      }
-    }
-  }
+  claim if result is some(paid) { is_path_charged(old path, path, size, payers, paid) }
 
   if not can_send(path, size, payers) { return none }
   var paid = List<Int>(), unpaid: Int = size
@@ -135,6 +120,25 @@ fn Bucket.after_charge(self, size: PacketSize, payment: Int) -> Bucket {
     peak: max(@peak, sent_this_tick),
     charged: @charged + size,
   }
+}
+
+// Each bucket was charged, and each byte cost exactly one token. A class only borrowed what neither
+// it nor a nearer ancestor had.
+pub spec fn is_path_charged(
+  before: [Bucket],
+  after: [Bucket],
+  size: Int,
+  payers: Int,
+  paid: [Int],
+) -> Bool {
+  paid.size == after.size == before.size
+    and (every i in 0..after.size { is_charged(before[i], after[i], size, paid[i]) })
+    and paid.sum() == size
+    and every i in 0..after.size {
+      if paid[i] > 0 {
+        i < payers and every nearer in 0..i { after[nearer].tokens == 0 }
+      }
+    }
 }
 
 // The packet was counted once, and the payment came out of tokens that the bucket really had.

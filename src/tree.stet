@@ -1,6 +1,6 @@
 // The buckets that all the ports share. Each function here acts on them as one step.
 import ./bucket { Bucket, PacketSize }
-import ./plan { ClassPath, Plan }
+import ./plan { ClassId, ClassPath, Plan }
 
 // The first argument is a ClassId, which picks one cell of a list.
 pub port Buckets {
@@ -48,15 +48,49 @@ pub fn start_tick(plan: Plan, elapsed: Int, is_waiting: [Bool]) -> Bool {
 
 // Charges a packet to all the classes of `path`, or to none, as `bucket.charge` does.
 pub fn charge(path: ClassPath, size: PacketSize, terms: Terms) -> List<Int>? {
+  require terms.payers <= path.ids.size
+
+  // It reads each bucket of the path once. Unless it refuses, it writes each once, and no other.
+  claim classes_read() == path.ids
+  claim classes_written() == if result is none { [] } else { path.ids }
+  claim (result is not none)
+    == (bucket.can_send(buckets_read(), size, terms.payers)
+      and (not terms.within_due or buckets_read()[0].is_within_due(size)))
+  claim if result is some(paid) {
+    bucket.is_path_charged(buckets_read(), buckets_written(), size, terms.payers, paid)
+  }
+
   atomic Buckets[..path.ids] {
-    var buckets = path.ids.map(id => Buckets.get(id))
+    var buckets = read_buckets(path.ids)
     if terms.within_due and not buckets[0].is_within_due(size) { return none }
     paid = try bucket.charge(edit buckets, size, terms.payers)
-    for i, id in path.ids { Buckets.set(id, buckets[i]) }
+    write_buckets(path.ids, buckets)
     paid
   }
 }
 
 pub fn snapshot(path: ClassPath) -> List<Bucket> {
-  atomic Buckets[..path.ids] { path.ids.map(id => Buckets.get(id)) }
+  claim classes_read() == path.ids and buckets_read() == result
+
+  atomic Buckets[..path.ids] { read_buckets(path.ids) }
 }
+
+fn read_buckets(ids: [ClassId]) -> List<Bucket> {
+  claim classes_read() == ids and buckets_read() == result and result.size == ids.size
+
+  ids.map(id => Buckets.get(id))
+}
+
+fn write_buckets(ids: [ClassId], buckets: [Bucket]) {
+  require buckets.size == ids.size
+  claim classes_written() == ids and buckets_written() == buckets
+
+  for i, id in ids { Buckets.set(id, buckets[i]) }
+}
+
+// ## What a function has read and written so far, in order
+
+spec fn classes_read() -> [Int] { Buckets.get.calls.map(call => call.args.class) }
+spec fn classes_written() -> [Int] { Buckets.set.calls.map(call => call.args.class) }
+spec fn buckets_read() -> [Bucket] { Buckets.get.calls.filter_map(call => call.result) }
+spec fn buckets_written() -> [Bucket] { Buckets.set.calls.map(call => call.args.bucket) }
