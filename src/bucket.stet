@@ -52,12 +52,7 @@ pub fn Bucket.refill(edit self, elapsed: Int, from_children: i128, is_waiting: B
   // No token is made up or lost, and none is passed on while there's room for it.
   claim @tokens + result == old @tokens + @income * elapsed + from_children
   claim result == 0 or (result > 0 and @tokens == @capacity)
-  claim @sent_this_tick == 0
-  claim has_same_settings(self, old self) and @charged == old @charged and @peak == old @peak
-
-  // A class that's waiting is owed the rest of its due, up to its ceiling.
-  spec shortfall = old @income + old @owed - old @sent_this_tick
-  claim @owed == if is_waiting and shortfall > 0 { min(shortfall, @ceiling) } else { 0 }
+  claim is_in_next_tick(old self, self, is_waiting)
 
   @owed = if is_waiting { (@due() - @sent_this_tick).clamp(0, @ceiling) } else { 0 }
   total = i128(@tokens) + i128(@income) * i128(elapsed) + from_children
@@ -150,6 +145,16 @@ spec fn is_charged(before: Bucket, after: Bucket, size: Int, payment: Int) -> Bo
     and after.tokens == before.tokens - payment
     and after.owed == before.owed
     and has_same_settings(before, after)
+}
+
+// Nothing has been sent yet. A class that's waiting is owed the rest of its due, up to its ceiling.
+pub spec fn is_in_next_tick(before: Bucket, after: Bucket, is_waiting: Bool) -> Bool {
+  shortfall = before.income + before.owed - before.sent_this_tick
+  after.sent_this_tick == 0
+    and after.charged == before.charged
+    and after.peak == before.peak
+    and has_same_settings(before, after)
+    and after.owed == if is_waiting and shortfall > 0 { min(shortfall, after.ceiling) } else { 0 }
 }
 
 spec fn has_same_settings(a: Bucket, b: Bucket) -> Bool {

@@ -1,6 +1,6 @@
 // The buckets that all the ports share. Each function here acts on them as one step.
 import ./bucket { Bucket, PacketSize }
-import ./plan { ClassId, ClassPath, Plan }
+import ./plan { Class, ClassId, ClassPath, Plan }
 
 // The first argument is a ClassId, which picks one cell of a list.
 pub port Buckets {
@@ -32,19 +32,102 @@ pub fn full_buckets(plan: Plan) -> List<Cell> {
 // for each class whether the last tick left a packet in one of its queues. Returns whether any
 // class is now owed something.
 pub fn start_tick(plan: Plan, elapsed: Int, is_waiting: [Bool]) -> Bool {
+  require elapsed >= 1, is_waiting.size == plan.classes.size
+  claim has_refilled_from(0, plan.classes, elapsed, is_waiting)
+  claim result == any written in buckets_written() { written.owed > 0 }
+
+  // The tree gains no more than its income, and all of that unless the root's bucket is full.
+  claim has_gained_its_income(elapsed)
+
+  atomic Buckets { refill_all(plan, elapsed, is_waiting) }
+}
+
+fn refill_all(plan: Plan, elapsed: Int, is_waiting: [Bool]) -> Bool {
+  require elapsed >= 1, is_waiting.size == plan.classes.size
+  claim has_refilled_from(0, plan.classes, elapsed, is_waiting)
+  claim result == any written in buckets_written() { written.owed > 0 }
+  claim has_gained_its_income(elapsed)
+
   var from_children = List<i128>.filled(plan.classes.size, 0), is_anyone_owed = false
-  atomic Buckets {
-    for id, class in reverse plan.classes {
-      var refilled = Buckets.get(id)
-      overflow = refilled.refill(elapsed, from_children[id], is_waiting[id])
-      Buckets.set(id, refilled)
-      if class.parent is some(parent) { from_children[parent] += overflow }
-      if refilled.owed > 0 { is_anyone_owed = true }
+  for id, class in reverse plan.classes {
+    invariant from_children.size == plan.classes.size
+    invariant has_refilled_from(id, plan.classes, elapsed, is_waiting)
+    invariant every left in 0..id {
+      from_children[left] == overflow_into(left, plan.classes, buckets_read(), elapsed)
     }
+
+    invariant is_anyone_owed == any written in buckets_written() { written.owed > 0 }
+    invariant if id > 0 {
+      tokens_gained() + from_children[..id].sum() == income(elapsed)
+    } else {
+      has_gained_its_income(elapsed)
+    }
+
+    spec gained = tokens_gained()
+    spec earned = income(elapsed)
+    spec passed = from_children
+    var refilled = Buckets.get(id)
+    spec before = refilled
+    overflow = refilled.refill(elapsed, from_children[id], is_waiting[id])
+    Buckets.set(id, refilled)
+    if class.parent is some(parent) { from_children[parent] += overflow }
+    prove tokens_gained() == gained + refilled.tokens - before.tokens
+    prove income(elapsed) == earned + before.income * elapsed
+    prove passed[..id + 1].sum() == passed[..id].sum() + passed[id]
+    prove if class.parent is some(parent) {
+      parent < id
+        and from_children[..id] == passed[..id].with_item_at(parent, from_children[parent])
+    } else {
+      id == 0
+    }
+
+    prove if id > 0 { from_children[..id].sum() == passed[..id].sum() + overflow }
+    if refilled.owed > 0 { is_anyone_owed = true }
   }
 
   is_anyone_owed
 }
+
+// Each class from the last down to `first` was read and written once. It kept all that it had room
+// for of its own tokens, its income, and what overflowed from its own children.
+spec fn has_refilled_from(first: Int, classes: [Class], elapsed: Int, is_waiting: [Bool]) -> Bool {
+  read = buckets_read()
+  written = buckets_written()
+  0 <= first
+    and is_waiting.size == classes.size
+    and read.size == written.size == classes_read().size == classes.size - first
+    and classes_written() == classes_read()
+    and every i in 0..read.size {
+      id = classes.size - 1 - i
+      offered =
+        read[i].tokens + read[i].income * elapsed + overflow_into(id, classes, read[..i], elapsed)
+      classes_read()[i] == id
+        and written[i].tokens == min(offered, read[i].capacity)
+        and bucket.is_in_next_tick(read[i], written[i], is_waiting[id])
+    }
+}
+
+// Adds up what overflows from the children of `parent`. `read` has buckets from before the refill,
+// starting with the last class's.
+spec fn overflow_into(parent: Int, classes: [Class], read: [Bucket], elapsed: Int) -> Int {
+  last = read.last() else return 0
+  id = classes.size - read.size
+  earlier = read[..read.size - 1]
+  offered = last.tokens + last.income * elapsed + overflow_into(id, classes, earlier, elapsed)
+  overflow = if classes.get(id)?.parent == parent { max(offered - last.capacity, 0) } else { 0 }
+  overflow_into(parent, classes, earlier, elapsed) + overflow
+}
+
+spec fn has_gained_its_income(elapsed: Int) -> Bool {
+  is_root_full = buckets_written().last() is some(root) and root.tokens == root.capacity
+  tokens_gained() == income(elapsed) or (tokens_gained() < income(elapsed) and is_root_full)
+}
+
+spec fn tokens_gained() -> Int {
+  buckets_written().sum(after => after.tokens) - buckets_read().sum(before => before.tokens)
+}
+
+spec fn income(elapsed: Int) -> Int { buckets_read().sum(before => before.income * elapsed) }
 
 // Charges a packet to all the classes of `path`, or to none, as `bucket.charge` does.
 pub fn charge(path: ClassPath, size: PacketSize, terms: Terms) -> List<Int>? {
