@@ -54,6 +54,33 @@ pub spec fn child_count(classes: [Class], id: Int) -> Int {
   classes.count(class => class.parent == id)
 }
 
+// Each class's rate is promised to it by its parent, apart from the root's.
+pub proof fn unpromised_rates_add_up(plan: Plan) {
+  claim plan.classes.sum(class => class.rate - class.promised_to_children) == plan.classes[0].rate
+
+  classes = plan.classes
+  promised_by_first(classes, classes.size)
+  prove classes.sum(class => class.promised_to_children)
+    == range_list(0, classes.size).sum(id => children_rates(classes, id))
+  prove classes.sum(class => if class.parent is some(parent) and parent < classes.size {
+    class.rate
+  } else {
+    0
+  }) == classes[1..].sum(class => class.rate)
+}
+
+proof fn promised_by_first(classes: [Class], count: Int) {
+  require count >= 0
+  claim range_list(0, count).sum(id => children_rates(classes, id))
+    == classes.sum(class => if class.parent is some(parent) and parent < count {
+      class.rate
+    } else {
+      0
+    })
+
+  if count > 0 { promised_by_first(classes, count - 1) }
+}
+
 pub fn Plan.find(self, name: Str) -> ClassId? { @ids.get(name) }
 
 // A class and then all its ancestors, nearest first. Only `Plan.path` makes one, so no code can

@@ -1,6 +1,6 @@
 // The buckets that all the ports share. Each function here acts on them as one step.
 import ./bucket { Bucket, PacketSize }
-import ./plan { Class, ClassId, ClassPath, Plan }
+import ./plan as plans { Class, ClassId, ClassPath, Plan }
 
 // The first argument is a ClassId, which picks one cell of a list.
 pub port Buckets {
@@ -22,6 +22,20 @@ pub Cell is Buckets {
 
 // Returns a provider of `Buckets`, in which every bucket is full.
 pub fn full_buckets(plan: Plan) -> List<Cell> {
+  claim result.size == plan.classes.size
+  claim every id, class in plan.classes {
+    full = result[id].bucket
+    full.ceiling == class.ceiling
+      and full.income == class.rate - class.promised_to_children
+      and full.tokens == full.capacity == class.rate + class.ceiling
+      and full.charged == 0
+      and full.owed == 0
+  }
+
+  // A rate that's promised down the tree is only earned once.
+  claim result.sum(cell => cell.bucket.income) == plan.classes[0].rate
+
+  proof plans.unpromised_rates_add_up(plan)
   plan.classes.map(class => Cell {
     bucket: Bucket.new(class.rate, class.ceiling, class.promised_to_children),
   })
