@@ -13,6 +13,8 @@ pub type Phase =
   | borrowing(lender_depth: Size)  // Those of its ancestors too, up to the one at this depth.
 
 type Queue { path: ClassPath, packets: Deque<Packet> = Deque(), tally: Tally = Tally() }
+  claim every packet in @packets { packet.class == @path.ids[0] }
+  claim @tally.offered == @tally.settled() + @packets.size
 
 // A queue that has a packet, and hasn't yet been refused in this phase.
 type Contender { class: ClassId, terms: Terms, sent_bytes: Int = 0 }
@@ -26,6 +28,12 @@ pub type Egress {
   contenders: List<Contender> = [],
   rng: random.Rng,
 }
+  claim every class, queue in @queues { queue.path.ids[0] == class }
+  claim every class, queue in @queues { queue.packets.is_empty() or @backlogged.has(class) }
+
+  // Each packet that has arrived is counted once, as sent, dropped or still waiting.
+  claim @arrived <= @trace.packets.size
+  claim @arrived == @queues.values().sum(queue => queue.tally.offered)
 
 pub fn Egress.new(take trace: Trace, number: Int) -> Egress {
   Egress { trace, rng: random.stream(0, number) }
@@ -33,6 +41,11 @@ pub fn Egress.new(take trace: Trace, number: Int) -> Egress {
 
 // Returns the first tick after `tick` in which this port has something to do.
 pub fn Egress.next_busy_tick(self, tick: Int) -> Int? {
+  // A port isn't done until every packet of its trace has been sent or dropped.
+  claim if result is none {
+    @queues.values().sum(queue => queue.tally.settled()) == @trace.packets.size
+  }
+
   if @backlogged.is_empty() { @trace.packets.get(@arrived)?.tick } else { tick + 1 }
 }
 
@@ -95,6 +108,8 @@ pub fn Egress.quota_needed(self) -> Int {
 
 // Lets each contender send until its total for this phase would go above `quota`.
 pub fn Egress.drain_round(edit self, quota: Int, tick: Int) {
+  claim never uses Buckets except [Queue.send_first]
+
   var contenders = replace(edit @contenders, [])
   @rng.shuffle(edit contenders)
   for edit contender in contenders {
@@ -109,20 +124,42 @@ pub fn Egress.end_phase(edit self) {
 
 // Returns true if only the quota stopped it. A refusal is final, as tokens only come with a tick.
 fn Queue.drain(edit self, edit contender: Contender, quota: Int, tick: Int) -> Bool {
-  while @packets.first() is some(packet) {
-    if contender.sent_bytes + packet.size > quota { return true }
-    paid = tree.charge(@path, packet.size, contender.terms) else return false
-    contender.sent_bytes += packet.size
-    @tally.count_departure(packet.tick, tick)
-    for i in 1..paid.size {
-      if paid[i] > 0 { @tally.count_loan(@path.ids[i], paid[i]) }
-    }
-
-    _ = @packets.pop_front()
+  while @packets.first()?.size is some(size) {
+    if contender.sent_bytes + size > quota { return true }
+    if not @send_first(contender.terms, tick) { return false }
+    contender.sent_bytes += size
     give_way()
   }
 
   false
+}
+
+// Returns false if the tree refuses the packet at the front.
+fn Queue.send_first(edit self, terms: Terms, tick: Int) -> Bool {
+  require not @packets.is_empty()
+
+  // The packet is charged once, for its own size, to its class and that class's ancestors.
+  claim tree.charge.calls.size == 1
+  claim before tree.charge(path, size, _) { path == old @path and size == (old @packets)[0].size }
+
+  // It leaves the queue and counts as sent just if that charge was made.
+  claim result == tree.charge returned some(_)
+  claim if result {
+    @packets.into_list() == (old @packets).into_list()[1..]
+      and @tally.sent() == (old @tally).sent() + 1
+  } else {
+    identical(self, old self)
+  }
+
+  packet = @packets[0]
+  paid = tree.charge(@path, packet.size, terms) else return false
+  @tally.count_departure(packet.tick, tick)
+  for i in 1..paid.size {
+    if paid[i] > 0 { @tally.count_loan(@path.ids[i], paid[i]) }
+  }
+
+  _ = @packets.pop_front()
+  true
 }
 
 // Lets the other ports send.

@@ -26,6 +26,9 @@ pub fn run(plan: Plan, take traces: List<Trace>, mode: Mode = :concurrent) -> Li
 // This ends because the root earns tokens in every tick, and each queued packet fits under all its
 // ceilings. So if nothing else is sent, the root's bucket fills up and pays for it.
 fn drain(plan: Plan, take traces: List<Trace>, mode: Mode) -> List<ClassResult> {
+  // Only a refill or a packet that's sent changes a bucket.
+  claim never uses Buckets.set except [tree.start_tick, Egress.drain_round]
+
   var ports = List<Egress>()
   for trace in take traces { ports.push(Egress(trace, ports.size)) }
   phases = phases_of(plan)

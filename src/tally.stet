@@ -29,7 +29,7 @@ pub fn Tally.count_drop(edit self, drop: Drop) {
 }
 
 pub fn Tally.count_departure(edit self, arrival: Int, tick: Int) {
-  @sent_by_delay.increment(tick - arrival)
+  @sent_by_delay.get_or_insert(tick - arrival, 0) += 1
   @last_departure = max(@last_departure, tick)
 }
 
@@ -52,6 +52,11 @@ pub fn Tally.include(edit self, part: Tally, class: ClassId) {
 }
 
 pub fn Tally.sent(self) -> Int { @sent_by_delay.values().sum() }
+
+// The packets that have been sent or dropped.
+pub spec fn Tally.settled(self) -> Int {
+  @sent_by_delay.values().sum() + @dropped_when_full + @dropped_as_too_large
+}
 
 // The ticks from the first arrival to the last departure, inclusive, or none if nothing was sent.
 pub fn Tally.active_ticks(self) -> Int? {
