@@ -30,6 +30,16 @@ fn is_going_without(leaf: Bucket) -> Bool {
 // that could pay for its packet. The ports have sent all they can, so a ceiling is in the way.
 fn find_lender(path: [Bucket], size: PacketSize) -> Size? {
   require not bucket.can_send(path, size, path.size)
+  claim (result is not none)
+    == (is_going_without(path[0]) and any at in 1..path.size { could_pay(path, at, size) })
+  claim if result is some(at) {
+    1 <= at < path.size
+      and could_pay(path, at, size)
+      and every nearer in 1..at { not could_pay(path, nearer, size) }
+  }
+
+  // Nobody is told to raise a ceiling that wasn't in the way.
+  claim if result is some(at) { path[at - 1].sent_this_tick + size > path[at - 1].ceiling }
 
   if not is_going_without(path[0]) { return none }
   for at in 1..path.size {
@@ -37,4 +47,13 @@ fn find_lender(path: [Bucket], size: PacketSize) -> Size? {
   }
 
   none
+}
+
+// The ancestor at `at` has the tokens or can borrow them, with room under its ceiling and all
+// above.
+spec fn could_pay(path: [Bucket], at: Int, size: Int) -> Bool {
+  require 0 <= at < path.size
+
+  path[at..].sum(above => above.tokens) >= size
+    and every above in path[at..] { above.sent_this_tick + size <= above.ceiling }
 }
