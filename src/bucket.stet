@@ -89,12 +89,6 @@ pub fn charge(edit path: List<Bucket>, size: PacketSize, payers: Size) -> List<I
     invariant paid.sum() + unpaid == size
     invariant unpaid == max(size - (old path)[..min(i, payers)].sum(bucket => bucket.tokens), 0)
 
-    invariant every done in 0..i {
-      if paid[done] > 0 {
-        done < payers and every nearer in 0..done { path[nearer].tokens == 0 }
-      }
-    }
-
     payment = min(unpaid, path[i].tokens)
     path[i] = path[i].after_charge(size, payment)
     paid.push(payment)

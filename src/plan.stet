@@ -62,23 +62,21 @@ pub proof fn unpromised_rates_add_up(plan: Plan) {
   promised_by_first(classes, classes.size)
   prove classes.sum(class => class.promised_to_children)
     == range_list(0, classes.size).sum(id => children_rates(classes, id))
-  prove classes.sum(class => if class.parent is some(parent) and parent < classes.size {
-    class.rate
-  } else {
-    0
-  }) == classes[1..].sum(class => class.rate)
+  prove classes.sum(class => rate_from_first(class, classes.size))
+    == classes[1..].sum(class => class.rate)
 }
 
 proof fn promised_by_first(classes: [Class], count: Int) {
   require count >= 0
   claim range_list(0, count).sum(id => children_rates(classes, id))
-    == classes.sum(class => if class.parent is some(parent) and parent < count {
-      class.rate
-    } else {
-      0
-    })
+    == classes.sum(class => rate_from_first(class, count))
 
   if count > 0 { promised_by_first(classes, count - 1) }
+}
+
+// What the first `count` classes have promised to `class`.
+spec fn rate_from_first(class: Class, count: Int) -> Int {
+  if class.parent is some(parent) and parent < count { class.rate } else { 0 }
 }
 
 pub fn Plan.find(self, name: Str) -> ClassId? { @ids.get(name) }
@@ -105,9 +103,6 @@ pub fn Plan.path(self, class: ClassId) -> ClassPath {
   while @classes[current].parent is some(parent) {
     invariant ids.size > 0 and ids[ids.size - 1] == current
     invariant every id in ids { current <= id <= class }
-    invariant every i in 1..ids.size { @classes[ids[i - 1]].parent == ids[i] }
-    invariant @classes[class].largest_packet <= @classes[current].largest_packet
-    invariant every id in ids { @classes[class].largest_packet <= @classes[id].ceiling }
     invariant @classes[class].largest_packet == @classes[current].largest_packet
       or any id in ids { @classes[class].largest_packet == @classes[id].ceiling }
     decreases current

@@ -56,6 +56,7 @@ pub fn start_tick(plan: Plan, elapsed: Int, is_waiting: [Bool]) -> Bool {
   atomic Buckets { refill_all(plan, elapsed, is_waiting) }
 }
 
+// This is apart from `start_tick` because an `atomic` block can't hold invariants.
 fn refill_all(plan: Plan, elapsed: Int, is_waiting: [Bool]) -> Bool {
   require elapsed >= 1, is_waiting.size == plan.classes.size
   claim has_refilled_from(0, plan.classes, elapsed, is_waiting)
@@ -77,25 +78,10 @@ fn refill_all(plan: Plan, elapsed: Int, is_waiting: [Bool]) -> Bool {
       has_gained_its_income(elapsed)
     }
 
-    spec gained = tokens_gained()
-    spec earned = income(elapsed)
-    spec passed = from_children
     var refilled = Buckets.get(id)
-    spec before = refilled
     overflow = refilled.refill(elapsed, from_children[id], is_waiting[id])
     Buckets.set(id, refilled)
     if class.parent is some(parent) { from_children[parent] += overflow }
-    prove tokens_gained() == gained + refilled.tokens - before.tokens
-    prove income(elapsed) == earned + before.income * elapsed
-    prove passed[..id + 1].sum() == passed[..id].sum() + passed[id]
-    prove if class.parent is some(parent) {
-      parent < id
-        and from_children[..id] == passed[..id].with_item_at(parent, from_children[parent])
-    } else {
-      id == 0
-    }
-
-    prove if id > 0 { from_children[..id].sum() == passed[..id].sum() + overflow }
     if refilled.owed > 0 { is_anyone_owed = true }
   }
 
