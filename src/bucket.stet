@@ -40,7 +40,11 @@ pub fn Bucket.new(rate: Rate, ceiling: Rate, promised_to_children: Rate) -> Buck
 // only decides who goes first, so each packet still needs tokens, and room under every ceiling.
 pub fn Bucket.due(self) -> Int { @income + @owed }
 
-pub fn Bucket.is_within_due(self, size: PacketSize) -> Bool { @sent_this_tick + size <= @due() }
+pub fn Bucket.is_within_due(self, size: PacketSize) -> Bool {
+  claim result == (@sent_this_tick + size <= @income + @owed)
+
+  @sent_this_tick + size <= @due()
+}
 
 // Starts the tick that's `elapsed` ticks after the last one. It adds that many ticks' income and
 // what overflowed from the children, and returns what doesn't fit, for the parent.

@@ -46,6 +46,10 @@ pub fn Egress.next_busy_tick(self, tick: Int) -> Int? {
     @queues.values().sum(queue => queue.tally.settled()) == @trace.packets.size
   }
 
+  // No tick is skipped while a packet waits, and an idle port only waits for its next arrival.
+  claim if any _, queue in @queues { not queue.packets.is_empty() } { result == tick + 1 }
+  claim if @backlogged.is_empty() { result == @trace.packets.get(@arrived)?.tick }
+
   if @backlogged.is_empty() { @trace.packets.get(@arrived)?.tick } else { tick + 1 }
 }
 

@@ -16,8 +16,17 @@ pub data Terms {
 pub locked type Cell { bucket: Bucket }
 
 pub Cell is Buckets {
-  fn get(self, _class: Int) -> Bucket { @bucket }
-  fn set(edit self, _class: Int, bucket: Bucket) { @bucket = bucket }
+  fn get(self, _class: Int) -> Bucket {
+    claim result == @bucket
+
+    @bucket
+  }
+
+  fn set(edit self, _class: Int, bucket: Bucket) {
+    claim @bucket == bucket
+
+    @bucket = bucket
+  }
 }
 
 // Returns a provider of `Buckets`, in which every bucket is full.
@@ -143,11 +152,12 @@ pub fn charge(path: ClassPath, size: PacketSize, terms: Terms) -> List<Int>? {
     bucket.is_path_charged(buckets_read(), buckets_written(), size, terms.payers, paid)
   }
 
-  atomic Buckets[..path.ids] {
-    var buckets = read_buckets(path.ids)
+  ids = path.ids[..]
+  atomic Buckets[..ids] {
+    var buckets = read_buckets(ids)
     if terms.within_due and not buckets[0].is_within_due(size) { return none }
     paid = try bucket.charge(edit buckets, size, terms.payers)
-    write_buckets(path.ids, buckets)
+    write_buckets(ids, buckets)
     paid
   }
 }
@@ -155,16 +165,20 @@ pub fn charge(path: ClassPath, size: PacketSize, terms: Terms) -> List<Int>? {
 pub fn snapshot(path: ClassPath) -> List<Bucket> {
   claim classes_read() == path.ids and buckets_read() == result
 
-  atomic Buckets[..path.ids] { read_buckets(path.ids) }
+  ids = path.ids[..]
+  atomic Buckets[..ids] { read_buckets(ids) }
 }
 
-fn read_buckets(ids: [ClassId]) -> List<Bucket> {
+// The compiler only sees that an `atomic` block holds each of `ids` if these two are inline, and
+// their caller has a local name for the list. Otherwise it searches the list for every bucket,
+// which makes a very deep tree several times slower.
+inline fn read_buckets(ids: [ClassId]) -> List<Bucket> {
   claim classes_read() == ids and buckets_read() == result and result.size == ids.size
 
   ids.map(id => Buckets.get(id))
 }
 
-fn write_buckets(ids: [ClassId], buckets: [Bucket]) {
+inline fn write_buckets(ids: [ClassId], buckets: [Bucket]) {
   require buckets.size == ids.size
   claim classes_written() == ids and buckets_written() == buckets
 
