@@ -44,6 +44,10 @@ None is open. The owner has accepted these answers, so they're settled.
   whatever their rates. While some class is owed something, a packet that's beyond its class's due
   doesn't count as one of those in the first step. A class that's waiting on two ports has two
   queues, and so two shares. Who goes first is drawn by lot, from a fixed seed.
+- For starving, a packet is unsent if it's first in a queue, or was dropped in that tick for its
+  size. One that met a full queue isn't. The flag names the nearest ancestor that could have paid or
+  borrowed for such a packet, and the ceiling just below it, though a lower one may be in the way
+  too.
 - Each queue is first in, first out, and a full one drops the packet that's arriving.
 - A trace may be in any order. Its packets of one tick arrive in the order of their rows.
 - A plan needs exactly one root, whose rate is above 0. A child's ceiling may be above its parent's,

@@ -96,27 +96,53 @@ The run goes on until every queue is empty. The command above prints:
   at its ceiling. NOTES.md says exactly what counts as starving, and how spare tokens are shared.
 
 ## What's proved and what's tested
-These are proved of the token arithmetic, in src/bucket.stet:
-- A bucket's tokens are never negative, and it's never charged more than its ceiling between one
-  refill and the next.
-- Given the buckets of a class and its ancestors, a packet is charged exactly once to each, or else
-  nothing changes. It's refused only if a ceiling lacks room or the buckets that may pay lack tokens.
-- Each byte costs exactly one token, which the paying bucket really had. An ancestor pays only what
-  the class and the nearer ancestors couldn't.
-- Refilling a bucket neither makes up nor loses a token.
-- Told whether its class is waiting, a refill works out what it's owed as described above. The
-  bucket's own tokens always cover the rest of its due, and the rules above hold whatever it's owed.
+Each proof is about one step, such as a charge or a refill, and covers the calls that don't panic.
+The loop that puts the steps together, in src/shaper.stet, is only tested.
+
+These are proved:
+- **Plans.** An accepted plan is one tree, whose root has a rate above 0. No rate is above its
+  ceiling, and children's rates never add up to more than their parent's.
+- **Paths.** The path that a packet is charged along has its class and each of that class's
+  ancestors, once each and nearest first, and no other class.
+- **Buckets.** Each starts full, with the plan's ceiling. Its tokens are never negative, and it's
+  never charged more than its ceiling between one refill and the next.
+- **Charges.** A packet is charged exactly once to each bucket of its path and to no other, or else
+  nothing changes. It's refused only if a ceiling lacks room, the buckets that may pay lack tokens,
+  or it has to be within its class's due and isn't.
+- **Borrowing.** Each byte costs exactly one token, which the paying bucket really had. An ancestor
+  pays only what the class and the nearer ancestors couldn't.
+- **Refills.** Each bucket is refilled once, and what it has no room for goes to its parent and
+  nowhere else. Together the buckets earn just the root's rate for each tick that's said to have
+  passed, and a token is only lost if the root's bucket is full. Nothing but a refill or a packet
+  that's sent changes a bucket.
+- **Dues.** Told whether its class is waiting, a refill works out what it's owed as described above.
+  The bucket's own tokens always cover the rest of its due, and the rules above hold whatever it's
+  owed.
+- **Packets.** A packet counts as sent just if it was charged. On each port, the counts of sent,
+  dropped and waiting packets add up to those that have arrived, and the port isn't done until the
+  first two add up to its whole trace.
+- **Starvation.** Given a starving class's buckets and the size of its packet, the search finds the
+  nearest ancestor that could have paid, if there is one. The ceiling just below that ancestor
+  really has no room for the packet.
 
 These are only tested:
-- That the right buckets are charged, as one step, and refilled once for each tick. Concurrent
-  charges are checked against some sequential order of a separate model. On generated plans, in many
-  orders of the ports, token counts, ceilings and ancestors' charges are checked at every step.
-- Finding the classes that are waiting, and that no class goes beyond its due while another could
-  still send within its own. A separate model of the dues judges each packet of generated runs.
+- That valid files are accepted, and that the plan and the traces are what the files say. Generated
+  plans, valid or not, are compared with their rows.
+- That a charge is one step, even when several ports draw at once. Concurrent charges are checked
+  against some sequential order of a separate model.
+- That a refill comes once in each tick, and is told the right number of ticks and the classes that
+  are waiting. Also that a run ends.
+- Which packets are dropped, and who sends next: dues first, then saved tokens, then the deepest
+  lenders, with equal shares in each step.
 - That in a tick when nobody is owed anything, a class whose waiting packets fit within its rate
   sends them all.
-- That every packet is sent or dropped, and counted once.
-- Fair sharing, starvation flags, the report's figures and reading the files.
+- Which classes count as starving, and the report's figures, including its lenders and its flags.
+
+The last four are judged by a referee (src/referee.tests), which follows generated runs with queues,
+dues and tokens of its own, in many orders of the ports. At every step, it accounts for each token
+in the tree, and ceilings and ancestors' charges are checked. It then works out the whole report for
+itself. It tells the ports apart by their packets' sizes, so runs in which ports have a size in
+common get fewer checks: ceilings, ancestors' charges, packet counts and a limit on the tokens.
 
 At run time, it's checked that no tick ends with a packet that its class could still have sent, for
 the smallest packet at the front of each class's queues.
