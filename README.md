@@ -118,9 +118,9 @@ These are proved:
 - **Dues.** Told whether its class is waiting, a refill works out what it's owed as described above.
   The bucket's own tokens always cover the rest of its due, and the rules above hold whatever it's
   owed.
-- **Packets.** A packet counts as sent just if it was charged. On each port, the counts of sent,
-  dropped and waiting packets add up to those that have arrived, and the port isn't done until the
-  first two add up to its whole trace.
+- **Packets.** When a port tries to send a packet, it leaves its queue and counts as sent just if it
+  was charged. On each port, the counts of sent, dropped and waiting packets add up to those that
+  have arrived, and the port isn't done until the first two add up to its whole trace.
 - **Starvation.** Given a starving class's buckets and the size of its packet, the search finds the
   nearest ancestor that could have paid, if there is one. The ceiling just below that ancestor
   really has no room for the packet.
