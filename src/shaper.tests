@@ -89,6 +89,16 @@ test "spare tokens are shared by bytes, whatever the packets' size and port" {
   for name in ["a", "b", "c"] { expect got[name].throughput() == 40 }
 }
 
+// The first of stuck's packets uses up its own tokens, and the link never has enough for the other.
+test "a packet that nobody can pay for doesn't change how the others share" {
+  got = shape("link,,120,300, a,link,0,150, b,link,0,150, c,link,0,150, stuck,link,0,300,", [
+    flow("a", 10, 1000),
+    flow("b", 10, 1000) + flow("c", 10, 1000),
+    "20,stuck,300\n".repeat(2),
+  ])
+  for name in ["a", "b", "c"] { expect got[name].throughput() == 40 }
+}
+
 test "no port always wins when there's only room for one packet" {
   got = shape("link,,10,10, a,link,0,10,1 b,link,0,10,1", [
     flow("a", 10, 1, ticks: 200),
