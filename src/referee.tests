@@ -16,10 +16,9 @@ pub shared type Referee {
   tokens: List<Int>,
   lost_tokens: Int = 0,  // Those that overflowed from the root.
   owed: List<Int>,
-  sent: List<Int>,  // In this tick.
+  sent: List<Int>,                  // In this tick.
   within_rate: List<ClassId> = [],  // The leaves whose packets fitted their rates in this tick.
-  largest: Int = 0,  // The largest packet that has been first in a queue in this tick.
-  largest_due: Int = 0,  // The same, of those that were within a due.
+  largest: Map<Step, Int> = Map(),  // The largest packet that could go in each step of this tick.
 }
 
 // A part of a tick. They come in the order of their numbers, and the loans follow these two.
@@ -28,7 +27,7 @@ const due_step = 0
 const saved_step = 1
 
 type Queue { packets: List<Packet> = [], sent_by_step: Map<Step, Int> = Map() }
-data Ready { step: Step, sent_in_step: Int }
+data Ready { step: Step, size: Int, sent_in_step: Int }
 
 // No two ports may have packets of the same size, since the size tells which port sent one.
 pub fn Referee.new(plan: Plan, ports: [Trace]) -> Referee {
@@ -155,8 +154,7 @@ fn Referee.end_tick(edit self) {
     @owed[id] = if @waiting_bytes(id) > 0 { short } else { 0 }
   }
 
-  @largest = 0
-  @largest_due = 0
+  @largest.clear()
   for edit sent in @sent { sent = 0 }
   for key in @queues.keys() { @queues[key].sent_by_step.clear() }
 }
@@ -193,17 +191,10 @@ fn Referee.loan_step(self, lender: ClassId) -> Step {
 // Returns an entry for each queue that could send its first packet now.
 fn Referee.ready_queues(self) -> List<Ready> {
   @queues.filter_map(((class, _), queue) => {
-    step = try @earliest_step(class, try queue.packets.first()?.size)
-    Ready { step, sent_in_step: queue.sent_by_step.get(step) else 0 }
+    size = try queue.packets.first()?.size
+    step = try @earliest_step(class, size)
+    Ready { step, size, sent_in_step: queue.sent_by_step.get(step) else 0 }
   })
-}
-
-fn Referee.note_largest_packets(edit self) {
-  for (class, _), queue in @queues {
-    size = queue.packets.first()?.size else continue
-    @largest = max(@largest, size)
-    if @sent[class] + size <= @due(class) { @largest_due = max(@largest_due, size) }
-  }
 }
 
 fn Referee.judge_send(edit self, class: ClassId, size: Int) {
@@ -211,7 +202,6 @@ fn Referee.judge_send(edit self, class: ClassId, size: Int) {
   ready = @ready_queues()
   expect ready.all(rival => rival.step >= step)
 
-  @note_largest_packets()
   payers = @pay(class, size)
   for id in @plan.path(class).ids { @sent[id] += size }
   edit queue = @queues[(class, @port_of_size[size])]
@@ -220,12 +210,13 @@ fn Referee.judge_send(edit self, class: ClassId, size: Int) {
   @history.departures.push(Departure { packet, tick: @tick, payers })
   queue.sent_by_step.get_or_insert(step, 0) += size
 
-  // A round may start with queues almost a packet apart, and one of them has to go first.
-  largest = if step == due_step and @owed.sum() > 0 { @largest_due } else { @largest }
-  for rival in ready {
-    if rival.step == step {
-      expect queue.sent_by_step[step] - rival.sent_in_step < 2 * largest
-    }
+  // A round may start with queues almost a packet apart, and one of them has to go first. A packet
+  // that couldn't go in this step is no excuse for getting further ahead.
+  rivals = ready.filter(rival => rival.step == step)
+  edit largest = @largest.get_or_insert(step, 0)
+  for rival in rivals { largest = max(largest, rival.size) }
+  for rival in rivals {
+    expect queue.sent_by_step[step] - rival.sent_in_step < 2 * largest
   }
 }
 
