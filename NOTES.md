@@ -41,9 +41,9 @@ None is open. The owner has accepted these answers, so they're settled.
   borrow, from the deepest lenders first. A packet may be paid for partly by each of several buckets.
 - A dropped packet isn't waiting, so a class is owed nothing for it.
 - In each of those steps, queues that compete get equal bytes, to within two of the largest packets,
-  whatever their rates. While some class is owed something, a packet that's beyond its class's due
-  doesn't count as one of those in the first step. A class that's waiting on two ports has two
-  queues, and so two shares. Who goes first is drawn by lot, from a fixed seed.
+  whatever their rates. A packet that couldn't be sent in that step doesn't count as one of those. A
+  class that's waiting on two ports has two queues, and so two shares. Who goes first is drawn by
+  lot, from a fixed seed.
 - For starving, a packet is unsent if it's first in a queue, or was dropped in that tick for its
   size. One that met a full queue isn't. The flag names the nearest ancestor that could have paid or
   borrowed for such a packet, and the ceiling just below it, though a lower one may be in the way

@@ -90,11 +90,12 @@ fn terms_in(phase: Phase, path_size: Size) -> Terms? {
   }
 }
 
-// Takes out each contender whose next packet is beyond its class's due. It would be refused anyway,
-// but would first raise the quota, and so let other queues get far ahead of each other.
-pub fn Egress.dismiss_beyond_due(edit self) {
+// Takes out each contender whose next packet would be refused. It would otherwise raise the quota
+// first, and so let other queues get far ahead of each other.
+pub fn Egress.dismiss_blocked(edit self) {
   @contenders.retain(contender => {
-    Buckets.get(contender.class).is_within_due(@queues[contender.class].packets[0].size)
+    queue = @queues[contender.class]
+    contender.terms.allow(tree.snapshot(queue.path), queue.packets[0].size)
   })
 }
 

@@ -35,13 +35,9 @@ fn drain(plan: Plan, take traces: List<Trace>, mode: Mode) -> List<ClassResult> 
   var starvation = List.filled(plan.classes.size, Starvation())
   var rng = random.new(1), last_tick = -1
   while ports.filter_map(port => port.next_busy_tick(last_tick)).min() is some(tick) {
-    is_anyone_owed = tree.start_tick(plan, tick - last_tick, waiting_classes(plan, ports))
+    tree.start_tick(plan, tick - last_tick, waiting_classes(plan, ports))
     for edit port in ports { port.admit_arrivals(plan, tick) }
-    for phase in phases {
-      do_dues_compete = is_anyone_owed and phase is :guaranteed
-      drain_phase(edit ports, phase, do_dues_compete, tick, mode, edit rng)
-    }
-
+    for phase in phases { drain_phase(edit ports, phase, tick, mode, edit rng) }
     for class, size in smallest_unsent(ports) { starvation[class].observe(plan, class, size, tick) }
     last_tick = tick
   }
@@ -61,21 +57,11 @@ fn phases_of(plan: Plan) -> List<Phase> {
 
 // Each round raises the bytes that a queue may have sent, so queues share by bytes and not by
 // packets. The order is drawn by lot, as a rotation could fall into step with the traffic.
-fn drain_phase(
-  edit ports: [Egress],
-  phase: Phase,
-  do_dues_compete: Bool,
-  tick: Int,
-  mode: Mode,
-  edit rng: random.Rng,
-) {
+fn drain_phase(edit ports: [Egress], phase: Phase, tick: Int, mode: Mode, edit rng: random.Rng) {
   for edit port in ports { port.start_phase(phase) }
   var count = ports.size
   loop {
-    if do_dues_compete {
-      for edit port in ports[..count] { port.dismiss_beyond_due() }
-    }
-
+    for edit port in ports[..count] { port.dismiss_blocked() }
     count = move_contending_to_front(edit ports[..count])
     if count == 0 { break }
     edit contending = ports[..count]

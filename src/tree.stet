@@ -13,6 +13,13 @@ pub data Terms {
   within_due: Bool = false,  // Whether the class has to stay within its due in this tick.
 }
 
+// Says whether `charge` would accept a packet, if these are the buckets of its path.
+pub fn Terms.allow(self, path: [Bucket], size: PacketSize) -> Bool {
+  require @payers <= path.size, path.size > 0
+
+  (not @within_due or path[0].is_within_due(size)) and bucket.can_send(path, size, @payers)
+}
+
 pub locked type Cell { bucket: Bucket }
 
 pub Cell is Buckets {
@@ -52,12 +59,10 @@ pub fn full_buckets(plan: Plan) -> List<Cell> {
 
 // Starts the tick that's `elapsed` ticks after the last one. Children are refilled first, so that
 // what they have no room for is their parent's to lend in the same tick. `is_waiting` says
-// for each class whether the last tick left a packet in one of its queues. Returns whether any
-// class is now owed something.
-pub fn start_tick(plan: Plan, elapsed: Int, is_waiting: [Bool]) -> Bool {
+// for each class whether the last tick left a packet in one of its queues.
+pub fn start_tick(plan: Plan, elapsed: Int, is_waiting: [Bool]) {
   require elapsed >= 1, is_waiting.size == plan.classes.size
   claim has_refilled_from(0, plan.classes, elapsed, is_waiting)
-  claim result == any written in buckets_written() { written.owed > 0 }
 
   // The tree gains no more than its income, and all of that unless the root's bucket is full.
   claim has_gained_its_income(elapsed)
@@ -66,13 +71,12 @@ pub fn start_tick(plan: Plan, elapsed: Int, is_waiting: [Bool]) -> Bool {
 }
 
 // This is apart from `start_tick` because an `atomic` block can't hold invariants.
-fn refill_all(plan: Plan, elapsed: Int, is_waiting: [Bool]) -> Bool {
+fn refill_all(plan: Plan, elapsed: Int, is_waiting: [Bool]) {
   require elapsed >= 1, is_waiting.size == plan.classes.size
   claim has_refilled_from(0, plan.classes, elapsed, is_waiting)
-  claim result == any written in buckets_written() { written.owed > 0 }
   claim has_gained_its_income(elapsed)
 
-  var from_children = List<i128>.filled(plan.classes.size, 0), is_anyone_owed = false
+  var from_children = List<i128>.filled(plan.classes.size, 0)
   for id, class in reverse plan.classes {
     invariant from_children.size == plan.classes.size
     invariant has_refilled_from(id, plan.classes, elapsed, is_waiting)
@@ -80,7 +84,6 @@ fn refill_all(plan: Plan, elapsed: Int, is_waiting: [Bool]) -> Bool {
       from_children[left] == overflow_into(left, plan.classes, buckets_read(), elapsed)
     }
 
-    invariant is_anyone_owed == any written in buckets_written() { written.owed > 0 }
     invariant if id > 0 {
       tokens_gained() + from_children[..id].sum() == income(elapsed)
     } else {
@@ -91,10 +94,7 @@ fn refill_all(plan: Plan, elapsed: Int, is_waiting: [Bool]) -> Bool {
     overflow = refilled.refill(elapsed, from_children[id], is_waiting[id])
     Buckets.set(id, refilled)
     if class.parent is some(parent) { from_children[parent] += overflow }
-    if refilled.owed > 0 { is_anyone_owed = true }
   }
-
-  is_anyone_owed
 }
 
 // Each class from the last down to `first` was read and written once. It kept all that it had room
@@ -148,6 +148,7 @@ pub fn charge(path: ClassPath, size: PacketSize, terms: Terms) -> List<Int>? {
   claim (result is not none)
     == (bucket.can_send(buckets_read(), size, terms.payers)
       and (not terms.within_due or buckets_read()[0].is_within_due(size)))
+  claim (result is not none) == terms.allow(buckets_read(), size)
   claim if result is some(paid) {
     bucket.is_path_charged(buckets_read(), buckets_written(), size, terms.payers, paid)
   }

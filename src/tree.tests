@@ -24,12 +24,12 @@ test "a parent only gets the tokens that its children have no room for" {
   with Buckets = edit cells {
     expect tokens() == [40, 26, 14, 9, 16]
     expect charge(plan.path(2), 12, Terms { payers: 3 }) == [12, 0, 0]
-    _ = start_tick(plan, 1, nobody_waiting)
+    start_tick(plan, 1, nobody_waiting)
     expect charge(plan.path(2), 12, Terms { payers: 3 }) == [4, 8, 0]
     expect tokens() == [40, 18, 0, 9, 16]
 
     // The office earns 1 of its own, and the 3 of voice, which is idle.
-    _ = start_tick(plan, 1, nobody_waiting)
+    start_tick(plan, 1, nobody_waiting)
     expect tokens() == [40, 22, 2, 9, 16]
   }
 }
@@ -57,7 +57,7 @@ fn take_step(plan: Plan, step: Step) -> List<Int>? {
     :send(leaf, size) => charge(plan.path(leaf.path[0]), size, Terms { payers: 1 })
     :borrow(leaf, size) => charge(plan.path(leaf.path[0]), size, Terms { payers: leaf.path.size })
     :tick(waiting) => {
-      _ = start_tick(plan, 1, List.filled_by(5, id => waiting.any(leaf => leaf.path[0] == id)))
+      start_tick(plan, 1, List.filled_by(5, id => waiting.any(leaf => leaf.path[0] == id)))
       none
     }
   }
@@ -68,7 +68,7 @@ fn buckets_after(steps: [Step], gaps: [Int]) -> List<Bucket> {
   var cells = full_buckets(plan)
   with Buckets = edit cells {
     for step in steps { _ = take_step(plan, step) }
-    for gap in gaps { _ = start_tick(plan, gap, nobody_waiting) }
+    for gap in gaps { start_tick(plan, gap, nobody_waiting) }
     List.filled_by(5, id => Buckets.get(id))
   }
 }
