@@ -107,6 +107,12 @@ test "no port always wins when there's only room for one packet" {
   expect got["a"].tally.sent() >= 75 and got["b"].tally.sent() >= 75
 }
 
+test "large packets get as much when the ports take turns as when they race" {
+  plan = plan_of("link,,200,200, large,link,0,200, small,link,0,200,")
+  ports = traces_of(plan, [flow("large", 150, 100), flow("small", 10, 900)])
+  expect run(plan, ports, :in_turn)[1].throughput() == run(plan, ports)[1].throughput()
+}
+
 test "an idle stretch takes no time, and fills the buckets" {
   got = shape("link,,1,50,", ["0,link,50\n1000000000000000000,link,50\n"])
   expect got["link"].sent_bytes == 100 and got["link"].tally.delays()?.max == 0
