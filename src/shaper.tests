@@ -249,6 +249,14 @@ test "ports that go in turn give the same results in any order of tasks" (
   expect simulate(only: [], () => run(plan, ports, :in_turn)) == run(plan, ports, :in_turn)
 }
 
+// Outside a simulation, a test's tasks run in their usual order.
+test "ports that go in turn give the results of a race in which no port is held up" (seed: u16) {
+  var rng = random.new(seed)
+  plan = crowded_plan(edit rng)
+  ports = crowded_traces(plan, edit rng)
+  expect run(plan, ports, :in_turn) == run(plan, ports, :concurrent)
+}
+
 test "a class that stays within its rate only starts to wait when some class is owed something" (
   seeds: ClassSeeds,
   a: Bursts,
