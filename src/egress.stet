@@ -1,6 +1,5 @@
 // One egress port: its trace, and its own queue for each class that the trace names.
 import random
-import tasks
 import ./plan { ClassId, ClassPath, Plan }
 import ./tally { Tally }
 import ./trace { Packet, Trace }
@@ -23,9 +22,10 @@ pub type Egress {
   trace: Trace,
   arrived: Size = 0,  // How many of the trace's packets have arrived.
   queues: Map<ClassId, Queue> = Map(),
-  backlogged: List<ClassId> = [],  // The queues that aren't empty.
-  too_large: List<Packet> = [],    // The packets that were dropped for their size in this tick.
-  contenders: List<Contender> = [],
+  backlogged: List<ClassId> = [],    // The queues that aren't empty.
+  too_large: List<Packet> = [],      // The packets that were dropped for their size in this tick.
+  contenders: List<Contender> = [],  // Those that are waiting for the next round.
+  lineup: List<Contender> = [],      // Those that are still in this round. The last one goes next.
   rng: random.Rng,
 }
   claim every class, queue in @queues { queue.path.ids[0] == class }
@@ -111,32 +111,35 @@ pub fn Egress.quota_needed(self) -> Int {
   quota
 }
 
-// Lets each contender send until its total for this phase would go above `quota`.
-pub fn Egress.drain_round(edit self, quota: Int, tick: Int) {
+// Lines up the contenders by lot.
+pub fn Egress.start_round(edit self) {
+  @lineup = replace(edit @contenders, [])
+  @rng.shuffle(edit @lineup)
+}
+
+// Sends one packet, or returns false if this port has finished the round. Each contender sends
+// until its total for this phase would go above `quota`, and then waits for the next round. A
+// refusal is final, as tokens only come with a tick.
+pub fn Egress.send_next(edit self, quota: Int, tick: Int) -> Bool {
   claim never uses Buckets except [Queue.send_first]
 
-  var contenders = replace(edit @contenders, [])
-  @rng.shuffle(edit contenders)
-  for edit contender in contenders {
+  while @lineup.pop() is some(contender) {
     edit queue = @queues[contender.class]
-    if queue.drain(edit contender, quota, tick) { @contenders.push(contender) }
+    size = queue.packets.first()?.size else continue
+    sent_bytes = contender.sent_bytes + size
+    if sent_bytes > quota {
+      @contenders.push(contender)
+    } else if queue.send_first(contender.terms, tick) {
+      @lineup.push(Contender { ..contender, sent_bytes })
+      return true
+    }
   }
+
+  false
 }
 
 pub fn Egress.end_phase(edit self) {
   @backlogged.retain(class => not @queues[class].packets.is_empty())
-}
-
-// Returns true if only the quota stopped it. A refusal is final, as tokens only come with a tick.
-fn Queue.drain(edit self, edit contender: Contender, quota: Int, tick: Int) -> Bool {
-  while @packets.first()?.size is some(size) {
-    if contender.sent_bytes + size > quota { return true }
-    if not @send_first(contender.terms, tick) { return false }
-    contender.sent_bytes += size
-    give_way()
-  }
-
-  false
 }
 
 // Returns false if the tree refuses the packet at the front.
@@ -165,11 +168,6 @@ fn Queue.send_first(edit self, terms: Terms, tick: Int) -> Bool {
 
   _ = @packets.pop_front()
   true
-}
-
-// Lets the other ports send.
-fn give_way() {
-  if tasks.sleep(0s) is not :woke { panic("nothing cancels a port") }
 }
 
 // Marks each class that has a packet in its queue.

@@ -27,7 +27,7 @@ pub fn run(plan: Plan, take traces: List<Trace>, mode: Mode = :concurrent) -> Li
 // ceilings. So if nothing else is sent, the root's bucket fills up and pays for it.
 fn drain(plan: Plan, take traces: List<Trace>, mode: Mode) -> List<ClassResult> {
   // Only a refill or a packet that's sent changes a bucket.
-  claim never uses Buckets.set except [tree.start_tick, Egress.drain_round]
+  claim never uses Buckets.set except [tree.start_tick, Egress.send_next]
 
   var ports = List<Egress>()
   for trace in take traces { ports.push(Egress(trace, ports.size)) }
@@ -67,13 +67,30 @@ fn drain_phase(edit ports: [Egress], phase: Phase, tick: Int, mode: Mode, edit r
     edit contending = ports[..count]
     quota = contending.map(port => port.quota_needed()).max() else panic("count is above 0")
     rng.shuffle(edit contending)
-    match mode {
-      :concurrent => tasks.each(edit contending, (_, port) => port.drain_round(quota, tick))
-      :in_turn => for edit port in contending { port.drain_round(quota, tick) }
-    }
+    drain_round(edit contending, quota, tick, mode)
   }
 
   for edit port in ports { port.end_phase() }
+}
+
+// In both modes, a port gives way to the others after each packet.
+fn drain_round(edit ports: [Egress], quota: Int, tick: Int, mode: Mode) {
+  for edit port in ports { port.start_round() }
+  match mode {
+    :concurrent => tasks.each(edit ports, (_, port) => {
+      while port.send_next(quota, tick) { give_way() }
+    })
+    :in_turn => {
+      var turns = Deque.of(List.filled_by(ports.size, i => i))
+      while turns.pop_front() is some(i) {
+        if ports[i].send_next(quota, tick) { turns.push_back(i) }
+      }
+    }
+  }
+}
+
+fn give_way() {
+  if tasks.sleep(0s) is not :woke { panic("nothing cancels a port") }
 }
 
 // Returns how many ports are contending.
