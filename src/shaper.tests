@@ -118,6 +118,12 @@ test "an idle stretch takes no time, and fills the buckets" {
   expect got["link"].sent_bytes == 100 and got["link"].tally.delays()?.max == 0
 }
 
+// The bucket starts with a packet's worth of tokens, and one more.
+test "a long wait for tokens takes no time either" {
+  got = shape("link,,1,1000000,", [flow("link", 1_000_000, 1000)])
+  expect got["link"].tally.sent() == 1000 and got["link"].tally.delays()?.max == 998_999_999
+}
+
 // ## Starvation
 
 fn ClassResult.starved(self) -> List<(Cause, Starved)> {
