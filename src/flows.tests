@@ -68,8 +68,9 @@ pub fn generated_traces(plan: Plan, ports: [Bursts]) -> List<Trace> {
 // ## Crowded runs
 
 // Stet's generated values lean toward small plans, in which few queues compete. This draws a deeper
-// tree, with ceilings that range from less than a packet to dozens of them.
-pub fn crowded_plan(edit rng: random.Rng) -> Plan {
+// tree, with ceilings that range from less than a packet to dozens of them. A `scale` above 1,
+// here and for the traces, makes ceilings and packets larger but not rates, so packets wait longer.
+pub fn crowded_plan(edit rng: random.Rng, scale: Int = 1) -> Plan {
   size = rng.between(4, 9)
   parents = List.filled_by(size, i => rng.between(max(i - 4, 0), max(i - 1, 0)))
   var rates = List.filled_by(size, _ => if rng.chance(0.4) { 0 } else { rng.between(1, 20) })
@@ -77,7 +78,7 @@ pub fn crowded_plan(edit rng: random.Rng) -> Plan {
   rates[0] += 1
   for i in reverse 0..size {
     parent = if i == 0 { "" } else { "c{parents[i]}" }
-    headroom = rng.below(if rng.chance(0.4) { 10 } else { 120 })
+    headroom = rng.below(scale * if rng.chance(0.4) { 10 } else { 120 })
     queue = if parents.has(i) { "" } else { "{rng.between(1, 20)}" }
     rows.push("c{i},{parent},{rates[i]},{rates[i] + headroom},{queue}")
     if i > 0 { rates[parents[i]] += rates[i] }
@@ -88,10 +89,10 @@ pub fn crowded_plan(edit rng: random.Rng) -> Plan {
 
 // Draws the traces of three ports, which have no size of packet in common. They have two busy
 // spells, and the second may begin before the queues have drained, or after an idle stretch.
-pub fn crowded_traces(plan: Plan, edit rng: random.Rng) -> List<Trace> {
+pub fn crowded_traces(plan: Plan, edit rng: random.Rng, scale: Int = 1) -> List<Trace> {
   leaves = plan.classes.filter(class => class.is_leaf)
-  size_count = rng.between(1, 6)
-  second_spell = rng.between(4, 20)
+  size_count = scale * rng.between(1, 6)
+  second_spell = scale * rng.between(4, 20)
   var ports = List<Text>.filled(3, "")
   for _ in 0..rng.between(4, 24) {
     port = rng.below(3)

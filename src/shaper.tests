@@ -414,6 +414,15 @@ fn recorded_ticks(plan: Plan) -> List<Tick> {
   ticks
 }
 
+// A packet is worth the tick in which it arrives, the one in which it's sent, and the one after.
+test "the ticks that are run depend on the packets, and not on how long they wait" (seed: u16) {
+  var rng = random.new(seed)
+  plan = crowded_plan(edit rng, scale: 100)
+  ports = crowded_traces(plan, edit rng, scale: 100)
+  tally = run(plan, ports)[0].tally
+  expect recorded_ticks(plan).size <= tally.offered + 2 * tally.sent()
+}
+
 // ## Runs that the referee follows
 
 fn judge_run(plan: Plan, ports: [Trace], mode: Mode) {
