@@ -48,17 +48,18 @@ pub fn Bucket.is_within_due(self, size: PacketSize) -> Bool {
 
 // Starts the tick that's `elapsed` ticks after the last one. It adds that many ticks' income and
 // what overflowed from the children, and returns what doesn't fit, for the parent.
-// `is_waiting` says whether the last tick left a packet in one of the class's own queues.
+// `is_waiting` says whether the last tick left a packet in one of the class's own queues. If so, it
+// also waited through the ticks between, and sent nothing in them.
 pub fn Bucket.refill(edit self, elapsed: Int, from_children: i128, is_waiting: Bool) -> i128 {
   require elapsed >= 1, from_children >= 0
-  require elapsed == 1 or not is_waiting
 
   // No token is made up or lost, and none is passed on while there's room for it.
   claim @tokens + result == old @tokens + @income * elapsed + from_children
   claim result == 0 or (result > 0 and @tokens == @capacity)
-  claim is_in_next_tick(old self, self, is_waiting)
+  claim is_in_next_tick(old self, self, elapsed, is_waiting)
 
-  @owed = if is_waiting { (@due() - @sent_this_tick).clamp(0, @ceiling) } else { 0 }
+  missed = i128(max(@due() - @sent_this_tick, 0)) + i128(@income) * i128(elapsed - 1)
+  @owed = if is_waiting { Int(min(missed, i128(@ceiling))) } else { 0 }
   total = i128(@tokens) + i128(@income) * i128(elapsed) + from_children
   @tokens = Int(min(total, i128(@capacity)))
   @sent_this_tick = 0
@@ -145,14 +146,16 @@ spec fn is_charged(before: Bucket, after: Bucket, size: Int, payment: Int) -> Bo
     and has_same_settings(before, after)
 }
 
-// Nothing has been sent yet. A class that's waiting is owed the rest of its due, up to its ceiling.
-pub spec fn is_in_next_tick(before: Bucket, after: Bucket, is_waiting: Bool) -> Bool {
-  shortfall = before.income + before.owed - before.sent_this_tick
+// Nothing has been sent yet. A class that's waiting is owed the rest of its due, and its rate for
+// each tick that was skipped, up to its ceiling.
+pub spec fn is_in_next_tick(before: Bucket, after: Bucket, elapsed: Int, is_waiting: Bool) -> Bool {
+  rest_of_due = max(before.income + before.owed - before.sent_this_tick, 0)
+  shortfall = rest_of_due + before.income * (elapsed - 1)
   after.sent_this_tick == 0
     and after.charged == before.charged
     and after.peak == before.peak
     and has_same_settings(before, after)
-    and after.owed == if is_waiting and shortfall > 0 { min(shortfall, after.ceiling) } else { 0 }
+    and after.owed == if is_waiting { min(shortfall, after.ceiling) } else { 0 }
 }
 
 spec fn has_same_settings(a: Bucket, b: Bucket) -> Bool {

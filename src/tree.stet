@@ -112,7 +112,7 @@ spec fn has_refilled_from(first: Int, classes: [Class], elapsed: Int, is_waiting
         read[i].tokens + read[i].income * elapsed + overflow_into(id, classes, read[..i], elapsed)
       classes_read()[i] == id
         and written[i].tokens == min(offered, read[i].capacity)
-        and bucket.is_in_next_tick(read[i], written[i], is_waiting[id])
+        and bucket.is_in_next_tick(read[i], written[i], elapsed, is_waiting[id])
     }
 }
 

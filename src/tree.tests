@@ -63,18 +63,23 @@ fn take_step(plan: Plan, step: Step) -> List<Int>? {
   }
 }
 
-fn buckets_after(steps: [Step], gaps: [Int]) -> List<Bucket> {
+fn buckets_after(steps: [Step], gaps: [Int], is_waiting: [Bool]) -> List<Bucket> {
   plan = sample_plan()
   var cells = full_buckets(plan)
   with Buckets = edit cells {
     for step in steps { _ = take_step(plan, step) }
-    for gap in gaps { start_tick(plan, gap, nobody_waiting) }
+    for gap in gaps { start_tick(plan, gap, is_waiting) }
     List.filled_by(5, id => Buckets.get(id))
   }
 }
 
-test "skipping idle ticks is the same as going through them" (steps: List<Step>, gap: SmallSize) {
-  expect buckets_after(steps, [gap]) == buckets_after(steps, List.filled(gap, 1))
+test "skipping idle ticks is the same as going through them, whoever is waiting" (
+  steps: List<Step>,
+  gap: SmallSize,
+  is_waiting: [Bool; 5],
+) {
+  expect buckets_after(steps, [gap], is_waiting)
+    == buckets_after(steps, List.filled(gap, 1), is_waiting)
 }
 
 // The sample plan, one token at a time, with none of the real code.
