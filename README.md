@@ -149,4 +149,4 @@ At run time, it's checked that no tick ends with a packet that its class could s
 the smallest packet at the front of each class's queues.
 
 Four million packets on 8 ports, through an overloaded tree of 1,021 classes, take about 17 seconds
-and 400 MB. Ticks in which no packet is waiting are skipped.
+and 400 MB. Ticks in which no packet arrives or can be sent are skipped.

@@ -58,8 +58,13 @@ pub fn Bucket.refill(edit self, elapsed: Int, from_children: i128, is_waiting: B
   claim result == 0 or (result > 0 and @tokens == @capacity)
   claim is_in_next_tick(old self, self, elapsed, is_waiting)
 
-  missed = i128(max(@due() - @sent_this_tick, 0)) + i128(@income) * i128(elapsed - 1)
-  @owed = if is_waiting { Int(min(missed, i128(@ceiling))) } else { 0 }
+  @owed = if is_waiting {
+    missed = i128(max(@due() - @sent_this_tick, 0)) + i128(@income) * i128(elapsed - 1)
+    Int(min(missed, i128(@ceiling)))
+  } else {
+    0
+  }
+
   total = i128(@tokens) + i128(@income) * i128(elapsed) + from_children
   @tokens = Int(min(total, i128(@capacity)))
   @sent_this_tick = 0

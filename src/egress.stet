@@ -39,19 +39,23 @@ pub fn Egress.new(take trace: Trace, number: Int) -> Egress {
   Egress { trace, rng: random.stream(0, number) }
 }
 
-// Returns the first tick after `tick` in which this port has something to do.
-pub fn Egress.next_busy_tick(self, tick: Int) -> Int? {
+pub fn Egress.is_done(self) -> Bool {
   // A port isn't done until every packet of its trace has been sent or dropped.
-  claim if result is none {
+  claim if result {
     @queues.values().sum(queue => queue.tally.settled()) == @trace.packets.size
   }
 
-  // No tick is skipped while a packet waits, and an idle port only waits for its next arrival.
-  claim if any _, queue in @queues { not queue.packets.is_empty() } { result == tick + 1 }
-  claim if @backlogged.is_empty() { result == @trace.packets.get(@arrived)?.tick }
-
-  if @backlogged.is_empty() { @trace.packets.get(@arrived)?.tick } else { tick + 1 }
+  not @has_backlog() and @next_arrival() is none
 }
+
+pub fn Egress.has_backlog(self) -> Bool {
+  claim if any _, queue in @queues { not queue.packets.is_empty() } { result }
+
+  not @backlogged.is_empty()
+}
+
+// Returns the tick of the first packet that hasn't arrived yet.
+pub fn Egress.next_arrival(self) -> Int? { @trace.packets.get(@arrived)?.tick }
 
 // Queues or drops each packet that arrives in this tick.
 pub fn Egress.admit_arrivals(edit self, plan: Plan, tick: Int) {

@@ -49,10 +49,7 @@ pub Referee is Buckets {
     size = bucket.charged - Buckets.get(class).charged
     Buckets.set(class, bucket)
     if size > 0 and @plan.classes[class].is_leaf { @judge_send(class, size) }
-    if size == 0 and class == 0 {
-      @end_tick()
-      @start_tick()
-    }
+    if size == 0 and class == 0 { @follow_refill() }
   }
 }
 
@@ -117,6 +114,18 @@ fn Referee.waiting_bytes(self, class: ClassId) -> Int {
 fn Referee.next_busy_tick(self) -> Int? {
   if @queues.any((_, queue) => not queue.packets.is_empty()) { return @tick + 1 }
   @ports.filter_map(trace => trace.packets.first_where(packet => packet.tick > @tick)?.tick).min()
+}
+
+// After a tick in which nothing was sent, the run skips to the next in which a packet arrives or
+// can go. The referee goes through each tick in which a packet waits, and judges it like any other.
+fn Referee.follow_refill(edit self) {
+  may_skip = @sent[0] == 0
+  loop {
+    @end_tick()
+    @start_tick()
+    has_arrivals = @history.offered.last()?.tick == @tick
+    if not may_skip or has_arrivals or not @ready_queues().is_empty() { return }
+  }
 }
 
 fn Referee.start_tick(edit self) {

@@ -3,6 +3,7 @@ import random
 import tasks
 import ./bucket { PacketSize }
 import ./egress { Egress, Phase }
+import ./forecast
 import ./plan { ClassId, Plan }
 import ./starvation { Starvation }
 import ./tally { Tally }
@@ -34,7 +35,8 @@ fn drain(plan: Plan, take traces: List<Trace>, mode: Mode) -> List<ClassResult> 
   phases = phases_of(plan)
   var starvation = List.filled(plan.classes.size, Starvation())
   var rng = random.new(1), last_tick = -1
-  while ports.filter_map(port => port.next_busy_tick(last_tick)).min() is some(tick) {
+  while not ports.all(port => port.is_done()) {
+    tick = next_tick(plan, ports, last_tick)
     tree.start_tick(plan, tick - last_tick, waiting_classes(plan, ports))
     for edit port in ports { port.admit_arrivals(plan, tick) }
     for phase in phases { drain_phase(edit ports, phase, tick, mode, edit rng) }
@@ -43,6 +45,18 @@ fn drain(plan: Plan, take traces: List<Trace>, mode: Mode) -> List<ClassResult> 
   }
 
   results(plan, ports, starvation)
+}
+
+// Skips the ticks in which no packet arrives or can be sent. No class is flagged in those, as every
+// ceiling has room, so a packet that an ancestor could pay for would go.
+fn next_tick(plan: Plan, ports: [Egress], last_tick: Int) -> Int {
+  arrival = ports.filter_map(port => port.next_arrival()).min()
+  if not ports.any(port => port.has_backlog()) { return arrival else panic("a port isn't done") }
+
+  // On a busy link, a forecast would only add to the cost of each tick.
+  if Buckets.get(0).sent_this_tick > 0 { return last_tick + 1 }
+  limit = (arrival else Int.max_value()) - last_tick
+  last_tick + forecast.ticks_until_sendable(plan, smallest_unsent(ports), limit)
 }
 
 // The order keeps a burst or a borrower from using up an ancestor's ceiling that another class's

@@ -459,3 +459,12 @@ test "the referee accepts every packet and the report, where many queues compete
   plan = crowded_plan(edit rng)
   judge_run(plan, crowded_traces(plan, edit rng), mode)
 }
+
+test "the referee accepts every packet and the report, where packets wait long for tokens" (
+  seed: u16,
+  mode: Mode,
+) {
+  var rng = random.new(seed)
+  plan = crowded_plan(edit rng, scale: 10)
+  judge_run(plan, crowded_traces(plan, edit rng, scale: 10), mode)
+}

@@ -69,7 +69,7 @@ pub fn Tally.delays(self) -> Delays? {
   if sent == 0 { return none }
   counts = @sent_by_delay.map((delay, count) => (delay, count)).sorted()
   Delays {
-    mean: F64(counts.sum(((delay, count)) => delay * count)) / F64(sent),
+    mean: F64(counts.sum(((delay, count)) => i128(delay) * i128(count))) / F64(sent),
     median: delay_at_rank(counts, sent.ceil_div(2)),
     p99: delay_at_rank(counts, (sent * 99).ceil_div(100)),
     max: delay_at_rank(counts, sent),

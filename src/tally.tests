@@ -15,6 +15,10 @@ test "delays are summed up by nearest rank" {
     == Delays { mean: 100.5, median: 100, p99: 198, max: 200 }
 }
 
+test "delays that add up to more than an Int still have a mean" {
+  expect with_delays(List.filled(16, 1 << 60)).delays()?.mean == F64(1 << 60)
+}
+
 test "a parent's tally has all of its children's, apart from its own loans to them" {
   var first = with_delays([4, 2]), second = with_delays([0])
   first.count_loan(0, 30)
