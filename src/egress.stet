@@ -151,6 +151,7 @@ fn Queue.send_first(edit self, terms: Terms, tick: Int) -> Bool {
   require not @packets.is_empty()
 
   // The packet is charged once, for its own size, to its class and that class's ancestors.
+  claim never uses Buckets except [tree.charge]
   claim tree.charge.calls.size == 1
   claim before tree.charge(path, size, _) { path == old @path and size == (old @packets)[0].size }
 
