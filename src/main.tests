@@ -56,6 +56,18 @@ test "a report that was worked out by hand" with scenarios {
   })
 }
 
+const readme: [u8] = embed "../README.md"
+const examples = embed "../examples/"
+
+test "the README's example prints the report that it shows" with scenarios {
+  scenarios.run(main, autostart: false, () => {
+    for (name, bytes) in examples { write_file(name, bytes) }
+    result = run_command("--repeatable plan.csv eth0.csv eth1.csv")
+    indented = result.stdout.lines().map(line => if line.is_empty() { "" } else { "    {line}" })
+    expect result.exit_code == 0 and readme.contains("prints:\n\n{indented.join("\n")}\n\n-")
+  })
+}
+
 test "a port may have no packets" with scenarios {
   with_tool(() => {
     result = run_command("plan.csv empty.csv")

@@ -30,5 +30,9 @@ expect_text err 'the header has no column "tick"'
 expect_exit 2 "$PROGRAM" plan.csv missing
 expect_text err 'no such file or folder'
 
+# The report can't be written, as standard output is only open for reading.
+expect_exit 3 sh -c '"$0" plan.csv port.csv 1< port.csv' "$PROGRAM"
+expect_text err 'the report is incomplete'
+
 expect_exit 0 "$PROGRAM" --help
 expect_text out usage
