@@ -1,7 +1,20 @@
 # Notes
 
 ## Questions about the spec
-None is open. The owner has accepted these answers, so they're settled.
+These are open:
+- **Should shares even out over a run?** Today they're only equal within a tick, to within two
+  packets, and nothing is carried over. So where a tick has few packets' worth to spare, the lot
+  decides, and it's drawn among the ports first and then among a port's queues. Of five like classes
+  that want one spare packet a tick, one that's alone on its port gets half, and four that share a
+  port get an eighth each. With 2000 to spare, packets of 1500 on one port get 1500, and packets of
+  100 on another get 500, but on the same port they get about 760 and 1240. The alternative is to
+  serve first the queue that has had the least, across ticks and ports. The ports would then no
+  longer race.
+- **Should a flag name every ceiling that's in the way?** Today it names the one just below the
+  lender. If a lower one is in the way too, that only shows once the first has been raised. The
+  alternative is to list them all, which changes the report's form.
+
+The owner has accepted these answers, so they're settled.
 - **Do the ports need threads of their own?** They are concurrent tasks on one core, which give way
   to each other after each packet. Nearly all of a port's work is on the shared tree, so in a trial
   threads were 18 times slower, and the one that started first took 98% of the tokens.
@@ -43,7 +56,7 @@ None is open. The owner has accepted these answers, so they're settled.
 - In each of those steps, queues that compete get equal bytes, to within two of the largest packets,
   whatever their rates. A packet that couldn't be sent in that step doesn't count as one of those. A
   class that's waiting on two ports has two queues, and so two shares. Who goes first is drawn by
-  lot, from a fixed seed.
+  lot, from a fixed seed: first among the ports, and then among each port's queues.
 - For starving, a packet is unsent if it's first in a queue, or was dropped in that tick for its
   size. One that met a full queue isn't. The flag names the nearest ancestor that could have paid or
   borrowed for such a packet, and the ceiling just below it, though a lower one may be in the way

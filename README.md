@@ -8,10 +8,11 @@ parents' spare tokens.
     tmp/linkshare --repeatable examples/plan.csv examples/eth0.csv examples/eth1.csv
 
 The ports race for the last tokens of each tick, so two runs can differ a little. With
-`--repeatable` they take turns, and the same files always give the same report.
+`--repeatable` they take turns, a packet at a time, as in a race in which no port is held up. The
+same files then always give the same report.
 
 The exit code is 0 for a report, 1 for a mistake in a plan or a trace, 2 for a wrong command line or
-a file that can't be read, and 3 if the report can't be written.
+a file that can't be read, and 3 if the report can't be written. A closed pipe gives 141.
 
 ## The input
 The first file is the plan:
@@ -94,7 +95,11 @@ The run goes on until every queue is empty. The command above prints:
 - `drop:full` counts packets that met a full queue, and `drop:size` those that were larger than the
   ceiling of their class or of an ancestor.
 - The last table says which ceiling to raise. Here the link had tokens to spare, but the office was
-  at its ceiling. NOTES.md says exactly what counts as starving, and how spare tokens are shared.
+  at its ceiling. A lower ceiling may be in the way too, so run the plan again once it's raised.
+- Spare tokens are shared equally within each tick, but only to within two packets. So where little
+  is spare, a class's share also depends on its packets' size, and on how crowded its port is.
+
+NOTES.md says exactly what counts as starving, and how spare tokens are shared.
 
 ## What's proved and what's tested
 Each proof is about one step, such as a charge or a refill, and covers the calls that don't panic.
@@ -116,9 +121,9 @@ These are proved:
   nowhere else. Together the buckets earn just the root's rate for each tick that's said to have
   passed, and a token is only lost if the root's bucket is full. Nothing but a refill or a packet
   that's sent changes a bucket.
-- **Dues.** Told whether its class is waiting, a refill works out what it's owed as described above.
-  The bucket's own tokens always cover the rest of its due, and the rules above hold whatever it's
-  owed.
+- **Dues.** Told whether its class is waiting, a refill works out what it's owed as described above,
+  with its rate added for each tick that's skipped. The bucket's own tokens always cover the rest of
+  its due, and the rules above hold whatever it's owed.
 - **Packets.** When a port tries to send a packet, it leaves its queue and counts as sent just if it
   was charged. On each port, the counts of sent, dropped and waiting packets add up to those that
   have arrived, and the port isn't done until the first two add up to its whole trace.
@@ -131,8 +136,10 @@ These are only tested:
   plans, valid or not, are compared with their rows.
 - That a charge is one step, even when several ports draw at once. Concurrent charges are checked
   against some sequential order of a separate model.
-- That a refill comes once in each tick, and is told the right number of ticks and the classes that
-  are waiting. Also that a run ends.
+- That ports that take turns give the results of a race in which no port is held up.
+- That a refill comes once in each tick that's run, and is told the right number of ticks and the
+  classes that are waiting. Also that nothing could have happened in a tick that's skipped, and that
+  a run ends.
 - Which packets are dropped, and who sends next: dues first, then saved tokens, then the deepest
   lenders, with equal shares in each step.
 - That in a tick when nobody is owed anything, a class whose waiting packets fit within its rate
@@ -148,5 +155,8 @@ common get fewer checks: ceilings, ancestors' charges, packet counts and a limit
 At run time, it's checked that no tick ends with a packet that its class could still have sent, for
 the smallest packet at the front of each class's queues.
 
-Four million packets on 8 ports, through an overloaded tree of 1,021 classes, take about 17 seconds
-and 400 MB. Ticks in which no packet arrives or can be sent are skipped.
+Four million packets on 8 ports, through an overloaded tree of 1,021 classes, take about 19 seconds
+and 400 MB. Stretches in which no packet arrives or can be sent are skipped. Each other tick takes
+time for every class and every waiting queue, so 100,000 of them with 10,000 classes take about 15
+seconds. A packet's cost grows with the square of the tree's depth, which shows at hundreds of
+levels.
