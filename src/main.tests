@@ -274,3 +274,33 @@ test "a class is owed its rate below a parent, too" with scenarios {
     """
   expect_report(classes, ports, report)
 }
+
+// ## Flags
+
+test "a flag has a row for each ceiling that's in the way" with scenarios {
+  classes = "link,,10000,10000, office,link,2000,2000, web,office,1000,1200,"
+  ports: List<Text> = [flow("web", 1000, 2) + "0,web,2500\n1,web,1000\n5,web,2500\n6,web,1500\n"]
+  report = """
+    Throughput, in bytes
+    class      rate  ceiling  mean/tick  peak/tick  sent  borrowed
+    link      10000    10000     1000.0       1000  3000         0
+      office   2000     2000     1000.0       1000  3000         0
+        web    1000     1200     1000.0       1000  3000         0
+
+    Borrowing: none
+
+    Packets, and their queue delays in ticks
+    class     offered  sent  drop:full  drop:size  mean  median  p99  max
+    link            6     3          0          3   0.7       1    1    1
+      office        6     3          0          3   0.7       1    1    1
+        web         6     3          0          3   0.7       1    1    1
+
+    Starved while an ancestor had tokens to spare
+    class  spare at  held by ceiling of  ticks  first tick
+    web    link      web                     1           5
+    web    link      office                  1           5
+    web    office    web                     1           6
+
+    """
+  expect_report(classes, ports, report)
+}
