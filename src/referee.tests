@@ -158,7 +158,7 @@ fn Referee.end_tick(edit self) {
   if @owed.sum() == 0 { expect @within_rate.all(id => @waiting_bytes(id) == 0) }
 
   for id in @leaves() {
-    if @flag_for(id) is some(flag) { @history.flags.push((flag, @tick)) }
+    for flag in @flags_for(id) { @history.flags.push((flag, @tick)) }
     short = min(max(@due(id) - @sent[id], 0), @plan.classes[id].ceiling)
     @owed[id] = if @waiting_bytes(id) > 0 { short } else { 0 }
   }
@@ -242,16 +242,21 @@ fn Referee.could_pay(self, lender: ClassId, size: Int) -> Bool {
   @fits_ceilings(lender, size) and @plan.path(lender).ids.sum(id => @tokens[id]) >= size
 }
 
-// Call this at the end of a tick.
-fn Referee.flag_for(self, class: ClassId) -> Flag? {
+// Call this at the end of a tick. It returns a flag for each ceiling, from the class's own upward.
+fn Referee.flags_for(self, class: ClassId) -> List<Flag> {
   is_about_to_overflow = @tokens[class] + @plan.classes[class].rate > @capacity(class)
-  if @sent[class] > 0 and not is_about_to_overflow { return none }
+  if @sent[class] > 0 and not is_about_to_overflow { return [] }
   unsent = @unsent(class)
   path = @plan.path(class).ids
-  lender = try path[1..].first_where(id => unsent.any(packet => @could_pay(id, packet.size)))
+  lender = path[1..].first_where(id => unsent.any(packet => @could_pay(id, packet.size)))
+    else return []
 
-  // The report tells the user to raise this ceiling, so it has to be in the way of every packet.
-  blocker = path.first_where(id => @plan.classes[id].parent == lender) else panic("it's above")
-  expect unsent.all(packet => @sent[blocker] + packet.size > @plan.classes[blocker].ceiling)
-  Flag { class, lender, blocker }
+  // The report tells the user to raise these ceilings, so each has to be in the way of every
+  // packet. One of them is always just below the lender.
+  blockers = path.filter(id => {
+    unsent.all(packet => @sent[id] + packet.size > @plan.classes[id].ceiling)
+  })
+
+  expect blockers.last() is some(highest) and @plan.classes[highest].parent == lender
+  blockers.map(blocker => Flag { class, lender, blocker })
 }

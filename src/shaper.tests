@@ -186,6 +186,30 @@ test "what an ancestor has to spare includes what it could borrow" {
     == [(Cause { lender: 1, blocker: 2 }, Starved { ticks: 1, first_tick: 3 })]
 }
 
+type Ceilings = List<SmallPositive> where 1 <= it.size <= 5
+
+// Offers one packet to the last of a chain of classes below a wide link, and returns its result.
+fn offer_below(ceilings: [SmallPositive], size: Int) -> ClassResult {
+  rows = List.filled_by(ceilings.size, i => "c{i + 1},c{i},0,{ceilings[i]},")
+  leaf = "c{ceilings.size}"
+  shape("c0,,100,100, {rows.join(" ")}", [flow(leaf, size, 1)])[leaf]
+}
+
+test "a dropped packet goes once all the ceilings that its flag names are raised, and no sooner" (
+  ceilings: Ceilings,
+  size: SmallPositive,
+) {
+  named = offer_below(ceilings, size).starved().map(((cause, _)) => cause.blocker - 1)
+  var raised: List<SmallPositive> = copy ceilings
+  for i in named { raised[i] = size }
+  expect offer_below(raised, size).sent_bytes == size
+  for i in named {
+    var all_but_one = copy raised
+    all_but_one[i] = ceilings[i]
+    expect offer_below(all_but_one, size).sent_bytes == 0
+  }
+}
+
 // ## Generated plans and traces
 
 fn all_buckets(plan: Plan) -> List<Bucket> {
