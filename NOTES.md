@@ -10,9 +10,6 @@ These are open:
   100 on another get 500, but on the same port they get about 760 and 1240. The alternative is to
   serve first the queue that has had the least, across ticks and ports. The ports would then no
   longer race.
-- **Should a flag name every ceiling that's in the way?** Today it names the one just below the
-  lender. If a lower one is in the way too, that only shows once the first has been raised. The
-  alternative is to list them all, which changes the report's form.
 
 The owner has accepted these answers, so they're settled.
 - **Do the ports need threads of their own?** They are concurrent tasks on one core, which give way
@@ -42,6 +39,7 @@ The owner has accepted these answers, so they're settled.
 8. In a tick when nobody is owed anything, a class whose waiting packets fit within its rate sends
    them all.
 9. What a class is owed never lifts a ceiling or makes a token.
+10. A flag names every ceiling that was in the way, and no other.
 
 ## Other rules that a user would notice
 - A tick refills the buckets, then queues all of its arrivals, and then drains the ports. So a queue
@@ -59,8 +57,9 @@ The owner has accepted these answers, so they're settled.
   lot, from a fixed seed: first among the ports, and then among each port's queues.
 - For starving, a packet is unsent if it's first in a queue, or was dropped in that tick for its
   size. One that met a full queue isn't. The flag names the nearest ancestor that could have paid or
-  borrowed for such a packet, and the ceiling just below it, though a lower one may be in the way
-  too.
+  borrowed for such a packet. It has a row for each ceiling below that ancestor that had no room for
+  the class's smallest unsent packet, and the tick counts in each. A class's rows go by first tick,
+  and then from the class upward.
 - Each queue is first in, first out, and a full one drops the packet that's arriving.
 - A trace may be in any order. Its packets of one tick arrive in the order of their rows.
 - A plan needs exactly one root, whose rate is above 0. A child's ceiling may be above its parent's,

@@ -94,8 +94,8 @@ The run goes on until every queue is empty. The command above prints:
 - `mean/tick` is taken from the class's first arrival to its last departure.
 - `drop:full` counts packets that met a full queue, and `drop:size` those that were larger than the
   ceiling of their class or of an ancestor.
-- The last table says which ceiling to raise. Here the link had tokens to spare, but the office was
-  at its ceiling. A lower ceiling may be in the way too, so run the plan again once it's raised.
+- The last table says which ceilings to raise, with a row for each that was in the way. Here the
+  link had tokens to spare, but the office was at its ceiling.
 - Spare tokens are shared equally within each tick, but only to within two packets. So where little
   is spare, a class's share also depends on its packets' size, and on how crowded its port is.
 
@@ -128,8 +128,8 @@ These are proved:
   was charged. On each port, the counts of sent, dropped and waiting packets add up to those that
   have arrived, and the port isn't done until the first two add up to its whole trace.
 - **Starvation.** Given a starving class's buckets and the size of its packet, the search finds the
-  nearest ancestor that could have paid, if there is one. The ceiling just below that ancestor
-  really has no room for the packet.
+  nearest ancestor that could have paid, if there is one. It also finds every ceiling that has no
+  room for the packet and no other, nearest first. The highest is just below that ancestor.
 
 These are only tested:
 - That valid files are accepted, and that the plan and the traces are what the files say. Generated

@@ -47,6 +47,7 @@ test "a report that was worked out by hand" with scenarios {
 
     Starved while an ancestor had tokens to spare
     class  spare at  held by ceiling of  ticks  first tick
+    web    link      web                     1           9
     web    link      office                  1           9
 
     """

@@ -248,8 +248,8 @@ fn Referee.flags_for(self, class: ClassId) -> List<Flag> {
   if @sent[class] > 0 and not is_about_to_overflow { return [] }
   unsent = @unsent(class)
   path = @plan.path(class).ids
-  lender = path[1..].first_where(id => unsent.any(packet => @could_pay(id, packet.size)))
-    else return []
+  lender =
+    path[1..].first_where(id => unsent.any(packet => @could_pay(id, packet.size))) else return []
 
   // The report tells the user to raise these ceilings, so each has to be in the way of every
   // packet. One of them is always just below the lender.

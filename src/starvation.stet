@@ -3,11 +3,12 @@ import ./bucket { Bucket, PacketSize }
 import ./plan { ClassId, Plan }
 import ./tree
 
-// `lender` could have paid for a packet, but the ceiling of `blocker`, its child, was in the way.
+// `lender` could have paid for a packet, but the ceiling of `blocker`, below it, was in the way.
 pub data Cause { lender: ClassId, blocker: ClassId }
 
 pub data Starved { ticks: Int, first_tick: Int }
 
+// The causes are in the order of their first ticks, and then from the class upward.
 pub type Starvation { pub readonly by_cause: Map<Cause, Starved> = Map() }
 
 pub fn Starvation.new() -> Starvation { Starvation {} }
@@ -16,9 +17,29 @@ pub fn Starvation.new() -> Starvation { Starvation {} }
 // send.
 pub fn Starvation.observe(edit self, plan: Plan, class: ClassId, unsent: PacketSize, tick: Int) {
   path = plan.path(class)
-  at = find_lender(tree.snapshot(path), unsent) else return
-  cause = Cause { lender: path.ids[at], blocker: path.ids[at - 1] }
-  @by_cause.get_or_insert(cause, Starved { ticks: 0, first_tick: tick }).ticks += 1
+  buckets = tree.snapshot(path)
+  lender = find_lender(buckets, unsent) else return
+  for blocker in find_blockers(buckets, unsent) {
+    cause = Cause { lender: path.ids[lender], blocker: path.ids[blocker] }
+    @by_cause.get_or_insert(cause, Starved { ticks: 0, first_tick: tick }).ticks += 1
+  }
+}
+
+// Returns the position of each ceiling that has no room for the packet, nearest first.
+fn find_blockers(path: [Bucket], size: PacketSize) -> List<Int> {
+  claim every at in result { 0 <= at < path.size }
+  claim every at, above in path {
+    result.has(at) == (above.sent_this_tick + size > above.ceiling)
+  }
+
+  claim every i in 1..result.size { result[i - 1] < result[i] }
+
+  var blockers = List<Int>()
+  for at, above in path {
+    if size > above.ceiling - above.sent_this_tick { blockers.push(at) }
+  }
+
+  blockers
 }
 
 // One tick below the rate does no harm if the class can keep the tokens and catch up.
@@ -38,7 +59,7 @@ fn find_lender(path: [Bucket], size: PacketSize) -> Size? {
       and every nearer in 1..at { not could_pay(path, nearer, size) }
   }
 
-  // Nobody is told to raise a ceiling that wasn't in the way.
+  // So the highest ceiling that's in the way is the one just below the lender.
   claim if result is some(at) { path[at - 1].sent_this_tick + size > path[at - 1].ceiling }
 
   if not is_going_without(path[0]) { return none }
