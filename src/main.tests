@@ -305,3 +305,30 @@ test "a flag has a row for each ceiling that's in the way" with scenarios {
     """
   expect_report(classes, ports, report)
 }
+
+// ## Equal shares
+
+test "no class gets more than one largest packet ahead of its rival" with scenarios {
+  classes = "link,,3800,3800, a,link,0,3800, b,link,0,3800,"
+  (a, b) = (flow("a", 1500, 2), flow("b", 800, 3))
+  ports = each<List<Text>>([a, b], [b, a], [a + b], [b + a])
+  report = """
+    Throughput, in bytes
+    class  rate  ceiling  mean/tick  peak/tick  sent  borrowed
+    link   3800     3800     2700.0       3100  5400         0
+      a       0     3800     1500.0       1500  3000         0
+      b       0     3800     1200.0       1600  2400         0
+
+    Borrowing: none
+
+    Packets, and their queue delays in ticks
+    class  offered  sent  drop:full  drop:size  mean  median  p99  max
+    link         5     5          0          0   0.4       0    1    1
+      a          2     2          0          0   0.5       0    1    1
+      b          3     3          0          0   0.3       0    1    1
+
+    Starved while an ancestor had tokens to spare: none
+
+    """
+  expect_report(classes, ports, report)
+}
