@@ -219,13 +219,13 @@ fn Referee.judge_send(edit self, class: ClassId, size: Int) {
   @history.departures.push(Departure { packet, tick: @tick, payers })
   queue.sent_by_step.get_or_insert(step, 0) += size
 
-  // A round may start with queues almost a packet apart, and one of them has to go first. A packet
-  // that couldn't go in this step is no excuse for getting further ahead.
+  // One of the queues has to go first, but a packet that couldn't go in this step is no excuse for
+  // getting further ahead.
   rivals = ready.filter(rival => rival.step == step)
   edit largest = @largest.get_or_insert(step, 0)
   for rival in rivals { largest = max(largest, rival.size) }
   for rival in rivals {
-    expect queue.sent_by_step[step] - rival.sent_in_step < 2 * largest
+    expect queue.sent_by_step[step] - rival.sent_in_step <= largest
   }
 }
 
