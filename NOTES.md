@@ -1,17 +1,7 @@
 # Notes
 
 ## Questions about the spec
-These are open:
-- **Should shares even out over a run?** Today they're only equal within a tick, to within two
-  packets, and nothing is carried over. So where a tick has few packets' worth to spare, the lot
-  decides, and it's drawn among the ports first and then among a port's queues. Of five like classes
-  that want one spare packet a tick, one that's alone on its port gets half, and four that share a
-  port get an eighth each. With 2000 to spare, packets of 1500 on one port get 1500, and packets of
-  100 on another get 500, but on the same port they get about 760 and 1240. The alternative is to
-  serve first the queue that has had the least, across ticks and ports. The ports would then no
-  longer race.
-
-The owner has accepted these answers, so they're settled.
+None is open. The owner has accepted these answers, so they're settled.
 - **Do the ports need threads of their own?** They are concurrent tasks on one core, which give way
   to each other after each packet. Nearly all of a port's work is on the shared tree, so in a trial
   threads were 18 times slower, and the one that started first took 98% of the tokens.
@@ -26,6 +16,7 @@ The owner has accepted these answers, so they're settled.
   fallen so far behind the guaranteed rate that the bucket is about to overflow. It's flagged if an
   ancestor could then have paid for that packet. A class isn't flagged if others borrowed all there
   was, which can happen in every tick to one with a rate of 0 and large packets.
+- **Should shares even out over a run?** No, they're only equal within each step of a tick.
 - **Has a port a speed of its own?** No. The spec gives none, so only the tree limits a port.
 
 ## Rules that must always hold
@@ -51,10 +42,12 @@ The owner has accepted these answers, so they're settled.
 - In each tick, classes first send within their dues, then spend what they've saved, and then
   borrow, from the deepest lenders first. A packet may be paid for partly by each of several buckets.
 - A dropped packet isn't waiting, so a class is owed nothing for it.
-- In each of those steps, queues that compete get equal bytes, to within two of the largest packets,
-  whatever their rates. A packet that couldn't be sent in that step doesn't count as one of those. A
-  class that's waiting on two ports has two queues, and so two shares. Who goes first is drawn by
-  lot, from a fixed seed: first among the ports, and then among each port's queues.
+- In each of those steps, queues that compete get equal bytes, whatever their rates. A packet may
+  leave its queue at most one largest packet ahead of any rival that could still send. A packet that
+  couldn't be sent in that step doesn't count as the largest. A class that's waiting on two ports
+  has two queues, and so two shares.
+- The queues that have sent the least in a step go next, which at first is all of them. Their order
+  is drawn by lot, from a fixed seed: first among the ports, and then among each port's queues.
 - For starving, a packet is unsent if it's first in a queue, or was dropped in that tick for its
   size. One that met a full queue isn't. The flag names the nearest ancestor that could have paid or
   borrowed for such a packet. It has a row for each ceiling below that ancestor that had no room for

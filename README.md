@@ -63,32 +63,31 @@ The run goes on until every queue is empty. The command above prints:
 
     Throughput, in bytes
     class        rate  ceiling  mean/tick  peak/tick    sent  borrowed
-    link        12500    12500     9640.0      12300  144600         0
-      office     5000     6000     5440.0       6000   81600         0
+    link        12500    12500    10328.6      12300  144600         0
+      office     5000     6000     5828.6       6000   81600         0
         voice    1000     1000      400.0        400    4800         0
-        web      4000     6000     4628.6       5400   64800      5400
-        backup      0     3000      800.0       3000   12000      9000
+        web      4000     6000     4628.6       5400   64800      3800
+        backup      0     3000      857.1       3000   12000      9000
       guest      1500     9000     5250.0       6500   63000     36000
 
     Borrowing
     class   from    bytes
-    web     office   5400
+    web     office   3800
     backup  office   9000
     guest   link    36000
 
     Packets, and their queue delays in ticks
     class       offered  sent  drop:full  drop:size  mean  median  p99  max
-    link            134   130          4          0   0.8       0   12   13
-      office         80    80          0          0   1.2       0   13   13
+    link            134   130          4          0   0.7       0   12   12
+      office         80    80          0          0   1.2       0   12   12
         voice        24    24          0          0   0.0       0    0    0
-        web          48    48          0          0   0.6       0    2    2
-        backup        8     8          0          0   8.3      10   13   13
+        web          48    48          0          0   0.7       0    3    3
+        backup        8     8          0          0   7.8       8   12   12
       guest          54    50          4          0   0.0       0    1    1
 
     Starved while an ancestor had tokens to spare
     class   spare at  held by ceiling of  ticks  first tick
-    web     link      office                  1           0
-    backup  link      office                  7           1
+    backup  link      office                  5           0
 
 - A parent's figures include its descendants'. What it borrowed is what they got from above it.
 - `mean/tick` is taken from the class's first arrival to its last departure.
@@ -96,8 +95,10 @@ The run goes on until every queue is empty. The command above prints:
   ceiling of their class or of an ancestor.
 - The last table says which ceilings to raise, with a row for each that was in the way. Here the
   link had tokens to spare, but the office was at its ceiling.
-- Spare tokens are shared equally within each tick, but only to within two packets. So where little
-  is spare, a class's share also depends on its packets' size, and on how crowded its port is.
+- Shares are equal in each step of a tick, to within one of the largest packets, but they don't even
+  out over a run. So where little is spare, a class's share also depends on its packets' size, and
+  on how crowded its port is. Of five like classes that want one spare packet a tick, one that's
+  alone on its port gets half, and four that share a port get an eighth each.
 
 NOTES.md says exactly what counts as starving, and how spare tokens are shared.
 

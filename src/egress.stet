@@ -1,5 +1,6 @@
 // One egress port: its trace, and its own queue for each class that the trace names.
 import random
+import ./bucket { PacketSize }
 import ./plan { ClassId, ClassPath, Plan }
 import ./tally { Tally }
 import ./trace { Packet, Trace }
@@ -15,17 +16,21 @@ type Queue { path: ClassPath, packets: Deque<Packet> = Deque(), tally: Tally = T
   claim every packet in @packets { packet.class == @path.ids[0] }
   claim @tally.offered == @tally.settled() + @packets.size
 
-// A queue that has a packet, and hasn't yet been refused in this phase.
-type Contender { class: ClassId, terms: Terms, sent_bytes: Int = 0 }
+// A queue that has a packet, and what it has sent in this phase.
+pub data Contender { port: Size, class: ClassId, sent_bytes: Int = 0 }
+
+// A contender's place in a round. Its first packet could be sent on these terms as the round began.
+pub data Turn { contender: Contender, terms: Terms, first_size: PacketSize }
 
 pub type Egress {
+  pub readonly number: Size,
   trace: Trace,
   arrived: Size = 0,  // How many of the trace's packets have arrived.
   queues: Map<ClassId, Queue> = Map(),
-  backlogged: List<ClassId> = [],    // The queues that aren't empty.
-  too_large: List<Packet> = [],      // The packets that were dropped for their size in this tick.
-  contenders: List<Contender> = [],  // Those that are waiting for the next round.
-  lineup: List<Contender> = [],      // Those that are still in this round. The last one goes next.
+  backlogged: List<ClassId> = [],  // The queues that aren't empty.
+  too_large: List<Packet> = [],    // The packets that were dropped for their size in this tick.
+  lineup: List<Turn> = [],         // Those that are still in this round. The last one goes next.
+  finished: List<Contender> = [],  // Those that have had their turn, and still have a packet.
   rng: random.Rng,
 }
   claim every class, queue in @queues { queue.path.ids[0] == class }
@@ -35,8 +40,8 @@ pub type Egress {
   claim @arrived <= @trace.packets.size
   claim @arrived == @queues.values().sum(queue => queue.tally.offered)
 
-pub fn Egress.new(take trace: Trace, number: Int) -> Egress {
-  Egress { trace, rng: random.stream(0, number) }
+pub fn Egress.new(take trace: Trace, number: Size) -> Egress {
+  Egress { number, trace, rng: random.stream(0, number) }
 }
 
 pub fn Egress.is_done(self) -> Bool {
@@ -78,10 +83,17 @@ pub fn Egress.admit_arrivals(edit self, plan: Plan, tick: Int) {
   }
 }
 
-pub fn Egress.start_phase(edit self, phase: Phase) {
-  @contenders = @backlogged.filter_map(class => {
-    Contender { class, terms: try terms_in(phase, @queues[class].path.ids.size) }
-  })
+pub fn Egress.contenders(self) -> List<Contender> {
+  @backlogged.map(class => Contender { port: @number, class })
+}
+
+// Returns none if the queue's first packet would be refused in this phase.
+pub fn Egress.turn_for(self, contender: Contender, phase: Phase) -> Turn? {
+  queue = @queues[contender.class]
+  first_size = queue.packets[0].size
+  terms = try terms_in(phase, queue.path.ids.size)
+  if not terms.allow(tree.snapshot(queue.path), first_size) { return none }
+  Turn { contender, terms, first_size }
 }
 
 // Returns none if the class has no ancestor at the phase's depth.
@@ -94,53 +106,35 @@ fn terms_in(phase: Phase, path_size: Size) -> Terms? {
   }
 }
 
-// Takes out each contender whose next packet would be refused. It would otherwise raise the quota
-// first, and so let other queues get far ahead of each other.
-pub fn Egress.dismiss_blocked(edit self) {
-  @contenders.retain(contender => {
-    queue = @queues[contender.class]
-    contender.terms.allow(tree.snapshot(queue.path), queue.packets[0].size)
-  })
-}
+pub fn Egress.line_up(edit self, turn: Turn) { @lineup.push(turn) }
 
-pub fn Egress.is_contending(self) -> Bool { not @contenders.is_empty() }
+pub fn Egress.has_lineup(self) -> Bool { not @lineup.is_empty() }
 
-// Returns the lowest quota at which each contender may try a packet.
-pub fn Egress.quota_needed(self) -> Int {
-  var quota = 0
-  for contender in @contenders {
-    quota = max(quota, contender.sent_bytes + @queues[contender.class].packets[0].size)
-  }
+// Orders the lineup by lot.
+pub fn Egress.start_round(edit self) { @rng.shuffle(edit @lineup) }
 
-  quota
-}
-
-// Lines up the contenders by lot.
-pub fn Egress.start_round(edit self) {
-  @lineup = replace(edit @contenders, [])
-  @rng.shuffle(edit @lineup)
-}
-
-// Sends one packet, or returns false if this port has finished the round. Each contender sends
-// until its total for this phase would go above `quota`, and then waits for the next round. A
-// refusal is final, as tokens only come with a tick.
+// Sends one packet, or returns false if this port has finished the round. Each queue sends until
+// it's refused, or its total for this phase would go above `quota`.
 pub fn Egress.send_next(edit self, quota: Int, tick: Int) -> Bool {
   claim never uses Buckets except [Queue.send_first]
 
-  while @lineup.pop() is some(contender) {
-    edit queue = @queues[contender.class]
+  while @lineup.pop() is some(turn) {
+    edit queue = @queues[turn.contender.class]
     size = queue.packets.first()?.size else continue
-    sent_bytes = contender.sent_bytes + size
+    sent_bytes = turn.contender.sent_bytes + size
     if sent_bytes > quota {
-      @contenders.push(contender)
-    } else if queue.send_first(contender.terms, tick) {
-      @lineup.push(Contender { ..contender, sent_bytes })
+      @finished.push(turn.contender)
+    } else if queue.send_first(turn.terms, tick) {
+      @lineup.push(Turn { ..turn, contender: Contender { ..turn.contender, sent_bytes } })
       return true
     }
   }
 
   false
 }
+
+// Returns the contenders that may have more to send.
+pub fn Egress.end_round(edit self) -> List<Contender> { replace(edit @finished, []) }
 
 pub fn Egress.end_phase(edit self) {
   @backlogged.retain(class => not @queues[class].packets.is_empty())

@@ -2,7 +2,8 @@
 import random
 import tasks
 import ./bucket { PacketSize }
-import ./egress { Egress, Phase }
+import ./contest { Contest }
+import ./egress { Egress, Phase, Turn }
 import ./forecast
 import ./plan { ClassId, Plan }
 import ./starvation { Starvation }
@@ -69,32 +70,32 @@ fn phases_of(plan: Plan) -> List<Phase> {
   phases
 }
 
-// Each round raises the bytes that a queue may have sent, so queues share by bytes and not by
-// packets. The order is drawn by lot, as a rotation could fall into step with the traffic.
+// The order in each round is drawn by lot, as a rotation could fall into step with the traffic.
 fn drain_phase(edit ports: [Egress], phase: Phase, tick: Int, mode: Mode, edit rng: random.Rng) {
-  for edit port in ports { port.start_phase(phase) }
-  var count = ports.size
-  loop {
-    for edit port in ports[..count] { port.dismiss_blocked() }
-    count = move_contending_to_front(edit ports[..count])
-    if count == 0 { break }
+  var contest = Contest(phase, ports)
+  while contest.next_round(ports) is some(round) {
+    count = line_up_at_front(edit ports, round.turns)
     edit contending = ports[..count]
-    quota = contending.map(port => port.quota_needed()).max() else panic("count is above 0")
     rng.shuffle(edit contending)
-    drain_round(edit contending, quota, tick, mode)
+    drain_round(edit contending, round.quota, tick, mode)
+    for edit port in contending {
+      for contender in port.end_round() { contest.enter(contender) }
+    }
+
+    put_back_in_order(edit ports, count)
   }
 
   for edit port in ports { port.end_phase() }
 }
 
-// In both modes, a port gives way to the others after each packet.
+// In both modes, a port gives way to the others after each packet. One that's alone needs no task.
 fn drain_round(edit ports: [Egress], quota: Int, tick: Int, mode: Mode) {
   for edit port in ports { port.start_round() }
   match mode {
-    :concurrent => tasks.each(edit ports, (_, port) => {
+    :concurrent if ports.size > 1 => tasks.each(edit ports, (_, port) => {
       while port.send_next(quota, tick) { give_way() }
     })
-    :in_turn => {
+    :concurrent | :in_turn => {
       var turns = Deque.of(List.filled_by(ports.size, i => i))
       while turns.pop_front() is some(i) {
         if ports[i].send_next(quota, tick) { turns.push_back(i) }
@@ -107,17 +108,25 @@ fn give_way() {
   if tasks.sleep(0s) is not :woke { panic("nothing cancels a port") }
 }
 
-// Returns how many ports are contending.
-fn move_contending_to_front(edit ports: [Egress]) -> Size {
-  var count = 0
-  for i in 0..ports.size {
-    if ports[i].is_contending() {
-      ports.swap(count, i)
-      count += 1
-    }
+// Gives each port its turns, moves those that have any to the front, and returns how many they are.
+fn line_up_at_front(edit ports: [Egress], turns: [Turn]) -> Size {
+  var numbers = List<Size>()
+  for turn in turns {
+    edit port = ports[turn.contender.port]
+    if not port.has_lineup() { numbers.push(port.number) }
+    port.line_up(turn)
   }
 
-  count
+  numbers.sort()
+  for i, number in numbers { ports.swap(i, number) }
+  numbers.size
+}
+
+// Returns every port to the position of its number, after `count` were moved to the front.
+fn put_back_in_order(edit ports: [Egress], count: Size) {
+  for i in 0..count {
+    while ports[i].number != i { ports.swap(i, ports[i].number) }
+  }
 }
 
 // Says for each class whether it has a packet in a queue on any port.
