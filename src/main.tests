@@ -276,6 +276,163 @@ test "a class is owed its rate below a parent, too" with scenarios {
   expect_report(classes, ports, report)
 }
 
+// ## What parents are owed
+
+test "a parent gets its rate on a busy link, though its child has none" with scenarios {
+  classes =
+    "link,,12500,12500, office,link,1000,3000, mail,office,0,3000,4 " + "web,link,11500,12500,30"
+  ports: List<Text> = [flow("web", 500, 28, ticks: 9), flow("mail", 1500, 1, ticks: 6)]
+  report = """
+    Throughput, in bytes
+    class      rate  ceiling  mean/tick  peak/tick    sent  borrowed
+    link      12500    12500    11650.0      12500  116500         0
+      office   1000     3000     1000.0       1500    9000         0
+        mail      0     3000     1000.0       1500    9000      6000
+      web     11500    12500    10750.0      12500  107500         0
+
+    Borrowing
+    class  from    bytes
+    mail   office   6000
+
+    Packets, and their queue delays in ticks
+    class     offered  sent  drop:full  drop:size  mean  median  p99  max
+    link          258   221         37          0   0.3       0    2    3
+      office        6     6          0          0   2.0       2    3    3
+        mail        6     6          0          0   2.0       2    3    3
+      web         252   215         37          0   0.3       0    1    1
+
+    Starved while an ancestor had tokens to spare: none
+
+    """
+  expect_report(classes, ports, report)
+}
+
+test "a class may use the rate of an idle sibling on their parent's due" with scenarios {
+  classes = "link,,12500,12500, office,link,1000,3000, voice,office,1000,1000, "
+    + "mail,office,0,3000, web,link,11500,12500,30"
+  ports: List<Text> = [flow("mail", 1500, 4) + flow("web", 500, 28, ticks: 8)]
+  report = """
+    Throughput, in bytes
+    class       rate  ceiling  mean/tick  peak/tick    sent  borrowed
+    link       12500    12500    11388.9      12500  102500         0
+      office    1000     3000     1000.0       1500    6000         0
+        voice   1000     1000          -          0       0         0
+        mail       0     3000     1000.0       1500    6000      3000
+      web      11500    12500    10722.2      12500   96500         0
+
+    Borrowing
+    class  from    bytes
+    mail   office   3000
+
+    Packets, and their queue delays in ticks
+    class      offered  sent  drop:full  drop:size  mean  median  p99  max
+    link           228   197         31          0   0.3       0    4    5
+      office         4     4          0          0   3.0       2    5    5
+        voice        0     0          0          0     -       -    -    -
+        mail         4     4          0          0   3.0       2    5    5
+      web          224   193         31          0   0.3       0    1    1
+
+    Starved while an ancestor had tokens to spare: none
+
+    """
+  expect_report(classes, ports, report)
+}
+
+test "a packet may go on the due of a higher ancestor, from any port" with scenarios {
+  classes = "link,,12500,12500, site,link,1000,6000, office,site,0,6000, mail,office,0,3000, "
+    + "web,link,11500,12500,30"
+  ports: List<Text> = [flow("web", 500, 28, ticks: 7), flow("mail", 1500, 2), flow("mail", 1500, 1)]
+  report = """
+    Throughput, in bytes
+    class        rate  ceiling  mean/tick  peak/tick   sent  borrowed
+    link        12500    12500    11250.0      12500  90000         0
+      site       1000     6000      900.0       1500   4500         0
+        office      0     6000      900.0       1500   4500         0
+          mail      0     3000      900.0       1500   4500      1500
+      web       11500    12500    10687.5      12500  85500         0
+
+    Borrowing
+    class  from    bytes
+    mail   office   1500
+
+    Packets, and their queue delays in ticks
+    class       offered  sent  drop:full  drop:size  mean  median  p99  max
+    link            199   174         25          0   0.3       0    2    4
+      site            3     3          0          0   2.3       2    4    4
+        office        3     3          0          0   2.3       2    4    4
+          mail        3     3          0          0   2.3       2    4    4
+      web           196   171         25          0   0.2       0    1    1
+
+    Starved while an ancestor had tokens to spare: none
+
+    """
+  expect_report(classes, ports, report)
+}
+
+test "a parent's due never takes the place of its child's" with scenarios {
+  classes = "link,,12500,12500, office,link,4500,4500, web,office,3000,4500, "
+    + "backup,office,0,4500, guest,link,8000,12500,30"
+  ports: List<Text> = [
+    flow("web", 1500, 2, ticks: 4),
+    flow("backup", 1500, 6),
+    flow("guest", 500, 20, ticks: 6),
+  ]
+  report = """
+    Throughput, in bytes
+    class        rate  ceiling  mean/tick  peak/tick   sent  borrowed
+    link        12500    12500    11071.4      12500  77500         0
+      office     4500     4500     4200.0       4500  21000         0
+        web      3000     4500     3000.0       3000  12000         0
+        backup      0     4500     1800.0       3000   9000      4500
+      guest      8000    12500     8071.4      12500  56500         0
+
+    Borrowing
+    class   from    bytes
+    backup  office   4500
+
+    Packets, and their queue delays in ticks
+    class       offered  sent  drop:full  drop:size  mean  median  p99  max
+    link            134   127          7          0   0.5       0    4    4
+      office         14    14          0          0   1.0       0    4    4
+        web           8     8          0          0   0.0       0    0    0
+        backup        6     6          0          0   2.3       2    4    4
+      guest         120   113          7          0   0.5       0    1    1
+
+    Starved while an ancestor had tokens to spare: none
+
+    """
+  expect_report(classes, ports, report)
+}
+
+test "a parent with no packet waiting beneath it is owed nothing" with scenarios {
+  classes = "link,,12500,12500, office,link,1000,6000, mail,office,0,6000, web,link,11500,12500,"
+  ports: List<Text> = [
+    "0,web,500\n".repeat(25) + "20,web,500\n".repeat(25) + "21,web,500\n".repeat(25),
+    "0,mail,1500\n" + "20,mail,1500\n".repeat(2),
+  ]
+  report = """
+    Throughput, in bytes
+    class      rate  ceiling  mean/tick  peak/tick   sent  borrowed
+    link      12500    12500     1826.1      12500  42000         0
+      office   1000     6000      195.7       1500   4500         0
+        mail      0     6000      195.7       1500   4500         0
+      web     11500    12500     1630.4      12500  37500         0
+
+    Borrowing: none
+
+    Packets, and their queue delays in ticks
+    class     offered  sent  drop:full  drop:size  mean  median  p99  max
+    link           78    78          0          0   0.1       0    2    2
+      office        3     3          0          0   1.3       1    2    2
+        mail        3     3          0          0   1.3       1    2    2
+      web          75    75          0          0   0.0       0    1    1
+
+    Starved while an ancestor had tokens to spare: none
+
+    """
+  expect_report(classes, ports, report)
+}
+
 // ## Flags
 
 test "a flag has a row for each ceiling that's in the way" with scenarios {

@@ -81,6 +81,13 @@ test "a parent's rate is guaranteed to its children together" {
   expect got["web"].throughput() >= 90
 }
 
+test "a parent gets its rate on a busy link, though its child's packets are above that rate" {
+  classes =
+    "link,,12500,12500, office,link,1000,3000, mail,office,0,3000,4 " + "web,link,11500,12500,200"
+  got = shape(classes, [flow("mail", 1500, 1, ticks: 1000), flow("web", 100, 140, ticks: 1000)])
+  expect got["office"].throughput() >= 1000 and got["web"].throughput() >= 11_490
+}
+
 test "spare tokens are shared by bytes, whatever the packets' size and port" {
   got = shape("link,,120,120, a,link,0,120, b,link,0,120, c,link,0,120,", [
     flow("a", 20, 40) + flow("b", 2, 400),
