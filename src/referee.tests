@@ -26,8 +26,14 @@ type Step = Size
 const due_step = 0
 const saved_step = 1
 
-type Queue { packets: List<Packet> = [], sent_by_step: Map<Step, Int> = Map() }
-data Ready { step: Step, size: Int, sent_in_step: Int }
+type Queue {
+  packets: List<Packet> = [],
+  sent_by_step: Map<Step, Int> = Map(),
+  allowed_by_step: Map<Step, Int> = Map(),  // The most that its rivals have ever let it send.
+}
+
+// `due` is the class on whose due the packet could go, if any.
+data Ready { key: (ClassId, Int), step: Step, due: ClassId?, size: Int, sent_in_step: Int }
 
 // No two ports may have packets of the same size, since the size tells which port sent one.
 pub fn Referee.new(plan: Plan, ports: [Trace]) -> Referee {
@@ -105,9 +111,12 @@ fn Referee.pay(edit self, class: ClassId, size: Int) -> List<ClassId> {
 
 fn Referee.leaves(self) -> List<ClassId> { @ids().filter(id => @plan.classes[id].is_leaf) }
 
+// This includes the packets of its descendants.
 fn Referee.waiting_bytes(self, class: ClassId) -> Int {
   @queues
-    .map((key, queue) => if key.0 == class { queue.packets.sum(packet => packet.size) } else { 0 })
+    .map(((leaf, _), queue) => {
+      if @plan.path(leaf).ids.has(class) { queue.packets.sum(packet => packet.size) } else { 0 }
+    })
     .sum()
 }
 
@@ -159,16 +168,23 @@ fn Referee.end_tick(edit self) {
 
   for id in @leaves() {
     for flag in @flags_for(id) { @history.flags.push((flag, @tick)) }
+  }
+
+  for id in @ids().filter(class => @has_due(class)) {
     short = min(max(@due(id) - @sent[id], 0), @plan.classes[id].ceiling)
     @owed[id] = if @waiting_bytes(id) > 0 { short } else { 0 }
   }
 
   @largest.clear()
   for edit sent in @sent { sent = 0 }
-  for key in @queues.keys() { @queues[key].sent_by_step.clear() }
+  for key in @queues.keys() { @queues[key] = Queue { packets: @queues[key].packets } }
 }
 
 // ## Who may send
+
+fn Referee.has_due(self, class: ClassId) -> Bool {
+  @plan.classes[class].is_leaf or @plan.classes[class].parent is not none
+}
 
 fn Referee.due(self, class: ClassId) -> Int { @plan.classes[class].rate + @owed[class] }
 
@@ -176,11 +192,23 @@ fn Referee.fits_ceilings(self, class: ClassId, size: Int) -> Bool {
   @plan.path(class).ids.all(id => @sent[id] + size <= @plan.classes[id].ceiling)
 }
 
-// Returns the earliest step of a tick in which the packet could go now. A lack of tokens is no
-// excuse for a due that isn't met.
+// Returns the nearest class on whose due the packet could go, if the ceilings let it. A lack of
+// tokens is no excuse for not meeting the due of the packet's own class.
+fn Referee.nearest_due(self, class: ClassId, size: Int) -> ClassId? {
+  var tokens = 0
+  for id in @plan.path(class).ids {
+    tokens += @tokens[id]
+    can_pay = id == class or tokens >= size
+    if @has_due(id) and @sent[id] + size <= @due(id) and can_pay { return id }
+  }
+
+  none
+}
+
+// Returns the earliest step of a tick in which the packet could go now.
 fn Referee.earliest_step(self, class: ClassId, size: Int) -> Step? {
   if not @fits_ceilings(class, size) { return none }
-  if @sent[class] + size <= @due(class) { return due_step }
+  if @nearest_due(class, size) is not none { return due_step }
   var tokens = 0
   for id in @plan.path(class).ids {
     tokens += @tokens[id]
@@ -199,11 +227,18 @@ fn Referee.loan_step(self, lender: ClassId) -> Step {
 
 // Returns an entry for each queue that could send its first packet now.
 fn Referee.ready_queues(self) -> List<Ready> {
-  @queues.filter_map(((class, _), queue) => {
+  @queues.filter_map((key, queue) => {
     size = try queue.packets.first()?.size
-    step = try @earliest_step(class, size)
-    Ready { step, size, sent_in_step: queue.sent_by_step.get(step) else 0 }
+    step = try @earliest_step(key.0, size)
+    due = @nearest_due(key.0, size)
+    Ready { key, step, due, size, sent_in_step: queue.sent_by_step.get(step) else 0 }
   })
+}
+
+// Says whether the packet would go on a parent's due while another could go on a descendant's.
+fn Referee.waits_for_deeper_due(self, queue: Ready, ready: [Ready]) -> Bool {
+  parent = queue.due else return false
+  ready.any(other => other.due is some(due) and @plan.path(due).ids[1..].has(parent))
 }
 
 fn Referee.judge_send(edit self, class: ClassId, size: Int) {
@@ -211,21 +246,31 @@ fn Referee.judge_send(edit self, class: ClassId, size: Int) {
   ready = @ready_queues()
   expect ready.all(rival => rival.step >= step)
 
+  key = (class, @port_of_size[size])
+  rivals = ready.filter(rival => rival.step == step and not @waits_for_deeper_due(rival, ready))
+  expect rivals.any(rival => rival.key == key)
+  @allow_one_packet_ahead(step, rivals)
+
   payers = @pay(class, size)
   for id in @plan.path(class).ids { @sent[id] += size }
-  edit queue = @queues[(class, @port_of_size[size])]
+  edit queue = @queues[key]
   packet = queue.packets.remove(0)
   expect packet.size == size
   @history.departures.push(Departure { packet, tick: @tick, payers })
   queue.sent_by_step.get_or_insert(step, 0) += size
+  expect queue.sent_by_step[step] <= queue.allowed_by_step[step]
+}
 
-  // One of the queues has to go first, but a packet that couldn't go in this step is no excuse for
-  // getting further ahead.
-  rivals = ready.filter(rival => rival.step == step)
+// One of the queues has to go first, but a packet that couldn't go in this step is no excuse for
+// getting further ahead. The limit only falls when a queue joins after waiting for a deeper due,
+// and that needn't hold back what was already allowed.
+fn Referee.allow_one_packet_ahead(edit self, step: Step, rivals: [Ready]) {
   edit largest = @largest.get_or_insert(step, 0)
   for rival in rivals { largest = max(largest, rival.size) }
+  least = rivals.map(rival => rival.sent_in_step).min() else panic("the sender is one of them")
   for rival in rivals {
-    expect queue.sent_by_step[step] - rival.sent_in_step <= largest
+    edit allowed = @queues[rival.key].allowed_by_step.get_or_insert(step, 0)
+    allowed = max(allowed, least + largest)
   }
 }
 

@@ -392,22 +392,36 @@ test "one queue gets just what a slow model gives it" (seeds: ClassSeeds, bursts
 
 type UpToLink = Int where 1 <= it <= 100
 
+// Where the rate is that a class named slow relies on.
+type Guarantee = own | own_below_parent | parent | idle_sibling | grandparent
+
+fn Guarantee.rows(self, rate: Int) -> Text {
+  office = "office,link,{rate},30,"
+  match self {
+    :own => "slow,link,{rate},30,"
+    :own_below_parent => "{office} slow,office,{rate},30,"
+    :parent => "{office} slow,office,0,30,"
+    :idle_sibling => "{office} idle,office,{rate},30, slow,office,0,30,"
+    :grandparent => "{office} team,office,0,30, slow,team,0,30,"
+  }
+}
+
 // The rival could fill the link's ceiling by itself in every tick. The link is wide enough that
 // whole packets are no excuse.
-test "a waiting class is never a packet behind its rate, whatever the packets' sizes" (
+test "a waiting class or parent is never a packet behind its rate, whatever the packets' sizes" (
   rate: SmallPositive,
   size: SmallPositive,
   rival_size: SmallPositive,
   bulk_size: UpToLink?,
-  is_nested: Bool,
+  guarantee: Guarantee,
   shares_port: Bool,
   mode: Mode,
 ) {
-  above = if is_nested { "office,link,{rate},30, slow,office" } else { "slow,link" }
   slow = flow("slow", size, (20 * rate).ceil_div(size))
   rival = flow("rival", rival_size, Int(100).ceil_div(rival_size), ticks: 20)
   others = rival + (bulk_size.map(bytes => flow("bulk", bytes, 20)) else "")
-  plan = plan_of("link,,100,100, {above},{rate},30, rival,link,{100 - rate},100, bulk,link,0,100,")
+  rows = guarantee.rows(rate)
+  plan = plan_of("link,,100,100, {rows} rival,link,{100 - rate},100, bulk,link,0,100,")
   ports = traces_of(plan, if shares_port { [slow + others] } else { [slow, others] })
   _ = run(plan, ports, mode)
   ticks = recorded_ticks(plan)
