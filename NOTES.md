@@ -26,9 +26,10 @@ None is open. The owner has accepted these answers, so they're settled.
 4. A class borrows only tokens that its parent has spare at that moment.
 5. No token is spent twice, or comes from anywhere but the plan's rates and the buckets' first fill.
 6. Every packet in a trace is either sent or dropped, and is counted once.
-7. No class goes beyond its due in a tick while another could still send a packet within its own.
-8. In a tick when nobody is owed anything, a class whose waiting packets fit within its rate sends
-   them all.
+7. No packet goes outside all dues while another could still go on one, or on a parent's due while
+   another could go on a descendant's.
+8. In a tick when nobody is owed anything, a class with no children whose waiting packets fit within
+   its rate sends them all.
 9. What a class is owed never lifts a ceiling or makes a token.
 10. A flag names every ceiling that was in the way, and no other.
 
@@ -39,7 +40,7 @@ None is open. The owner has accepted these answers, so they're settled.
   after a pause, can go above the root's rate, up to the root's ceiling.
 - A class's tokens are never lent until its bucket overflows. A parent's bucket gets that overflow,
   and the part of its rate that it hasn't promised to its children.
-- In each tick, classes first send within their dues, then spend what they've saved, and then
+- In each tick, packets first go on dues. Then classes spend what they've saved, and then they
   borrow, from the deepest lenders first. A packet may be paid for partly by each of several buckets.
 - A dropped packet isn't waiting, so a class is owed nothing for it.
 - In each of those steps, queues that compete get equal bytes, whatever their rates. A packet may
@@ -48,6 +49,10 @@ None is open. The owner has accepted these answers, so they're settled.
   has two queues, and so two shares.
 - The queues that have sent the least in a step go next, which at first is all of them. Their order
   is drawn by lot, from a fixed seed: first among the ports, and then among each port's queues.
+- A packet on a parent's due doesn't wait for the dues of classes outside that parent, but competes
+  with them for equal bytes. A queue that has to wait for a deeper due isn't a rival meanwhile. It
+  joins in once it may, and catches up, though the others may first send what they were already
+  allowed, which is at most one largest packet's worth each.
 - For starving, a packet is unsent if it's first in a queue, or was dropped in that tick for its
   size. One that met a full queue isn't. The flag names the nearest ancestor that could have paid or
   borrowed for such a packet. It has a row for each ceiling below that ancestor that had no room for

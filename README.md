@@ -42,21 +42,24 @@ You choose what a tick stands for. If it's 10 ms, then 1 Mbit/s is 1250 bytes pe
 sent whole, so make a tick long enough for each ceiling to hold several.
 
 ## What a guaranteed rate gives
-Each class with no children has a *due* in each tick: its rate, plus what it's owed. Classes first
-send within their dues, from their own tokens, and only then spend saved tokens or borrow.
+Each class has a *due* in each tick: its rate, plus what it's owed. A parent's due counts all that's
+sent beneath it, and a root with children has none. Packets first go on dues, and only then do
+classes spend saved tokens or borrow beyond them.
 
-A class that ends a tick with a packet waiting on any port is then owed that tick's due less all
-that it sent in the tick, but at least 0 and at most its ceiling. Otherwise, and at the start, it's
-owed nothing. All its ports share the one amount. So a class with a rate of 1000 and a packet of
-1500 has a due of 2000 in its second tick, which the packet fits.
+A packet goes on the nearest due that has room for it, its class's or an ancestor's, as long as the
+buckets up to that class can pay. What an ancestor pays counts as borrowed. A parent's due is only
+used once no packet can go on the due of one of its descendants.
 
-While some class is owed something, the dues may not all fit under a ceiling, and the queues that
-compete get equal bytes. A class that stays within its rate may then wait, and is owed in its turn.
+A class that ends a tick with a packet waiting at or beneath it, on any port, is then owed that
+tick's due less all that it sent in the tick, but at least 0 and at most its ceiling. Otherwise, and
+at the start, it's owed nothing. All its ports share the one amount. So a class with a rate of 1000
+and a packet of 1500 has a due of 2000 in its second tick, which the packet fits.
 
-There are two limits:
-- Whole packets can leave some of a ceiling unused, so not every due is always met.
-- A parent is owed nothing. So the part of its rate that its busy children aren't themselves
-  guaranteed can still be lost, when their packets are large and others use up a ceiling above it.
+While some class is owed something, even if it's only a parent, the dues may not all fit under a
+ceiling, and the queues that compete get equal bytes. A class that stays within its rate may then
+wait, and is owed in its turn.
+
+Whole packets can leave some of a ceiling unused, so not every due is always met.
 
 ## The report
 The run goes on until every queue is empty. The command above prints:
@@ -66,23 +69,23 @@ The run goes on until every queue is empty. The command above prints:
     link        12500    12500    10328.6      12300  144600         0
       office     5000     6000     5828.6       6000   81600         0
         voice    1000     1000      400.0        400    4800         0
-        web      4000     6000     4628.6       5400   64800      3800
+        web      4000     6000     4628.6       5400   64800      3300
         backup      0     3000      857.1       3000   12000      9000
       guest      1500     9000     5250.0       6500   63000     36000
 
     Borrowing
     class   from    bytes
-    web     office   3800
+    web     office   3300
     backup  office   9000
     guest   link    36000
 
     Packets, and their queue delays in ticks
     class       offered  sent  drop:full  drop:size  mean  median  p99  max
-    link            134   130          4          0   0.7       0   12   12
+    link            134   130          4          0   0.7       0   11   12
       office         80    80          0          0   1.2       0   12   12
         voice        24    24          0          0   0.0       0    0    0
         web          48    48          0          0   0.7       0    3    3
-        backup        8     8          0          0   7.8       8   12   12
+        backup        8     8          0          0   7.6       8   12   12
       guest          54    50          4          0   0.0       0    1    1
 
     Starved while an ancestor had tokens to spare
@@ -115,7 +118,7 @@ These are proved:
   never charged more than its ceiling between one refill and the next.
 - **Charges.** A packet is charged exactly once to each bucket of its path and to no other, or else
   nothing changes. It's refused only if a ceiling lacks room, the buckets that may pay lack tokens,
-  or it has to be within its class's due and isn't.
+  or it has to be within a due and isn't.
 - **Borrowing.** Each byte costs exactly one token, which the paying bucket really had. An ancestor
   pays only what the class and the nearer ancestors couldn't.
 - **Refills.** Each bucket is refilled once, and what it has no room for goes to its parent and
@@ -123,8 +126,9 @@ These are proved:
   passed, and a token is only lost if the root's bucket is full. Nothing but a refill or a packet
   that's sent changes a bucket.
 - **Dues.** Told whether its class is waiting, a refill works out what it's owed as described above,
-  with its rate added for each tick that's skipped. The bucket's own tokens always cover the rest of
-  its due, and the rules above hold whatever it's owed.
+  with its rate added for each tick that's skipped. If it has no children, its own tokens always
+  cover the rest of its due. The rules above hold whatever it's owed. Given a packet's buckets, the
+  search finds the nearest due that the packet can go on, if there is one.
 - **Packets.** When a port tries to send a packet, it leaves its queue and counts as sent just if it
   was charged. On each port, the counts of sent, dropped and waiting packets add up to those that
   have arrived, and the port isn't done until the first two add up to its whole trace.
@@ -141,10 +145,10 @@ These are only tested:
 - That a refill comes once in each tick that's run, and is told the right number of ticks and the
   classes that are waiting. Also that nothing could have happened in a tick that's skipped, and that
   a run ends.
-- Which packets are dropped, and who sends next: dues first, then saved tokens, then the deepest
-  lenders, with equal shares in each step.
-- That in a tick when nobody is owed anything, a class whose waiting packets fit within its rate
-  sends them all.
+- Which packets are dropped, and who sends next: dues first, and a parent's after its descendants',
+  then saved tokens, then the deepest lenders, with equal shares in each step.
+- That in a tick when nobody is owed anything, a class with no children whose waiting packets fit
+  within its rate sends them all.
 - Which classes count as starving, and the report's figures, including its lenders and its flags.
 
 The last four are judged by a referee (src/referee.tests), which follows generated runs with queues,

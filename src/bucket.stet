@@ -8,48 +8,50 @@ pub type Rate = Int where 0 <= it <= 1_000_000_000_000  // Bytes in one tick.
 pub type PacketSize = Int where 1 <= it <= 1_000_000
 
 pub type Bucket {
+  pub readonly rate: Rate,
   pub readonly ceiling: Rate,
   pub readonly income: Rate,  // The tokens that it earns in each tick.
   pub readonly capacity: Int,
   pub readonly tokens: Int,
-  pub readonly owed: Rate = 0,  // What a class with no children may make up for in this tick.
+  pub readonly owed: Rate = 0,  // What the class may make up for in this tick.
   pub readonly sent_this_tick: Int = 0,
   pub readonly peak: Int = 0,     // The most that was sent in any one tick.
   pub readonly charged: Int = 0,  // All the bytes that were ever charged to it.
 }
   claim 0 <= @tokens <= @capacity
   claim 0 <= @sent_this_tick <= @peak <= @ceiling
-  claim @owed <= @ceiling and @income + @ceiling <= @capacity
+  claim @owed <= @ceiling and @income <= @rate and @rate + @ceiling <= @capacity
 
-  // A class never has to borrow to get its due.
-  claim @due() - @sent_this_tick <= @tokens
+  // A class that earns its whole rate, as one with no children does, never borrows to get its due.
+  claim if @income == @rate { @due() - @sent_this_tick <= @tokens }
 
 // Returns a full bucket. It can keep a ceiling's worth of tokens and still take in a tick's rate,
 // so a class that's saving up for a large packet loses nothing meanwhile.
 pub fn Bucket.new(rate: Rate, ceiling: Rate, promised_to_children: Rate) -> Bucket {
   require promised_to_children <= rate
-  claim result.ceiling == ceiling and result.income == rate - promised_to_children
+  claim result.rate == rate and result.ceiling == ceiling
+  claim result.income == rate - promised_to_children
   claim result.tokens == result.capacity == ceiling + rate
   claim result.charged == 0 and result.peak == 0 and result.owed == 0
 
   capacity = ceiling + rate
-  Bucket { ceiling, income: rate - promised_to_children, capacity, tokens: capacity }
+  Bucket { rate, ceiling, income: rate - promised_to_children, capacity, tokens: capacity }
 }
 
-// What a class with no children may send in this tick before any class goes beyond its own due. It
-// only decides who goes first, so each packet still needs tokens, and room under every ceiling.
-pub fn Bucket.due(self) -> Int { @income + @owed }
+// What may be sent beneath a class in this tick before any packet goes outside all dues. It only
+// decides who goes first, so each packet still needs tokens, and room under every ceiling.
+pub fn Bucket.due(self) -> Int { @rate + @owed }
 
 pub fn Bucket.is_within_due(self, size: PacketSize) -> Bool {
-  claim result == (@sent_this_tick + size <= @income + @owed)
+  claim result == (@sent_this_tick + size <= @rate + @owed)
 
   @sent_this_tick + size <= @due()
 }
 
 // Starts the tick that's `elapsed` ticks after the last one. It adds that many ticks' income and
 // what overflowed from the children, and returns what doesn't fit, for the parent.
-// `is_waiting` says whether the last tick left a packet in one of the class's own queues. If so, it
-// also waited through the ticks between, and sent nothing in them.
+// `is_waiting` says whether the last tick left a packet in a queue at or beneath the class. If so,
+// it also waited through the ticks between, and sent nothing in them.
 pub fn Bucket.refill(edit self, elapsed: Int, from_children: i128, is_waiting: Bool) -> i128 {
   require elapsed >= 1, from_children >= 0
 
@@ -59,7 +61,7 @@ pub fn Bucket.refill(edit self, elapsed: Int, from_children: i128, is_waiting: B
   claim is_in_next_tick(old self, self, elapsed, is_waiting)
 
   @owed = if is_waiting {
-    missed = i128(max(@due() - @sent_this_tick, 0)) + i128(@income) * i128(elapsed - 1)
+    missed = i128(max(@due() - @sent_this_tick, 0)) + i128(@rate) * i128(elapsed - 1)
     Int(min(missed, i128(@ceiling)))
   } else {
     0
@@ -154,8 +156,8 @@ spec fn is_charged(before: Bucket, after: Bucket, size: Int, payment: Int) -> Bo
 // Nothing has been sent yet. A class that's waiting is owed the rest of its due, and its rate for
 // each tick that was skipped, up to its ceiling.
 pub spec fn is_in_next_tick(before: Bucket, after: Bucket, elapsed: Int, is_waiting: Bool) -> Bool {
-  rest_of_due = max(before.income + before.owed - before.sent_this_tick, 0)
-  shortfall = rest_of_due + before.income * (elapsed - 1)
+  rest_of_due = max(before.rate + before.owed - before.sent_this_tick, 0)
+  shortfall = rest_of_due + before.rate * (elapsed - 1)
   after.sent_this_tick == 0
     and after.charged == before.charged
     and after.peak == before.peak
@@ -164,5 +166,5 @@ pub spec fn is_in_next_tick(before: Bucket, after: Bucket, elapsed: Int, is_wait
 }
 
 spec fn has_same_settings(a: Bucket, b: Bucket) -> Bool {
-  a.ceiling == b.ceiling and a.income == b.income and a.capacity == b.capacity
+  a.rate == b.rate and a.ceiling == b.ceiling and a.income == b.income and a.capacity == b.capacity
 }

@@ -1,7 +1,8 @@
 fn holding(tokens: Int, ceiling: Rate = 100) -> Bucket {
   require 0 <= tokens <= ceiling + 10
 
-  Bucket { ceiling, income: min(10, tokens), capacity: ceiling + 10, tokens }
+  rate = min(10, tokens)
+  Bucket { rate, ceiling, income: rate, capacity: ceiling + 10, tokens }
 }
 
 test "a packet is paid for by the nearest tokens, and charged all the way up" {
@@ -48,6 +49,13 @@ test "a waiting class is owed what it didn't send, up to its ceiling, until its 
   }
 
   expect dues == [16, 25, 34, 35, 25, 10, 10]
+}
+
+test "a parent is owed from its whole rate, though it has promised some to its children" {
+  var path: List<Bucket> = [Bucket.new(6, 50, 0), Bucket.new(10, 50, 6)]
+  expect charge(edit path, 4, 1) == [4, 0]
+  _ = path[1].refill(3, 0, is_waiting: true)
+  expect path[1].owed == 26 and path[1].due() == 36
 }
 
 test "the longest gap at the highest rate doesn't overflow" {

@@ -1,9 +1,15 @@
 // Decides which queues take part in each round of a phase, so that they get equal bytes.
 import sorted { SortedMap }
 import ./egress { Contender, Egress, Phase, Turn }
+import ./holds { Holds }
+import ./plan { Plan }
 
 // It holds the contenders of all the ports, between their turns.
-pub type Contest { phase: Phase, by_sent_bytes: SortedMap<Int, List<Contender>> = SortedMap() }
+pub type Contest {
+  phase: Phase,
+  by_sent_bytes: SortedMap<Int, List<Contender>> = SortedMap(),
+  holds: Holds = Holds(),
+}
 
 // Each queue that has a turn may send until its total for the phase would go above `quota`.
 pub data Round { turns: List<Turn>, quota: Int }
@@ -19,14 +25,24 @@ pub fn Contest.new(phase: Phase, ports: [Egress]) -> Contest {
 //
 // A round is for the queues that have sent the least, and lets them get ahead by the largest of
 // their packets. With mixed sizes there are many small rounds, so one mustn't visit every queue.
-pub fn Contest.next_round(edit self, ports: [Egress]) -> Round? {
+pub fn Contest.next_round(edit self, plan: Plan, ports: [Egress]) -> Round? {
   while @by_sent_bytes.pop_first() is some(least) {
-    turns = least.value.filter_map(contender => ports[contender.port].turn_for(contender, @phase))
+    var turns = least.value.filter_map(queue => ports[queue.port].turn_for(queue, @phase))
+    if least.key == 0 {
+      for turn in turns { @holds.watch(plan, turn) }
+    }
+
+    turns.retain(turn => not @holds.hold(turn, ports))
     largest = turns.map(turn => turn.first_size).max() else continue
     return Round { turns, quota: least.key + largest }
   }
 
   none
+}
+
+// A queue that was held keeps its count of bytes, so it catches up once it's released.
+pub fn Contest.end_round(edit self, plan: Plan, round: Round, ports: [Egress]) {
+  for contender in @holds.release(plan, round.turns, ports) { @enter(contender) }
 }
 
 pub fn Contest.enter(edit self, contender: Contender) {

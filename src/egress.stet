@@ -8,7 +8,7 @@ import ./tree { Buckets, Terms }
 
 // What a class may spend in one part of a tick.
 pub type Phase =
-  | guaranteed                     // Its own tokens, up to its due.
+  | guaranteed                     // The tokens up to the nearest class whose due has room.
   | saved                          // All its own tokens.
   | borrowing(lender_depth: Size)  // Those of its ancestors too, up to the one at this depth.
 
@@ -20,7 +20,12 @@ type Queue { path: ClassPath, packets: Deque<Packet> = Deque(), tally: Tally = T
 pub data Contender { port: Size, class: ClassId, sent_bytes: Int = 0 }
 
 // A contender's place in a round. Its first packet could be sent on these terms as the round began.
-pub data Turn { contender: Contender, terms: Terms, first_size: PacketSize }
+pub data Turn {
+  contender: Contender,
+  terms: Terms,
+  first_size: PacketSize,
+  due: ClassId?,  // The class whose due it sends on.
+}
 
 pub type Egress {
   pub readonly number: Size,
@@ -30,7 +35,7 @@ pub type Egress {
   backlogged: List<ClassId> = [],  // The queues that aren't empty.
   too_large: List<Packet> = [],    // The packets that were dropped for their size in this tick.
   lineup: List<Turn> = [],         // Those that are still in this round. The last one goes next.
-  finished: List<Contender> = [],  // Those that have had their turn, and still have a packet.
+  finished: List<Contender> = [],  // Those that have had their turn, and may have more to send.
   rng: random.Rng,
 }
   claim every class, queue in @queues { queue.path.ids[0] == class }
@@ -87,23 +92,28 @@ pub fn Egress.contenders(self) -> List<Contender> {
   @backlogged.map(class => Contender { port: @number, class })
 }
 
-// Returns none if the queue's first packet would be refused in this phase.
+// Returns none if the queue has no first packet that could be sent in this phase.
 pub fn Egress.turn_for(self, contender: Contender, phase: Phase) -> Turn? {
   queue = @queues[contender.class]
-  first_size = queue.packets[0].size
-  terms = try terms_in(phase, queue.path.ids.size)
-  if not terms.allow(tree.snapshot(queue.path), first_size) { return none }
-  Turn { contender, terms, first_size }
+  first_size = try queue.packets.first()?.size
+  terms = try terms_in(phase, queue.path, first_size)
+  due = if terms.within_due { queue.path.ids[terms.payers - 1] } else { none }
+  Turn { contender, terms, first_size, due }
 }
 
-// Returns none if the class has no ancestor at the phase's depth.
-fn terms_in(phase: Phase, path_size: Size) -> Terms? {
-  match phase {
-    :guaranteed => Terms { payers: 1, within_due: true }
-    :saved => Terms { payers: 1 }
-    :borrowing(depth) if depth < path_size - 1 => Terms { payers: path_size - depth }
-    :borrowing(_) => none
+// Returns none if the packet would be refused, or its class has no ancestor at the phase's depth.
+fn terms_in(phase: Phase, path: ClassPath, size: PacketSize) -> Terms? {
+  payers = match phase {
+    :guaranteed => {
+      at = try tree.nearest_due(tree.snapshot(path), size)
+      return Terms { payers: at + 1, within_due: true }
+    }
+    :saved => 1
+    :borrowing(depth) if depth < path.ids.size - 1 => path.ids.size - depth
+    :borrowing(_) => return none
   }
+
+  if bucket.can_send(tree.snapshot(path), size, payers) { Terms { payers } } else { none }
 }
 
 pub fn Egress.line_up(edit self, turn: Turn) { @lineup.push(turn) }
@@ -122,18 +132,19 @@ pub fn Egress.send_next(edit self, quota: Int, tick: Int) -> Bool {
     edit queue = @queues[turn.contender.class]
     size = queue.packets.first()?.size else continue
     sent_bytes = turn.contender.sent_bytes + size
-    if sent_bytes > quota {
-      @finished.push(turn.contender)
-    } else if queue.send_first(turn.terms, tick) {
+    if sent_bytes <= quota and queue.send_first(turn.terms, tick) {
       @lineup.push(Turn { ..turn, contender: Contender { ..turn.contender, sent_bytes } })
       return true
     }
+
+    // A packet that's refused on one due may still go on a higher one.
+    has_higher_due = turn.terms.within_due and turn.terms.payers < queue.path.ids.size - 1
+    if sent_bytes > quota or has_higher_due { @finished.push(turn.contender) }
   }
 
   false
 }
 
-// Returns the contenders that may have more to send.
 pub fn Egress.end_round(edit self) -> List<Contender> { replace(edit @finished, []) }
 
 pub fn Egress.end_phase(edit self) {
@@ -169,9 +180,15 @@ fn Queue.send_first(edit self, terms: Terms, tick: Int) -> Bool {
   true
 }
 
-// Marks each class that has a packet in its queue.
-pub fn Egress.mark_waiting(self, edit is_waiting: [Bool]) {
-  for class in @backlogged { is_waiting[class] = true }
+// Marks each class that has a packet in its queue, and those of its ancestors that have a due.
+pub fn Egress.mark_waiting(self, plan: Plan, edit is_waiting: [Bool]) {
+  for leaf in @backlogged {
+    var class = leaf
+    while not is_waiting[class] and plan.has_due(class) {
+      is_waiting[class] = true
+      class = plan.classes[class].parent else break
+    }
+  }
 }
 
 // Returns the packet at the front of each queue, and those that this tick dropped for their size.

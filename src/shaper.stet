@@ -40,7 +40,7 @@ fn drain(plan: Plan, take traces: List<Trace>, mode: Mode) -> List<ClassResult> 
     tick = next_tick(plan, ports, last_tick)
     tree.start_tick(plan, tick - last_tick, waiting_classes(plan, ports))
     for edit port in ports { port.admit_arrivals(plan, tick) }
-    for phase in phases { drain_phase(edit ports, phase, tick, mode, edit rng) }
+    for phase in phases { drain_phase(plan, edit ports, phase, tick, mode, edit rng) }
     for class, size in smallest_unsent(ports) { starvation[class].observe(plan, class, size, tick) }
     last_tick = tick
   }
@@ -71,9 +71,16 @@ fn phases_of(plan: Plan) -> List<Phase> {
 }
 
 // The order in each round is drawn by lot, as a rotation could fall into step with the traffic.
-fn drain_phase(edit ports: [Egress], phase: Phase, tick: Int, mode: Mode, edit rng: random.Rng) {
+fn drain_phase(
+  plan: Plan,
+  edit ports: [Egress],
+  phase: Phase,
+  tick: Int,
+  mode: Mode,
+  edit rng: random.Rng,
+) {
   var contest = Contest(phase, ports)
-  while contest.next_round(ports) is some(round) {
+  while contest.next_round(plan, ports) is some(round) {
     count = line_up_at_front(edit ports, round.turns)
     edit contending = ports[..count]
     rng.shuffle(edit contending)
@@ -83,6 +90,7 @@ fn drain_phase(edit ports: [Egress], phase: Phase, tick: Int, mode: Mode, edit r
     }
 
     put_back_in_order(edit ports, count)
+    contest.end_round(plan, round, ports)
   }
 
   for edit port in ports { port.end_phase() }
@@ -129,10 +137,10 @@ fn put_back_in_order(edit ports: [Egress], count: Size) {
   }
 }
 
-// Says for each class whether it has a packet in a queue on any port.
+// Says for each class whether it has a due, and a packet in a queue at or beneath it on any port.
 fn waiting_classes(plan: Plan, ports: [Egress]) -> List<Bool> {
   var is_waiting = List.filled(plan.classes.size, false)
-  for port in ports { port.mark_waiting(edit is_waiting) }
+  for port in ports { port.mark_waiting(plan, edit is_waiting) }
   is_waiting
 }
 

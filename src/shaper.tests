@@ -468,6 +468,22 @@ test "the ticks that are run depend on the packets, and not on how long they wai
   expect recorded_ticks(plan).size <= tally.offered + 2 * tally.sent()
 }
 
+// Each group's bulk class waits for its voice class, and sizes that differ make the rounds small.
+test "the work for a packet doesn't grow with the queues or the parents that compete" {
+  groups = 60
+  var rows = "link,,{1000 * groups},{1000 * groups},", packets = "", rng = random.new(1)
+  for i in 0..groups {
+    rows.add(" g{i},link,1000,1000, voice{i},g{i},500,1000, bulk{i},g{i},0,1000,")
+    for _ in 0..10 {
+      packets.add("0,voice{i},{rng.between(1, 99)}\n0,bulk{i},{rng.between(1, 99)}\n")
+    }
+  }
+
+  plan = plan_of(rows)
+  tally = run(plan, traces_of(plan, [packets]))[0].tally
+  expect Buckets.get.calls.size <= 20 * tally.sent()
+}
+
 // ## Runs that the referee follows
 
 fn judge_run(plan: Plan, ports: [Trace], mode: Mode) {

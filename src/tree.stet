@@ -10,14 +10,45 @@ pub port Buckets {
 
 pub data Terms {
   payers: Size,  // How many classes of the path may pay, starting with the packet's own.
-  within_due: Bool = false,  // Whether the class has to stay within its due in this tick.
+  within_due: Bool = false,  // Whether the packet has to fit the due of the last of those.
 }
 
 // Says whether `charge` would accept a packet, if these are the buckets of its path.
 pub fn Terms.allow(self, path: [Bucket], size: PacketSize) -> Bool {
-  require @payers <= path.size, path.size > 0
+  require 1 <= @payers <= path.size
 
-  (not @within_due or path[0].is_within_due(size)) and bucket.can_send(path, size, @payers)
+  (not @within_due or path[@payers - 1].is_within_due(size))
+    and bucket.can_send(path, size, @payers)
+}
+
+// Returns the position in `path` of the nearest class on whose due a packet can go now.
+pub fn nearest_due(path: [Bucket], size: PacketSize) -> Size? {
+  claim (result is not none) == any at in 0..path.size { can_go_on_due(path, at, size) }
+  claim if result is some(at) {
+    at < path.size
+      and can_go_on_due(path, at, size)
+      and every nearer in 0..at { not can_go_on_due(path, nearer, size) }
+  }
+
+  if not bucket.can_send(path, size, path.size) { return none }
+  var tokens = 0
+  for at in 0..max(path.size - 1, 1) {
+    tokens += path[at].tokens
+    if tokens >= size and path[at].is_within_due(size) { return at }
+  }
+
+  none
+}
+
+// The class at `at` is the packet's own, or an ancestor below the root. Its due and every ceiling
+// have room, and the buckets up to its own can pay.
+spec fn can_go_on_due(path: [Bucket], at: Int, size: Int) -> Bool {
+  require 0 <= at < path.size
+
+  (at == 0 or at < path.size - 1)
+    and path[at].sent_this_tick + size <= path[at].rate + path[at].owed
+    and path[..at + 1].sum(payer => payer.tokens) >= size
+    and every above in path { above.sent_this_tick + size <= above.ceiling }
 }
 
 pub locked type Cell { bucket: Bucket }
@@ -41,7 +72,8 @@ pub fn full_buckets(plan: Plan) -> List<Cell> {
   claim result.size == plan.classes.size
   claim every id, class in plan.classes {
     full = result[id].bucket
-    full.ceiling == class.ceiling
+    full.rate == class.rate
+      and full.ceiling == class.ceiling
       and full.income == class.rate - class.promised_to_children
       and full.tokens == full.capacity == class.rate + class.ceiling
       and full.charged == 0
@@ -58,8 +90,8 @@ pub fn full_buckets(plan: Plan) -> List<Cell> {
 }
 
 // Starts the tick that's `elapsed` ticks after the last one. Children are refilled first, so that
-// what they have no room for is their parent's to lend in the same tick. `is_waiting` says
-// for each class whether the last tick left a packet in one of its queues.
+// what they have no room for is their parent's to lend in the same tick. `is_waiting` says for
+// each class whether it has a due, and the last tick left a packet in a queue at or beneath it.
 pub fn start_tick(plan: Plan, elapsed: Int, is_waiting: [Bool]) {
   require elapsed >= 1, is_waiting.size == plan.classes.size
   claim has_refilled_from(0, plan.classes, elapsed, is_waiting)
@@ -140,14 +172,14 @@ spec fn income(elapsed: Int) -> Int { buckets_read().sum(before => before.income
 
 // Charges a packet to all the classes of `path`, or to none, as `bucket.charge` does.
 pub fn charge(path: ClassPath, size: PacketSize, terms: Terms) -> List<Int>? {
-  require terms.payers <= path.ids.size
+  require 1 <= terms.payers <= path.ids.size
 
   // It reads each bucket of the path once. Unless it refuses, it writes each once, and no other.
   claim classes_read() == path.ids
   claim classes_written() == if result is none { [] } else { path.ids }
   claim (result is not none)
     == (bucket.can_send(buckets_read(), size, terms.payers)
-      and (not terms.within_due or buckets_read()[0].is_within_due(size)))
+      and (not terms.within_due or buckets_read()[terms.payers - 1].is_within_due(size)))
   claim (result is not none) == terms.allow(buckets_read(), size)
   claim if result is some(paid) {
     bucket.is_path_charged(buckets_read(), buckets_written(), size, terms.payers, paid)
@@ -156,7 +188,7 @@ pub fn charge(path: ClassPath, size: PacketSize, terms: Terms) -> List<Int>? {
   ids = path.ids[..]
   atomic Buckets[..ids] {
     var buckets = read_buckets(ids)
-    if terms.within_due and not buckets[0].is_within_due(size) { return none }
+    if terms.within_due and not buckets[terms.payers - 1].is_within_due(size) { return none }
     paid = try bucket.charge(edit buckets, size, terms.payers)
     write_buckets(ids, buckets)
     paid

@@ -34,30 +34,39 @@ test "a parent only gets the tokens that its children have no room for" {
   }
 }
 
-table Leaf | path: [ClassId] | rate: Int {
-  web      | [2, 1, 0]       | 2
-  voice    | [3, 1, 0]       | 3
-  guest    | [4, 0]          | 1
+const rates = [10, 6, 2, 3, 1]
+
+table Leaf | path: [ClassId] {
+  web      | [2, 1, 0]
+  voice    | [3, 1, 0]
+  guest    | [4, 0]
 }
 
 type SmallSize = Int where 1 <= it <= 12
 
 type Step =
   | guaranteed(Leaf, SmallSize)
+  | on_top_due(Leaf, SmallSize)  // That of the class just below the link.
   | send(Leaf, SmallSize)
   | borrow(Leaf, SmallSize)
   | tick(waiting: List<Leaf>)
 
 type Steps = List<Step> where it.size <= 8
 
+fn has_packet_waiting(id: ClassId, leaves: [Leaf]) -> Bool {
+  id > 0 and leaves.any(leaf => leaf.path.has(id))
+}
+
 fn take_step(plan: Plan, step: Step) -> List<Int>? {
   match step {
     :guaranteed(leaf, size) =>
       charge(plan.path(leaf.path[0]), size, Terms { payers: 1, within_due: true })
+    :on_top_due(leaf, size) =>
+      charge(plan.path(leaf.path[0]), size, Terms { payers: leaf.path.size - 1, within_due: true })
     :send(leaf, size) => charge(plan.path(leaf.path[0]), size, Terms { payers: 1 })
     :borrow(leaf, size) => charge(plan.path(leaf.path[0]), size, Terms { payers: leaf.path.size })
     :tick(waiting) => {
-      start_tick(plan, 1, List.filled_by(5, id => waiting.any(leaf => leaf.path[0] == id)))
+      start_tick(plan, 1, List.filled_by(5, id => has_packet_waiting(id, waiting)))
       none
     }
   }
@@ -90,24 +99,27 @@ data Model {
   owed: [Int; 5] = [0; 5],
 }
 
-fn Model.rest_of_due(self, leaf: Leaf) -> Int {
-  id = leaf.path[0]
+fn Model.rest_of_due(self, id: ClassId) -> Int {
   sent = Model {}.room[id] - @room[id]
-  leaf.rate + @owed[id] - sent
+  rates[id] + @owed[id] - sent
 }
 
 fn Model.take_step(edit self, step: Step) -> List<Int>? {
   match step {
     :guaranteed(leaf, size) => {
-      if size <= @rest_of_due(leaf) { @send(leaf.path, size, 1) } else { none }
+      if size <= @rest_of_due(leaf.path[0]) { @send(leaf.path, size, 1) } else { none }
+    }
+    :on_top_due(leaf, size) => {
+      payers = leaf.path.size - 1
+      if size > @rest_of_due(leaf.path[payers - 1]) { return none }
+      @send(leaf.path, size, payers)
     }
     :send(leaf, size) => @send(leaf.path, size, 1)
     :borrow(leaf, size) => @send(leaf.path, size, leaf.path.size)
     :tick(waiting) => {
-      for leaf in Leaf.all {
-        id = leaf.path[0]
-        rest = min(max(@rest_of_due(leaf), 0), Model {}.room[id])
-        @owed[id] = if waiting.has(leaf) { rest } else { 0 }
+      for id in 0..5 {
+        rest = min(max(@rest_of_due(id), 0), Model {}.room[id])
+        @owed[id] = if has_packet_waiting(id, waiting) { rest } else { 0 }
       }
 
       @room = Model {}.room
