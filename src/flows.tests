@@ -87,6 +87,20 @@ pub fn crowded_plan(edit rng: random.Rng, scale: Int = 1) -> Plan {
   plan_of(rows.join(" "))
 }
 
+// Draws a link that has no room above its rate, so the dues that are owed often don't fit under it.
+// Each group has a class with a rate of its own, and one that relies on the group's.
+pub fn full_link_plan(edit rng: random.Rng) -> Plan {
+  var rows = "", link_rate = 0
+  for i in 0..rng.between(2, 3) {
+    own_rate = rng.between(1, 10)
+    rate = own_rate + rng.below(8)
+    rows.add(" g{i},link,{rate},60, own{i},g{i},{own_rate},60,20 shared{i},g{i},0,60,20")
+    link_rate += rate
+  }
+
+  plan_of("link,,{link_rate},{link_rate},{rows}")
+}
+
 // Draws the traces of three ports, which have no size of packet in common. They have two busy
 // spells, and the second may begin before the queues have drained, or after an idle stretch.
 pub fn crowded_traces(plan: Plan, edit rng: random.Rng, scale: Int = 1) -> List<Trace> {

@@ -1,7 +1,7 @@
 import ./bucket { Bucket }
 import ./flows {
-  Burst, Bursts, ClassSeeds, SmallPositive, crowded_plan, crowded_traces, flow, generated_plan,
-  generated_traces, plan_of, traces_of,
+  Burst, Bursts, ClassSeeds, SmallPositive, crowded_plan, crowded_traces, flow, full_link_plan,
+  generated_plan, generated_traces, plan_of, traces_of,
 }
 import ./referee { Referee }
 import ./report
@@ -528,4 +528,13 @@ test "the referee accepts every packet and the report, where packets wait long f
   var rng = random.new(seed)
   plan = crowded_plan(edit rng, scale: 10)
   judge_run(plan, crowded_traces(plan, edit rng, scale: 10), mode)
+}
+
+test "the referee accepts every packet and the report, where the dues don't fit under the link" (
+  seed: u16,
+  mode: Mode,
+) {
+  var rng = random.new(seed)
+  plan = full_link_plan(edit rng)
+  judge_run(plan, crowded_traces(plan, edit rng), mode)
 }
