@@ -38,6 +38,9 @@ pub fn Bucket.new(rate: Rate, ceiling: Rate, promised_to_children: Rate) -> Buck
   Bucket { rate, ceiling, income: rate - promised_to_children, capacity, tokens: capacity }
 }
 
+// What its ceiling still allows in this tick.
+pub fn Bucket.room(self) -> Int { @ceiling - @sent_this_tick }
+
 // What may be sent beneath a class in this tick before any packet goes outside all dues. It only
 // decides who goes first, so each packet still needs tokens, and room under every ceiling.
 pub fn Bucket.due(self) -> Int { @rate + @owed }

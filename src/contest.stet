@@ -7,17 +7,17 @@ import ./plan { Plan }
 // It holds the contenders of all the ports, between their turns.
 pub type Contest {
   phase: Phase,
+  first_turns: List<Turn>,  // This is empty after the first round.
   by_sent_bytes: SortedMap<Int, List<Contender>> = SortedMap(),
-  holds: Holds = Holds(),
+  holds: Holds,
 }
 
 // Each queue that has a turn may send until its total for the phase would go above `quota`.
 pub data Round { turns: List<Turn>, quota: Int }
 
-pub fn Contest.new(phase: Phase, ports: [Egress]) -> Contest {
-  var contest = Contest { phase }
-  _ = contest.by_sent_bytes.put(0, ports.flat_map(port => port.contenders()))
-  contest
+pub fn Contest.new(plan: Plan, phase: Phase, ports: [Egress]) -> Contest {
+  first_turns = ports.flat_map(port => port.first_turns(phase))
+  Contest { phase, holds: Holds(plan, first_turns), first_turns }
 }
 
 // Returns none if no queue can send any more in this phase. A queue that can't send is out for
@@ -25,19 +25,17 @@ pub fn Contest.new(phase: Phase, ports: [Egress]) -> Contest {
 //
 // A round is for the queues that have sent the least, and lets them get ahead by the largest of
 // their packets. With mixed sizes there are many small rounds, so one mustn't visit every queue.
-pub fn Contest.next_round(edit self, plan: Plan, ports: [Egress]) -> Round? {
-  while @by_sent_bytes.pop_first() is some(least) {
-    var turns = least.value.filter_map(queue => ports[queue.port].turn_for(queue, @phase))
-    if least.key == 0 {
-      for turn in turns { @holds.watch(plan, turn) }
+pub fn Contest.next_round(edit self, ports: [Egress]) -> Round? {
+  var turns = replace(edit @first_turns, [])
+  loop {
+    turns.retain(turn => not @holds.hold(turn, ports))
+    if turns.map(turn => turn.contender.sent_bytes + turn.first_size).max() is some(quota) {
+      return Round { turns, quota }
     }
 
-    turns.retain(turn => not @holds.hold(turn, ports))
-    largest = turns.map(turn => turn.first_size).max() else continue
-    return Round { turns, quota: least.key + largest }
+    least = try @by_sent_bytes.pop_first()
+    turns = least.value.filter_map(queue => ports[queue.port].turn_for(queue, @phase))
   }
-
-  none
 }
 
 // A queue that was held keeps its count of bytes, so it catches up once it's released.

@@ -88,16 +88,26 @@ pub fn Egress.admit_arrivals(edit self, plan: Plan, tick: Int) {
   }
 }
 
-pub fn Egress.contenders(self) -> List<Contender> {
-  @backlogged.map(class => Contender { port: @number, class })
+// Returns a turn for each queue that can send as the phase begins.
+pub fn Egress.first_turns(self, phase: Phase) -> List<Turn> {
+  // On a full link this rules out most queues, and it's much quicker than reading a whole path.
+  room = Buckets.get(0).room()
+  @backlogged.filter_map(class => {
+    queue = @queues[class]
+    if queue.packets[0].size > room { return none }
+    queue.turn_for(Contender { port: @number, class }, phase)
+  })
 }
 
 // Returns none if the queue has no first packet that could be sent in this phase.
 pub fn Egress.turn_for(self, contender: Contender, phase: Phase) -> Turn? {
-  queue = @queues[contender.class]
-  first_size = try queue.packets.first()?.size
-  terms = try terms_in(phase, queue.path, first_size)
-  due = if terms.within_due { queue.path.ids[terms.payers - 1] } else { none }
+  @queues[contender.class].turn_for(contender, phase)
+}
+
+fn Queue.turn_for(self, contender: Contender, phase: Phase) -> Turn? {
+  first_size = try @packets.first()?.size
+  terms = try terms_in(phase, @path, first_size)
+  due = if terms.within_due { @path.ids[terms.payers - 1] } else { none }
   Turn { contender, terms, first_size, due }
 }
 

@@ -14,15 +14,18 @@ pub type Holds {
   largest_awaited: Int = 0,  // The largest packet that any queue has had to wait for.
 }
 
-pub fn Holds.new() -> Holds { Holds {} }
-
-// Call this for each queue that can send as the phase begins.
-pub fn Holds.watch(edit self, plan: Plan, turn: Turn) {
-  var class = turn.due else return
-  while plan.classes[class].parent is some(parent) and plan.has_due(parent) {
-    @deeper.get_or_insert(parent, []).push(turn.contender)
-    class = parent
+// `turns` are those of all the queues that can send as the phase begins.
+pub fn Holds.new(plan: Plan, turns: [Turn]) -> Holds {
+  var holds = Holds {}
+  for turn in turns {
+    var class = turn.due else continue
+    while plan.classes[class].parent is some(parent) and plan.has_due(parent) {
+      holds.deeper.get_or_insert(parent, []).push(turn.contender)
+      class = parent
+    }
   }
+
+  holds
 }
 
 // Returns true, and keeps the contender, if its turn has to wait for a deeper due.
@@ -53,9 +56,9 @@ fn Holds.affected_by(self, plan: Plan, turns: [Turn]) -> Set<ClassId> {
   var charged = Set<ClassId>(), affected = Set<ClassId>()
   for turn in turns { charged.extend(plan.path(turn.contender.class).ids) }
   for class in charged {
-    bucket = Buckets.get(class)
-    is_nearly_full = bucket.ceiling - bucket.sent_this_tick < @largest_awaited
-    for id in class..=class + if is_nearly_full { plan.descendant_count(class) } else { 0 } {
+    is_nearly_full = Buckets.get(class).room() < @largest_awaited
+    last = if is_nearly_full { plan.last_descendant(class) } else { class }
+    for id in class..=last {
       if @held.has(id) { affected.add(id) }
     }
   }

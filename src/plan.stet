@@ -84,9 +84,10 @@ pub fn Plan.find(self, name: Str) -> ClassId? { @ids.get(name) }
 // Every class has a due, apart from a root that has children.
 pub fn Plan.has_due(self, class: ClassId) -> Bool { class > 0 or @classes[class].is_leaf }
 
-pub fn Plan.descendant_count(self, class: ClassId) -> Size {
+// Returns the class itself if it has no children.
+pub fn Plan.last_descendant(self, class: ClassId) -> ClassId {
   later = @classes[class + 1..]
-  later.find_where(other => other.depth <= @classes[class].depth) else later.size
+  class + (later.find_where(other => other.depth <= @classes[class].depth) else later.size)
 }
 
 // A class and then all its ancestors, nearest first. Only `Plan.path` makes one, so no code can

@@ -79,8 +79,8 @@ fn drain_phase(
   mode: Mode,
   edit rng: random.Rng,
 ) {
-  var contest = Contest(phase, ports)
-  while contest.next_round(plan, ports) is some(round) {
+  var contest = Contest(plan, phase, ports)
+  while contest.next_round(ports) is some(round) {
     count = line_up_at_front(edit ports, round.turns)
     edit contending = ports[..count]
     rng.shuffle(edit contending)

@@ -36,7 +36,7 @@ fn find_blockers(path: [Bucket], size: PacketSize) -> List<Int> {
 
   var blockers = List<Int>()
   for at, above in path {
-    if size > above.ceiling - above.sent_this_tick { blockers.push(at) }
+    if size > above.room() { blockers.push(at) }
   }
 
   blockers
