@@ -7,9 +7,9 @@ parents' spare tokens.
     stet build -o tmp/linkshare
     tmp/linkshare --repeatable examples/plan.csv examples/eth0.csv examples/eth1.csv
 
-The ports race for the last tokens of each tick, so two runs can differ a little. With
-`--repeatable` they take turns, a packet at a time, as in a race in which no port is held up. The
-same files then always give the same report.
+Ports whose queues have had equal shares race for the last tokens of each tick, so two runs can
+differ a little. With `--repeatable` they take turns, a packet at a time, as in a race in which no
+port is held up. The same files then always give the same report.
 
 The exit code is 0 for a report, 1 for a mistake in a plan or a trace, 2 for a wrong command line or
 a file that can't be read, and 3 if the report can't be written. A closed pipe gives 141.
@@ -107,7 +107,8 @@ NOTES.md says exactly what counts as starving, and how spare tokens are shared.
 
 ## What's proved and what's tested
 Each proof is about one step, such as a charge or a refill, and covers the calls that don't panic.
-The loop that puts the steps together, in src/shaper.stet, is only tested.
+The loop that puts the steps together, in src/shaper.stet, is only tested, and so is the choice of
+who sends next, in src/contest.stet and src/holds.stet.
 
 These are proved:
 - **Plans.** An accepted plan is one tree, whose root has a rate above 0. No rate is above its
@@ -160,7 +161,7 @@ common get fewer checks: ceilings, ancestors' charges, packet counts and a limit
 At run time, it's checked that no tick ends with a packet that its class could still have sent, for
 the smallest packet at the front of each class's queues.
 
-Four million packets on 8 ports, through an overloaded tree of 1,021 classes, take about 19 seconds
+Four million packets on 8 ports, through an overloaded tree of 1,021 classes, take about 30 seconds
 and 400 MB. Stretches in which no packet arrives or can be sent are skipped. Each other tick takes
 time for every class and every waiting queue, so 100,000 of them with 10,000 classes take about 15
 seconds. A packet's cost grows with the square of the tree's depth, which shows at hundreds of
