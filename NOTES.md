@@ -16,7 +16,8 @@ None is open. The owner has accepted these answers, so they're settled.
   fallen so far behind the guaranteed rate that the bucket is about to overflow. It's flagged if an
   ancestor could then have paid for that packet. A class isn't flagged if others borrowed all there
   was, which can happen in every tick to one with a rate of 0 and large packets.
-- **Should shares even out over a run?** No, they're only equal within each step of a tick.
+- **Should shares even out over a run?** Only those that go by weight. The others are only equal
+  within each step of a tick.
 - **Has a port a speed of its own?** No. The spec gives none, so only the tree limits a port.
 
 ## Rules that must always hold
@@ -32,6 +33,12 @@ None is open. The owner has accepted these answers, so they're settled.
    its rate sends them all.
 9. What a class is owed never lifts a ceiling or makes a token.
 10. A flag names every ceiling that was in the way, and no other.
+11. No class borrows while a sibling with a better priority could borrow in its place.
+12. In a plan that gives a priority or a weight, while two siblings of one priority can both borrow,
+    they do so in proportion to their weights, on however many ports, with an error that doesn't
+    grow with the run.
+13. Priority and credit never hold back a packet that could go on its own class's due, or leave one
+    unsent at a tick's end that could have gone.
 
 ## Other rules that a user would notice
 - A tick refills the buckets, then queues all of its arrivals, and then drains the ports. So a queue
@@ -46,7 +53,7 @@ None is open. The owner has accepted these answers, so they're settled.
 - In each of those steps, queues that compete get equal bytes, whatever their rates. A packet may
   leave its queue at most one largest packet ahead of any rival that could still send. A packet that
   couldn't be sent in that step doesn't count as the largest. A class that's waiting on two ports
-  has two queues, and so two shares.
+  has two queues, and so two shares, except against its siblings where priorities and weights apply.
 - The queues that have sent the least in a step go next, which at first is all of them. Their order
   is drawn by lot, from a fixed seed: first among the ports, and then among each port's queues.
 - A packet on a parent's due doesn't wait for the dues of classes outside that parent, but competes
@@ -64,3 +71,29 @@ None is open. The owner has accepted these answers, so they're settled.
   but the parent's still applies. An unknown column in either file is refused.
 - Rates and ceilings go up to 10^12, packets from 1 to 10^6 bytes, and ticks from 0 to 10^18.
 - The median and p99 are by nearest rank. Dropped packets have no delay.
+
+## Priorities and weights
+These apply only if some row of the plan gives a priority or a weight, even if it's the default.
+- A packet that's neither on its own class's due nor in the saved step has a *source*: the parent
+  whose due it goes on, or the highest ancestor that the borrowing step lets pay.
+- Each class has one *credit* for all its ports, in bytes, at first 0. Among the packets with one
+  source that could go now, the next is chosen by going down from the source. At each level:
+  1. Of the children with such a packet at or beneath them, those with the best priority are kept.
+     The rest are *passed over*.
+  2. While none that's kept has credit above 0, every child of that priority, waiting or not, gains
+     its weight.
+  3. The choice goes to a kept child with credit above 0.
+- Of several such children, it goes to one whose credit is the most times its weight, rounded up. So
+  a class whose large packet has had to wait goes before small packets can shut it out again.
+- Of the chosen class's queues, it goes to one that has sent the least in this step.
+- Where that leaves a tie, up to four of the tied queues are drawn by lot, and their ports race. If
+  a queue from outside the source competes too, just those of them that have sent the least race.
+- The chosen queue competes for equal bytes with those outside its source, by what that queue has
+  sent in the step. One that isn't chosen is no rival meanwhile, and catches up once it is.
+- Credit is only gained, and classes only passed over, on the way to a packet that's really sent.
+  What each class borrows for it comes off its credit, which may go below 0. A packet that goes on a
+  parent's due, but on its own class's saved tokens, is chosen like any other and costs no credit.
+- At a tick's end, a class with nothing waiting at or beneath it loses any credit above 0. Any other
+  keeps at most its weight plus the lowest ceiling among itself and its ancestors.
+- The steps keep their order. So a packet that a near ancestor can pay for goes before a sibling's
+  that needs a higher one, whatever their priorities.
