@@ -13,7 +13,7 @@ import ./trace
 
 // Shows who gets what when several egress ports share one tree of traffic classes.
 data Options {
-  plan: cli.File,      // CSV of class,parent,rate,ceiling and optionally queue, in bytes per tick
+  plan: cli.File,      // CSV of class,parent,rate,ceiling (bytes per tick) [,queue,priority,weight]
   traces: TraceFiles,  // CSV of tick,class,bytes, one file for each port
   repeatable: Bool,    // let ports take turns and not race, so that every run gives the same report
 }

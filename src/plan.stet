@@ -4,9 +4,13 @@ import ./bucket { Rate }
 import ./input { Invalid, invalid_line }
 
 const default_queue_limit = 1000
+const default_priority = 0
+const default_weight = 1
 
 pub type ClassId = Size  // A position in `Plan.classes`.
 type QueueLimit = Int where it >= 1
+pub type Priority = Int where 0 <= it <= 7  // The best is 0.
+pub type Weight = Int where 1 <= it <= 1000
 
 pub data Class {
   name: Text,
@@ -18,10 +22,16 @@ pub data Class {
   promised_to_children: Rate,
   largest_packet: Rate,     // The lowest ceiling of this class and its ancestors.
   queue_limit: QueueLimit,  // In packets, on each port.
+  priority: Priority,
+  weight: Weight,
 }
 
 // The root is first, and each class is followed by its descendants.
-pub type Plan { pub readonly classes: List<Class>, ids: Map<Text, ClassId> }
+pub type Plan {
+  pub readonly classes: List<Class>,
+  pub readonly is_ranked: Bool,  // Whether any row gives a priority or a weight.
+  ids: Map<Text, ClassId>,
+}
   claim @classes.size > 0 and @classes[0].rate > 0
   claim every id in 0..@classes.size { follows_parent(@classes, id) }
 
@@ -123,7 +133,16 @@ pub fn Plan.path(self, class: ClassId) -> ClassPath {
   ClassPath { ids }
 }
 
-data Row { class: Text, parent: Text?, rate: Rate, ceiling: Rate, queue: QueueLimit? }
+data Row {
+  class: Text,
+  parent: Text?,
+  rate: Rate,
+  ceiling: Rate,
+  queue: QueueLimit?,
+  priority: Priority?,
+  weight: Weight?,
+}
+
 Row is csv.Csv
 
 // A row, and the names of the rows that give it as their parent.
@@ -148,7 +167,7 @@ pub fn parse(text: Str) -> Plan fails Invalid {
 
 fn read_entries(text: Str) -> Map<Text, Entry> {
   var entries = Map<Text, Entry>()
-  input.each_row<Row>(text, ["queue"], (line, row) => {
+  input.each_row<Row>(text, ["queue", "priority", "weight"], (line, row) => {
     name = row.class
     if name.is_empty() { fail invalid_line(line, "the class has no name") }
     if entries.has(name) {
@@ -178,6 +197,10 @@ fn link_children(edit entries: Map<Text, Entry>) -> Text {
 
       // Without any income, the queues would never drain.
       if row.rate == 0 { fail invalid_line(line, "the root's rate can't be 0") }
+
+      // Only siblings are compared, and the root has none.
+      if row.priority is not none { fail invalid_line(line, "the root can't have a priority") }
+      if row.weight is not none { fail invalid_line(line, "the root can't have a weight") }
       root = name
     }
   }
@@ -244,7 +267,9 @@ fn Plan.of(nodes: [Node]) -> Plan {
     ids[node.entry.row.class] = id
   }
 
-  Plan { classes, ids }
+  is_ranked =
+    nodes.any(node => node.entry.row.priority is not none or node.entry.row.weight is not none)
+  Plan { classes, is_ranked, ids }
 }
 
 fn class_of(node: Node, children: Children, above: Class?) -> Class {
@@ -268,5 +293,7 @@ fn class_of(node: Node, children: Children, above: Class?) -> Class {
     promised_to_children: Int(promised),
     largest_packet: min(row.ceiling, above?.largest_packet else row.ceiling),
     queue_limit: row.queue else default_queue_limit,
+    priority: row.priority else default_priority,
+    weight: row.weight else default_weight,
   }
 }

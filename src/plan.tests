@@ -42,11 +42,44 @@ test refusal {
   "a,,5"                        => "line 2: a row has a different number of cells than the header"
 }
 
-test "only the queue column may be left out, and a misspelled one is noticed" {
+test "only an optional column may be left out, and a misspelled one is noticed" {
   expect refusal("a,,5,5", "class,parent,rate,ceiling") == "accepted"
   expect refusal("a,,5", "class,parent,rate") == "the header has no column \"ceiling\""
   expect refusal("a,,5,5,9", "class,parent,rate,ceiling,qeue")
     == "the header has an unknown column \"qeue\""
+}
+
+// ## Priorities and weights
+
+const ranked_header = "class,parent,rate,ceiling,priority,weight"
+
+test "a blank priority is 0, and a blank weight is 1" {
+  plan = parse("{ranked_header}\nlink,,5,5,,\na,link,0,5,7,\nb,link,0,5,,1000")
+  expect plan.classes[1..].map(class => (class.priority, class.weight)) == [(7, 1), (0, 1000)]
+}
+
+fn is_ranked(cells: Str) -> Bool {
+  parse("{ranked_header}\nlink,,5,5,,\na,link,0,5,,\nb,link,0,5,{cells}").is_ranked
+}
+
+test is_ranked {
+  ","   => false
+  " , " => false
+  "0,"  => true
+  ",1"  => true
+}
+
+fn rank_refusal(root: Str, child: Str) -> Text {
+  refusal("link,,5,5,{root}\na,link,0,5,{child}", ranked_header)
+}
+
+test "a mistake in a priority or a weight names its column" {
+  expect rank_refusal(",", each("-1,", "8,")) == "line 3: priority: must be 0 to 7"
+  expect rank_refusal(",", each(",0", ",1001")) == "line 3: weight: must be 1 to 1000"
+  expect rank_refusal(",", "high,").starts_with("line 3: priority: ")
+  expect rank_refusal(",", ",1.5").starts_with("line 3: weight: ")
+  expect rank_refusal("0,", ",") == "line 2: the root can't have a priority"
+  expect rank_refusal(",1", ",") == "line 2: the root can't have a weight"
 }
 
 // ## Generated rows
