@@ -13,6 +13,11 @@ pub fn plan_of(rows: Str) -> Plan {
   plan.parse("class,parent,rate,ceiling,queue\n{rows.replace(" ", "\n")}")
 }
 
+// Here each row is class,parent,rate,ceiling,queue,priority,weight.
+pub fn ranked_plan_of(rows: Str) -> Plan {
+  plan.parse("class,parent,rate,ceiling,queue,priority,weight\n{rows.replace(" ", "\n")}")
+}
+
 pub fn traces_of(plan: Plan, ports: [Text]) -> List<Trace> {
   ports.map(rows => trace.parse("tick,class,bytes\n{rows}", plan))
 }
