@@ -24,7 +24,25 @@ pub data Turn {
   contender: Contender,
   terms: Terms,
   first_size: PacketSize,
-  due: ClassId?,  // The class whose due it sends on.
+  top_payer: ClassId,        // The highest class that may pay.
+  is_nominee: Bool = false,  // Whether its source has chosen it, for just that packet.
+}
+
+// Returns the class whose due it sends on.
+pub fn Turn.due(self) -> ClassId? {
+  if @terms.within_due { @top_payer } else { none }
+}
+
+// A packet has no source if it's on its own class's due, or in the saved phase.
+pub fn Turn.source(self) -> ClassId? {
+  if @terms.payers > 1 { @top_payer } else { none }
+}
+
+// A nominee's packet that was sent, and the tokens that each class of its path paid.
+pub data Departure { turn: Turn, paid: List<Int> }
+
+pub fn Departure.contender(self) -> Contender {
+  Contender { ..@turn.contender, sent_bytes: @turn.contender.sent_bytes + @turn.first_size }
 }
 
 pub type Egress {
@@ -32,10 +50,11 @@ pub type Egress {
   trace: Trace,
   arrived: Size = 0,  // How many of the trace's packets have arrived.
   queues: Map<ClassId, Queue> = Map(),
-  backlogged: List<ClassId> = [],  // The queues that aren't empty.
-  too_large: List<Packet> = [],    // The packets that were dropped for their size in this tick.
-  lineup: List<Turn> = [],         // Those that are still in this round. The last one goes next.
-  finished: List<Contender> = [],  // Those that have had their turn, and may have more to send.
+  backlogged: List<ClassId> = [],    // The queues that aren't empty.
+  too_large: List<Packet> = [],      // The packets that were dropped for their size in this tick.
+  lineup: List<Turn> = [],           // Those that are still in this round. The last one goes next.
+  finished: List<Contender> = [],    // Those that have had their turn, and may have more to send.
+  departures: List<Departure> = [],  // Those of this round's nominees.
   rng: random.Rng,
 }
   claim every class, queue in @queues { queue.path.ids[0] == class }
@@ -107,8 +126,7 @@ pub fn Egress.turn_for(self, contender: Contender, phase: Phase) -> Turn? {
 fn Queue.turn_for(self, contender: Contender, phase: Phase) -> Turn? {
   first_size = try @packets.first()?.size
   terms = try terms_in(phase, @path, first_size)
-  due = if terms.within_due { @path.ids[terms.payers - 1] } else { none }
-  Turn { contender, terms, first_size, due }
+  Turn { contender, terms, first_size, top_payer: @path.ids[terms.payers - 1] }
 }
 
 // Returns none if the packet would be refused, or its class has no ancestor at the phase's depth.
@@ -134,15 +152,21 @@ pub fn Egress.has_lineup(self) -> Bool { not @lineup.is_empty() }
 pub fn Egress.start_round(edit self) { @rng.shuffle(edit @lineup) }
 
 // Sends one packet, or returns false if this port has finished the round. Each queue sends until
-// it's refused, or its total for this phase would go above `quota`.
+// it's refused, or its total for this phase would go above `quota`. A nominee only tries once.
 pub fn Egress.send_next(edit self, quota: Int, tick: Int) -> Bool {
   claim never uses Buckets except [Queue.send_first]
 
   while @lineup.pop() is some(turn) {
     edit queue = @queues[turn.contender.class]
     size = queue.packets.first()?.size else continue
+    if turn.is_nominee {
+      paid = queue.send_first(turn.terms, tick) else continue
+      @departures.push(Departure { turn, paid })
+      return true
+    }
+
     sent_bytes = turn.contender.sent_bytes + size
-    if sent_bytes <= quota and queue.send_first(turn.terms, tick) {
+    if sent_bytes <= quota and queue.send_first(turn.terms, tick) is not none {
       @lineup.push(Turn { ..turn, contender: Contender { ..turn.contender, sent_bytes } })
       return true
     }
@@ -157,12 +181,15 @@ pub fn Egress.send_next(edit self, quota: Int, tick: Int) -> Bool {
 
 pub fn Egress.end_round(edit self) -> List<Contender> { replace(edit @finished, []) }
 
+pub fn Egress.take_departures(edit self) -> List<Departure> { replace(edit @departures, []) }
+
 pub fn Egress.end_phase(edit self) {
   @backlogged.retain(class => not @queues[class].packets.is_empty())
 }
 
-// Returns false if the tree refuses the packet at the front.
-fn Queue.send_first(edit self, terms: Terms, tick: Int) -> Bool {
+// Returns the tokens that each class of the path paid for the packet at the front, or none if the
+// tree refuses it.
+fn Queue.send_first(edit self, terms: Terms, tick: Int) -> List<Int>? {
   require not @packets.is_empty()
 
   // The packet is charged once, for its own size, to its class and that class's ancestors.
@@ -171,8 +198,8 @@ fn Queue.send_first(edit self, terms: Terms, tick: Int) -> Bool {
   claim before tree.charge(path, size, _) { path == old @path and size == (old @packets)[0].size }
 
   // It leaves the queue and counts as sent just if that charge was made.
-  claim result == tree.charge returned some(_)
-  claim if result {
+  claim (result is not none) == tree.charge returned some(_)
+  claim if result is not none {
     @packets.into_list() == (old @packets).into_list()[1..]
       and @tally.sent() == (old @tally).sent() + 1
   } else {
@@ -180,14 +207,14 @@ fn Queue.send_first(edit self, terms: Terms, tick: Int) -> Bool {
   }
 
   packet = @packets[0]
-  paid = tree.charge(@path, packet.size, terms) else return false
+  paid = try tree.charge(@path, packet.size, terms)
   @tally.count_departure(packet.tick, tick)
   for i in 1..paid.size {
     if paid[i] > 0 { @tally.count_loan(@path.ids[i], paid[i]) }
   }
 
   _ = @packets.pop_front()
-  true
+  paid
 }
 
 // Marks each class that has a packet in its queue, and those of its ancestors that have a due.

@@ -18,7 +18,7 @@ pub type Holds {
 pub fn Holds.new(plan: Plan, turns: [Turn]) -> Holds {
   var holds = Holds {}
   for turn in turns {
-    var class = turn.due else continue
+    var class = turn.due() else continue
     while plan.classes[class].parent is some(parent) and plan.has_due(parent) {
       holds.deeper.get_or_insert(parent, []).push(turn.contender)
       class = parent
@@ -30,7 +30,7 @@ pub fn Holds.new(plan: Plan, turns: [Turn]) -> Holds {
 
 // Returns true, and keeps the contender, if its turn has to wait for a deeper due.
 pub fn Holds.hold(edit self, turn: Turn, ports: [Egress]) -> Bool {
-  due = turn.due else return false
+  due = turn.due() else return false
   if not @held.has(due) and not @has_deeper_packet(due, ports) { return false }
   @held.get_or_insert(due, []).push(turn.contender)
   true
@@ -72,7 +72,7 @@ fn Holds.has_deeper_packet(edit self, parent: ClassId, ports: [Egress]) -> Bool 
   while queues.last() is some(queue) {
     // Of two classes on one path, the deeper has the higher id.
     if ports[queue.port].turn_for(queue, :guaranteed) is some(turn)
-        and turn.due is some(due)
+        and turn.due() is some(due)
         and due > parent {
       @largest_awaited = max(@largest_awaited, turn.first_size)
       return true

@@ -3,7 +3,8 @@ import random
 import tasks
 import ./bucket { PacketSize }
 import ./contest { Contest }
-import ./egress { Egress, Phase, Turn }
+import ./credit { Credits }
+import ./egress { Departure, Egress, Phase, Turn }
 import ./forecast
 import ./plan { ClassId, Plan }
 import ./starvation { Starvation }
@@ -35,12 +36,16 @@ fn drain(plan: Plan, take traces: List<Trace>, mode: Mode) -> List<ClassResult> 
   for trace in take traces { ports.push(Egress(trace, ports.size)) }
   phases = phases_of(plan)
   var starvation = List.filled(plan.classes.size, Starvation())
-  var rng = random.new(1), last_tick = -1
+  var credits = Credits(plan), rng = random.new(1), last_tick = -1
   while not ports.all(port => port.is_done()) {
     tick = next_tick(plan, ports, last_tick)
     tree.start_tick(plan, tick - last_tick, waiting_classes(plan, ports))
     for edit port in ports { port.admit_arrivals(plan, tick) }
-    for phase in phases { drain_phase(plan, edit ports, phase, tick, mode, edit rng) }
+    for phase in phases {
+      drain_phase(plan, edit ports, edit credits, phase, tick, mode, edit rng)
+    }
+
+    if plan.is_ranked { credits.end_tick(waiting_classes(plan, ports)) }
     for class, size in smallest_unsent(ports) { starvation[class].observe(plan, class, size, tick) }
     last_tick = tick
   }
@@ -74,23 +79,26 @@ fn phases_of(plan: Plan) -> List<Phase> {
 fn drain_phase(
   plan: Plan,
   edit ports: [Egress],
+  edit credits: Credits,
   phase: Phase,
   tick: Int,
   mode: Mode,
   edit rng: random.Rng,
 ) {
-  var contest = Contest(plan, phase, ports)
-  while contest.next_round(ports) is some(round) {
+  var contest = Contest(plan, phase, ports, edit rng)
+  while contest.next_round(plan, credits, ports) is some(round) {
     count = line_up_at_front(edit ports, round.turns)
     edit contending = ports[..count]
     rng.shuffle(edit contending)
     drain_round(edit contending, round.quota, tick, mode)
+    var departures = List<Departure>()
     for edit port in contending {
       for contender in port.end_round() { contest.enter(contender) }
+      departures.append(port.take_departures())
     }
 
     put_back_in_order(edit ports, count)
-    contest.end_round(plan, round, ports)
+    contest.end_round(plan, edit credits, round, departures, ports)
   }
 
   for edit port in ports { port.end_phase() }

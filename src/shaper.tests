@@ -1,15 +1,16 @@
 import ./bucket { Bucket }
 import ./flows {
   Burst, Bursts, ClassSeeds, SmallPositive, crowded_plan, crowded_traces, flow, full_link_plan,
-  generated_plan, generated_traces, plan_of, traces_of,
+  generated_plan, generated_traces, plan_of, ranked_plan_of, traces_of,
 }
 import ./referee { Referee }
 import ./report
 import ./starvation { Cause, Starved }
 import ./trace { Packet }
 
-fn shape(rows: Str, ports: [Text]) -> Map<Text, ClassResult> {
-  plan = plan_of(rows)
+fn shape(rows: Str, ports: [Text]) -> Map<Text, ClassResult> { shape_plan(plan_of(rows), ports) }
+
+fn shape_plan(plan: Plan, ports: [Text]) -> Map<Text, ClassResult> {
   results = run(plan, traces_of(plan, ports))
   Map.of_pairs(List.filled_by(results.size, id => (plan.classes[id].name, results[id])))
 }
@@ -482,6 +483,79 @@ test "the work for a packet doesn't grow with the queues or the parents that com
   plan = plan_of(rows)
   tally = run(plan, traces_of(plan, [packets]))[0].tally
   expect Buckets.get.calls.size <= 20 * tally.sent()
+}
+
+// ## Priorities and weights
+
+fn shape_ranked(rows: Str, ports: [Text]) -> Map<Text, ClassResult> {
+  shape_plan(ranked_plan_of(rows), ports)
+}
+
+// Adds up what a class sent from tick `from` up to `to`, in the test's one run.
+fn sent_between(plan: Plan, name: Str, from: Size, to: Size) -> Int {
+  class = plan.find(name) else panic("it's in the plan")
+  recorded_ticks(plan)[from..to].sum(tick => tick.sent_by(class))
+}
+
+test "a better priority borrows first, and a worse one still gets its rate" {
+  got = shape_ranked("link,,100,100,,, backup,link,20,100,,7,1000 video,link,0,100,,0,", [
+    flow("backup", 10, 110),
+    flow("video", 10, 400),
+  ])
+  expect got["video"].throughput() >= 75 and got["backup"].throughput() <= 25
+}
+
+test "a class on four ports gets one share, which its queues split evenly" {
+  plan = ranked_plan_of("link,,800,800,,, wide,link,0,800,,,1 narrow,link,0,800,,,")
+  wide = List.filled_by(4, port => flow("wide", [5, 10, 20, 25][port], 400))
+  _ = run(plan, traces_of(plan, wide + [flow("narrow", 10, 900)]))
+  expect sent_between(plan, "narrow", 2, 12) == 4000
+  by_size =
+    recorded_ticks(plan)[5].sends.filter(send => send.class == 1).group_by(send => send.size)
+  expect by_size.size == 4 and by_size.all((size, sends) => (size * sends.size - 100).abs() <= 25)
+}
+
+test "a packet that doesn't fit holds nobody back" {
+  got = shape_ranked(
+    "link,,100,100,,, voice,link,60,60,,, video,link,0,100,,0, backup,link,0,40,,7,",
+    [flow("voice", 60, 1, ticks: 20) + flow("video", 50, 1) + flow("backup", 40, 20)],
+  )
+  expect got["backup"].throughput() == 40 and got["video"].tally.delays()?.max == 20
+}
+
+type SmallWeight = Int where 1 <= it <= 20
+
+// The link's ceiling is never in the way, so a packet only ever has to wait for its tokens. The two
+// classes may be the children of the link, or of a parent whose due they go on.
+test "two siblings borrow in proportion to their weights, however long the run is" (
+  weights: (SmallWeight, SmallWeight),
+  size: SmallPositive,
+  has_parent: Bool,
+  is_on_two_ports: Bool,
+  mode: Mode,
+) {
+  (above, parent) = if has_parent { ("office,link,30,40,,,", "office") } else { ("", "link") }
+  siblings = "a,{parent},0,40,,,{weights.0} b,{parent},0,40,,,{weights.1}"
+  plan = ranked_plan_of("link,,30,40,,, {siblings} {above}")
+  (a, b) = (flow("a", size, 1300 / size), flow("b", size, 1300 / size))
+  _ = run(plan, traces_of(plan, if is_on_two_ports { [a + b, a] } else { [a, b] }), mode)
+
+  // Each has spent its own tokens by then.
+  ticks = recorded_ticks(plan)[6..30]
+  ids = ["a", "b"].map(name => plan.find(name) else panic("it's in the plan"))
+  var lead = 0
+  for tick in ticks {
+    lead += tick.sent_by(ids[0]) * weights.1 - tick.sent_by(ids[1]) * weights.0
+    expect lead.abs() <= size * (weights.0 + weights.1) + 2 * weights.0 * weights.1
+  }
+}
+
+// One small packet leaves no room for a large one, and the small class starts most ticks with
+// credit.
+test "large packets get their share, though they only fit at the start of a tick" {
+  plan = ranked_plan_of("link,,100,100,,, large,link,0,100,,,95 small,link,0,100,,,95")
+  _ = run(plan, traces_of(plan, [flow("large", 100, 80), flow("small", 10, 800)]))
+  expect (sent_between(plan, "large", 2, 102) - 5000).abs() <= 200
 }
 
 // ## Runs that the referee follows

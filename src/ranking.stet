@@ -1,0 +1,121 @@
+// Chooses, by priority and credit, which of the queues with one source sends next.
+import random
+import sorted { SortedSet }
+import ./credit { Credits }
+import ./egress { Contender, Departure, Egress, Phase, Turn }
+import ./plan { ClassId, Plan }
+
+// Where a child stands among its parent's, or a queue among its class's. The lowest goes first.
+data Place {
+  owner: ClassId,
+  rank: (Int, Int),  // A child's priority and the gains that it needs, or 0 and a queue's bytes.
+  lot: u64,
+  member: Size,  // The child, or the queue's port.
+}
+
+Place is Ordered
+
+// A queue that may be chosen, and the places on the way up from it to the source.
+data Nominee { turn: Turn, places: List<Place> }
+
+// It may hold queues that can't send any more. Each is only found out as it comes to the front, so
+// that the work for a packet doesn't grow with the siblings.
+pub type Ranking {
+  source: ClassId,
+  phase: Phase,
+  places: SortedSet<Place> = SortedSet(),
+  nominees: List<Nominee> = [],
+  rng: random.Rng,
+}
+
+// `queues` include all those that have this source.
+pub fn Ranking.new(
+  plan: Plan,
+  credits: Credits,
+  source: ClassId,
+  phase: Phase,
+  queues: [Contender],
+  seed: u64,
+) -> Ranking {
+  var ranking = Ranking { source, phase, rng: random.new(seed) }, placed = Set.of([source])
+  for queue in queues {
+    ranking.place_queue(queue)
+    var class = queue.class
+    while placed.add(class) {
+      ranking.place_class(plan, credits, class)
+      class = plan.classes[class].parent else panic("it's beneath the source")
+    }
+  }
+
+  ranking
+}
+
+fn Ranking.place_queue(edit self, queue: Contender) {
+  rank = (0, queue.sent_bytes)
+  _ = @places.add(Place { owner: queue.class, rank, lot: @rng.next(), member: queue.port })
+}
+
+fn Ranking.place_class(edit self, plan: Plan, credits: Credits, class: ClassId) {
+  owner = plan.classes[class].parent else panic("it's beneath the source")
+  rank = (Int(plan.classes[class].priority), credits.gains_needed(class))
+  _ = @places.add(Place { owner, rank, lot: @rng.next(), member: class })
+}
+
+// Works out who may send next. It changes no credit, as the packet may never be sent.
+pub fn Ranking.nominate(edit self, plan: Plan, ports: [Egress]) {
+  @nominees = @nominees_beneath(@source, plan, ports)
+}
+
+// This is empty if no packet with this source can go any more.
+pub fn Ranking.turns(self) -> List<Turn> { @nominees.map(nominee => nominee.turn) }
+
+fn Ranking.nominees_beneath(
+  edit self,
+  class: ClassId,
+  plan: Plan,
+  ports: [Egress],
+) -> List<Nominee> {
+  while @first_place(class) is some(place) {
+    var found = if plan.classes[class].is_leaf {
+      @nominees_at(place, ports)
+    } else {
+      @nominees_beneath(place.member, plan, ports)
+    }
+
+    for edit nominee in found { nominee.places.push(place) }
+    if not found.is_empty() { return found }
+    _ = @places.remove(place)
+  }
+
+  []
+}
+
+// Returns the queue in this place, unless it has no packet that could go now with this source.
+fn Ranking.nominees_at(self, place: Place, ports: [Egress]) -> List<Nominee> {
+  queue = Contender { port: place.member, class: place.owner, sent_bytes: place.rank.1 }
+  turn = ports[queue.port].turn_for(queue, @phase) else return []
+  if turn.source() != @source { return [] }
+  [Nominee { turn: Turn { ..turn, is_nominee: true }, places: [] }]
+}
+
+fn Ranking.first_place(self, owner: ClassId) -> Place? {
+  start = Place { owner, rank: (-1, 0), lot: 0, member: 0 }
+  place = try @places.iter().at_least(start).first()
+  if place.owner == owner { place } else { none }
+}
+
+// Settles the credit of each class on the way to a nominee whose packet was sent.
+pub fn Ranking.count(edit self, plan: Plan, edit credits: Credits, sent: Departure) {
+  winner = @nominees.first_where(nominee => nominee.turn == sent.turn) else panic("it's a nominee")
+  places = copy winner.places
+  for place in places { _ = @places.remove(place) }
+  @place_queue(sent.contender())
+
+  var borrowed: Int = sent.turn.first_size
+  for i, place in places[1..] {
+    borrowed -= sent.paid[i]
+    credits.gain_for(place.member)
+    credits.spend(place.member, borrowed)
+    @place_class(plan, credits, place.member)
+  }
+}
