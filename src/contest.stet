@@ -39,7 +39,8 @@ pub fn Contest.next_round(edit self, plan: Plan, credits: Credits, ports: [Egres
 
       // A chosen queue joins those that have sent the same, or goes first if it has sent less.
       next_bytes = @by_sent_bytes.first()?.key else Int.max_value()
-      turns.append(sources.start_round(turns.first()?.contender.sent_bytes else (next_bytes - 1)))
+      limit = turns.first()?.contender.sent_bytes else (next_bytes - 1)
+      turns.append(sources.start_round(plan, limit))
     }
 
     if turns.map(turn => turn.contender.sent_bytes + turn.first_size).max() is some(quota) {
@@ -62,7 +63,7 @@ pub fn Contest.end_round(
 ) {
   var contenders = @holds.release(plan, round.turns, ports)
   if edit @sources is some(sources) {
-    contenders.append(sources.end_round(plan, edit credits, departures, ports))
+    contenders.append(sources.end_round(plan, edit credits, round.turns, departures, ports))
   }
 
   for contender in contenders { @wait(contender) }

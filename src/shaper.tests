@@ -523,6 +523,18 @@ test "a packet that doesn't fit holds nobody back" {
   expect got["backup"].throughput() == 40 and got["video"].tally.delays()?.max == 20
 }
 
+// The first three ticks use up the leaves' own tokens. Then video sends 60 while web sends 41,
+// which leaves the link no room for another of video's, so backup has the rest to catch up.
+test "a source chooses again as soon as packets from outside it leave no room for its choice" {
+  plan = ranked_plan_of(
+    "link,,130,130,,, office,link,0,130,,, video,office,0,130,,0, backup,office,0,130,,1, "
+      + "guests,link,0,130,,, web,guests,0,130,,,"
+  )
+  busy = "3,video,30\n".repeat(3) + "3,backup,1\n3,web,1\n".repeat(80)
+  _ = run(plan, traces_of(plan, ["0,video,130\n1,backup,130\n2,web,130\n" + busy]))
+  expect ["video", "web", "backup"].map(name => sent_between(plan, name, 3, 4)) == [60, 41, 29]
+}
+
 type SmallWeight = Int where 1 <= it <= 20
 
 // The link's ceiling is never in the way, so a packet only ever has to wait for its tokens. The two

@@ -6,15 +6,22 @@ import ./credit { Credits }
 import ./egress { Contender, Departure, Egress, Phase, Turn }
 import ./plan { ClassId, Plan }
 import ./ranking { Ranking }
+import ./tree { Buckets }
 
 pub type Sources {
   phase: Phase,
   sent_bytes: SortedMap<(ClassId, Size), Int> = SortedMap(),  // By class and port.
   rankings: Map<ClassId, Ranking> = Map(),
   by_sent_bytes: SortedSet<(Int, ClassId)> = SortedSet(),  // Those that are waiting for a round.
-  in_round: List<ClassId> = [],
+  needs: SortedSet<Need> = SortedSet(),
+  withdrawn: List<ClassId> = [],
   rng: random.Rng,
 }
+
+// A source that's waiting needs this much room under the ceiling of an ancestor, or its choice
+// changes. Packets from outside it can't affect it in any other way.
+data Need { ancestor: ClassId, room: Int, source: ClassId }
+Need is Ordered
 
 // `turns` are those of all the queues that can send as the phase begins.
 pub fn Sources.new(phase: Phase, turns: [Turn], seed: u64) -> Sources {
@@ -56,23 +63,41 @@ fn Sources.queues_beneath(self, plan: Plan, source: ClassId) -> List<Contender> 
 
 // Returns false, and forgets the source, if it has no more packets that can go.
 fn Sources.nominate(edit self, plan: Plan, source: ClassId, ports: [Egress]) -> Bool {
-  edit ranking = @rankings[source]
-  ranking.nominate(plan, ports)
-  if ranking.turns().map(turn => turn.contender.sent_bytes).min() is some(least) {
-    return @by_sent_bytes.add((least, source))
+  @rankings[source].nominate(plan, ports)
+  turns = @rankings[source].turns()
+  if turns.is_empty() {
+    _ = @rankings.swap_remove(source)
+    return false
   }
 
-  _ = @rankings.swap_remove(source)
-  false
+  _ = @by_sent_bytes.add((least_sent(turns), source))
+  for need in needs_of(plan, source, turns) { _ = @needs.add(need) }
+  true
+}
+
+// Takes a source out of those that are waiting, until the round ends and it chooses again.
+fn Sources.withdraw(edit self, plan: Plan, source: ClassId) {
+  turns = @rankings[source].turns()
+  _ = @by_sent_bytes.remove((least_sent(turns), source))
+  for need in needs_of(plan, source, turns) { _ = @needs.remove(need) }
+  @withdrawn.push(source)
+}
+
+fn least_sent(turns: [Turn]) -> Int {
+  turns.map(turn => turn.contender.sent_bytes).min() else panic("it has a nominee")
+}
+
+fn needs_of(plan: Plan, source: ClassId, turns: [Turn]) -> List<Need> {
+  room = turns.map(turn => turn.first_size).max() else panic("it has a nominee")
+  plan.path(source).ids[1..].map(ancestor => Need { ancestor, room, source })
 }
 
 // Returns the turns of the chosen queues that have sent the least, if that's at most `limit`.
-pub fn Sources.start_round(edit self, limit: Int) -> List<Turn> {
+pub fn Sources.start_round(edit self, plan: Plan, limit: Int) -> List<Turn> {
   var turns = List<Turn>()
   least = min(@by_sent_bytes.first()?.0 else return turns, limit)
   while @by_sent_bytes.first() is some((sent_bytes, source)) and sent_bytes == least {
-    _ = @by_sent_bytes.pop_first()
-    @in_round.push(source)
+    @withdraw(plan, source)
     turns.append(@rankings[source].turns())
   }
 
@@ -84,6 +109,7 @@ pub fn Sources.end_round(
   edit self,
   plan: Plan,
   edit credits: Credits,
+  turns: [Turn],
   departures: [Departure],
   ports: [Egress],
 ) -> List<Contender> {
@@ -92,8 +118,10 @@ pub fn Sources.end_round(
     @note(sent.contender())
   }
 
+  for turn in turns { @withdraw_crowded_out(plan, turn.contender.class) }
+
   var freed = List<Contender>()
-  for source in replace(edit @in_round, []) {
+  for source in replace(edit @withdrawn, []) {
     has_higher_due = @phase is :guaranteed and plan.classes[source].depth > 1
     if not @nominate(plan, source, ports) and has_higher_due {
       freed.append(@queues_beneath(plan, source))
@@ -101,4 +129,15 @@ pub fn Sources.end_round(
   }
 
   freed
+}
+
+// Withdraws each source whose choice no longer fits under a ceiling that's above this class.
+fn Sources.withdraw_crowded_out(edit self, plan: Plan, class: ClassId) {
+  if @needs.is_empty() { return }
+  for ancestor in plan.path(class).ids[1..] {
+    too_much = Need { ancestor, room: Buckets.get(ancestor).room() + 1, source: 0 }
+    while @needs.iter().at_least(too_much).first() is some(need) and need.ancestor == ancestor {
+      @withdraw(plan, need.source)
+    }
+  }
 }
