@@ -37,9 +37,9 @@ pub fn Contest.next_round(edit self, plan: Plan, credits: Credits, ports: [Egres
     if edit @sources is some(sources) {
       turns.retain(turn => not sources.take_over(plan, credits, turn, ports))
 
-      // A chosen queue joins those that have sent the same, or goes first if it has sent less.
-      next_bytes = @by_sent_bytes.first()?.key else Int.max_value()
-      limit = turns.first()?.contender.sent_bytes else (next_bytes - 1)
+      // A nominee joins the queues that have sent the same, or goes first if it has sent less.
+      below_next = @by_sent_bytes.first().map(next => next.key - 1)
+      limit = turns.first()?.contender.sent_bytes else below_next
       turns.append(sources.start_round(plan, limit))
     }
 

@@ -24,8 +24,11 @@ pub data Turn {
   contender: Contender,
   terms: Terms,
   first_size: PacketSize,
-  top_payer: ClassId,        // The highest class that may pay.
-  is_nominee: Bool = false,  // Whether its source has chosen it, for just that packet.
+  top_payer: ClassId,  // The highest class that may pay.
+
+  // If its source has nominated it, this is what had then been sent beneath the source in the tick.
+  // The first nominee to send changes that, which tells the others that they've lost the race.
+  nominated_at: Int? = none,
 }
 
 // Returns the class whose due it sends on.
@@ -154,12 +157,14 @@ pub fn Egress.start_round(edit self) { @rng.shuffle(edit @lineup) }
 // Sends one packet, or returns false if this port has finished the round. Each queue sends until
 // it's refused, or its total for this phase would go above `quota`. A nominee only tries once.
 pub fn Egress.send_next(edit self, quota: Int, tick: Int) -> Bool {
-  claim never uses Buckets except [Queue.send_first]
+  claim never uses Buckets except [Queue.send_first, tree.snapshot]
 
   while @lineup.pop() is some(turn) {
     edit queue = @queues[turn.contender.class]
     size = queue.packets.first()?.size else continue
-    if turn.is_nominee {
+    if turn.nominated_at is some(source_sent) {
+      before = tree.snapshot(queue.path)
+      if before[turn.terms.payers - 1].sent_this_tick != source_sent { continue }
       paid = queue.send_first(turn.terms, tick) else continue
       @departures.push(Departure { turn, paid })
       return true

@@ -4,6 +4,10 @@ import sorted { SortedSet }
 import ./credit { Credits }
 import ./egress { Contender, Departure, Egress, Phase, Turn }
 import ./plan { ClassId, Plan }
+import ./tree { Buckets }
+
+// Only one nominee sends, so racing all of thousands of tied queues would be too slow.
+const max_nominees = 4
 
 // Where a child stands among its parent's, or a queue among its class's. The lowest goes first.
 data Place {
@@ -63,31 +67,37 @@ fn Ranking.place_class(edit self, plan: Plan, credits: Credits, class: ClassId) 
 
 // Works out who may send next. It changes no credit, as the packet may never be sent.
 pub fn Ranking.nominate(edit self, plan: Plan, ports: [Egress]) {
-  @nominees = @nominees_beneath(@source, plan, ports)
+  @nominees = @nominees_beneath(@source, max_nominees, plan, ports)
 }
 
 // This is empty if no packet with this source can go any more.
 pub fn Ranking.turns(self) -> List<Turn> { @nominees.map(nominee => nominee.turn) }
 
+// Returns up to `wanted` queues that tie for the choice, spread over the children that tie.
 fn Ranking.nominees_beneath(
   edit self,
   class: ClassId,
+  wanted: Size,
   plan: Plan,
   ports: [Egress],
 ) -> List<Nominee> {
-  while @first_place(class) is some(place) {
-    var found = if plan.classes[class].is_leaf {
-      @nominees_at(place, ports)
-    } else {
-      @nominees_beneath(place.member, plan, ports)
+  var nominees = List<Nominee>()
+  loop {
+    tied = @first_places(class, wanted)
+    for place in tied {
+      var found = if plan.classes[class].is_leaf {
+        @nominees_at(place, ports)
+      } else {
+        @nominees_beneath(place.member, wanted / tied.size, plan, ports)
+      }
+
+      if found.is_empty() { _ = @places.remove(place) }
+      for edit nominee in found { nominee.places.push(place) }
+      nominees.append(found)
     }
 
-    for edit nominee in found { nominee.places.push(place) }
-    if not found.is_empty() { return found }
-    _ = @places.remove(place)
+    if tied.is_empty() or not nominees.is_empty() { return nominees }
   }
-
-  []
 }
 
 // Returns the queue in this place, unless it has no packet that could go now with this source.
@@ -95,13 +105,20 @@ fn Ranking.nominees_at(self, place: Place, ports: [Egress]) -> List<Nominee> {
   queue = Contender { port: place.member, class: place.owner, sent_bytes: place.rank.1 }
   turn = ports[queue.port].turn_for(queue, @phase) else return []
   if turn.source() != @source { return [] }
-  [Nominee { turn: Turn { ..turn, is_nominee: true }, places: [] }]
+  nominated_at = Buckets.get(@source).sent_this_tick
+  [Nominee { turn: Turn { ..turn, nominated_at }, places: [] }]
 }
 
-fn Ranking.first_place(self, owner: ClassId) -> Place? {
-  start = Place { owner, rank: (-1, 0), lot: 0, member: 0 }
-  place = try @places.iter().at_least(start).first()
-  if place.owner == owner { place } else { none }
+// Returns up to `wanted` of the owner's places that have the lowest rank.
+fn Ranking.first_places(self, owner: ClassId, wanted: Size) -> List<Place> {
+  var tied = List<Place>()
+  for place in @places.iter().at_least(Place { owner, rank: (-1, 0), lot: 0, member: 0 }) {
+    is_behind = tied.first() is some(first) and first.rank < place.rank
+    if place.owner != owner or is_behind or tied.size == wanted { break }
+    tied.push(place)
+  }
+
+  tied
 }
 
 // Settles the credit of each class on the way to a nominee whose packet was sent.

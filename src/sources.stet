@@ -1,5 +1,5 @@
 // The sources of one phase, in a plan with priorities or weights. Each stands in the contest for
-// the queues beneath it, as the one that it has chosen, and sends one packet in a round.
+// the queues beneath it, by its nominees, of which one sends one packet in a round.
 import random
 import sorted { SortedMap, SortedSet }
 import ./credit { Credits }
@@ -92,13 +92,17 @@ fn needs_of(plan: Plan, source: ClassId, turns: [Turn]) -> List<Need> {
   plan.path(source).ids[1..].map(ancestor => Need { ancestor, room, source })
 }
 
-// Returns the turns of the chosen queues that have sent the least, if that's at most `limit`.
-pub fn Sources.start_round(edit self, plan: Plan, limit: Int) -> List<Turn> {
+// Returns the turns of the nominees that have sent the least, if that's at most `limit`, which is
+// none if only sources are left in the contest. If just one is, all its nominees may race.
+pub fn Sources.start_round(edit self, plan: Plan, limit: Int?) -> List<Turn> {
   var turns = List<Turn>()
-  least = min(@by_sent_bytes.first()?.0 else return turns, limit)
+  least = @by_sent_bytes.first()?.0 else return turns
+  if limit is some(bytes) and least > bytes { return turns }
+  is_alone = limit is none and @by_sent_bytes.size() == 1
   while @by_sent_bytes.first() is some((sent_bytes, source)) and sent_bytes == least {
     @withdraw(plan, source)
-    turns.append(@rankings[source].turns())
+    nominees = @rankings[source].turns()
+    turns.append(nominees.filter(turn => is_alone or turn.contender.sent_bytes == least))
   }
 
   turns

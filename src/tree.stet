@@ -197,6 +197,7 @@ pub fn charge(path: ClassPath, size: PacketSize, terms: Terms) -> List<Int>? {
 
 pub fn snapshot(path: ClassPath) -> List<Bucket> {
   claim classes_read() == path.ids and buckets_read() == result
+  claim never uses Buckets.set
 
   ids = path.ids[..]
   atomic Buckets[..ids] { read_buckets(ids) }

@@ -1,0 +1,38 @@
+import ./flows { flow, ranked_plan_of, traces_of }
+import ./tree { Buckets }
+
+// Lines up the first round of borrowing from the link, and lets the ports go in the given order.
+// Returns those that sent a packet.
+fn senders(rows: Str, classes: [Str], order: [Int]) -> List<Int> {
+  plan = ranked_plan_of("link,,100,100,,, {rows}")
+  var cells = tree.full_buckets(plan), ports = List<Egress>(), rng = random.new(1)
+  for trace in traces_of(plan, classes.map(class => flow(class, 10, 5))) {
+    ports.push(Egress(trace, ports.size))
+  }
+
+  with Buckets = edit cells {
+    for edit port in ports { port.admit_arrivals(plan, 0) }
+    var contest = Contest(plan, :borrowing(0), ports, edit rng)
+    round = contest.next_round(plan, Credits(plan), ports) else panic("they can send")
+    for turn in round.turns { ports[turn.contender.port].line_up(turn) }
+    var sent = List<Int>()
+    for port in order {
+      while ports[port].send_next(round.quota, 0) { sent.push(port) }
+    }
+
+    sent
+  }
+}
+
+test "where there's a choice, the first port to get there wins it, and the other sends nothing" {
+  order = each([0, 1], [1, 0])
+  siblings = "a,link,0,50,,,3 b,link,0,50,,,1"
+  cousins = "x,link,0,50,,,3 a,x,0,50,,, y,link,0,50,,, b,y,0,50,,1,"
+  nested = "x,link,0,50,,,3 a,x,0,50,,, b,x,0,50,,,"
+  expect senders(each(siblings, cousins, nested), ["a", "b"], order) == [order[0]]
+  expect senders(siblings, ["a", "a"], order) == [order[0]]
+}
+
+test "no port wins a race against a better priority" {
+  expect senders("a,link,0,50,,1, b,link,0,50,,0,", ["a", "b"], each([0, 1], [1, 0])) == [1]
+}
