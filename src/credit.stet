@@ -1,4 +1,5 @@
-// Keeps each class's credit, which shares out what siblings of one priority borrow by weight.
+// Keeps each class's credit, which shares out what siblings of one priority borrow by weight, and
+// counts the ticks in which a better priority shut it out.
 import ./plan { ClassId, Plan, Priority, Weight }
 
 // The children of one parent that have the same priority. They all gain their weights together.
@@ -7,8 +8,11 @@ data Tier { parent: ClassId?, priority: Priority }
 type Account {
   tier: Tier,
   weight: Weight,
-  limit: Int,     // The most credit that it keeps at a tick's end, if it's waiting.
-  base: Int = 0,  // Its credit, without what it has gained in this tick.
+  limit: Int,                     // The most credit that it keeps at a tick's end, if it's waiting.
+  base: Int = 0,                  // Its credit, without what it has gained in this tick.
+  was_passed_over: Bool = false,  // In this tick.
+  has_borrowed: Bool = false,     // In this tick.
+  outranked: Int = 0,
 }
 
 // A tier may have thousands of classes, and gain a million times for one packet. So its gains are
@@ -78,7 +82,13 @@ pub fn Credits.spend(edit self, class: ClassId, borrowed: Int) {
   }
 
   @accounts[class].base -= borrowed
+  if borrowed > 0 { @accounts[class].has_borrowed = true }
 }
+
+pub fn Credits.pass_over(edit self, class: ClassId) { @accounts[class].was_passed_over = true }
+
+// Returns in how many ticks the class was passed over, borrowed nothing and was left waiting.
+pub fn Credits.outranked(self, class: ClassId) -> Int { @accounts[class].outranked }
 
 // `is_waiting` says for each class whether a packet is in a queue at or beneath it.
 pub fn Credits.end_tick(edit self, is_waiting: [Bool]) {
@@ -91,6 +101,12 @@ pub fn Credits.end_tick(edit self, is_waiting: [Bool]) {
   for id, edit account in @accounts {
     credit = account.base + account.weight * (@gains.get(account.tier) else 0)
     account.base = min(credit, if is_waiting[id] { account.limit } else { 0 })
+    if account.was_passed_over and not account.has_borrowed and is_waiting[id] {
+      account.outranked += 1
+    }
+
+    account.was_passed_over = false
+    account.has_borrowed = false
   }
 
   @gains.clear()

@@ -1,6 +1,6 @@
 // One egress port: its trace, and its own queue for each class that the trace names.
 import random
-import ./bucket { PacketSize }
+import ./bucket { Bucket, PacketSize }
 import ./plan { ClassId, ClassPath, Plan }
 import ./tally { Tally }
 import ./trace { Packet, Trace }
@@ -41,8 +41,8 @@ pub fn Turn.source(self) -> ClassId? {
   if @terms.payers > 1 { @top_payer } else { none }
 }
 
-// A nominee's packet that was sent, and the tokens that each class of its path paid.
-pub data Departure { turn: Turn, paid: List<Int> }
+// A nominee's packet that was sent, the buckets of its path just before, and what each one paid.
+pub data Departure { turn: Turn, before: List<Bucket>, paid: List<Int> }
 
 pub fn Departure.contender(self) -> Contender {
   Contender { ..@turn.contender, sent_bytes: @turn.contender.sent_bytes + @turn.first_size }
@@ -126,6 +126,10 @@ pub fn Egress.turn_for(self, contender: Contender, phase: Phase) -> Turn? {
   @queues[contender.class].turn_for(contender, phase)
 }
 
+pub fn Egress.first_size(self, class: ClassId) -> PacketSize? {
+  @queues[class].packets.first()?.size
+}
+
 fn Queue.turn_for(self, contender: Contender, phase: Phase) -> Turn? {
   first_size = try @packets.first()?.size
   terms = try terms_in(phase, @path, first_size)
@@ -166,7 +170,7 @@ pub fn Egress.send_next(edit self, quota: Int, tick: Int) -> Bool {
       before = tree.snapshot(queue.path)
       if before[turn.terms.payers - 1].sent_this_tick != source_sent { continue }
       paid = queue.send_first(turn.terms, tick) else continue
-      @departures.push(Departure { turn, paid })
+      @departures.push(Departure { turn, before, paid })
       return true
     }
 

@@ -104,10 +104,13 @@ test "a reader that goes away ends the tool with 141" with scenarios {
 
 // ## What classes are owed
 
+const plain_header = "class,parent,rate,ceiling,queue"
+const ranked_header = "class,parent,rate,ceiling,queue,priority,weight"
+
 // The report mustn't depend on whether the ports race.
-fn expect_report(classes: Str, ports: [Text], report: Str) {
+fn expect_report(classes: Str, ports: [Text], report: Str, header: Str = plain_header) {
   scenarios.run(main, autostart: false, () => {
-    write_file("plan.csv", "class,parent,rate,ceiling,queue\n{classes.replace(" ", "\n")}")
+    write_file("plan.csv", "{header}\n{classes.replace(" ", "\n")}")
     var args = "plan.csv"
     for i, rows in ports {
       write_file("eth{i}.csv", "tick,class,bytes\n{rows}")
@@ -488,4 +491,273 @@ test "no class gets more than one largest packet ahead of its rival" with scenar
 
     """
   expect_report(classes, ports, report)
+}
+
+// ## Priorities and weights
+
+test "siblings borrow in proportion to their weights" with scenarios {
+  classes = "link,,2000,2000,,, gold,link,0,2000,,,3 bronze,link,0,2000,,,1"
+  ports: List<Text> = ["0,gold,1000\n".repeat(8), "0,bronze,1000\n".repeat(8)]
+  report = """
+    Throughput, in bytes
+    class     rate  ceiling  mean/tick  peak/tick   sent  borrowed
+    link      2000     2000     2000.0       2000  16000         0
+      gold       0     2000     1333.3       2000   8000      6000
+      bronze     0     2000     1000.0       2000   8000      6000
+
+    Borrowing
+    class   from  bytes
+    gold    link   6000
+    bronze  link   6000
+
+    Packets, and their queue delays in ticks
+    class     offered  sent  drop:full  drop:size  mean  median  p99  max
+    link           16    16          0          0   3.5       3    7    7
+      gold          8     8          0          0   2.9       3    5    5
+      bronze        8     8          0          0   4.1       4    7    7
+
+    Starved while an ancestor had tokens to spare: none
+
+    Priorities and weights
+    class     priority  weight  outranked
+      gold           0       3          0
+      bronze         0       1          0
+
+    """
+  expect_report(classes, ports, report, ranked_header)
+}
+
+test "a class on two ports gets one share, once any row gives a weight" with scenarios {
+  classes = "link,,6000,6000,,, a,link,0,6000,,,1 b,link,0,6000,,,"
+  ports: List<Text> = [
+    "0,a,1000\n".repeat(6) + "2,a,1000\n".repeat(6),
+    "2,a,1000\n".repeat(6),
+    "1,b,1000\n".repeat(6) + "2,b,1000\n".repeat(7),
+  ]
+  report = """
+    Throughput, in bytes
+    class  rate  ceiling  mean/tick  peak/tick   sent  borrowed
+    link   6000     6000     5166.7       6000  31000         0
+      a       0     6000     3000.0       6000  18000     12000
+      b       0     6000     3250.0       6000  13000      7000
+
+    Borrowing
+    class  from  bytes
+    a      link  12000
+    b      link   7000
+
+    Packets, and their queue delays in ticks
+    class  offered  sent  drop:full  drop:size  mean  median  p99  max
+    link        31    31          0          0   0.7       0    3    3
+      a         18    18          0          0   0.9       0    3    3
+      b         13    13          0          0   0.4       0    2    2
+
+    Starved while an ancestor had tokens to spare: none
+
+    Priorities and weights
+    class  priority  weight  outranked
+      a           0       1          0
+      b           0       1          0
+
+    """
+  expect_report(classes, ports, report, ranked_header)
+}
+
+test "a class on two ports gets two shares, if the new columns are all blank" with scenarios {
+  classes = "link,,6000,6000,,, a,link,0,6000,,, b,link,0,6000,,,"
+  ports: List<Text> = [
+    "0,a,1000\n".repeat(6) + "2,a,1000\n".repeat(6),
+    "2,a,1000\n".repeat(6),
+    "1,b,1000\n".repeat(6) + "2,b,1000\n".repeat(7),
+  ]
+  report = """
+    Throughput, in bytes
+    class  rate  ceiling  mean/tick  peak/tick   sent  borrowed
+    link   6000     6000     5166.7       6000  31000         0
+      a       0     6000     3600.0       6000  18000     12000
+      b       0     6000     2600.0       6000  13000      7000
+
+    Borrowing
+    class  from  bytes
+    a      link  12000
+    b      link   7000
+
+    Packets, and their queue delays in ticks
+    class  offered  sent  drop:full  drop:size  mean  median  p99  max
+    link        31    31          0          0   0.7       0    3    3
+      a         18    18          0          0   0.7       0    2    2
+      b         13    13          0          0   0.7       0    3    3
+
+    Starved while an ancestor had tokens to spare: none
+
+    """
+  expect_report(classes, ports, report, ranked_header)
+}
+
+test "a better priority borrows first, whatever the weights, and the worse one keeps its due"
+    with scenarios {
+  classes = "link,,3000,3000,,, backup,link,500,3000,,7,1000 video,link,0,3000,,0,"
+  ports: List<Text> = [
+    "0,backup,1000\n".repeat(3) + "2,backup,1000\n".repeat(6),
+    "1,video,1000\n".repeat(3) + "2,video,1000\n".repeat(10),
+  ]
+  report = """
+    Throughput, in bytes
+    class     rate  ceiling  mean/tick  peak/tick   sent  borrowed
+    link      3000     3000     2750.0       3000  22000         0
+      backup   500     3000     1125.0       3000   9000      2000
+      video      0     3000     2166.7       3000  13000     10000
+
+    Borrowing
+    class   from  bytes
+    backup  link   2000
+    video   link  10000
+
+    Packets, and their queue delays in ticks
+    class     offered  sent  drop:full  drop:size  mean  median  p99  max
+    link           22    22          0          0   1.6       1    5    5
+      backup        9     9          0          0   1.9       1    5    5
+      video        13    13          0          0   1.4       1    4    4
+
+    Starved while an ancestor had tokens to spare: none
+
+    Priorities and weights
+    class     priority  weight  outranked
+      backup         7    1000          4
+      video          0       1          0
+
+    """
+  expect_report(classes, ports, report, ranked_header)
+}
+
+test "priority decides who goes on a parent's due, and only among siblings" with scenarios {
+  classes = "link,,4000,4000,,, office,link,2000,4000,,, mail,office,0,2000,,2, "
+    + "web,office,0,2000,,1, guest,link,2000,4000,,0,"
+  ports: List<Text> = [
+    "0,mail,1000\n".repeat(2) + "2,mail,1000\n".repeat(4) + "2,guest,1000\n".repeat(11),
+    "1,web,1000\n".repeat(2) + "2,web,1000\n".repeat(7),
+  ]
+  report = """
+    Throughput, in bytes
+    class     rate  ceiling  mean/tick  peak/tick   sent  borrowed
+    link      4000     4000     3250.0       4000  26000         0
+      office  2000     4000     1875.0       2000  15000         0
+        mail     0     2000      750.0       2000   6000      4000
+        web      0     2000     1800.0       2000   9000      7000
+      guest   2000     4000     1833.3       2000  11000         0
+
+    Borrowing
+    class  from    bytes
+    mail   office   4000
+    web    office   7000
+
+    Packets, and their queue delays in ticks
+    class     offered  sent  drop:full  drop:size  mean  median  p99  max
+    link           26    26          0          0   1.9       2    5    5
+      office       15    15          0          0   1.7       1    5    5
+        mail        6     6          0          0   2.7       3    5    5
+        web         9     9          0          0   1.0       1    3    3
+      guest        11    11          0          0   2.3       2    5    5
+
+    Starved while an ancestor had tokens to spare: none
+
+    Priorities and weights
+    class     priority  weight  outranked
+      office         0       1          0
+        mail         2       1          3
+        web          1       1          0
+      guest          0       1          0
+
+    """
+  expect_report(classes, ports, report, ranked_header)
+}
+
+test "weights apply at each level of the tree" with scenarios {
+  classes = "link,,8000,8000,,, office,link,0,8000,,,1 web,office,0,8000,,5,3 "
+    + "mail,office,0,8000,,5,1 guest,link,0,8000,,,1"
+  ports: List<Text> = [
+    "0,web,8000\n".repeat(2) + "4,web,1000\n".repeat(9) + "4,guest,1000\n".repeat(12),
+    "2,mail,8000\n" + "3,guest,8000\n" + "4,mail,1000\n".repeat(9),
+  ]
+  report = """
+    Throughput, in bytes
+    class     rate  ceiling  mean/tick  peak/tick   sent  borrowed
+    link      8000     8000     7750.0       8000  62000         0
+      office     0     8000     5250.0       8000  42000     18000
+        web      0     8000     3125.0       8000  25000     17000
+        mail     0     8000     2833.3       8000  17000      9000
+      guest      0     8000     5000.0       8000  20000     12000
+
+    Borrowing
+    class   from    bytes
+    office  link    18000
+    web     office   8000
+    web     link     9000
+    mail    link     9000
+    guest   link    12000
+
+    Packets, and their queue delays in ticks
+    class     offered  sent  drop:full  drop:size  mean  median  p99  max
+    link           34    34          0          0   1.3       1    3    3
+      office       21    21          0          0   1.5       1    3    3
+        web        11    11          0          0   1.5       1    3    3
+        mail       10    10          0          0   1.5       1    3    3
+      guest        13    13          0          0   0.9       1    2    2
+
+    Starved while an ancestor had tokens to spare: none
+
+    Priorities and weights
+    class     priority  weight  outranked
+      office         0       1          0
+        web          5       3          0
+        mail         5       1          0
+      guest          0       1          0
+
+    """
+  expect_report(classes, ports, report, ranked_header)
+}
+
+test "only what a class borrows comes off its credit" with scenarios {
+  classes = "link,,3000,3000,,, big,link,1000,3000,,,1 small,link,0,3000,,,1"
+  ports: List<Text> = [
+    "0,big,3000\n" + "2,big,1500\n".repeat(6),
+    "1,small,3000\n" + "2,small,500\n".repeat(12),
+  ]
+  report = """
+    Throughput, in bytes
+    class    rate  ceiling  mean/tick  peak/tick   sent  borrowed
+    link     3000     3000     3000.0       3000  21000         0
+      big    1000     3000     2000.0       3000  12000      3000
+      small     0     3000     1500.0       3000   9000      6000
+
+    Borrowing
+    class  from  bytes
+    big    link   3000
+    small  link   6000
+
+    Packets, and their queue delays in ticks
+    class    offered  sent  drop:full  drop:size  mean  median  p99  max
+    link          20    20          0          0   2.2       2    4    4
+      big          7     7          0          0   1.1       1    3    3
+      small       13    13          0          0   2.8       3    4    4
+
+    Starved while an ancestor had tokens to spare: none
+
+    Priorities and weights
+    class    priority  weight  outranked
+      big           0       1          0
+      small         0       1          0
+
+    """
+  expect_report(classes, ports, report, ranked_header)
+}
+
+test "a weight on the root is a mistake in the plan" with scenarios {
+  with_tool(() => {
+    write_file("ranked.csv", "{ranked_header}\nlink,,1000,1000,,,2\nweb,link,500,1000,,1,3\n")
+    expect run_command("ranked.csv a.csv") == CommandResult {
+      exit_code: 1,
+      stderr: "linkshare: ranked.csv: line 2: the root can't have a weight\n",
+    }
+  })
 }

@@ -1,10 +1,11 @@
 // Chooses, by priority and credit, which of the queues with one source sends next.
 import random
 import sorted { SortedSet }
+import ./bucket { Bucket }
 import ./credit { Credits }
 import ./egress { Contender, Departure, Egress, Phase, Turn }
 import ./plan { ClassId, Plan }
-import ./tree { Buckets }
+import ./tree { Buckets, Terms }
 
 // Only one nominee sends, so racing all of thousands of tied queues would be too slow.
 const max_nominees = 4
@@ -19,6 +20,11 @@ data Place {
 
 Place is Ordered
 
+// Returns a place that's below all the owner's of this priority or a worse one, and above the rest.
+fn start_of(owner: ClassId, priority: Int = 0) -> Place {
+  Place { owner, rank: (priority, Int.min_value()), lot: 0, member: 0 }
+}
+
 // A queue that may be chosen, and the places on the way up from it to the source.
 data Nominee { turn: Turn, places: List<Place> }
 
@@ -29,6 +35,7 @@ pub type Ranking {
   phase: Phase,
   places: SortedSet<Place> = SortedSet(),
   nominees: List<Nominee> = [],
+  visited: Set<ClassId> = Set(),  // The parents beneath which it has sent a packet.
   rng: random.Rng,
 }
 
@@ -112,7 +119,7 @@ fn Ranking.nominees_at(self, place: Place, ports: [Egress]) -> List<Nominee> {
 // Returns up to `wanted` of the owner's places that have the lowest rank.
 fn Ranking.first_places(self, owner: ClassId, wanted: Size) -> List<Place> {
   var tied = List<Place>()
-  for place in @places.iter().at_least(Place { owner, rank: (-1, 0), lot: 0, member: 0 }) {
+  for place in @places.iter().at_least(start_of(owner)) {
     is_behind = tied.first() is some(first) and first.rank < place.rank
     if place.owner != owner or is_behind or tied.size == wanted { break }
     tied.push(place)
@@ -121,8 +128,15 @@ fn Ranking.first_places(self, owner: ClassId, wanted: Size) -> List<Place> {
   tied
 }
 
-// Settles the credit of each class on the way to a nominee whose packet was sent.
-pub fn Ranking.count(edit self, plan: Plan, edit credits: Credits, sent: Departure) {
+// Settles the credit of each class on the way to a nominee whose packet was sent, and notes whom
+// it passed over.
+pub fn Ranking.count(
+  edit self,
+  plan: Plan,
+  edit credits: Credits,
+  sent: Departure,
+  ports: [Egress],
+) {
   winner = @nominees.first_where(nominee => nominee.turn == sent.turn) else panic("it's a nominee")
   places = copy winner.places
   for place in places { _ = @places.remove(place) }
@@ -134,5 +148,33 @@ pub fn Ranking.count(edit self, plan: Plan, edit credits: Credits, sent: Departu
     credits.gain_for(place.member)
     credits.spend(place.member, borrowed)
     @place_class(plan, credits, place.member)
+
+    // Queues only drop out during a phase, so a later packet can't pass over anyone new.
+    if @visited.add(place.owner) {
+      for sibling in @members(place.owner, from_priority: place.rank.0 + 1) {
+        if @could_send(sibling, sent.before[i + 1..], plan, ports) { credits.pass_over(sibling) }
+      }
+    }
   }
+}
+
+// Says whether a packet at or beneath the class could go with this source, if its ancestors'
+// buckets were those in `above`.
+fn Ranking.could_send(self, class: ClassId, above: [Bucket], plan: Plan, ports: [Egress]) -> Bool {
+  path: List<Bucket> = [Buckets.get(class)] + above
+  if not plan.classes[class].is_leaf {
+    return @members(class).any(child => @could_send(child, path, plan, ports))
+  }
+
+  payers = path.size - plan.classes[@source].depth
+  terms = Terms { payers, within_due: @phase is :guaranteed }
+  @members(class)
+    .any(port => ports[port].first_size(class) is some(size) and terms.allow(path, size))
+}
+
+fn Ranking.members(self, owner: ClassId, from_priority: Int = 0) -> List<Size> {
+  @places.iter()
+    .at_least(start_of(owner, from_priority))
+    .less_than(start_of(owner + 1))
+    .map(place => place.member)
 }

@@ -4,12 +4,14 @@ import ./plan { Class, Plan }
 import ./shaper { ClassResult }
 
 pub fn render(plan: Plan, results: [ClassResult]) -> Text {
-  [
+  var sections: List<Text> = [
     throughput(plan, results),
     borrowing(plan, results),
     queues(plan, results),
     starved(plan, results),
-  ].join("\n")
+  ]
+  if plan.is_ranked { sections.push(ranks(plan, results)) }
+  sections.join("\n")
 }
 
 fn throughput(plan: Plan, results: [ClassResult]) -> Text {
@@ -74,6 +76,18 @@ fn starved(plan: Plan, results: [ClassResult]) -> Text {
 
   header = ["class", "spare at", "held by ceiling of", "ticks", "first tick"]
   section("Starved while an ancestor had tokens to spare", header, rows, name_columns: 3)
+}
+
+fn ranks(plan: Plan, results: [ClassResult]) -> Text {
+  var rows = List<List<Text>>()
+  for id in 1..plan.classes.size {
+    class = plan.classes[id]
+    outranked = results[id].outranked_ticks
+    rows.push([indented(class), "{class.priority}", "{class.weight}", "{outranked}"])
+  }
+
+  header = ["class", "priority", "weight", "outranked"]
+  section("Priorities and weights", header, rows, name_columns: 1)
 }
 
 fn indented(class: Class) -> Text { "  ".repeat(class.depth) + class.name }

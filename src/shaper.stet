@@ -13,7 +13,13 @@ import ./trace { Trace }
 import ./tree { Buckets }
 
 // What became of one class's traffic, including its descendants'. Only a leaf can starve.
-pub data ClassResult { sent_bytes: Int, peak: Int, tally: Tally, starvation: Starvation }
+pub data ClassResult {
+  sent_bytes: Int,
+  peak: Int,
+  tally: Tally,
+  starvation: Starvation,
+  outranked_ticks: Int,
+}
 
 // How the ports go through each round. Concurrent ones race for the last tokens, and the runtime
 // doesn't repeat the order of its tasks, so only ports that go in turn always give the same
@@ -50,7 +56,7 @@ fn drain(plan: Plan, take traces: List<Trace>, mode: Mode) -> List<ClassResult> 
     last_tick = tick
   }
 
-  results(plan, ports, starvation)
+  results(plan, ports, starvation, credits)
 }
 
 // Skips the ticks in which no packet arrives or can be sent. No class is flagged in those, as every
@@ -164,7 +170,12 @@ fn smallest_unsent(ports: [Egress]) -> Map<ClassId, PacketSize> {
   sizes
 }
 
-fn results(plan: Plan, ports: [Egress], starvation: [Starvation]) -> List<ClassResult> {
+fn results(
+  plan: Plan,
+  ports: [Egress],
+  starvation: [Starvation],
+  credits: Credits,
+) -> List<ClassResult> {
   var tallies = List.filled(plan.classes.size, Tally())
   for port in ports { port.add_tallies(edit tallies) }
   for id, class in reverse plan.classes {
@@ -178,6 +189,7 @@ fn results(plan: Plan, ports: [Egress], starvation: [Starvation]) -> List<ClassR
       peak: bucket.peak,
       tally: tallies[id],
       starvation: starvation[id],
+      outranked_ticks: credits.outranked(id),
     }
   })
 }

@@ -118,7 +118,8 @@ pub fn Sources.end_round(
   ports: [Egress],
 ) -> List<Contender> {
   for sent in departures {
-    @rankings[sent.turn.source() else panic("a nominee has one")].count(plan, edit credits, sent)
+    source = sent.turn.source() else panic("a nominee has one")
+    @rankings[source].count(plan, edit credits, sent, ports)
     @note(sent.contender())
   }
 
