@@ -106,6 +106,40 @@ pub fn full_link_plan(edit rng: random.Rng) -> Plan {
   plan_of("link,,{link_rate},{link_rate},{rows}")
 }
 
+// Draws a priority and a weight for each class but the root. Many siblings get the same priority.
+pub fn with_ranks(plan: Plan, edit rng: random.Rng) -> Plan {
+  priorities = rng.between(1, 3)
+  rows = plan.classes.map(class => {
+    queue = if class.is_leaf { "{class.queue_limit}" } else { "" }
+    settings = "{class.rate},{class.ceiling},{queue}"
+    parent = class.parent else return "{class.name},,{settings},,"
+    weight = rng.between(1, if rng.chance(0.7) { 4 } else { 50 })
+    "{class.name},{plan.classes[parent].name},{settings},{3 * rng.below(priorities)},{weight}"
+  })
+
+  ranked_plan_of(rows.join(" "))
+}
+
+// Draws two sites, each with two teams of two classes, below a link that has no room above its
+// rate. So several sources compete, and queues move from a team's due to its site's.
+pub fn nested_plan(edit rng: random.Rng) -> Plan {
+  var rows = "", link_rate = rng.between(1, 5)
+  for site in ["s", "t"] {
+    var site_rate = rng.below(12)
+    for team in ["{site}0", "{site}1"] {
+      own_rate = rng.below(5)
+      rate = own_rate + rng.below(10)
+      rows.add(" {team},{site},{rate},40, {team}a,{team},{own_rate},20,20 {team}b,{team},0,20,20")
+      site_rate += rate
+    }
+
+    rows.add(" {site},link,{site_rate},60,")
+    link_rate += site_rate
+  }
+
+  plan_of("link,,{link_rate},{link_rate},{rows}")
+}
+
 // Draws the traces of three ports, which have no size of packet in common. They have two busy
 // spells, and the second may begin before the queues have drained, or after an idle stretch.
 pub fn crowded_traces(plan: Plan, edit rng: random.Rng, scale: Int = 1) -> List<Trace> {

@@ -13,6 +13,7 @@ pub data History {
   met_full_queue: List<Packet> = [],
   too_large: List<Packet> = [],
   flags: List<(Flag, Int)> = [],  // Each with its tick.
+  outranked: List<ClassId> = [],  // Once for each tick.
 }
 
 // Keeps just the packets of a class and its descendants.
@@ -68,7 +69,16 @@ pub fn History.judge_report(self, plan: Plan, report: Str) {
   }
 
   sections = report.split_text("\n\n").map(section => rows_of(section))
-  expect sections == [throughput, loans, packets, @starved_rows(plan)]
+  var expected: List<List<Text>> = [throughput, loans, packets, @starved_rows(plan)]
+  if plan.is_ranked { expected.push(@rank_rows(plan)) }
+  expect sections == expected
+}
+
+fn History.rank_rows(self, plan: Plan) -> List<Text> {
+  List.filled_by(plan.classes.size - 1, i => {
+    class = plan.classes[i + 1]
+    "{class.name} {class.priority} {class.weight} {@outranked.count(id => id == i + 1)}"
+  })
 }
 
 fn History.starved_rows(self, plan: Plan) -> List<Text> {

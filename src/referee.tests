@@ -19,6 +19,9 @@ pub shared type Referee {
   sent: List<Int>,                  // In this tick.
   within_rate: List<ClassId> = [],  // The leaves whose packets fitted their rates in this tick.
   largest: Map<Step, Int> = Map(),  // The largest packet that could go in each step of this tick.
+  credit: List<Int>,
+  passed_over: Set<ClassId> = Set(),  // In this tick.
+  borrowers: Set<ClassId> = Set(),    // In this tick.
 }
 
 // A part of a tick. They come in the order of their numbers, and the loans follow these two.
@@ -32,8 +35,16 @@ type Queue {
   allowed_by_step: Map<Step, Int> = Map(),  // The most that its rivals have ever let it send.
 }
 
-// `due` is the class on whose due the packet could go, if any.
-data Ready { key: (ClassId, Int), step: Step, due: ClassId?, size: Int, sent_in_step: Int }
+// `due` is the class on whose due the packet could go, if any. Only a plan with priorities or
+// weights has sources.
+data Ready {
+  key: (ClassId, Int),
+  step: Step,
+  due: ClassId?,
+  source: ClassId?,
+  size: Int,
+  sent_in_step: Int,
+}
 
 // No two ports may have packets of the same size, since the size tells which port sent one.
 pub fn Referee.new(plan: Plan, ports: [Trace]) -> Referee {
@@ -44,7 +55,7 @@ pub fn Referee.new(plan: Plan, ports: [Trace]) -> Referee {
 
   zeros = plan.classes.map(_ => 0)
   tokens = plan.classes.map(class => class.rate + class.ceiling)
-  Referee { plan, ports: copy ports, port_of_size, tokens, owed: zeros, sent: zeros }
+  Referee { plan, ports: copy ports, port_of_size, tokens, owed: zeros, sent: zeros, credit: zeros }
 }
 
 // It stands in front of the real buckets. The root's is the last that a refill sets.
@@ -175,6 +186,7 @@ fn Referee.end_tick(edit self) {
     @owed[id] = if @waiting_bytes(id) > 0 { short } else { 0 }
   }
 
+  @settle_credit()
   @largest.clear()
   for edit sent in @sent { sent = 0 }
   for key in @queues.keys() { @queues[key] = Queue { packets: @queues[key].packets } }
@@ -231,7 +243,8 @@ fn Referee.ready_queues(self) -> List<Ready> {
     size = try queue.packets.first()?.size
     step = try @earliest_step(key.0, size)
     due = @nearest_due(key.0, size)
-    Ready { key, step, due, size, sent_in_step: queue.sent_by_step.get(step) else 0 }
+    source = if @plan.is_ranked { @source_of(key.0, step, due) } else { none }
+    Ready { key, step, due, source, size, sent_in_step: queue.sent_by_step.get(step) else 0 }
   })
 }
 
@@ -247,11 +260,16 @@ fn Referee.judge_send(edit self, class: ClassId, size: Int) {
   expect ready.all(rival => rival.step >= step)
 
   key = (class, @port_of_size[size])
-  rivals = ready.filter(rival => rival.step == step and not @waits_for_deeper_due(rival, ready))
-  expect rivals.any(rival => rival.key == key)
+  in_step = ready.filter(rival => rival.step == step and not @waits_for_deeper_due(rival, ready))
+  rivals = in_step.filter(rival => @may_be_chosen(rival, in_step))
+  sender = rivals.first_where(rival => rival.key == key) else panic("it wasn't this queue's turn")
   @allow_one_packet_ahead(step, rivals)
+  if sender.source is some(source) {
+    @follow_choice(class, source, in_step.filter(rival => rival.source == source))
+  }
 
   payers = @pay(class, size)
+  @charge_credit(class, payers)
   for id in @plan.path(class).ids { @sent[id] += size }
   edit queue = @queues[key]
   packet = queue.packets.remove(0)
@@ -267,11 +285,100 @@ fn Referee.judge_send(edit self, class: ClassId, size: Int) {
 fn Referee.allow_one_packet_ahead(edit self, step: Step, rivals: [Ready]) {
   edit largest = @largest.get_or_insert(step, 0)
   for rival in rivals { largest = max(largest, rival.size) }
-  least = rivals.map(rival => rival.sent_in_step).min() else panic("the sender is one of them")
   for rival in rivals {
+    counts = rivals.map(other => count_against(rival, other, rivals))
+    least = counts.min() else panic("the sender is one of them")
     edit allowed = @queues[rival.key].allowed_by_step.get_or_insert(step, 0)
     allowed = max(allowed, least + largest)
   }
+}
+
+// Returns the bytes that `other` stands at, as a rival of `queue`. A source is only one rival, and
+// there's no telling which of the queues that tie it has chosen, unless `queue` is one of them.
+fn count_against(queue: Ready, other: Ready, rivals: [Ready]) -> Int {
+  if other.source is none { return other.sent_in_step }
+  if other.source == queue.source { return queue.sent_in_step }
+  tied = rivals.filter(rival => rival.source == other.source)
+  tied.map(rival => rival.sent_in_step).max() else panic("the other is one of them")
+}
+
+// ## Priorities and weights
+
+fn Referee.source_of(self, class: ClassId, step: Step, due: ClassId?) -> ClassId? {
+  if step == saved_step or due == class { return none }
+  due else @plan.path(class).ids.first_where(id => @loan_step(id) == step)
+}
+
+// Returns the parent's children that have one of these packets at or beneath them.
+fn Referee.children_with(self, parent: ClassId, packets: [Ready]) -> List<ClassId> {
+  beneath = packets.flat_map(packet => @plan.path(packet.key.0).ids)
+  @ids().filter(id => @plan.classes[id].parent == parent and beneath.has(id))
+}
+
+// Returns the classes from just below the source down to the leaf, each with its parent.
+fn Referee.way_down(self, source: ClassId, leaf: ClassId) -> List<(ClassId, ClassId)> {
+  path = @plan.path(leaf).ids.reversed()[@plan.classes[source].depth..].map(id => id)
+  List.filled_by(path.size - 1, i => (path[i], path[i + 1]))
+}
+
+// This has the order that NOTES.md gives among the choices that `follow_choice` would accept.
+fn Referee.may_be_chosen(self, queue: Ready, in_step: [Ready]) -> Bool {
+  source = queue.source else return true
+  packets = in_step.filter(other => other.source == source)
+  is_first_at_each_level = @way_down(source, queue.key.0).all(((parent, child)) => {
+    @children_with(parent, packets).all(sibling => @standing(child) <= @standing(sibling))
+  })
+
+  is_first_at_each_level
+    and packets.all(other => other.key.0 != queue.key.0 or queue.sent_in_step <= other.sent_in_step)
+}
+
+fn Referee.standing(self, id: ClassId) -> (Int, Int) {
+  (@plan.classes[id].priority, -@credit[id].ceil_div(@plan.classes[id].weight))
+}
+
+// Goes down from the source to the class that sent, one gain at a time. `packets` are those with
+// that source that could have gone.
+fn Referee.follow_choice(edit self, leaf: ClassId, source: ClassId, packets: [Ready]) {
+  for (parent, child) in @way_down(source, leaf) {
+    children = @children_with(parent, packets)
+    best = children.map(id => @plan.classes[id].priority).min() else panic("one of them sent")
+    kept = children.filter(id => @plan.classes[id].priority == best)
+    @passed_over.extend(children.filter(id => not kept.has(id)))
+    while kept.all(id => @credit[id] <= 0) {
+      for id, class in @plan.classes {
+        if class.parent == parent and class.priority == best { @credit[id] += class.weight }
+      }
+    }
+
+    expect kept.has(child) and @credit[child] > 0
+  }
+}
+
+// A class borrows each byte that a class above it pays for.
+fn Referee.charge_credit(edit self, leaf: ClassId, payers: [ClassId]) {
+  path = @plan.path(leaf).ids
+  for i, id in path {
+    borrowed = payers.count(payer => path[i + 1..].has(payer))
+    @credit[id] -= borrowed
+    if borrowed > 0 { @borrowers.add(id) }
+  }
+}
+
+// Call this at the end of a tick.
+fn Referee.settle_credit(edit self) {
+  for id in @ids() {
+    is_waiting = @waiting_bytes(id) > 0
+    ceilings = @plan.path(id).ids.map(above => @plan.classes[above].ceiling)
+    limit = @plan.classes[id].weight + (ceilings.min() else panic("a path isn't empty"))
+    @credit[id] = min(@credit[id], if is_waiting { limit } else { 0 })
+    if is_waiting and @passed_over.has(id) and not @borrowers.has(id) {
+      @history.outranked.push(id)
+    }
+  }
+
+  @passed_over.clear()
+  @borrowers.clear()
 }
 
 // ## Starvation

@@ -1,7 +1,7 @@
 import ./bucket { Bucket }
 import ./flows {
   Burst, Bursts, ClassSeeds, SmallPositive, crowded_plan, crowded_traces, flow, full_link_plan,
-  generated_plan, generated_traces, plan_of, ranked_plan_of, traces_of,
+  generated_plan, generated_traces, nested_plan, plan_of, ranked_plan_of, traces_of, with_ranks,
 }
 import ./referee { Referee }
 import ./report
@@ -623,4 +623,44 @@ test "the referee accepts every packet and the report, where the dues don't fit 
   var rng = random.new(seed)
   plan = full_link_plan(edit rng)
   judge_run(plan, crowded_traces(plan, edit rng), mode)
+}
+
+type Shape = crowded | slow | full_link | nested
+
+fn ranked_run(shape: Shape, seed: u16) -> (Plan, List<Trace>) {
+  var rng = random.new(seed)
+  scale = if shape is :slow { 10 } else { 1 }
+  unranked = match shape {
+    :crowded | :slow => crowded_plan(edit rng, scale)
+    :full_link => full_link_plan(edit rng)
+    :nested => nested_plan(edit rng)
+  }
+
+  plan = with_ranks(unranked, edit rng)
+  (plan, crowded_traces(plan, edit rng, scale))
+}
+
+test "the referee accepts every packet and the report, with priorities and weights" (
+  shape: Shape,
+  seed: u16,
+  mode: Mode,
+) {
+  (plan, ports) = ranked_run(shape, seed)
+  judge_run(plan, ports, mode)
+}
+
+test "the referee accepts every packet and the report, where several sources compete" (
+  seed: u16,
+  mode: Mode,
+) {
+  (plan, ports) = ranked_run(:nested, seed)
+  judge_run(plan, ports, mode)
+}
+
+test "with priorities and weights, ports that go in turn repeat the results of an even race" (
+  shape: Shape,
+  seed: u16,
+) {
+  (plan, ports) = ranked_run(shape, seed)
+  expect simulate(only: [], () => run(plan, ports, :in_turn)) == run(plan, ports, :concurrent)
 }
