@@ -1,9 +1,15 @@
 import ./flows { flow, ranked_plan_of, traces_of }
 import ./tree { Buckets }
 
-// Lines up the first round of borrowing from the link, and lets the ports go in the given order.
-// Returns those that sent a packet.
-fn senders(rows: Str, classes: [Str], order: [Int]) -> List<Int> {
+// Runs the first rounds of a phase, in which each port has a queue of one class and the ports go in
+// the given order. Returns the ports that sent a packet.
+fn senders(
+  rows: Str,
+  classes: [Str],
+  order: [Int],
+  phase: Phase = :borrowing(0),
+  rounds: Int = 1,
+) -> List<Int> {
   plan = ranked_plan_of("link,,100,100,,, {rows}")
   var cells = tree.full_buckets(plan), ports = List<Egress>(), rng = random.new(1)
   for trace in traces_of(plan, classes.map(class => flow(class, 10, 5))) {
@@ -12,12 +18,18 @@ fn senders(rows: Str, classes: [Str], order: [Int]) -> List<Int> {
 
   with Buckets = edit cells {
     for edit port in ports { port.admit_arrivals(plan, 0) }
-    var contest = Contest(plan, :borrowing(0), ports, edit rng)
-    round = contest.next_round(plan, Credits(plan), ports) else panic("they can send")
-    for turn in round.turns { ports[turn.contender.port].line_up(turn) }
-    var sent = List<Int>()
-    for port in order {
-      while ports[port].send_next(round.quota, 0) { sent.push(port) }
+    var contest = Contest(plan, phase, ports, edit rng), credits = Credits(plan), sent = List<Int>()
+    for _ in 0..rounds {
+      round = contest.next_round(plan, credits, ports) else panic("they can send")
+      var departures = List<Departure>()
+      for turn in round.turns { ports[turn.contender.port].line_up(turn) }
+      for port in order {
+        while ports[port].send_next(round.quota, 0) { sent.push(port) }
+        for contender in ports[port].end_round() { contest.enter(contender) }
+        departures.append(ports[port].take_departures())
+      }
+
+      contest.end_round(plan, edit credits, round, departures, ports)
     }
 
     sent
@@ -35,4 +47,10 @@ test "where there's a choice, the first port to get there wins it, and the other
 
 test "no port wins a race against a better priority" {
   expect senders("a,link,0,50,,1, b,link,0,50,,0,", ["a", "b"], each([0, 1], [1, 0])) == [1]
+}
+
+test "a chosen queue races with one from outside its source whenever they've sent the same" {
+  order: List<Int> = each([0, 1], [1, 0])
+  rows = "office,link,50,50,,,1 mail,office,0,50,,, web,link,50,50,,,"
+  expect senders(rows, ["mail", "web"], order, :guaranteed, rounds: 2) == order + order
 }

@@ -570,6 +570,19 @@ test "large packets get their share, though they only fit at the start of a tick
   expect (sent_between(plan, "large", 2, 102) - 5000).abs() <= 200
 }
 
+// Whatever the number of siblings that tie, their parents take turns a packet at a time.
+test "the work for a packet doesn't grow with the siblings that it's chosen from" {
+  var rows = "link,,20000,20000,,, g0,link,0,20000,,,1 g1,link,0,20000,,,1", packets = ""
+  for i in 0..600 {
+    rows.add(" c{i},g{i % 2},0,20,,{i % 3},")
+    packets.add(flow("c{i}", 10, 12))
+  }
+
+  plan = ranked_plan_of(rows)
+  tally = run(plan, traces_of(plan, [packets]))[0].tally
+  expect Buckets.get.calls.size <= 40 * tally.sent()
+}
+
 // ## Runs that the referee follows
 
 fn judge_run(plan: Plan, ports: [Trace], mode: Mode) {
