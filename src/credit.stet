@@ -18,6 +18,15 @@ type Account {
 // A tier may have thousands of classes, and gain a million times for one packet. So its gains are
 // only counted during a tick, and they're added to its classes' accounts at the end.
 pub type Credits { accounts: List<Account>, gains: Map<Tier, Int> = Map() }
+  claim every method { has_same_settings((old self).accounts, @accounts) }
+
+spec fn has_same_settings(before: [Account], after: [Account]) -> Bool {
+  before.size == after.size and every id, account in after {
+    account.tier == before[id].tier
+      and account.weight == before[id].weight
+      and account.limit == before[id].limit
+  }
+}
 
 pub fn Credits.new(plan: Plan) -> Credits {
   claim result.accounts.size == plan.classes.size
@@ -76,7 +85,6 @@ pub fn Credits.gain_for(edit self, class: ClassId) {
 }
 
 pub fn Credits.spend(edit self, class: ClassId, borrowed: Int) {
-  claim @accounts.size == (old @accounts).size
   claim every id in 0..@accounts.size {
     @credit(id) == (old self).credit(id) - if id == class { borrowed } else { 0 }
   }
@@ -85,7 +93,11 @@ pub fn Credits.spend(edit self, class: ClassId, borrowed: Int) {
   if borrowed > 0 { @accounts[class].has_borrowed = true }
 }
 
-pub fn Credits.pass_over(edit self, class: ClassId) { @accounts[class].was_passed_over = true }
+pub fn Credits.pass_over(edit self, class: ClassId) {
+  claim every id in 0..@accounts.size { @credit(id) == (old self).credit(id) }
+
+  @accounts[class].was_passed_over = true
+}
 
 // Returns in how many ticks the class was passed over, borrowed nothing and was left waiting.
 pub fn Credits.outranked(self, class: ClassId) -> Int { @accounts[class].outranked }
@@ -93,7 +105,6 @@ pub fn Credits.outranked(self, class: ClassId) -> Int { @accounts[class].outrank
 // `is_waiting` says for each class whether a packet is in a queue at or beneath it.
 pub fn Credits.end_tick(edit self, is_waiting: [Bool]) {
   require is_waiting.size == @accounts.size
-  claim @accounts.size == (old @accounts).size
   claim every id, account in old @accounts {
     @credit(id) == min((old self).credit(id), if is_waiting[id] { account.limit } else { 0 })
   }
