@@ -7,9 +7,9 @@ parents' spare tokens.
     stet build -o tmp/linkshare
     tmp/linkshare --repeatable examples/plan.csv examples/eth0.csv examples/eth1.csv
 
-Ports whose queues have had equal shares race for the last tokens of each tick, so two runs can
-differ a little. With `--repeatable` they take turns, a packet at a time, as in a race in which no
-port is held up. The same files then always give the same report.
+Ports whose queues have had equal shares, or tie on priority and credit, race for the last tokens of
+each tick, so two runs can differ a little. With `--repeatable` they take turns, a packet at a time,
+as in a race in which no port is held up. The same files then always give the same report.
 
 The exit code is 0 for a report, 1 for a mistake in a plan or a trace, 2 for a wrong command line or
 a file that can't be read, and 3 if the report can't be written. A closed pipe gives 141.
@@ -30,6 +30,7 @@ The first file is the plan:
   parent's.
 - `queue` is how many packets of the class may wait on each port. It's optional, and 1000 by default.
   Only a class with no children has queues and packets.
+- `priority` and `weight` are optional columns too, which say who borrows first and how much.
 
 Each other file is one port's trace, with a row for each packet:
 
@@ -60,6 +61,33 @@ ceiling, and the queues that compete get equal bytes. A class that stays within 
 wait, and is owed in its turn.
 
 Whole packets can leave some of a ceiling unused, so not every due is always met.
+
+## Priorities and weights
+    class,parent,rate,ceiling,priority,weight
+    link,,12500,12500,,
+    video,link,0,6000,0,
+    gold,link,0,12500,1,8
+    bronze,link,0,12500,1,1
+
+Here video borrows first, and gold gets eight times bronze's share of the rest. `priority` is 0 (the
+best, and the default) to 7, and `weight` is 1 (the default) to 1000. The root can have neither.
+
+If no row gives either, borrowers get equal bytes by queue, so a class on four ports gets four
+shares. If any row does, they apply to the whole tree, for each packet that goes on a parent's due
+or borrows. The sibling with the best priority goes first, and those of one priority borrow in
+proportion to their weights, on however many ports. Each class has a *credit* that carries over from
+tick to tick, so these shares even out over a run.
+
+- Only siblings are compared. A class's priority and weight mean nothing outside its parent, so to
+  put it before its cousins, give its parent the better priority.
+- Priority can't help a packet that's larger than what a tick has spare. A packet that doesn't fit
+  holds nobody back, so smaller ones take the spare tokens, whatever their priority.
+- A packet on its own class's due, or in the step for saved tokens, goes regardless of either.
+
+Priority can shut a class out without a flag, so the report then ends with one more table,
+"Priorities and weights". Its `outranked` column counts the ticks in which a class was passed over
+for a sibling with a better priority, borrowed nothing, and ended with a packet waiting at or
+beneath it.
 
 ## The report
 The run goes on until every queue is empty. The command above prints:
@@ -96,19 +124,20 @@ The run goes on until every queue is empty. The command above prints:
 - `mean/tick` is taken from the class's first arrival to its last departure.
 - `drop:full` counts packets that met a full queue, and `drop:size` those that were larger than the
   ceiling of their class or of an ancestor.
-- The last table says which ceilings to raise, with a row for each that was in the way. Here the
+- The fourth table says which ceilings to raise, with a row for each that was in the way. Here the
   link had tokens to spare, but the office was at its ceiling.
-- Shares are equal in each step of a tick, to within one of the largest packets, but they don't even
-  out over a run. So where little is spare, a class's share also depends on its packets' size, and
-  on how crowded its port is. Of five like classes that want one spare packet a tick, one that's
-  alone on its port gets half, and four that share a port get an eighth each.
+- Without priorities or weights, shares are equal in each step of a tick, to within one of the
+  largest packets, but they don't even out over a run. So where little is spare, a class's share
+  also depends on its packets' size, and on how crowded its port is. Of five like classes that want
+  one spare packet a tick, one that's alone on its port gets half, and four that share a port get an
+  eighth each.
 
 NOTES.md says exactly what counts as starving, and how spare tokens are shared.
 
 ## What's proved and what's tested
 Each proof is about one step, such as a charge or a refill, and covers the calls that don't panic.
 The loop that puts the steps together, in src/shaper.stet, is only tested, and so is the choice of
-who sends next, in src/contest.stet and src/holds.stet.
+who sends next, in src/contest.stet, src/holds.stet, src/sources.stet and src/ranking.stet.
 
 These are proved:
 - **Plans.** An accepted plan is one tree, whose root has a rate above 0. No rate is above its
@@ -130,6 +159,11 @@ These are proved:
   with its rate added for each tick that's skipped. If it has no children, its own tokens always
   cover the rest of its due. The rules above hold whatever it's owed. Given a packet's buckets, the
   search finds the nearest due that the packet can go on, if there is one.
+- **Credit.** Each class's starts at 0. Told which class was chosen, a gain lifts its credit above 0
+  with no gain to spare. Its siblings of the same priority gain in proportion to their weights, and
+  no other class gains. Told what a class borrowed, just that comes off its credit. Told who's
+  waiting, a tick's end takes an idle class's credit above 0, limits any other's to its weight plus
+  the lowest ceiling on its path, and carries the rest over.
 - **Packets.** When a port tries to send a packet, it leaves its queue and counts as sent just if it
   was charged. On each port, the counts of sent, dropped and waiting packets add up to those that
   have arrived, and the port isn't done until the first two add up to its whole trace.
@@ -148,21 +182,26 @@ These are only tested:
   a run ends.
 - Which packets are dropped, and who sends next: dues first, and a parent's after its descendants',
   then saved tokens, then the deepest lenders, with equal shares in each step.
+- That no class borrows in the place of a sibling with a better priority, that siblings borrow in
+  proportion to their weights, and that neither rule holds back a packet on its own class's due.
 - That in a tick when nobody is owed anything, a class with no children whose waiting packets fit
   within its rate sends them all.
-- Which classes count as starving, and the report's figures, including its lenders and its flags.
+- Which classes count as starving, and the report's figures, including its lenders, its flags and
+  the outranked ticks.
 
-The last four are judged by a referee (src/referee.tests), which follows generated runs with queues,
-dues and tokens of its own, in many orders of the ports. At every step, it accounts for each token
-in the tree, and ceilings and ancestors' charges are checked. It then works out the whole report for
-itself. It tells the ports apart by their packets' sizes, so runs in which ports have a size in
-common get fewer checks: ceilings, ancestors' charges, packet counts and a limit on the tokens.
+The last five are judged by a referee (src/referee.tests), which follows generated runs with queues,
+dues, tokens and credit of its own, in many orders of the ports. At every step, it accounts for each
+token in the tree, and ceilings and ancestors' charges are checked. It then works out the whole
+report for itself. It tells the ports apart by their packets' sizes, so runs in which ports have a
+size in common get fewer checks: ceilings, ancestors' charges, packet counts and a limit on the
+tokens.
 
 At run time, it's checked that no tick ends with a packet that its class could still have sent, for
 the smallest packet at the front of each class's queues.
 
 Four million packets on 8 ports, through an overloaded tree of 1,021 classes, take about 30 seconds
-and 400 MB. Stretches in which no packet arrives or can be sent are skipped. Each other tick takes
-time for every class and every waiting queue, so 100,000 of them with 10,000 classes take about 15
-seconds. A packet's cost grows with the square of the tree's depth, which shows at hundreds of
-levels.
+and 400 MB, or about 40 seconds with priorities and weights. With those, 400,000 packets among 5,000
+siblings take about 8 seconds. Stretches in which no packet arrives or can be sent are skipped. Each
+other tick takes time for every class and every waiting queue, so 100,000 of them with 10,000
+classes take about 15 seconds. A packet's cost grows with the square of the tree's depth, which
+shows at hundreds of levels.

@@ -14,7 +14,7 @@ pub type Sources {
   rankings: Map<ClassId, Ranking> = Map(),
   by_sent_bytes: SortedSet<(Int, ClassId)> = SortedSet(),  // Those that are waiting for a round.
   needs: SortedSet<Need> = SortedSet(),
-  withdrawn: List<ClassId> = [],
+  withdrawn: List<ClassId> = [],  // Those that choose again when this round ends.
   rng: random.Rng,
 }
 
