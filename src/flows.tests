@@ -3,9 +3,9 @@ import random
 import ./plan { Plan }
 import ./trace { Trace }
 
-// Returns the rows of `count` packets in each of the first `ticks` ticks.
-pub fn flow(class: Str, size: Int, count: Size, ticks: Size = 1) -> Text {
-  List.filled_by(ticks, tick => "{tick},{class},{size}\n".repeat(count)).join("")
+// Returns the rows of `count` packets in each of `ticks` ticks, the first of which is `from`.
+pub fn flow(class: Str, size: Int, count: Size, ticks: Size = 1, from: Size = 0) -> Text {
+  List.filled_by(ticks, i => "{from + i},{class},{size}\n".repeat(count)).join("")
 }
 
 // `rows` are separated by spaces, and each is class,parent,rate,ceiling,queue.

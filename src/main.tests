@@ -761,3 +761,271 @@ test "a weight on the root is a mistake in the plan" with scenarios {
     }
   })
 }
+
+// ## The limit on credit
+
+test "a heavier class borrows more, though a light sibling's small packets run up the gains"
+    with scenarios {
+  classes = "link,,12500,12500,,, gold,link,0,12500,9,,80 silver,link,0,12500,9,,19 "
+    + "bronze,link,0,1000,5,,1"
+  ports: List<Text> = [
+    flow("gold", 1500, 9, ticks: 50)
+      + flow("silver", 1500, 9, ticks: 50)
+      + flow("bronze", 100, 5, ticks: 50),
+  ]
+  report = """
+    Throughput, in bytes
+    class      rate  ceiling  mean/tick  peak/tick    sent  borrowed
+    link      12500    12500    12307.7      12500  640000         0
+      gold        0    12500     9411.8      10500  480000    467500
+      silver      0    12500     2596.2       9000  135000    122500
+      bronze      0     1000      500.0        500   25000     24000
+
+    Borrowing
+    class   from   bytes
+    gold    link  467500
+    silver  link  122500
+    bronze  link   24000
+
+    Packets, and their queue delays in ticks
+    class     offered  sent  drop:full  drop:size  mean  median  p99  max
+    link         1150   660        490          0   0.8       0    5    5
+      gold        450   320        130          0   0.4       0    1    2
+      silver      450    90        360          0   4.1       5    5    5
+      bronze      250   250          0          0   0.0       0    0    0
+
+    Starved while an ancestor had tokens to spare: none
+
+    Priorities and weights
+    class     priority  weight  outranked
+      gold           0      80          0
+      silver         0      19          0
+      bronze         0       1          0
+
+    """
+  expect_report(classes, ports, report, ranked_header)
+}
+
+test "two classes on different ports share by weight what a sibling's small packets leave"
+    with scenarios {
+  classes =
+    "link,,2500,2500,,, gold,link,0,2500,2,,7 silver,link,0,2500,2,,3 bronze,link,0,2500,2,,1"
+  ports: List<Text> = [
+    flow("gold", 1500, 2, ticks: 30) + flow("bronze", 500, 2, ticks: 30),
+    flow("silver", 1500, 2, ticks: 30),
+  ]
+  report = """
+    Throughput, in bytes
+    class     rate  ceiling  mean/tick  peak/tick   sent  borrowed
+    link      2500     2500     2409.1       2500  79500         0
+      gold       0     2500     1016.1       1500  31500     29000
+      silver     0     2500      545.5       1500  18000     15500
+      bronze     0     2500     1000.0       1000  30000     27500
+
+    Borrowing
+    class   from  bytes
+    gold    link  29000
+    silver  link  15500
+    bronze  link  27500
+
+    Packets, and their queue delays in ticks
+    class     offered  sent  drop:full  drop:size  mean  median  p99  max
+    link          180    93         87          0   1.0       0    6    6
+      gold         60    21         39          0   1.9       2    3    3
+      silver       60    12         48          0   4.4       5    6    6
+      bronze       60    60          0          0   0.0       0    0    0
+
+    Starved while an ancestor had tokens to spare: none
+
+    Priorities and weights
+    class     priority  weight  outranked
+      gold           0       7          0
+      silver         0       3          0
+      bronze         0       1          0
+
+    """
+  expect_report(classes, ports, report, ranked_header)
+}
+
+test "two parents share by weight what a sibling's small packets leave" with scenarios {
+  classes = "link,,5000,5000,,, office,link,0,5000,,,53 web,office,0,5000,4,, "
+    + "lab,link,0,5000,,,13 sync,lab,0,5000,4,, chat,link,0,500,2,,1"
+  ports: List<Text> = [
+    flow("web", 1500, 4, ticks: 25) + flow("chat", 250, 2, ticks: 25),
+    flow("sync", 1500, 4, ticks: 25),
+  ]
+  report = """
+    Throughput, in bytes
+    class     rate  ceiling  mean/tick  peak/tick    sent  borrowed
+    link      5000     5000     4907.4       5000  132500         0
+      office     0     5000     3288.5       4500   85500     75500
+        web      0     5000     3288.5       4500   85500     80500
+      lab        0     5000     1277.8       3000   34500     24500
+        sync     0     5000     1277.8       3000   34500     29500
+      chat       0      500      500.0        500   12500     12000
+
+    Borrowing
+    class   from    bytes
+    office  link    75500
+    web     office   5000
+    web     link    75500
+    lab     link    24500
+    sync    lab      5000
+    sync    link    24500
+    chat    link    12000
+
+    Packets, and their queue delays in ticks
+    class     offered  sent  drop:full  drop:size  mean  median  p99  max
+    link          250   130        120          0   1.0       0    6    6
+      office      100    57         43          0   0.8       1    2    2
+        web       100    57         43          0   0.8       1    2    2
+      lab         100    23         77          0   3.6       4    6    6
+        sync      100    23         77          0   3.6       4    6    6
+      chat         50    50          0          0   0.0       0    0    0
+
+    Starved while an ancestor had tokens to spare: none
+
+    Priorities and weights
+    class     priority  weight  outranked
+      office         0      53          0
+        web          0       1          0
+      lab            0      13          0
+        sync         0       1          0
+      chat           0       1          0
+
+    """
+  expect_report(classes, ports, report, ranked_header)
+}
+
+test "a class gets no more than its share, though its weight is tiny beside its rival's"
+    with scenarios {
+  classes = "link,,5000,5000,,, gold,link,0,5000,4,,97 bulk,link,0,5000,4,,2 chat,link,0,500,2,,1"
+  ports: List<Text> = [
+    flow("gold", 1500, 4, ticks: 31)
+      + flow("bulk", 1500, 4, ticks: 31)
+      + flow("chat", 250, 2, ticks: 31),
+  ]
+  report = """
+    Throughput, in bytes
+    class   rate  ceiling  mean/tick  peak/tick    sent  borrowed
+    link    5000     5000     4924.2       5000  162500         0
+      gold     0     5000     4171.9       4500  133500    128500
+      bulk     0     5000      409.1       3000   13500      8500
+      chat     0      500      500.0        500   15500     15000
+
+    Borrowing
+    class  from   bytes
+    gold   link  128500
+    bulk   link    8500
+    chat   link   15000
+
+    Packets, and their queue delays in ticks
+    class   offered  sent  drop:full  drop:size  mean  median  p99  max
+    link        310   160        150          0   1.0       0   29   29
+      gold      124    89         35          0   0.4       0    2    2
+      bulk      124     9        115          0  13.3      12   29   29
+      chat       62    62          0          0   0.0       0    0    0
+
+    Starved while an ancestor had tokens to spare: none
+
+    Priorities and weights
+    class   priority  weight  outranked
+      gold         0      97          0
+      bulk         0       2          0
+      chat         0       1          0
+
+    """
+  expect_report(classes, ports, report, ranked_header)
+}
+
+test "a class that its ceiling held back has a limited head start over one that comes late"
+    with scenarios {
+  classes = "link,,4000,4000,,, held,link,0,3000,4,,7 bulk,link,0,3000,2,,1 "
+    + "late,link,0,3000,4,,11 night,link,0,4000,1,3,1000"
+  ports: List<Text> = [
+    flow("held", 1000, 4, ticks: 27)
+      + flow("bulk", 1000, 2, ticks: 27)
+      + flow("late", 1000, 4, ticks: 9, from: 18),
+  ]
+  report = """
+    Throughput, in bytes
+    class    rate  ceiling  mean/tick  peak/tick    sent  borrowed
+    link     4000     4000     3931.0       4000  114000         0
+      held      0     3000     2428.6       3000   68000     65000
+      bulk      0     3000      793.1       2000   23000     20000
+      late      0     3000     2300.0       3000   23000     20000
+      night     0     4000          -          0       0         0
+
+    Borrowing
+    class  from  bytes
+    held   link  65000
+    bulk   link  20000
+    late   link  20000
+
+    Packets, and their queue delays in ticks
+    class    offered  sent  drop:full  drop:size  mean  median  p99  max
+    link         198   114         84          0   0.8       1    6   10
+      held       108    68         40          0   0.6       1    2    2
+      bulk        54    23         31          0   1.5       1   10   10
+      late        36    23         13          0   0.7       1    1    1
+      night        0     0          0          0     -       -    -    -
+
+    Starved while an ancestor had tokens to spare: none
+
+    Priorities and weights
+    class    priority  weight  outranked
+      held          0       7          0
+      bulk          0       1          0
+      late          0      11          0
+      night         3    1000          0
+
+    """
+  expect_report(classes, ports, report, ranked_header)
+}
+
+test "the mark starts from all the siblings, and only those that are waiting raise it"
+    with scenarios {
+  classes = "link,,5000,5000,,, gold,link,0,5000,20,,101 silver,link,0,9000,4,,47 "
+    + "chat,link,0,500,2,,1 once,link,0,1500,2,,1"
+  ports: List<Text> = [
+    flow("silver", 1500, 4, ticks: 24)
+      + flow("chat", 250, 2, ticks: 24)
+      + flow("once", 1500, 2)
+      + flow("gold", 1500, 2, ticks: 14, from: 10),
+  ]
+  report = """
+    Throughput, in bytes
+    class     rate  ceiling  mean/tick  peak/tick    sent  borrowed
+    link      5000     5000     4846.2       5000  126000         0
+      gold       0     5000     2800.0       4500   42000     37000
+      silver     0     9000     2653.8       4500   69000     60000
+      chat       0      500      500.0        500   12000     11500
+      once       0     1500     1000.0       1500    3000      1500
+
+    Borrowing
+    class   from  bytes
+    gold    link  37000
+    silver  link  60000
+    chat    link  11500
+    once    link   1500
+
+    Packets, and their queue delays in ticks
+    class     offered  sent  drop:full  drop:size  mean  median  p99  max
+    link          174   124         50          0   0.5       0    3    4
+      gold         28    28          0          0   0.4       0    1    1
+      silver       96    46         50          0   1.2       1    4    4
+      chat         48    48          0          0   0.0       0    0    0
+      once          2     2          0          0   1.0       0    2    2
+
+    Starved while an ancestor had tokens to spare: none
+
+    Priorities and weights
+    class     priority  weight  outranked
+      gold           0     101          0
+      silver         0      47          0
+      chat           0       1          0
+      once           0       1          0
+
+    """
+  expect_report(classes, ports, report, ranked_header)
+}
