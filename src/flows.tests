@@ -157,3 +157,30 @@ pub fn crowded_traces(plan: Plan, edit rng: random.Rng, scale: Int = 1) -> List<
 
   traces_of(plan, ports)
 }
+
+// ## Lopsided runs
+
+// Draws heavy classes with large packets beside light ones with small packets, which use what the
+// large ones can't. So the heavy classes gain much more credit than they can spend. Some classes
+// are below an office, some come late or stop early, and no two ports have a size in common.
+pub fn lopsided_run(edit rng: random.Rng) -> (Plan, List<Trace>) {
+  rate = rng.between(20, 40)
+  var rows = "link,,{rate},{rate},,, office,link,{rng.between(6, 14)},{rate - 2},,,9"
+  var ports = List<Text>.filled(3, "")
+  large = rng.between(3, 5)
+  for i in 0..rng.between(3, 6) {
+    is_heavy = i < 2 or (i > 2 and rng.chance(0.5))
+    parent = if rng.chance(0.2) or i == 5 { "office" } else { "link" }
+    own_rate = if rng.chance(0.3) { 1 } else { 0 }
+    ceiling = rng.between(if is_heavy { 18 } else { 3 }, 50)
+    priority = if rng.chance(0.1) { 1 } else { 0 }
+    weight = rng.between(1, if is_heavy { 100 } else { 2 })
+    rows.add(" c{i},{parent},{own_rate},{ceiling},3,{priority},{weight}")
+    port = rng.below(3)
+    size = port + 1 + if is_heavy { 3 * large } else { 0 }
+    ports[port].add(flow("c{i}", size, 2, ticks: rng.between(4, 16), from: rng.below(6)))
+  }
+
+  plan = ranked_plan_of(rows)
+  (plan, traces_of(plan, ports))
+}

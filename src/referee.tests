@@ -20,8 +20,10 @@ pub shared type Referee {
   within_rate: List<ClassId> = [],  // The leaves whose packets fitted their rates in this tick.
   largest: Map<Step, Int> = Map(),  // The largest packet that could go in each step of this tick.
   credit: List<Int>,
-  passed_over: Set<ClassId> = Set(),  // In this tick.
-  borrowers: Set<ClassId> = Set(),    // In this tick.
+  passed_over: Set<ClassId> = Set(),                     // In this tick.
+  borrowers: Set<ClassId> = Set(),                       // In this tick.
+  borrowed: List<Int>,                                   // In the whole run.
+  furthest_ahead: Map<(ClassId, ClassId), Int> = Map(),  // See `judge_shares`.
 }
 
 // A part of a tick. They come in the order of their numbers, and the loans follow these two.
@@ -55,7 +57,16 @@ pub fn Referee.new(plan: Plan, ports: [Trace]) -> Referee {
 
   zeros = plan.classes.map(_ => 0)
   tokens = plan.classes.map(class => class.rate + class.ceiling)
-  Referee { plan, ports: copy ports, port_of_size, tokens, owed: zeros, sent: zeros, credit: zeros }
+  Referee {
+    plan,
+    ports: copy ports,
+    port_of_size,
+    tokens,
+    owed: zeros,
+    sent: zeros,
+    credit: zeros,
+    borrowed: zeros,
+  }
 }
 
 // It stands in front of the real buckets. The root's is the last that a refill sets.
@@ -352,6 +363,24 @@ fn Referee.follow_choice(edit self, leaf: ClassId, source: ClassId, packets: [Re
     }
 
     expect kept.has(child) and @credit[child] > 0
+    @judge_shares(child, kept)
+  }
+}
+
+// This goes by bytes and never by credit, so it would catch a wrong rule for credit too. It follows
+// each pair of siblings for as long as both wait and could go at just the same moments. If they
+// borrow by weight, there's one difference in bytes per weight that they keep coming back to, and
+// neither is chosen while it's a whole gain beyond that.
+fn Referee.judge_shares(edit self, chosen: ClassId, kept: [ClassId]) {
+  @furthest_ahead.retain((pair, _) => kept.has(pair.0) == kept.has(pair.1))
+  for rival in kept.filter(id => id != chosen) {
+    (weight, rival_weight) = (@plan.classes[chosen].weight, @plan.classes[rival].weight)
+    ahead = @borrowed[chosen] * rival_weight - @borrowed[rival] * weight
+    furthest = max(ahead, @furthest_ahead.get((chosen, rival)) else ahead)
+    @furthest_ahead[(chosen, rival)] = furthest
+    if @furthest_ahead.get((rival, chosen)) is some(rival_furthest) {
+      expect furthest + rival_furthest < 2 * weight * rival_weight
+    }
   }
 }
 
@@ -361,6 +390,7 @@ fn Referee.charge_credit(edit self, leaf: ClassId, payers: [ClassId]) {
   for i, id in path {
     borrowed = payers.count(payer => path[i + 1..].has(payer))
     @credit[id] -= borrowed
+    @borrowed[id] += borrowed
     if borrowed > 0 { @borrowers.add(id) }
   }
 }
@@ -374,6 +404,10 @@ fn Referee.settle_credit(edit self) {
     @credit[id] = min(@credit[id], if is_waiting { limit } else { 0 })
     if is_waiting and @passed_over.has(id) and not @borrowers.has(id) {
       @history.outranked.push(id)
+    }
+
+    if not is_waiting {
+      @furthest_ahead.retain((pair, _) => pair.0 != id and pair.1 != id)
     }
   }
 

@@ -1,7 +1,8 @@
 import ./bucket { Bucket }
 import ./flows {
   Burst, Bursts, ClassSeeds, SmallPositive, crowded_plan, crowded_traces, flow, full_link_plan,
-  generated_plan, generated_traces, nested_plan, plan_of, ranked_plan_of, traces_of, with_ranks,
+  generated_plan, generated_traces, lopsided_run, nested_plan, plan_of, ranked_plan_of, traces_of,
+  with_ranks,
 }
 import ./referee { Referee }
 import ./report
@@ -562,6 +563,66 @@ test "two siblings borrow in proportion to their weights, however long the run i
   }
 }
 
+// Draws up to four more classes, with any priority, weight and traffic. Returns their rows and
+// their packets. Each has a rate of at most 2, and most have the same priority as a and b.
+fn bystanders(parent: Str, ceiling: Int, edit rng: random.Rng) -> (Text, Text) {
+  var rows = "", packets = ""
+  for i in 0..rng.between(1, 4) {
+    priority = if rng.chance(0.7) { 1 } else { rng.below(3) }
+    weight = rng.between(1, if rng.chance(0.7) { 3 } else { 1000 })
+    rows.add(" c{i},{parent},{rng.below(3)},{rng.between(4, ceiling)},5,{priority},{weight}")
+    size = rng.between(1, if rng.chance(0.7) { 8 } else { ceiling })
+    packets.add(flow("c{i}", size, rng.between(1, 4), rng.between(1, 50), from: rng.between(4, 9)))
+  }
+
+  (rows, packets)
+}
+
+// a and b have packets of one size, and the link's ceiling, so either could go whenever the other
+// could. Their first packets use up their own tokens, so they borrow every byte of the later ones.
+// They may have children or a parent, and a may be on two ports.
+test "two siblings that could go at the same moments borrow by weight, whatever the others send" (
+  seed: u16,
+  mode: Mode,
+) {
+  var rng = random.new(seed)
+  rate = rng.between(20, 100)
+  ceiling = rate + if rng.chance(0.5) { 0 } else { rng.below(50) }
+  heaviest = [5, 100, 1000][rng.below(3)]
+  weights = [rng.between(1, heaviest), rng.between(1, heaviest)]
+  (size, count) = (rng.between(rate / 5, rate), 60)
+  (parent, has_children) = (if rng.chance(0.5) { "link" } else { "office" }, rng.chance(0.3))
+  var rows = "link,,{rate},{ceiling},,,", first = ""
+  if parent == "office" { rows.add(" office,link,{rng.between(8, rate)},{ceiling},,,") }
+  leaves = ["a", "b"].map(name => if has_children { "{name}_child" } else { "{name}" })
+  first_count = if has_children { 2 } else { 1 }
+  for i, name in ["a", "b"] {
+    rows.add(" {name},{parent},0,{ceiling},,1,{weights[i]}")
+    if has_children { rows.add(" {leaves[i]},{name},0,{ceiling},,,") }
+    first.add(flow(leaves[i], ceiling, 1, ticks: first_count, from: 2 * i))
+  }
+
+  (other_rows, others) = bystanders(parent, ceiling, edit rng)
+  plan = ranked_plan_of(rows + other_rows)
+  half = flow(leaves[0], size, count / 2, from: 4)
+  var ports: List<Text> = [first + half, flow(leaves[1], size, count, from: 4), others]
+  ports[rng.below(3)].add(half)
+  _ = run(plan, traces_of(plan, ports), mode)
+
+  ids = leaves.map(name => plan.find(name) else panic("it's in the plan"))
+  senders =
+    recorded_ticks(plan).flat_map(tick => tick.sends).filter_map(send => ids.find(send.class))
+  var borrowed = [0, 0]
+  for i in senders[2 * first_count..] {
+    // Before its packet, the sender was less than one gain ahead of its share.
+    expect borrowed[i] * weights[1 - i] < (borrowed[1 - i] + weights[1 - i]) * weights[i]
+    borrowed[i] += size
+    if borrowed[i] == count * size { break }
+  }
+
+  expect borrowed.has(count * size)
+}
+
 // One small packet leaves no room for a large one, and the small class starts most ticks with
 // credit.
 test "large packets get their share, though they only fit at the start of a tick" {
@@ -667,6 +728,15 @@ test "the referee accepts every packet and the report, where several sources com
   mode: Mode,
 ) {
   (plan, ports) = ranked_run(:nested, seed)
+  judge_run(plan, ports, mode)
+}
+
+test "the referee accepts every packet and the report, where classes gain more than they can spend" (
+  seed: u16,
+  mode: Mode,
+) {
+  var rng = random.new(seed)
+  (plan, ports) = lopsided_run(edit rng)
   judge_run(plan, ports, mode)
 }
 
