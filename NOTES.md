@@ -36,9 +36,11 @@ None is open. The owner has accepted these answers, so they're settled.
 11. No class borrows while a sibling with a better priority could borrow in its place.
 12. In a plan that gives a priority or a weight, while two siblings of one priority can both borrow,
     they do so in proportion to their weights, on however many ports, with an error that doesn't
-    grow with the run.
+    grow with the run. So do two waiting siblings of one priority whose packets could go at just the
+    same moments, whatever the others send. This is judged by the bytes borrowed, and not by credit.
 13. Priority and credit never hold back a packet that could go on its own class's due, or leave one
     unsent at a tick's end that could have gone.
+14. A class's head start has a bound that doesn't depend on how long it was held back.
 
 ## Other rules that a user would notice
 - A tick refills the buckets, then queues all of its arrivals, and then drains the ports. So a queue
@@ -83,8 +85,9 @@ These apply only if some row of the plan gives a priority or a weight, even if i
   2. While none that's kept has credit above 0, every child of that priority, waiting or not, gains
      its weight.
   3. The choice goes to a kept child with credit above 0.
-- Of several such children, it goes to one whose credit is the most times its weight, rounded up. So
-  a class whose large packet has had to wait goes before small packets can shut it out again.
+- Of several such children, it goes to one with the best *lead*, which is its credit divided by its
+  weight. Every division here rounds up. So a class whose large packet has had to wait goes before
+  small packets can shut it out again.
 - Of the chosen class's queues, it goes to one that has sent the least in this step.
 - Where that leaves a tie, up to four of the tied queues are drawn by lot, and their ports race. If
   a queue from outside the source competes too, just those of them that have sent the least race.
@@ -93,7 +96,16 @@ These apply only if some row of the plan gives a priority or a weight, even if i
 - Credit is only gained, and classes only passed over, on the way to a packet that's really sent.
   What each class borrows for it comes off its credit, which may go below 0. A packet that goes on a
   parent's due, but on its own class's saved tokens, is chosen like any other and costs no credit.
-- At a tick's end, a class with nothing waiting at or beneath it loses any credit above 0. Any other
-  keeps at most its weight plus the lowest ceiling among itself and its ancestors.
+- A class's *last cost* is what came off its credit when it was last chosen for a packet that was
+  sent, even if that was nothing. It's 0 at first, and stays while the class is idle. Only the
+  classes below a packet's source are chosen for it.
+- At a tick's end, a class with nothing waiting at or beneath it loses any credit above 0. Then this
+  is done for each set of siblings with one priority, and nothing else limits credit:
+  1. A *mark* starts at their highest ceiling divided by their largest weight, waiting or not. Each
+     ceiling counts as no higher than any ancestor's.
+  2. Those that are waiting are taken, lowest lead first. If one's lead is above the mark, it and
+     all those after it each lose that excess times their own weight.
+  3. Before the next is taken, this one's credit and last cost are added, and divided by its weight.
+     If that's above the mark, it's the new mark.
 - The steps keep their order. So a packet that a near ancestor can pay for goes before a sibling's
   that needs a higher one, whatever their priorities.

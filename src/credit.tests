@@ -40,6 +40,34 @@ test "a tick's end limits the credit of a waiting class, takes an idle one's, an
   credits.gain_for(backup)
   expect credits.all() == [800, 1, 5, -7]
 
+  // Gold's ceiling counts as the link's 50, so the mark is 7.
+  credits.end_tick([false, true, false, false, false])
+  expect credits.all() == [7 * 8, 0, 0, -7]
+}
+
+test "a waiting class's last cost raises the mark for those with a higher lead" {
+  var credits = sample_credits()
+  credits.spend(bronze, 69)
+  credits.spend(bronze, 30)
+  credits.gain_for(bronze)
   credits.end_tick([false, true, true, false, false])
-  expect credits.all() == [8 + 50, 1, 0, -7]
+  expect credits.all() == [(1 + 30) * 8, 1, 0, 0]
+
+  // It's chosen again, for a packet that its own tokens pay for.
+  credits.spend(bronze, 0)
+  credits.end_tick([false, true, true, false, false])
+  expect credits.all() == [7 * 8, 1, 0, 0]
+}
+
+test "classes that are above the mark together keep the difference between their leads" {
+  var credits =
+    Credits(ranked_plan_of("link,,50,50,,, a,link,0,50,,,10 b,link,0,50,,,4 c,link,0,50,,,1"))
+  credits.spend(1, 45)
+  credits.spend(3, 99)
+  credits.gain_for(3)
+  expect credits.all() == [955, 400, 1]
+
+  // The mark is 5, and the leads are 96 and 100.
+  credits.end_tick([false, true, true, false])
+  expect credits.all() == [955 - 91 * 10, 400 - 91 * 4, 0]
 }

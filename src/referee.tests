@@ -20,6 +20,7 @@ pub shared type Referee {
   within_rate: List<ClassId> = [],  // The leaves whose packets fitted their rates in this tick.
   largest: Map<Step, Int> = Map(),  // The largest packet that could go in each step of this tick.
   credit: List<Int>,
+  last_cost: List<Int>,
   passed_over: Set<ClassId> = Set(),                     // In this tick.
   borrowers: Set<ClassId> = Set(),                       // In this tick.
   borrowed: List<Int>,                                   // In the whole run.
@@ -65,6 +66,7 @@ pub fn Referee.new(plan: Plan, ports: [Trace]) -> Referee {
     owed: zeros,
     sent: zeros,
     credit: zeros,
+    last_cost: zeros,
     borrowed: zeros,
   }
 }
@@ -280,7 +282,7 @@ fn Referee.judge_send(edit self, class: ClassId, size: Int) {
   }
 
   payers = @pay(class, size)
-  @charge_credit(class, payers)
+  @charge_credit(class, sender.source, payers)
   for id in @plan.path(class).ids { @sent[id] += size }
   edit queue = @queues[key]
   packet = queue.packets.remove(0)
@@ -344,9 +346,9 @@ fn Referee.may_be_chosen(self, queue: Ready, in_step: [Ready]) -> Bool {
     and packets.all(other => other.key.0 != queue.key.0 or queue.sent_in_step <= other.sent_in_step)
 }
 
-fn Referee.standing(self, id: ClassId) -> (Int, Int) {
-  (@plan.classes[id].priority, -@credit[id].ceil_div(@plan.classes[id].weight))
-}
+fn Referee.standing(self, id: ClassId) -> (Int, Int) { (@plan.classes[id].priority, -@lead(id)) }
+
+fn Referee.lead(self, id: ClassId) -> Int { @credit[id].ceil_div(@plan.classes[id].weight) }
 
 // Goes down from the source to the class that sent, one gain at a time. `packets` are those with
 // that source that could have gone.
@@ -384,13 +386,15 @@ fn Referee.judge_shares(edit self, chosen: ClassId, kept: [ClassId]) {
   }
 }
 
-// A class borrows each byte that a class above it pays for.
-fn Referee.charge_credit(edit self, leaf: ClassId, payers: [ClassId]) {
+// A class borrows each byte that a class above it pays for. Only those below the source were
+// chosen.
+fn Referee.charge_credit(edit self, leaf: ClassId, source: ClassId?, payers: [ClassId]) {
   path = @plan.path(leaf).ids
   for i, id in path {
     borrowed = payers.count(payer => path[i + 1..].has(payer))
     @credit[id] -= borrowed
     @borrowed[id] += borrowed
+    if source is some(above) and path[i + 1..].has(above) { @last_cost[id] = borrowed }
     if borrowed > 0 { @borrowers.add(id) }
   }
 }
@@ -399,9 +403,7 @@ fn Referee.charge_credit(edit self, leaf: ClassId, payers: [ClassId]) {
 fn Referee.settle_credit(edit self) {
   for id in @ids() {
     is_waiting = @waiting_bytes(id) > 0
-    ceilings = @plan.path(id).ids.map(above => @plan.classes[above].ceiling)
-    limit = @plan.classes[id].weight + (ceilings.min() else panic("a path isn't empty"))
-    @credit[id] = min(@credit[id], if is_waiting { limit } else { 0 })
+    if not is_waiting { @credit[id] = min(@credit[id], 0) }
     if is_waiting and @passed_over.has(id) and not @borrowers.has(id) {
       @history.outranked.push(id)
     }
@@ -411,8 +413,28 @@ fn Referee.settle_credit(edit self) {
     }
   }
 
+  tiers = @ids().group_by(id => (@plan.classes[id].parent, @plan.classes[id].priority))
+  for _, siblings in tiers { @limit_credit(siblings) }
   @passed_over.clear()
   @borrowers.clear()
+}
+
+// Follows the three steps in NOTES.md, for a set of siblings with one priority.
+fn Referee.limit_credit(edit self, siblings: [ClassId]) {
+  ceilings =
+    siblings.filter_map(id => @plan.path(id).ids.map(up => @plan.classes[up].ceiling).min())
+  highest = ceilings.max() else panic("there's a sibling")
+  heaviest = siblings.map(id => @plan.classes[id].weight).max() else panic("there's a sibling")
+  var mark = highest.ceil_div(heaviest)
+  waiting = siblings.filter(id => @waiting_bytes(id) > 0).sorted_by(id => @lead(id))
+  for i, id in waiting {
+    excess = @lead(id) - mark
+    if excess > 0 {
+      for later in waiting[i..] { @credit[later] -= excess * @plan.classes[later].weight }
+    }
+
+    mark = max(mark, (@credit[id] + @last_cost[id]).ceil_div(@plan.classes[id].weight))
+  }
 }
 
 // ## Starvation
