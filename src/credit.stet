@@ -1,5 +1,6 @@
 // Keeps each class's credit, which shares out what siblings of one priority borrow by weight, and
 // counts the ticks in which a better priority shut it out.
+import ./leads { Standing }
 import ./plan { Class, ClassId, Plan, Priority, Weight }
 
 // The children of one parent that have the same priority. They all gain their weights together.
@@ -38,20 +39,44 @@ pub fn Credits.new(plan: Plan) -> Credits {
       and account.tier.priority == class.priority
       and account.weight == class.weight
       and account.last_cost == 0
+      and is_first_mark(
+        account.first_mark,
+        plan.classes.filter(other => tier_of(other) == account.tier),
+      )
   }
 
-  var ceilings = Map<Tier, Int>(), weights = Map<Tier, Int>()  // The highest of each tier.
-  for class in plan.classes {
-    tier = tier_of(class)
-    ceilings[tier] = max(ceilings.get(tier) else 0, class.largest_packet)
-    weights[tier] = max(weights.get(tier) else 0, class.weight)
+  var first_marks = Map<Tier, Int>()
+  for tier, siblings in plan.classes.group_by(tier_of) {
+    invariant every done, mark in first_marks {
+      is_first_mark(mark, plan.classes.filter(other => tier_of(other) == done))
+    }
+
+    first_marks[tier] = first_mark_of(siblings)
   }
 
   Credits {
     accounts: plan.classes.map(class => {
       tier = tier_of(class)
-      Account { tier, weight: class.weight, first_mark: ceilings[tier].ceil_div(weights[tier]) }
+      Account { tier, weight: class.weight, first_mark: first_marks[tier] }
     }),
+  }
+}
+
+fn first_mark_of(siblings: [Class]) -> Int {
+  claim is_first_mark(result, siblings)
+
+  ceiling = siblings.map(class => class.largest_packet).max() else panic("a tier has a class")
+  weight = siblings.map(class => class.weight).max() else panic("a tier has a class")
+  ceiling.ceil_div(weight)
+}
+
+spec fn is_first_mark(mark: Int, siblings: [Class]) -> Bool {
+  any widest in siblings {
+    any heaviest in siblings {
+      mark == widest.largest_packet.ceil_div(heaviest.weight) and every class in siblings {
+        class.largest_packet <= widest.largest_packet and class.weight <= heaviest.weight
+      }
+    }
   }
 }
 
@@ -95,8 +120,9 @@ pub fn Credits.gain_for(edit self, class: ClassId) {
 
 // Call this for each class that was chosen for a packet, even if it borrowed nothing.
 pub fn Credits.spend(edit self, class: ClassId, borrowed: Int) {
-  claim every id in 0..@accounts.size {
+  claim every id, account in @accounts {
     @credit(id) == (old self).credit(id) - if id == class { borrowed } else { 0 }
+      and account.last_cost == if id == class { borrowed } else { (old @accounts)[id].last_cost }
   }
 
   @accounts[class].base -= borrowed
@@ -117,14 +143,23 @@ pub fn Credits.outranked(self, class: ClassId) -> Int { @accounts[class].outrank
 pub fn Credits.end_tick(edit self, is_waiting: [Bool]) {
   require is_waiting.size == @accounts.size
   claim every id in 0..@accounts.size {
-    if not is_waiting[id] { @credit(id) == min((old self).credit(id), 0) }
+    credit = (old self).credit(id)
+    if is_waiting[id] { @credit(id) <= credit } else { @credit(id) == min(credit, 0) }
   }
 
-  var waiting = Map<Tier, List<ClassId>>()
+  claim every id, account in @accounts { account.last_cost == (old @accounts)[id].last_cost }
+
+  var waiting = Map<Tier, List<Standing>>()
   for id, edit account in @accounts {
+    invariant every _, siblings in waiting {
+      every sibling in siblings {
+        sibling.class < is_waiting.size and is_waiting[sibling.class]
+      }
+    }
+
     account.base += account.weight * (@gains.get(account.tier) else 0)
     if is_waiting[id] {
-      waiting.get_or_insert(account.tier, []).push(id)
+      waiting.get_or_insert(account.tier, []).push(account.standing(id))
     } else {
       account.base = min(account.base, 0)
     }
@@ -138,28 +173,29 @@ pub fn Credits.end_tick(edit self, is_waiting: [Bool]) {
   }
 
   @gains.clear()
-  for _, edit siblings in waiting { limit_leads(edit @accounts, edit siblings) }
+  for _, siblings in take waiting { limit_leads(edit @accounts, siblings) }
 }
 
-// Closes each gap between the leads of one tier's waiting classes that no last packet explains.
-// Classes that take turns are never further apart than that, so they lose alike and their shares
-// are kept. Doing this twice changes nothing more, which the ticks that are skipped rely on.
-fn limit_leads(edit accounts: [Account], edit siblings: [ClassId]) {
-  siblings.sort_by_int(id => accounts[id].lead())
-  var mark = accounts[siblings[0]].first_mark, excess = 0  // All the excesses so far.
-  for id in siblings {
-    edit account = accounts[id]
-    excess = max(excess, account.lead() - mark)
-    account.base -= excess * account.weight
-    mark = max(mark, account.reach())
+// This leaves out what it has gained in this tick.
+fn Account.standing(self, class: ClassId) -> Standing {
+  Standing { class, lead: @base.ceil_div(@weight), reach: (@base + @last_cost).ceil_div(@weight) }
+}
+
+fn limit_leads(edit accounts: [Account], take siblings: List<Standing>) {
+  claim has_same_settings(old accounts, accounts)
+  claim every id, account in accounts {
+    before = (old accounts)[id]
+    account.last_cost == before.last_cost
+      and account.base <= before.base
+      and (account.base == before.base or any sibling in old siblings { sibling.class == id })
+  }
+
+  siblings.sort_by_int(sibling => sibling.lead)
+  for i, loss in leads.losses(siblings, accounts[siblings[0].class].first_mark) {
+    edit account = accounts[siblings[i].class]
+    account.base -= loss * account.weight
   }
 }
-
-// These two leave out what it has gained in this tick.
-fn Account.lead(self) -> Int { @base.ceil_div(@weight) }
-
-// Returns the lead that it would have if its last packet had cost nothing.
-fn Account.reach(self) -> Int { (@base + @last_cost).ceil_div(@weight) }
 
 spec fn Credits.credit(self, class: Int) -> Int {
   require 0 <= class < @accounts.size

@@ -1,0 +1,60 @@
+// Limits the leads of waiting siblings of one priority, at a tick's end.
+//
+// Only a gap between leads that no last packet explains is closed. Siblings that take turns are
+// never further apart than that, so they lose alike and keep their shares. Limiting the leads twice
+// changes nothing more, so a tick in which nothing is sent can be skipped.
+import ./plan { ClassId }
+
+// `reach` is the lead that the class would have if its last packet had cost nothing.
+pub data Standing { class: ClassId, lead: Int, reach: Int }
+
+// Returns how much of its lead each class loses. They come lowest lead first.
+pub fn losses(waiting: [Standing], first_mark: Int) -> List<Int> {
+  proved require waiting.sorted((a, b) => a.lead < b.lead)
+  claim result.size == waiting.size and every loss in result { loss >= 0 }
+
+  // A class loses what the one before it did, and more only to bring it down to the mark.
+  claim every i, class in waiting {
+    earlier = if i == 0 { 0 } else { result[i - 1] }
+    class.lead - result[i]
+      == min(class.lead - earlier, mark_after(waiting[..i], result[..i], first_mark))
+  }
+
+  // Two classes lose alike if one was only passed by paying for its last packet.
+  claim every high in 0..waiting.size {
+    every low in 0..high {
+      if waiting[high].lead <= waiting[low].reach { result[high] == result[low] }
+    }
+  }
+
+  // However large a lead was, what's left is at most the first mark plus the others' last packets.
+  claim every i, class in waiting {
+    class.lead - result[i]
+      <= first_mark + waiting[..i].sum(other => max(other.reach - other.lead, 0))
+  }
+
+  var done = List<Int>(), mark = first_mark, lost = 0
+  for at, class in waiting {
+    invariant done.size == at and lost == (done.last() else 0) and lost >= 0
+    invariant mark == mark_after(waiting[..at], done, first_mark)
+    invariant mark <= first_mark + waiting[..at].sum(other => max(other.reach - other.lead, 0))
+    invariant every low in 0..at { waiting[low].reach - done[low] <= mark }
+    invariant every low in 0..at {
+      done[low] == lost or waiting[low].reach < waiting[at - 1].lead
+    }
+
+    lost = max(lost, class.lead - mark)
+    done.push(lost)
+    mark = max(mark, class.reach - lost)
+  }
+
+  done
+}
+
+spec fn mark_after(taken: [Standing], lost: [Int], first_mark: Int) -> Int {
+  require taken.size == lost.size
+
+  last = taken.size - 1
+  if last < 0 { return first_mark }
+  max(mark_after(taken[..last], lost[..last], first_mark), taken[last].reach - lost[last])
+}
