@@ -623,6 +623,42 @@ test "two siblings that could go at the same moments borrow by weight, whatever 
   expect borrowed.has(count * size)
 }
 
+// While voice sends, only small's packets fit beside it. The first two ticks use up the others' own
+// tokens.
+test "a class's head start has a bound that doesn't depend on how long it was held back" (
+  seed: u16,
+  mode: Mode,
+) {
+  var rng = random.new(seed)
+  (held_weight, small_weight) = (rng.between(1, 50), rng.between(1, 50))
+  (held_size, small_size) = (rng.between(41, 100), rng.between(5, 20))
+  wait = rng.between(1, 100)
+  plan = ranked_plan_of(
+    "link,,100,100,,, voice,link,60,60,,, held,link,0,100,,,{held_weight} "
+      + "small,link,0,100,30,,{small_weight}"
+  )
+  ports = traces_of(plan, [
+    flow("voice", 60, 1, ticks: wait, from: 2),
+    "0,held,100\n" + flow("held", held_size, 20, from: 2),
+    "1,small,100\n" + flow("small", small_size, 20, ticks: wait + 10, from: 2),
+  ])
+  _ = run(plan, ports, mode)
+  expect sent_between(plan, "held", 2, 2 + wait) == 0
+
+  // Held's lead is at most the first mark, and small may be a packet in debt.
+  first_mark = Int(100).ceil_div(max(held_weight, small_weight))
+  bound = ((first_mark + 1) * small_weight + small_size) * held_weight
+  var ahead = 0
+  for send in recorded_ticks(plan)[2 + wait..12 + wait].flat_map(tick => tick.sends) {
+    if send.class == plan.find("held") {
+      expect ahead < bound
+      ahead += send.size * small_weight
+    } else {
+      ahead -= send.size * held_weight
+    }
+  }
+}
+
 // One small packet leaves no room for a large one, and the small class starts most ticks with
 // credit.
 test "large packets get their share, though they only fit at the start of a tick" {
