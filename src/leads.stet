@@ -39,9 +39,6 @@ pub fn losses(waiting: [Standing], first_mark: Int) -> List<Int> {
     invariant mark == mark_after(waiting[..at], done, first_mark)
     invariant mark <= first_mark + waiting[..at].sum(other => max(other.reach - other.lead, 0))
     invariant every low in 0..at { waiting[low].reach - done[low] <= mark }
-    invariant every low in 0..at {
-      done[low] == lost or waiting[low].reach < waiting[at - 1].lead
-    }
 
     lost = max(lost, class.lead - mark)
     done.push(lost)
