@@ -59,6 +59,26 @@ test "a waiting class's last cost raises the mark for those with a higher lead" 
   expect credits.all() == [7 * 8, 1, 0, 0]
 }
 
+test "a class keeps its last cost while it's idle" {
+  var credits = sample_credits()
+  credits.spend(bronze, 30)
+  credits.end_tick([false, false, false, false, false])
+  credits.gain_for(bronze)
+  credits.end_tick([false, true, true, false, false])
+  expect credits.all() == [31 * 8, 1, 0, 0]
+}
+
+test "no class raises the mark for another priority, or for another parent's children" {
+  var credits = sample_credits()
+  for class in [bronze, backup, web] {
+    credits.spend(class, 99)
+    credits.gain_for(class)
+  }
+
+  credits.end_tick([false, true, false, true, true])
+  expect credits.all() == [7 * 8, 0, 1, 1]
+}
+
 test "classes that are above the mark together keep the difference between their leads" {
   var credits =
     Credits(ranked_plan_of("link,,50,50,,, a,link,0,50,,,10 b,link,0,50,,,4 c,link,0,50,,,1"))
