@@ -83,6 +83,9 @@ tick to tick, so these shares even out over a run.
 - Priority can't help a packet that's larger than what a tick has spare. A packet that doesn't fit
   holds nobody back, so smaller ones take the spare tokens, whatever their priority.
 - A packet on its own class's due, or in the step for saved tokens, goes regardless of either.
+- A class that was held back, by a ceiling or because its packets didn't fit, comes back with a
+  limited head start, which is larger where weights differ widely. The limit doesn't depend on how
+  long it was held back.
 
 Priority can shut a class out without a flag, so the report then ends with one more table,
 "Priorities and weights". Its `outranked` column counts the ticks in which a class was passed over
@@ -161,9 +164,14 @@ These are proved:
   search finds the nearest due that the packet can go on, if there is one.
 - **Credit.** Each class's starts at 0. Told which class was chosen, a gain lifts its credit above 0
   with no gain to spare. Its siblings of the same priority gain in proportion to their weights, and
-  no other class gains. Told what a class borrowed, just that comes off its credit. Told who's
-  waiting, a tick's end takes an idle class's credit above 0, limits any other's to its weight plus
-  the lowest ceiling on its path, and carries the rest over.
+  no other class gains. Told what a class borrowed, just that comes off its credit, and becomes its
+  last cost. Told who's waiting, a tick's end takes just an idle class's credit above 0, and never
+  adds to any other's.
+- **The limit on credit.** The mark starts where NOTES.md says. Given the leads of waiting siblings,
+  with and without their last costs, what each loses is worked out by the steps there. Two of them
+  lose the same lead if the lower one's last cost covers the gap between them. However large a lead
+  was, what's left is at most the mark's start, plus what the last costs of the siblings before it
+  took off their leads.
 - **Packets.** When a port tries to send a packet, it leaves its queue and counts as sent just if it
   was charged. On each port, the counts of sent, dropped and waiting packets add up to those that
   have arrived, and the port isn't done until the first two add up to its whole trace.
@@ -180,10 +188,13 @@ These are only tested:
 - That a refill comes once in each tick that's run, and is told the right number of ticks and the
   classes that are waiting. Also that nothing could have happened in a tick that's skipped, and that
   a run ends.
+- That a tick's end gives the limit on credit the right siblings and leads, and takes what it works
+  out off their credit. Also that a class's head start, in bytes, stays within a bound.
 - Which packets are dropped, and who sends next: dues first, and a parent's after its descendants',
   then saved tokens, then the deepest lenders, with equal shares in each step.
 - That no class borrows in the place of a sibling with a better priority, that siblings borrow in
   proportion to their weights, and that neither rule holds back a packet on its own class's due.
+  Shares are judged by the bytes borrowed, for each two siblings that could go at the same moments.
 - That in a tick when nobody is owed anything, a class with no children whose waiting packets fit
   within its rate sends them all.
 - Which classes count as starving, and the report's figures, including its lenders, its flags and
