@@ -185,11 +185,12 @@ These are only tested:
 - That a charge is one step, even when several ports draw at once. Concurrent charges are checked
   against some sequential order of a separate model.
 - That ports that take turns give the results of a race in which no port is held up.
+- That a class's head start, in bytes sent, stays within a bound however long it was held back.
 - That a refill comes once in each tick that's run, and is told the right number of ticks and the
   classes that are waiting. Also that nothing could have happened in a tick that's skipped, and that
   a run ends.
 - That a tick's end gives the limit on credit the right siblings and leads, and takes what it works
-  out off their credit. Also that a class's head start, in bytes, stays within a bound.
+  out off their credit.
 - Which packets are dropped, and who sends next: dues first, and a parent's after its descendants',
   then saved tokens, then the deepest lenders, with equal shares in each step.
 - That no class borrows in the place of a sibling with a better priority, that siblings borrow in
@@ -200,7 +201,7 @@ These are only tested:
 - Which classes count as starving, and the report's figures, including its lenders, its flags and
   the outranked ticks.
 
-The last five are judged by a referee (src/referee.tests), which follows generated runs with queues,
+The last six are judged by a referee (src/referee.tests), which follows generated runs with queues,
 dues, tokens and credit of its own, in many orders of the ports. At every step, it accounts for each
 token in the tree, and ceilings and ancestors' charges are checked. It then works out the whole
 report for itself. It tells the ports apart by their packets' sizes, so runs in which ports have a
