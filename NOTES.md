@@ -1,7 +1,12 @@
 # Notes
 
 ## Questions about the spec
-None is open. The owner has accepted these answers, so they're settled.
+One is open.
+- **What if only some of a cut packet's pieces are dropped?** The others are still sent, since each
+  is treated as a packet, and their bytes count. The packet counts once, as dropped, and has no
+  delay. It's under `drop:size` if any piece was too large, and otherwise under `drop:full`.
+
+The owner has accepted these answers, so they're settled.
 - **Do the ports need threads of their own?** They are concurrent tasks on one core, which give way
   to each other after each packet. Nearly all of a port's work is on the shared tree, so in a trial
   threads were 18 times slower, and the one that started first took 98% of the tokens.
@@ -10,8 +15,8 @@ None is open. The owner has accepted these answers, so they're settled.
 - **May a class borrow from above its parent?** Yes. What a parent has spare includes what it can
   itself borrow at that moment, within its own ceiling. The report names the ancestor whose tokens
   were spent.
-- **Can a ceiling be saved up?** No, it limits every single tick. Packets are sent whole, so one that
-  is larger than the ceiling of its class or of an ancestor is dropped as it arrives.
+- **Can a ceiling be saved up?** No, it limits every single tick. A packet or a piece is sent whole,
+  so one that is larger than the ceiling of its class or of an ancestor is dropped as it arrives.
 - **What is starving?** Ending a tick with a packet unsent, having either sent nothing in it, or
   fallen so far behind the guaranteed rate that the bucket is about to overflow. It's flagged if an
   ancestor could then have paid for that packet. A class isn't flagged if others borrowed all there
@@ -41,6 +46,10 @@ None is open. The owner has accepted these answers, so they're settled.
 13. Priority and credit never hold back a packet that could go on its own class's due, or leave one
     unsent at a tick's end that could have gone.
 14. A class's head start has a bound that doesn't depend on how long it was held back.
+15. A packet's pieces add up to its size, none is larger than the MTU, and they're sent in order.
+16. `--mtu` changes nothing if no packet is larger than the MTU.
+17. A tick's end takes no credit from a waiting class whose lead is no higher than where the mark
+    starts.
 
 ## Other rules that a user would notice
 - A tick refills the buckets, then queues all of its arrivals, and then drains the ports. So a queue
@@ -73,6 +82,16 @@ None is open. The owner has accepted these answers, so they're settled.
   but the parent's still applies. An unknown column in either file is refused.
 - Rates and ceilings go up to 10^12, packets from 1 to 10^6 bytes, and ticks from 0 to 10^18.
 - The median and p99 are by nearest rank. Dropped packets have no delay.
+
+## Cutting packets
+- With `--mtu N`, where N is 1 to 10^6, an arriving packet that's larger than N is cut into pieces
+  of N bytes, and a last one with what's left, if any. They arrive in order, in their packet's place.
+- Each piece is then a packet to every rule here, but for rules 6, 15 and 16 and the table of
+  packets. So it takes a place in its queue, its own size is what's judged for starving, and a last
+  cost is that of one piece.
+- The table of packets counts the traces' packets. One is sent once all its pieces are, and its
+  delay runs until the last of them.
+- `mean/tick` runs to the last piece that was sent, even if its packet counts as dropped.
 
 ## Priorities and weights
 These apply only if some row of the plan gives a priority or a weight, even if it's the default.
