@@ -1,4 +1,5 @@
 import ./flows { flow, ranked_plan_of, traces_of }
+import ./pieces { no_mtu }
 import ./tree { Buckets }
 
 // Runs the first rounds of a phase, in which each port has a queue of one class and the ports go in
@@ -13,7 +14,7 @@ fn senders(
   plan = ranked_plan_of("link,,100,100,,, {rows}")
   var cells = tree.full_buckets(plan), ports = List<Egress>(), rng = random.new(1)
   for trace in traces_of(plan, classes.map(class => flow(class, 10, 5))) {
-    ports.push(Egress(trace, ports.size))
+    ports.push(Egress(trace, ports.size, no_mtu))
   }
 
   with Buckets = edit cells {

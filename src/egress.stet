@@ -1,7 +1,10 @@
 // One egress port: its trace, and its own queue for each class that the trace names.
+//
+// A queue hands out its packets a piece at a time, and the other modules take each for a packet.
 import random
 import ./bucket { Bucket, PacketSize }
-import ./plan { ClassId, ClassPath, Plan }
+import ./pieces
+import ./plan { Class, ClassId, ClassPath, Plan }
 import ./tally { Tally }
 import ./trace { Packet, Trace }
 import ./tree { Buckets, Terms }
@@ -12,9 +15,19 @@ pub type Phase =
   | saved                          // All its own tokens.
   | borrowing(lender_depth: Size)  // Those of its ancestors too, up to the one at this depth.
 
-type Queue { path: ClassPath, packets: Deque<Packet> = Deque(), tally: Tally = Tally() }
-  claim every packet in @packets { packet.class == @path.ids[0] }
-  claim @tally.offered == @tally.settled() + @packets.size
+// `rest` has the bytes of a packet's pieces that are waiting. If any other piece was dropped, the
+// packet isn't intact, and has already been counted as dropped.
+data Queued { rest: Packet, is_intact: Bool }
+
+type Queue {
+  path: ClassPath,
+  mtu: PacketSize,
+  packets: Deque<Queued> = Deque(),
+  places_taken: Int = 0,
+  tally: Tally = Tally(),
+}
+  claim every packet in @packets { packet.rest.class == @path.ids[0] }
+  claim @tally.offered == @tally.settled() + @packets.count(packet => packet.is_intact)
 
 // A queue that has a packet, and what it has sent in this phase.
 pub data Contender { port: Size, class: ClassId, sent_bytes: Int = 0 }
@@ -51,10 +64,11 @@ pub fn Departure.contender(self) -> Contender {
 pub type Egress {
   pub readonly number: Size,
   trace: Trace,
+  mtu: PacketSize,
   arrived: Size = 0,  // How many of the trace's packets have arrived.
   queues: Map<ClassId, Queue> = Map(),
   backlogged: List<ClassId> = [],    // The queues that aren't empty.
-  too_large: List<Packet> = [],      // The packets that were dropped for their size in this tick.
+  too_large: List<Packet> = [],      // Each packet's smallest piece dropped for size in this tick.
   lineup: List<Turn> = [],           // Those that are still in this round. The last one goes next.
   finished: List<Contender> = [],    // Those that have had their turn, and may have more to send.
   departures: List<Departure> = [],  // Those of this round's nominees.
@@ -67,8 +81,8 @@ pub type Egress {
   claim @arrived <= @trace.packets.size
   claim @arrived == @queues.values().sum(queue => queue.tally.offered)
 
-pub fn Egress.new(take trace: Trace, number: Size) -> Egress {
-  Egress { number, trace, rng: random.stream(0, number) }
+pub fn Egress.new(take trace: Trace, number: Size, mtu: PacketSize) -> Egress {
+  Egress { number, trace, mtu, rng: random.stream(0, number) }
 }
 
 pub fn Egress.is_done(self) -> Bool {
@@ -89,25 +103,49 @@ pub fn Egress.has_backlog(self) -> Bool {
 // Returns the tick of the first packet that hasn't arrived yet.
 pub fn Egress.next_arrival(self) -> Int? { @trace.packets.get(@arrived)?.tick }
 
-// Queues or drops each packet that arrives in this tick.
+// Queues or drops the pieces of each packet that arrives in this tick.
 pub fn Egress.admit_arrivals(edit self, plan: Plan, tick: Int) {
   @too_large.clear()
   while @trace.packets.get(@arrived) is some(packet) and packet.tick == tick {
     @arrived += 1
-    class = plan.classes[packet.class]
-    edit queue =
-      @queues.get_or_insert_by(packet.class, () => Queue { path: plan.path(packet.class) })
-    queue.tally.count_arrival(tick)
-    if packet.size > class.largest_packet {
-      queue.tally.count_drop(:too_large)
-      @too_large.push(packet)
-    } else if queue.packets.size >= class.queue_limit {
-      queue.tally.count_drop(:queue_full)
-    } else {
-      if queue.packets.is_empty() { @backlogged.push(packet.class) }
-      queue.packets.push_back(packet)
-    }
+    edit queue = @queues.get_or_insert_by(packet.class, () => Queue {
+      path: plan.path(packet.class),
+      mtu: @mtu,
+    })
+
+    was_empty = queue.packets.is_empty()
+    too_large = queue.admit(packet, plan.classes[packet.class])
+    if too_large is some(size) { @too_large.push(Packet { ..packet, size }) }
+    if was_empty and not queue.packets.is_empty() { @backlogged.push(packet.class) }
   }
+}
+
+// Returns the size of the smallest piece that was dropped as too large.
+fn Queue.admit(edit self, packet: Packet, class: Class) -> PacketSize? {
+  free_places = class.queue_limit - @places_taken
+  taken = pieces.admit(packet.size, @mtu, class.largest_packet, free_places)
+  is_intact = taken.bytes == packet.size
+  @tally.count_arrival(packet.tick)
+  if not is_intact {
+    @tally.count_drop(if taken.too_large is none { :queue_full } else { :too_large })
+  }
+
+  if taken.bytes > 0 {
+    @packets.push_back(Queued { rest: Packet { ..packet, size: taken.bytes }, is_intact })
+    @places_taken += taken.places
+  }
+
+  taken.too_large
+}
+
+fn Queue.first_piece(self) -> Packet {
+  require not @packets.is_empty()
+
+  Packet { ..@packets[0].rest, size: min(@packets[0].rest.size, @mtu) }
+}
+
+fn Queue.first_size(self) -> PacketSize? {
+  if @packets.is_empty() { none } else { @first_piece().size }
 }
 
 // Returns a turn for each queue that can send as the phase begins.
@@ -116,7 +154,7 @@ pub fn Egress.first_turns(self, phase: Phase) -> List<Turn> {
   room = Buckets.get(0).room()
   @backlogged.filter_map(class => {
     queue = @queues[class]
-    if queue.packets[0].size > room { return none }
+    if queue.first_piece().size > room { return none }
     queue.turn_for(Contender { port: @number, class }, phase)
   })
 }
@@ -126,12 +164,10 @@ pub fn Egress.turn_for(self, contender: Contender, phase: Phase) -> Turn? {
   @queues[contender.class].turn_for(contender, phase)
 }
 
-pub fn Egress.first_size(self, class: ClassId) -> PacketSize? {
-  @queues[class].packets.first()?.size
-}
+pub fn Egress.first_size(self, class: ClassId) -> PacketSize? { @queues[class].first_size() }
 
 fn Queue.turn_for(self, contender: Contender, phase: Phase) -> Turn? {
-  first_size = try @packets.first()?.size
+  first_size = try @first_size()
   terms = try terms_in(phase, @path, first_size)
   Turn { contender, terms, first_size, top_payer: @path.ids[terms.payers - 1] }
 }
@@ -165,7 +201,7 @@ pub fn Egress.send_next(edit self, quota: Int, tick: Int) -> Bool {
 
   while @lineup.pop() is some(turn) {
     edit queue = @queues[turn.contender.class]
-    size = queue.packets.first()?.size else continue
+    size = queue.first_size() else continue
     if turn.nominated_at is some(source_sent) {
       before = tree.snapshot(queue.path)
       if before[turn.terms.payers - 1].sent_this_tick != source_sent { continue }
@@ -196,33 +232,44 @@ pub fn Egress.end_phase(edit self) {
   @backlogged.retain(class => not @queues[class].packets.is_empty())
 }
 
-// Returns the tokens that each class of the path paid for the packet at the front, or none if the
+// Returns the tokens that each class of the path paid for the piece at the front, or none if the
 // tree refuses it.
 fn Queue.send_first(edit self, terms: Terms, tick: Int) -> List<Int>? {
   require not @packets.is_empty()
 
-  // The packet is charged once, for its own size, to its class and that class's ancestors.
+  // The piece is charged once, for its own size, to its class and that class's ancestors.
   claim never uses Buckets except [tree.charge]
   claim tree.charge.calls.size == 1
-  claim before tree.charge(path, size, _) { path == old @path and size == (old @packets)[0].size }
+  claim before tree.charge(path, size, _) {
+    path == old @path and size == (old self).first_piece().size
+  }
 
-  // It leaves the queue and counts as sent just if that charge was made.
+  // It leaves the queue just if that charge was made. An intact packet is sent once all of it has.
   claim (result is not none) == tree.charge returned some(_)
   claim if result is not none {
-    @packets.into_list() == (old @packets).into_list()[1..]
-      and @tally.sent() == (old @tally).sent() + 1
+    front = (old @packets)[0]
+    is_last = front.rest.size <= @mtu
+    @packets.into_list()[if is_last { 0 } else { 1 }..] == (old @packets).into_list()[1..]
+      and @tally.sent() == (old @tally).sent() + if is_last and front.is_intact { 1 } else { 0 }
   } else {
     identical(self, old self)
   }
 
-  packet = @packets[0]
-  paid = try tree.charge(@path, packet.size, terms)
-  @tally.count_departure(packet.tick, tick)
+  piece = @first_piece()
+  paid = try tree.charge(@path, piece.size, terms)
   for i in 1..paid.size {
     if paid[i] > 0 { @tally.count_loan(@path.ids[i], paid[i]) }
   }
 
-  _ = @packets.pop_front()
+  @places_taken -= 1
+  @tally.note_piece(tick)
+  if piece.size < @packets[0].rest.size {
+    @packets[0].rest.size -= piece.size
+  } else {
+    if @packets[0].is_intact { @tally.count_departure(piece.tick, tick) }
+    _ = @packets.pop_front()
+  }
+
   paid
 }
 
@@ -237,9 +284,9 @@ pub fn Egress.mark_waiting(self, plan: Plan, edit is_waiting: [Bool]) {
   }
 }
 
-// Returns the packet at the front of each queue, and those that this tick dropped for their size.
+// Returns the piece at the front of each queue, and those that this tick dropped for their size.
 pub fn Egress.unsent(self) -> List<Packet> {
-  @backlogged.map(class => @queues[class].packets[0]) + @too_large
+  @backlogged.map(class => @queues[class].first_piece()) + @too_large
 }
 
 // Adds each queue's tally to its class's.

@@ -1,11 +1,13 @@
-// linkshare PLAN TRACE... [--repeatable]
+// linkshare PLAN TRACE... [--repeatable] [--mtu N]
 //
 // Reads a plan and one trace for each egress port, drains the ports, and prints a report.
 import cli
 import cores
 import io
 import system
+import ./bucket { PacketSize }
 import ./input { Invalid }
+import ./pieces
 import ./plan
 import ./report
 import ./shaper
@@ -13,9 +15,10 @@ import ./trace
 
 // Shows who gets what when several egress ports share one tree of traffic classes.
 data Options {
-  plan: cli.File,      // CSV of class,parent,rate,ceiling (bytes per tick) [,queue,priority,weight]
+  plan: cli.File,  // CSV of class,parent,rate,ceiling (bytes per tick) [,queue,priority,weight]
   traces: TraceFiles,  // CSV of tick,class,bytes, one file for each port
-  repeatable: Bool,    // let ports take turns and not race, so that every run gives the same report
+  repeatable: Bool,  // let ports take turns and not race, so that every run gives the same report
+  mtu: PacketSize = pieces.no_mtu,  // cut each larger packet into pieces of N bytes
 }
 
 type TraceFiles = List<cli.File> where it.size > 0
@@ -34,7 +37,8 @@ fn load<T: Owned>(file: cli.File, parse: fn(Str) -> T fails Invalid) -> T {
 fn run(options: Options) {
   tree = load(options.plan, plan.parse)
   traces = cores.map(options.traces, file => load(file, text => trace.parse(text, tree)))
-  results = shaper.run(tree, traces, if options.repeatable { :in_turn } else { :concurrent })
+  mode: shaper.Mode = if options.repeatable { :in_turn } else { :concurrent }
+  results = shaper.run(tree, traces, mode, options.mtu)
   io.with_stdout(print => print(report.render(tree, results))) catch e {
     fail Failure { exit_code: 3, message: "the report is incomplete: {e.text()}" }
   }

@@ -108,10 +108,16 @@ const plain_header = "class,parent,rate,ceiling,queue"
 const ranked_header = "class,parent,rate,ceiling,queue,priority,weight"
 
 // The report mustn't depend on whether the ports race.
-fn expect_report(classes: Str, ports: [Text], report: Str, header: Str = plain_header) {
+fn expect_report(
+  classes: Str,
+  ports: [Text],
+  report: Str,
+  header: Str = plain_header,
+  options: Str = "",
+) {
   scenarios.run(main, autostart: false, () => {
     write_file("plan.csv", "{header}\n{classes.replace(" ", "\n")}")
-    var args = "plan.csv"
+    var args = "{options} plan.csv"
     for i, rows in ports {
       write_file("eth{i}.csv", "tick,class,bytes\n{rows}")
       args.add(" eth{i}.csv")
@@ -1028,4 +1034,201 @@ test "the mark starts from all the siblings, and only those that are waiting rai
 
     """
   expect_report(classes, ports, report, ranked_header)
+}
+
+// ## Cutting packets
+
+test "a packet that's above its ceiling goes in pieces, over several ticks" with scenarios {
+  classes = "link,,12500,12500, voice,link,1000,1000, backup,link,3000,9000,"
+  ports: List<Text> = ["0,backup,64240\n0,voice,200\n1,voice,200\n"]
+  report = """
+    Throughput, in bytes
+    class      rate  ceiling  mean/tick  peak/tick   sent  borrowed
+    link      12500    12500     8080.0       9200  64640         0
+      voice    1000     1000      200.0        200    400         0
+      backup   3000     9000     8030.0       9000  64240     33000
+
+    Borrowing
+    class   from  bytes
+    backup  link  33000
+
+    Packets, and their queue delays in ticks
+    class     offered  sent  drop:full  drop:size  mean  median  p99  max
+    link            3     3          0          0   2.3       0    7    7
+      voice         2     2          0          0   0.0       0    0    0
+      backup        1     1          0          0   7.0       7    7    7
+
+    Starved while an ancestor had tokens to spare: none
+
+    """
+  expect_report(classes, ports, report, options: "--mtu 1500")
+}
+
+test "only a packet that's above the MTU is cut, and its last piece has what's left"
+    with scenarios {
+  classes = "link,,12500,12500, web,link,3000,3000,"
+  ports: List<Text> = ["0,web,1500\n0,web,1501\n0,web,4500\n1,web,100\n2,web,199\n"]
+  report = """
+    Throughput, in bytes
+    class   rate  ceiling  mean/tick  peak/tick  sent  borrowed
+    link   12500    12500     1950.0       3000  7800         0
+      web   3000     3000     1950.0       3000  7800         0
+
+    Borrowing: none
+
+    Packets, and their queue delays in ticks
+    class  offered  sent  drop:full  drop:size  mean  median  p99  max
+    link         5     5          0          0   1.2       1    2    2
+      web        5     5          0          0   1.2       1    2    2
+
+    Starved while an ancestor had tokens to spare
+    class  spare at  held by ceiling of  ticks  first tick
+    web    link      web                     1           1
+
+    """
+  expect_report(classes, ports, report, options: "--mtu 1500")
+}
+
+test "each piece takes a place in its queue" with scenarios {
+  classes = "link,,12500,12500, web,link,1500,1500,3"
+  ports: List<Text> = ["0,web,4500\n0,web,6000\n0,web,200\n", "5,web,3000\n"]
+  report = """
+    Throughput, in bytes
+    class   rate  ceiling  mean/tick  peak/tick  sent  borrowed
+    link   12500    12500     1071.4       1500  7500         0
+      web   1500     1500     1071.4       1500  7500         0
+
+    Borrowing: none
+
+    Packets, and their queue delays in ticks
+    class  offered  sent  drop:full  drop:size  mean  median  p99  max
+    link         4     2          2          0   1.5       1    2    2
+      web        4     2          2          0   1.5       1    2    2
+
+    Starved while an ancestor had tokens to spare: none
+
+    """
+  expect_report(classes, ports, report, options: "--mtu 1500")
+}
+
+test "pieces that are above a ceiling are dropped, and their packet counts once" with scenarios {
+  classes = "link,,12500,12500, slow,link,500,1000, web,link,2000,2000,"
+  ports: List<Text> = ["0,slow,4500\n0,slow,400\n0,web,4000\n2,slow,3000\n"]
+  report = """
+    Throughput, in bytes
+    class    rate  ceiling  mean/tick  peak/tick  sent  borrowed
+    link    12500    12500     1466.7       1900  4400         0
+      slow    500     1000      400.0        400   400         0
+      web    2000     2000     1333.3       1500  4000         0
+
+    Borrowing: none
+
+    Packets, and their queue delays in ticks
+    class   offered  sent  drop:full  drop:size  mean  median  p99  max
+    link          4     2          0          2   1.0       0    2    2
+      slow        3     1          0          2   0.0       0    0    0
+      web         1     1          0          0   2.0       2    2    2
+
+    Starved while an ancestor had tokens to spare
+    class  spare at  held by ceiling of  ticks  first tick
+    slow   link      slow                    2           0
+    web    link      web                     2           0
+
+    """
+  expect_report(classes, ports, report, options: "--mtu 1500")
+}
+
+test "siblings borrow for their pieces by weight" with scenarios {
+  classes = "link,,4000,4000,,, gold,link,0,4000,,,3 bronze,link,0,4000,,,1"
+  ports: List<Text> = ["0,gold,16000\n0,gold,12000\n", "0,bronze,16000\n"]
+  report = """
+    Throughput, in bytes
+    class     rate  ceiling  mean/tick  peak/tick   sent  borrowed
+    link      4000     4000     4000.0       4000  44000         0
+      gold       0     4000     2800.0       3000  28000     24000
+      bronze     0     4000     1454.5       4000  16000     12000
+
+    Borrowing
+    class   from  bytes
+    gold    link  24000
+    bronze  link  12000
+
+    Packets, and their queue delays in ticks
+    class     offered  sent  drop:full  drop:size  mean  median  p99  max
+    link            3     3          0          0   8.0       9   10   10
+      gold          2     2          0          0   7.0       5    9    9
+      bronze        1     1          0          0  10.0      10   10   10
+
+    Starved while an ancestor had tokens to spare: none
+
+    Priorities and weights
+    class     priority  weight  outranked
+      gold           0       3          0
+      bronze         0       1          0
+
+    """
+  expect_report(classes, ports, report, ranked_header, options: "--mtu 1000")
+}
+
+test "the largest MTU cuts nothing" with scenarios {
+  classes = "link,,12500,12500, web,link,1000,3000,2"
+  ports: List<Text> = ["0,web,1500\n0,web,1500\n0,web,1500\n1,web,9000\n1,web,700\n"]
+  report = """
+    Throughput, in bytes
+    class   rate  ceiling  mean/tick  peak/tick  sent  borrowed
+    link   12500    12500     1850.0       3000  3700         0
+      web   1000     3000     1850.0       3000  3700         0
+
+    Borrowing: none
+
+    Packets, and their queue delays in ticks
+    class  offered  sent  drop:full  drop:size  mean  median  p99  max
+    link         5     3          1          1   0.0       0    0    0
+      web        5     3          1          1   0.0       0    0    0
+
+    Starved while an ancestor had tokens to spare: none
+
+    """
+  expect_report(classes, ports, report, options: "--mtu 1000000")
+}
+
+// Short's queue only takes two of the four pieces. Only the last pieces of slow's fit its ceiling,
+// and the second of those finds the queue full.
+test "a packet that loses any piece counts as dropped, though its other pieces are sent"
+    with scenarios {
+  classes = "link,,12500,12500, short,link,1500,1500,2 slow,link,1000,1000,1"
+  ports: List<Text> = ["0,short,6000\n0,slow,1900\n0,slow,1800\n"]
+  report = """
+    Throughput, in bytes
+    class     rate  ceiling  mean/tick  peak/tick  sent  borrowed
+    link     12500    12500     1700.0       1900  3400         0
+      short   1500     1500     1500.0       1500  3000         0
+      slow    1000     1000      400.0        400   400         0
+
+    Borrowing: none
+
+    Packets, and their queue delays in ticks
+    class    offered  sent  drop:full  drop:size  mean  median  p99  max
+    link           3     0          1          2     -       -    -    -
+      short        1     0          1          0     -       -    -    -
+      slow         2     0          0          2     -       -    -    -
+
+    Starved while an ancestor had tokens to spare
+    class  spare at  held by ceiling of  ticks  first tick
+    slow   link      slow                    1           0
+
+    """
+  expect_report(classes, ports, report, options: "--mtu 1500")
+}
+
+test "an MTU has to be a whole number from 1 to 1000000" with scenarios {
+  with_tool(() => {
+    for mtu in ["0", "1000001", "-1", "1.5", "1e3", "large", "99999999999999999999"] {
+      result = run_command("--mtu {mtu} plan.csv a.csv")
+      expect result.exit_code == 2 and result.stdout.is_empty() and result.stderr.contains("mtu")
+    }
+
+    expect run_command("--mtu 1 plan.csv a.csv").exit_code == 0
+    expect run_command("--help").stdout.contains("--mtu N")
+  })
 }

@@ -6,6 +6,7 @@ import ./contest { Contest }
 import ./credit { Credits }
 import ./egress { Departure, Egress, Phase, Turn }
 import ./forecast
+import ./pieces { no_mtu }
 import ./plan { ClassId, Plan }
 import ./starvation { Starvation }
 import ./tally { Tally }
@@ -27,19 +28,24 @@ pub data ClassResult {
 pub type Mode = concurrent | in_turn
 
 // Runs until every packet is sent or dropped, and returns a result for each class of the plan.
-pub fn run(plan: Plan, take traces: List<Trace>, mode: Mode = :concurrent) -> List<ClassResult> {
+pub fn run(
+  plan: Plan,
+  take traces: List<Trace>,
+  mode: Mode = :concurrent,
+  mtu: PacketSize = no_mtu,
+) -> List<ClassResult> {
   var cells = tree.full_buckets(plan)
-  with Buckets = edit cells { drain(plan, traces, mode) }
+  with Buckets = edit cells { drain(plan, traces, mode, mtu) }
 }
 
 // This ends because the root earns tokens in every tick, and each queued packet fits under all its
 // ceilings. So if nothing else is sent, the root's bucket fills up and pays for it.
-fn drain(plan: Plan, take traces: List<Trace>, mode: Mode) -> List<ClassResult> {
+fn drain(plan: Plan, take traces: List<Trace>, mode: Mode, mtu: PacketSize) -> List<ClassResult> {
   // Only a refill or a packet that's sent changes a bucket.
   claim never uses Buckets.set except [tree.start_tick, Egress.send_next]
 
   var ports = List<Egress>()
-  for trace in take traces { ports.push(Egress(trace, ports.size)) }
+  for trace in take traces { ports.push(Egress(trace, ports.size, mtu)) }
   phases = phases_of(plan)
   var starvation = List.filled(plan.classes.size, Starvation())
   var credits = Credits(plan), rng = random.new(1), last_tick = -1

@@ -256,7 +256,10 @@ test "the rules hold at every step, in any order of the ports" (
   ports = generated_traces(plan, [a, b, c])
   var cells = tree.full_buckets(plan)
   results = with Buckets = edit cells {
-    always(() => are_buckets_sound(plan), () => simulate(only: [], () => drain(plan, ports, mode)))
+    always(
+      () => are_buckets_sound(plan),
+      () => simulate(only: [], () => drain(plan, ports, mode, no_mtu)),
+    )
   }
 
   for id, class in plan.classes {
@@ -688,7 +691,7 @@ fn judge_run(plan: Plan, ports: [Trace], mode: Mode) {
     with Buckets = edit referee {
       always(
         () => are_buckets_sound(plan) and Buckets.accounts_for_every_token(all_buckets(plan)),
-        () => simulate(only: [], () => drain(plan, ports, mode)),
+        () => simulate(only: [], () => drain(plan, ports, mode, no_mtu)),
       )
     }
   }

@@ -8,7 +8,7 @@ pub type Tally {
   pub readonly borrowed: Map<ClassId, Int> = Map(),  // Bytes, by lender.
   sent_by_delay: Map<Int, Int> = Map(),              // Packets, by the ticks that they waited.
   first_arrival: Int = Int.max_value(),
-  last_departure: Int = 0,
+  last_departure: Int = Int.min_value(),  // That of any piece.
 }
 
 pub type Drop = queue_full | too_large
@@ -28,10 +28,13 @@ pub fn Tally.count_drop(edit self, drop: Drop) {
   }
 }
 
+// Call this when the last piece of a packet is sent, if none of them was dropped.
 pub fn Tally.count_departure(edit self, arrival: Int, tick: Int) {
   @sent_by_delay.get_or_insert(tick - arrival, 0) += 1
-  @last_departure = max(@last_departure, tick)
 }
+
+// Call this for each piece that's sent, even if its packet counts as dropped.
+pub fn Tally.note_piece(edit self, tick: Int) { @last_departure = max(@last_departure, tick) }
 
 pub fn Tally.count_loan(edit self, lender: ClassId, bytes: Int) {
   @borrowed.get_or_insert(lender, 0) += bytes
@@ -60,7 +63,7 @@ pub spec fn Tally.settled(self) -> Int {
 
 // The ticks from the first arrival to the last departure, inclusive, or none if nothing was sent.
 pub fn Tally.active_ticks(self) -> Int? {
-  if @sent_by_delay.is_empty() { none } else { @last_departure - @first_arrival + 1 }
+  if @last_departure < @first_arrival { none } else { @last_departure - @first_arrival + 1 }
 }
 
 // Returns none if nothing was sent.

@@ -2,6 +2,7 @@ fn with_delays(delays: [Int]) -> Tally {
   var tally = Tally()
   for delay in delays {
     tally.count_arrival(10)
+    tally.note_piece(10 + delay)
     tally.count_departure(10, 10 + delay)
   }
 
