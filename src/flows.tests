@@ -22,6 +22,13 @@ pub fn traces_of(plan: Plan, ports: [Text]) -> List<Trace> {
   ports.map(rows => trace.parse("tick,class,bytes\n{rows}", plan))
 }
 
+// Cuts a packet in the ticket's words, without the program's code.
+pub fn piece_sizes(size: Int, mtu: Int) -> List<Int> {
+  var sizes = List.filled(size / mtu, mtu)
+  if size % mtu > 0 { sizes.push(size % mtu) }
+  sizes
+}
+
 // ## Generated plans and traces
 
 pub type Small = Int where 0 <= it <= 9
@@ -153,6 +160,16 @@ pub fn crowded_traces(plan: Plan, edit rng: random.Rng, scale: Int = 1) -> List<
     leaf = leaves[rng.below(leaves.size)]
     size = 3 * rng.below(size_count) + port + 1
     ports[port].add("{tick},{leaf.name},{size}\n".repeat(rng.between(1, 16)))
+  }
+
+  traces_of(plan, ports)
+}
+
+// Moves all of each class's packets to one of three ports.
+pub fn one_port_each(plan: Plan, traces: [Trace]) -> List<Trace> {
+  var ports = List<Text>.filled(3, "")
+  for packet in traces.flat_map(trace => trace.packets) {
+    ports[packet.class % 3].add("{packet.tick},{plan.classes[packet.class].name},{packet.size}\n")
   }
 
   traces_of(plan, ports)

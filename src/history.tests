@@ -2,16 +2,19 @@
 import ./plan { ClassId, Plan }
 import ./trace { Packet }
 
+// A packet that isn't cut is its own one piece. `of` is the packet's position in `History.offered`.
+pub data Piece { of: Size, tick: Int, class: ClassId, size: Int }
+
 // `payers` has the class that paid for each of its bytes.
-pub data Departure { packet: Packet, tick: Int, payers: List<ClassId> }
+pub data Departure { piece: Piece, tick: Int, payers: List<ClassId> }
 
 pub data Flag { class: ClassId, lender: ClassId, blocker: ClassId }
 
 pub data History {
   offered: List<Packet> = [],
   departures: List<Departure> = [],
-  met_full_queue: List<Packet> = [],
-  too_large: List<Packet> = [],
+  met_full_queue: List<Piece> = [],
+  too_large: List<Piece> = [],
   flags: List<(Flag, Int)> = [],  // Each with its tick.
   outranked: List<ClassId> = [],  // Once for each tick.
 }
@@ -20,15 +23,15 @@ pub data History {
 fn History.below(self, plan: Plan, class: ClassId) -> History {
   History {
     offered: @offered.filter(packet => plan.path(packet.class).ids.has(class)),
-    departures: @departures.filter(sent => plan.path(sent.packet.class).ids.has(class)),
-    met_full_queue: @met_full_queue.filter(packet => plan.path(packet.class).ids.has(class)),
-    too_large: @too_large.filter(packet => plan.path(packet.class).ids.has(class)),
+    departures: @departures.filter(sent => plan.path(sent.piece.class).ids.has(class)),
+    met_full_queue: @met_full_queue.filter(piece => plan.path(piece.class).ids.has(class)),
+    too_large: @too_large.filter(piece => plan.path(piece.class).ids.has(class)),
   }
 }
 
 // Whatever wasn't dropped has to have been sent, so this doesn't look at the departures.
 fn History.sent_bytes(self) -> Int {
-  @offered.sum(packet => packet.size) - (@met_full_queue + @too_large).sum(packet => packet.size)
+  @offered.sum(packet => packet.size) - (@met_full_queue + @too_large).sum(piece => piece.size)
 }
 
 fn History.paid_by(self, lender: ClassId) -> Int {
@@ -40,13 +43,27 @@ fn History.bytes_per_tick(self) -> Text {
   last = @departures.last() else return "- 0"
   mean = F64(@sent_bytes()) / F64(last.tick - @offered[0].tick + 1)
   ticks = @departures.group_by(sent => sent.tick).values()
-  peak = ticks.map(tick => tick.sum(sent => sent.packet.size)).max() else panic("one was sent")
+  peak = ticks.map(tick => tick.sum(sent => sent.piece.size)).max() else panic("one was sent")
   "{mean.to_fixed(1)} {peak}"
+}
+
+// Returns the last piece's departure, for each packet that lost no piece.
+fn History.completions(self) -> List<Departure> {
+  dropped = Set.of((@met_full_queue + @too_large).map(piece => piece.of))
+  by_packet = @departures.group_by(sent => sent.piece.of)
+  by_packet.filter_map((packet, sent) => if dropped.has(packet) { none } else { sent.last() })
+}
+
+// Returns how many packets count under drop:full and drop:size.
+fn History.drops(self) -> Text {
+  for_size = Set.of(@too_large.map(piece => piece.of))
+  when_full = Set.of(@met_full_queue.map(piece => piece.of)).difference(for_size)
+  "{when_full.size} {for_size.size}"
 }
 
 // Returns the mean, the median, the p99 and the maximum.
 fn History.delays(self) -> Text {
-  delays = @departures.map(sent => sent.tick - sent.packet.tick).sorted()
+  delays = @completions().map(sent => sent.tick - sent.piece.tick).sorted()
   if delays.is_empty() { return "- - - -" }
   ranked = [50, 99, 100].map(percent => "{delays[(delays.size * percent).ceil_div(100) - 1]}")
   "{(F64(delays.sum()) / F64(delays.size)).to_fixed(1)} {ranked.join(" ")}"
@@ -64,8 +81,8 @@ pub fn History.judge_report(self, plan: Plan, report: Str) {
       loans.push("{class.name} {plan.classes[lender].name} {own.paid_by(lender)}")
     }
 
-    drops = "{own.met_full_queue.size} {own.too_large.size}"
-    packets.push("{class.name} {own.offered.size} {own.departures.size} {drops} {own.delays()}")
+    counts = "{own.offered.size} {own.completions().size} {own.drops()}"
+    packets.push("{class.name} {counts} {own.delays()}")
   }
 
   sections = report.split_text("\n\n").map(section => rows_of(section))

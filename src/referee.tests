@@ -1,7 +1,9 @@
 // Follows a run as it happens, and judges it by the rules in README.md and NOTES.md. It has queues,
 // dues and tokens of its own, and learns just one thing from the run: which packet was sent next.
+// It cuts each packet as it arrives, and from then on takes each piece for a packet.
 import ./bucket { Bucket }
-import ./history { Departure, Flag, History }
+import ./flows { piece_sizes }
+import ./history { Departure, Flag, History, Piece }
 import ./plan { ClassId, Plan }
 import ./trace { Packet, Trace }
 import ./tree { Buckets }
@@ -9,7 +11,8 @@ import ./tree { Buckets }
 pub shared type Referee {
   plan: Plan,
   ports: List<Trace>,
-  port_of_size: Map<Int, Int>,
+  mtu: Int,
+  port_of: Map<(ClassId, Int), Int>,           // By class and size.
   queues: Map<(ClassId, Int), Queue> = Map(),  // By class and port.
   history: History = History {},
   tick: Int = -1,
@@ -33,7 +36,7 @@ const due_step = 0
 const saved_step = 1
 
 type Queue {
-  packets: List<Packet> = [],
+  packets: List<Piece> = [],
   sent_by_step: Map<Step, Int> = Map(),
   allowed_by_step: Map<Step, Int> = Map(),  // The most that its rivals have ever let it send.
 }
@@ -49,11 +52,15 @@ data Ready {
   sent_in_step: Int,
 }
 
-// No two ports may have packets of the same size, since the size tells which port sent one.
-pub fn Referee.new(plan: Plan, ports: [Trace]) -> Referee {
-  var port_of_size = Map<Int, Int>()
+// No class may have pieces of one size on two ports, since the size tells which port sent one.
+pub fn Referee.new(plan: Plan, ports: [Trace], mtu: Int) -> Referee {
+  var port_of = Map<(ClassId, Int), Int>()
   for port, trace in ports {
-    for packet in trace.packets { expect port_of_size.get_or_insert(packet.size, port) == port }
+    for packet in trace.packets {
+      for size in piece_sizes(packet.size, mtu) {
+        expect port_of.get_or_insert((packet.class, size), port) == port
+      }
+    }
   }
 
   zeros = plan.classes.map(_ => 0)
@@ -61,7 +68,8 @@ pub fn Referee.new(plan: Plan, ports: [Trace]) -> Referee {
   Referee {
     plan,
     ports: copy ports,
-    port_of_size,
+    mtu,
+    port_of,
     tokens,
     owed: zeros,
     sent: zeros,
@@ -175,15 +183,19 @@ fn Referee.start_tick(edit self) {
 }
 
 fn Referee.admit(edit self, packet: Packet, port: Int) {
-  @history.offered.push(packet)
   edit queue = @queues.get_or_insert((packet.class, port), Queue {})
-  if @plan.path(packet.class).ids.any(id => packet.size > @plan.classes[id].ceiling) {
-    @history.too_large.push(packet)
-  } else if queue.packets.size == @plan.classes[packet.class].queue_limit {
-    @history.met_full_queue.push(packet)
-  } else {
-    queue.packets.push(packet)
+  for size in piece_sizes(packet.size, @mtu) {
+    piece = Piece { of: @history.offered.size, tick: packet.tick, class: packet.class, size }
+    if @plan.path(packet.class).ids.any(id => size > @plan.classes[id].ceiling) {
+      @history.too_large.push(piece)
+    } else if queue.packets.size == @plan.classes[packet.class].queue_limit {
+      @history.met_full_queue.push(piece)
+    } else {
+      queue.packets.push(piece)
+    }
   }
+
+  @history.offered.push(packet)
 }
 
 fn Referee.end_tick(edit self) {
@@ -272,7 +284,7 @@ fn Referee.judge_send(edit self, class: ClassId, size: Int) {
   ready = @ready_queues()
   expect ready.all(rival => rival.step >= step)
 
-  key = (class, @port_of_size[size])
+  key = (class, @port_of[(class, size)])
   in_step = ready.filter(rival => rival.step == step and not @waits_for_deeper_due(rival, ready))
   rivals = in_step.filter(rival => @may_be_chosen(rival, in_step))
   sender = rivals.first_where(rival => rival.key == key) else panic("it wasn't this queue's turn")
@@ -285,9 +297,9 @@ fn Referee.judge_send(edit self, class: ClassId, size: Int) {
   @charge_credit(class, sender.source, payers)
   for id in @plan.path(class).ids { @sent[id] += size }
   edit queue = @queues[key]
-  packet = queue.packets.remove(0)
-  expect packet.size == size
-  @history.departures.push(Departure { packet, tick: @tick, payers })
+  piece = queue.packets.remove(0)
+  expect piece.size == size
+  @history.departures.push(Departure { piece, tick: @tick, payers })
   queue.sent_by_step.get_or_insert(step, 0) += size
   expect queue.sent_by_step[step] <= queue.allowed_by_step[step]
 }
@@ -440,7 +452,7 @@ fn Referee.limit_credit(edit self, siblings: [ClassId]) {
 // ## Starvation
 
 // Returns the packets that are first in the class's queues, or that this tick dropped as too large.
-fn Referee.unsent(self, class: ClassId) -> List<Packet> {
+fn Referee.unsent(self, class: ClassId) -> List<Piece> {
   fronts = @queues.filter_map((_, queue) => queue.packets.first())
   dropped = @history.too_large.filter(packet => packet.tick == @tick)
   (fronts + dropped).filter(packet => packet.class == class)

@@ -1,8 +1,8 @@
 import ./bucket { Bucket }
 import ./flows {
   Burst, Bursts, ClassSeeds, SmallPositive, crowded_plan, crowded_traces, flow, full_link_plan,
-  generated_plan, generated_traces, lopsided_run, nested_plan, plan_of, ranked_plan_of, traces_of,
-  with_ranks,
+  generated_plan, generated_traces, lopsided_run, nested_plan, one_port_each, plan_of,
+  ranked_plan_of, traces_of, with_ranks,
 }
 import ./referee { Referee }
 import ./report
@@ -685,13 +685,13 @@ test "the work for a packet doesn't grow with the siblings that it's chosen from
 
 // ## Runs that the referee follows
 
-fn judge_run(plan: Plan, ports: [Trace], mode: Mode) {
-  var cells = tree.full_buckets(plan), referee = Referee(plan, ports)
+fn judge_run(plan: Plan, ports: [Trace], mode: Mode, mtu: PacketSize = no_mtu) {
+  var cells = tree.full_buckets(plan), referee = Referee(plan, ports, mtu)
   results = with Buckets = edit cells {
     with Buckets = edit referee {
       always(
         () => are_buckets_sound(plan) and Buckets.accounts_for_every_token(all_buckets(plan)),
-        () => simulate(only: [], () => drain(plan, ports, mode, no_mtu)),
+        () => simulate(only: [], () => drain(plan, ports, mode, mtu)),
       )
     }
   }
@@ -740,17 +740,23 @@ test "the referee accepts every packet and the report, where the dues don't fit 
 
 type Shape = crowded | slow | full_link | nested
 
-fn ranked_run(shape: Shape, seed: u16) -> (Plan, List<Trace>) {
-  var rng = random.new(seed)
-  scale = if shape is :slow { 10 } else { 1 }
-  unranked = match shape {
-    :crowded | :slow => crowded_plan(edit rng, scale)
+fn Shape.scale(self) -> Int {
+  if self is :slow { 10 } else { 1 }
+}
+
+fn plan_in(shape: Shape, edit rng: random.Rng) -> Plan {
+  match shape {
+    :crowded | :slow => crowded_plan(edit rng, shape.scale())
     :full_link => full_link_plan(edit rng)
     :nested => nested_plan(edit rng)
   }
+}
 
+fn ranked_run(shape: Shape, seed: u16) -> (Plan, List<Trace>) {
+  var rng = random.new(seed)
+  unranked = plan_in(shape, edit rng)
   plan = with_ranks(unranked, edit rng)
-  (plan, crowded_traces(plan, edit rng, scale))
+  (plan, crowded_traces(plan, edit rng, shape.scale()))
 }
 
 test "the referee accepts every packet and the report, with priorities and weights" (
@@ -785,4 +791,25 @@ test "with priorities and weights, ports that go in turn repeat the results of a
 ) {
   (plan, ports) = ranked_run(shape, seed)
   expect simulate(only: [], () => run(plan, ports, :in_turn)) == run(plan, ports, :concurrent)
+}
+
+// ## Cutting packets
+
+// Most of its packets are cut, and some of its ceilings are below the MTU.
+fn cut_run(shape: Shape, is_ranked: Bool, seed: u16) -> (Plan, List<Trace>, PacketSize) {
+  var rng = random.new(seed)
+  unranked = plan_in(shape, edit rng)
+  plan = if is_ranked { with_ranks(unranked, edit rng) } else { unranked }
+  (plan, crowded_traces(plan, edit rng, scale: 2), rng.between(1, 14))
+}
+
+// Whole pieces have one size on every port, so the referee needs each class to be on just one.
+test "the referee accepts every piece and the report, where packets are cut" (
+  shape: Shape,
+  is_ranked: Bool,
+  seed: u16,
+  mode: Mode,
+) {
+  (plan, ports, mtu) = cut_run(shape, is_ranked, seed)
+  judge_run(plan, one_port_each(plan, ports), mode, mtu)
 }
