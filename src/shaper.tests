@@ -1,7 +1,7 @@
 import ./bucket { Bucket }
 import ./flows {
   Burst, Bursts, ClassSeeds, SmallPositive, crowded_plan, crowded_traces, flow, full_link_plan,
-  generated_plan, generated_traces, lopsided_run, nested_plan, one_port_each, plan_of,
+  generated_plan, generated_traces, lopsided_run, nested_plan, one_port_each, piece_sizes, plan_of,
   ranked_plan_of, traces_of, with_ranks,
 }
 import ./referee { Referee }
@@ -812,4 +812,58 @@ test "the referee accepts every piece and the report, where packets are cut" (
 ) {
   (plan, ports, mtu) = cut_run(shape, is_ranked, seed)
   judge_run(plan, one_port_each(plan, ports), mode, mtu)
+}
+
+// Returns all that the report shows of a class, but for the table of packets.
+fn ClassResult.apart_from_packets(self) -> (ClassResult, Map<ClassId, Int>, Int?) {
+  (ClassResult { ..self, tally: Tally() }, @tally.borrowed, @tally.active_ticks())
+}
+
+test "pieces fare just as they would if the traces listed them as packets" (
+  shape: Shape,
+  is_ranked: Bool,
+  seed: u16,
+) {
+  (plan, ports, mtu) = cut_run(shape, is_ranked, seed)
+  listed = ports.map(port => {
+    rows = port.packets.flat_map(packet => {
+      name = plan.classes[packet.class].name
+      piece_sizes(packet.size, mtu).map(size => "{packet.tick},{name},{size}\n")
+    })
+
+    rows.join("")
+  })
+
+  expect run(plan, ports, :in_turn, mtu).map(class => class.apart_from_packets())
+    == run(plan, traces_of(plan, listed), :in_turn).map(class => class.apart_from_packets())
+}
+
+test "an MTU changes nothing if no packet is larger" (shape: Shape, is_ranked: Bool, seed: u16) {
+  (plan, ports, _) = cut_run(shape, is_ranked, seed)
+  sizes = ports.flat_map(port => port.packets.map(packet => packet.size))
+  largest = sizes.max() else panic("there's a packet")
+  expect run(plan, ports, :in_turn, largest + each(0, 1)) == run(plan, ports, :in_turn)
+}
+
+test "each packet counts once, where several ports race to send one class's pieces" (
+  shape: Shape,
+  is_ranked: Bool,
+  seed: u16,
+) {
+  (plan, ports, mtu) = cut_run(shape, is_ranked, seed)
+  var cells = tree.full_buckets(plan)
+  results = with Buckets = edit cells {
+    always(
+      () => are_buckets_sound(plan),
+      () => simulate(only: [], () => drain(plan, ports, :concurrent, mtu)),
+    )
+  }
+
+  for id, class in results {
+    offered =
+      ports.flat_map(port => port.packets.filter(packet => plan.path(packet.class).ids.has(id)))
+    dropped = class.tally.dropped_when_full + class.tally.dropped_as_too_large
+    expect class.tally.offered == offered.size and class.tally.sent() + dropped == offered.size
+    expect (class.sent_bytes == offered.sum(packet => packet.size)) == (dropped == 0)
+  }
 }
