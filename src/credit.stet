@@ -21,6 +21,15 @@ type Account {
 // only counted during a tick, and they're added to its classes' accounts at the end.
 pub type Credits { accounts: List<Account>, gains: Map<Tier, Int> = Map() }
   claim every method { has_same_settings((old self).accounts, @accounts) }
+  claim has_one_mark_per_tier(@accounts)
+
+spec fn has_one_mark_per_tier(accounts: [Account]) -> Bool {
+  every account in accounts {
+    every other in accounts {
+      if account.tier == other.tier { account.first_mark == other.first_mark }
+    }
+  }
+}
 
 spec fn has_same_settings(before: [Account], after: [Account]) -> Bool {
   before.size == after.size and every id, account in after {
@@ -147,13 +156,25 @@ pub fn Credits.end_tick(edit self, is_waiting: [Bool]) {
     if is_waiting[id] { @credit(id) <= credit } else { @credit(id) == min(credit, 0) }
   }
 
+  // A waiting class keeps all its credit if its lead is no higher than where the mark starts.
+  claim every id, account in old @accounts {
+    credit = (old self).credit(id)
+    if is_waiting[id] and credit.ceil_div(account.weight) <= account.first_mark {
+      @credit(id) == credit
+    }
+  }
+
   claim every id, account in @accounts { account.last_cost == (old @accounts)[id].last_cost }
 
   var waiting = Map<Tier, List<Standing>>()
   for id, edit account in @accounts {
-    invariant every _, siblings in waiting {
+    invariant every tier, siblings in waiting {
       every sibling in siblings {
-        sibling.class < is_waiting.size and is_waiting[sibling.class]
+        sibling.class < id
+          and is_waiting[sibling.class]
+          and (old @accounts)[sibling.class].tier == tier
+          and sibling.lead
+            == (old self).credit(sibling.class).ceil_div((old @accounts)[sibling.class].weight)
       }
     }
 
@@ -182,12 +203,18 @@ fn Account.standing(self, class: ClassId) -> Standing {
 }
 
 fn limit_leads(edit accounts: [Account], take siblings: List<Standing>) {
+  proved require every sibling in siblings {
+    sibling.class < accounts.size
+      and accounts[sibling.class].first_mark == accounts[siblings[0].class].first_mark
+  }
+
   claim has_same_settings(old accounts, accounts)
   claim every id, account in accounts {
     before = (old accounts)[id]
     account.last_cost == before.last_cost
       and account.base <= before.base
-      and (account.base == before.base or any sibling in old siblings { sibling.class == id })
+      and (account.base == before.base
+        or any sibling in old siblings { sibling.class == id and sibling.lead > before.first_mark })
   }
 
   siblings.sort_by_int(sibling => sibling.lead)

@@ -28,6 +28,14 @@ type Queue {
 }
   claim every packet in @packets { packet.rest.class == @path.ids[0] }
   claim @tally.offered == @tally.settled() + @packets.count(packet => packet.is_intact)
+  claim @places_taken == pieces_of(@packets.into_list(), @mtu).size
+
+// Returns the sizes of the pieces that are waiting, from the front of the queue to the back.
+spec fn pieces_of(packets: [Queued], mtu: PacketSize) -> [Int] {
+  packets.flat_map(packet => pieces.cut(packet.rest.size, mtu))
+}
+
+spec fn Queue.waiting(self) -> [Int] { pieces_of(@packets.into_list(), @mtu) }
 
 // A queue that has a packet, and what it has sent in this phase.
 pub data Contender { port: Size, class: ClassId, sent_bytes: Int = 0 }
@@ -122,6 +130,21 @@ pub fn Egress.admit_arrivals(edit self, plan: Plan, tick: Int) {
 
 // Returns the size of the smallest piece that was dropped as too large.
 fn Queue.admit(edit self, packet: Packet, class: Class) -> PacketSize? {
+  proved require packet.class == @path.ids[0]
+  require @places_taken <= class.queue_limit
+  spec arriving = pieces.cut(packet.size, old @mtu)
+  spec joining = arriving
+    .filter(piece => piece <= class.largest_packet)
+    .first_items(class.queue_limit - (old self).waiting().size)
+
+  // The pieces that fit under the ceilings join the back, in order, until the queue is full.
+  claim @waiting() == (old self).waiting() + joining
+
+  // The packet counts once, and as dropped just if it lost a piece.
+  claim @tally.offered == (old @tally).offered + 1 and @tally.sent() == (old @tally).sent()
+  claim @tally.settled()
+    == (old @tally).settled() + if joining.sum() == packet.size { 0 } else { 1 }
+
   free_places = class.queue_limit - @places_taken
   taken = pieces.admit(packet.size, @mtu, class.largest_packet, free_places)
   is_intact = taken.bytes == packet.size
@@ -240,37 +263,54 @@ fn Queue.send_first(edit self, terms: Terms, tick: Int) -> List<Int>? {
   // The piece is charged once, for its own size, to its class and that class's ancestors.
   claim never uses Buckets except [tree.charge]
   claim tree.charge.calls.size == 1
-  claim before tree.charge(path, size, _) {
-    path == old @path and size == (old self).first_piece().size
-  }
+  claim before tree.charge(path, size, _) { path == old @path and size == (old self).waiting()[0] }
 
   // It leaves the queue just if that charge was made. An intact packet is sent once all of it has.
   claim (result is not none) == tree.charge returned some(_)
   claim if result is not none {
     front = (old @packets)[0]
     is_last = front.rest.size <= @mtu
-    @packets.into_list()[if is_last { 0 } else { 1 }..] == (old @packets).into_list()[1..]
+    @waiting() == (old self).waiting()[1..]
+      and @packets.into_list()[if is_last { 0 } else { 1 }..] == (old @packets).into_list()[1..]
       and @tally.sent() == (old @tally).sent() + if is_last and front.is_intact { 1 } else { 0 }
   } else {
     identical(self, old self)
   }
 
-  piece = @first_piece()
-  paid = try tree.charge(@path, piece.size, terms)
+  proof front_goes_first(@packets.into_list(), @mtu)
+  paid = try tree.charge(@path, @first_piece().size, terms)
+  @remove_first_piece(tick)
   for i in 1..paid.size {
     if paid[i] > 0 { @tally.count_loan(@path.ids[i], paid[i]) }
   }
 
+  paid
+}
+
+fn Queue.remove_first_piece(edit self, tick: Int) {
+  require not @packets.is_empty()
+  claim @waiting() == (old self).waiting()[1..]
+
+  piece = @first_piece()
+  proof front_goes_first(@packets.into_list(), @mtu)
   @places_taken -= 1
   @tally.note_piece(tick)
   if piece.size < @packets[0].rest.size {
     @packets[0].rest.size -= piece.size
+    prove @packets.into_list()[1..] == (old @packets).into_list()[1..]
+    proof front_goes_first(@packets.into_list(), @mtu)
   } else {
     if @packets[0].is_intact { @tally.count_departure(piece.tick, tick) }
     _ = @packets.pop_front()
   }
+}
 
-  paid
+proof fn front_goes_first(packets: [Queued], mtu: PacketSize) {
+  require packets.size > 0
+  claim pieces_of(packets, mtu)
+    == pieces.cut(packets[0].rest.size, mtu) + pieces_of(packets[1..], mtu)
+
+  prove packets == [packets[0]] + packets[1..]
 }
 
 // Marks each class that has a packet in its queue, and those of its ancestors that have a due.

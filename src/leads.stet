@@ -20,6 +20,11 @@ pub fn losses(waiting: [Standing], first_mark: Int) -> List<Int> {
       == min(class.lead - earlier, mark_after(waiting[..i], result[..i], first_mark))
   }
 
+  // A class loses nothing if its lead is no higher than where the mark starts.
+  claim every i, class in waiting {
+    if class.lead <= first_mark { result[i] == 0 }
+  }
+
   // Two classes lose alike if one was only passed by paying for its last packet.
   claim every high in 0..waiting.size {
     every low in 0..high {
@@ -38,6 +43,7 @@ pub fn losses(waiting: [Standing], first_mark: Int) -> List<Int> {
     invariant done.size == at and lost == (done.last() else 0) and lost >= 0
     invariant mark == mark_after(waiting[..at], done, first_mark)
     invariant mark <= first_mark + waiting[..at].sum(other => max(other.reach - other.lead, 0))
+    invariant mark >= first_mark and (lost == 0 or waiting[at - 1].lead > first_mark)
     invariant every low in 0..at { waiting[low].reach - done[low] <= mark }
 
     lost = max(lost, class.lead - mark)
