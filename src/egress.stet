@@ -309,8 +309,6 @@ proof fn front_goes_first(packets: [Queued], mtu: PacketSize) {
   require packets.size > 0
   claim pieces_of(packets, mtu)
     == pieces.cut(packets[0].rest.size, mtu) + pieces_of(packets[1..], mtu)
-
-  prove packets == [packets[0]] + packets[1..]
 }
 
 // Marks each class that has a packet in its queue, and those of its ancestors that have a due.
