@@ -795,6 +795,16 @@ test "with priorities and weights, ports that go in turn repeat the results of a
 
 // ## Cutting packets
 
+// The link could send a piece of 100 bytes, but not one of 101. The last piece of 222 is sent.
+test "a class whose pieces are too large for it is flagged by the smallest of them" {
+  plan = plan_of("link,,100,100, web,link,20,20,")
+  cases: List<(Int, PacketSize, Int)> = [(300, 100, 1), (303, 101, 0), (302, 101, 1), (222, 101, 0)]
+  for (size, mtu, flags) in cases {
+    web = run(plan, traces_of(plan, [flow("web", size, 1)]), mtu: mtu)[1]
+    expect web.tally.dropped_as_too_large == 1 and web.starved().size == flags
+  }
+}
+
 // Most of its packets are cut, and some of its ceilings are below the MTU.
 fn cut_run(shape: Shape, is_ranked: Bool, seed: u16) -> (Plan, List<Trace>, PacketSize) {
   var rng = random.new(seed)
