@@ -85,7 +85,8 @@ The owner has accepted these answers, so they're settled.
 
 ## Cutting packets
 - With `--mtu N`, where N is 1 to 10^6, an arriving packet that's larger than N is cut into pieces
-  of N bytes, and a last one with what's left, if any. They arrive in order, in their packet's place.
+  of N bytes, and a last one with what's left, if any. They arrive in order, in their packet's
+  place.
 - Each piece is then a packet to every rule here, but for rules 6, 15 and 16 and the table of
   packets. So it takes a place in its queue, its own size is what's judged for starving, and a last
   cost is that of one piece.

@@ -28,8 +28,8 @@ The first file is the plan:
 - `rate` is guaranteed, and `ceiling` is the most that the class may send in any tick, on all the
   ports together. Both are in bytes per tick. Children's rates can't add up to more than their
   parent's.
-- `queue` is how many packets of the class may wait on each port. It's optional, and 1000 by default.
-  Only a class with no children has queues and packets.
+- `queue` is how many packets or pieces of the class may wait on each port. It's optional, and 1000
+  by default. Only a class with no children has queues and packets.
 - `priority` and `weight` are optional columns too, which say who borrows first and how much.
 
 Each other file is one port's trace, with a row for each packet:
@@ -39,8 +39,25 @@ Each other file is one port's trace, with a row for each packet:
     0,voice,200
     0,web,1500
 
-You choose what a tick stands for. If it's 10 ms, then 1 Mbit/s is 1250 bytes per tick. Packets are
-sent whole, so make a tick long enough for each ceiling to hold several.
+You choose what a tick stands for. If it's 10 ms, then 1 Mbit/s is 1250 bytes per tick. Without
+`--mtu`, packets are sent whole, so make a tick long enough for each ceiling to hold several.
+
+## Cutting large packets
+A capture from a host that leaves segmentation to its network card holds packets that the wire never
+sees. `--mtu N`, where N is 1 to 1000000, cuts each packet that's larger than N as it arrives, into
+pieces of N bytes and a last one with what's left. Cutting adds no bytes.
+
+    tmp/linkshare --mtu 1500 plan.csv eth0.csv
+
+Each piece is treated as a packet of its size: it's tested against the ceilings, takes a place in
+its queue, and is charged and sent by itself, in order. So a packet may go over several ticks, and
+one of 64,240 bytes needs 43 places in its queue at an MTU of 1500.
+
+Only the table of packets still counts the traces' packets. A cut packet's delay runs until its last
+piece is sent. If any piece is dropped, the packet counts once as dropped, under `drop:size` if a
+piece was too large and otherwise under `drop:full`. Its other pieces are still sent, and their
+bytes count. So a class whose queue is too short for a packet's pieces can show bytes sent, but no
+packets.
 
 ## What a guaranteed rate gives
 Each class has a *due* in each tick: its rate, plus what it's owed. A parent's due counts all that's
@@ -166,15 +183,21 @@ These are proved:
   with no gain to spare. Its siblings of the same priority gain in proportion to their weights, and
   no other class gains. Told what a class borrowed, just that comes off its credit, and becomes its
   last cost. Told who's waiting, a tick's end takes just an idle class's credit above 0, and never
-  adds to any other's.
+  adds to any other's. It takes none from a waiting class whose lead is no higher than where the
+  mark starts.
 - **The limit on credit.** The mark starts where NOTES.md says. Given the leads of waiting siblings,
   with and without their last costs, what each loses is worked out by the steps there. Two of them
   lose the same lead if the lower one's last cost covers the gap between them. However large a lead
   was, what's left is at most the mark's start, plus what the last costs of the siblings before it
   took off their leads.
-- **Packets.** When a port tries to send a packet, it leaves its queue and counts as sent just if it
-  was charged. On each port, the counts of sent, dropped and waiting packets add up to those that
-  have arrived, and the port isn't done until the first two add up to its whole trace.
+- **Pieces.** A packet's pieces add up to its size, none is larger than the MTU, and all but the
+  last are just that size. Told its class's limits, a queue takes those that fit under the ceilings,
+  in order and at the back, until it's full. It only ever charges for the piece at its front. A
+  packet that's no larger than the MTU is taken or dropped whole, alike for every such MTU.
+- **Packets.** When a port tries to send a packet or a piece, it leaves its queue just if it was
+  charged. A packet counts as dropped just if it loses a piece, and otherwise as sent when its last
+  piece leaves. On each port, the counts of sent, dropped and other waiting packets add up to those
+  that have arrived, and the port isn't done until the first two add up to its whole trace.
 - **Starvation.** Given a starving class's buckets and the size of its packet, the search finds the
   nearest ancestor that could have paid, if there is one. It also finds every ceiling that has no
   room for the packet and no other, nearest first. The highest is just below that ancestor.
@@ -185,14 +208,17 @@ These are only tested:
 - That a charge is one step, even when several ports draw at once. Concurrent charges are checked
   against some sequential order of a separate model.
 - That ports that take turns give the results of a race in which no port is held up.
+- That a whole run's results are the same with `--mtu` as without if no packet is larger, and that,
+  but for the table of packets, they're the same as if the traces had listed the pieces.
 - That a class's head start, in bytes sent, stays within a bound however long it was held back.
 - That a refill comes once in each tick that's run, and is told the right number of ticks and the
   classes that are waiting. Also that nothing could have happened in a tick that's skipped, and that
   a run ends.
 - That a tick's end gives the limit on credit the right siblings and leads, and takes what it works
-  out off their credit.
-- Which packets are dropped, and who sends next: dues first, and a parent's after its descendants',
-  then saved tokens, then the deepest lenders, with equal shares in each step.
+  out off their credit, where a lead is above the mark's start.
+- That a queue is told the right limits and MTU, which column a dropped packet counts in, and who
+  sends next: dues first, and a parent's after its descendants', then saved tokens, then the deepest
+  lenders, with equal shares in each step.
 - That no class borrows in the place of a sibling with a better priority, that siblings borrow in
   proportion to their weights, and that neither rule holds back a packet on its own class's due.
   Shares are judged by the bytes borrowed, for each two siblings that could go at the same moments.
@@ -204,9 +230,9 @@ These are only tested:
 The last six are judged by a referee (src/referee.tests), which follows generated runs with queues,
 dues, tokens and credit of its own, in many orders of the ports. At every step, it accounts for each
 token in the tree, and ceilings and ancestors' charges are checked. It then works out the whole
-report for itself. It tells the ports apart by their packets' sizes, so runs in which ports have a
-size in common get fewer checks: ceilings, ancestors' charges, packet counts and a limit on the
-tokens.
+report for itself. It tells a class's ports apart by the sizes of their packets or pieces, so runs
+in which they have a size in common get fewer checks: ceilings, ancestors' charges, packet counts
+and, if nothing is cut, a limit on the tokens.
 
 At run time, it's checked that no tick ends with a packet that its class could still have sent, for
 the smallest packet at the front of each class's queues.
@@ -216,4 +242,6 @@ and 400 MB, or about 40 seconds with priorities and weights. With those, 400,000
 siblings take about 8 seconds. Stretches in which no packet arrives or can be sent are skipped. Each
 other tick takes time for every class and every waiting queue, so 100,000 of them with 10,000
 classes take about 15 seconds. A packet's cost grows with the square of the tree's depth, which
-shows at hundreds of levels.
+shows at hundreds of levels. A piece that's sent takes about as long as a packet, so 200,000 packets
+of up to 64 KB, cut to 1500 bytes, take about 25 seconds in the tree of 1,021 classes. A packet
+takes no more memory for being cut, and its dropped pieces take no time.
