@@ -156,8 +156,9 @@ NOTES.md says exactly what counts as starving, and how spare tokens are shared.
 
 ## What's proved and what's tested
 Each proof is about one step, such as a charge or a refill, and covers the calls that don't panic.
-The loop that puts the steps together, in src/shaper.stet, is only tested, and so is the choice of
-who sends next, in src/contest.stet, src/holds.stet, src/sources.stet and src/ranking.stet.
+It takes on trust what that step is told, such as a packet's size or which classes are waiting. The
+code that puts the steps together, and that chooses who sends next, is only tested. So the proofs
+don't say that a class gets its rate or its share.
 
 These are proved:
 - **Plans.** An accepted plan is one tree, whose root has a rate above 0. No rate is above its
@@ -166,41 +167,41 @@ These are proved:
   ancestors, once each and nearest first, and no other class.
 - **Buckets.** Each starts full, with the plan's ceiling. Its tokens are never negative, and it's
   never charged more than its ceiling between one refill and the next.
-- **Charges.** A packet is charged exactly once to each bucket of its path and to no other, or else
-  nothing changes. It's refused only if a ceiling lacks room, the buckets that may pay lack tokens,
-  or it has to be within a due and isn't.
+- **Charges.** A charge counts a packet exactly once in each bucket of its path and in no other, or
+  else is refused and changes nothing. It's refused only if a ceiling lacks room, the buckets that
+  may pay lack tokens, or the packet has to be within a due and isn't.
 - **Borrowing.** Each byte costs exactly one token, which the paying bucket really had. An ancestor
   pays only what the class and the nearer ancestors couldn't.
-- **Refills.** Each bucket is refilled once, and what it has no room for goes to its parent and
-  nowhere else. Together the buckets earn just the root's rate for each tick that's said to have
-  passed, and a token is only lost if the root's bucket is full. Nothing but a refill or a packet
-  that's sent changes a bucket.
-- **Dues.** Told whether its class is waiting, a refill works out what it's owed as described above,
-  with its rate added for each tick that's skipped. If it has no children, its own tokens always
-  cover the rest of its due. The rules above hold whatever it's owed. Given a packet's buckets, the
-  search finds the nearest due that the packet can go on, if there is one.
-- **Credit.** Each class's starts at 0. Told which class was chosen, a gain lifts its credit above 0
-  with no gain to spare. Its siblings of the same priority gain in proportion to their weights, and
-  no other class gains. Told what a class borrowed, just that comes off its credit, and becomes its
-  last cost. Told who's waiting, a tick's end takes just an idle class's credit above 0, and never
-  adds to any other's. It takes none from a waiting class whose lead is no higher than where the
-  mark starts.
-- **The limit on credit.** The mark starts where NOTES.md says. Given the leads of waiting siblings,
-  with and without their last costs, what each loses is worked out by the steps there. Two of them
-  lose the same lead if the lower one's last cost covers the gap between them. However large a lead
-  was, what's left is at most the mark's start, plus what the last costs of the siblings before it
-  took off their leads.
+- **Refills.** A refill reaches each bucket once, and what one has no room for goes to its parent
+  and nowhere else. Together the buckets earn just the root's rate for each tick, and a token is
+  only lost if the root's bucket is full. Nothing but a refill or a charge changes a bucket.
+- **Dues.** What a class is owed is worked out as described above, even across skipped ticks, and
+  never lifts a ceiling or makes a token. A class with no children always has the tokens for the
+  rest of its due. The search for a due finds the nearest that a packet can go on, if there is one.
+- **Credit.** Each class's starts at 0. A class that's chosen gains just enough times for its credit
+  to be above 0. Its siblings of the same priority gain with it, in proportion to their weights, and
+  no other class does. Just what it borrowed comes off its credit, and is kept as its *last cost*.
+  At a tick's end, an idle class loses just its credit above 0, and a waiting one gains none.
+- **The limit on credit.** A class's *lead* is its credit divided by its weight. Siblings of one
+  priority have a *mark*, which starts at their highest ceiling divided by their largest weight. No
+  ceiling counts as higher than an ancestor's. At a tick's end, a waiting class keeps all its credit
+  if its lead is no higher than the mark's start. What a higher lead should lose is worked out by
+  the steps in NOTES.md, but taking it off is only tested. By those steps, two siblings lose the
+  same lead if the gap between them is no more than the lower one's last cost took off its lead. No
+  lead stays above the mark's start by more than the last costs of the siblings below it took off
+  theirs.
 - **Pieces.** A packet's pieces add up to its size, none is larger than the MTU, and all but the
-  last are just that size. Told its class's limits, a queue takes those that fit under the ceilings,
-  in order and at the back, until it's full. It only ever charges for the piece at its front. A
-  packet that's no larger than the MTU is taken or dropped whole, alike for every such MTU.
-- **Packets.** When a port tries to send a packet or a piece, it leaves its queue just if it was
-  charged. A packet counts as dropped just if it loses a piece, and otherwise as sent when its last
-  piece leaves. On each port, the counts of sent, dropped and other waiting packets add up to those
-  that have arrived, and the port isn't done until the first two add up to its whole trace.
-- **Starvation.** Given a starving class's buckets and the size of its packet, the search finds the
-  nearest ancestor that could have paid, if there is one. It also finds every ceiling that has no
-  room for the packet and no other, nearest first. The highest is just below that ancestor.
+  last are just that size. A queue takes those that fit under the ceilings, in order and at the
+  back, until it's full. It only ever charges for the piece at its front. A packet that's no larger
+  than the MTU is taken or dropped whole, whatever the MTU is.
+- **Packets.** The step that sends a packet or a piece takes it off its queue if it was charged, and
+  otherwise leaves it there. That nothing else takes one off is only tested. A packet counts as
+  dropped if it loses a piece, and otherwise as sent when its last piece leaves. On each port, each
+  packet that has arrived is counted once, as sent, dropped or waiting. The port isn't done until
+  its sent and dropped packets add up to its whole trace.
+- **Starvation.** For a starving class's packet, the search finds the nearest ancestor that could
+  have paid or borrowed for it, if there is one. It also finds every ceiling that has no room for
+  the packet and no other, nearest first. The highest of those is just below that ancestor.
 
 These are only tested:
 - That valid files are accepted, and that the plan and the traces are what the files say. Generated
@@ -214,11 +215,12 @@ These are only tested:
 - That a refill comes once in each tick that's run, and is told the right number of ticks and the
   classes that are waiting. Also that nothing could have happened in a tick that's skipped, and that
   a run ends.
-- That a tick's end gives the limit on credit the right siblings and leads, and takes what it works
-  out off their credit, where a lead is above the mark's start.
-- That a queue is told the right limits and MTU, which column a dropped packet counts in, and who
-  sends next: dues first, and a parent's after its descendants', then saved tokens, then the deepest
-  lenders, with equal shares in each step.
+- That the limit on credit is told the right siblings and leads, and that what a lead should lose
+  really comes off the class's credit.
+- That each packet reaches its queue in its tick and at its size, with the right limits and MTU, and
+  that every piece that leaves a queue was charged. Also which column a dropped packet counts in,
+  and who sends next: dues first, and a parent's after its descendants', then saved tokens, then the
+  deepest lenders, with equal shares in each step.
 - That no class borrows in the place of a sibling with a better priority, that siblings borrow in
   proportion to their weights, and that neither rule holds back a packet on its own class's due.
   Shares are judged by the bytes borrowed, for each two siblings that could go at the same moments.
