@@ -1036,6 +1036,68 @@ test "the mark starts from all the siblings, and only those that are waiting rai
   expect_report(classes, ports, report, ranked_header)
 }
 
+// ## Ceilings that are above an ancestor's
+
+test "a ceiling that means no limit doesn't get round a priority" with scenarios {
+  classes = "link,,12500,12500,,, video,link,0,12500,10,0, backup,link,0,1000000000,10,7,"
+  ports: List<Text> = [flow("video", 1250, 10, ticks: 10) + flow("backup", 1250, 10, ticks: 10)]
+  report = """
+    Throughput, in bytes
+    class      rate     ceiling  mean/tick  peak/tick    sent  borrowed
+    link      12500       12500    12500.0      12500  137500         0
+      video       0       12500    11250.0      12500  112500    100000
+      backup      0  1000000000     2272.7      12500   25000     12500
+
+    Borrowing
+    class   from   bytes
+    video   link  100000
+    backup  link   12500
+
+    Packets, and their queue delays in ticks
+    class     offered  sent  drop:full  drop:size  mean  median  p99  max
+    link          200   110         90          0   0.9       0    9    9
+      video       100    90         10          0   0.1       0    1    1
+      backup      100    20         80          0   4.5       1    9    9
+
+    Starved while an ancestor had tokens to spare: none
+
+    Priorities and weights
+    class     priority  weight  outranked
+      video          0       1          0
+      backup         7       1          8
+
+    """
+  expect_report(classes, ports, report, ranked_header)
+}
+
+test "a ceiling that means no limit doesn't get round the root's rate" with scenarios {
+  classes = "link,,1250,5000, office,link,500,1000000000, backup,office,0,1000000000,6"
+  ports: List<Text> = [flow("backup", 1250, 4, ticks: 12)]
+  report = """
+    Throughput, in bytes
+    class       rate     ceiling  mean/tick  peak/tick   sent  borrowed
+    link        1250        5000     1985.3       5000  33750         0
+      office     500  1000000000     1985.3       5000  33750     15750
+        backup     0  1000000000     1985.3       5000  33750     28750
+
+    Borrowing
+    class   from    bytes
+    office  link    15750
+    backup  office  13000
+    backup  link    15750
+
+    Packets, and their queue delays in ticks
+    class       offered  sent  drop:full  drop:size  mean  median  p99  max
+    link             48    27         21          0   1.9       0    5    5
+      office         48    27         21          0   1.9       0    5    5
+        backup       48    27         21          0   1.9       0    5    5
+
+    Starved while an ancestor had tokens to spare: none
+
+    """
+  expect_report(classes, ports, report)
+}
+
 // ## Cutting packets
 
 test "a packet that's above its ceiling goes in pieces, over several ticks" with scenarios {
