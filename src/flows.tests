@@ -127,6 +127,22 @@ pub fn with_ranks(plan: Plan, edit rng: random.Rng) -> Plan {
   ranked_plan_of(rows.join(" "))
 }
 
+// Raises some of the ceilings that are already as high as an ancestor's, by a little or to a number
+// that stands for no limit.
+pub fn with_raised_ceilings(plan: Plan, edit rng: random.Rng) -> Plan {
+  rows = List.filled_by(plan.classes.size, id => {
+    class = plan.classes[id]
+    is_covered = plan.path(id).ids[1..].any(above => plan.classes[above].ceiling <= class.ceiling)
+    ceiling = class.ceiling + if is_covered { [0, 1, 20, 1_000_000_000][rng.below(4)] } else { 0 }
+    queue = if class.is_leaf { "{class.queue_limit}" } else { "" }
+    parent = class.parent else return "{class.name},,{class.rate},{ceiling},{queue},,"
+    ranks = if plan.is_ranked { "{class.priority},{class.weight}" } else { "," }
+    "{class.name},{plan.classes[parent].name},{class.rate},{ceiling},{queue},{ranks}"
+  })
+
+  ranked_plan_of(rows.join(" "))
+}
+
 // Draws two sites, each with two teams of two classes, below a link that has no room above its
 // rate. So several sources compete, and queues move from a team's due to its site's.
 pub fn nested_plan(edit rng: random.Rng) -> Plan {

@@ -2,7 +2,7 @@ import ./bucket { Bucket }
 import ./flows {
   Burst, Bursts, ClassSeeds, SmallPositive, crowded_plan, crowded_traces, flow, full_link_plan,
   generated_plan, generated_traces, lopsided_run, nested_plan, one_port_each, piece_sizes, plan_of,
-  ranked_plan_of, traces_of, with_ranks,
+  ranked_plan_of, traces_of, with_raised_ceilings, with_ranks,
 }
 import ./referee { Referee }
 import ./report
@@ -791,6 +791,24 @@ test "with priorities and weights, ports that go in turn repeat the results of a
 ) {
   (plan, ports) = ranked_run(shape, seed)
   expect simulate(only: [], () => run(plan, ports, :in_turn)) == run(plan, ports, :concurrent)
+}
+
+// ## Ceilings that are above an ancestor's
+
+// Only the flags may differ, as they name the plan's own ceilings.
+test "raising a ceiling that's as high as an ancestor's changes nothing that's sent or dropped" (
+  shape: Shape,
+  is_ranked: Bool,
+  seed: u16,
+) {
+  var rng = random.new(seed)
+  unranked = plan_in(shape, edit rng)
+  plan = if is_ranked { with_ranks(unranked, edit rng) } else { unranked }
+  ports = crowded_traces(plan, edit rng, shape.scale())
+  raised = with_raised_ceilings(plan, edit rng)
+  expect run(raised, ports, :in_turn)
+      .map(class => ClassResult { ..class, starvation: Starvation() })
+    == run(plan, ports, :in_turn).map(class => ClassResult { ..class, starvation: Starvation() })
 }
 
 // ## Cutting packets
