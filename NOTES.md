@@ -50,12 +50,16 @@ The owner has accepted these answers, so they're settled.
 16. `--mtu` changes nothing if no packet is larger than the MTU.
 17. A tick's end takes no credit from a waiting class whose lead is no higher than where the mark
     starts.
+18. Raising a ceiling that's already as high as an ancestor's changes nothing that's sent, borrowed
+    or dropped.
 
 ## Other rules that a user would notice
 - A tick refills the buckets, then queues all of its arrivals, and then drains the ports. So a queue
   needs room for a whole tick's packets, and a packet that's sent in the tick it arrives has delay 0.
 - A bucket holds at most its class's rate plus its ceiling, and starts full. So a short run, or one
   after a pause, can go above the root's rate, up to the root's ceiling.
+- For what a bucket holds, and the most that a class is owed, a ceiling counts as no higher than any
+  ancestor's. The report's ceiling column, and which ceilings a flag names, go by the plan.
 - A class's tokens are never lent until its bucket overflows. A parent's bucket gets that overflow,
   and the part of its rate that it hasn't promised to its children.
 - In each tick, packets first go on dues. Then classes spend what they've saved, and then they

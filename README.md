@@ -27,7 +27,8 @@ The first file is the plan:
 
 - `rate` is guaranteed, and `ceiling` is the most that the class may send in any tick, on all the
   ports together. Both are in bytes per tick. Children's rates can't add up to more than their
-  parent's.
+  parent's. A ceiling that's above an ancestor's acts like that ancestor's, so a very high one can
+  stand for "no limit".
 - `queue` is how many packets or pieces of the class may wait on each port. It's optional, and 1000
   by default. Only a class with no children has queues and packets.
 - `priority` and `weight` are optional columns too, which say who borrows first and how much.
@@ -69,9 +70,10 @@ buckets up to that class can pay. What an ancestor pays counts as borrowed. A pa
 used once no packet can go on the due of one of its descendants.
 
 A class that ends a tick with a packet waiting at or beneath it, on any port, is then owed that
-tick's due less all that it sent in the tick, but at least 0 and at most its ceiling. Otherwise, and
-at the start, it's owed nothing. All its ports share the one amount. So a class with a rate of 1000
-and a packet of 1500 has a due of 2000 in its second tick, which the packet fits.
+tick's due less all that it sent in the tick, but at least 0 and at most its ceiling, or an
+ancestor's if that's lower. Otherwise, and at the start, it's owed nothing. All its ports share the
+one amount. So a class with a rate of 1000 and a packet of 1500 has a due of 2000 in its second
+tick, which the packet fits.
 
 While some class is owed something, even if it's only a parent, the dues may not all fit under a
 ceiling, and the queues that compete get equal bytes. A class that stays within its rate may then
@@ -165,8 +167,9 @@ These are proved:
   ceiling, and children's rates never add up to more than their parent's.
 - **Paths.** The path that a packet is charged along has its class and each of that class's
   ancestors, once each and nearest first, and no other class.
-- **Buckets.** Each starts full, with the plan's ceiling. Its tokens are never negative, and it's
-  never charged more than its ceiling between one refill and the next.
+- **Buckets.** Each starts full, with the plan's ceiling. It holds at most its class's rate plus the
+  lowest ceiling of that class and its ancestors. Its tokens are never negative, and it's never
+  charged more than its ceiling between one refill and the next.
 - **Charges.** A charge counts a packet exactly once in each bucket of its path and in no other, or
   else is refused and changes nothing. It's refused only if a ceiling lacks room, the buckets that
   may pay lack tokens, or the packet has to be within a due and isn't.
@@ -208,6 +211,8 @@ These are only tested:
   plans, valid or not, are compared with their rows.
 - That a charge is one step, even when several ports draw at once. Concurrent charges are checked
   against some sequential order of a separate model.
+- That raising a ceiling that's already as high as an ancestor's changes nothing that's sent,
+  borrowed or dropped.
 - That ports that take turns give the results of a race in which no port is held up.
 - That a whole run's results are the same with `--mtu` as without if no packet is larger, and that,
   but for the table of packets, they're the same as if the traces had listed the pieces.

@@ -10,7 +10,8 @@ pub type PacketSize = Int where 1 <= it <= 1_000_000
 pub type Bucket {
   pub readonly rate: Rate,
   pub readonly ceiling: Rate,
-  pub readonly income: Rate,  // The tokens that it earns in each tick.
+  pub readonly lowest_ceiling: Rate,  // Of the class and its ancestors.
+  pub readonly income: Rate,          // The tokens that it earns in each tick.
   pub readonly capacity: Int,
   pub readonly tokens: Int,
   pub readonly owed: Rate = 0,  // What the class may make up for in this tick.
@@ -20,22 +21,33 @@ pub type Bucket {
 }
   claim 0 <= @tokens <= @capacity
   claim 0 <= @sent_this_tick <= @peak <= @ceiling
-  claim @owed <= @ceiling and @income <= @rate and @rate + @ceiling <= @capacity
+  claim @income <= @rate
+
+  // A ceiling that's above an ancestor's lets a class neither save nor be owed any more.
+  claim @owed <= @lowest_ceiling <= @ceiling and @capacity == @rate + @lowest_ceiling
 
   // A class that earns its whole rate, as one with no children does, never borrows to get its due.
   claim if @income == @rate { @due() - @sent_this_tick <= @tokens }
 
-// Returns a full bucket. It can keep a ceiling's worth of tokens and still take in a tick's rate,
-// so a class that's saving up for a large packet loses nothing meanwhile.
-pub fn Bucket.new(rate: Rate, ceiling: Rate, promised_to_children: Rate) -> Bucket {
-  require promised_to_children <= rate
-  claim result.rate == rate and result.ceiling == ceiling
+// Returns a full bucket. It can keep all that the class could send in a tick and still take in a
+// tick's rate, so a class that's saving up for a large packet loses nothing meanwhile.
+pub fn Bucket.new(
+  rate: Rate,
+  ceiling: Rate,
+  lowest_ceiling: Rate,
+  promised_to_children: Rate,
+) -> Bucket {
+  require promised_to_children <= rate, lowest_ceiling <= ceiling
+  claim result.rate == rate
+    and result.ceiling == ceiling
+    and result.lowest_ceiling == lowest_ceiling
   claim result.income == rate - promised_to_children
-  claim result.tokens == result.capacity == ceiling + rate
+  claim result.tokens == result.capacity == lowest_ceiling + rate
   claim result.charged == 0 and result.peak == 0 and result.owed == 0
 
-  capacity = ceiling + rate
-  Bucket { rate, ceiling, income: rate - promised_to_children, capacity, tokens: capacity }
+  capacity = lowest_ceiling + rate
+  income = rate - promised_to_children
+  Bucket { rate, ceiling, lowest_ceiling, income, capacity, tokens: capacity }
 }
 
 // What its ceiling still allows in this tick.
@@ -65,7 +77,7 @@ pub fn Bucket.refill(edit self, elapsed: Int, from_children: i128, is_waiting: B
 
   @owed = if is_waiting {
     missed = i128(max(@due() - @sent_this_tick, 0)) + i128(@rate) * i128(elapsed - 1)
-    Int(min(missed, i128(@ceiling)))
+    Int(min(missed, i128(@lowest_ceiling)))
   } else {
     0
   }
@@ -157,7 +169,7 @@ spec fn is_charged(before: Bucket, after: Bucket, size: Int, payment: Int) -> Bo
 }
 
 // Nothing has been sent yet. A class that's waiting is owed the rest of its due, and its rate for
-// each tick that was skipped, up to its ceiling.
+// each tick that was skipped, up to the lowest ceiling of its path.
 pub spec fn is_in_next_tick(before: Bucket, after: Bucket, elapsed: Int, is_waiting: Bool) -> Bool {
   rest_of_due = max(before.rate + before.owed - before.sent_this_tick, 0)
   shortfall = rest_of_due + before.rate * (elapsed - 1)
@@ -165,9 +177,13 @@ pub spec fn is_in_next_tick(before: Bucket, after: Bucket, elapsed: Int, is_wait
     and after.charged == before.charged
     and after.peak == before.peak
     and has_same_settings(before, after)
-    and after.owed == if is_waiting { min(shortfall, after.ceiling) } else { 0 }
+    and after.owed == if is_waiting { min(shortfall, after.lowest_ceiling) } else { 0 }
 }
 
 spec fn has_same_settings(a: Bucket, b: Bucket) -> Bool {
-  a.rate == b.rate and a.ceiling == b.ceiling and a.income == b.income and a.capacity == b.capacity
+  a.rate == b.rate
+    and a.ceiling == b.ceiling
+    and a.lowest_ceiling == b.lowest_ceiling
+    and a.income == b.income
+    and a.capacity == b.capacity
 }

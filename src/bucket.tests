@@ -1,8 +1,7 @@
 fn holding(tokens: Int, ceiling: Rate = 100) -> Bucket {
   require 0 <= tokens <= ceiling + 10
 
-  rate = min(10, tokens)
-  Bucket { rate, ceiling, income: rate, capacity: ceiling + 10, tokens }
+  Bucket { ..Bucket.new(10, ceiling, ceiling, 10 - min(10, tokens)), tokens }
 }
 
 test "a packet is paid for by the nearest tokens, and charged all the way up" {
@@ -33,7 +32,7 @@ test "a refill passes on what doesn't fit" {
 }
 
 test "a waiting class is owed what it didn't send, up to its ceiling, until its queues are empty" {
-  var path: List<Bucket> = [Bucket.new(10, 25, 0)], dues = List<Int>()
+  var path: List<Bucket> = [Bucket.new(10, 25, 25, 0)], dues = List<Int>()
   for (size, is_waiting) in [
     (4, true),
     (1, true),
@@ -52,7 +51,7 @@ test "a waiting class is owed what it didn't send, up to its ceiling, until its 
 }
 
 test "a parent is owed from its whole rate, though it has promised some to its children" {
-  var path: List<Bucket> = [Bucket.new(6, 50, 0), Bucket.new(10, 50, 6)]
+  var path: List<Bucket> = [Bucket.new(6, 50, 50, 0), Bucket.new(10, 50, 50, 6)]
   expect charge(edit path, 4, 1) == [4, 0]
   _ = path[1].refill(3, 0, is_waiting: true)
   expect path[1].owed == 26 and path[1].due() == 36
@@ -60,6 +59,6 @@ test "a parent is owed from its whole rate, though it has promised some to its c
 
 test "the longest gap at the highest rate doesn't overflow" {
   rate = 1_000_000_000_000
-  var bucket = Bucket.new(rate, rate, 0)
+  var bucket = Bucket.new(rate, rate, rate, 0)
   expect bucket.refill(Int.max_value(), 0, is_waiting: false) == i128(rate) * i128(Int.max_value())
 }

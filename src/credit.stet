@@ -74,7 +74,7 @@ pub fn Credits.new(plan: Plan) -> Credits {
 fn first_mark_of(siblings: [Class]) -> Int {
   claim is_first_mark(result, siblings)
 
-  ceiling = siblings.map(class => class.largest_packet).max() else panic("a tier has a class")
+  ceiling = siblings.map(class => class.lowest_ceiling).max() else panic("a tier has a class")
   weight = siblings.map(class => class.weight).max() else panic("a tier has a class")
   ceiling.ceil_div(weight)
 }
@@ -82,8 +82,8 @@ fn first_mark_of(siblings: [Class]) -> Int {
 spec fn is_first_mark(mark: Int, siblings: [Class]) -> Bool {
   any widest in siblings {
     any heaviest in siblings {
-      mark == widest.largest_packet.ceil_div(heaviest.weight) and every class in siblings {
-        class.largest_packet <= widest.largest_packet and class.weight <= heaviest.weight
+      mark == widest.lowest_ceiling.ceil_div(heaviest.weight) and every class in siblings {
+        class.lowest_ceiling <= widest.lowest_ceiling and class.weight <= heaviest.weight
       }
     }
   }

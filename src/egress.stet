@@ -134,7 +134,7 @@ fn Queue.admit(edit self, packet: Packet, class: Class) -> PacketSize? {
   require @places_taken <= class.queue_limit
   spec arriving = pieces.cut(packet.size, old @mtu)
   spec joining = arriving
-    .filter(piece => piece <= class.largest_packet)
+    .filter(piece => piece <= class.lowest_ceiling)
     .first_items(class.queue_limit - (old self).waiting().size)
 
   // The pieces that fit under the ceilings join the back, in order, until the queue is full.
@@ -146,7 +146,7 @@ fn Queue.admit(edit self, packet: Packet, class: Class) -> PacketSize? {
     == (old @tally).settled() + if joining.sum() == packet.size { 0 } else { 1 }
 
   free_places = class.queue_limit - @places_taken
-  taken = pieces.admit(packet.size, @mtu, class.largest_packet, free_places)
+  taken = pieces.admit(packet.size, @mtu, class.lowest_ceiling, free_places)
   is_intact = taken.bytes == packet.size
   @tally.count_arrival(packet.tick)
   if not is_intact {

@@ -29,6 +29,11 @@ pub fn piece_sizes(size: Int, mtu: Int) -> List<Int> {
   sizes
 }
 
+// Counts a class's ceiling as no higher than any ancestor's, without the program's own figure.
+pub fn lowest_ceiling(plan: Plan, class: Size) -> Int {
+  plan.path(class).ids.map(id => plan.classes[id].ceiling).min() else panic("a path isn't empty")
+}
+
 // ## Generated plans and traces
 
 pub type Small = Int where 0 <= it <= 9

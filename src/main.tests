@@ -1004,14 +1004,14 @@ test "the mark starts from all the siblings, and only those that are waiting rai
     class     rate  ceiling  mean/tick  peak/tick    sent  borrowed
     link      5000     5000     4846.2       5000  126000         0
       gold       0     5000     2800.0       4500   42000     37000
-      silver     0     9000     2653.8       4500   69000     60000
+      silver     0     9000     2653.8       4500   69000     64000
       chat       0      500      500.0        500   12000     11500
-      once       0     1500     1000.0       1500    3000      1500
+      once       0     1500     1500.0       1500    3000      1500
 
     Borrowing
     class   from  bytes
     gold    link  37000
-    silver  link  60000
+    silver  link  64000
     chat    link  11500
     once    link   1500
 
@@ -1021,7 +1021,7 @@ test "the mark starts from all the siblings, and only those that are waiting rai
       gold         28    28          0          0   0.4       0    1    1
       silver       96    46         50          0   1.2       1    4    4
       chat         48    48          0          0   0.0       0    0    0
-      once          2     2          0          0   1.0       0    2    2
+      once          2     2          0          0   0.5       0    1    1
 
     Starved while an ancestor had tokens to spare: none
 

@@ -20,7 +20,7 @@ pub data Class {
   rate: Rate,
   ceiling: Rate,
   promised_to_children: Rate,
-  largest_packet: Rate,     // The lowest ceiling of this class and its ancestors.
+  lowest_ceiling: Rate,     // Of this class and its ancestors.
   queue_limit: QueueLimit,  // In packets, on each port.
   priority: Priority,
   weight: Weight,
@@ -50,9 +50,9 @@ pub spec fn follows_parent(classes: [Class], id: Int) -> Bool {
   if class.parent is some(parent) {
     parent < id
       and class.depth == classes[parent].depth + 1
-      and class.largest_packet == min(class.ceiling, classes[parent].largest_packet)
+      and class.lowest_ceiling == min(class.ceiling, classes[parent].lowest_ceiling)
   } else {
-    id == 0 and class.depth == 0 and class.largest_packet == class.ceiling
+    id == 0 and class.depth == 0 and class.lowest_ceiling == class.ceiling
   }
 }
 
@@ -115,15 +115,15 @@ pub fn Plan.path(self, class: ClassId) -> ClassPath {
   claim every i in 1..result.ids.size { @classes[result.ids[i - 1]].parent == result.ids[i] }
 
   // A packet is too large for the class just if it's above one of these ceilings.
-  claim every id in result.ids { @classes[class].largest_packet <= @classes[id].ceiling }
-  claim any id in result.ids { @classes[class].largest_packet == @classes[id].ceiling }
+  claim every id in result.ids { @classes[class].lowest_ceiling <= @classes[id].ceiling }
+  claim any id in result.ids { @classes[class].lowest_ceiling == @classes[id].ceiling }
 
   var ids: List<ClassId> = [class], current = class
   while @classes[current].parent is some(parent) {
     invariant ids.size > 0 and ids[ids.size - 1] == current
     invariant every id in ids { current <= id <= class }
-    invariant @classes[class].largest_packet == @classes[current].largest_packet
-      or any id in ids { @classes[class].largest_packet == @classes[id].ceiling }
+    invariant @classes[class].lowest_ceiling == @classes[current].lowest_ceiling
+      or any id in ids { @classes[class].lowest_ceiling == @classes[id].ceiling }
     decreases current
 
     ids.push(parent)
@@ -291,7 +291,7 @@ fn class_of(node: Node, children: Children, above: Class?) -> Class {
     rate: row.rate,
     ceiling: row.ceiling,
     promised_to_children: Int(promised),
-    largest_packet: min(row.ceiling, above?.largest_packet else row.ceiling),
+    lowest_ceiling: min(row.ceiling, above?.lowest_ceiling else row.ceiling),
     queue_limit: row.queue else default_queue_limit,
     priority: row.priority else default_priority,
     weight: row.weight else default_weight,

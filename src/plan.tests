@@ -17,7 +17,7 @@ test "classes may come in any order, and are put in the tree's" {
   expect plan.classes.map(class => class.depth) == [0, 1, 2, 2, 1]
   expect plan.classes.map(class => class.is_leaf) == [false, false, true, true, true]
   expect plan.classes.map(class => class.promised_to_children) == [60, 50, 0, 0, 0]
-  expect plan.classes.map(class => class.largest_packet) == [100, 80, 80, 20, 50]
+  expect plan.classes.map(class => class.lowest_ceiling) == [100, 80, 80, 20, 50]
   expect plan.classes[2].queue_limit == 5 and plan.classes[3].queue_limit == 1000
   expect plan.find("voice") == 3 and plan.find("video") is none
   expect plan.path(3).ids == [3, 1, 0] and plan.path(0).ids == [0]

@@ -2,7 +2,7 @@
 // dues and tokens of its own, and learns just one thing from the run: which packet was sent next.
 // It cuts each packet as it arrives, and from then on takes each piece for a packet.
 import ./bucket { Bucket }
-import ./flows { piece_sizes }
+import ./flows { lowest_ceiling, piece_sizes }
 import ./history { Departure, Flag, History, Piece }
 import ./plan { ClassId, Plan }
 import ./trace { Packet, Trace }
@@ -64,7 +64,7 @@ pub fn Referee.new(plan: Plan, ports: [Trace], mtu: Int) -> Referee {
   }
 
   zeros = plan.classes.map(_ => 0)
-  tokens = plan.classes.map(class => class.rate + class.ceiling)
+  tokens = List.filled_by(plan.classes.size, id => plan.classes[id].rate + lowest_ceiling(plan, id))
   Referee {
     plan,
     ports: copy ports,
@@ -110,7 +110,7 @@ pub fn Referee.accounts_for_every_token(self, buckets: [Bucket]) -> Bool {
 
 fn Referee.ids(self) -> List<ClassId> { List.filled_by(@plan.classes.size, id => id) }
 
-fn Referee.capacity(self, id: ClassId) -> Int { @plan.classes[id].rate + @plan.classes[id].ceiling }
+fn Referee.capacity(self, id: ClassId) -> Int { @plan.classes[id].rate + lowest_ceiling(@plan, id) }
 
 // Each token goes to the nearest bucket that has room for it, from the class that earned it up.
 fn Referee.earn_one_tick(edit self) {
@@ -207,7 +207,7 @@ fn Referee.end_tick(edit self) {
   }
 
   for id in @ids().filter(class => @has_due(class)) {
-    short = min(max(@due(id) - @sent[id], 0), @plan.classes[id].ceiling)
+    short = min(max(@due(id) - @sent[id], 0), lowest_ceiling(@plan, id))
     @owed[id] = if @waiting_bytes(id) > 0 { short } else { 0 }
   }
 
@@ -433,9 +433,7 @@ fn Referee.settle_credit(edit self) {
 
 // Follows the three steps in NOTES.md, for a set of siblings with one priority.
 fn Referee.limit_credit(edit self, siblings: [ClassId]) {
-  ceilings =
-    siblings.filter_map(id => @plan.path(id).ids.map(up => @plan.classes[up].ceiling).min())
-  highest = ceilings.max() else panic("there's a sibling")
+  highest = siblings.map(id => lowest_ceiling(@plan, id)).max() else panic("there's a sibling")
   heaviest = siblings.map(id => @plan.classes[id].weight).max() else panic("there's a sibling")
   var mark = highest.ceil_div(heaviest)
   waiting = siblings.filter(id => @waiting_bytes(id) > 0).sorted_by(id => @lead(id))

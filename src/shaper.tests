@@ -1,8 +1,8 @@
 import ./bucket { Bucket }
 import ./flows {
   Burst, Bursts, ClassSeeds, SmallPositive, crowded_plan, crowded_traces, flow, full_link_plan,
-  generated_plan, generated_traces, lopsided_run, nested_plan, one_port_each, piece_sizes, plan_of,
-  ranked_plan_of, traces_of, with_raised_ceilings, with_ranks,
+  generated_plan, generated_traces, lopsided_run, lowest_ceiling, nested_plan, one_port_each,
+  piece_sizes, plan_of, ranked_plan_of, traces_of, with_raised_ceilings, with_ranks,
 }
 import ./referee { Referee }
 import ./report
@@ -275,7 +275,7 @@ test "the rules hold at every step, in any order of the ports" (
     ticks = tally.active_ticks() else continue
     first_fill = plan.classes
       .filter(below => plan.find(below.name) is some(below_id) and plan.path(below_id).ids.has(id))
-      .sum(below => below.rate + below.ceiling)
+      .sum(below => below.rate + below.lowest_ceiling)
     expect sent_bytes - tally.borrowed.values().sum() <= first_fill + class.rate * (ticks - 1)
     expect peak <= class.ceiling and sent_bytes <= peak * ticks
   }
@@ -333,9 +333,8 @@ test "a class that stays within its rate only starts to wait when some class is 
 // Returns the bytes sent, each sent packet's delay, and the tokens that each class paid.
 fn model_one_queue(plan: Plan, leaf: Size, packets: [Packet]) -> (Int, List<Int>, List<Int>) {
   classes = plan.classes
-  full = classes.map(class => class.rate + class.ceiling)
-  ceiling =
-    plan.path(leaf).ids.map(id => classes[id].ceiling).min() else panic("a path isn't empty")
+  full = List.filled_by(classes.size, id => classes[id].rate + lowest_ceiling(plan, id))
+  ceiling = lowest_ceiling(plan, leaf)
   var tokens = copy full, paid = classes.map(_ => 0), queue = List<Packet>(), delays = List<Int>()
   var tick = 0, sent_bytes = 0
   while not queue.is_empty() or packets.any(packet => packet.tick >= tick) {

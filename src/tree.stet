@@ -74,8 +74,9 @@ pub fn full_buckets(plan: Plan) -> List<Cell> {
     full = result[id].bucket
     full.rate == class.rate
       and full.ceiling == class.ceiling
+      and full.lowest_ceiling == class.lowest_ceiling
       and full.income == class.rate - class.promised_to_children
-      and full.tokens == full.capacity == class.rate + class.ceiling
+      and full.tokens == full.capacity == class.rate + class.lowest_ceiling
       and full.charged == 0
       and full.owed == 0
   }
@@ -85,7 +86,7 @@ pub fn full_buckets(plan: Plan) -> List<Cell> {
 
   proof plans.unpromised_rates_add_up(plan)
   plan.classes.map(class => Cell {
-    bucket: Bucket.new(class.rate, class.ceiling, class.promised_to_children),
+    bucket: Bucket.new(class.rate, class.ceiling, class.lowest_ceiling, class.promised_to_children),
   })
 }
 
