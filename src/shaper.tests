@@ -488,6 +488,30 @@ test "the work for a packet doesn't grow with the queues or the parents that com
   expect Buckets.get.calls.size <= 20 * tally.sent()
 }
 
+// Every class has a packet on every port, and the link only sends a few in each tick. It may run
+// out of tokens or of room, and the classes may have rates, parents, or priorities and weights.
+test "the work for a tick doesn't grow with the queues that wait through it" (seed: u16) {
+  var rng = random.new(seed)
+  (groups, own_rate, is_ranked) = (rng.below(3), rng.below(2), rng.chance(0.5))
+  var rows = "link,,100,{if rng.chance(0.5) { 100 } else { 1000 }},,,"
+  for i in 0..groups {
+    rows.add(" g{i},link,{rng.between(20, 50)},{rng.between(50, 100)},,,")
+  }
+
+  for i in 0..20 {
+    parent = if groups == 0 { "link" } else { "g{i % groups}" }
+    ranks = if is_ranked { "{rng.below(2)},{rng.between(1, 5)}" } else { "," }
+    rows.add(" c{i},{parent},{own_rate},50,,{ranks}")
+  }
+
+  plan = ranked_plan_of(rows)
+  ports =
+    List.filled_by(24, _ => List.filled_by(20, i => "0,c{i},{rng.between(10, 50)}\n").join(""))
+  tally = run(plan, traces_of(plan, ports), :in_turn)[0].tally
+  expect Buckets.get.calls.size
+    <= 20 * (plan.classes.size * recorded_ticks(plan).size + tally.sent())
+}
+
 // ## Priorities and weights
 
 fn shape_ranked(rows: Str, ports: [Text]) -> Map<Text, ClassResult> {
