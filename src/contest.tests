@@ -1,4 +1,5 @@
 import ./flows { flow, ranked_plan_of, traces_of }
+import ./fronts { Fronts }
 import ./pieces { no_mtu }
 import ./tree { Buckets }
 
@@ -18,7 +19,8 @@ fn senders(
   }
 
   with Buckets = edit cells {
-    for edit port in ports { port.admit_arrivals(plan, 0) }
+    var fronts = Fronts(plan)
+    for edit port in ports { port.admit_arrivals(plan, 0, edit fronts) }
     var contest = Contest(plan, phase, ports, edit rng), credits = Credits(plan), sent = List<Int>()
     for _ in 0..rounds {
       round = contest.next_round(plan, credits, ports) else panic("they can send")

@@ -3,6 +3,7 @@
 // A queue hands out its packets a piece at a time, and the other modules take each for a packet.
 import random
 import ./bucket { Bucket, PacketSize }
+import ./fronts { Fronts }
 import ./pieces
 import ./plan { Class, ClassId, ClassPath, Plan }
 import ./tally { Tally }
@@ -76,11 +77,13 @@ pub type Egress {
   arrived: Size = 0,  // How many of the trace's packets have arrived.
   queues: Map<ClassId, Queue> = Map(),
   backlogged: List<ClassId> = [],    // The queues that aren't empty.
-  too_large: List<Packet> = [],      // Each packet's smallest piece dropped for size in this tick.
   lineup: List<Turn> = [],           // Those that are still in this round. The last one goes next.
   finished: List<Contender> = [],    // Those that have had their turn, and may have more to send.
   departures: List<Departure> = [],  // Those of this round's nominees.
   rng: random.Rng,
+
+  // Each packet's smallest piece that was dropped for its size in this tick.
+  pub readonly too_large: List<Packet> = [],
 }
   claim every class, queue in @queues { queue.path.ids[0] == class }
   claim every class, queue in @queues { queue.packets.is_empty() or @backlogged.has(class) }
@@ -112,7 +115,7 @@ pub fn Egress.has_backlog(self) -> Bool {
 pub fn Egress.next_arrival(self) -> Int? { @trace.packets.get(@arrived)?.tick }
 
 // Queues or drops the pieces of each packet that arrives in this tick.
-pub fn Egress.admit_arrivals(edit self, plan: Plan, tick: Int) {
+pub fn Egress.admit_arrivals(edit self, plan: Plan, tick: Int, edit fronts: Fronts) {
   @too_large.clear()
   while @trace.packets.get(@arrived) is some(packet) and packet.tick == tick {
     @arrived += 1
@@ -124,7 +127,10 @@ pub fn Egress.admit_arrivals(edit self, plan: Plan, tick: Int) {
     was_empty = queue.packets.is_empty()
     too_large = queue.admit(packet, plan.classes[packet.class])
     if too_large is some(size) { @too_large.push(Packet { ..packet, size }) }
-    if was_empty and not queue.packets.is_empty() { @backlogged.push(packet.class) }
+    if was_empty and not queue.packets.is_empty() {
+      @backlogged.push(packet.class)
+      fronts.set(packet.class, @number, queue.first_size())
+    }
   }
 }
 
@@ -309,22 +315,6 @@ proof fn front_goes_first(packets: [Queued], mtu: PacketSize) {
   require packets.size > 0
   claim pieces_of(packets, mtu)
     == pieces.cut(packets[0].rest.size, mtu) + pieces_of(packets[1..], mtu)
-}
-
-// Marks each class that has a packet in its queue, and those of its ancestors that have a due.
-pub fn Egress.mark_waiting(self, plan: Plan, edit is_waiting: [Bool]) {
-  for leaf in @backlogged {
-    var class = leaf
-    while not is_waiting[class] and plan.has_due(class) {
-      is_waiting[class] = true
-      class = plan.classes[class].parent else break
-    }
-  }
-}
-
-// Returns the piece at the front of each queue, and those that this tick dropped for their size.
-pub fn Egress.unsent(self) -> List<Packet> {
-  @backlogged.map(class => @queues[class].first_piece()) + @too_large
 }
 
 // Adds each queue's tally to its class's.

@@ -1,11 +1,12 @@
 // Works out how long packets will wait for tokens, so that the ticks until then can be skipped.
 import ./bucket { Bucket, PacketSize }
-import ./plan { ClassId, Plan }
+import ./fronts { Fronts }
+import ./plan { Plan }
 import ./tree { Buckets }
 
-// Returns in how many ticks one of the `unsent` packets can first be sent, if nothing else is sent
+// Returns in how many ticks a waiting packet can first be sent, if nothing else is sent
 // meanwhile, or `limit` if that's sooner.
-pub fn ticks_until_sendable(plan: Plan, unsent: Map<ClassId, PacketSize>, limit: Int) -> Int {
+pub fn ticks_until_sendable(plan: Plan, fronts: Fronts, limit: Int) -> Int {
   require limit >= 1
   claim 1 <= result <= limit
   claim never uses Buckets.set
@@ -15,17 +16,18 @@ pub fn ticks_until_sendable(plan: Plan, unsent: Map<ClassId, PacketSize>, limit:
   // Buckets only fill up while nothing is sent, so a packet that can go in one tick can in all the
   // later ones. Most waits are short, so this finds a near bound before it halves the range.
   var bound = 1
-  while bound < limit and not can_any_go(plan, buckets, unsent, bound) {
+  while bound < limit and not can_any_go(plan, buckets, fronts, bound) {
     bound += min(bound, limit - bound)
   }
 
-  1 + (bound - 1).partition_point(skipped => not can_any_go(plan, buckets, unsent, skipped + 1))
+  1 + (bound - 1).partition_point(skipped => not can_any_go(plan, buckets, fronts, skipped + 1))
 }
 
-// Says whether one of the packets could be sent in the tick that's `elapsed` ticks from now.
-fn can_any_go(plan: Plan, now: [Bucket], unsent: Map<ClassId, PacketSize>, elapsed: Int) -> Bool {
+// Says whether a waiting packet could be sent in the tick that's `elapsed` ticks from now.
+fn can_any_go(plan: Plan, now: [Bucket], fronts: Fronts, elapsed: Int) -> Bool {
   later = refilled(plan, copy now, elapsed)
-  unsent.any((class, size) => {
+  fronts.waiting().any(class => {
+    size = fronts.smallest(class) else panic("it's waiting")
     path = plan.path(class).ids.map(id => later[id])
     bucket.can_send(path, size, path.size)
   })

@@ -4,14 +4,15 @@ import tasks
 import ./bucket { PacketSize }
 import ./contest { Contest }
 import ./credit { Credits }
-import ./egress { Departure, Egress, Phase, Turn }
+import ./egress { Contender, Departure, Egress, Phase, Turn }
 import ./forecast
+import ./fronts { Fronts }
 import ./pieces { no_mtu }
 import ./plan { ClassId, Plan }
 import ./starvation { Starvation }
 import ./tally { Tally }
 import ./trace { Trace }
-import ./tree { Buckets }
+import ./tree { Buckets, PathReader }
 
 // What became of one class's traffic, including its descendants'. Only a leaf can starve.
 pub data ClassResult {
@@ -48,17 +49,19 @@ fn drain(plan: Plan, take traces: List<Trace>, mode: Mode, mtu: PacketSize) -> L
   for trace in take traces { ports.push(Egress(trace, ports.size, mtu)) }
   phases = phases_of(plan)
   var starvation = List.filled(plan.classes.size, Starvation())
+  var fronts = Fronts(plan), is_waiting = waiting_classes(plan, fronts)
   var credits = Credits(plan), rng = random.new(1), last_tick = -1
   while not ports.all(port => port.is_done()) {
-    tick = next_tick(plan, ports, last_tick)
-    tree.start_tick(plan, tick - last_tick, waiting_classes(plan, ports))
-    for edit port in ports { port.admit_arrivals(plan, tick) }
+    tick = next_tick(plan, ports, fronts, last_tick)
+    tree.start_tick(plan, tick - last_tick, is_waiting)
+    for edit port in ports { port.admit_arrivals(plan, tick, edit fronts) }
     for phase in phases {
-      drain_phase(plan, edit ports, edit credits, phase, tick, mode, edit rng)
+      drain_phase(plan, edit ports, edit fronts, edit credits, phase, tick, mode, edit rng)
     }
 
-    if plan.is_ranked { credits.end_tick(waiting_classes(plan, ports)) }
-    for class, size in smallest_unsent(ports) { starvation[class].observe(plan, class, size, tick) }
+    is_waiting = waiting_classes(plan, fronts)
+    if plan.is_ranked { credits.end_tick(is_waiting) }
+    observe_starvation(plan, ports, fronts, edit starvation, tick)
     last_tick = tick
   }
 
@@ -67,14 +70,14 @@ fn drain(plan: Plan, take traces: List<Trace>, mode: Mode, mtu: PacketSize) -> L
 
 // Skips the ticks in which no packet arrives or can be sent. No class is flagged in those, as every
 // ceiling has room, so a packet that an ancestor could pay for would go.
-fn next_tick(plan: Plan, ports: [Egress], last_tick: Int) -> Int {
+fn next_tick(plan: Plan, ports: [Egress], fronts: Fronts, last_tick: Int) -> Int {
   arrival = ports.filter_map(port => port.next_arrival()).min()
   if not ports.any(port => port.has_backlog()) { return arrival else panic("a port isn't done") }
 
   // On a busy link, a forecast would only add to the cost of each tick.
   if Buckets.get(0).sent_this_tick > 0 { return last_tick + 1 }
   limit = (arrival else Int.max_value()) - last_tick
-  last_tick + forecast.ticks_until_sendable(plan, smallest_unsent(ports), limit)
+  last_tick + forecast.ticks_until_sendable(plan, fronts, limit)
 }
 
 // The order keeps a burst or a borrower from using up an ancestor's ceiling that another class's
@@ -91,6 +94,7 @@ fn phases_of(plan: Plan) -> List<Phase> {
 fn drain_phase(
   plan: Plan,
   edit ports: [Egress],
+  edit fronts: Fronts,
   edit credits: Credits,
   phase: Phase,
   tick: Int,
@@ -110,6 +114,11 @@ fn drain_phase(
     }
 
     put_back_in_order(edit ports, count)
+    for turn in round.turns {
+      Contender { class, port, .. } = turn.contender
+      fronts.set(class, port, ports[port].first_size(class))
+    }
+
     contest.end_round(plan, edit credits, round, departures, ports)
   }
 
@@ -158,22 +167,46 @@ fn put_back_in_order(edit ports: [Egress], count: Size) {
 }
 
 // Says for each class whether it has a due, and a packet in a queue at or beneath it on any port.
-fn waiting_classes(plan: Plan, ports: [Egress]) -> List<Bool> {
+fn waiting_classes(plan: Plan, fronts: Fronts) -> List<Bool> {
   var is_waiting = List.filled(plan.classes.size, false)
-  for port in ports { port.mark_waiting(plan, edit is_waiting) }
+  for leaf in fronts.waiting() {
+    var class = leaf
+    while not is_waiting[class] and plan.has_due(class) {
+      is_waiting[class] = true
+      class = plan.classes[class].parent else break
+    }
+  }
+
   is_waiting
 }
 
-fn smallest_unsent(ports: [Egress]) -> Map<ClassId, PacketSize> {
-  var sizes = Map<ClassId, PacketSize>()
+// Judges each class by its smallest packet that's first in a queue, or was dropped for its size.
+fn observe_starvation(
+  plan: Plan,
+  ports: [Egress],
+  fronts: Fronts,
+  edit starvation: [Starvation],
+  tick: Int,
+) {
+  // A packet that's in a queue is smaller than any that was too large for it.
+  var dropped = Map<ClassId, PacketSize>()
   for port in ports {
-    for packet in port.unsent() {
-      edit smallest = sizes.get_or_insert(packet.class, packet.size)
+    for packet in port.too_large {
+      if fronts.smallest(packet.class) is not none { continue }
+      edit smallest = dropped.get_or_insert(packet.class, packet.size)
       smallest = min(smallest, packet.size)
     }
   }
 
-  sizes
+  // No ancestor can pay for a packet that the root has no room for.
+  room = Buckets.get(0).room()
+  var path = PathReader()
+  for class in fronts.waiting() + dropped.keys() {
+    size = fronts.smallest(class) else dropped[class]
+    if size > room { continue }
+    path.move_to(plan, class)
+    starvation[class].observe(path, size, tick)
+  }
 }
 
 fn results(

@@ -1,7 +1,7 @@
 // Finds the classes that starved while an ancestor had tokens to spare.
 import ./bucket { Bucket, PacketSize }
-import ./plan { ClassId, Plan }
-import ./tree
+import ./plan { ClassId }
+import ./tree { PathReader }
 
 // `lender` could have paid for a packet, but the ceiling of `blocker`, below it, was in the way.
 pub data Cause { lender: ClassId, blocker: ClassId }
@@ -15,11 +15,9 @@ pub fn Starvation.new() -> Starvation { Starvation {} }
 
 // Call this at the end of a tick, with the smallest packet that the class had ready and didn't
 // send.
-pub fn Starvation.observe(edit self, plan: Plan, class: ClassId, unsent: PacketSize, tick: Int) {
-  path = plan.path(class)
-  buckets = tree.snapshot(path)
-  lender = find_lender(buckets, unsent) else return
-  for blocker in find_blockers(buckets, unsent) {
+pub fn Starvation.observe(edit self, path: PathReader, unsent: PacketSize, tick: Int) {
+  lender = find_lender(path.buckets, unsent) else return
+  for blocker in find_blockers(path.buckets, unsent) {
     cause = Cause { lender: path.ids[lender], blocker: path.ids[blocker] }
     @by_cause.get_or_insert(cause, Starved { ticks: 0, first_tick: tick }).ticks += 1
   }

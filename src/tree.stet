@@ -204,6 +204,26 @@ pub fn snapshot(path: ClassPath) -> List<Bucket> {
   atomic Buckets[..ids] { read_buckets(ids) }
 }
 
+// Reads the paths of many classes, at a moment when nothing is being sent. Moving to a sibling only
+// reads one bucket.
+pub type PathReader {
+  pub readonly ids: List<ClassId> = [],
+  pub readonly buckets: List<Bucket> = [],
+}
+
+pub fn PathReader.new() -> PathReader { PathReader {} }
+
+pub fn PathReader.move_to(edit self, plan: Plan, class: ClassId) {
+  if @ids.size > 1 and plan.classes[class].parent == @ids[1] {
+    @ids[0] = class
+    @buckets[0] = Buckets.get(class)
+  } else {
+    path = plan.path(class)
+    @buckets = snapshot(path)
+    @ids = path.ids
+  }
+}
+
 // The compiler only sees that an `atomic` block holds each of `ids` if these two are inline, and
 // their caller has a local name for the list. Otherwise it searches the list for every bucket,
 // which makes a very deep tree several times slower.
