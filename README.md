@@ -116,31 +116,32 @@ The run goes on until every queue is empty. The command above prints:
 
     Throughput, in bytes
     class        rate  ceiling  mean/tick  peak/tick    sent  borrowed
-    link        12500    12500    10328.6      12300  144600         0
-      office     5000     6000     5828.6       6000   81600         0
+    link        12500    12500     9640.0      12300  144600         0
+      office     5000     6000     5440.0       6000   81600         0
         voice    1000     1000      400.0        400    4800         0
-        web      4000     6000     4628.6       5400   64800      3300
-        backup      0     3000      857.1       3000   12000      9000
+        web      4000     6000     4984.6       5400   64800      7000
+        backup      0     3000      800.0       3000   12000      9000
       guest      1500     9000     5250.0       6500   63000     36000
 
     Borrowing
     class   from    bytes
-    web     office   3300
+    web     office   7000
     backup  office   9000
     guest   link    36000
 
     Packets, and their queue delays in ticks
     class       offered  sent  drop:full  drop:size  mean  median  p99  max
-    link            134   130          4          0   0.7       0   11   12
-      office         80    80          0          0   1.2       0   12   12
+    link            134   130          4          0   0.8       0   13   13
+      office         80    80          0          0   1.2       0   13   13
         voice        24    24          0          0   0.0       0    0    0
-        web          48    48          0          0   0.7       0    3    3
-        backup        8     8          0          0   7.6       8   12   12
+        web          48    48          0          0   0.6       0    2    2
+        backup        8     8          0          0   8.6      12   13   13
       guest          54    50          4          0   0.0       0    1    1
 
     Starved while an ancestor had tokens to spare
     class   spare at  held by ceiling of  ticks  first tick
-    backup  link      office                  5           0
+    web     link      office                  2           0
+    backup  link      office                  8           2
 
 - A parent's figures include its descendants'. What it borrowed is what they got from above it.
 - `mean/tick` is taken from the class's first arrival to its last departure.

@@ -2,27 +2,42 @@
 import random
 import sorted { SortedMap }
 import ./credit { Credits }
+import ./draw { Drawn, Opening, SentBytes }
 import ./egress { Contender, Departure, Egress, Phase, Turn }
+import ./fronts { Fronts }
 import ./holds { Holds }
-import ./plan { Plan }
+import ./plan { ClassId, Plan }
 import ./sources { Sources }
 
 // It holds the contenders of all the ports, between their turns.
 pub type Contest {
   phase: Phase,
-  first_turns: List<Turn>,  // This is empty after the first round.
+  first_openings: List<Opening>,  // This is empty after the first round.
+  undrawn: List<ClassId> = [],  // The classes that may still have a queue that has sent nothing.
+  draw_size: Size = 4,  // For each port. It doubles as needed, so that a busy phase has few draws.
   by_sent_bytes: SortedMap<Int, List<Contender>> = SortedMap(),
+  sent: SentBytes,
   holds: Holds,
   sources: Sources?,  // Only a plan with priorities or weights has these.
+  rng: random.Rng,
 }
 
 // Each queue that has a turn may send until its total for the phase would go above `quota`.
 pub data Round { turns: List<Turn>, quota: Int }
 
-pub fn Contest.new(plan: Plan, phase: Phase, ports: [Egress], edit rng: random.Rng) -> Contest {
-  first_turns = ports.flat_map(port => port.first_turns(phase))
-  sources = if plan.is_ranked { Sources(phase, first_turns, rng.next()) } else { none }
-  Contest { phase, holds: Holds(plan, first_turns), sources, first_turns }
+// `waiting` includes each class that has a packet.
+pub fn Contest.new(
+  plan: Plan,
+  fronts: Fronts,
+  phase: Phase,
+  waiting: [ClassId],
+  edit rng: random.Rng,
+) -> Contest {
+  sent = SentBytes()
+  first_openings = draw.find_openings(plan, fronts, phase, waiting, sent)
+  holds = Holds(plan, first_openings)
+  sources = if plan.is_ranked { Sources(phase, rng.next()) } else { none }
+  Contest { phase, first_openings, sent, holds, sources, rng: random.new(rng.next()) }
 }
 
 // Returns none if no queue can send any more in this phase. A queue that can't send is out for
@@ -30,13 +45,24 @@ pub fn Contest.new(plan: Plan, phase: Phase, ports: [Egress], edit rng: random.R
 //
 // A round is for the queues that have sent the least, and lets them get ahead by the largest of
 // their packets. With mixed sizes there are many small rounds, so one mustn't visit every queue.
-pub fn Contest.next_round(edit self, plan: Plan, credits: Credits, ports: [Egress]) -> Round? {
-  var turns = replace(edit @first_turns, [])
-  loop {
-    turns.retain(turn => not @holds.hold(turn, ports))
-    if edit @sources is some(sources) {
-      turns.retain(turn => not sources.take_over(plan, credits, turn, ports))
+pub fn Contest.next_round(
+  edit self,
+  plan: Plan,
+  credits: Credits,
+  fronts: Fronts,
+  ports: [Egress],
+) -> Round? {
+  var openings = replace(edit @first_openings, [])
+  openings.append(draw.find_openings(plan, fronts, @phase, replace(edit @undrawn, []), @sent))
+  openings.retain(opening => {
+    not @holds.hold(plan, fronts, opening.due(), :undrawn(opening.class))
+      and not @leave_to_source(plan, credits, fronts, opening.source(), ports)
+  })
 
+  drawn = @draw_from(openings, fronts, ports.size)
+  var turns = drawn.turns
+  loop {
+    if edit @sources is some(sources) {
       // A nominee joins the queues that have sent the same, or goes first if it has sent less.
       below_next = @by_sent_bytes.first().map(next => next.key - 1)
       limit = turns.first()?.contender.sent_bytes else below_next
@@ -44,12 +70,38 @@ pub fn Contest.next_round(edit self, plan: Plan, credits: Credits, ports: [Egres
     }
 
     if turns.map(turn => turn.contender.sent_bytes + turn.first_size).max() is some(quota) {
-      return Round { turns, quota }
+      return Round { turns, quota: max(quota, drawn.largest) }
     }
 
     least = try @by_sent_bytes.pop_first()
     turns = least.value.filter_map(queue => ports[queue.port].turn_for(queue, @phase))
+    turns.retain(turn => {
+      not @holds.hold(plan, fronts, turn.due(), :queue(turn.contender))
+        and not @leave_to_source(plan, credits, fronts, turn.source(), ports)
+    })
   }
+}
+
+// Returns true if there's a source, which then decides when the queues beneath it send.
+fn Contest.leave_to_source(
+  edit self,
+  plan: Plan,
+  credits: Credits,
+  fronts: Fronts,
+  source: ClassId?,
+  ports: [Egress],
+) -> Bool {
+  edit sources = @sources else return false
+  sources.take_over(plan, credits, fronts, @sent, source else return false, ports)
+  true
+}
+
+fn Contest.draw_from(edit self, openings: [Opening], fronts: Fronts, port_count: Size) -> Drawn {
+  if openings.is_empty() { return Drawn { turns: [], largest: 0 } }
+  @undrawn = openings.map(opening => opening.class)
+  drawn = draw.draw(openings, fronts, @sent, port_count, @draw_size, edit @rng)
+  if drawn.turns.size >= @draw_size { @draw_size *= 2 }
+  drawn
 }
 
 // A queue that was held keeps its count of bytes, so it catches up once it's released.
@@ -57,24 +109,30 @@ pub fn Contest.end_round(
   edit self,
   plan: Plan,
   edit credits: Credits,
+  fronts: Fronts,
   round: Round,
   departures: [Departure],
   ports: [Egress],
 ) {
-  var contenders = @holds.release(plan, round.turns, ports)
-  if edit @sources is some(sources) {
-    contenders.append(sources.end_round(plan, edit credits, round.turns, departures, ports))
+  for held in @holds.release(plan, fronts, round.turns) {
+    match held {
+      :queue(contender) => @enter(contender)
+      :undrawn(class) => @undrawn.push(class)
+    }
   }
 
-  for contender in contenders { @wait(contender) }
+  for departure in departures { @sent.note(departure.contender()) }
+  edit sources = @sources else return
+  freed = sources.end_round(plan, edit credits, fronts, @sent, round.turns, departures, ports)
+  for contender in freed {
+    @by_sent_bytes.get_or_insert(contender.sent_bytes, []).push(contender)
+  }
 }
 
-// Takes back a queue that has had its turn.
+// Takes back a queue that has had its turn. If it sent nothing, its class is still among the
+// undrawn.
 pub fn Contest.enter(edit self, contender: Contender) {
-  if edit @sources is some(sources) { sources.note(contender) }
-  @wait(contender)
-}
-
-fn Contest.wait(edit self, contender: Contender) {
+  if contender.sent_bytes == 0 { return }
+  @sent.note(contender)
   @by_sent_bytes.get_or_insert(contender.sent_bytes, []).push(contender)
 }

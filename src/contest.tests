@@ -1,5 +1,4 @@
 import ./flows { flow, ranked_plan_of, traces_of }
-import ./fronts { Fronts }
 import ./pieces { no_mtu }
 import ./tree { Buckets }
 
@@ -21,9 +20,10 @@ fn senders(
   with Buckets = edit cells {
     var fronts = Fronts(plan)
     for edit port in ports { port.admit_arrivals(plan, 0, edit fronts) }
-    var contest = Contest(plan, phase, ports, edit rng), credits = Credits(plan), sent = List<Int>()
+    var contest = Contest(plan, fronts, phase, fronts.waiting(), edit rng)
+    var credits = Credits(plan), sent = List<Int>()
     for _ in 0..rounds {
-      round = contest.next_round(plan, credits, ports) else panic("they can send")
+      round = contest.next_round(plan, credits, fronts, ports) else panic("they can send")
       var departures = List<Departure>()
       for turn in round.turns { ports[turn.contender.port].line_up(turn) }
       for port in order {
@@ -32,7 +32,7 @@ fn senders(
         departures.append(ports[port].take_departures())
       }
 
-      contest.end_round(plan, edit credits, round, departures, ports)
+      contest.end_round(plan, edit credits, fronts, round, departures, ports)
     }
 
     sent

@@ -76,7 +76,7 @@ pub type Egress {
   mtu: PacketSize,
   arrived: Size = 0,  // How many of the trace's packets have arrived.
   queues: Map<ClassId, Queue> = Map(),
-  backlogged: List<ClassId> = [],    // The queues that aren't empty.
+  backlog: Int = 0,                  // The pieces in all its queues.
   lineup: List<Turn> = [],           // Those that are still in this round. The last one goes next.
   finished: List<Contender> = [],    // Those that have had their turn, and may have more to send.
   departures: List<Departure> = [],  // Those of this round's nominees.
@@ -86,7 +86,7 @@ pub type Egress {
   pub readonly too_large: List<Packet> = [],
 }
   claim every class, queue in @queues { queue.path.ids[0] == class }
-  claim every class, queue in @queues { queue.packets.is_empty() or @backlogged.has(class) }
+  claim @backlog == @queues.values().sum(queue => queue.places_taken)
 
   // Each packet that has arrived is counted once, as sent, dropped or still waiting.
   claim @arrived <= @trace.packets.size
@@ -108,7 +108,7 @@ pub fn Egress.is_done(self) -> Bool {
 pub fn Egress.has_backlog(self) -> Bool {
   claim if any _, queue in @queues { not queue.packets.is_empty() } { result }
 
-  not @backlogged.is_empty()
+  @backlog > 0
 }
 
 // Returns the tick of the first packet that hasn't arrived yet.
@@ -124,13 +124,11 @@ pub fn Egress.admit_arrivals(edit self, plan: Plan, tick: Int, edit fronts: Fron
       mtu: @mtu,
     })
 
-    was_empty = queue.packets.is_empty()
+    places_before = queue.places_taken
     too_large = queue.admit(packet, plan.classes[packet.class])
+    @backlog += queue.places_taken - places_before
     if too_large is some(size) { @too_large.push(Packet { ..packet, size }) }
-    if was_empty and not queue.packets.is_empty() {
-      @backlogged.push(packet.class)
-      fronts.set(packet.class, @number, queue.first_size())
-    }
+    if places_before == 0 { fronts.set(packet.class, @number, queue.first_size()) }
   }
 }
 
@@ -177,43 +175,29 @@ fn Queue.first_size(self) -> PacketSize? {
   if @packets.is_empty() { none } else { @first_piece().size }
 }
 
-// Returns a turn for each queue that can send as the phase begins.
-pub fn Egress.first_turns(self, phase: Phase) -> List<Turn> {
-  // On a full link this rules out most queues, and it's much quicker than reading a whole path.
-  room = Buckets.get(0).room()
-  @backlogged.filter_map(class => {
-    queue = @queues[class]
-    if queue.first_piece().size > room { return none }
-    queue.turn_for(Contender { port: @number, class }, phase)
-  })
-}
-
 // Returns none if the queue has no first packet that could be sent in this phase.
 pub fn Egress.turn_for(self, contender: Contender, phase: Phase) -> Turn? {
-  @queues[contender.class].turn_for(contender, phase)
+  queue = @queues[contender.class]
+  first_size = try queue.first_size()
+  terms = try phase.terms_for(tree.snapshot(queue.path), first_size)
+  Turn { contender, terms, first_size, top_payer: queue.path.ids[terms.payers - 1] }
 }
 
 pub fn Egress.first_size(self, class: ClassId) -> PacketSize? { @queues[class].first_size() }
 
-fn Queue.turn_for(self, contender: Contender, phase: Phase) -> Turn? {
-  first_size = try @first_size()
-  terms = try terms_in(phase, @path, first_size)
-  Turn { contender, terms, first_size, top_payer: @path.ids[terms.payers - 1] }
-}
-
 // Returns none if the packet would be refused, or its class has no ancestor at the phase's depth.
-fn terms_in(phase: Phase, path: ClassPath, size: PacketSize) -> Terms? {
-  payers = match phase {
+pub fn Phase.terms_for(self, path: [Bucket], size: PacketSize) -> Terms? {
+  payers = match self {
     :guaranteed => {
-      at = try tree.nearest_due(tree.snapshot(path), size)
+      at = try tree.nearest_due(path, size)
       return Terms { payers: at + 1, within_due: true }
     }
     :saved => 1
-    :borrowing(depth) if depth < path.ids.size - 1 => path.ids.size - depth
+    :borrowing(depth) if depth < path.size - 1 => path.size - depth
     :borrowing(_) => return none
   }
 
-  if bucket.can_send(tree.snapshot(path), size, payers) { Terms { payers } } else { none }
+  if bucket.can_send(path, size, payers) { Terms { payers } } else { none }
 }
 
 pub fn Egress.line_up(edit self, turn: Turn) { @lineup.push(turn) }
@@ -235,12 +219,14 @@ pub fn Egress.send_next(edit self, quota: Int, tick: Int) -> Bool {
       before = tree.snapshot(queue.path)
       if before[turn.terms.payers - 1].sent_this_tick != source_sent { continue }
       paid = queue.send_first(turn.terms, tick) else continue
+      @backlog -= 1
       @departures.push(Departure { turn, before, paid })
       return true
     }
 
     sent_bytes = turn.contender.sent_bytes + size
     if sent_bytes <= quota and queue.send_first(turn.terms, tick) is not none {
+      @backlog -= 1
       @lineup.push(Turn { ..turn, contender: Contender { ..turn.contender, sent_bytes } })
       return true
     }
@@ -256,10 +242,6 @@ pub fn Egress.send_next(edit self, quota: Int, tick: Int) -> Bool {
 pub fn Egress.end_round(edit self) -> List<Contender> { replace(edit @finished, []) }
 
 pub fn Egress.take_departures(edit self) -> List<Departure> { replace(edit @departures, []) }
-
-pub fn Egress.end_phase(edit self) {
-  @backlogged.retain(class => not @queues[class].packets.is_empty())
-}
 
 // Returns the tokens that each class of the path paid for the piece at the front, or none if the
 // tree refuses it.

@@ -26,11 +26,13 @@ pub fn ticks_until_sendable(plan: Plan, fronts: Fronts, limit: Int) -> Int {
 // Says whether a waiting packet could be sent in the tick that's `elapsed` ticks from now.
 fn can_any_go(plan: Plan, now: [Bucket], fronts: Fronts, elapsed: Int) -> Bool {
   later = refilled(plan, copy now, elapsed)
-  fronts.waiting().any(class => {
-    size = fronts.smallest(class) else panic("it's waiting")
-    path = plan.path(class).ids.map(id => later[id])
-    bucket.can_send(path, size, path.size)
-  })
+  var tokens = List<Int>()  // Those of each class and its ancestors.
+  for id, class in plan.classes {
+    tokens.push(later[id].tokens + (class.parent.map(parent => tokens[parent]) else 0))
+  }
+
+  // Every ceiling has room for a packet that's in a queue.
+  fronts.waiting().any(class => fronts.smallest(class) is some(size) and size <= tokens[class])
 }
 
 // Gives copies of the buckets the tokens that `tree.start_tick` would give them.

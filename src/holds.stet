@@ -3,24 +3,31 @@
 // A queue's nearest due only moves up during a tick, since a packet that passes over a due leaves
 // it with no room or no tokens. So once a parent's due may be used, it may for the rest of the
 // tick.
-import ./egress { Contender, Egress, Turn }
+import sorted { SortedSet }
+import ./draw { Opening }
+import ./egress { Contender, Turn }
+import ./fronts { Fronts }
 import ./plan { ClassId, Plan }
-import ./tree { Buckets }
+import ./tree { Buckets, PathReader }
+
+pub type Held =
+  | queue(Contender)
+  | undrawn(ClassId)  // All of the class's queues that have sent nothing in the phase.
 
 pub type Holds {
-  // For each parent, the queues that may still have a packet for a descendant's due.
-  deeper: Map<ClassId, List<Contender>> = Map(),
-  held: Map<ClassId, List<Contender>> = Map(),  // By the parent whose due they're waiting for.
-  largest_awaited: Int = 0,  // The largest packet that any queue has had to wait for.
+  // For each parent, the classes that may still have a packet for a descendant's due.
+  deeper: Map<ClassId, List<ClassId>> = Map(),
+  held: Map<ClassId, List<Held>> = Map(),  // By the parent whose due they're waiting for.
+  largest_awaited: Int = 0,                // The largest packet that any queue has had to wait for.
 }
 
-// `turns` are those of all the queues that can send as the phase begins.
-pub fn Holds.new(plan: Plan, turns: [Turn]) -> Holds {
+// `openings` are those of all the classes that can send as the phase begins.
+pub fn Holds.new(plan: Plan, openings: [Opening]) -> Holds {
   var holds = Holds {}
-  for turn in turns {
-    var class = turn.due() else continue
+  for opening in openings {
+    var class = opening.due() else continue
     while plan.classes[class].parent is some(parent) and plan.has_due(parent) {
-      holds.deeper.get_or_insert(parent, []).push(turn.contender)
+      holds.deeper.get_or_insert(parent, []).push(opening.class)
       class = parent
     }
   }
@@ -28,20 +35,20 @@ pub fn Holds.new(plan: Plan, turns: [Turn]) -> Holds {
   holds
 }
 
-// Returns true, and keeps the contender, if its turn has to wait for a deeper due.
-pub fn Holds.hold(edit self, turn: Turn, ports: [Egress]) -> Bool {
-  due = turn.due() else return false
-  if not @held.has(due) and not @has_deeper_packet(due, ports) { return false }
-  @held.get_or_insert(due, []).push(turn.contender)
+// Returns true, and keeps it, if it has to wait for a deeper due than this one.
+pub fn Holds.hold(edit self, plan: Plan, fronts: Fronts, due: ClassId?, held: Held) -> Bool {
+  parent = due else return false
+  if not @held.has(parent) and not @has_deeper_packet(plan, fronts, parent) { return false }
+  @held.get_or_insert(parent, []).push(held)
   true
 }
 
-// Returns the contenders that needn't wait any more, after a round of these turns.
-pub fn Holds.release(edit self, plan: Plan, turns: [Turn], ports: [Egress]) -> List<Contender> {
-  var released = List<Contender>()
+// Returns those that needn't wait any more, after a round of these turns.
+pub fn Holds.release(edit self, plan: Plan, fronts: Fronts, turns: [Turn]) -> List<Held> {
+  var released = List<Held>()
   if @held.is_empty() { return released }
-  for parent in @affected_by(plan, turns) {
-    if not @has_deeper_packet(parent, ports) {
+  for parent in @affected_by(plan, turns).iter() {
+    if not @has_deeper_packet(plan, fronts, parent) {
       released.append(@held.swap_remove(parent) else panic("it's held"))
     }
   }
@@ -51,15 +58,16 @@ pub fn Holds.release(edit self, plan: Plan, turns: [Turn], ports: [Egress]) -> L
 
 // Returns the parents whose holds a round may have ended, as looking at all of them after every
 // round would be too slow. An awaited packet is only stopped by what's sent beneath its parent, or
-// by a higher ceiling that runs out of room.
-fn Holds.affected_by(self, plan: Plan, turns: [Turn]) -> Set<ClassId> {
-  var charged = Set<ClassId>(), affected = Set<ClassId>()
+// by a higher ceiling that runs out of room. They're sorted so that a ceiling which can't bind has
+// no say in their order, and so in the lots.
+fn Holds.affected_by(self, plan: Plan, turns: [Turn]) -> SortedSet<ClassId> {
+  var charged = Set<ClassId>(), affected = SortedSet<ClassId>()
   for turn in turns { charged.extend(plan.path(turn.contender.class).ids) }
   for class in charged {
     is_nearly_full = Buckets.get(class).room() < @largest_awaited
     last = if is_nearly_full { plan.last_descendant(class) } else { class }
     for id in class..=last {
-      if @held.has(id) { affected.add(id) }
+      if @held.has(id) { _ = affected.add(id) }
     }
   }
 
@@ -67,18 +75,21 @@ fn Holds.affected_by(self, plan: Plan, turns: [Turn]) -> Set<ClassId> {
 }
 
 // Says whether some packet could go on the due of one of the parent's descendants.
-fn Holds.has_deeper_packet(edit self, parent: ClassId, ports: [Egress]) -> Bool {
-  edit queues = @deeper.get(parent) else return false
-  while queues.last() is some(queue) {
+fn Holds.has_deeper_packet(edit self, plan: Plan, fronts: Fronts, parent: ClassId) -> Bool {
+  edit classes = @deeper.get(parent) else return false
+  var path = PathReader()
+  while classes.last() is some(class) {
+    path.move_to(plan, class)
+
     // Of two classes on one path, the deeper has the higher id.
-    if ports[queue.port].turn_for(queue, :guaranteed) is some(turn)
-        and turn.due() is some(due)
-        and due > parent {
-      @largest_awaited = max(@largest_awaited, turn.first_size)
+    if fronts.smallest(class) is some(size)
+        and tree.nearest_due(path.buckets, size) is some(at)
+        and path.ids[at] > parent {
+      @largest_awaited = max(@largest_awaited, size)
       return true
     }
 
-    _ = queues.pop()
+    _ = classes.pop()
   }
 
   false

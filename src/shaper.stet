@@ -55,8 +55,10 @@ fn drain(plan: Plan, take traces: List<Trace>, mode: Mode, mtu: PacketSize) -> L
     tick = next_tick(plan, ports, fronts, last_tick)
     tree.start_tick(plan, tick - last_tick, is_waiting)
     for edit port in ports { port.admit_arrivals(plan, tick, edit fronts) }
+    waiting = fronts.waiting()
     for phase in phases {
-      drain_phase(plan, edit ports, edit fronts, edit credits, phase, tick, mode, edit rng)
+      contest = Contest(plan, fronts, phase, waiting, edit rng)
+      drain_phase(plan, edit ports, edit fronts, edit credits, contest, tick, mode, edit rng)
     }
 
     is_waiting = waiting_classes(plan, fronts)
@@ -96,13 +98,12 @@ fn drain_phase(
   edit ports: [Egress],
   edit fronts: Fronts,
   edit credits: Credits,
-  phase: Phase,
+  take contest: Contest,
   tick: Int,
   mode: Mode,
   edit rng: random.Rng,
 ) {
-  var contest = Contest(plan, phase, ports, edit rng)
-  while contest.next_round(plan, credits, ports) is some(round) {
+  while contest.next_round(plan, credits, fronts, ports) is some(round) {
     count = line_up_at_front(edit ports, round.turns)
     edit contending = ports[..count]
     rng.shuffle(edit contending)
@@ -119,10 +120,8 @@ fn drain_phase(
       fronts.set(class, port, ports[port].first_size(class))
     }
 
-    contest.end_round(plan, edit credits, round, departures, ports)
+    contest.end_round(plan, edit credits, fronts, round, departures, ports)
   }
-
-  for edit port in ports { port.end_phase() }
 }
 
 // In both modes, a port gives way to the others after each packet. One that's alone needs no task.

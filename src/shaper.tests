@@ -116,6 +116,31 @@ test "no port always wins when there's only room for one packet" {
   expect got["a"].tally.sent() >= 75 and got["b"].tally.sent() >= 75
 }
 
+// Runs 600 ticks of a link that has 20 bytes spare in each. Each class has a packet of the given
+// size waiting on the given port all the while. Returns the bytes that each borrowed for them.
+fn bytes_won(queues: [(Size, Int)]) -> List<Int> {
+  var rows = "link,,20,20,", ports = List<Text>.filled(2, "")
+  for i, (port, size) in queues {
+    rows.add(" c{i},link,0,20,")
+    ports[port].add(flow("c{i}", 20, 1, from: i) + flow("c{i}", size, 400, from: queues.size))
+  }
+
+  plan = plan_of(rows)
+  _ = run(plan, traces_of(plan, ports), :in_turn)
+  ticks = recorded_ticks(plan)[queues.size..queues.size + 600]
+  List.filled_by(queues.size, i => ticks.sum(tick => tick.sent_by(i + 1)))
+}
+
+test "among more queues than one draw takes, the lots go by port and then favour no queue" {
+  won = bytes_won([(0, 20)] + List.filled(10, (1, 20)))
+  expect 5000 <= won[0] <= 7000 and won[1..].all(bytes => 300 <= bytes <= 900)
+}
+
+test "a queue that wins the lot gets as many bytes as the largest packet, drawn or not" {
+  won = bytes_won([(0, 20)] + List.filled(14, (0, 4)))
+  expect won.all(bytes => 500 <= bytes <= 1100)
+}
+
 test "large packets get as much when the ports take turns as when they race" {
   plan = plan_of("link,,200,200, large,link,0,200, small,link,0,200,")
   ports = traces_of(plan, [flow("large", 150, 100), flow("small", 10, 900)])

@@ -1,16 +1,17 @@
 // The sources of one phase, in a plan with priorities or weights. Each stands in the contest for
 // the queues beneath it, by its nominees, of which one sends one packet in a round.
 import random
-import sorted { SortedMap, SortedSet }
+import sorted { SortedSet }
 import ./credit { Credits }
+import ./draw { SentBytes }
 import ./egress { Contender, Departure, Egress, Phase, Turn }
+import ./fronts { Fronts }
 import ./plan { ClassId, Plan }
 import ./ranking { Ranking }
 import ./tree { Buckets }
 
 pub type Sources {
   phase: Phase,
-  sent_bytes: SortedMap<(ClassId, Size), Int> = SortedMap(),  // By class and port.
   rankings: Map<ClassId, Ranking> = Map(),
   by_sent_bytes: SortedSet<(Int, ClassId)> = SortedSet(),  // Those that are waiting for a round.
   needs: SortedSet<Need> = SortedSet(),
@@ -23,42 +24,32 @@ pub type Sources {
 data Need { ancestor: ClassId, room: Int, source: ClassId }
 Need is Ordered
 
-// `turns` are those of all the queues that can send as the phase begins.
-pub fn Sources.new(phase: Phase, turns: [Turn], seed: u64) -> Sources {
-  var sources = Sources { phase, rng: random.new(seed) }
-  for turn in turns { sources.note(turn.contender) }
-  sources
-}
+pub fn Sources.new(phase: Phase, seed: u64) -> Sources { Sources { phase, rng: random.new(seed) } }
 
-// Records what a queue has sent, since it takes that count with it from one due to the next.
-pub fn Sources.note(edit self, queue: Contender) {
-  _ = @sent_bytes.put((queue.class, queue.port), queue.sent_bytes)
-}
-
-// Returns true if the turn has a source, which then decides when its queue sends. The turn mustn't
-// be waiting for a deeper due, so no other queue beneath the source is either.
+// No queue beneath the source may be waiting for a deeper due.
 pub fn Sources.take_over(
   edit self,
   plan: Plan,
   credits: Credits,
-  turn: Turn,
+  fronts: Fronts,
+  sent: SentBytes,
+  source: ClassId,
   ports: [Egress],
-) -> Bool {
-  source = turn.source() else return false
+) {
   if not @rankings.has(source) {
-    queues = @queues_beneath(plan, source)
+    queues = queues_beneath(plan, fronts, sent, source)
     @rankings[source] = Ranking(plan, credits, source, @phase, queues, @rng.next())
     _ = @nominate(plan, source, ports)
   }
-
-  true
 }
 
-fn Sources.queues_beneath(self, plan: Plan, source: ClassId) -> List<Contender> {
-  @sent_bytes.iter()
-    .at_least((source, 0))
-    .less_than((plan.last_descendant(source) + 1, 0))
-    .map(((class, port), sent_bytes) => Contender { port, class, sent_bytes })
+fn queues_beneath(plan: Plan, fronts: Fronts, sent: SentBytes, source: ClassId) -> List<Contender> {
+  var queues = List<Contender>()
+  for class in source..=plan.last_descendant(source) {
+    for front in fronts.of(class) { queues.push(sent.contender(class, front.port)) }
+  }
+
+  queues
 }
 
 // Returns false, and forgets the source, if it has no more packets that can go.
@@ -113,14 +104,15 @@ pub fn Sources.end_round(
   edit self,
   plan: Plan,
   edit credits: Credits,
+  fronts: Fronts,
+  sent: SentBytes,
   turns: [Turn],
   departures: [Departure],
   ports: [Egress],
 ) -> List<Contender> {
-  for sent in departures {
-    source = sent.turn.source() else panic("a nominee has one")
-    @rankings[source].count(plan, edit credits, sent, ports)
-    @note(sent.contender())
+  for departure in departures {
+    source = departure.turn.source() else panic("a nominee has one")
+    @rankings[source].count(plan, edit credits, departure, ports)
   }
 
   for turn in turns { @withdraw_crowded_out(plan, turn.contender.class) }
@@ -129,7 +121,7 @@ pub fn Sources.end_round(
   for source in replace(edit @withdrawn, []) {
     has_higher_due = @phase is :guaranteed and plan.classes[source].depth > 1
     if not @nominate(plan, source, ports) and has_higher_due {
-      freed.append(@queues_beneath(plan, source))
+      freed.append(queues_beneath(plan, fronts, sent, source))
     }
   }
 

@@ -21,6 +21,17 @@ pub fn Terms.allow(self, path: [Bucket], size: PacketSize) -> Bool {
     and bucket.can_send(path, size, @payers)
 }
 
+// Returns the size of the largest packet that they allow, which is below 1 if there's none.
+pub fn Terms.largest(self, path: [Bucket]) -> Int {
+  require 1 <= @payers <= path.size
+  claim every size: PacketSize { @allow(path, size) == (size <= result) }
+
+  var largest = path[..@payers].sum(payer => payer.tokens)
+  for above in path { largest = min(largest, above.room()) }
+  top = path[@payers - 1]
+  if @within_due { min(largest, top.due() - top.sent_this_tick) } else { largest }
+}
+
 // Returns the position in `path` of the nearest class on whose due a packet can go now.
 pub fn nearest_due(path: [Bucket], size: PacketSize) -> Size? {
   claim (result is not none) == any at in 0..path.size { can_go_on_due(path, at, size) }
