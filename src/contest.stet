@@ -5,7 +5,7 @@ import ./credit { Credits }
 import ./draw { Drawn, Opening, SentBytes }
 import ./egress { Contender, Departure, Egress, Phase, Turn }
 import ./fronts { Fronts }
-import ./holds { Holds }
+import ./holds { Held, Holds }
 import ./plan { ClassId, Plan }
 import ./sources { Sources }
 
@@ -36,7 +36,7 @@ pub fn Contest.new(
   sent = SentBytes()
   first_openings = draw.find_openings(plan, fronts, phase, waiting, sent)
   holds = Holds(plan, first_openings)
-  sources = if plan.is_ranked { Sources(phase, rng.next()) } else { none }
+  sources = if plan.is_ranked { Sources(plan, phase, first_openings, rng.next()) } else { none }
   Contest { phase, first_openings, sent, holds, sources, rng: random.new(rng.next()) }
 }
 
@@ -55,14 +55,15 @@ pub fn Contest.next_round(
   var openings = replace(edit @first_openings, [])
   openings.append(draw.find_openings(plan, fronts, @phase, replace(edit @undrawn, []), @sent))
   openings.retain(opening => {
-    not @holds.hold(plan, fronts, opening.due(), :undrawn(opening.class))
-      and not @leave_to_source(plan, credits, fronts, opening.source(), ports)
+    @may_go(plan, fronts, opening.source(), opening.due(), :undrawn(opening.class))
   })
 
   drawn = @draw_from(openings, fronts, ports.size)
   var turns = drawn.turns
   loop {
     if edit @sources is some(sources) {
+      sources.choose(plan, credits, fronts, @sent, edit @holds)
+
       // A nominee joins the queues that have sent the same, or goes first if it has sent less.
       below_next = @by_sent_bytes.first().map(next => next.key - 1)
       limit = turns.first()?.contender.sent_bytes else below_next
@@ -75,25 +76,21 @@ pub fn Contest.next_round(
 
     least = try @by_sent_bytes.pop_first()
     turns = least.value.filter_map(queue => ports[queue.port].turn_for(queue, @phase))
-    turns.retain(turn => {
-      not @holds.hold(plan, fronts, turn.due(), :queue(turn.contender))
-        and not @leave_to_source(plan, credits, fronts, turn.source(), ports)
-    })
+    turns.retain(turn => @may_go(plan, fronts, turn.source(), turn.due(), :queue(turn.contender)))
   }
 }
 
-// Returns true if there's a source, which then decides when the queues beneath it send.
-fn Contest.leave_to_source(
+// Returns false if it's for a source to decide when the queues send, or they have to wait for a
+// deeper due.
+fn Contest.may_go(
   edit self,
   plan: Plan,
-  credits: Credits,
   fronts: Fronts,
   source: ClassId?,
-  ports: [Egress],
+  due: ClassId?,
+  queues: Held,
 ) -> Bool {
-  edit sources = @sources else return false
-  sources.take_over(plan, credits, fronts, @sent, source else return false, ports)
-  true
+  if plan.is_ranked { source is none } else { not @holds.hold(plan, fronts, due, queues) }
 }
 
 fn Contest.draw_from(edit self, openings: [Opening], fronts: Fronts, port_count: Size) -> Drawn {
@@ -112,20 +109,18 @@ pub fn Contest.end_round(
   fronts: Fronts,
   round: Round,
   departures: [Departure],
-  ports: [Egress],
 ) {
   for held in @holds.release(plan, fronts, round.turns) {
     match held {
       :queue(contender) => @enter(contender)
       :undrawn(class) => @undrawn.push(class)
+      :source(source) => if edit @sources is some(sources) { sources.release(source) }
     }
   }
 
   for departure in departures { @sent.note(departure.contender()) }
-  edit sources = @sources else return
-  freed = sources.end_round(plan, edit credits, fronts, @sent, round.turns, departures, ports)
-  for contender in freed {
-    @by_sent_bytes.get_or_insert(contender.sent_bytes, []).push(contender)
+  if edit @sources is some(sources) {
+    sources.end_round(plan, edit credits, fronts, round.turns, departures)
   }
 }
 

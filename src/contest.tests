@@ -32,7 +32,12 @@ fn senders(
         departures.append(ports[port].take_departures())
       }
 
-      contest.end_round(plan, edit credits, fronts, round, departures, ports)
+      for port, class in classes {
+        id = plan.find(class) else panic("it's in the plan")
+        fronts.set(id, port, ports[port].first_size(id))
+      }
+
+      contest.end_round(plan, edit credits, fronts, round, departures)
     }
 
     sent

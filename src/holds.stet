@@ -3,6 +3,9 @@
 // A queue's nearest due only moves up during a tick, since a packet that passes over a due leaves
 // it with no room or no tokens. So once a parent's due may be used, it may for the rest of the
 // tick.
+//
+// In a plan with priorities or weights, it holds a source just for the packets that can go on their
+// own classes' dues. The sources take care of the order among themselves.
 import sorted { SortedSet }
 import ./draw { Opening }
 import ./egress { Contender, Turn }
@@ -13,6 +16,7 @@ import ./tree { Buckets, PathReader }
 pub type Held =
   | queue(Contender)
   | undrawn(ClassId)  // All of the class's queues that have sent nothing in the phase.
+  | source(ClassId)
 
 pub type Holds {
   // For each parent, the classes that may still have a packet for a descendant's due.
@@ -84,7 +88,7 @@ fn Holds.has_deeper_packet(edit self, plan: Plan, fronts: Fronts, parent: ClassI
     // Of two classes on one path, the deeper has the higher id.
     if fronts.smallest(class) is some(size)
         and tree.nearest_due(path.buckets, size) is some(at)
-        and path.ids[at] > parent {
+        and (if plan.is_ranked { at == 0 } else { path.ids[at] > parent }) {
       @largest_awaited = max(@largest_awaited, size)
       return true
     }

@@ -120,7 +120,7 @@ fn drain_phase(
       fronts.set(class, port, ports[port].first_size(class))
     }
 
-    contest.end_round(plan, edit credits, fronts, round, departures, ports)
+    contest.end_round(plan, edit credits, fronts, round, departures)
   }
 }
 

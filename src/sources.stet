@@ -3,75 +3,97 @@
 import random
 import sorted { SortedSet }
 import ./credit { Credits }
-import ./draw { SentBytes }
-import ./egress { Contender, Departure, Egress, Phase, Turn }
+import ./draw { Opening, SentBytes }
+import ./egress { Departure, Phase, Turn }
 import ./fronts { Fronts }
+import ./holds { Holds }
 import ./plan { ClassId, Plan }
 import ./ranking { Ranking }
 import ./tree { Buckets }
 
 pub type Sources {
   phase: Phase,
+  open: List<ClassId>,  // The classes that could send as the phase began.
   rankings: Map<ClassId, Ranking> = Map(),
-  by_sent_bytes: SortedSet<(Int, ClassId)> = SortedSet(),  // Those that are waiting for a round.
+  undecided: SortedSet<ClassId> = SortedSet(),  // Those that choose before the next round.
+  ready: SortedSet<ClassId> = SortedSet(),  // Those whose nominees are waiting for a round.
+  by_sent_bytes: SortedSet<(Int, ClassId)> = SortedSet(),  // The same ones.
   needs: SortedSet<Need> = SortedSet(),
-  withdrawn: List<ClassId> = [],  // Those that choose again when this round ends.
   rng: random.Rng,
 }
 
-// A source that's waiting needs this much room under the ceiling of an ancestor, or its choice
+// A source that's ready needs this much room under the ceiling of an ancestor, or its choice
 // changes. Packets from outside it can't affect it in any other way.
 data Need { ancestor: ClassId, room: Int, source: ClassId }
 Need is Ordered
 
-pub fn Sources.new(phase: Phase, seed: u64) -> Sources { Sources { phase, rng: random.new(seed) } }
+// `openings` are those of all the classes that can send as the phase begins.
+pub fn Sources.new(plan: Plan, phase: Phase, openings: [Opening], seed: u64) -> Sources {
+  var first = openings.filter_map(opening => {
+    opening.source() else next_source(plan, phase, opening.class)
+  })
 
-// No queue beneath the source may be waiting for a deeper due.
-pub fn Sources.take_over(
+  first.dedup()
+  open = openings.map(opening => opening.class)
+  Sources { phase, open, undecided: SortedSet.of(first), rng: random.new(seed) }
+}
+
+// Returns the parent whose due comes after this class's, if it has one and this is their phase.
+fn next_source(plan: Plan, phase: Phase, class: ClassId) -> ClassId? {
+  if phase is :guaranteed and plan.classes[class].depth > 1 {
+    plan.classes[class].parent
+  } else {
+    none
+  }
+}
+
+// Call this when no packet beneath the source can go on its own class's due any more.
+pub fn Sources.release(edit self, source: ClassId) { _ = @undecided.add(source) }
+
+// Has each source choose that may, deepest first. One that's left with nothing to send hands over
+// to the next due above it.
+pub fn Sources.choose(
   edit self,
   plan: Plan,
   credits: Credits,
   fronts: Fronts,
   sent: SentBytes,
-  source: ClassId,
-  ports: [Egress],
+  edit holds: Holds,
 ) {
-  if not @rankings.has(source) {
-    queues = queues_beneath(plan, fronts, sent, source)
-    @rankings[source] = Ranking(plan, credits, source, @phase, queues, @rng.next())
-    _ = @nominate(plan, source, ports)
+  while @undecided.pop_last() is some(source) {
+    if @phase is :guaranteed {
+      if @has_ready_descendant(plan, source) { continue }
+      if holds.hold(plan, fronts, source, :source(source)) { continue }
+    }
+
+    if not @rankings.has(source) {
+      @rankings[source] = Ranking(plan, credits, fronts, source, @phase, @open, @rng.next())
+    }
+
+    @rankings[source].nominate(plan, fronts, sent)
+    turns = @rankings[source].turns()
+    if turns.is_empty() {
+      if next_source(plan, @phase, source) is some(parent) { _ = @undecided.add(parent) }
+    } else {
+      _ = @ready.add(source)
+      _ = @by_sent_bytes.add((least_sent(turns), source))
+      for need in needs_of(plan, source, turns) { _ = @needs.add(need) }
+    }
   }
 }
 
-fn queues_beneath(plan: Plan, fronts: Fronts, sent: SentBytes, source: ClassId) -> List<Contender> {
-  var queues = List<Contender>()
-  for class in source..=plan.last_descendant(source) {
-    for front in fronts.of(class) { queues.push(sent.contender(class, front.port)) }
-  }
-
-  queues
+// A class's descendants come straight after it.
+fn Sources.has_ready_descendant(self, plan: Plan, source: ClassId) -> Bool {
+  @ready.iter().greater_than(source).first() is some(next) and plan.path(next).ids.has(source)
 }
 
-// Returns false, and forgets the source, if it has no more packets that can go.
-fn Sources.nominate(edit self, plan: Plan, source: ClassId, ports: [Egress]) -> Bool {
-  @rankings[source].nominate(plan, ports)
-  turns = @rankings[source].turns()
-  if turns.is_empty() {
-    _ = @rankings.swap_remove(source)
-    return false
-  }
-
-  _ = @by_sent_bytes.add((least_sent(turns), source))
-  for need in needs_of(plan, source, turns) { _ = @needs.add(need) }
-  true
-}
-
-// Takes a source out of those that are waiting, until the round ends and it chooses again.
+// Takes back a source's nominees, if it has any, and has it choose again.
 fn Sources.withdraw(edit self, plan: Plan, source: ClassId) {
+  _ = @undecided.add(source)
+  if not @ready.remove(source) { return }
   turns = @rankings[source].turns()
   _ = @by_sent_bytes.remove((least_sent(turns), source))
   for need in needs_of(plan, source, turns) { _ = @needs.remove(need) }
-  @withdrawn.push(source)
 }
 
 fn least_sent(turns: [Turn]) -> Int {
@@ -99,33 +121,20 @@ pub fn Sources.start_round(edit self, plan: Plan, limit: Int?) -> List<Turn> {
   turns
 }
 
-// Returns the queues that are done with their source, and may still go on a higher due.
 pub fn Sources.end_round(
   edit self,
   plan: Plan,
   edit credits: Credits,
   fronts: Fronts,
-  sent: SentBytes,
   turns: [Turn],
   departures: [Departure],
-  ports: [Egress],
-) -> List<Contender> {
-  for departure in departures {
-    source = departure.turn.source() else panic("a nominee has one")
-    @rankings[source].count(plan, edit credits, departure, ports)
+) {
+  for sent in departures {
+    source = sent.turn.source() else panic("a nominee has one")
+    @rankings[source].count(plan, edit credits, fronts, sent)
   }
 
   for turn in turns { @withdraw_crowded_out(plan, turn.contender.class) }
-
-  var freed = List<Contender>()
-  for source in replace(edit @withdrawn, []) {
-    has_higher_due = @phase is :guaranteed and plan.classes[source].depth > 1
-    if not @nominate(plan, source, ports) and has_higher_due {
-      freed.append(queues_beneath(plan, fronts, sent, source))
-    }
-  }
-
-  freed
 }
 
 // Withdraws each source whose choice no longer fits under a ceiling that's above this class.
