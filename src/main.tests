@@ -1098,6 +1098,224 @@ test "a ceiling that means no limit doesn't get round the root's rate" with scen
   expect_report(classes, ports, report)
 }
 
+// ## Waiting for a turn
+
+test "weights hold, though the lighter class's own tokens let it go sooner" with scenarios {
+  classes = "link,,12000,15000,,, gold,link,4750,15000,10,,8 bronze,link,4750,15000,10,,1"
+  ports: List<Text> = [flow("gold", 1500, 8, ticks: 31) + flow("bronze", 1500, 8, ticks: 31)]
+  report = """
+    Throughput, in bytes
+    class      rate  ceiling  mean/tick  peak/tick    sent  borrowed
+    link      12000    15000    13090.9      15000  432000         0
+      gold     4750    15000     7545.5      10500  249000     80500
+      bronze   4750    15000     5545.5       7500  183000     11250
+
+    Borrowing
+    class   from  bytes
+    gold    link  80500
+    bronze  link  11250
+
+    Packets, and their queue delays in ticks
+    class     offered  sent  drop:full  drop:size  mean  median  p99  max
+    link          496   288        208          0   1.2       1    2    2
+      gold        248   166         82          0   0.9       1    2    2
+      bronze      248   122        126          0   1.6       2    2    2
+
+    Starved while an ancestor had tokens to spare: none
+
+    Priorities and weights
+    class     priority  weight  outranked
+      gold           0       8          0
+      bronze         0       1          0
+
+    """
+  expect_report(classes, ports, report, ranked_header)
+}
+
+test "priorities hold, though the worse class's own tokens let it go sooner" with scenarios {
+  classes = "link,,12000,15000,,, gold,link,4750,15000,10,0, bronze,link,4750,15000,10,7,"
+  ports: List<Text> = [flow("gold", 1500, 8, ticks: 20) + flow("bronze", 1500, 8, ticks: 20)]
+  report = """
+    Throughput, in bytes
+    class      rate  ceiling  mean/tick  peak/tick    sent  borrowed
+    link      12000    15000    13568.2      15000  298500         0
+      gold     4750    15000     8500.0      10500  178500     63750
+      bronze   4750    15000     5454.5       7500  120000       750
+
+    Borrowing
+    class   from  bytes
+    gold    link  63750
+    bronze  link    750
+
+    Packets, and their queue delays in ticks
+    class     offered  sent  drop:full  drop:size  mean  median  p99  max
+    link          320   199        121          0   1.1       1    3    3
+      gold        160   119         41          0   0.7       1    2    2
+      bronze      160    80         80          0   1.6       2    3    3
+
+    Starved while an ancestor had tokens to spare: none
+
+    Priorities and weights
+    class     priority  weight  outranked
+      gold           0       1          0
+      bronze         7       1         15
+
+    """
+  expect_report(classes, ports, report, ranked_header)
+}
+
+test "weights hold, though the lighter class could go on a nearer lender's tokens" with scenarios {
+  classes = "link,,12500,12500,,, office,link,6000,8000,,, gold,office,2000,8000,10,,8 "
+    + "bronze,office,2000,8000,10,,1"
+  ports: List<Text> = [
+    flow("gold", 1500, 6, ticks: 31) + flow("bronze", 1500, 6, ticks: 28, from: 3),
+  ]
+  report = """
+    Throughput, in bytes
+    class        rate  ceiling  mean/tick  peak/tick    sent  borrowed
+    link        12500    12500     7500.0       7500  255000         0
+      office     6000     8000     7500.0       7500  255000     32500
+        gold     2000     8000     5090.9       7500  168000     94000
+        bronze   2000     8000     2806.5       7500   87000     17000
+
+    Borrowing
+    class   from    bytes
+    office  link    32500
+    gold    office  68000
+    gold    link    26000
+    bronze  office  10500
+    bronze  link     6500
+
+    Packets, and their queue delays in ticks
+    class       offered  sent  drop:full  drop:size  mean  median  p99  max
+    link            354   170        184          0   2.6       2    6    6
+      office        354   170        184          0   2.6       2    6    6
+        gold        186   112         74          0   1.8       2    3    3
+        bronze      168    58        110          0   4.1       5    6    6
+
+    Starved while an ancestor had tokens to spare: none
+
+    Priorities and weights
+    class       priority  weight  outranked
+      office           0       1          0
+        gold           0       8          0
+        bronze         0       1          0
+
+    """
+  expect_report(classes, ports, report, ranked_header)
+}
+
+test "small packets don't take their parent's due from a better priority's large one"
+    with scenarios {
+  classes = "link,,12500,12500,,, office,link,1000,2000,,, video,office,0,2000,4,0, "
+    + "backup,office,0,2000,40,7,"
+  ports: List<Text> = [
+    flow("video", 1500, 1, ticks: 19) + flow("backup", 100, 30, ticks: 18, from: 1),
+  ]
+  report = """
+    Throughput, in bytes
+    class        rate  ceiling  mean/tick  peak/tick   sent  borrowed
+    link        12500    12500     1931.8       2000  42500         0
+      office     1000     2000     1931.8       2000  42500     16500
+        video       0     2000     1425.0       1500  28500     26500
+        backup      0     2000      666.7       2000  14000     12000
+
+    Borrowing
+    class   from    bytes
+    office  link    16500
+    video   office  19000
+    video   link     7500
+    backup  office   3000
+    backup  link     9000
+
+    Packets, and their queue delays in ticks
+    class       offered  sent  drop:full  drop:size  mean  median  p99  max
+    link            559   159        400          0   4.2       5    7    7
+      office        559   159        400          0   4.2       5    7    7
+        video        19    19          0          0   0.9       1    1    1
+        backup      540   140        400          0   4.6       5    7    7
+
+    Starved while an ancestor had tokens to spare
+    class  spare at  held by ceiling of  ticks  first tick
+    video  link      office                  1           1
+
+    Priorities and weights
+    class       priority  weight  outranked
+      office           0       1          0
+        video          0       1          0
+        backup         7       1          0
+
+    """
+  expect_report(classes, ports, report, ranked_header)
+}
+
+test "a lender's tokens are kept for the better priority, and the worse one keeps its rate"
+    with scenarios {
+  classes = "link,,1000,3000,,, video,link,0,1500,2,0, bulk,link,200,3000,30,7,"
+  ports: List<Text> = [
+    flow("video", 1500, 2, ticks: 17) + flow("bulk", 100, 15, ticks: 16, from: 1),
+  ]
+  report = """
+    Throughput, in bytes
+    class    rate  ceiling  mean/tick  peak/tick   sent  borrowed
+    link     1000     3000     1304.5       3000  28700         0
+      video     0     1500      900.0       1500  18000     16500
+      bulk    200     3000      509.5       1500  10700      3500
+
+    Borrowing
+    class  from  bytes
+    video  link  16500
+    bulk   link   3500
+
+    Packets, and their queue delays in ticks
+    class    offered  sent  drop:full  drop:size  mean  median  p99  max
+    link         274   119        155          0   3.7       3   11   11
+      video       34    12         22          0   2.2       3    3    3
+      bulk       240   107        133          0   3.9       2   11   11
+
+    Starved while an ancestor had tokens to spare: none
+
+    Priorities and weights
+    class    priority  weight  outranked
+      video         0       1          0
+      bulk          7       1          0
+
+    """
+  expect_report(classes, ports, report, ranked_header)
+}
+
+test "a long wait behind a better priority takes no time, and raises no flag" with scenarios {
+  classes = "link,,1,1000000,,, big,link,0,1000000,,0, small,link,0,100,,7,"
+  ports: List<Text> = [flow("big", 1000000, 300) + flow("small", 100, 3, from: 5)]
+  report = """
+    Throughput, in bytes
+    class    rate  ceiling  mean/tick  peak/tick       sent   borrowed
+    link        1  1000000        1.0    1000000  300000300          0
+      big       0  1000000        1.0    1000000  300000000  299000000
+      small     0      100        0.0        100        300        200
+
+    Borrowing
+    class  from      bytes
+    big    link  299000000
+    small  link        200
+
+    Packets, and their queue delays in ticks
+    class    offered  sent  drop:full  drop:size         mean     median        p99        max
+    link         303   303          0          0  149000001.0  149000000  297000000  298000195
+      big        300   300          0          0  148503333.3  148000000  295000000  298000000
+      small        3     3          0          0  198666763.3  298000095  298000195  298000195
+
+    Starved while an ancestor had tokens to spare: none
+
+    Priorities and weights
+    class    priority  weight  outranked
+      big           0       1          0
+      small         7       1        298
+
+    """
+  expect_report(classes, ports, report, ranked_header)
+}
+
 // ## Cutting packets
 
 test "a packet that's above its ceiling goes in pieces, over several ticks" with scenarios {
