@@ -294,6 +294,7 @@ fn Referee.judge_send(edit self, class: ClassId, size: Int) {
   }
 
   payers = @pay(class, size)
+  @judge_priorities(class, payers)
   @charge_credit(class, sender.source, payers)
   for id in @plan.path(class).ids { @sent[id] += size }
   edit queue = @queues[key]
@@ -378,6 +379,29 @@ fn Referee.follow_choice(edit self, leaf: ClassId, source: ClassId, packets: [Re
 
     expect kept.has(child) and @credit[child] > 0
     @judge_shares(child, kept)
+  }
+}
+
+// Returns the classes that have a first packet at or beneath them which fits under its ceilings.
+fn Referee.contenders(self) -> Set<ClassId> {
+  var classes = Set<ClassId>()
+  for (leaf, _), queue in @queues {
+    if queue.packets.first() is some(packet) and @fits_ceilings(leaf, packet.size) {
+      classes.extend(@plan.path(leaf).ids)
+    }
+  }
+
+  classes
+}
+
+// This goes by who paid, and knows nothing of sources or steps.
+fn Referee.judge_priorities(self, leaf: ClassId, payers: [ClassId]) {
+  borrowers = @plan.path(leaf).ids.filter(id => payers.any(payer => payer < id))
+  for id in @contenders() {
+    rival = @plan.classes[id]
+    for borrower in borrowers.map(other => @plan.classes[other]) {
+      expect rival.parent != borrower.parent or rival.priority >= borrower.priority
+    }
   }
 }
 

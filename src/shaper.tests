@@ -461,7 +461,7 @@ test "a waiting class or parent is never a packet behind its rate, whatever the 
   }
 }
 
-data Send { class: ClassId, size: Int }
+data Send { class: ClassId, size: Int, borrowed: Int }
 data Tick { sends: List<Send>, is_anyone_owed: Bool }
 
 fn Tick.sent_by(self, class: ClassId) -> Int {
@@ -472,6 +472,7 @@ fn Tick.sent_by(self, class: ClassId) -> Int {
 // refill is the last of a tick.
 fn recorded_ticks(plan: Plan) -> List<Tick> {
   var ticks = List<Tick>(), owed = plan.classes.map(_ => 0), charged = plan.classes.map(_ => 0)
+  var tokens = plan.classes.map(_ => 0)
   for call in Buckets.set.calls {
     (class, bucket) = (call.args.class, call.args.bucket)
     if bucket.sent_this_tick == 0 {
@@ -480,9 +481,13 @@ fn recorded_ticks(plan: Plan) -> List<Tick> {
         ticks.push(Tick { sends: [], is_anyone_owed: owed.sum() > 0 })
       }
     } else if plan.classes[class].is_leaf {
-      ticks[ticks.size - 1].sends.push(Send { class, size: bucket.charged - charged[class] })
+      size = bucket.charged - charged[class]
+      borrowed = size - (tokens[class] - bucket.tokens)
+      ticks[ticks.size - 1].sends.push(Send { class, size, borrowed })
       charged[class] = bucket.charged
     }
+
+    tokens[class] = bucket.tokens
   }
 
   ticks
@@ -672,6 +677,56 @@ test "two siblings that could go at the same moments borrow by weight, whatever 
   }
 
   expect borrowed.has(count * size)
+}
+
+// a and b have packets of one size, and no ceiling but their ancestors'. Each has any rate, and up
+// to two parents between it and the link may lend to it. Others may send too.
+test "two siblings that are always waiting borrow by weight, whatever the rates and whoever lends" (
+  seed: u16,
+  mode: Mode,
+) {
+  var rng = random.new(seed)
+  (size, count) = (rng.between(5, 30), 80)
+  rates = [rng.below(2 * size), rng.below(2 * size)]
+  weights = [rng.between(1, 9), rng.between(1, if rng.chance(0.8) { 9 } else { 1000 })]
+  names = ["office", "site"][..rng.below(3)] + ["link"]
+  var rows = "", rate = rates[0] + rates[1] + 8
+  for i, name in names {
+    rate += rng.below(size)
+    ceiling = max(rate, size) + rng.below(3 * size)
+    rows.add("{name},{names.get(i + 1) else ""},{rate},{ceiling},,, ")
+  }
+
+  rows.add(
+    "a,{names[0]},{rates[0]},1000,,1,{weights[0]} b,{names[0]},{rates[1]},1000,,1,{weights[1]}"
+  )
+  (other_rows, others) = if rng.chance(0.5) {
+    bystanders(names[0], size, edit rng)
+  } else {
+    ("", "")
+  }
+
+  plan = ranked_plan_of(rows + other_rows)
+  var ports: List<Text> = [flow("a", size, count), others]
+  ports[rng.below(2)].add(flow("b", size, count))
+  _ = run(plan, traces_of(plan, ports), mode)
+
+  ids = ["a", "b"].map(name => plan.find(name) else panic("it's in the plan"))
+  var borrowed = [0, 0], sent = [0, 0]
+  for send in recorded_ticks(plan).flat_map(tick => tick.sends) {
+    i = ids.find(send.class) else continue
+
+    // Before it borrowed, the sender was less than one gain ahead of its share.
+    if send.borrowed > 0 {
+      expect borrowed[i] * weights[1 - i] < (borrowed[1 - i] + weights[1 - i]) * weights[i]
+    }
+
+    borrowed[i] += send.borrowed
+    sent[i] += 1
+    if sent[i] == count { break }
+  }
+
+  expect sent.has(count)
 }
 
 // While voice sends, only small's packets fit beside it. The first two ticks use up the others' own
