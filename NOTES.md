@@ -33,18 +33,20 @@ The owner has accepted these answers, so they're settled.
 5. No token is spent twice, or comes from anywhere but the plan's rates and the buckets' first fill.
 6. Every packet in a trace is either sent or dropped, and is counted once.
 7. No packet goes outside all dues while another could still go on one, or on a parent's due while
-   another could go on a descendant's.
+   another could go on a descendant's. A packet that its source doesn't choose can't go.
 8. In a tick when nobody is owed anything, a class with no children whose waiting packets fit within
    its rate sends them all.
 9. What a class is owed never lifts a ceiling or makes a token.
 10. A flag names every ceiling that was in the way, and no other.
-11. No class borrows while a sibling with a better priority could borrow in its place.
-12. In a plan that gives a priority or a weight, while two siblings of one priority can both borrow,
-    they do so in proportion to their weights, on however many ports, with an error that doesn't
-    grow with the run. So do two waiting siblings of one priority whose packets could go at just the
-    same moments, whatever the others send. This is judged by the bytes borrowed, and not by credit.
-13. Priority and credit never hold back a packet that could go on its own class's due, or leave one
-    unsent at a tick's end that could have gone.
+11. No class borrows while a sibling with a better priority has a first packet that fits under its
+    ceilings.
+12. In a plan that gives a priority or a weight, two siblings of one priority that are always
+    waiting, with packets of one size and equal room under their ceilings, borrow in proportion to
+    their weights, whatever the rates and whoever lends. So do any two while their packets fit at
+    just the same moments, on however many ports, and whatever the others send. The error doesn't
+    grow with the run. This is judged by the bytes borrowed, and not by credit.
+13. Priority and credit never hold back a packet on its own class's due, or in the saved step. They
+    only leave one unsent at a tick's end if each source that could pay for it is waiting.
 14. A class's head start has a bound that doesn't depend on how long it was held back.
 15. A packet's pieces add up to its size, none is larger than the MTU, and they're sent in order.
 16. `--mtu` changes nothing if no packet is larger than the MTU.
@@ -103,17 +105,26 @@ The owner has accepted these answers, so they're settled.
 These apply only if some row of the plan gives a priority or a weight, even if it's the default.
 - A packet that's neither on its own class's due nor in the saved step has a *source*: the parent
   whose due it goes on, or the highest ancestor that the borrowing step lets pay.
-- Each class has one *credit* for all its ports, in bytes, at first 0. Among the packets with one
-  source that could go now, the next is chosen by going down from the source. At each level:
+- Each class has one *credit* for all its ports, in bytes, at first 0. A source chooses among all the
+  first packets beneath it that fit under their ceilings now, whether or not the tokens and its due
+  would cover them. It goes down from the source, and at each level:
   1. Of the children with such a packet at or beneath them, those with the best priority are kept.
-     The rest are *passed over*.
+     Each of the rest is *passed over* if the source could have paid for such a packet of its own.
   2. While none that's kept has credit above 0, every child of that priority, waiting or not, gains
      its weight.
   3. The choice goes to a kept child with credit above 0.
 - Of several such children, it goes to one with the best *lead*, which is its credit divided by its
   weight. Every division here rounds up. So a class whose large packet has had to wait goes before
   small packets can shut it out again.
-- Of the chosen class's queues, it goes to one that has sent the least in this step.
+- If the source can't pay for any packet of the chosen class, it *waits*: nothing goes from it for
+  now, and its tokens stay. Higher dues and later steps go ahead. Where classes tie, it only waits if
+  it can pay for none of them. A wait raises no flag.
+- A wait ends as soon as the choice changes to a class that it can pay for, as when a ceiling no
+  longer has room for the awaited packet. The source then goes before higher dues and later steps
+  again. So while it waits, those send one packet at a time, from a queue or a source that has sent
+  the least.
+- Of the chosen class's queues that it can pay for, it goes to one that has sent the least in this
+  step.
 - Where that leaves a tie, up to four of the tied queues are drawn by lot, and their ports race. If
   a queue from outside the source competes too, just those of them that have sent the least race.
 - The chosen queue competes for equal bytes with those outside its source, by what that queue has
@@ -132,5 +143,3 @@ These apply only if some row of the plan gives a priority or a weight, even if i
      all those after it each lose that excess times their own weight.
   3. Before the next is taken, this one's credit and last cost are added, and divided by its weight.
      If that's above the mark, it's the new mark.
-- The steps keep their order. So a packet that a near ancestor can pay for goes before a sibling's
-  that needs a higher one, whatever their priorities.

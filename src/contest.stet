@@ -12,6 +12,7 @@ import ./sources { Sources }
 // It holds the contenders of all the ports, between their turns.
 pub type Contest {
   phase: Phase,
+  is_interruptible: Bool,  // Whether a source of an earlier phase was waiting as this one began.
   first_openings: List<Opening>,  // This is empty after the first round.
   undrawn: List<ClassId> = [],  // The classes that may still have a queue that has sent nothing.
   draw_size: Size = 4,  // For each port. It doubles as needed, so that a busy phase has few draws.
@@ -25,23 +26,48 @@ pub type Contest {
 // Each queue that has a turn may send until its total for the phase would go above `quota`.
 pub data Round { turns: List<Turn>, quota: Int }
 
+// Returns the classes of its turns, but for the nominees that lost their races.
+pub fn Round.possible_senders(self, departures: [Departure]) -> List<ClassId> {
+  turns = @turns.filter(turn => turn.nominated_at is none) + departures.map(sent => sent.turn)
+  turns.map(turn => turn.contender.class)
+}
+
 // `waiting` includes each class that has a packet.
 pub fn Contest.new(
   plan: Plan,
   fronts: Fronts,
   phase: Phase,
   waiting: [ClassId],
+  is_interruptible: Bool,
   edit rng: random.Rng,
 ) -> Contest {
   sent = SentBytes()
   first_openings = draw.find_openings(plan, fronts, phase, waiting, sent)
   holds = Holds(plan, first_openings)
-  sources = if plan.is_ranked { Sources(plan, phase, first_openings, rng.next()) } else { none }
-  Contest { phase, first_openings, sent, holds, sources, rng: random.new(rng.next()) }
+  sources = if plan.is_ranked {
+    Sources(plan, phase, first_openings, is_interruptible, rng.next())
+  } else {
+    none
+  }
+
+  Contest {
+    phase,
+    is_interruptible,
+    first_openings,
+    sent,
+    holds,
+    sources,
+    rng: random.new(rng.next()),
+  }
 }
 
-// Returns none if no queue can send any more in this phase. A queue that can't send is out for
-// good, as tokens only come with a tick.
+// Says whether a source could pay for some packet, but not for that of the class that it chose.
+pub fn Contest.has_waiting_source(self) -> Bool {
+  @sources is some(sources) and sources.is_any_waiting()
+}
+
+// Returns none if no queue can send in this phase, unless a source's wait ends. Otherwise a queue
+// that can't send is out for good, as tokens only come with a tick.
 //
 // A round is for the queues that have sent the least, and lets them get ahead by the largest of
 // their packets. With mixed sizes there are many small rounds, so one mustn't visit every queue.
@@ -52,13 +78,8 @@ pub fn Contest.next_round(
   fronts: Fronts,
   ports: [Egress],
 ) -> Round? {
-  var openings = replace(edit @first_openings, [])
-  openings.append(draw.find_openings(plan, fronts, @phase, replace(edit @undrawn, []), @sent))
-  openings.retain(opening => {
-    @may_go(plan, fronts, opening.source(), opening.due(), :undrawn(opening.class))
-  })
-
-  drawn = @draw_from(openings, fronts, ports.size)
+  if @is_interruptible and @phase is :saved { return @round_of_one_packet(plan, fronts, ports) }
+  drawn = @draw(plan, fronts, ports.size)
   var turns = drawn.turns
   loop {
     if edit @sources is some(sources) {
@@ -67,7 +88,7 @@ pub fn Contest.next_round(
       // A nominee joins the queues that have sent the same, or goes first if it has sent less.
       below_next = @by_sent_bytes.first().map(next => next.key - 1)
       limit = turns.first()?.contender.sent_bytes else below_next
-      turns.append(sources.start_round(plan, limit))
+      sources.start_round(plan, limit, edit turns)
     }
 
     if turns.map(turn => turn.contender.sent_bytes + turn.first_size).max() is some(quota) {
@@ -77,6 +98,23 @@ pub fn Contest.next_round(
     least = try @by_sent_bytes.pop_first()
     turns = least.value.filter_map(queue => ports[queue.port].turn_for(queue, @phase))
     turns.retain(turn => @may_go(plan, fronts, turn.source(), turn.due(), :queue(turn.contender)))
+  }
+}
+
+// Any packet may end a wait for a parent's due, which then goes first. So this sends just one, from
+// a queue that's drawn from those that have sent the least.
+fn Contest.round_of_one_packet(edit self, plan: Plan, fronts: Fronts, ports: [Egress]) -> Round? {
+  loop {
+    if not @by_sent_bytes.has(0) {
+      for turn in @draw(plan, fronts, ports.size).turns { @line_up(turn.contender) }
+    }
+
+    least = try @by_sent_bytes.first()?.key
+    edit tied = @by_sent_bytes.get(least) else panic("it's the first")
+    queue = tied.swap_remove(@rng.below(tied.size))
+    if tied.is_empty() { _ = @by_sent_bytes.remove(least) }
+    turn = ports[queue.port].turn_for(queue, @phase) else continue
+    return Round { turns: [turn], quota: least + turn.first_size }
   }
 }
 
@@ -93,7 +131,13 @@ fn Contest.may_go(
   if plan.is_ranked { source is none } else { not @holds.hold(plan, fronts, due, queues) }
 }
 
-fn Contest.draw_from(edit self, openings: [Opening], fronts: Fronts, port_count: Size) -> Drawn {
+fn Contest.draw(edit self, plan: Plan, fronts: Fronts, port_count: Size) -> Drawn {
+  var openings = replace(edit @first_openings, [])
+  openings.append(draw.find_openings(plan, fronts, @phase, replace(edit @undrawn, []), @sent))
+  openings.retain(opening => {
+    @may_go(plan, fronts, opening.source(), opening.due(), :undrawn(opening.class))
+  })
+
   if openings.is_empty() { return Drawn { turns: [], largest: 0 } }
   @undrawn = openings.map(opening => opening.class)
   drawn = draw.draw(openings, fronts, @sent, port_count, @draw_size, edit @rng)
@@ -112,16 +156,19 @@ pub fn Contest.end_round(
 ) {
   for held in @holds.release(plan, fronts, round.turns) {
     match held {
-      :queue(contender) => @enter(contender)
+      :queue(contender) => @line_up(contender)
       :undrawn(class) => @undrawn.push(class)
       :source(source) => if edit @sources is some(sources) { sources.release(source) }
     }
   }
 
   for departure in departures { @sent.note(departure.contender()) }
-  if edit @sources is some(sources) {
-    sources.end_round(plan, edit credits, fronts, round.turns, departures)
-  }
+  if edit @sources is some(sources) { sources.count(plan, edit credits, fronts, departures) }
+}
+
+// Call this after each round, of this phase or another, with the classes that may have sent in it.
+pub fn Contest.notice(edit self, plan: Plan, credits: Credits, senders: [ClassId]) {
+  if edit @sources is some(sources) { sources.notice(plan, credits, senders) }
 }
 
 // Takes back a queue that has had its turn. If it sent nothing, its class is still among the
@@ -129,5 +176,9 @@ pub fn Contest.end_round(
 pub fn Contest.enter(edit self, contender: Contender) {
   if contender.sent_bytes == 0 { return }
   @sent.note(contender)
+  @line_up(contender)
+}
+
+fn Contest.line_up(edit self, contender: Contender) {
   @by_sent_bytes.get_or_insert(contender.sent_bytes, []).push(contender)
 }

@@ -20,7 +20,7 @@ fn senders(
   with Buckets = edit cells {
     var fronts = Fronts(plan)
     for edit port in ports { port.admit_arrivals(plan, 0, edit fronts) }
-    var contest = Contest(plan, fronts, phase, fronts.waiting(), edit rng)
+    var contest = Contest(plan, fronts, phase, fronts.waiting(), false, edit rng)
     var credits = Credits(plan), sent = List<Int>()
     for _ in 0..rounds {
       round = contest.next_round(plan, credits, fronts, ports) else panic("they can send")
@@ -38,6 +38,7 @@ fn senders(
       }
 
       contest.end_round(plan, edit credits, fronts, round, departures)
+      contest.notice(plan, credits, round.possible_senders(departures))
     }
 
     sent

@@ -1,34 +1,60 @@
 // Works out how long packets will wait for tokens, so that the ticks until then can be skipped.
-import ./bucket { Bucket, PacketSize }
+import ./bucket { Bucket }
+import ./credit { Credits }
 import ./fronts { Fronts }
-import ./plan { Plan }
+import ./plan { ClassId, Plan }
+import ./ranking
 import ./tree { Buckets }
 
-// Returns in how many ticks a waiting packet can first be sent, if nothing else is sent
-// meanwhile, or `limit` if that's sooner.
-pub fn ticks_until_sendable(plan: Plan, fronts: Fronts, limit: Int) -> Int {
+// Returns in how many ticks a waiting packet can first be sent, if nothing else is sent meanwhile,
+// or `limit` if that's sooner.
+pub fn ticks_until_sendable(plan: Plan, fronts: Fronts, credits: Credits, limit: Int) -> Int {
   require limit >= 1
   claim 1 <= result <= limit
   claim never uses Buckets.set
 
   buckets = List.filled_by(plan.classes.size, id => Buckets.get(id))
+  held_back = held_back_classes(plan, fronts, credits)
 
   // Buckets only fill up while nothing is sent, so a packet that can go in one tick can in all the
   // later ones. Most waits are short, so this finds a near bound before it halves the range.
   var bound = 1
-  while bound < limit and not can_any_go(plan, buckets, fronts, bound) {
+  while bound < limit and not can_any_go(plan, buckets, fronts, held_back, bound) {
     bound += min(bound, limit - bound)
   }
 
-  1 + (bound - 1).partition_point(skipped => not can_any_go(plan, buckets, fronts, skipped + 1))
+  1 + (bound - 1).partition_point(skipped => {
+    not can_any_go(plan, buckets, fronts, held_back, skipped + 1)
+  })
+}
+
+// Says for each class whether a waiting sibling would be chosen before it, so that it can't borrow.
+// That stays the same while nothing is sent, as every packet fits and no credit changes.
+fn held_back_classes(plan: Plan, fronts: Fronts, credits: Credits) -> List<Bool> {
+  if not plan.is_ranked { return List.filled(plan.classes.size, false) }
+  var best_child = List<(Int, Int)?>.filled(plan.classes.size, none)
+  for id, class in reverse plan.classes {
+    parent = class.parent else continue
+    if fronts.smallest(id) is none and best_child[id] is none { continue }
+    rank = ranking.rank_of(plan, credits, id)
+    if best_child[parent] is some(best) and best <= rank { continue }
+    best_child[parent] = rank
+  }
+
+  List.filled_by(plan.classes.size, id => {
+    plan.classes[id].parent is some(parent)
+      and best_child[parent] is some(best)
+      and best < ranking.rank_of(plan, credits, id)
+  })
 }
 
 // Says whether a waiting packet could be sent in the tick that's `elapsed` ticks from now.
-fn can_any_go(plan: Plan, now: [Bucket], fronts: Fronts, elapsed: Int) -> Bool {
+fn can_any_go(plan: Plan, now: [Bucket], fronts: Fronts, held_back: [Bool], elapsed: Int) -> Bool {
   later = refilled(plan, copy now, elapsed)
-  var tokens = List<Int>()  // Those of each class and its ancestors.
+  var tokens = List<Int>()  // Each class's own, and those that it may borrow.
   for id, class in plan.classes {
-    tokens.push(later[id].tokens + (class.parent.map(parent => tokens[parent]) else 0))
+    lent = if class.parent is some(parent) and not held_back[id] { tokens[parent] } else { 0 }
+    tokens.push(later[id].tokens + lent)
   }
 
   // Every ceiling has room for a packet that's in a queue.

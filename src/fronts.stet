@@ -38,3 +38,7 @@ pub fn Fronts.smallest(self, class: ClassId) -> PacketSize? { @smallest_sizes[cl
 
 // Returns the classes that have a packet in a queue, in the plan's order.
 pub fn Fronts.waiting(self) -> List<ClassId> { @waiting_classes.keys() }
+
+pub fn Fronts.waiting_between(self, first: ClassId, last: ClassId) -> List<ClassId> {
+  @waiting_classes.iter().at_least(first).at_most(last).map(class => ClassId(class))
+}

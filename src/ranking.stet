@@ -1,6 +1,9 @@
 // Chooses, by priority and credit, which of the queues with one source sends next.
+//
+// The choice is among all the classes whose packets fit under their ceilings, whether or not the
+// source can pay for them. If it can't pay for the chosen one, it waits. Where classes tie, it only
+// waits if it can pay for none of them, so that no lot decides how long a wait is.
 import random
-import sorted { SortedSet }
 import ./bucket { Bucket }
 import ./credit { Credits }
 import ./draw { SentBytes }
@@ -12,35 +15,30 @@ import ./tree { Buckets, PathReader, Terms }
 // Only one nominee sends, so racing all of thousands of tied queues would be too slow.
 const max_nominees = 4
 
-// Where a child stands among its parent's. The lowest goes first.
-data Place {
-  parent: ClassId,
-  rank: (Int, Int),  // Its priority, and the gains that it needs.
-  lot: u64,
-  class: ClassId,
+// Returns where a class stands among its siblings, by its priority and then its lead. The lowest
+// goes first.
+pub fn rank_of(plan: Plan, credits: Credits, class: ClassId) -> (Int, Int) {
+  (plan.classes[class].priority, credits.gains_needed(class))
 }
 
+// A class is stalled if the source is known to wait for a packet at or beneath it.
+data Place { rank: (Int, Int), is_stalled: Bool = false, lot: u64, class: ClassId }
 Place is Ordered
 
-// Returns a place that's below all the parent's of this priority or a worse one, and above the
-// rest.
-fn start_of(parent: ClassId, priority: Int = 0) -> Place {
-  Place { parent, rank: (priority, Int.min_value()), lot: 0, class: 0 }
-}
+fn goes_before(a: Place, b: Place) -> Bool { a < b }
 
-// A queue that may be chosen, and the places on the way up from it to the source.
-data Nominee { turn: Turn, places: List<Place> }
-
-// It may hold classes that can't send any more. Each is only found out as it comes to the front, so
-// that the work for a packet doesn't grow with the siblings.
+// It may hold classes whose packets don't fit any more. Each is only found out as it comes to the
+// front, so that the work for a packet doesn't grow with the siblings.
 pub type Ranking {
   source: ClassId,
   phase: Phase,
   payable: List<ClassId>,  // These include each class with a packet that the source could pay for.
-  places: SortedSet<Place> = SortedSet(),
-  nominees: List<Nominee> = [],
+  places: Map<ClassId, Heap<Place>> = Map(),  // By parent.
+  new_lots: Map<ClassId, u64> = Map(),  // If a class is here, its other places are out of date.
   visited: Set<ClassId> = Set(),  // The parents beneath which it has sent a packet.
   rng: random.Rng,
+  pub readonly nominees: List<Turn> = [],
+  pub readonly sent_packets: Int = 0,
 }
 
 // `open` has the classes that could send as the phase began, in the plan's order.
@@ -58,23 +56,49 @@ pub fn Ranking.new(
   var ranking = Ranking { source, phase, payable, rng: random.new(seed) }
   if not ranking.can_pay_for_any(plan, fronts) { return ranking }
 
-  var placed = Set.of([source])
-  for leaf in copy ranking.payable {
+  source_room = Buckets.get(source).room()
+  for leaf in fronts.waiting_between(source, last) {
+    if fronts.smallest(leaf) is some(size) and size > source_room { continue }
     var class = leaf
-    while placed.add(class) {
-      ranking.place(plan, credits, class)
-      class = plan.classes[class].parent else panic("it's beneath the source")
+    loop {
+      parent = parent_of(plan, class)
+      is_parent_placed = parent == source or ranking.places.has(parent)
+      ranking.put(parent, Place {
+        rank: rank_of(plan, credits, class),
+        lot: ranking.rng.next(),
+        class,
+      })
+
+      if is_parent_placed { break }
+      class = parent
     }
   }
 
   ranking
 }
 
-fn Ranking.place(edit self, plan: Plan, credits: Credits, class: ClassId) {
-  parent = plan.classes[class].parent else panic("it's beneath the source")
-  rank = (Int(plan.classes[class].priority), credits.gains_needed(class))
-  _ = @places.add(Place { parent, rank, lot: @rng.next(), class })
+fn parent_of(plan: Plan, class: ClassId) -> ClassId {
+  plan.classes[class].parent else panic("it's beneath the source")
 }
+
+fn Ranking.put(edit self, parent: ClassId, place: Place) {
+  @places.get_or_insert(parent, Heap()).push(place, goes_before)
+}
+
+// Gives new places to the classes on the way up from a leaf. Call this after the leaf has sent a
+// packet, from any source or none, or when one that was awaited no longer fits.
+pub fn Ranking.reconsider(edit self, plan: Plan, credits: Credits, leaf: ClassId) {
+  var class = leaf
+  while class != @source {
+    lot = @rng.next()
+    @new_lots[class] = lot
+    @put(parent_of(plan, class), Place { rank: rank_of(plan, credits, class), lot, class })
+    class = parent_of(plan, class)
+  }
+}
+
+// Says whether it was found that the source can't pay for any more packets in this tick.
+pub fn Ranking.is_done(self) -> Bool { @payable.is_empty() }
 
 // Returns the terms on which a packet goes from this source, if these are the buckets of its path.
 fn Ranking.terms(self, plan: Plan, path: [Bucket]) -> Terms {
@@ -98,51 +122,77 @@ fn Ranking.can_pay_for_any(edit self, plan: Plan, fronts: Fronts) -> Bool {
 }
 
 // Works out who may send next. It changes no credit, as the packet may never be sent. No packet
-// beneath the source may be able to go on a deeper due, or in an earlier phase.
-pub fn Ranking.nominate(edit self, plan: Plan, fronts: Fronts, sent: SentBytes) {
-  @nominees = []
-  if @can_pay_for_any(plan, fronts) {
-    @nominees = @nominees_beneath(@source, max_nominees, plan, fronts, sent)
+// beneath the source may be free to go on a deeper due, or in an earlier phase.
+//
+// Returns the leaves that it was found to wait for. Its choice rests on their packets still
+// fitting.
+pub fn Ranking.nominate(edit self, plan: Plan, fronts: Fronts, sent: SentBytes) -> List<ClassId> {
+  var awaited = List<ClassId>()
+  @nominees = if @can_pay_for_any(plan, fronts) {
+    @nominees_beneath(@source, max_nominees, plan, fronts, sent, edit awaited)
+  } else {
+    []
   }
+
+  awaited
 }
 
-// This is empty if no packet with this source can go any more.
-pub fn Ranking.turns(self) -> List<Turn> { @nominees.map(nominee => nominee.turn) }
-
-// Returns up to `wanted` queues that tie for the choice, spread over the children that tie.
+// Returns up to `wanted` queues that tie for the choice, spread over the children that tie. If it
+// returns none, the parent either has no places left, or its first is stalled.
 fn Ranking.nominees_beneath(
   edit self,
-  class: ClassId,
+  parent: ClassId,
   wanted: Size,
   plan: Plan,
   fronts: Fronts,
   sent: SentBytes,
-) -> List<Nominee> {
-  if plan.classes[class].is_leaf { return @nominees_in(class, wanted, plan, fronts, sent) }
-  var nominees = List<Nominee>()
-  loop {
-    tied = @first_places(class, wanted)
+  edit awaited: List<ClassId>,
+) -> List<Turn> {
+  var nominees = List<Turn>(), path = PathReader()
+  while nominees.is_empty() {
+    tied = @take_first_places(parent, wanted)
+    if tied.is_empty() { break }
     for place in tied {
-      var found = @nominees_beneath(place.class, wanted / tied.size, plan, fronts, sent)
-      if found.is_empty() { _ = @places.remove(place) }
-      for edit nominee in found { nominee.places.push(place) }
+      is_leaf = plan.classes[place.class].is_leaf
+      if is_leaf {
+        size = fronts.smallest(place.class) else continue
+        path.move_to(plan, place.class)
+        if path.buckets.any(above => size > above.room()) { continue }
+      }
+
+      if place.is_stalled {
+        @put(parent, place)
+        if is_leaf { awaited.push(place.class) }
+        return []
+      }
+
+      found = if is_leaf {
+        @nominees_in(place.class, path.buckets, wanted / tied.size, plan, fronts, sent)
+      } else {
+        @nominees_beneath(place.class, wanted / tied.size, plan, fronts, sent, edit awaited)
+      }
+
+      if is_leaf or not @places[place.class].is_empty() {
+        @put(parent, Place { ..place, is_stalled: found.is_empty() })
+      }
+
       nominees.append(found)
     }
-
-    if tied.is_empty() or not nominees.is_empty() { return nominees }
   }
+
+  nominees
 }
 
 // Of the class's queues whose packets could go now, draws up to `wanted` that have sent the least.
 fn Ranking.nominees_in(
   edit self,
   class: ClassId,
+  path: [Bucket],
   wanted: Size,
   plan: Plan,
   fronts: Fronts,
   sent: SentBytes,
-) -> List<Nominee> {
-  path = tree.snapshot(plan.path(class))
+) -> List<Turn> {
   terms = @terms(plan, path)
   (largest, nominated_at) = (terms.largest(path), path[terms.payers - 1].sent_this_tick)
   var turns = fronts.of(class).filter_map(front => {
@@ -153,16 +203,18 @@ fn Ranking.nominees_in(
 
   least = turns.map(turn => turn.contender.sent_bytes).min() else return []
   turns.retain(turn => turn.contender.sent_bytes == least)
-  @rng.sample(turns, min(wanted, turns.size)).map(turn => Nominee { turn, places: [] })
+  @rng.sample(turns, min(wanted, turns.size))
 }
 
-// Returns up to `wanted` of the places that have the lowest rank among the parent's children.
-fn Ranking.first_places(self, parent: ClassId, wanted: Size) -> List<Place> {
+// Removes and returns up to `wanted` places that tie for the first among the parent's children, or
+// just one if that's stalled.
+fn Ranking.take_first_places(edit self, parent: ClassId, wanted: Size) -> List<Place> {
   var tied = List<Place>()
-  for place in @places.iter().at_least(start_of(parent)) {
-    is_behind = tied.first() is some(first) and first.rank < place.rank
-    if place.parent != parent or is_behind or tied.size == wanted { break }
-    tied.push(place)
+  edit places = @places[parent]
+  while tied.size < wanted and places.peek() is some(next) {
+    if tied.first() is some(first) and (first.rank < next.rank or next.is_stalled) { break }
+    place = places.pop(goes_before) else panic("it's there")
+    if place.lot == (@new_lots.get(place.class) else place.lot) { tied.push(place) }
   }
 
   tied
@@ -177,26 +229,30 @@ pub fn Ranking.count(
   fronts: Fronts,
   sent: Departure,
 ) {
-  winner = @nominees.first_where(nominee => nominee.turn == sent.turn) else panic("it's a nominee")
-  var borrowed: Int = sent.turn.first_size
-  for i, place in copy winner.places {
+  @sent_packets += 1
+  var borrowed: Int = sent.turn.first_size, class = sent.turn.contender.class
+  for i in 0..sent.turn.terms.payers - 1 {
     borrowed -= sent.paid[i]
-    credits.gain_for(place.class)
-    credits.spend(place.class, borrowed)
-    _ = @places.remove(place)
-    @place(plan, credits, place.class)
+    credits.gain_for(class)
+    credits.spend(class, borrowed)
 
-    // Queues only drop out during a phase, so a later packet can't pass over anyone new.
-    if @visited.add(place.parent) {
+    // Queues only drop out during a tick, so a later packet can't pass over anyone new.
+    parent = parent_of(plan, class)
+    if @visited.add(parent) {
       var path = copy sent.before[i..]
-      for sibling in @children(place.parent, from_priority: place.rank.0 + 1) {
-        if @could_send(sibling, edit path, plan, fronts) { credits.pass_over(sibling) }
+      for sibling in @places[parent].unordered() {
+        is_worse = plan.classes[sibling.class].priority > plan.classes[class].priority
+        if is_worse and @could_send(sibling.class, edit path, plan, fronts) {
+          credits.pass_over(sibling.class)
+        }
       }
     }
+
+    class = parent
   }
 }
 
-// Says whether a packet at or beneath the class could go with this source, if its ancestors'
+// Says whether a packet at or beneath the class could be paid for by this source, if its ancestors'
 // buckets were those in `path`. It puts the class's own at the start.
 fn Ranking.could_send(
   self,
@@ -211,12 +267,5 @@ fn Ranking.could_send(
   }
 
   var longer: List<Bucket> = [path[0]] + path
-  @children(class).any(child => @could_send(child, edit longer, plan, fronts))
-}
-
-fn Ranking.children(self, parent: ClassId, from_priority: Int = 0) -> List<ClassId> {
-  @places.iter()
-    .at_least(start_of(parent, from_priority))
-    .less_than(start_of(parent + 1))
-    .map(place => place.class)
+  @places[class].unordered().any(child => @could_send(child.class, edit longer, plan, fronts))
 }

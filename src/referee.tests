@@ -242,12 +242,15 @@ fn Referee.nearest_due(self, class: ClassId, size: Int) -> ClassId? {
   none
 }
 
-// Returns the earliest step of a tick in which the packet could go now.
-fn Referee.earliest_step(self, class: ClassId, size: Int) -> Step? {
+// Returns the earliest step of a tick in which the packet could go now. `chosen` are the classes
+// that a choice going down from their parents could go to.
+fn Referee.earliest_step(self, class: ClassId, size: Int, chosen: Set<ClassId>) -> Step? {
   if not @fits_ceilings(class, size) { return none }
-  if @nearest_due(class, size) is not none { return due_step }
+  path = @plan.path(class).ids
+  within_reach = path[..=path.find_where(id => not chosen.has(id)) else path.size - 1]
+  if @nearest_due(class, size) is some(due) and within_reach.has(due) { return due_step }
   var tokens = 0
-  for id in @plan.path(class).ids {
+  for id in within_reach {
     tokens += @tokens[id]
     if tokens >= size {
       return if id == class { saved_step } else { @loan_step(id) }
@@ -264,10 +267,11 @@ fn Referee.loan_step(self, lender: ClassId) -> Step {
 
 // Returns an entry for each queue that could send its first packet now.
 fn Referee.ready_queues(self) -> List<Ready> {
+  chosen = @chosen_classes()
   @queues.filter_map((key, queue) => {
     size = try queue.packets.first()?.size
-    step = try @earliest_step(key.0, size)
-    due = @nearest_due(key.0, size)
+    step = try @earliest_step(key.0, size, chosen)
+    due = if step == due_step { @nearest_due(key.0, size) } else { none }
     source = if @plan.is_ranked { @source_of(key.0, step, due) } else { none }
     Ready { key, step, due, source, size, sent_in_step: queue.sent_by_step.get(step) else 0 }
   })
@@ -280,18 +284,17 @@ fn Referee.waits_for_deeper_due(self, queue: Ready, ready: [Ready]) -> Bool {
 }
 
 fn Referee.judge_send(edit self, class: ClassId, size: Int) {
-  step = @earliest_step(class, size) else panic("it's above a ceiling, or can't be paid for")
+  key = (class, @port_of[(class, size)])
   ready = @ready_queues()
+  step = ready.first_where(queue => queue.key == key)?.step
+    else panic("it's above a ceiling, can't be paid for, or isn't of the chosen class")
   expect ready.all(rival => rival.step >= step)
 
-  key = (class, @port_of[(class, size)])
   in_step = ready.filter(rival => rival.step == step and not @waits_for_deeper_due(rival, ready))
-  rivals = in_step.filter(rival => @may_be_chosen(rival, in_step))
+  rivals = in_step.filter(rival => may_be_chosen(rival, in_step))
   sender = rivals.first_where(rival => rival.key == key) else panic("it wasn't this queue's turn")
   @allow_one_packet_ahead(step, rivals)
-  if sender.source is some(source) {
-    @follow_choice(class, source, in_step.filter(rival => rival.source == source))
-  }
+  if sender.source is some(source) { @follow_choice(class, source, step) }
 
   payers = @pay(class, size)
   @judge_priorities(class, payers)
@@ -335,10 +338,9 @@ fn Referee.source_of(self, class: ClassId, step: Step, due: ClassId?) -> ClassId
   due else @plan.path(class).ids.first_where(id => @loan_step(id) == step)
 }
 
-// Returns the parent's children that have one of these packets at or beneath them.
-fn Referee.children_with(self, parent: ClassId, packets: [Ready]) -> List<ClassId> {
-  beneath = packets.flat_map(packet => @plan.path(packet.key.0).ids)
-  @ids().filter(id => @plan.classes[id].parent == parent and beneath.has(id))
+// Returns those of `classes` that are the parent's children.
+fn Referee.children_in(self, parent: ClassId, classes: Set<ClassId>) -> List<ClassId> {
+  @ids().filter(id => @plan.classes[id].parent == parent and classes.has(id))
 }
 
 // Returns the classes from just below the source down to the leaf, each with its parent.
@@ -347,30 +349,55 @@ fn Referee.way_down(self, source: ClassId, leaf: ClassId) -> List<(ClassId, Clas
   List.filled_by(path.size - 1, i => (path[i], path[i + 1]))
 }
 
-// This has the order that NOTES.md gives among the choices that `follow_choice` would accept.
-fn Referee.may_be_chosen(self, queue: Ready, in_step: [Ready]) -> Bool {
-  source = queue.source else return true
-  packets = in_step.filter(other => other.source == source)
-  is_first_at_each_level = @way_down(source, queue.key.0).all(((parent, child)) => {
-    @children_with(parent, packets).all(sibling => @standing(child) <= @standing(sibling))
+// This has the order that NOTES.md gives among the choices that `follow_choice` would accept. All
+// the siblings that tie are chosen, so a source only waits if it can pay for none of them.
+fn Referee.chosen_classes(self) -> Set<ClassId> {
+  if not @plan.is_ranked { return Set.of(@ids()) }
+  contenders = @contenders()
+  contenders.filter(id => {
+    parent = @plan.classes[id].parent else return true
+    @children_in(parent, contenders).all(sibling => @standing(id) <= @standing(sibling))
   })
+}
 
-  is_first_at_each_level
-    and packets.all(other => other.key.0 != queue.key.0 or queue.sent_in_step <= other.sent_in_step)
+// Of a chosen class's queues, one that has sent the least goes.
+fn may_be_chosen(queue: Ready, in_step: [Ready]) -> Bool {
+  queue.source is none or in_step.all(other => {
+    other.source != queue.source
+      or other.key.0 != queue.key.0
+      or queue.sent_in_step <= other.sent_in_step
+  })
 }
 
 fn Referee.standing(self, id: ClassId) -> (Int, Int) { (@plan.classes[id].priority, -@lead(id)) }
 
 fn Referee.lead(self, id: ClassId) -> Int { @credit[id].ceil_div(@plan.classes[id].weight) }
 
-// Goes down from the source to the class that sent, one gain at a time. `packets` are those with
-// that source that could have gone.
-fn Referee.follow_choice(edit self, leaf: ClassId, source: ClassId, packets: [Ready]) {
+// Returns the classes with a packet at or beneath them that fits, and that the source could pay for
+// in this step.
+fn Referee.payable_classes(self, source: ClassId, step: Step) -> Set<ClassId> {
+  var classes = Set<ClassId>()
+  for (leaf, _), queue in @queues {
+    size = queue.packets.first()?.size else continue
+    path = @plan.path(leaf).ids
+    tokens = path.filter(id => id >= source).sum(id => @tokens[id])
+    is_within_due = step != due_step or @sent[source] + size <= @due(source)
+    if path.has(source) and @fits_ceilings(leaf, size) and tokens >= size and is_within_due {
+      classes.extend(path)
+    }
+  }
+
+  classes
+}
+
+// Goes down from the source to the class that sent, one gain at a time.
+fn Referee.follow_choice(edit self, leaf: ClassId, source: ClassId, step: Step) {
+  (contenders, payable) = (@contenders(), @payable_classes(source, step))
   for (parent, child) in @way_down(source, leaf) {
-    children = @children_with(parent, packets)
+    children = @children_in(parent, contenders)
     best = children.map(id => @plan.classes[id].priority).min() else panic("one of them sent")
     kept = children.filter(id => @plan.classes[id].priority == best)
-    @passed_over.extend(children.filter(id => not kept.has(id)))
+    @passed_over.extend(children.filter(id => not kept.has(id) and payable.has(id)))
     while kept.all(id => @credit[id] <= 0) {
       for id, class in @plan.classes {
         if class.parent == parent and class.priority == best { @credit[id] += class.weight }
@@ -406,7 +433,7 @@ fn Referee.judge_priorities(self, leaf: ClassId, payers: [ClassId]) {
 }
 
 // This goes by bytes and never by credit, so it would catch a wrong rule for credit too. It follows
-// each pair of siblings for as long as both wait and could go at just the same moments. If they
+// each pair of siblings for as long as both wait and their packets fit at the same moments. If they
 // borrow by weight, there's one difference in bytes per weight that they keep coming back to, and
 // neither is chosen while it's a whole gain beyond that.
 fn Referee.judge_shares(edit self, chosen: ClassId, kept: [ClassId]) {
@@ -489,6 +516,9 @@ fn Referee.flags_for(self, class: ClassId) -> List<Flag> {
   is_about_to_overflow = @tokens[class] + @plan.classes[class].rate > @capacity(class)
   if @sent[class] > 0 and not is_about_to_overflow { return [] }
   unsent = @unsent(class)
+
+  // Such a packet only had to wait for another's turn.
+  if unsent.any(packet => @could_pay(class, packet.size)) { return [] }
   path = @plan.path(class).ids
   lender =
     path[1..].first_where(id => unsent.any(packet => @could_pay(id, packet.size))) else return []

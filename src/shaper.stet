@@ -2,7 +2,7 @@
 import random
 import tasks
 import ./bucket { PacketSize }
-import ./contest { Contest }
+import ./contest { Contest, Round }
 import ./credit { Credits }
 import ./egress { Contender, Departure, Egress, Phase, Turn }
 import ./forecast
@@ -52,18 +52,20 @@ fn drain(plan: Plan, take traces: List<Trace>, mode: Mode, mtu: PacketSize) -> L
   var fronts = Fronts(plan), is_waiting = waiting_classes(plan, fronts)
   var credits = Credits(plan), rng = random.new(1), last_tick = -1
   while not ports.all(port => port.is_done()) {
-    tick = next_tick(plan, ports, fronts, last_tick)
+    tick = next_tick(plan, ports, fronts, credits, last_tick)
     tree.start_tick(plan, tick - last_tick, is_waiting)
     for edit port in ports { port.admit_arrivals(plan, tick, edit fronts) }
     waiting = fronts.waiting()
+    var contests = List<Contest>()
     for phase in phases {
-      contest = Contest(plan, fronts, phase, waiting, edit rng)
-      drain_phase(plan, edit ports, edit fronts, edit credits, contest, tick, mode, edit rng)
+      contests.push(Contest(plan, fronts, phase, waiting, not contests.is_empty(), edit rng))
+      drain_phase(plan, edit ports, edit fronts, edit credits, edit contests, tick, mode, edit rng)
+      contests.retain(contest => contest.has_waiting_source())
     }
 
     is_waiting = waiting_classes(plan, fronts)
     if plan.is_ranked { credits.end_tick(is_waiting) }
-    observe_starvation(plan, ports, fronts, edit starvation, tick)
+    observe_starvation(plan, ports, fronts, not contests.is_empty(), edit starvation, tick)
     last_tick = tick
   }
 
@@ -71,15 +73,15 @@ fn drain(plan: Plan, take traces: List<Trace>, mode: Mode, mtu: PacketSize) -> L
 }
 
 // Skips the ticks in which no packet arrives or can be sent. No class is flagged in those, as every
-// ceiling has room, so a packet that an ancestor could pay for would go.
-fn next_tick(plan: Plan, ports: [Egress], fronts: Fronts, last_tick: Int) -> Int {
+// ceiling has room.
+fn next_tick(plan: Plan, ports: [Egress], fronts: Fronts, credits: Credits, last_tick: Int) -> Int {
   arrival = ports.filter_map(port => port.next_arrival()).min()
   if not ports.any(port => port.has_backlog()) { return arrival else panic("a port isn't done") }
 
   // On a busy link, a forecast would only add to the cost of each tick.
   if Buckets.get(0).sent_this_tick > 0 { return last_tick + 1 }
   limit = (arrival else Int.max_value()) - last_tick
-  last_tick + forecast.ticks_until_sendable(plan, fronts, limit)
+  last_tick + forecast.ticks_until_sendable(plan, fronts, credits, limit)
 }
 
 // The order keeps a burst or a borrower from using up an ancestor's ceiling that another class's
@@ -92,25 +94,28 @@ fn phases_of(plan: Plan) -> List<Phase> {
   phases
 }
 
+// The last of `contests` is this phase's. The others are those of earlier phases in which a source
+// is waiting, and they go first again if its wait ends.
+//
 // The order in each round is drawn by lot, as a rotation could fall into step with the traffic.
 fn drain_phase(
   plan: Plan,
   edit ports: [Egress],
   edit fronts: Fronts,
   edit credits: Credits,
-  take contest: Contest,
+  edit contests: [Contest],
   tick: Int,
   mode: Mode,
   edit rng: random.Rng,
 ) {
-  while contest.next_round(plan, credits, fronts, ports) is some(round) {
+  while next_round(plan, credits, fronts, ports, edit contests) is some((at, round)) {
     count = line_up_at_front(edit ports, round.turns)
     edit contending = ports[..count]
     rng.shuffle(edit contending)
     drain_round(edit contending, round.quota, tick, mode)
     var departures = List<Departure>()
     for edit port in contending {
-      for contender in port.end_round() { contest.enter(contender) }
+      for contender in port.end_round() { contests[at].enter(contender) }
       departures.append(port.take_departures())
     }
 
@@ -120,8 +125,25 @@ fn drain_phase(
       fronts.set(class, port, ports[port].first_size(class))
     }
 
-    contest.end_round(plan, edit credits, fronts, round, departures)
+    contests[at].end_round(plan, edit credits, fronts, round, departures)
+    senders = round.possible_senders(departures)
+    for edit contest in contests { contest.notice(plan, credits, senders) }
   }
+}
+
+// Returns the position of the first contest that has a round, and that round.
+fn next_round(
+  plan: Plan,
+  credits: Credits,
+  fronts: Fronts,
+  ports: [Egress],
+  edit contests: [Contest],
+) -> (Size, Round)? {
+  for at, edit contest in contests {
+    if contest.next_round(plan, credits, fronts, ports) is some(round) { return (at, round) }
+  }
+
+  none
 }
 
 // In both modes, a port gives way to the others after each packet. One that's alone needs no task.
@@ -184,6 +206,7 @@ fn observe_starvation(
   plan: Plan,
   ports: [Egress],
   fronts: Fronts,
+  is_any_source_waiting: Bool,
   edit starvation: [Starvation],
   tick: Int,
 ) {
@@ -204,6 +227,9 @@ fn observe_starvation(
     size = fronts.smallest(class) else dropped[class]
     if size > room { continue }
     path.move_to(plan, class)
+
+    // A packet that only had to wait for another's turn raises no flag.
+    if is_any_source_waiting and bucket.can_send(path.buckets, size, path.buckets.size) { continue }
     starvation[class].observe(path, size, tick)
   }
 }

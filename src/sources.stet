@@ -1,7 +1,7 @@
 // The sources of one phase, in a plan with priorities or weights. Each stands in the contest for
 // the queues beneath it, by its nominees, of which one sends one packet in a round.
 import random
-import sorted { SortedSet }
+import sorted { SortedMap, SortedSet }
 import ./credit { Credits }
 import ./draw { Opening, SentBytes }
 import ./egress { Departure, Phase, Turn }
@@ -13,30 +13,58 @@ import ./tree { Buckets }
 
 pub type Sources {
   phase: Phase,
-  open: List<ClassId>,  // The classes that could send as the phase began.
+  is_interruptible: Bool,  // Whether a source of an earlier phase was waiting as this one began.
+  open: List<ClassId>,     // The classes that could send as the phase began.
   rankings: Map<ClassId, Ranking> = Map(),
   undecided: SortedSet<ClassId> = SortedSet(),  // Those that choose before the next round.
-  ready: SortedSet<ClassId> = SortedSet(),  // Those whose nominees are waiting for a round.
-  by_sent_bytes: SortedSet<(Int, ClassId)> = SortedSet(),  // The same ones.
+  ready: SortedMap<ClassId, Standing> = SortedMap(),  // Those that have nominees for a round.
+  line: SortedSet<Standing> = SortedSet(),  // The same ones, in the order in which they go.
+  waiting: SortedSet<ClassId> = SortedSet(),  // Those that could pay, but not for their choice.
   needs: SortedSet<Need> = SortedSet(),
   rng: random.Rng,
 }
 
-// A source that's ready needs this much room under the ceiling of an ancestor, or its choice
-// changes. Packets from outside it can't affect it in any other way.
-data Need { ancestor: ClassId, room: Int, source: ClassId }
+// Any packet may end another source's wait, by leaving no room for its choice. So a source that
+// would then have to give way has a round to itself.
+data Standing {
+  sent_bytes: Int,    // The least of its nominees'.
+  sent_packets: Int,  // With this, sources that go alone take turns.
+  lot: u64,
+  source: ClassId,
+  goes_alone: Bool,
+}
+
+Standing is Ordered
+
+// A source needs this much room under an ancestor's ceiling, or its choice changes. Packets from
+// outside it can't affect it in any other way.
+data Need {
+  ancestor: ClassId,
+  room: Int,
+  source: ClassId,
+  class: ClassId,  // The leaf that it waits for, or the source itself if it's for its nominees.
+}
+
 Need is Ordered
 
 // `openings` are those of all the classes that can send as the phase begins.
-pub fn Sources.new(plan: Plan, phase: Phase, openings: [Opening], seed: u64) -> Sources {
+pub fn Sources.new(
+  plan: Plan,
+  phase: Phase,
+  openings: [Opening],
+  is_interruptible: Bool,
+  seed: u64,
+) -> Sources {
   var first = openings.filter_map(opening => {
     opening.source() else next_source(plan, phase, opening.class)
   })
 
   first.dedup()
   open = openings.map(opening => opening.class)
-  Sources { phase, open, undecided: SortedSet.of(first), rng: random.new(seed) }
+  Sources { phase, is_interruptible, open, undecided: SortedSet.of(first), rng: random.new(seed) }
 }
+
+pub fn Sources.is_any_waiting(self) -> Bool { not @waiting.is_empty() }
 
 // Returns the parent whose due comes after this class's, if it has one and this is their phase.
 fn next_source(plan: Plan, phase: Phase, class: ClassId) -> ClassId? {
@@ -50,8 +78,8 @@ fn next_source(plan: Plan, phase: Phase, class: ClassId) -> ClassId? {
 // Call this when no packet beneath the source can go on its own class's due any more.
 pub fn Sources.release(edit self, source: ClassId) { _ = @undecided.add(source) }
 
-// Has each source choose that may, deepest first. One that's left with nothing to send hands over
-// to the next due above it.
+// Has each source choose that may, deepest first. One that waits, or is done, hands over to the
+// next due above it.
 pub fn Sources.choose(
   edit self,
   plan: Plan,
@@ -62,7 +90,7 @@ pub fn Sources.choose(
 ) {
   while @undecided.pop_last() is some(source) {
     if @phase is :guaranteed {
-      if @has_ready_descendant(plan, source) { continue }
+      if is_beneath(plan, @ready.iter().greater_than(source).first()?.key, source) { continue }
       if holds.hold(plan, fronts, source, :source(source)) { continue }
     }
 
@@ -70,80 +98,125 @@ pub fn Sources.choose(
       @rankings[source] = Ranking(plan, credits, fronts, source, @phase, @open, @rng.next())
     }
 
-    @rankings[source].nominate(plan, fronts, sent)
-    turns = @rankings[source].turns()
-    if turns.is_empty() {
+    for leaf in @rankings[source].nominate(plan, fronts, sent) {
+      room = fronts.smallest(leaf) else panic("its packet fits")
+      for need in needs_of(plan, source, leaf, room) { _ = @needs.add(need) }
+    }
+
+    _ = @waiting.remove(source)
+    if @rankings[source].nominees.is_empty() {
+      if not @rankings[source].is_done() { _ = @waiting.add(source) }
       if next_source(plan, @phase, source) is some(parent) { _ = @undecided.add(parent) }
     } else {
-      _ = @ready.add(source)
-      _ = @by_sent_bytes.add((least_sent(turns), source))
-      for need in needs_of(plan, source, turns) { _ = @needs.add(need) }
+      @line_up(plan, source)
     }
   }
 }
 
-// A class's descendants come straight after it.
-fn Sources.has_ready_descendant(self, plan: Plan, source: ClassId) -> Bool {
-  @ready.iter().greater_than(source).first() is some(next) and plan.path(next).ids.has(source)
+// A class's descendants come straight after it, so of any set, only the next need be asked about.
+fn is_beneath(plan: Plan, class: ClassId?, ancestor: ClassId) -> Bool {
+  class is some(id) and plan.path(id).ids.has(ancestor)
+}
+
+fn Sources.line_up(edit self, plan: Plan, source: ClassId) {
+  // If it was waiting, the dues above it may have gone ahead. They give way to it again.
+  var class = source
+  while next_source(plan, @phase, class) is some(parent) {
+    if @ready.has(parent) { @withdraw(plan, parent) }
+    class = parent
+  }
+
+  ranking = @rankings[source]
+  standing = Standing {
+    sent_bytes: ranking.nominees.map(turn => turn.contender.sent_bytes).min()
+      else panic("it has one"),
+    sent_packets: ranking.sent_packets,
+    lot: @rng.next(),
+    source,
+    goes_alone: @is_interruptible
+      or is_beneath(plan, @waiting.iter().greater_than(source).first(), source),
+  }
+
+  _ = @ready.put(source, standing)
+  _ = @line.add(standing)
+  for need in @needs_of_nominees(plan, source) { _ = @needs.add(need) }
 }
 
 // Takes back a source's nominees, if it has any, and has it choose again.
 fn Sources.withdraw(edit self, plan: Plan, source: ClassId) {
   _ = @undecided.add(source)
-  if not @ready.remove(source) { return }
-  turns = @rankings[source].turns()
-  _ = @by_sent_bytes.remove((least_sent(turns), source))
-  for need in needs_of(plan, source, turns) { _ = @needs.remove(need) }
+  standing = @ready.remove(source) else return
+  _ = @line.remove(standing)
+  for need in @needs_of_nominees(plan, source) { _ = @needs.remove(need) }
 }
 
-fn least_sent(turns: [Turn]) -> Int {
-  turns.map(turn => turn.contender.sent_bytes).min() else panic("it has a nominee")
+fn Sources.needs_of_nominees(self, plan: Plan, source: ClassId) -> List<Need> {
+  room = @rankings[source].nominees.map(turn => turn.first_size).max() else panic("it has one")
+  needs_of(plan, source, source, room)
 }
 
-fn needs_of(plan: Plan, source: ClassId, turns: [Turn]) -> List<Need> {
-  room = turns.map(turn => turn.first_size).max() else panic("it has a nominee")
-  plan.path(source).ids[1..].map(ancestor => Need { ancestor, room, source })
+fn needs_of(plan: Plan, source: ClassId, class: ClassId, room: Int) -> List<Need> {
+  plan.path(class).ids[1..].map(ancestor => Need { ancestor, room, source, class })
 }
 
-// Returns the turns of the nominees that have sent the least, if that's at most `limit`, which is
-// none if only sources are left in the contest. If just one is, all its nominees may race.
-pub fn Sources.start_round(edit self, plan: Plan, limit: Int?) -> List<Turn> {
-  var turns = List<Turn>()
-  least = @by_sent_bytes.first()?.0 else return turns
-  if limit is some(bytes) and least > bytes { return turns }
-  is_alone = limit is none and @by_sent_bytes.size() == 1
-  while @by_sent_bytes.first() is some((sent_bytes, source)) and sent_bytes == least {
+// Adds the turns of the nominees that have sent the least to those of the round's queues, if that's
+// at most `limit`, which is none if only sources are left in the contest. If just one is, all its
+// nominees may race.
+pub fn Sources.start_round(edit self, plan: Plan, limit: Int?, edit turns: List<Turn>) {
+  least = @line.first()?.sent_bytes else return
+  if limit is some(bytes) and least > bytes { return }
+  is_last = limit is none and @line.size() == 1
+  while @line.first() is some(next) and next.sent_bytes == least {
+    Standing { source, goes_alone, .. } = copy next
+    if goes_alone and not turns.is_empty() { return }
     @withdraw(plan, source)
-    nominees = @rankings[source].turns()
-    turns.append(nominees.filter(turn => is_alone or turn.contender.sent_bytes == least))
+    nominees = @rankings[source].nominees
+    turns.append(nominees.filter(turn => is_last or turn.contender.sent_bytes == least))
+    if goes_alone { return }
   }
-
-  turns
 }
 
-pub fn Sources.end_round(
+// Settles the credit for the packets that this phase's nominees sent.
+pub fn Sources.count(
   edit self,
   plan: Plan,
   edit credits: Credits,
   fronts: Fronts,
-  turns: [Turn],
   departures: [Departure],
 ) {
   for sent in departures {
     source = sent.turn.source() else panic("a nominee has one")
     @rankings[source].count(plan, edit credits, fronts, sent)
   }
-
-  for turn in turns { @withdraw_crowded_out(plan, turn.contender.class) }
 }
 
-// Withdraws each source whose choice no longer fits under a ceiling that's above this class.
-fn Sources.withdraw_crowded_out(edit self, plan: Plan, class: ClassId) {
-  if @needs.is_empty() { return }
-  for ancestor in plan.path(class).ids[1..] {
-    too_much = Need { ancestor, room: Buckets.get(ancestor).room() + 1, source: 0 }
-    while @needs.iter().at_least(too_much).first() is some(need) and need.ancestor == ancestor {
-      @withdraw(plan, need.source)
+// Has each source choose again whose choice may have changed, now that these leaves may have sent.
+pub fn Sources.notice(edit self, plan: Plan, credits: Credits, senders: [ClassId]) {
+  if @rankings.is_empty() { return }
+
+  // They're sorted so that a ceiling which can't bind has no say in the lots.
+  var changed = SortedSet<(ClassId, ClassId)>()
+  for leaf in senders {
+    for ancestor in plan.path(leaf).ids[1..] {
+      if @rankings.get(ancestor) is some(ranking) and not ranking.is_done() {
+        _ = changed.add((ancestor, leaf))
+      }
+
+      while @unmet_need(ancestor) is some(need) {
+        for each in needs_of(plan, need.source, need.class, need.room) { _ = @needs.remove(each) }
+        _ = changed.add((need.source, need.class))
+      }
     }
   }
+
+  for (source, class) in changed.keys() {
+    @withdraw(plan, source)
+    @rankings[source].reconsider(plan, credits, class)
+  }
+}
+
+fn Sources.unmet_need(self, ancestor: ClassId) -> Need? {
+  too_much = Need { ancestor, room: Buckets.get(ancestor).room() + 1, source: 0, class: 0 }
+  need = try @needs.iter().at_least(too_much).first()
+  if need.ancestor == ancestor { need } else { none }
 }
