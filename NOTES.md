@@ -123,6 +123,8 @@ These apply only if some row of the plan gives a priority or a weight, even if i
   longer has room for the awaited packet. The source then goes before higher dues and later steps
   again. So while it waits, those send one packet at a time, from a queue or a source that has sent
   the least.
+- If a parent's wait for its due ends after an ancestor's due has been used in that tick, it goes
+  after the other dues, and that ancestor waits for it. Otherwise it could break rule 8.
 - Of the chosen class's queues that it can pay for, it goes to one that has sent the least in this
   step.
 - Where that leaves a tie, up to four of the tied queues are drawn by lot, and their ports race. If

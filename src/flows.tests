@@ -196,6 +196,38 @@ pub fn one_port_each(plan: Plan, traces: [Trace]) -> List<Trace> {
   traces_of(plan, ports)
 }
 
+// Draws classes with one large packet beside siblings with many small ones, on a link that has room
+// for few large ones. So sources often wait, and other packets often end their waits. There are two
+// spells, so that some classes have no saved tokens left. No two ports have a size in common.
+pub fn waiting_run(edit rng: random.Rng) -> (Plan, List<Trace>) {
+  var rows = "", ports = List<Text>.filled(3, ""), site_rate = rng.below(8)
+  var leaves: List<(Text, Bool)> = [("voice", false), ("mail", false)]
+  for team in ["a", "b"] {
+    rate = rng.between(2, 12)
+    rows.add(" {team},site,{rate},{rng.between(18, 40)},,, {team}0,{team},{rng.below(2)},20,4,,")
+    rows.add(" {team}1,{team},{rng.below(2)},12,9,,")
+    leaves.append([("{team}0", true), ("{team}1", false)])
+    site_rate += rate
+  }
+
+  voice_rate = rng.between(3, 12)
+  rows.add(" site,link,{site_rate},60,,, mail,site,0,12,9,, voice,link,{voice_rate},20,9,,")
+  for (name, is_large) in leaves {
+    for spell in [0, rng.between(4, 8)] {
+      for port in 0..3 {
+        if rng.chance(0.5) { continue }
+        (size, count) = if is_large { (port + 13, 1) } else { (port + 1, rng.between(1, 4)) }
+        ports[port].add(flow(name, size, count, ticks: rng.between(1, 2), from: spell))
+      }
+    }
+  }
+
+  rate = site_rate + voice_rate + rng.below(4)
+  plan =
+    with_ranks(ranked_plan_of("link,,{rate},{max(rate, 15) + rng.below(6)},,,{rows}"), edit rng)
+  (plan, traces_of(plan, ports))
+}
+
 // ## Lopsided runs
 
 // Draws heavy classes with large packets beside light ones with small packets, which use what the

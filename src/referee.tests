@@ -22,6 +22,7 @@ pub shared type Referee {
   sent: List<Int>,                  // In this tick.
   within_rate: List<ClassId> = [],  // The leaves whose packets fitted their rates in this tick.
   largest: Map<Step, Int> = Map(),  // The largest packet that could go in each step of this tick.
+  used_dues: Set<ClassId> = Set(),  // In this tick.
   credit: List<Int>,
   last_cost: List<Int>,
   passed_over: Set<ClassId> = Set(),                     // In this tick.
@@ -213,6 +214,7 @@ fn Referee.end_tick(edit self) {
 
   @settle_credit()
   @largest.clear()
+  @used_dues.clear()
   for edit sent in @sent { sent = 0 }
   for key in @queues.keys() { @queues[key] = Queue { packets: @queues[key].packets } }
 }
@@ -283,6 +285,13 @@ fn Referee.waits_for_deeper_due(self, queue: Ready, ready: [Ready]) -> Bool {
   ready.any(other => other.due is some(due) and @plan.path(due).ids[1..].has(parent))
 }
 
+// Says whether the packet would go on a parent's due after an ancestor's has been used.
+fn Referee.is_late(self, queue: Ready) -> Bool {
+  queue.due is some(due)
+    and due != queue.key.0
+    and @plan.path(due).ids[1..].any(id => @used_dues.has(id))
+}
+
 fn Referee.judge_send(edit self, class: ClassId, size: Int) {
   key = (class, @port_of[(class, size)])
   ready = @ready_queues()
@@ -290,12 +299,15 @@ fn Referee.judge_send(edit self, class: ClassId, size: Int) {
     else panic("it's above a ceiling, can't be paid for, or isn't of the chosen class")
   expect ready.all(rival => rival.step >= step)
 
-  in_step = ready.filter(rival => rival.step == step and not @waits_for_deeper_due(rival, ready))
+  var in_step =
+    ready.filter(rival => rival.step == step and not @waits_for_deeper_due(rival, ready))
+  if not in_step.all(rival => @is_late(rival)) { in_step.retain(rival => not @is_late(rival)) }
   rivals = in_step.filter(rival => may_be_chosen(rival, in_step))
   sender = rivals.first_where(rival => rival.key == key) else panic("it wasn't this queue's turn")
   @allow_one_packet_ahead(step, rivals)
   if sender.source is some(source) { @follow_choice(class, source, step) }
 
+  if sender.due is some(due) { @used_dues.add(due) }
   payers = @pay(class, size)
   @judge_priorities(class, payers)
   @charge_credit(class, sender.source, payers)

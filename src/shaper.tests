@@ -2,7 +2,7 @@ import ./bucket { Bucket }
 import ./flows {
   Burst, Bursts, ClassSeeds, SmallPositive, crowded_plan, crowded_traces, flow, full_link_plan,
   generated_plan, generated_traces, lopsided_run, lowest_ceiling, nested_plan, one_port_each,
-  piece_sizes, plan_of, ranked_plan_of, traces_of, with_raised_ceilings, with_ranks,
+  piece_sizes, plan_of, ranked_plan_of, traces_of, waiting_run, with_raised_ceilings, with_ranks,
 }
 import ./referee { Referee }
 import ./report
@@ -592,6 +592,44 @@ test "a source chooses again as soon as packets from outside it leave no room fo
   expect ["video", "web", "backup"].map(name => sent_between(plan, name, 3, 4)) == [60, 41, 29]
 }
 
+// Uses up the tokens that the named classes start with, one in each tick from the first.
+fn emptying(plan: Plan, names: [Str]) -> Text {
+  rows = List.filled_by(names.size, i => {
+    class = plan.find(names[i]) else panic("it's in the plan")
+    flow(names[i], lowest_ceiling(plan, class), 1, from: i)
+  })
+
+  rows.join("")
+}
+
+// The office's due can't cover video's packet. Once guest has sent 50 of its saved tokens, that
+// packet doesn't fit under the link, so backup has the due before guest goes on.
+test "a due that was waiting goes before a later step as soon as its wait ends" {
+  plan = ranked_plan_of(
+    "link,,100,100,,, office,link,30,100,,, video,office,0,100,,0, backup,office,0,100,,1, "
+      + "guest,link,0,100,,,"
+  )
+  busy =
+    flow("video", 60, 1, from: 2) + flow("backup", 10, 9, from: 2) + flow("guest", 10, 10, from: 2)
+  _ = run(plan, traces_of(plan, [emptying(plan, ["video", "backup"]) + busy]))
+  expect ["video", "guest", "backup"].map(name => sent_between(plan, name, 2, 3)) == [0, 70, 30]
+}
+
+// Video's packet is too large for the team's due, so the site's goes to mail. That leaves the link
+// no room for video, which ends the team's wait while voice still has packets.
+test "a due that was waiting takes nothing from a class that stays within its rate" {
+  plan = ranked_plan_of(
+    "link,,150,150,,, voice,link,50,50,,, site,link,100,150,,, team,site,50,150,,1, "
+      + "video,team,0,150,,0, backup,team,0,150,,1, mail,site,0,150,,0,"
+  )
+  mail = flow("mail", 10, 1, from: 3)
+  others =
+    flow("voice", 10, 5, from: 3) + flow("video", 60, 1, from: 3) + flow("backup", 10, 5, from: 3)
+  ports = [emptying(plan, ["video", "backup", "mail"]) + others] + List.filled(10, mail)
+  _ = run(plan, traces_of(plan, ports))
+  expect ["voice", "mail", "backup"].map(name => sent_between(plan, name, 3, 4)) == [50, 90, 10]
+}
+
 type SmallWeight = Int where 1 <= it <= 20
 
 // The link's ceiling is never in the way, so a packet only ever has to wait for its tokens. The two
@@ -885,6 +923,15 @@ test "the referee accepts every packet and the report, where classes gain more t
 ) {
   var rng = random.new(seed)
   (plan, ports) = lopsided_run(edit rng)
+  judge_run(plan, ports, mode)
+}
+
+test "the referee accepts every packet and the report, where waits begin and end within a tick" (
+  seed: u16,
+  mode: Mode,
+) {
+  var rng = random.new(seed)
+  (plan, ports) = waiting_run(edit rng)
   judge_run(plan, ports, mode)
 }
 

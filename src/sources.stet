@@ -27,6 +27,9 @@ pub type Sources {
 // Any packet may end another source's wait, by leaving no room for its choice. So a source that
 // would then have to give way has a round to itself.
 data Standing {
+  // A due above it was used while it waited, so the two may add up to more than that one. It then
+  // goes after the other dues, or it could take the room that their guarantees need.
+  is_late: Bool,
   sent_bytes: Int,    // The least of its nominees'.
   sent_packets: Int,  // With this, sources that go alone take turns.
   lot: u64,
@@ -120,20 +123,23 @@ fn is_beneath(plan: Plan, class: ClassId?, ancestor: ClassId) -> Bool {
 
 fn Sources.line_up(edit self, plan: Plan, source: ClassId) {
   // If it was waiting, the dues above it may have gone ahead. They give way to it again.
-  var class = source
+  var class = source, is_late = false
   while next_source(plan, @phase, class) is some(parent) {
+    if @rankings.get(parent) is some(above) and above.sent_packets > 0 { is_late = true }
     if @ready.has(parent) { @withdraw(plan, parent) }
     class = parent
   }
 
   ranking = @rankings[source]
   standing = Standing {
+    is_late,
     sent_bytes: ranking.nominees.map(turn => turn.contender.sent_bytes).min()
       else panic("it has one"),
     sent_packets: ranking.sent_packets,
     lot: @rng.next(),
     source,
-    goes_alone: @is_interruptible
+    goes_alone: is_late
+      or @is_interruptible
       or is_beneath(plan, @waiting.iter().greater_than(source).first(), source),
   }
 
@@ -163,8 +169,9 @@ fn needs_of(plan: Plan, source: ClassId, class: ClassId, room: Int) -> List<Need
 // at most `limit`, which is none if only sources are left in the contest. If just one is, all its
 // nominees may race.
 pub fn Sources.start_round(edit self, plan: Plan, limit: Int?, edit turns: List<Turn>) {
-  least = @line.first()?.sent_bytes else return
-  if limit is some(bytes) and least > bytes { return }
+  first = @line.first() else return
+  least = first.sent_bytes
+  if limit is some(bytes) and (least > bytes or first.is_late) { return }
   is_last = limit is none and @line.size() == 1
   while @line.first() is some(next) and next.sent_bytes == least {
     Standing { source, goes_alone, .. } = copy next
