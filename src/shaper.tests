@@ -935,6 +935,11 @@ test "the referee accepts every packet and the report, where waits begin and end
   judge_run(plan, ports, mode)
 }
 
+test "a run ends, though a team chooses again while its site's nominee is waiting for a round" {
+  (plan, ports) = ranked_run(:nested, 8789)
+  judge_run(plan, ports, :concurrent)
+}
+
 test "with priorities and weights, ports that go in turn repeat the results of an even race" (
   shape: Shape,
   seed: u16,

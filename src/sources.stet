@@ -109,7 +109,7 @@ pub fn Sources.choose(
     _ = @waiting.remove(source)
     if @rankings[source].nominees.is_empty() {
       if not @rankings[source].is_done() { _ = @waiting.add(source) }
-      if next_source(plan, @phase, source) is some(parent) { _ = @undecided.add(parent) }
+      if next_source(plan, @phase, source) is some(parent) { @withdraw(plan, parent) }
     } else {
       @line_up(plan, source)
     }
@@ -143,7 +143,7 @@ fn Sources.line_up(edit self, plan: Plan, source: ClassId) {
       or is_beneath(plan, @waiting.iter().greater_than(source).first(), source),
   }
 
-  _ = @ready.put(source, standing)
+  if @ready.put(source, standing) is not none { panic("a source is withdrawn before it chooses") }
   _ = @line.add(standing)
   for need in @needs_of_nominees(plan, source) { _ = @needs.add(need) }
 }
