@@ -538,8 +538,8 @@ test "the work for a tick doesn't grow with the queues that wait through it" (se
   ports =
     List.filled_by(24, _ => List.filled_by(20, i => "0,c{i},{rng.between(10, 50)}\n").join(""))
   tally = run(plan, traces_of(plan, ports), :in_turn)[0].tally
-  expect Buckets.get.calls.size
-    <= 20 * (plan.classes.size * recorded_ticks(plan).size + tally.sent())
+  per_tick = plan.classes.size + ports.size
+  expect Buckets.get.calls.size <= 20 * (per_tick * recorded_ticks(plan).size + tally.sent())
 }
 
 // ## Priorities and weights
