@@ -494,9 +494,13 @@ fn recorded_ticks(plan: Plan) -> List<Tick> {
 }
 
 // A packet is worth the tick in which it arrives, the one in which it's sent, and the one after.
-test "the ticks that are run depend on the packets, and not on how long they wait" (seed: u16) {
+test "the ticks that are run depend on the packets, and not on how long they wait" (
+  seed: u16,
+  is_ranked: Bool,
+) {
   var rng = random.new(seed)
-  plan = crowded_plan(edit rng, scale: 100)
+  unranked = crowded_plan(edit rng, scale: 100)
+  plan = if is_ranked { with_ranks(unranked, edit rng) } else { unranked }
   ports = crowded_traces(plan, edit rng, scale: 100)
   tally = run(plan, ports)[0].tally
   expect recorded_ticks(plan).size <= tally.offered + 2 * tally.sent()
@@ -590,6 +594,50 @@ test "a source chooses again as soon as packets from outside it leave no room fo
   busy = "3,video,30\n".repeat(3) + "3,backup,1\n3,web,1\n".repeat(80)
   _ = run(plan, traces_of(plan, ["0,video,130\n1,backup,130\n2,web,130\n" + busy]))
   expect ["video", "web", "backup"].map(name => sent_between(plan, name, 3, 4)) == [60, 41, 29]
+}
+
+fn ClassResult.borrowed(self) -> Int { @tally.borrowed.values().sum() }
+
+test "over 1,000 ticks, a ceiling that means no limit leaves the better priority its packets" {
+  got = shape_ranked(
+    "link,,12500,12500,,, video,link,0,12500,10,0, backup,link,0,1000000000,10,7,",
+    [flow("video", 1250, 10, ticks: 1000) + flow("backup", 1250, 10, ticks: 1000)],
+  )
+  expect got["video"].tally.sent() == 9990
+}
+
+// The figures are rounded, and ties go by lot, so each may be a packet off.
+test "over 1,000 ticks, siblings with rates of their own borrow 8 to 1" {
+  cases: List<(Text, Size, Int, Int)> = [
+    (
+      "link,,12000,15000,,, gold,link,4750,15000,10,,8 bronze,link,4750,15000,10,,1",
+      8,
+      2_234_000,
+      280_000,
+    ),
+    (
+      "link,,12500,12500,,, office,link,6000,8000,,, gold,office,2000,8000,10,,8 "
+        + "bronze,office,2000,8000,10,,1",
+      6,
+      3_103_000,
+      393_500,
+    ),
+  ]
+  for (rows, count, gold, bronze) in cases {
+    got = shape_ranked(rows, [
+      flow("gold", 1500, count, ticks: 1000) + flow("bronze", 1500, count, ticks: 1000),
+    ])
+    expect (got["gold"].borrowed() - gold).abs() <= 1500
+    expect (got["bronze"].borrowed() - bronze).abs() <= 1500
+  }
+}
+
+test "over 1,000 ticks, a better priority loses no large packet to its sibling's small ones" {
+  got = shape_ranked(
+    "link,,12500,12500,,, office,link,1000,2000,,, video,office,0,2000,4,0, backup,office,0,2000,40,7,",
+    [flow("video", 1500, 1, ticks: 1000) + flow("backup", 100, 30, ticks: 1000)],
+  )
+  expect got["video"].tally.sent() == 1000
 }
 
 // Uses up the tokens that the named classes start with, one in each tick from the first.
