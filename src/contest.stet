@@ -8,6 +8,7 @@ import ./fronts { Fronts }
 import ./holds { Held, Holds }
 import ./plan { ClassId, Plan }
 import ./sources { Sources }
+import ./tree { Terms }
 
 // It holds the contenders of all the ports, between their turns.
 pub type Contest {
@@ -97,7 +98,7 @@ pub fn Contest.next_round(
 
     least = try @by_sent_bytes.pop_first()
     turns = least.value.filter_map(queue => ports[queue.port].turn_for(queue, @phase))
-    turns.retain(turn => @may_go(plan, fronts, turn.source(), turn.due(), :queue(turn.contender)))
+    turns.retain(turn => @may_go(plan, fronts, turn.terms, turn.top_payer, :queue(turn.contender)))
   }
 }
 
@@ -124,18 +125,20 @@ fn Contest.may_go(
   edit self,
   plan: Plan,
   fronts: Fronts,
-  source: ClassId?,
-  due: ClassId?,
+  terms: Terms,
+  top_payer: ClassId,
   queues: Held,
 ) -> Bool {
-  if plan.is_ranked { source is none } else { not @holds.hold(plan, fronts, due, queues) }
+  if terms.payers == 1 { return true }
+  if plan.is_ranked { return false }
+  not terms.within_due or not @holds.hold(plan, fronts, top_payer, queues)
 }
 
 fn Contest.draw(edit self, plan: Plan, fronts: Fronts, port_count: Size) -> Drawn {
   var openings = replace(edit @first_openings, [])
   openings.append(draw.find_openings(plan, fronts, @phase, replace(edit @undrawn, []), @sent))
   openings.retain(opening => {
-    @may_go(plan, fronts, opening.source(), opening.due(), :undrawn(opening.class))
+    @may_go(plan, fronts, opening.terms, opening.top_payer, :undrawn(opening.class))
   })
 
   if openings.is_empty() { return Drawn { turns: [], largest: 0 } }

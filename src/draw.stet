@@ -26,15 +26,7 @@ pub fn SentBytes.contender(self, class: ClassId, port: Size) -> Contender {
 // the guaranteed phase, they're those of the nearest due that one of them can go on.
 pub data Opening { class: ClassId, terms: Terms, top_payer: ClassId, largest: Int }
 
-pub fn Opening.due(self) -> ClassId? {
-  if @terms.within_due { @top_payer } else { none }
-}
-
-pub fn Opening.source(self) -> ClassId? {
-  if @terms.payers > 1 { @top_payer } else { none }
-}
-
-pub fn Opening.turn(self, port: Size, first_size: PacketSize) -> Turn {
+fn Opening.turn(self, port: Size, first_size: PacketSize) -> Turn {
   contender = Contender { port, class: @class }
   Turn { contender, terms: @terms, first_size, top_payer: @top_payer }
 }

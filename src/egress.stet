@@ -53,16 +53,6 @@ pub data Turn {
   nominated_at: Int? = none,
 }
 
-// Returns the class whose due it sends on.
-pub fn Turn.due(self) -> ClassId? {
-  if @terms.within_due { @top_payer } else { none }
-}
-
-// A packet has no source if it's on its own class's due, or in the saved phase.
-pub fn Turn.source(self) -> ClassId? {
-  if @terms.payers > 1 { @top_payer } else { none }
-}
-
 // A nominee's packet that was sent, the buckets of its path just before, and what each one paid.
 pub data Departure { turn: Turn, before: List<Bucket>, paid: List<Int> }
 

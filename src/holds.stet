@@ -29,7 +29,8 @@ pub type Holds {
 pub fn Holds.new(plan: Plan, openings: [Opening]) -> Holds {
   var holds = Holds {}
   for opening in openings {
-    var class = opening.due() else continue
+    if not opening.terms.within_due { continue }
+    var class = opening.top_payer
     while plan.classes[class].parent is some(parent) and plan.has_due(parent) {
       holds.deeper.get_or_insert(parent, []).push(opening.class)
       class = parent
@@ -39,9 +40,8 @@ pub fn Holds.new(plan: Plan, openings: [Opening]) -> Holds {
   holds
 }
 
-// Returns true, and keeps it, if it has to wait for a deeper due than this one.
-pub fn Holds.hold(edit self, plan: Plan, fronts: Fronts, due: ClassId?, held: Held) -> Bool {
-  parent = due else return false
+// Returns true, and keeps it, if it has to wait for a deeper due than this parent's.
+pub fn Holds.hold(edit self, plan: Plan, fronts: Fronts, parent: ClassId, held: Held) -> Bool {
   if not @held.has(parent) and not @has_deeper_packet(plan, fronts, parent) { return false }
   @held.get_or_insert(parent, []).push(held)
   true

@@ -1,5 +1,7 @@
 // The sources of one phase, in a plan with priorities or weights. Each stands in the contest for
 // the queues beneath it, by its nominees, of which one sends one packet in a round.
+//
+// A packet's source is its top payer, unless that's its own class.
 import random
 import sorted { SortedMap, SortedSet }
 import ./credit { Credits }
@@ -59,7 +61,11 @@ pub fn Sources.new(
   seed: u64,
 ) -> Sources {
   var first = openings.filter_map(opening => {
-    opening.source() else next_source(plan, phase, opening.class)
+    if opening.terms.payers > 1 {
+      opening.top_payer
+    } else {
+      next_source(plan, phase, opening.class)
+    }
   })
 
   first.dedup()
@@ -192,8 +198,7 @@ pub fn Sources.count(
   departures: [Departure],
 ) {
   for sent in departures {
-    source = sent.turn.source() else panic("a nominee has one")
-    @rankings[source].count(plan, edit credits, fronts, sent)
+    @rankings[sent.turn.top_payer].count(plan, edit credits, fronts, sent)
   }
 }
 
