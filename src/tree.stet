@@ -26,8 +26,8 @@ pub fn Terms.largest(self, path: [Bucket]) -> Int {
   require 1 <= @payers <= path.size
   claim every size: PacketSize { @allow(path, size) == (size <= result) }
 
-  var largest = path[..@payers].sum(payer => payer.tokens)
-  for above in path { largest = min(largest, above.room()) }
+  room = path.map(above => above.room()).min() else panic("a path isn't empty")
+  largest = min(room, path[..@payers].sum(payer => payer.tokens))
   top = path[@payers - 1]
   if @within_due { min(largest, top.due() - top.sent_this_tick) } else { largest }
 }
