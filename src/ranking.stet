@@ -56,9 +56,10 @@ pub fn Ranking.new(
   var ranking = Ranking { source, phase, payable, rng: random.new(seed) }
   if not ranking.can_pay_for_any(plan, fronts) { return ranking }
 
-  source_room = Buckets.get(source).room()
+  // This goes by every ceiling, so that one which can't bind has no say in the lots.
+  room = tree.snapshot(plan.path(source)).map(above => above.room()).min() else panic("it has one")
   for leaf in fronts.waiting_between(source, last) {
-    if fronts.smallest(leaf) is some(size) and size > source_room { continue }
+    if fronts.smallest(leaf) is some(size) and size > room { continue }
     var class = leaf
     loop {
       parent = parent_of(plan, class)

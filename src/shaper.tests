@@ -999,6 +999,15 @@ test "with priorities and weights, ports that go in turn repeat the results of a
 // ## Ceilings that are above an ancestor's
 
 // Only the flags may differ, as they name the plan's own ceilings.
+fn expect_same_with_raised_ceilings(plan: Plan, ports: [Trace], edit rng: random.Rng) {
+  results = [plan, with_raised_ceilings(plan, edit rng)].map(version => {
+    run(version, copy ports, :in_turn)
+      .map(class => ClassResult { ..class, starvation: Starvation() })
+  })
+
+  expect results[0] == results[1]
+}
+
 test "raising a ceiling that's as high as an ancestor's changes nothing that's sent or dropped" (
   shape: Shape,
   is_ranked: Bool,
@@ -1008,10 +1017,24 @@ test "raising a ceiling that's as high as an ancestor's changes nothing that's s
   unranked = plan_in(shape, edit rng)
   plan = if is_ranked { with_ranks(unranked, edit rng) } else { unranked }
   ports = crowded_traces(plan, edit rng, shape.scale())
-  raised = with_raised_ceilings(plan, edit rng)
-  expect run(raised, ports, :in_turn)
-      .map(class => ClassResult { ..class, starvation: Starvation() })
-    == run(plan, ports, :in_turn).map(class => ClassResult { ..class, starvation: Starvation() })
+  expect_same_with_raised_ceilings(plan, ports, edit rng)
+}
+
+// Each group's ceiling is the link's, and many of its classes tie, with packets that only just fit.
+test "raising a source's ceiling that's as high as the link's doesn't even change the lots" (
+  seed: u16,
+) {
+  var rng = random.new(seed), rows = "link,,40,40,,,", packets = ""
+  for i in 0..2 { rows.add(" g{i},link,20,40,,,1") }
+  for i in 0..8 {
+    rows.add(" c{i},g{i % 2},{rng.below(5)},40,,,1")
+    for _ in 0..40 {
+      packets.add("0,c{i},{rng.between(1, if rng.chance(0.2) { 40 } else { 4 })}\n")
+    }
+  }
+
+  plan = ranked_plan_of(rows)
+  expect_same_with_raised_ceilings(plan, traces_of(plan, [packets]), edit rng)
 }
 
 // ## Cutting packets
