@@ -2,11 +2,15 @@
 
 ## Questions about the spec
 One is open.
+- **What if a parent's wait for its due ends after an ancestor's due has been used in that tick?**
+  The two dues may then add up to more than the ancestor's, and take room from a class that stays
+  within its rate, against rule 8. So the parent goes after all the other dues, and that ancestor
+  waits for it. The order among dues gives way a little further than was asked for.
+
+The owner has accepted these answers, so they're settled.
 - **What if only some of a cut packet's pieces are dropped?** The others are still sent, since each
   is treated as a packet, and their bytes count. The packet counts once, as dropped, and has no
   delay. It's under `drop:size` if any piece was too large, and otherwise under `drop:full`.
-
-The owner has accepted these answers, so they're settled.
 - **Do the ports need threads of their own?** They are concurrent tasks on one core, which give way
   to each other after each packet. Nearly all of a port's work is on the shared tree, so in a trial
   threads were 18 times slower, and the one that started first took 98% of the tokens.
@@ -105,9 +109,9 @@ The owner has accepted these answers, so they're settled.
 These apply only if some row of the plan gives a priority or a weight, even if it's the default.
 - A packet that's neither on its own class's due nor in the saved step has a *source*: the parent
   whose due it goes on, or the highest ancestor that the borrowing step lets pay.
-- Each class has one *credit* for all its ports, in bytes, at first 0. A source chooses among all the
-  first packets beneath it that fit under their ceilings now, whether or not the tokens and its due
-  would cover them. It goes down from the source, and at each level:
+- Each class has one *credit* for all its ports, in bytes, at first 0. A source chooses among all
+  the first packets beneath it that fit under their ceilings now, whether or not the tokens and its
+  due would cover them. It goes down from the source, and at each level:
   1. Of the children with such a packet at or beneath them, those with the best priority are kept.
      Each of the rest is *passed over* if the source could have paid for such a packet of its own.
   2. While none that's kept has credit above 0, every child of that priority, waiting or not, gains
@@ -117,14 +121,12 @@ These apply only if some row of the plan gives a priority or a weight, even if i
   weight. Every division here rounds up. So a class whose large packet has had to wait goes before
   small packets can shut it out again.
 - If the source can't pay for any packet of the chosen class, it *waits*: nothing goes from it for
-  now, and its tokens stay. Higher dues and later steps go ahead. Where classes tie, it only waits if
-  it can pay for none of them. A wait raises no flag.
+  now, and its tokens stay. Higher dues and later steps go ahead. Where classes tie, it only waits
+  if it can pay for none of them. A wait raises no flag.
 - A wait ends as soon as the choice changes to a class that it can pay for, as when a ceiling no
   longer has room for the awaited packet. The source then goes before higher dues and later steps
-  again. So while it waits, those send one packet at a time, from a queue or a source that has sent
-  the least.
-- If a parent's wait for its due ends after an ancestor's due has been used in that tick, it goes
-  after the other dues, and that ancestor waits for it. Otherwise it could break rule 8.
+  again, but for the open question above. Once a source has begun to wait, those may send just one
+  packet at a time, from a queue or a source that has sent the least.
 - Of the chosen class's queues that it can pay for, it goes to one that has sent the least in this
   step.
 - Where that leaves a tie, up to four of the tied queues are drawn by lot, and their ports race. If

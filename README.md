@@ -67,7 +67,8 @@ classes spend saved tokens or borrow beyond them.
 
 A packet goes on the nearest due that has room for it, its class's or an ancestor's, as long as the
 buckets up to that class can pay. What an ancestor pays counts as borrowed. A parent's due is only
-used once no packet can go on the due of one of its descendants.
+used once no packet can go on the due of one of its descendants. With priorities or weights, a
+packet can't go on a parent's due, or borrow, while it's another class's turn.
 
 A class that ends a tick with a packet waiting at or beneath it, on any port, is then owed that
 tick's due less all that it sent in the tick, but at least 0 and at most its ceiling, or an
@@ -99,17 +100,21 @@ tick to tick, so these shares even out over a run.
 
 - Only siblings are compared. A class's priority and weight mean nothing outside its parent, so to
   put it before its cousins, give its parent the better priority.
-- Priority can't help a packet that's larger than what a tick has spare. A packet that doesn't fit
-  holds nobody back, so smaller ones take the spare tokens, whatever their priority.
+- A packet waits rather than take another's turn. If a lender's tokens or its due don't yet cover
+  the packet of the class whose turn it is, it lends to nobody else, and keeps its tokens for later.
+  So the link may be idle while smaller packets wait. That raises no flag.
+- Priority can't help a packet that a ceiling has no room left for in the tick. Such a packet holds
+  nobody back, so smaller ones take the spare tokens, whatever their priority.
 - A packet on its own class's due, or in the step for saved tokens, goes regardless of either.
-- A class that was held back, by a ceiling or because its packets didn't fit, comes back with a
+- A class that was held back, because its packets didn't fit under a ceiling, comes back with a
   limited head start, which is larger where weights differ widely. The limit doesn't depend on how
   long it was held back.
 
 Priority can shut a class out without a flag, so the report then ends with one more table,
 "Priorities and weights". Its `outranked` column counts the ticks in which a class was passed over
 for a sibling with a better priority, borrowed nothing, and ended with a packet waiting at or
-beneath it.
+beneath it. A class is only passed over for a packet that's sent, and only if its own could have
+been paid for, so the ticks that a lender spends waiting don't count.
 
 ## The report
 The run goes on until every queue is empty. The command above prints:
@@ -227,9 +232,11 @@ These are only tested:
   that every piece that leaves a queue was charged. Also which column a dropped packet counts in,
   and who sends next: dues first, and a parent's after its descendants', then saved tokens, then the
   deepest lenders, with equal shares in each step.
-- That no class borrows in the place of a sibling with a better priority, that siblings borrow in
-  proportion to their weights, and that neither rule holds back a packet on its own class's due.
-  Shares are judged by the bytes borrowed, for each two siblings that could go at the same moments.
+- That no class borrows while a sibling with a better priority has a first packet that fits under
+  its ceilings, and that siblings borrow in proportion to their weights, whatever their rates and
+  whoever lends. Shares are judged by the bytes borrowed, for each two siblings whose packets fit at
+  the same moments. Also that neither rule holds back a packet on its own class's due or its saved
+  tokens, and that a lender only waits for the class whose turn it is.
 - That in a tick when nobody is owed anything, a class with no children whose waiting packets fit
   within its rate sends them all.
 - Which classes count as starving, and the report's figures, including its lenders, its flags and
@@ -243,13 +250,18 @@ in which they have a size in common get fewer checks: ceilings, ancestors' charg
 and, if nothing is cut, a limit on the tokens.
 
 At run time, it's checked that no tick ends with a packet that its class could still have sent, for
-the smallest packet at the front of each class's queues.
+the smallest packet at the front of each class's queues. That's left out if the tick ends with a
+lender waiting for the class whose turn it is.
 
-Four million packets on 8 ports, through an overloaded tree of 1,021 classes, take about 30 seconds
-and 400 MB, or about 40 seconds with priorities and weights. With those, 400,000 packets among 5,000
-siblings take about 8 seconds. Stretches in which no packet arrives or can be sent are skipped. Each
-other tick takes time for every class and every waiting queue, so 100,000 of them with 10,000
-classes take about 15 seconds. A packet's cost grows with the square of the tree's depth, which
-shows at hundreds of levels. A piece that's sent takes about as long as a packet, so 200,000 packets
-of up to 64 KB, cut to 1500 bytes, take about 25 seconds in the tree of 1,021 classes. A packet
-takes no more memory for being cut, and its dropped pieces take no time.
+Four million packets on 8 ports, through an overloaded tree of 1,021 classes, take about 15 seconds
+and 400 MB, with or without priorities and weights. With those, 400,000 packets among 5,000 siblings
+take about 3 seconds. Stretches in which no packet arrives or can be sent are skipped. Each other
+tick takes time for every class and every port, and a little for each queue that could send in it.
+So 100,000 ticks with 10,000 classes take about 15 seconds. A million packets on a slow link, with
+1,000 classes waiting on 8 ports for 79,000 ticks, take 10 to 20 seconds, against 2 on a fast one.
+
+A packet's cost grows with the square of the tree's depth, which shows at hundreds of levels. So
+does a tick's, if the lenders at every level are waiting: at 200 levels that's about 20 ms. A piece
+that's sent takes about as long as a packet, so 200,000 packets of up to 64 KB, cut to 1500 bytes,
+take about 15 seconds in the tree of 1,021 classes. A packet takes no more memory for being cut, and
+its dropped pieces take no time.
