@@ -76,8 +76,8 @@ The owner has accepted these answers, so they're settled.
   couldn't be sent in that step doesn't count as the largest. A class that's waiting on two ports
   has two queues, and so two shares, except against its siblings where priorities and weights apply.
 - The queues that have sent the least in a step go next, which at first is all of them. Their order
-  is drawn by lot, from a fixed seed: first among the ports, and then among each port's queues. Those
-  that have sent nothing are drawn in batches, which start at four for each port, and double.
+  is drawn by lot, from a fixed seed: first among the ports, and then among each port's queues.
+  Those that have sent nothing are drawn in batches, which start at four for each port, and double.
 - A packet on a parent's due doesn't wait for the dues of classes outside that parent, but competes
   with them for equal bytes. A queue that has to wait for a deeper due isn't a rival meanwhile. It
   joins in once it may, and catches up, though the others may first send what they were already

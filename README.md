@@ -260,8 +260,8 @@ tick takes time for every class and every port, and a little for each queue that
 So 100,000 ticks with 10,000 classes take about 15 seconds. A million packets on a slow link, with
 1,000 classes waiting on 8 ports for 79,000 ticks, take 10 to 20 seconds, against 2 on a fast one.
 
-A packet's cost grows with the square of the tree's depth, which shows at hundreds of levels. So
-does a tick's, if the lenders at every level are waiting: at 200 levels that's about 20 ms. A piece
-that's sent takes about as long as a packet, so 200,000 packets of up to 64 KB, cut to 1500 bytes,
-take about 15 seconds in the tree of 1,021 classes. A packet takes no more memory for being cut, and
-its dropped pieces take no time.
+A packet's cost grows with the square of the tree's depth, which shows at hundreds of levels. It
+shows most if the lenders at every level are waiting, when a packet takes about 1 ms at 200 levels.
+A piece that's sent takes about as long as a packet, so 200,000 packets of up to 64 KB, cut to 1500
+bytes, take about 10 seconds in the tree of 1,021 classes. A packet takes no more memory for being
+cut, and its dropped pieces take no time.

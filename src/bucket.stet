@@ -112,6 +112,8 @@ pub fn charge(edit path: List<Bucket>, size: PacketSize, payers: Size) -> List<I
   var paid = List<Int>(), unpaid: Int = size
   for i in 0..path.size {
     invariant paid.size == i and path.size == (old path).size
+
+    // The prover can find this one, but it's the heart of the claim.
     invariant every done in 0..i { is_charged((old path)[done], path[done], size, paid[done]) }
     invariant paid.sum() + unpaid == size
     invariant unpaid == max(size - (old path)[..min(i, payers)].sum(bucket => bucket.tokens), 0)
