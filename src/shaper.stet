@@ -52,24 +52,31 @@ fn drain(plan: Plan, take traces: List<Trace>, mode: Mode, mtu: PacketSize) -> L
   var fronts = Fronts(plan), is_waiting = waiting_classes(plan, fronts)
   var credits = Credits(plan), rng = random.new(1), last_tick = -1
   while not ports.all(port => port.is_done()) {
-    tick = next_tick(plan, ports, fronts, credits, last_tick)
-    tree.start_tick(plan, tick - last_tick, is_waiting)
-    for edit port in ports { port.admit_arrivals(plan, tick, edit fronts) }
-    waiting = fronts.waiting()
-    var contests = List<Contest>()
-    for phase in phases {
-      contests.push(Contest(plan, fronts, phase, waiting, not contests.is_empty(), edit rng))
-      drain_phase(plan, edit ports, edit fronts, edit credits, edit contests, tick, mode, edit rng)
-      contests.retain(contest => contest.has_waiting_source())
-    }
-
+    tick = start_next_tick(plan, edit ports, edit fronts, credits, is_waiting, last_tick)
+    is_any_source_waiting =
+      drain_tick(plan, phases, edit ports, edit fronts, edit credits, tick, mode, edit rng)
     is_waiting = waiting_classes(plan, fronts)
     if plan.is_ranked { credits.end_tick(is_waiting) }
-    observe_starvation(plan, ports, fronts, not contests.is_empty(), edit starvation, tick)
+    observe_starvation(plan, ports, fronts, is_any_source_waiting, edit starvation, tick)
     last_tick = tick
   }
 
   results(plan, ports, starvation, credits)
+}
+
+// Refills the buckets and queues the arrivals. Returns the tick that it started.
+fn start_next_tick(
+  plan: Plan,
+  edit ports: [Egress],
+  edit fronts: Fronts,
+  credits: Credits,
+  is_waiting: [Bool],
+  last_tick: Int,
+) -> Int {
+  tick = next_tick(plan, ports, fronts, credits, last_tick)
+  tree.start_tick(plan, tick - last_tick, is_waiting)
+  for edit port in ports { port.admit_arrivals(plan, tick, edit fronts) }
+  tick
 }
 
 // Skips the ticks in which no packet arrives or can be sent. No class is flagged in those, as every
@@ -92,6 +99,28 @@ fn phases_of(plan: Plan) -> List<Phase> {
   var phases: List<Phase> = [:guaranteed, :saved]
   for depth in reverse 0..deepest { phases.push(:borrowing(depth)) }
   phases
+}
+
+// Returns true if it ends with a source waiting for the class whose turn it is.
+fn drain_tick(
+  plan: Plan,
+  phases: [Phase],
+  edit ports: [Egress],
+  edit fronts: Fronts,
+  edit credits: Credits,
+  tick: Int,
+  mode: Mode,
+  edit rng: random.Rng,
+) -> Bool {
+  waiting = fronts.waiting()
+  var contests = List<Contest>()
+  for phase in phases {
+    contests.push(Contest(plan, fronts, phase, waiting, not contests.is_empty(), edit rng))
+    drain_phase(plan, edit ports, edit fronts, edit credits, edit contests, tick, mode, edit rng)
+    contests.retain(contest => contest.has_waiting_source())
+  }
+
+  not contests.is_empty()
 }
 
 // The last of `contests` is this phase's. The others are those of earlier phases in which a source

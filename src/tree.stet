@@ -1,5 +1,4 @@
 // The buckets that all the ports share. Each function here acts on them as one step.
-import hint
 import ./bucket { Bucket, PacketSize }
 import ./plan as plans { Class, ClassId, ClassPath, Plan }
 
@@ -112,7 +111,6 @@ pub fn start_tick(plan: Plan, elapsed: Int, is_waiting: [Bool]) {
   // The tree gains no more than its income, and all of that unless the root's bucket is full.
   claim has_gained_its_income(elapsed)
 
-  hint.no_inline()  // Inside its large caller, the calls for each bucket wouldn't be inlined.
   atomic Buckets { refill_all(plan, elapsed, is_waiting) }
 }
 
