@@ -1,34 +1,5 @@
 # Notes
 
-## Questions about the spec
-One is open.
-- **What if a parent's wait for its due ends after an ancestor's due has been used in that tick?**
-  The two dues may then add up to more than the ancestor's, and take room from a class that stays
-  within its rate, against rule 8. So the parent goes after all the other dues, and that ancestor
-  waits for it. The order among dues gives way a little further than was asked for.
-
-The owner has accepted these answers, so they're settled.
-- **What if only some of a cut packet's pieces are dropped?** The others are still sent, since each
-  is treated as a packet, and their bytes count. The packet counts once, as dropped, and has no
-  delay. It's under `drop:size` if any piece was too large, and otherwise under `drop:full`.
-- **Do the ports need threads of their own?** They are concurrent tasks on one core, which give way
-  to each other after each packet. Nearly all of a port's work is on the shared tree, so in a trial
-  threads were 18 times slower, and the one that started first took 98% of the tokens.
-- **Must two runs agree?** Ports race for the last tokens of a tick, so by default the figures can
-  differ a little. `--repeatable` isn't in the spec. It's there so that plans can be compared.
-- **May a class borrow from above its parent?** Yes. What a parent has spare includes what it can
-  itself borrow at that moment, within its own ceiling. The report names the ancestor whose tokens
-  were spent.
-- **Can a ceiling be saved up?** No, it limits every single tick. A packet or a piece is sent whole,
-  so one that is larger than the ceiling of its class or of an ancestor is dropped as it arrives.
-- **What is starving?** Ending a tick with a packet unsent, having either sent nothing in it, or
-  fallen so far behind the guaranteed rate that the bucket is about to overflow. It's flagged if an
-  ancestor could then have paid for that packet. A class isn't flagged if others borrowed all there
-  was, which can happen in every tick to one with a rate of 0 and large packets.
-- **Should shares even out over a run?** Only those that go by weight. The others are only equal
-  within each step of a tick.
-- **Has a port a speed of its own?** No. The spec gives none, so only the tree limits a port.
-
 ## Rules that must always hold
 1. Every sent byte is charged exactly once to its class, and once to each of that class's ancestors.
 2. Token counts are never negative.
@@ -60,6 +31,15 @@ The owner has accepted these answers, so they're settled.
     or dropped.
 
 ## Other rules that a user would notice
+- Only the tree limits a port, which has no speed of its own. The ports are concurrent tasks on one
+  core, and give way to each other after each packet.
+- What a parent has spare includes what it can itself borrow at that moment, within its own ceiling.
+  The report names the ancestor whose tokens were spent.
+- A ceiling can't be saved up. A packet that's larger than the ceiling of its class or of an
+  ancestor is dropped as it arrives.
+- A class *starves* if it ends a tick with a packet unsent, having either sent nothing in it, or
+  fallen so far behind its rate that its bucket is about to overflow. It's flagged if an ancestor
+  could then have paid for that packet, and so not if others borrowed all there was.
 - A tick refills the buckets, then queues all of its arrivals, and then drains the ports. So a queue
   needs room for a whole tick's packets, and a packet that's sent in the tick it arrives has delay 0.
 - A bucket holds at most its class's rate plus its ceiling, and starts full. So a short run, or one
@@ -125,8 +105,11 @@ These apply only if some row of the plan gives a priority or a weight, even if i
   if it can pay for none of them. A wait raises no flag.
 - A wait ends as soon as the choice changes to a class that it can pay for, as when a ceiling no
   longer has room for the awaited packet. The source then goes before higher dues and later steps
-  again, but for the open question above. Once a source has begun to wait, those may send just one
-  packet at a time, from a queue or a source that has sent the least.
+  again. Once a source has begun to wait, those may send just one packet at a time, from a queue or
+  a source that has sent the least.
+- If a parent's wait for its due ends after an ancestor's due was used in that tick, the parent goes
+  after all the other dues, and that ancestor waits for it. Otherwise the two dues could add up to
+  more than the ancestor's, and take room from a class that stays within its rate.
 - Of the chosen class's queues that it can pay for, it goes to one that has sent the least in this
   step.
 - Where that leaves a tie, up to four of the tied queues are drawn by lot, and their ports race. If
