@@ -102,12 +102,9 @@ test "a reader that goes away ends the tool with 141" with scenarios {
   })
 }
 
-// ## What classes are owed
-
 const plain_header = "class,parent,rate,ceiling,queue"
 const ranked_header = "class,parent,rate,ceiling,queue,priority,weight"
 
-// The report mustn't depend on whether the ports race.
 fn expect_report(
   classes: Str,
   ports: [Text],
@@ -115,11 +112,17 @@ fn expect_report(
   header: Str = plain_header,
   options: Str = "",
 ) {
+  traces = ports.map(rows => "tick,class,bytes\n{rows}")
+  expect_report_of_files("{header}\n{classes.replace(" ", "\n")}", traces, report, options)
+}
+
+// The report mustn't depend on whether the ports race.
+fn expect_report_of_files(plan_text: Str, traces: [Text], report: Str, options: Str = "") {
   scenarios.run(main, autostart: false, () => {
-    write_file("plan.csv", "{header}\n{classes.replace(" ", "\n")}")
+    write_file("plan.csv", plan_text)
     var args = "{options} plan.csv"
-    for i, rows in ports {
-      write_file("eth{i}.csv", "tick,class,bytes\n{rows}")
+    for i, text in traces {
+      write_file("eth{i}.csv", text)
       args.add(" eth{i}.csv")
     }
 
@@ -127,6 +130,77 @@ fn expect_report(
     expect run_command("--repeatable {args}") == CommandResult { stdout: report }
   })
 }
+
+// ## Odd files
+
+test "a plan may be just a root, and a trace may be out of order" with scenarios {
+  ports: List<Text> = [
+    "3,link,400\n0,link,1500\n3,link,1501\n0,link,1200\n0,link,100\n1,link,1500\n",
+    "",
+  ]
+  report = """
+    Throughput, in bytes
+    class  rate  ceiling  mean/tick  peak/tick  sent  borrowed
+    link   1000     1500     1150.0       1500  4600         0
+
+    Borrowing: none
+
+    Packets, and their queue delays in ticks
+    class  offered  sent  drop:full  drop:size  mean  median  p99  max
+    link         6     4          1          1   0.5       0    1    1
+
+    Starved while an ancestor had tokens to spare: none
+
+    """
+  expect_report("link,,1000,1500,2", ports, report)
+}
+
+test "columns and classes may come in any order, with CRLF, and a run may pass the last tick"
+    with scenarios {
+  plan_text = "ceiling,class,rate,parent\r\n1500,web,500,office\r\n1000,guest,0,link\r\n"
+    + "3000,office,1000,link\r\n3000,link,2000,\r\n"
+  trace_text = "bytes,tick,class\n"
+    + "1500,999999999999999999,web\n".repeat(3)
+    + "1000,999999999999999999,guest\n1000,1000000000000000000,guest\n"
+  report = """
+    Throughput, in bytes
+    class     rate  ceiling  mean/tick  peak/tick  sent  borrowed
+    link      2000     3000     2166.7       2500  6500         0
+      guest      0     1000     1000.0       1000  2000      1000
+      office  1000     3000     1500.0       1500  4500         0
+        web    500     1500     1500.0       1500  4500      1500
+
+    Borrowing
+    class  from    bytes
+    guest  link     1000
+    web    office   1500
+
+    Packets, and their queue delays in ticks
+    class     offered  sent  drop:full  drop:size  mean  median  p99  max
+    link            5     5          0          0   0.6       0    2    2
+      guest         2     2          0          0   0.0       0    0    0
+      office        3     3          0          0   1.0       1    2    2
+        web         3     3          0          0   1.0       1    2    2
+
+    Starved while an ancestor had tokens to spare: none
+
+    """
+  expect_report_of_files(plan_text, [trace_text], report)
+}
+
+test "parents that go round in a circle are a mistake, even beside a sound tree" with scenarios {
+  with_tool(() => {
+    rows = "link,,1000,1000\nweb,link,500,1000\na,b,0,1000\nb,a,0,1000\n"
+    write_file("circle.csv", "class,parent,rate,ceiling\n{rows}")
+    write_file("eth0.csv", "tick,class,bytes\n0,web,100\n")
+    expect run_command("circle.csv eth0.csv") == CommandResult {
+      exit_code: 1,
+      stderr: "linkshare: circle.csv: line 4: the parents of \"a\" go round in a circle\n",
+    }
+  })
+}
+
+// ## What classes are owed
 
 test "a class below its rate loses no packet on a busy link" with scenarios {
   classes = "link,,12500,12500, video,link,1000,3000,2 web,link,11500,12500,30"
@@ -1316,6 +1390,134 @@ test "a long wait behind a better priority takes no time, and raises no flag" wi
   expect_report(classes, ports, report, ranked_header)
 }
 
+test "a team whose wait ends after its site's due was used goes after the other dues"
+    with scenarios {
+  classes = "link,,3000,3000,,, voice,link,1000,1000,,, site,link,2000,3000,,, "
+    + "team,site,1000,3000,,1, video,team,0,3000,,0, backup,team,0,3000,,1, mail,site,0,3000,,0,"
+  ports: List<Text> = [
+    flow("voice", 200, 5),
+    flow("video", 1500, 1) + flow("backup", 200, 5),
+    flow("mail", 1500, 1),
+  ]
+  report = """
+    Throughput, in bytes
+    class         rate  ceiling  mean/tick  peak/tick  sent  borrowed
+    link          3000     3000     2500.0       2900  5000         0
+      voice       1000     1000     1000.0       1000  1000         0
+      site        2000     3000     2000.0       2100  4000         0
+        team      1000     3000     1250.0       2100  2500         0
+          video      0     3000      750.0       1500  1500         0
+          backup     0     3000      500.0        600  1000         0
+        mail         0     3000     1500.0       1500  1500         0
+
+    Borrowing: none
+
+    Packets, and their queue delays in ticks
+    class         offered  sent  drop:full  drop:size  mean  median  p99  max
+    link               12    12          0          0   0.3       0    1    1
+      voice             5     5          0          0   0.0       0    0    0
+      site              7     7          0          0   0.6       1    1    1
+        team            6     6          0          0   0.7       1    1    1
+          video         1     1          0          0   1.0       1    1    1
+          backup        5     5          0          0   0.6       1    1    1
+        mail            1     1          0          0   0.0       0    0    0
+
+    Starved while an ancestor had tokens to spare: none
+
+    Priorities and weights
+    class         priority  weight  outranked
+      voice              0       1          0
+      site               0       1          0
+        team             1       1          1
+          video          0       1          0
+          backup         1       1          0
+        mail             0       1          0
+
+    """
+  expect_report(classes, ports, report, ranked_header)
+}
+
+test "a wait ends within a tick, once another class leaves no room for the awaited packet"
+    with scenarios {
+  classes = "link,,5000,5000,,, office,link,1500,5000,,, video,office,0,3000,,0, "
+    + "backup,office,0,1500,,1, guest,link,0,5000,,,"
+  ports: List<Text> = [
+    "0,video,3000\n1,backup,1500\n2,video,3000\n" + flow("backup", 500, 4, from: 2),
+    flow("guest", 500, 10, from: 2),
+  ]
+  report = """
+    Throughput, in bytes
+    class       rate  ceiling  mean/tick  peak/tick   sent  borrowed
+    link        5000     5000     3625.0       5000  14500         0
+      office    1500     5000     2375.0       3500   9500         0
+        video      0     3000     1500.0       3000   6000      3000
+        backup     0     1500     1166.7       1500   3500      2000
+      guest        0     5000     2500.0       3500   5000         0
+
+    Borrowing
+    class   from    bytes
+    video   office   3000
+    backup  office   2000
+
+    Packets, and their queue delays in ticks
+    class       offered  sent  drop:full  drop:size  mean  median  p99  max
+    link             17    17          0          0   0.3       0    1    1
+      office          7     7          0          0   0.3       0    1    1
+        video         2     2          0          0   0.5       0    1    1
+        backup        5     5          0          0   0.2       0    1    1
+      guest          10    10          0          0   0.3       0    1    1
+
+    Starved while an ancestor had tokens to spare: none
+
+    Priorities and weights
+    class       priority  weight  outranked
+      office           0       1          0
+        video          0       1          0
+        backup         1       1          0
+      guest            0       1          0
+
+    """
+  expect_report(classes, ports, report, ranked_header)
+}
+
+test "a lender doesn't wait while it can pay for one of the classes that tie" with scenarios {
+  classes = "link,,1000,3000,,, a,link,0,1500,,0, b,link,0,1000,,0, bulk,link,0,3000,,1,"
+  ports: List<Text> = [
+    "0,a,1500\n0,b,1000\n1,bulk,3000\n2,bulk,3000\n3,bulk,2000\n4,a,1500\n4,b,500\n4,b,500\n",
+  ]
+  report = """
+    Throughput, in bytes
+    class   rate  ceiling  mean/tick  peak/tick   sent  borrowed
+    link    1000     3000     1857.1       3000  13000         0
+      a        0     1500      500.0       1500   3000      1500
+      b        0     1000      285.7       1000   2000      1000
+      bulk     0     3000     2666.7       3000   8000      5000
+
+    Borrowing
+    class  from  bytes
+    a      link   1500
+    b      link   1000
+    bulk   link   5000
+
+    Packets, and their queue delays in ticks
+    class   offered  sent  drop:full  drop:size  mean  median  p99  max
+    link          8     8          0          0   0.4       0    2    2
+      a           2     2          0          0   0.5       0    1    1
+      b           3     3          0          0   0.7       0    2    2
+      bulk        3     3          0          0   0.0       0    0    0
+
+    Starved while an ancestor had tokens to spare: none
+
+    Priorities and weights
+    class   priority  weight  outranked
+      a            0       1          0
+      b            0       1          0
+      bulk         1       1          0
+
+    """
+  expect_report(classes, ports, report, ranked_header)
+}
+
 // ## Cutting packets
 
 test "a packet that's above its ceiling goes in pieces, over several ticks" with scenarios {
@@ -1496,6 +1698,31 @@ test "a packet that loses any piece counts as dropped, though its other pieces a
     Starved while an ancestor had tokens to spare
     class  spare at  held by ceiling of  ticks  first tick
     slow   link      slow                    1           0
+
+    """
+  expect_report(classes, ports, report, options: "--mtu 1500")
+}
+
+test "a ceiling that only the last pieces fit drops every packet, and raises no flag"
+    with scenarios {
+  classes = "link,,12500,12500, backup,link,0,1400,"
+  ports: List<Text> = [flow("backup", 64_240, 1, ticks: 3)]
+  report = """
+    Throughput, in bytes
+    class      rate  ceiling  mean/tick  peak/tick  sent  borrowed
+    link      12500    12500     1240.0       1240  3720         0
+      backup      0     1400     1240.0       1240  3720      2320
+
+    Borrowing
+    class   from  bytes
+    backup  link   2320
+
+    Packets, and their queue delays in ticks
+    class     offered  sent  drop:full  drop:size  mean  median  p99  max
+    link            3     0          0          3     -       -    -    -
+      backup        3     0          0          3     -       -    -    -
+
+    Starved while an ancestor had tokens to spare: none
 
     """
   expect_report(classes, ports, report, options: "--mtu 1500")
