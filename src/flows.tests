@@ -18,6 +18,17 @@ pub fn ranked_plan_of(rows: Str) -> Plan {
   plan.parse("class,parent,rate,ceiling,queue,priority,weight\n{rows.replace(" ", "\n")}")
 }
 
+// `rows` are separated by spaces, and each is tick,class,bytes and how many such packets there are.
+pub fn repeated_packets(rows: Str) -> Text {
+  var packets = ""
+  for row in rows.words() {
+    (packet, count) = row.cut_last(',')
+    packets.add("{packet}\n".repeat(count?.to_int() else panic("a row ends with a count")))
+  }
+
+  packets
+}
+
 pub fn traces_of(plan: Plan, ports: [Text]) -> List<Trace> {
   ports.map(rows => trace.parse("tick,class,bytes\n{rows}", plan))
 }

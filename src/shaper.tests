@@ -2,7 +2,8 @@ import ./bucket { Bucket }
 import ./flows {
   Burst, Bursts, ClassSeeds, SmallPositive, crowded_plan, crowded_traces, flow, full_link_plan,
   generated_plan, generated_traces, lopsided_run, lowest_ceiling, nested_plan, one_port_each,
-  piece_sizes, plan_of, ranked_plan_of, traces_of, waiting_run, with_raised_ceilings, with_ranks,
+  piece_sizes, plan_of, ranked_plan_of, repeated_packets, traces_of, waiting_run,
+  with_raised_ceilings, with_ranks,
 }
 import ./referee { Referee }
 import ./report
@@ -983,8 +984,23 @@ test "the referee accepts every packet and the report, where waits begin and end
   judge_run(plan, ports, mode)
 }
 
-test "a run ends, though a team chooses again while its site's nominee is waiting for a round" {
-  (plan, ports) = ranked_run(:nested, 8789)
+// A long search found this input, on which a site got two places among the sources that were ready.
+test "a run ends, though a team chooses again before its site's nominee has had its round" {
+  plan = ranked_plan_of(
+    "link,,46,46,,, s,link,24,60,,0,24 t,link,20,60,,0,1 "
+      + "s0,s,11,40,,0,13 s0a,s0,4,20,20,3,1 s0b,s0,0,20,20,0,4 "
+      + "s1,s,4,40,,0,4 s1a,s1,4,20,20,0,7 s1b,s1,0,20,20,3,22 "
+      + "t0,t,13,40,,3,40 t0a,t0,4,20,20,3,1 t0b,t0,0,20,20,3,4 "
+      + "t1,t,7,40,,3,4 t1a,t1,4,20,20,0,6 t1b,t1,0,20,20,0,4"
+  )
+  ports = traces_of(plan, [
+    repeated_packets(
+      "0,t0b,4,16 1,t0b,7,6 1,t1a,7,1 2,s0a,10,4 2,t1a,1,10 2,s1b,4,13 2,t1b,1,14 "
+        + "18,t0a,4,14 21,s1a,7,12 21,s1b,4,1 21,s0a,4,10"
+    ),
+    repeated_packets("0,s0b,11,2 1,t0b,11,13 1,s0a,2,10 3,s1a,11,12 18,t1b,8,6 20,t1a,5,16"),
+    repeated_packets("0,t1a,6,1 1,s1b,12,8 2,t1b,3,1 18,t1a,9,9 19,s0b,12,5 20,s0a,12,9"),
+  ])
   judge_run(plan, ports, :concurrent)
 }
 
