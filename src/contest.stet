@@ -1,22 +1,23 @@
-// Decides which queues take part in each round of a phase, so that they get equal bytes.
+// Decides which queues take part in each round of a step, so that they get equal bytes.
 import random
 import sorted { SortedMap }
 import ./credit { Credits }
 import ./draw { Drawn, Opening, SentBytes }
-import ./egress { Contender, Departure, Egress, Phase, Turn }
+import ./egress { Contender, Departure, Egress, Turn }
 import ./fronts { Fronts }
 import ./holds { Held, Holds }
 import ./plan { ClassId, Plan }
 import ./sources { Sources }
+import ./steps { Step }
 import ./tree { Terms }
 
 // It holds the contenders of all the ports, between their turns.
 pub type Contest {
-  phase: Phase,
-  is_interruptible: Bool,  // Whether a source of an earlier phase was waiting as this one began.
+  step: Step,
+  is_interruptible: Bool,  // Whether a source of an earlier step was waiting as this one began.
   first_openings: List<Opening>,  // This is empty after the first round.
   undrawn: List<ClassId> = [],  // The classes that may still have a queue that has sent nothing.
-  draw_size: Size = 4,  // For each port. It doubles as needed, so that a busy phase has few draws.
+  draw_size: Size = 4,  // For each port. It doubles as needed, so that a busy step has few draws.
   by_sent_bytes: SortedMap<Int, List<Contender>> = SortedMap(),
   sent: SentBytes,
   holds: Holds,
@@ -24,7 +25,7 @@ pub type Contest {
   rng: random.Rng,
 }
 
-// Each queue that has a turn may send until its total for the phase would go above `quota`.
+// Each queue that has a turn may send until its total for the step would go above `quota`.
 pub data Round { turns: List<Turn>, quota: Int }
 
 // Returns the classes of its turns, but for the nominees that lost their races.
@@ -37,22 +38,22 @@ pub fn Round.possible_senders(self, departures: [Departure]) -> List<ClassId> {
 pub fn Contest.new(
   plan: Plan,
   fronts: Fronts,
-  phase: Phase,
+  step: Step,
   waiting: [ClassId],
   is_interruptible: Bool,
   edit rng: random.Rng,
 ) -> Contest {
   sent = SentBytes()
-  first_openings = draw.find_openings(plan, fronts, phase, waiting, sent)
+  first_openings = draw.find_openings(plan, fronts, step, waiting, sent)
   holds = Holds(plan, first_openings)
   sources = if plan.is_ranked {
-    Sources(plan, phase, first_openings, is_interruptible, rng.next())
+    Sources(plan, step, first_openings, is_interruptible, rng.next())
   } else {
     none
   }
 
   Contest {
-    phase,
+    step,
     is_interruptible,
     first_openings,
     sent,
@@ -67,7 +68,7 @@ pub fn Contest.has_waiting_source(self) -> Bool {
   @sources is some(sources) and sources.is_any_waiting()
 }
 
-// Returns none if no queue can send in this phase, unless a source's wait ends. Otherwise a queue
+// Returns none if no queue can send in this step, unless a source's wait ends. Otherwise a queue
 // that can't send is out for good, as tokens only come with a tick.
 //
 // A round is for the queues that have sent the least, and lets them get ahead by the largest of
@@ -79,7 +80,7 @@ pub fn Contest.next_round(
   fronts: Fronts,
   ports: [Egress],
 ) -> Round? {
-  if @is_interruptible and @phase is :saved { return @round_of_one_packet(plan, fronts, ports) }
+  if @is_interruptible and @step is :saved { return @round_of_one_packet(plan, fronts, ports) }
   drawn = @draw(plan, fronts, ports.size)
   var turns = drawn.turns
   loop {
@@ -97,7 +98,7 @@ pub fn Contest.next_round(
     }
 
     least = try @by_sent_bytes.pop_first()
-    turns = least.value.filter_map(queue => ports[queue.port].turn_for(queue, @phase))
+    turns = least.value.filter_map(queue => ports[queue.port].turn_for(queue, @step))
     turns.retain(turn => @may_go(plan, fronts, turn.terms, turn.top_payer, :queue(turn.contender)))
   }
 }
@@ -114,7 +115,7 @@ fn Contest.round_of_one_packet(edit self, plan: Plan, fronts: Fronts, ports: [Eg
     edit tied = @by_sent_bytes.get(least) else panic("it's the first")
     queue = tied.swap_remove(@rng.below(tied.size))
     if tied.is_empty() { _ = @by_sent_bytes.remove(least) }
-    turn = ports[queue.port].turn_for(queue, @phase) else continue
+    turn = ports[queue.port].turn_for(queue, @step) else continue
     return Round { turns: [turn], quota: least + turn.first_size }
   }
 }
@@ -136,7 +137,7 @@ fn Contest.may_go(
 
 fn Contest.draw(edit self, plan: Plan, fronts: Fronts, port_count: Size) -> Drawn {
   var openings = replace(edit @first_openings, [])
-  openings.append(draw.find_openings(plan, fronts, @phase, replace(edit @undrawn, []), @sent))
+  openings.append(draw.find_openings(plan, fronts, @step, replace(edit @undrawn, []), @sent))
   openings.retain(opening => {
     @may_go(plan, fronts, opening.terms, opening.top_payer, :undrawn(opening.class))
   })
@@ -169,7 +170,7 @@ pub fn Contest.end_round(
   if edit @sources is some(sources) { sources.count(plan, edit credits, fronts, departures) }
 }
 
-// Call this after each round, of this phase or another, with the classes that may have sent in it.
+// Call this after each round, of this step or another, with the classes that may have sent in it.
 pub fn Contest.notice(edit self, plan: Plan, credits: Credits, senders: [ClassId]) {
   if edit @sources is some(sources) { sources.notice(plan, credits, senders) }
 }

@@ -2,13 +2,13 @@ import ./flows { flow, ranked_plan_of, traces_of }
 import ./pieces { no_mtu }
 import ./tree { Buckets }
 
-// Runs the first rounds of a phase, in which each port has a queue of one class and the ports go in
+// Runs the first rounds of a step, in which each port has a queue of one class and the ports go in
 // the given order. Returns the ports that sent a packet.
 fn senders(
   rows: Str,
   classes: [Str],
   order: [Int],
-  phase: Phase = :borrowing(0),
+  step: Step = :borrowing(0),
   rounds: Int = 1,
 ) -> List<Int> {
   plan = ranked_plan_of("link,,100,100,,, {rows}")
@@ -20,7 +20,7 @@ fn senders(
   with Buckets = edit cells {
     var fronts = Fronts(plan)
     for edit port in ports { port.admit_arrivals(plan, 0, edit fronts) }
-    var contest = Contest(plan, fronts, phase, fronts.waiting(), false, edit rng)
+    var contest = Contest(plan, fronts, step, fronts.waiting(), false, edit rng)
     var credits = Credits(plan), sent = List<Int>()
     for _ in 0..rounds {
       round = contest.next_round(plan, credits, fronts, ports) else panic("they can send")
@@ -61,5 +61,5 @@ test "no port wins a race against a better priority" {
 test "a chosen queue races with one from outside its source whenever they've sent the same" {
   order: List<Int> = each([0, 1], [1, 0])
   rows = "office,link,50,50,,,1 mail,office,0,50,,, web,link,50,50,,,"
-  expect senders(rows, ["mail", "web"], order, :guaranteed, rounds: 2) == order + order
+  expect senders(rows, ["mail", "web"], order, :dues, rounds: 2) == order + order
 }

@@ -1,15 +1,16 @@
-// Draws by lot the queues that have sent nothing yet in a phase, as those go first.
+// Draws by lot the queues that have sent nothing yet in a step, as those go first.
 //
-// On a slow link, thousands could send as a phase begins, and the first few use up all there is. So
+// On a slow link, thousands could send as a step begins, and the first few use up all there is. So
 // they're kept by class, and only a few of each port's are given a turn before it looks again.
 import random
 import ./bucket { PacketSize }
-import ./egress { Contender, Phase, Turn }
+import ./egress { Contender, Turn }
 import ./fronts { Fronts }
 import ./plan { ClassId, Plan }
+import ./steps { Step }
 import ./tree { Buckets, PathReader, Terms }
 
-// What each queue has sent in a phase. It takes that count with it from one due to the next.
+// What each queue has sent in a step. It takes that count with it from one due to the next.
 pub type SentBytes { by_class: Map<ClassId, Map<Size, Int>> = Map() }
 
 pub fn SentBytes.new() -> SentBytes { SentBytes {} }
@@ -23,7 +24,7 @@ pub fn SentBytes.contender(self, class: ClassId, port: Size) -> Contender {
 }
 
 // A class whose queues can send on these terms, if their first packets are at most `largest`. In
-// the guaranteed phase, they're those of the nearest due that one of them can go on.
+// the step for dues, they're those of the nearest due that one of them can go on.
 pub data Opening { class: ClassId, terms: Terms, top_payer: ClassId, largest: Int }
 
 fn Opening.turn(self, port: Size, first_size: PacketSize) -> Turn {
@@ -35,7 +36,7 @@ fn Opening.turn(self, port: Size, first_size: PacketSize) -> Turn {
 pub fn find_openings(
   plan: Plan,
   fronts: Fronts,
-  phase: Phase,
+  step: Step,
   classes: [ClassId],
   sent: SentBytes,
 ) -> List<Opening> {
@@ -52,7 +53,7 @@ pub fn find_openings(
     }
 
     path.move_to(plan, class)
-    terms = phase.terms_for(path.buckets, size) else continue
+    terms = step.terms_for(path.buckets, size) else continue
     top_payer = path.ids[terms.payers - 1]
     openings.push(Opening { class, terms, top_payer, largest: terms.largest(path.buckets) })
   }

@@ -6,15 +6,10 @@ import ./bucket { Bucket, PacketSize }
 import ./fronts { Fronts }
 import ./pieces
 import ./plan { Class, ClassId, ClassPath, Plan }
+import ./steps { Step }
 import ./tally { Tally }
 import ./trace { Packet, Trace }
 import ./tree { Buckets, Terms }
-
-// What a class may spend in one part of a tick.
-pub type Phase =
-  | guaranteed                     // The tokens up to the nearest class whose due has room.
-  | saved                          // All its own tokens.
-  | borrowing(lender_depth: Size)  // Those of its ancestors too, up to the one at this depth.
 
 // `rest` has the bytes of a packet's pieces that are waiting. If any other piece was dropped, the
 // packet isn't intact, and has already been counted as dropped.
@@ -38,7 +33,7 @@ spec fn pieces_of(packets: [Queued], mtu: PacketSize) -> [Int] {
 
 spec fn Queue.waiting(self) -> [Int] { pieces_of(@packets.into_list(), @mtu) }
 
-// A queue that has a packet, and what it has sent in this phase.
+// A queue that has a packet, and what it has sent in this step.
 pub data Contender { port: Size, class: ClassId, sent_bytes: Int = 0 }
 
 // A contender's place in a round. Its first packet could be sent on these terms as the round began.
@@ -165,30 +160,15 @@ fn Queue.first_size(self) -> PacketSize? {
   if @packets.is_empty() { none } else { @first_piece().size }
 }
 
-// Returns none if the queue has no first packet that could be sent in this phase.
-pub fn Egress.turn_for(self, contender: Contender, phase: Phase) -> Turn? {
+// Returns none if the queue has no first packet that could be sent in this step.
+pub fn Egress.turn_for(self, contender: Contender, step: Step) -> Turn? {
   queue = @queues[contender.class]
   first_size = try queue.first_size()
-  terms = try phase.terms_for(tree.snapshot(queue.path), first_size)
+  terms = try step.terms_for(tree.snapshot(queue.path), first_size)
   Turn { contender, terms, first_size, top_payer: queue.path.ids[terms.payers - 1] }
 }
 
 pub fn Egress.first_size(self, class: ClassId) -> PacketSize? { @queues[class].first_size() }
-
-// Returns none if the packet would be refused, or its class has no ancestor at the phase's depth.
-pub fn Phase.terms_for(self, path: [Bucket], size: PacketSize) -> Terms? {
-  payers = match self {
-    :guaranteed => {
-      at = try tree.nearest_due(path, size)
-      return Terms { payers: at + 1, within_due: true }
-    }
-    :saved => 1
-    :borrowing(depth) if depth < path.size - 1 => path.size - depth
-    :borrowing(_) => return none
-  }
-
-  if bucket.can_send(path, size, payers) { Terms { payers } } else { none }
-}
 
 pub fn Egress.line_up(edit self, turn: Turn) { @lineup.push(turn) }
 
@@ -198,7 +178,7 @@ pub fn Egress.has_lineup(self) -> Bool { not @lineup.is_empty() }
 pub fn Egress.start_round(edit self) { @rng.shuffle(edit @lineup) }
 
 // Sends one packet, or returns false if this port has finished the round. Each queue sends until
-// it's refused, or its total for this phase would go above `quota`. A nominee only tries once.
+// it's refused, or its total for this step would go above `quota`. A nominee only tries once.
 pub fn Egress.send_next(edit self, quota: Int, tick: Int) -> Bool {
   claim never uses Buckets except [Queue.send_first, tree.snapshot]
 

@@ -15,7 +15,7 @@ import ./tree { Buckets, PathReader }
 
 pub type Held =
   | queue(Contender)
-  | undrawn(ClassId)  // All of the class's queues that have sent nothing in the phase.
+  | undrawn(ClassId)  // All of the class's queues that have sent nothing in the step.
   | source(ClassId)
 
 pub type Holds {
@@ -25,7 +25,7 @@ pub type Holds {
   largest_awaited: Int = 0,                // The largest packet that any queue has had to wait for.
 }
 
-// `openings` are those of all the classes that can send as the phase begins.
+// `openings` are those of all the classes that can send as the step begins.
 pub fn Holds.new(plan: Plan, openings: [Opening]) -> Holds {
   var holds = Holds {}
   for opening in openings {

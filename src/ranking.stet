@@ -7,9 +7,10 @@ import random
 import ./bucket { Bucket }
 import ./credit { Credits }
 import ./draw { SentBytes }
-import ./egress { Departure, Phase, Turn }
+import ./egress { Departure, Turn }
 import ./fronts { Fronts }
 import ./plan { ClassId, Plan }
+import ./steps { Step }
 import ./tree { Buckets, PathReader, Terms }
 
 // Only one nominee sends, so racing all of thousands of tied queues would be too slow.
@@ -31,7 +32,7 @@ fn goes_before(a: Place, b: Place) -> Bool { a < b }
 // front, so that the work for a packet doesn't grow with the siblings.
 pub type Ranking {
   source: ClassId,
-  phase: Phase,
+  step: Step,
   payable: List<ClassId>,  // These include each class with a packet that the source could pay for.
   places: Map<ClassId, Heap<Place>> = Map(),  // By parent.
   new_lots: Map<ClassId, u64> = Map(),  // If a class is here, its other places are out of date.
@@ -41,19 +42,19 @@ pub type Ranking {
   pub readonly sent_packets: Int = 0,
 }
 
-// `open` has the classes that could send as the phase began, in the plan's order.
+// `open` has the classes that could send as the step began, in the plan's order.
 pub fn Ranking.new(
   plan: Plan,
   credits: Credits,
   fronts: Fronts,
   source: ClassId,
-  phase: Phase,
+  step: Step,
   open: [ClassId],
   seed: u64,
 ) -> Ranking {
   last = plan.last_descendant(source)
   payable = open[open.partition_point(id => id < source)..open.partition_point(id => id <= last)]
-  var ranking = Ranking { source, phase, payable, rng: random.new(seed) }
+  var ranking = Ranking { source, step, payable, rng: random.new(seed) }
   if not ranking.can_pay_for_any(plan, fronts) { return ranking }
 
   // This goes by every ceiling, so that one which can't bind has no say in the lots.
@@ -103,7 +104,7 @@ pub fn Ranking.is_done(self) -> Bool { @payable.is_empty() }
 
 // Returns the terms on which a packet goes from this source, if these are the buckets of its path.
 fn Ranking.terms(self, plan: Plan, path: [Bucket]) -> Terms {
-  Terms { payers: path.size - plan.classes[@source].depth, within_due: @phase is :guaranteed }
+  Terms { payers: path.size - plan.classes[@source].depth, within_due: @step is :dues }
 }
 
 // A class that the source can't pay for is out for good, as tokens only come with a tick.
@@ -123,7 +124,7 @@ fn Ranking.can_pay_for_any(edit self, plan: Plan, fronts: Fronts) -> Bool {
 }
 
 // Works out who may send next. It changes no credit, as the packet may never be sent. No packet
-// beneath the source may be free to go on a deeper due, or in an earlier phase.
+// beneath the source may be free to go on a deeper due, or in an earlier step.
 //
 // Returns the leaves that it was found to wait for. Its choice rests on their packets still
 // fitting.

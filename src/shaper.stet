@@ -4,12 +4,13 @@ import tasks
 import ./bucket { PacketSize }
 import ./contest { Contest, Round }
 import ./credit { Credits }
-import ./egress { Contender, Departure, Egress, Phase, Turn }
+import ./egress { Contender, Departure, Egress, Turn }
 import ./forecast
 import ./fronts { Fronts }
 import ./pieces { no_mtu }
 import ./plan { ClassId, Plan }
 import ./starvation { Starvation }
+import ./steps { Step, steps_of }
 import ./tally { Tally }
 import ./trace { Trace }
 import ./tree { Buckets, PathReader }
@@ -47,14 +48,14 @@ fn drain(plan: Plan, take traces: List<Trace>, mode: Mode, mtu: PacketSize) -> L
 
   var ports = List<Egress>()
   for trace in take traces { ports.push(Egress(trace, ports.size, mtu)) }
-  phases = phases_of(plan)
+  steps = steps_of(plan)
   var starvation = List.filled(plan.classes.size, Starvation())
   var fronts = Fronts(plan), is_waiting = waiting_classes(plan, fronts)
   var credits = Credits(plan), rng = random.new(1), last_tick = -1
   while not ports.all(port => port.is_done()) {
     tick = start_next_tick(plan, edit ports, edit fronts, credits, is_waiting, last_tick)
     is_any_source_waiting =
-      drain_tick(plan, phases, edit ports, edit fronts, edit credits, tick, mode, edit rng)
+      drain_tick(plan, steps, edit ports, edit fronts, edit credits, tick, mode, edit rng)
     is_waiting = waiting_classes(plan, fronts)
     if plan.is_ranked { credits.end_tick(is_waiting) }
     observe_starvation(plan, ports, fronts, is_any_source_waiting, edit starvation, tick)
@@ -91,20 +92,10 @@ fn next_tick(plan: Plan, ports: [Egress], fronts: Fronts, credits: Credits, last
   last_tick + forecast.ticks_until_sendable(plan, fronts, credits, limit)
 }
 
-// The order keeps a burst or a borrower from using up an ancestor's ceiling that another class's
-// guarantee needs. The dues go first, and always fit together if nobody is owed anything. Deeper
-// lenders go before higher ones, since a parent's own tokens are guaranteed to its children.
-fn phases_of(plan: Plan) -> List<Phase> {
-  deepest = plan.classes.map(class => class.depth).max() else panic("a plan has a root")
-  var phases: List<Phase> = [:guaranteed, :saved]
-  for depth in reverse 0..deepest { phases.push(:borrowing(depth)) }
-  phases
-}
-
 // Returns true if it ends with a source waiting for the class whose turn it is.
 fn drain_tick(
   plan: Plan,
-  phases: [Phase],
+  steps: [Step],
   edit ports: [Egress],
   edit fronts: Fronts,
   edit credits: Credits,
@@ -114,20 +105,20 @@ fn drain_tick(
 ) -> Bool {
   waiting = fronts.waiting()
   var contests = List<Contest>()
-  for phase in phases {
-    contests.push(Contest(plan, fronts, phase, waiting, not contests.is_empty(), edit rng))
-    drain_phase(plan, edit ports, edit fronts, edit credits, edit contests, tick, mode, edit rng)
+  for step in steps {
+    contests.push(Contest(plan, fronts, step, waiting, not contests.is_empty(), edit rng))
+    drain_step(plan, edit ports, edit fronts, edit credits, edit contests, tick, mode, edit rng)
     contests.retain(contest => contest.has_waiting_source())
   }
 
   not contests.is_empty()
 }
 
-// The last of `contests` is this phase's. The others are those of earlier phases in which a source
+// The last of `contests` is this step's. The others are those of earlier steps in which a source
 // is waiting, and they go first again if its wait ends.
 //
 // The order in each round is drawn by lot, as a rotation could fall into step with the traffic.
-fn drain_phase(
+fn drain_step(
   plan: Plan,
   edit ports: [Egress],
   edit fronts: Fronts,

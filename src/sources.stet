@@ -1,4 +1,4 @@
-// The sources of one phase, in a plan with priorities or weights. Each stands in the contest for
+// The sources of one step, in a plan with priorities or weights. Each stands in the contest for
 // the queues beneath it, by its nominees, of which one sends one packet in a round.
 //
 // A packet's source is its top payer, unless that's its own class.
@@ -6,17 +6,18 @@ import random
 import sorted { SortedMap, SortedSet }
 import ./credit { Credits }
 import ./draw { Opening, SentBytes }
-import ./egress { Departure, Phase, Turn }
+import ./egress { Departure, Turn }
 import ./fronts { Fronts }
 import ./holds { Holds }
 import ./plan { ClassId, Plan }
 import ./ranking { Ranking }
+import ./steps { Step }
 import ./tree { Buckets }
 
 pub type Sources {
-  phase: Phase,
-  is_interruptible: Bool,  // Whether a source of an earlier phase was waiting as this one began.
-  open: List<ClassId>,     // The classes that could send as the phase began.
+  step: Step,
+  is_interruptible: Bool,  // Whether a source of an earlier step was waiting as this one began.
+  open: List<ClassId>,     // The classes that could send as the step began.
   rankings: Map<ClassId, Ranking> = Map(),
   undecided: SortedSet<ClassId> = SortedSet(),  // Those that choose before the next round.
   ready: SortedMap<ClassId, Standing> = SortedMap(),  // Those that have nominees for a round.
@@ -52,10 +53,10 @@ data Need {
 
 Need is Ordered
 
-// `openings` are those of all the classes that can send as the phase begins.
+// `openings` are those of all the classes that can send as the step begins.
 pub fn Sources.new(
   plan: Plan,
-  phase: Phase,
+  step: Step,
   openings: [Opening],
   is_interruptible: Bool,
   seed: u64,
@@ -64,24 +65,20 @@ pub fn Sources.new(
     if opening.terms.payers > 1 {
       opening.top_payer
     } else {
-      next_source(plan, phase, opening.class)
+      next_source(plan, step, opening.class)
     }
   })
 
   first.dedup()
   open = openings.map(opening => opening.class)
-  Sources { phase, is_interruptible, open, undecided: SortedSet.of(first), rng: random.new(seed) }
+  Sources { step, is_interruptible, open, undecided: SortedSet.of(first), rng: random.new(seed) }
 }
 
 pub fn Sources.is_any_waiting(self) -> Bool { not @waiting.is_empty() }
 
-// Returns the parent whose due comes after this class's, if it has one and this is their phase.
-fn next_source(plan: Plan, phase: Phase, class: ClassId) -> ClassId? {
-  if phase is :guaranteed and plan.classes[class].depth > 1 {
-    plan.classes[class].parent
-  } else {
-    none
-  }
+// Returns the parent whose due comes after this class's, if it has one and this is their step.
+fn next_source(plan: Plan, step: Step, class: ClassId) -> ClassId? {
+  if step is :dues and plan.classes[class].depth > 1 { plan.classes[class].parent } else { none }
 }
 
 // Call this when no packet beneath the source can go on its own class's due any more.
@@ -98,13 +95,13 @@ pub fn Sources.choose(
   edit holds: Holds,
 ) {
   while @undecided.pop_last() is some(source) {
-    if @phase is :guaranteed {
+    if @step is :dues {
       if is_beneath(plan, @ready.iter().greater_than(source).first()?.key, source) { continue }
       if holds.hold(plan, fronts, source, :source(source)) { continue }
     }
 
     if not @rankings.has(source) {
-      @rankings[source] = Ranking(plan, credits, fronts, source, @phase, @open, @rng.next())
+      @rankings[source] = Ranking(plan, credits, fronts, source, @step, @open, @rng.next())
     }
 
     for leaf in @rankings[source].nominate(plan, fronts, sent) {
@@ -115,7 +112,7 @@ pub fn Sources.choose(
     _ = @waiting.remove(source)
     if @rankings[source].nominees.is_empty() {
       if not @rankings[source].is_done() { _ = @waiting.add(source) }
-      if next_source(plan, @phase, source) is some(parent) { @withdraw(plan, parent) }
+      if next_source(plan, @step, source) is some(parent) { @withdraw(plan, parent) }
     } else {
       @line_up(plan, source)
     }
@@ -130,7 +127,7 @@ fn is_beneath(plan: Plan, class: ClassId?, ancestor: ClassId) -> Bool {
 fn Sources.line_up(edit self, plan: Plan, source: ClassId) {
   // If it was waiting, the dues above it may have gone ahead. They give way to it again.
   var class = source, is_late = false
-  while next_source(plan, @phase, class) is some(parent) {
+  while next_source(plan, @step, class) is some(parent) {
     if @rankings.get(parent) is some(above) and above.sent_packets > 0 { is_late = true }
     if @ready.has(parent) { @withdraw(plan, parent) }
     class = parent
@@ -189,7 +186,7 @@ pub fn Sources.start_round(edit self, plan: Plan, limit: Int?, edit turns: List<
   }
 }
 
-// Settles the credit for the packets that this phase's nominees sent.
+// Settles the credit for the packets that this step's nominees sent.
 pub fn Sources.count(
   edit self,
   plan: Plan,

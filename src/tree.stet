@@ -1,4 +1,4 @@
-// The buckets that all the ports share. Each function here acts on them as one step.
+// The buckets that all the ports share. Each function here acts on them atomically.
 import ./bucket { Bucket, PacketSize }
 import ./plan as plans { Class, ClassId, ClassPath, Plan }
 

@@ -44,22 +44,22 @@ table Leaf | path: [ClassId] {
 
 type SmallSize = Int where 1 <= it <= 12
 
-type Step =
-  | guaranteed(Leaf, SmallSize)
+type Action =
+  | on_own_due(Leaf, SmallSize)
   | on_top_due(Leaf, SmallSize)  // That of the class just below the link.
   | send(Leaf, SmallSize)
   | borrow(Leaf, SmallSize)
   | tick(waiting: List<Leaf>)
 
-type Steps = List<Step> where it.size <= 8
+type Actions = List<Action> where it.size <= 8
 
 fn has_packet_waiting(id: ClassId, leaves: [Leaf]) -> Bool {
   id > 0 and leaves.any(leaf => leaf.path.has(id))
 }
 
-fn take_step(plan: Plan, step: Step) -> List<Int>? {
-  match step {
-    :guaranteed(leaf, size) =>
+fn perform(plan: Plan, action: Action) -> List<Int>? {
+  match action {
+    :on_own_due(leaf, size) =>
       charge(plan.path(leaf.path[0]), size, Terms { payers: 1, within_due: true })
     :on_top_due(leaf, size) =>
       charge(plan.path(leaf.path[0]), size, Terms { payers: leaf.path.size - 1, within_due: true })
@@ -72,23 +72,23 @@ fn take_step(plan: Plan, step: Step) -> List<Int>? {
   }
 }
 
-fn buckets_after(steps: [Step], gaps: [Int], is_waiting: [Bool]) -> List<Bucket> {
+fn buckets_after(actions: [Action], gaps: [Int], is_waiting: [Bool]) -> List<Bucket> {
   plan = sample_plan()
   var cells = full_buckets(plan)
   with Buckets = edit cells {
-    for step in steps { _ = take_step(plan, step) }
+    for action in actions { _ = perform(plan, action) }
     for gap in gaps { start_tick(plan, gap, is_waiting) }
     List.filled_by(5, id => Buckets.get(id))
   }
 }
 
 test "skipping idle ticks is the same as going through them, whoever is waiting" (
-  steps: List<Step>,
+  actions: List<Action>,
   gap: SmallSize,
   is_waiting: [Bool; 5],
 ) {
-  expect buckets_after(steps, [gap], is_waiting)
-    == buckets_after(steps, List.filled(gap, 1), is_waiting)
+  expect buckets_after(actions, [gap], is_waiting)
+    == buckets_after(actions, List.filled(gap, 1), is_waiting)
 }
 
 // The sample plan, one token at a time, with none of the real code.
@@ -104,9 +104,9 @@ fn Model.rest_of_due(self, id: ClassId) -> Int {
   rates[id] + @owed[id] - sent
 }
 
-fn Model.take_step(edit self, step: Step) -> List<Int>? {
-  match step {
-    :guaranteed(leaf, size) => {
+fn Model.perform(edit self, action: Action) -> List<Int>? {
+  match action {
+    :on_own_due(leaf, size) => {
       if size <= @rest_of_due(leaf.path[0]) { @send(leaf.path, size, 1) } else { none }
     }
     :on_top_due(leaf, size) => {
@@ -160,22 +160,26 @@ fn Model.send(edit self, path: [ClassId], size: Int, payers: Int) -> List<Int>? 
 }
 
 // Cores can switch at every operation, so this is a harder test than the program's tasks are.
-test "ports that draw at once act as if they went in some order" (a: Steps, b: Steps, c: Steps) {
+test "ports that draw at once act as if they went in some order" (
+  a: Actions,
+  b: Actions,
+  c: Actions,
+) {
   plan = sample_plan()
   var cells = full_buckets(plan)
   with Buckets = edit cells {
-    by_port = simulate(only: [], () => cores.map([a, b, c], steps => steps.map(step => {
+    by_port = simulate(only: [], () => cores.map([a, b, c], actions => actions.map(action => {
       concurrency_check.call(
-        step,
+        action,
         concurrency_check.Timing {},
-        each_step => take_step(plan, each_step),
+        each_action => perform(plan, each_action),
       )
     })))
 
     calls = concurrency_check.merge(by_port)
     expect calls.all(call => call.result is not none)
     violation = concurrency_check.find_violation(Model {}, calls, (model, call) => {
-      call.result is some(paid) and paid == model.take_step(call.request)
+      call.result is some(paid) and paid == model.perform(call.request)
     })
 
     expect violation is none
