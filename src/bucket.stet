@@ -65,17 +65,17 @@ pub fn Bucket.is_within_due(self, size: PacketSize) -> Bool {
 
 // Starts the tick that's `elapsed` ticks after the last one. It adds that many ticks' income and
 // what overflowed from the children, and returns what doesn't fit, for the parent.
-// `is_waiting` says whether the last tick left a packet in a queue at or beneath the class. If so,
-// it also waited through the ticks between, and sent nothing in them.
-pub fn Bucket.refill(edit self, elapsed: Int, from_children: i128, is_waiting: Bool) -> i128 {
+// `is_backlogged` says whether the last tick left a packet in a queue at or beneath the class. If
+// so, it stayed backlogged in the ticks between, and sent nothing in them.
+pub fn Bucket.refill(edit self, elapsed: Int, from_children: i128, is_backlogged: Bool) -> i128 {
   require elapsed >= 1, from_children >= 0
 
   // No token is made up or lost, and none is passed on while there's room for it.
   claim @tokens + result == old @tokens + @income * elapsed + from_children
   claim result == 0 or (result > 0 and @tokens == @capacity)
-  claim is_in_next_tick(old self, self, elapsed, is_waiting)
+  claim is_in_next_tick(old self, self, elapsed, is_backlogged)
 
-  @owed = if is_waiting {
+  @owed = if is_backlogged {
     missed = i128(max(@due() - @sent_this_tick, 0)) + i128(@rate) * i128(elapsed - 1)
     Int(min(missed, i128(@lowest_ceiling)))
   } else {
@@ -170,16 +170,21 @@ spec fn is_charged(before: Bucket, after: Bucket, size: Int, payment: Int) -> Bo
     and has_same_settings(before, after)
 }
 
-// Nothing has been sent yet. A class that's waiting is owed the rest of its due, and its rate for
+// Nothing has been sent yet. A backlogged class is owed the rest of its due, and its rate for
 // each tick that was skipped, up to the lowest ceiling of its path.
-pub spec fn is_in_next_tick(before: Bucket, after: Bucket, elapsed: Int, is_waiting: Bool) -> Bool {
+pub spec fn is_in_next_tick(
+  before: Bucket,
+  after: Bucket,
+  elapsed: Int,
+  is_backlogged: Bool,
+) -> Bool {
   rest_of_due = max(before.rate + before.owed - before.sent_this_tick, 0)
   shortfall = rest_of_due + before.rate * (elapsed - 1)
   after.sent_this_tick == 0
     and after.charged == before.charged
     and after.peak == before.peak
     and has_same_settings(before, after)
-    and after.owed == if is_waiting { min(shortfall, after.lowest_ceiling) } else { 0 }
+    and after.owed == if is_backlogged { min(shortfall, after.lowest_ceiling) } else { 0 }
 }
 
 spec fn has_same_settings(a: Bucket, b: Bucket) -> Bool {

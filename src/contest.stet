@@ -34,17 +34,17 @@ pub fn Round.possible_senders(self, departures: [Departure]) -> List<ClassId> {
   turns.map(turn => turn.contender.class)
 }
 
-// `waiting` includes each class that has a packet.
+// `backlogged` includes each class that has a packet.
 pub fn Contest.new(
   plan: Plan,
   fronts: Fronts,
   step: Step,
-  waiting: [ClassId],
+  backlogged: [ClassId],
   is_interruptible: Bool,
   edit rng: random.Rng,
 ) -> Contest {
   sent = SentBytes()
-  first_openings = draw.find_openings(plan, fronts, step, waiting, sent)
+  first_openings = draw.find_openings(plan, fronts, step, backlogged, sent)
   holds = Holds(plan, first_openings)
   sources = if plan.is_ranked {
     Sources(plan, step, first_openings, is_interruptible, rng.next())
@@ -108,7 +108,7 @@ pub fn Contest.next_round(
 fn Contest.round_of_one_packet(edit self, plan: Plan, fronts: Fronts, ports: [Egress]) -> Round? {
   loop {
     if not @by_sent_bytes.has(0) {
-      for turn in @draw(plan, fronts, ports.size).turns { @line_up(turn.contender) }
+      for turn in @draw(plan, fronts, ports.size).turns { @add_contender(turn.contender) }
     }
 
     least = try @by_sent_bytes.first()?.key
@@ -120,7 +120,7 @@ fn Contest.round_of_one_packet(edit self, plan: Plan, fronts: Fronts, ports: [Eg
   }
 }
 
-// Returns false if it's for a source to decide when the queues send, or they have to wait for a
+// Returns false if it's for a source to decide when the queues send, or they are held for a
 // deeper due.
 fn Contest.may_go(
   edit self,
@@ -160,7 +160,7 @@ pub fn Contest.end_round(
 ) {
   for held in @holds.release(plan, fronts, round.turns) {
     match held {
-      :queue(contender) => @line_up(contender)
+      :queue(contender) => @add_contender(contender)
       :undrawn(class) => @undrawn.push(class)
       :source(source) => if edit @sources is some(sources) { sources.release(source) }
     }
@@ -180,9 +180,9 @@ pub fn Contest.notice(edit self, plan: Plan, credits: Credits, senders: [ClassId
 pub fn Contest.enter(edit self, contender: Contender) {
   if contender.sent_bytes == 0 { return }
   @sent.note(contender)
-  @line_up(contender)
+  @add_contender(contender)
 }
 
-fn Contest.line_up(edit self, contender: Contender) {
+fn Contest.add_contender(edit self, contender: Contender) {
   @by_sent_bytes.get_or_insert(contender.sent_bytes, []).push(contender)
 }

@@ -20,12 +20,12 @@ fn senders(
   with Buckets = edit cells {
     var fronts = Fronts(plan)
     for edit port in ports { port.admit_arrivals(plan, 0, edit fronts) }
-    var contest = Contest(plan, fronts, step, fronts.waiting(), false, edit rng)
+    var contest = Contest(plan, fronts, step, fronts.backlogged_leaves(), false, edit rng)
     var credits = Credits(plan), sent = List<Int>()
     for _ in 0..rounds {
       round = contest.next_round(plan, credits, fronts, ports) else panic("they can send")
       var departures = List<Departure>()
-      for turn in round.turns { ports[turn.contender.port].line_up(turn) }
+      for turn in round.turns { ports[turn.contender.port].add_turn(turn) }
       for port in order {
         while ports[port].send_next(round.quota, 0) { sent.push(port) }
         for contender in ports[port].end_round() { contest.enter(contender) }

@@ -1,6 +1,6 @@
 // Keeps each class's credit, which shares out what siblings of one priority borrow by weight, and
 // counts the ticks in which a better priority shut it out.
-import ./leads { Standing }
+import ./leads { Sibling }
 import ./plan { Class, ClassId, Plan, Priority, Weight }
 
 // The children of one parent that have the same priority. They all gain their weights together.
@@ -145,33 +145,33 @@ pub fn Credits.pass_over(edit self, class: ClassId) {
   @accounts[class].was_passed_over = true
 }
 
-// Returns in how many ticks the class was passed over, borrowed nothing and was left waiting.
+// Returns in how many ticks the class was passed over, borrowed nothing and was left backlogged.
 pub fn Credits.outranked(self, class: ClassId) -> Int { @accounts[class].outranked }
 
-// `is_waiting` says for each class whether a packet is in a queue at or beneath it.
-pub fn Credits.end_tick(edit self, is_waiting: [Bool]) {
-  require is_waiting.size == @accounts.size
+// `is_backlogged` says for each class whether a packet is in a queue at or beneath it.
+pub fn Credits.end_tick(edit self, is_backlogged: [Bool]) {
+  require is_backlogged.size == @accounts.size
   claim every id in 0..@accounts.size {
     credit = (old self).credit(id)
-    if is_waiting[id] { @credit(id) <= credit } else { @credit(id) == min(credit, 0) }
+    if is_backlogged[id] { @credit(id) <= credit } else { @credit(id) == min(credit, 0) }
   }
 
-  // A waiting class keeps all its credit if its lead is no higher than where the mark starts.
+  // A backlogged class keeps all its credit if its lead is no higher than where the mark starts.
   claim every id, account in old @accounts {
     credit = (old self).credit(id)
-    if is_waiting[id] and credit.ceil_div(account.weight) <= account.first_mark {
+    if is_backlogged[id] and credit.ceil_div(account.weight) <= account.first_mark {
       @credit(id) == credit
     }
   }
 
   claim every id, account in @accounts { account.last_cost == (old @accounts)[id].last_cost }
 
-  var waiting = Map<Tier, List<Standing>>()
+  var backlogged = Map<Tier, List<Sibling>>()
   for id, edit account in @accounts {
-    invariant every tier, siblings in waiting {
+    invariant every tier, siblings in backlogged {
       every sibling in siblings {
         sibling.class < id
-          and is_waiting[sibling.class]
+          and is_backlogged[sibling.class]
           and (old @accounts)[sibling.class].tier == tier
           and sibling.lead
             == (old self).credit(sibling.class).ceil_div((old @accounts)[sibling.class].weight)
@@ -179,13 +179,13 @@ pub fn Credits.end_tick(edit self, is_waiting: [Bool]) {
     }
 
     account.base += account.weight * (@gains.get(account.tier) else 0)
-    if is_waiting[id] {
-      waiting.get_or_insert(account.tier, []).push(account.standing(id))
+    if is_backlogged[id] {
+      backlogged.get_or_insert(account.tier, []).push(account.as_sibling(id))
     } else {
       account.base = min(account.base, 0)
     }
 
-    if account.was_passed_over and not account.has_borrowed and is_waiting[id] {
+    if account.was_passed_over and not account.has_borrowed and is_backlogged[id] {
       account.outranked += 1
     }
 
@@ -194,15 +194,15 @@ pub fn Credits.end_tick(edit self, is_waiting: [Bool]) {
   }
 
   @gains.clear()
-  for _, siblings in take waiting { limit_leads(edit @accounts, siblings) }
+  for _, siblings in take backlogged { limit_leads(edit @accounts, siblings) }
 }
 
 // This leaves out what it has gained in this tick.
-fn Account.standing(self, class: ClassId) -> Standing {
-  Standing { class, lead: @base.ceil_div(@weight), reach: (@base + @last_cost).ceil_div(@weight) }
+fn Account.as_sibling(self, class: ClassId) -> Sibling {
+  Sibling { class, lead: @base.ceil_div(@weight), reach: (@base + @last_cost).ceil_div(@weight) }
 }
 
-fn limit_leads(edit accounts: [Account], take siblings: List<Standing>) {
+fn limit_leads(edit accounts: [Account], take siblings: List<Sibling>) {
   proved require every sibling in siblings {
     sibling.class < accounts.size
       and accounts[sibling.class].first_mark == accounts[siblings[0].class].first_mark

@@ -32,7 +32,7 @@ test "siblings of one priority gain together, until the chosen one has credit" {
   expect credits.all() == [8, -20, 0, 0]
 }
 
-test "a tick's end limits the credit of a waiting class, takes an idle one's, and forgives no debt" {
+test "a tick's end limits the credit of a backlogged class, takes an idle one's, and forgives no debt" {
   var credits = sample_credits()
   credits.spend(bronze, 99)
   credits.spend(web, 7)
@@ -45,7 +45,7 @@ test "a tick's end limits the credit of a waiting class, takes an idle one's, an
   expect credits.all() == [7 * 8, 0, 0, -7]
 }
 
-test "a waiting class's last cost raises the mark for those with a higher lead" {
+test "a backlogged class's last cost raises the mark for those with a higher lead" {
   var credits = sample_credits()
   credits.spend(bronze, 69)
   credits.spend(bronze, 30)

@@ -11,7 +11,7 @@ import ./tally { Tally }
 import ./trace { Packet, Trace }
 import ./tree { Buckets, Terms }
 
-// `rest` has the bytes of a packet's pieces that are waiting. If any other piece was dropped, the
+// `rest` has the bytes of a packet's pieces that are queued. If any other piece was dropped, the
 // packet isn't intact, and has already been counted as dropped.
 data Queued { rest: Packet, is_intact: Bool }
 
@@ -26,12 +26,12 @@ type Queue {
   claim @tally.offered == @tally.settled() + @packets.count(packet => packet.is_intact)
   claim @places_taken == pieces_of(@packets.into_list(), @mtu).size
 
-// Returns the sizes of the pieces that are waiting, from the front of the queue to the back.
+// Returns the sizes of the pieces in a queue, from the front to the back.
 spec fn pieces_of(packets: [Queued], mtu: PacketSize) -> [Int] {
   packets.flat_map(packet => pieces.cut(packet.rest.size, mtu))
 }
 
-spec fn Queue.waiting(self) -> [Int] { pieces_of(@packets.into_list(), @mtu) }
+spec fn Queue.queued_pieces(self) -> [Int] { pieces_of(@packets.into_list(), @mtu) }
 
 // A queue that has a packet, and what it has sent in this step.
 pub data Contender { port: Size, class: ClassId, sent_bytes: Int = 0 }
@@ -62,7 +62,7 @@ pub type Egress {
   arrived: Size = 0,  // How many of the trace's packets have arrived.
   queues: Map<ClassId, Queue> = Map(),
   backlog: Int = 0,                  // The pieces in all its queues.
-  lineup: List<Turn> = [],           // Those that are still in this round. The last one goes next.
+  turns: List<Turn> = [],            // Those that are still in this round. The last one goes next.
   finished: List<Contender> = [],    // Those that have had their turn, and may have more to send.
   departures: List<Departure> = [],  // Those of this round's nominees.
   rng: random.Rng,
@@ -73,7 +73,7 @@ pub type Egress {
   claim every class, queue in @queues { queue.path.ids[0] == class }
   claim @backlog == @queues.values().sum(queue => queue.places_taken)
 
-  // Each packet that has arrived is counted once, as sent, dropped or still waiting.
+  // Each packet that has arrived is counted once, as sent, dropped or still queued.
   claim @arrived <= @trace.packets.size
   claim @arrived == @queues.values().sum(queue => queue.tally.offered)
 
@@ -124,10 +124,10 @@ fn Queue.admit(edit self, packet: Packet, class: Class) -> PacketSize? {
   spec arriving = pieces.cut(packet.size, old @mtu)
   spec joining = arriving
     .filter(piece => piece <= class.lowest_ceiling)
-    .first_items(class.queue_limit - (old self).waiting().size)
+    .first_items(class.queue_limit - (old self).queued_pieces().size)
 
   // The pieces that fit under the ceilings join the back, in order, until the queue is full.
-  claim @waiting() == (old self).waiting() + joining
+  claim @queued_pieces() == (old self).queued_pieces() + joining
 
   // The packet counts once, and as dropped just if it lost a piece.
   claim @tally.offered == (old @tally).offered + 1 and @tally.sent() == (old @tally).sent()
@@ -170,19 +170,19 @@ pub fn Egress.turn_for(self, contender: Contender, step: Step) -> Turn? {
 
 pub fn Egress.first_size(self, class: ClassId) -> PacketSize? { @queues[class].first_size() }
 
-pub fn Egress.line_up(edit self, turn: Turn) { @lineup.push(turn) }
+pub fn Egress.add_turn(edit self, turn: Turn) { @turns.push(turn) }
 
-pub fn Egress.has_lineup(self) -> Bool { not @lineup.is_empty() }
+pub fn Egress.has_turns(self) -> Bool { not @turns.is_empty() }
 
-// Orders the lineup by lot.
-pub fn Egress.start_round(edit self) { @rng.shuffle(edit @lineup) }
+// Orders its turns by lot.
+pub fn Egress.start_round(edit self) { @rng.shuffle(edit @turns) }
 
 // Sends one packet, or returns false if this port has finished the round. Each queue sends until
 // it's refused, or its total for this step would go above `quota`. A nominee only tries once.
 pub fn Egress.send_next(edit self, quota: Int, tick: Int) -> Bool {
   claim never uses Buckets except [Queue.send_first, tree.snapshot]
 
-  while @lineup.pop() is some(turn) {
+  while @turns.pop() is some(turn) {
     edit queue = @queues[turn.contender.class]
     size = queue.first_size() else continue
     if turn.nominated_at is some(source_sent) {
@@ -197,7 +197,7 @@ pub fn Egress.send_next(edit self, quota: Int, tick: Int) -> Bool {
     sent_bytes = turn.contender.sent_bytes + size
     if sent_bytes <= quota and queue.send_first(turn.terms, tick) is not none {
       @backlog -= 1
-      @lineup.push(Turn { ..turn, contender: Contender { ..turn.contender, sent_bytes } })
+      @turns.push(Turn { ..turn, contender: Contender { ..turn.contender, sent_bytes } })
       return true
     }
 
@@ -221,14 +221,16 @@ fn Queue.send_first(edit self, terms: Terms, tick: Int) -> List<Int>? {
   // The piece is charged once, for its own size, to its class and that class's ancestors.
   claim never uses Buckets except [tree.charge]
   claim tree.charge.calls.size == 1
-  claim before tree.charge(path, size, _) { path == old @path and size == (old self).waiting()[0] }
+  claim before tree.charge(path, size, _) {
+    path == old @path and size == (old self).queued_pieces()[0]
+  }
 
   // It leaves the queue just if that charge was made. An intact packet is sent once all of it has.
   claim (result is not none) == tree.charge returned some(_)
   claim if result is not none {
     front = (old @packets)[0]
     is_last = front.rest.size <= @mtu
-    @waiting() == (old self).waiting()[1..]
+    @queued_pieces() == (old self).queued_pieces()[1..]
       and @packets.into_list()[if is_last { 0 } else { 1 }..] == (old @packets).into_list()[1..]
       and @tally.sent() == (old @tally).sent() + if is_last and front.is_intact { 1 } else { 0 }
   } else {
@@ -247,7 +249,7 @@ fn Queue.send_first(edit self, terms: Terms, tick: Int) -> List<Int>? {
 
 fn Queue.remove_first_piece(edit self, tick: Int) {
   require not @packets.is_empty()
-  claim @waiting() == (old self).waiting()[1..]
+  claim @queued_pieces() == (old self).queued_pieces()[1..]
 
   piece = @first_piece()
   proof front_goes_first(@packets.into_list(), @mtu)

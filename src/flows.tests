@@ -33,7 +33,7 @@ pub fn traces_of(plan: Plan, ports: [Text]) -> List<Trace> {
   ports.map(rows => trace.parse("tick,class,bytes\n{rows}", plan))
 }
 
-// Cuts a packet in the ticket's words, without the program's code.
+// Cuts a packet into pieces of the MTU and a last one with what's left, without the program's code.
 pub fn piece_sizes(size: Int, mtu: Int) -> List<Int> {
   var sizes = List.filled(size / mtu, mtu)
   if size % mtu > 0 { sizes.push(size % mtu) }
@@ -97,7 +97,7 @@ pub fn generated_traces(plan: Plan, ports: [Bursts]) -> List<Trace> {
 
 // Stet's generated values lean toward small plans, in which few queues compete. This draws a deeper
 // tree, with ceilings that range from less than a packet to dozens of them. A `scale` above 1,
-// here and for the traces, makes ceilings and packets larger but not rates, so packets wait longer.
+// here and for the traces, makes ceilings and packets larger but not rates, so delays are longer.
 pub fn crowded_plan(edit rng: random.Rng, scale: Int = 1) -> Plan {
   size = rng.between(4, 9)
   parents = List.filled_by(size, i => rng.between(max(i - 4, 0), max(i - 1, 0)))

@@ -1,4 +1,4 @@
-// Works out how long packets will wait for tokens, so that the ticks until then can be skipped.
+// Works out how long queued packets will lack tokens, so that the ticks until then can be skipped.
 import ./bucket { Bucket }
 import ./credit { Credits }
 import ./fronts { Fronts }
@@ -6,7 +6,7 @@ import ./plan { ClassId, Plan }
 import ./ranking
 import ./tree { Buckets }
 
-// Returns in how many ticks a waiting packet can first be sent, if nothing else is sent meanwhile,
+// Returns in how many ticks a queued packet can first be sent, if nothing else is sent meanwhile,
 // or `limit` if that's sooner.
 pub fn ticks_until_sendable(plan: Plan, fronts: Fronts, credits: Credits, limit: Int) -> Int {
   require limit >= 1
@@ -17,7 +17,7 @@ pub fn ticks_until_sendable(plan: Plan, fronts: Fronts, credits: Credits, limit:
   held_back = held_back_classes(plan, fronts, credits)
 
   // Buckets only fill up while nothing is sent, so a packet that can go in one tick can in all the
-  // later ones. Most waits are short, so this finds a near bound before it halves the range.
+  // later ones. Most gaps are short, so this finds a near bound before it halves the range.
   var bound = 1
   while bound < limit and not can_any_go(plan, buckets, fronts, held_back, bound) {
     bound += min(bound, limit - bound)
@@ -28,8 +28,8 @@ pub fn ticks_until_sendable(plan: Plan, fronts: Fronts, credits: Credits, limit:
   })
 }
 
-// Says for each class whether a waiting sibling would be chosen before it, so that it can't borrow.
-// That stays the same while nothing is sent, as every packet fits and no credit changes.
+// Says for each class whether a backlogged sibling would be chosen before it, so that it can't
+// borrow. That stays the same while nothing is sent, as every packet fits and no credit changes.
 fn held_back_classes(plan: Plan, fronts: Fronts, credits: Credits) -> List<Bool> {
   if not plan.is_ranked { return List.filled(plan.classes.size, false) }
   var best_child = List<(Int, Int)?>.filled(plan.classes.size, none)
@@ -48,7 +48,7 @@ fn held_back_classes(plan: Plan, fronts: Fronts, credits: Credits) -> List<Bool>
   })
 }
 
-// Says whether a waiting packet could be sent in the tick that's `elapsed` ticks from now.
+// Says whether a queued packet could be sent in the tick that's `elapsed` ticks from now.
 fn can_any_go(plan: Plan, now: [Bucket], fronts: Fronts, held_back: [Bool], elapsed: Int) -> Bool {
   later = refilled(plan, copy now, elapsed)
   var tokens = List<Int>()  // Each class's own, and those that it may borrow.
@@ -58,14 +58,15 @@ fn can_any_go(plan: Plan, now: [Bucket], fronts: Fronts, held_back: [Bool], elap
   }
 
   // Every ceiling has room for a packet that's in a queue.
-  fronts.waiting().any(class => fronts.smallest(class) is some(size) and size <= tokens[class])
+  fronts.backlogged_leaves()
+    .any(class => fronts.smallest(class) is some(size) and size <= tokens[class])
 }
 
 // Gives copies of the buckets the tokens that `tree.start_tick` would give them.
 fn refilled(plan: Plan, take buckets: List<Bucket>, elapsed: Int) -> List<Bucket> {
   var from_children = List<i128>.filled(plan.classes.size, 0)
   for id, class in reverse plan.classes {
-    overflow = buckets[id].refill(elapsed, from_children[id], is_waiting: false)
+    overflow = buckets[id].refill(elapsed, from_children[id], is_backlogged: false)
     if class.parent is some(parent) { from_children[parent] += overflow }
   }
 

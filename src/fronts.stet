@@ -10,7 +10,7 @@ pub data Front { size: PacketSize, port: Size }
 pub type Fronts {
   by_class: List<List<Front>>,
   smallest_sizes: List<PacketSize?>,
-  waiting_classes: SortedSet<ClassId> = SortedSet(),
+  backlogged: SortedSet<ClassId> = SortedSet(),
 }
 
 pub fn Fronts.new(plan: Plan) -> Fronts {
@@ -21,13 +21,13 @@ pub fn Fronts.new(plan: Plan) -> Fronts {
 // Call this whenever a queue's first packet changes. `size` is none if the queue is empty.
 pub fn Fronts.set(edit self, class: ClassId, port: Size, size: PacketSize?) {
   edit fronts = @by_class[class]
-  if fronts.is_empty() { _ = @waiting_classes.add(class) }
+  if fronts.is_empty() { _ = @backlogged.add(class) }
   if fronts.find_where(front => front.port == port) is some(at) { _ = fronts.remove(at) }
   if size is some(bytes) {
     fronts.insert(fronts.partition_point(front => front.size <= bytes), Front { size: bytes, port })
   }
 
-  if fronts.is_empty() { _ = @waiting_classes.remove(class) }
+  if fronts.is_empty() { _ = @backlogged.remove(class) }
   @smallest_sizes[class] = fronts.first()?.size
 }
 
@@ -36,9 +36,9 @@ pub fn Fronts.of(self, class: ClassId) -> [Front] { @by_class[class] }
 
 pub fn Fronts.smallest(self, class: ClassId) -> PacketSize? { @smallest_sizes[class] }
 
-// Returns the classes that have a packet in a queue, in the plan's order.
-pub fn Fronts.waiting(self) -> List<ClassId> { @waiting_classes.keys() }
+// Returns the classes that have a packet in a queue of their own, in the plan's order.
+pub fn Fronts.backlogged_leaves(self) -> List<ClassId> { @backlogged.keys() }
 
-pub fn Fronts.waiting_between(self, first: ClassId, last: ClassId) -> List<ClassId> {
-  @waiting_classes.iter().at_least(first).at_most(last).map(class => ClassId(class))
+pub fn Fronts.backlogged_leaves_between(self, first: ClassId, last: ClassId) -> List<ClassId> {
+  @backlogged.iter().at_least(first).at_most(last).map(class => ClassId(class))
 }

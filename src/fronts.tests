@@ -9,10 +9,10 @@ test "the fronts agree with a plain table of classes and ports" (changes: List<C
   for change in changes {
     fronts.set(change.class, change.port, change.size)
     sizes[change.class][change.port] = change.size
-    waiting = fronts.waiting()
+    backlogged = fronts.backlogged_leaves()
     for class, by_port in sizes {
       smallest = by_port.filter_map(size => size).min()
-      expect fronts.smallest(class) == smallest and waiting.has(class) == (smallest is not none)
+      expect fronts.smallest(class) == smallest and backlogged.has(class) == (smallest is not none)
     }
   }
 }

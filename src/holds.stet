@@ -21,8 +21,8 @@ pub type Held =
 pub type Holds {
   // For each parent, the classes that may still have a packet for a descendant's due.
   deeper: Map<ClassId, List<ClassId>> = Map(),
-  held: Map<ClassId, List<Held>> = Map(),  // By the parent whose due they're waiting for.
-  largest_awaited: Int = 0,                // The largest packet that any queue has had to wait for.
+  held: Map<ClassId, List<Held>> = Map(),  // By the parent whose due they're kept off.
+  largest_deeper: Int = 0,                 // The largest packet that anything has been held for.
 }
 
 // `openings` are those of all the classes that can send as the step begins.
@@ -40,14 +40,14 @@ pub fn Holds.new(plan: Plan, openings: [Opening]) -> Holds {
   holds
 }
 
-// Returns true, and keeps it, if it has to wait for a deeper due than this parent's.
+// Returns true, and keeps it, if it has to give way to a deeper due than this parent's.
 pub fn Holds.hold(edit self, plan: Plan, fronts: Fronts, parent: ClassId, held: Held) -> Bool {
   if not @held.has(parent) and not @has_deeper_packet(plan, fronts, parent) { return false }
   @held.get_or_insert(parent, []).push(held)
   true
 }
 
-// Returns those that needn't wait any more, after a round of these turns.
+// Returns those that needn't be held any more, after a round of these turns.
 pub fn Holds.release(edit self, plan: Plan, fronts: Fronts, turns: [Turn]) -> List<Held> {
   var released = List<Held>()
   if @held.is_empty() { return released }
@@ -61,14 +61,14 @@ pub fn Holds.release(edit self, plan: Plan, fronts: Fronts, turns: [Turn]) -> Li
 }
 
 // Returns the parents whose holds a round may have ended, as looking at all of them after every
-// round would be too slow. An awaited packet is only stopped by what's sent beneath its parent, or
+// round would be too slow. A deeper packet is only stopped by what's sent beneath its parent, or
 // by a higher ceiling that runs out of room. They're sorted so that a ceiling which can't bind has
 // no say in their order, and so in the lots.
 fn Holds.affected_by(self, plan: Plan, turns: [Turn]) -> SortedSet<ClassId> {
   var charged = Set<ClassId>(), affected = SortedSet<ClassId>()
   for turn in turns { charged.extend(plan.path(turn.contender.class).ids) }
   for class in charged {
-    is_nearly_full = Buckets.get(class).room() < @largest_awaited
+    is_nearly_full = Buckets.get(class).room() < @largest_deeper
     last = if is_nearly_full { plan.last_descendant(class) } else { class }
     for id in class..=last {
       if @held.has(id) { _ = affected.add(id) }
@@ -89,7 +89,7 @@ fn Holds.has_deeper_packet(edit self, plan: Plan, fronts: Fronts, parent: ClassI
     if fronts.smallest(class) is some(size)
         and tree.nearest_due(path.buckets, size) is some(at)
         and (if plan.is_ranked { at == 0 } else { path.ids[at] > parent }) {
-      @largest_awaited = max(@largest_awaited, size)
+      @largest_deeper = max(@largest_deeper, size)
       return true
     }
 

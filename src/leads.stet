@@ -1,4 +1,4 @@
-// Limits the leads of waiting siblings of one priority, at a tick's end.
+// Limits the leads of backlogged siblings of one priority, at a tick's end.
 //
 // Only a gap between leads that no last packet explains is closed. Siblings that take turns are
 // never further apart than that, so they lose alike and keep their shares. Limiting the leads twice
@@ -6,45 +6,45 @@
 import ./plan { ClassId }
 
 // `reach` is the lead that the class would have if its last packet had cost nothing.
-pub data Standing { class: ClassId, lead: Int, reach: Int }
+pub data Sibling { class: ClassId, lead: Int, reach: Int }
 
 // Returns how much of its lead each class loses. They come lowest lead first.
-pub fn losses(waiting: [Standing], first_mark: Int) -> List<Int> {
-  proved require waiting.sorted((a, b) => a.lead < b.lead)
-  claim result.size == waiting.size and every loss in result { loss >= 0 }
+pub fn losses(backlogged: [Sibling], first_mark: Int) -> List<Int> {
+  proved require backlogged.sorted((a, b) => a.lead < b.lead)
+  claim result.size == backlogged.size and every loss in result { loss >= 0 }
 
   // A class loses what the one before it did, and more only to bring it down to the mark.
-  claim every i, class in waiting {
+  claim every i, class in backlogged {
     earlier = if i == 0 { 0 } else { result[i - 1] }
     class.lead - result[i]
-      == min(class.lead - earlier, mark_after(waiting[..i], result[..i], first_mark))
+      == min(class.lead - earlier, mark_after(backlogged[..i], result[..i], first_mark))
   }
 
   // A class loses nothing if its lead is no higher than where the mark starts.
-  claim every i, class in waiting {
+  claim every i, class in backlogged {
     if class.lead <= first_mark { result[i] == 0 }
   }
 
   // Two classes lose alike if one was only passed by paying for its last packet.
-  claim every high in 0..waiting.size {
+  claim every high in 0..backlogged.size {
     every low in 0..high {
-      if waiting[high].lead <= waiting[low].reach { result[high] == result[low] }
+      if backlogged[high].lead <= backlogged[low].reach { result[high] == result[low] }
     }
   }
 
   // However large a lead was, what's left is at most the first mark plus the others' last packets.
-  claim every i, class in waiting {
+  claim every i, class in backlogged {
     class.lead - result[i]
-      <= first_mark + waiting[..i].sum(other => max(other.reach - other.lead, 0))
+      <= first_mark + backlogged[..i].sum(other => max(other.reach - other.lead, 0))
   }
 
   var done = List<Int>(), mark = first_mark, lost = 0
-  for at, class in waiting {
+  for at, class in backlogged {
     invariant done.size == at and lost == (done.last() else 0) and lost >= 0
-    invariant mark == mark_after(waiting[..at], done, first_mark)
-    invariant mark <= first_mark + waiting[..at].sum(other => max(other.reach - other.lead, 0))
-    invariant mark >= first_mark and (lost == 0 or waiting[at - 1].lead > first_mark)
-    invariant every low in 0..at { waiting[low].reach - done[low] <= mark }
+    invariant mark == mark_after(backlogged[..at], done, first_mark)
+    invariant mark <= first_mark + backlogged[..at].sum(other => max(other.reach - other.lead, 0))
+    invariant mark >= first_mark and (lost == 0 or backlogged[at - 1].lead > first_mark)
+    invariant every low in 0..at { backlogged[low].reach - done[low] <= mark }
 
     lost = max(lost, class.lead - mark)
     done.push(lost)
@@ -54,7 +54,7 @@ pub fn losses(waiting: [Standing], first_mark: Int) -> List<Int> {
   done
 }
 
-spec fn mark_after(taken: [Standing], lost: [Int], first_mark: Int) -> Int {
+spec fn mark_after(taken: [Sibling], lost: [Int], first_mark: Int) -> Int {
   require taken.size == lost.size
 
   last = taken.size - 1

@@ -8,7 +8,7 @@ import system
 import ./bucket { PacketSize }
 import ./input { Invalid }
 import ./pieces
-import ./plan
+import ./plan as plans
 import ./report
 import ./shaper
 import ./trace
@@ -35,11 +35,11 @@ fn load<T: Owned>(file: cli.File, parse: fn(Str) -> T fails Invalid) -> T {
 }
 
 fn run(options: Options) {
-  tree = load(options.plan, plan.parse)
-  traces = cores.map(options.traces, file => load(file, text => trace.parse(text, tree)))
+  plan = load(options.plan, plans.parse)
+  traces = cores.map(options.traces, file => load(file, text => trace.parse(text, plan)))
   mode: shaper.Mode = if options.repeatable { :in_turn } else { :concurrent }
-  results = shaper.run(tree, traces, mode, options.mtu)
-  io.with_stdout(print => print(report.render(tree, results))) catch e {
+  results = shaper.run(plan, traces, mode, options.mtu)
+  io.with_stdout(print => print(report.render(plan, results))) catch e {
     fail Failure { exit_code: 3, message: "the report is incomplete: {e.text()}" }
   }
 }

@@ -487,7 +487,7 @@ test "a parent's due never takes the place of its child's" with scenarios {
   expect_report(classes, ports, report)
 }
 
-test "a parent with no packet waiting beneath it is owed nothing" with scenarios {
+test "a parent with no packet queued beneath it is owed nothing" with scenarios {
   classes = "link,,12500,12500, office,link,1000,6000, mail,office,0,6000, web,link,11500,12500,"
   ports: List<Text> = [
     "0,web,500\n".repeat(25) + "20,web,500\n".repeat(25) + "21,web,500\n".repeat(25),
@@ -643,7 +643,7 @@ test "a class on two ports gets one share, once any row gives a weight" with sce
   expect_report(classes, ports, report, ranked_header)
 }
 
-test "a class on two ports gets two shares, if the new columns are all blank" with scenarios {
+test "a class on two ports gets two shares, if every priority and weight is blank" with scenarios {
   classes = "link,,6000,6000,,, a,link,0,6000,,, b,link,0,6000,,,"
   ports: List<Text> = [
     "0,a,1000\n".repeat(6) + "2,a,1000\n".repeat(6),
@@ -1063,7 +1063,7 @@ test "a class that its ceiling held back has a limited head start over one that 
   expect_report(classes, ports, report, ranked_header)
 }
 
-test "the mark starts from all the siblings, and only those that are waiting raise it"
+test "the mark starts from all the siblings, and only those that are backlogged raise it"
     with scenarios {
   classes = "link,,5000,5000,,, gold,link,0,5000,20,,101 silver,link,0,9000,4,,47 "
     + "chat,link,0,500,2,,1 once,link,0,1500,2,,1"

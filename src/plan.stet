@@ -21,7 +21,7 @@ pub data Class {
   ceiling: Rate,
   promised_to_children: Rate,
   lowest_ceiling: Rate,     // Of this class and its ancestors.
-  queue_limit: QueueLimit,  // In packets, on each port.
+  queue_limit: QueueLimit,  // In pieces, on each port. An uncut packet is one.
   priority: Priority,
   weight: Weight,
 }

@@ -59,7 +59,7 @@ pub fn Ranking.new(
 
   // This goes by every ceiling, so that one which can't bind has no say in the lots.
   room = tree.snapshot(plan.path(source)).map(above => above.room()).min() else panic("it has one")
-  for leaf in fronts.waiting_between(source, last) {
+  for leaf in fronts.backlogged_leaves_between(source, last) {
     if fronts.smallest(leaf) is some(size) and size > room { continue }
     var class = leaf
     loop {

@@ -145,7 +145,7 @@ fn Referee.pay(edit self, class: ClassId, size: Int) -> List<ClassId> {
 fn Referee.leaves(self) -> List<ClassId> { @ids().filter(id => @plan.classes[id].is_leaf) }
 
 // This includes the packets of its descendants.
-fn Referee.waiting_bytes(self, class: ClassId) -> Int {
+fn Referee.queued_bytes(self, class: ClassId) -> Int {
   @queues
     .map(((leaf, _), queue) => {
       if @plan.path(leaf).ids.has(class) { queue.packets.sum(packet => packet.size) } else { 0 }
@@ -159,7 +159,7 @@ fn Referee.next_busy_tick(self) -> Int? {
 }
 
 // After a tick in which nothing was sent, the run skips to the next in which a packet arrives or
-// can go. The referee goes through each tick in which a packet waits, and judges it like any other.
+// can go. The referee goes through each tick that has a backlog, and judges it like any other.
 fn Referee.follow_refill(edit self) {
   may_skip = @sent[0] == 0
   loop {
@@ -180,7 +180,7 @@ fn Referee.start_tick(edit self) {
     }
   }
 
-  @within_rate = @leaves().filter(id => @waiting_bytes(id) <= @plan.classes[id].rate)
+  @within_rate = @leaves().filter(id => @queued_bytes(id) <= @plan.classes[id].rate)
 }
 
 fn Referee.admit(edit self, packet: Packet, port: Int) {
@@ -201,7 +201,7 @@ fn Referee.admit(edit self, packet: Packet, port: Int) {
 
 fn Referee.end_tick(edit self) {
   expect @ready_queues().is_empty()
-  if @owed.sum() == 0 { expect @within_rate.all(id => @waiting_bytes(id) == 0) }
+  if @owed.sum() == 0 { expect @within_rate.all(id => @queued_bytes(id) == 0) }
 
   for id in @leaves() {
     for flag in @flags_for(id) { @history.flags.push((flag, @tick)) }
@@ -209,7 +209,7 @@ fn Referee.end_tick(edit self) {
 
   for id in @ids().filter(class => @has_due(class)) {
     short = min(max(@due(id) - @sent[id], 0), lowest_ceiling(@plan, id))
-    @owed[id] = if @waiting_bytes(id) > 0 { short } else { 0 }
+    @owed[id] = if @queued_bytes(id) > 0 { short } else { 0 }
   }
 
   @settle_credit()
@@ -280,7 +280,7 @@ fn Referee.ready_queues(self) -> List<Ready> {
 }
 
 // Says whether the packet would go on a parent's due while another could go on a descendant's.
-fn Referee.waits_for_deeper_due(self, queue: Ready, ready: [Ready]) -> Bool {
+fn Referee.is_held_for_deeper_due(self, queue: Ready, ready: [Ready]) -> Bool {
   parent = queue.due else return false
   ready.any(other => other.due is some(due) and @plan.path(due).ids[1..].has(parent))
 }
@@ -300,7 +300,7 @@ fn Referee.judge_send(edit self, class: ClassId, size: Int) {
   expect ready.all(rival => rival.step >= step)
 
   var in_step =
-    ready.filter(rival => rival.step == step and not @waits_for_deeper_due(rival, ready))
+    ready.filter(rival => rival.step == step and not @is_held_for_deeper_due(rival, ready))
   if not in_step.all(rival => @is_late(rival)) { in_step.retain(rival => not @is_late(rival)) }
   rivals = in_step.filter(rival => may_be_chosen(rival, in_step))
   sender = rivals.first_where(rival => rival.key == key) else panic("it wasn't this queue's turn")
@@ -321,7 +321,7 @@ fn Referee.judge_send(edit self, class: ClassId, size: Int) {
 }
 
 // One of the queues has to go first, but a packet that couldn't go in this step is no excuse for
-// getting further ahead. The limit only falls when a queue joins after waiting for a deeper due,
+// getting further ahead. The limit only falls when a queue joins after being held for a deeper due,
 // and that needn't hold back what was already allowed.
 fn Referee.allow_one_packet_ahead(edit self, step: Step, rivals: [Ready]) {
   edit largest = @largest.get_or_insert(step, 0)
@@ -368,7 +368,7 @@ fn Referee.chosen_classes(self) -> Set<ClassId> {
   contenders = @contenders()
   contenders.filter(id => {
     parent = @plan.classes[id].parent else return true
-    @children_in(parent, contenders).all(sibling => @standing(id) <= @standing(sibling))
+    @children_in(parent, contenders).all(sibling => @rank(id) <= @rank(sibling))
   })
 }
 
@@ -381,7 +381,7 @@ fn may_be_chosen(queue: Ready, in_step: [Ready]) -> Bool {
   })
 }
 
-fn Referee.standing(self, id: ClassId) -> (Int, Int) { (@plan.classes[id].priority, -@lead(id)) }
+fn Referee.rank(self, id: ClassId) -> (Int, Int) { (@plan.classes[id].priority, -@lead(id)) }
 
 fn Referee.lead(self, id: ClassId) -> Int { @credit[id].ceil_div(@plan.classes[id].weight) }
 
@@ -445,9 +445,9 @@ fn Referee.judge_priorities(self, leaf: ClassId, payers: [ClassId]) {
 }
 
 // This goes by bytes and never by credit, so it would catch a wrong rule for credit too. It follows
-// each pair of siblings for as long as both wait and their packets fit at the same moments. If they
-// borrow by weight, there's one difference in bytes per weight that they keep coming back to, and
-// neither is chosen while it's a whole gain beyond that.
+// each pair of siblings for as long as both are backlogged and their packets fit at the same
+// moments. If they borrow by weight, there's one difference in bytes per weight that they keep
+// coming back to, and neither is chosen while it's a whole gain beyond that.
 fn Referee.judge_shares(edit self, chosen: ClassId, kept: [ClassId]) {
   @furthest_ahead.retain((pair, _) => kept.has(pair.0) == kept.has(pair.1))
   for rival in kept.filter(id => id != chosen) {
@@ -477,13 +477,13 @@ fn Referee.charge_credit(edit self, leaf: ClassId, source: ClassId?, payers: [Cl
 // Call this at the end of a tick.
 fn Referee.settle_credit(edit self) {
   for id in @ids() {
-    is_waiting = @waiting_bytes(id) > 0
-    if not is_waiting { @credit[id] = min(@credit[id], 0) }
-    if is_waiting and @passed_over.has(id) and not @borrowers.has(id) {
+    is_backlogged = @queued_bytes(id) > 0
+    if not is_backlogged { @credit[id] = min(@credit[id], 0) }
+    if is_backlogged and @passed_over.has(id) and not @borrowers.has(id) {
       @history.outranked.push(id)
     }
 
-    if not is_waiting {
+    if not is_backlogged {
       @furthest_ahead.retain((pair, _) => pair.0 != id and pair.1 != id)
     }
   }
@@ -499,11 +499,11 @@ fn Referee.limit_credit(edit self, siblings: [ClassId]) {
   highest = siblings.map(id => lowest_ceiling(@plan, id)).max() else panic("there's a sibling")
   heaviest = siblings.map(id => @plan.classes[id].weight).max() else panic("there's a sibling")
   var mark = highest.ceil_div(heaviest)
-  waiting = siblings.filter(id => @waiting_bytes(id) > 0).sorted_by(id => @lead(id))
-  for i, id in waiting {
+  backlogged = siblings.filter(id => @queued_bytes(id) > 0).sorted_by(id => @lead(id))
+  for i, id in backlogged {
     excess = @lead(id) - mark
     if excess > 0 {
-      for later in waiting[i..] { @credit[later] -= excess * @plan.classes[later].weight }
+      for later in backlogged[i..] { @credit[later] -= excess * @plan.classes[later].weight }
     }
 
     mark = max(mark, (@credit[id] + @last_cost[id]).ceil_div(@plan.classes[id].weight))

@@ -50,14 +50,14 @@ fn drain(plan: Plan, take traces: List<Trace>, mode: Mode, mtu: PacketSize) -> L
   for trace in take traces { ports.push(Egress(trace, ports.size, mtu)) }
   steps = steps_of(plan)
   var starvation = List.filled(plan.classes.size, Starvation())
-  var fronts = Fronts(plan), is_waiting = waiting_classes(plan, fronts)
+  var fronts = Fronts(plan), is_backlogged = backlog_by_class(plan, fronts)
   var credits = Credits(plan), rng = random.new(1), last_tick = -1
   while not ports.all(port => port.is_done()) {
-    tick = start_next_tick(plan, edit ports, edit fronts, credits, is_waiting, last_tick)
+    tick = start_next_tick(plan, edit ports, edit fronts, credits, is_backlogged, last_tick)
     is_any_source_waiting =
       drain_tick(plan, steps, edit ports, edit fronts, edit credits, tick, mode, edit rng)
-    is_waiting = waiting_classes(plan, fronts)
-    if plan.is_ranked { credits.end_tick(is_waiting) }
+    is_backlogged = backlog_by_class(plan, fronts)
+    if plan.is_ranked { credits.end_tick(is_backlogged) }
     observe_starvation(plan, ports, fronts, is_any_source_waiting, edit starvation, tick)
     last_tick = tick
   }
@@ -71,11 +71,11 @@ fn start_next_tick(
   edit ports: [Egress],
   edit fronts: Fronts,
   credits: Credits,
-  is_waiting: [Bool],
+  is_backlogged: [Bool],
   last_tick: Int,
 ) -> Int {
   tick = next_tick(plan, ports, fronts, credits, last_tick)
-  tree.start_tick(plan, tick - last_tick, is_waiting)
+  tree.start_tick(plan, tick - last_tick, is_backlogged)
   for edit port in ports { port.admit_arrivals(plan, tick, edit fronts) }
   tick
 }
@@ -103,10 +103,10 @@ fn drain_tick(
   mode: Mode,
   edit rng: random.Rng,
 ) -> Bool {
-  waiting = fronts.waiting()
+  backlogged = fronts.backlogged_leaves()
   var contests = List<Contest>()
   for step in steps {
-    contests.push(Contest(plan, fronts, step, waiting, not contests.is_empty(), edit rng))
+    contests.push(Contest(plan, fronts, step, backlogged, not contests.is_empty(), edit rng))
     drain_step(plan, edit ports, edit fronts, edit credits, edit contests, tick, mode, edit rng)
     contests.retain(contest => contest.has_waiting_source())
   }
@@ -191,8 +191,8 @@ fn line_up_at_front(edit ports: [Egress], turns: [Turn]) -> Size {
   var numbers = List<Size>()
   for turn in turns {
     edit port = ports[turn.contender.port]
-    if not port.has_lineup() { numbers.push(port.number) }
-    port.line_up(turn)
+    if not port.has_turns() { numbers.push(port.number) }
+    port.add_turn(turn)
   }
 
   numbers.sort()
@@ -207,18 +207,19 @@ fn put_back_in_order(edit ports: [Egress], count: Size) {
   }
 }
 
-// Says for each class whether it has a due, and a packet in a queue at or beneath it on any port.
-fn waiting_classes(plan: Plan, fronts: Fronts) -> List<Bool> {
-  var is_waiting = List.filled(plan.classes.size, false)
-  for leaf in fronts.waiting() {
+// Says for each class whether it's backlogged, which is to have a packet in a queue at or beneath
+// it on any port. A root with children is left out, as it has neither a due nor siblings.
+fn backlog_by_class(plan: Plan, fronts: Fronts) -> List<Bool> {
+  var is_backlogged = List.filled(plan.classes.size, false)
+  for leaf in fronts.backlogged_leaves() {
     var class = leaf
-    while not is_waiting[class] and plan.has_due(class) {
-      is_waiting[class] = true
+    while not is_backlogged[class] and plan.has_due(class) {
+      is_backlogged[class] = true
       class = plan.classes[class].parent else break
     }
   }
 
-  is_waiting
+  is_backlogged
 }
 
 // Judges each class by its smallest packet that's first in a queue, or was dropped for its size.
@@ -243,7 +244,7 @@ fn observe_starvation(
   // No ancestor can pay for a packet that the root has no room for.
   room = Buckets.get(0).room()
   var path = PathReader()
-  for class in fronts.waiting() + dropped.keys() {
+  for class in fronts.backlogged_leaves() + dropped.keys() {
     size = fronts.smallest(class) else dropped[class]
     if size > room { continue }
     path.move_to(plan, class)

@@ -118,7 +118,7 @@ test "no port always wins when there's only room for one packet" {
 }
 
 // Runs 600 ticks of a link that has 20 bytes spare in each. Each class has a packet of the given
-// size waiting on the given port all the while. Returns the bytes that each borrowed for them.
+// size queued on the given port all the while. Returns the bytes that each borrowed for them.
 fn bytes_won(queues: [(Size, Int)]) -> List<Int> {
   var rows = "link,,20,20,", ports = List<Text>.filled(2, "")
   for i, (port, size) in queues {
@@ -438,7 +438,7 @@ fn Guarantee.rows(self, rate: Int) -> Text {
 
 // The rival could fill the link's ceiling by itself in every tick. The link is wide enough that
 // whole packets are no excuse.
-test "a waiting class or parent is never a packet behind its rate, whatever the packets' sizes" (
+test "a backlogged class or parent is never a packet behind its rate, whatever the packets' sizes" (
   rate: SmallPositive,
   size: SmallPositive,
   rival_size: SmallPositive,
@@ -525,7 +525,9 @@ test "the work for a packet doesn't grow with the queues or the parents that com
 
 // Every class has a packet on every port, and the link only sends a few in each tick. It may run
 // out of tokens or of room, and the classes may have rates, parents, or priorities and weights.
-test "the work for a tick doesn't grow with the queues that wait through it" (seed: u16) {
+test "the work for a tick doesn't grow with the queues that stay backlogged through it" (
+  seed: u16,
+) {
   var rng = random.new(seed)
   (groups, own_rate, is_ranked) = (rng.below(3), rng.below(2), rng.chance(0.5))
   var rows = "link,,100,{if rng.chance(0.5) { 100 } else { 1000 }},,,"
@@ -768,7 +770,7 @@ test "two siblings that could go at the same moments borrow by weight, whatever 
 
 // a and b have packets of one size, and no ceiling but their ancestors'. Each has any rate, and up
 // to two parents between it and the link may lend to it. Others may send too.
-test "two siblings that are always waiting borrow by weight, whatever the rates and whoever lends" (
+test "two siblings that are always backlogged borrow by weight, whatever the rates and whoever lends" (
   seed: u16,
   mode: Mode,
 ) {

@@ -20,8 +20,8 @@ pub type Sources {
   open: List<ClassId>,     // The classes that could send as the step began.
   rankings: Map<ClassId, Ranking> = Map(),
   undecided: SortedSet<ClassId> = SortedSet(),  // Those that choose before the next round.
-  ready: SortedMap<ClassId, Standing> = SortedMap(),  // Those that have nominees for a round.
-  line: SortedSet<Standing> = SortedSet(),  // The same ones, in the order in which they go.
+  ready: SortedMap<ClassId, PlaceInLine> = SortedMap(),  // Those that have nominees for a round.
+  line: SortedSet<PlaceInLine> = SortedSet(),  // The same ones, in the order in which they go.
   waiting: SortedSet<ClassId> = SortedSet(),  // Those that could pay, but not for their choice.
   needs: SortedSet<Need> = SortedSet(),
   rng: random.Rng,
@@ -29,7 +29,7 @@ pub type Sources {
 
 // Any packet may end another source's wait, by leaving no room for its choice. So a source that
 // would then have to give way has a round to itself.
-data Standing {
+data PlaceInLine {
   // A due above it was used while it waited, so the two may add up to more than that one. It then
   // goes after the other dues, or it could take the room that their guarantees need.
   is_late: Bool,
@@ -40,7 +40,7 @@ data Standing {
   goes_alone: Bool,
 }
 
-Standing is Ordered
+PlaceInLine is Ordered
 
 // A source needs this much room under an ancestor's ceiling, or its choice changes. Packets from
 // outside it can't affect it in any other way.
@@ -114,7 +114,7 @@ pub fn Sources.choose(
       if not @rankings[source].is_done() { _ = @waiting.add(source) }
       if next_source(plan, @step, source) is some(parent) { @withdraw(plan, parent) }
     } else {
-      @line_up(plan, source)
+      @join_line(plan, source)
     }
   }
 }
@@ -124,7 +124,7 @@ fn is_beneath(plan: Plan, class: ClassId?, ancestor: ClassId) -> Bool {
   class is some(id) and plan.path(id).ids.has(ancestor)
 }
 
-fn Sources.line_up(edit self, plan: Plan, source: ClassId) {
+fn Sources.join_line(edit self, plan: Plan, source: ClassId) {
   // If it was waiting, the dues above it may have gone ahead. They give way to it again.
   var class = source, is_late = false
   while next_source(plan, @step, class) is some(parent) {
@@ -134,7 +134,7 @@ fn Sources.line_up(edit self, plan: Plan, source: ClassId) {
   }
 
   ranking = @rankings[source]
-  standing = Standing {
+  place = PlaceInLine {
     is_late,
     sent_bytes: ranking.nominees.map(turn => turn.contender.sent_bytes).min()
       else panic("it has one"),
@@ -146,16 +146,16 @@ fn Sources.line_up(edit self, plan: Plan, source: ClassId) {
       or is_beneath(plan, @waiting.iter().greater_than(source).first(), source),
   }
 
-  if @ready.put(source, standing) is not none { panic("a source is withdrawn before it chooses") }
-  _ = @line.add(standing)
+  if @ready.put(source, place) is not none { panic("a source is withdrawn before it chooses") }
+  _ = @line.add(place)
   for need in @needs_of_nominees(plan, source) { _ = @needs.add(need) }
 }
 
 // Takes back a source's nominees, if it has any, and has it choose again.
 fn Sources.withdraw(edit self, plan: Plan, source: ClassId) {
   _ = @undecided.add(source)
-  standing = @ready.remove(source) else return
-  _ = @line.remove(standing)
+  place = @ready.remove(source) else return
+  _ = @line.remove(place)
   for need in @needs_of_nominees(plan, source) { _ = @needs.remove(need) }
 }
 
@@ -177,7 +177,7 @@ pub fn Sources.start_round(edit self, plan: Plan, limit: Int?, edit turns: List<
   if limit is some(bytes) and (least > bytes or first.is_late) { return }
   is_last = limit is none and @line.size() == 1
   while @line.first() is some(next) and next.sent_bytes == least {
-    Standing { source, goes_alone, .. } = copy next
+    PlaceInLine { source, goes_alone, .. } = copy next
     if goes_alone and not turns.is_empty() { return }
     @withdraw(plan, source)
     nominees = @rankings[source].nominees

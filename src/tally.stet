@@ -6,7 +6,7 @@ pub type Tally {
   pub readonly dropped_when_full: Int = 0,
   pub readonly dropped_as_too_large: Int = 0,
   pub readonly borrowed: Map<ClassId, Int> = Map(),  // Bytes, by lender.
-  sent_by_delay: Map<Int, Int> = Map(),              // Packets, by the ticks that they waited.
+  sent_by_delay: Map<Int, Int> = Map(),              // Packets, by their delay in ticks.
   first_arrival: Int = Int.max_value(),
   last_departure: Int = Int.min_value(),  // That of any piece.
 }

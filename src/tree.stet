@@ -102,28 +102,28 @@ pub fn full_buckets(plan: Plan) -> List<Cell> {
 }
 
 // Starts the tick that's `elapsed` ticks after the last one. Children are refilled first, so that
-// what they have no room for is their parent's to lend in the same tick. `is_waiting` says for
+// what they have no room for is their parent's to lend in the same tick. `is_backlogged` says for
 // each class whether it has a due, and the last tick left a packet in a queue at or beneath it.
-pub fn start_tick(plan: Plan, elapsed: Int, is_waiting: [Bool]) {
-  require elapsed >= 1, is_waiting.size == plan.classes.size
-  claim has_refilled_from(0, plan.classes, elapsed, is_waiting)
+pub fn start_tick(plan: Plan, elapsed: Int, is_backlogged: [Bool]) {
+  require elapsed >= 1, is_backlogged.size == plan.classes.size
+  claim has_refilled_from(0, plan.classes, elapsed, is_backlogged)
 
   // The tree gains no more than its income, and all of that unless the root's bucket is full.
   claim has_gained_its_income(elapsed)
 
-  atomic Buckets { refill_all(plan, elapsed, is_waiting) }
+  atomic Buckets { refill_all(plan, elapsed, is_backlogged) }
 }
 
 // This is apart from `start_tick` because an `atomic` block can't hold invariants.
-fn refill_all(plan: Plan, elapsed: Int, is_waiting: [Bool]) {
-  require elapsed >= 1, is_waiting.size == plan.classes.size
-  claim has_refilled_from(0, plan.classes, elapsed, is_waiting)
+fn refill_all(plan: Plan, elapsed: Int, is_backlogged: [Bool]) {
+  require elapsed >= 1, is_backlogged.size == plan.classes.size
+  claim has_refilled_from(0, plan.classes, elapsed, is_backlogged)
   claim has_gained_its_income(elapsed)
 
   var from_children = List<i128>.filled(plan.classes.size, 0)
   for id, class in reverse plan.classes {
     invariant from_children.size == plan.classes.size
-    invariant has_refilled_from(id, plan.classes, elapsed, is_waiting)
+    invariant has_refilled_from(id, plan.classes, elapsed, is_backlogged)
     invariant every left in 0..id {
       from_children[left] == overflow_into(left, plan.classes, buckets_read(), elapsed)
     }
@@ -135,7 +135,7 @@ fn refill_all(plan: Plan, elapsed: Int, is_waiting: [Bool]) {
     }
 
     var refilled = Buckets.get(id)
-    overflow = refilled.refill(elapsed, from_children[id], is_waiting[id])
+    overflow = refilled.refill(elapsed, from_children[id], is_backlogged[id])
     Buckets.set(id, refilled)
     if class.parent is some(parent) { from_children[parent] += overflow }
   }
@@ -143,11 +143,16 @@ fn refill_all(plan: Plan, elapsed: Int, is_waiting: [Bool]) {
 
 // Each class from the last down to `first` was read and written once. It kept all that it had room
 // for of its own tokens, its income, and what overflowed from its own children.
-spec fn has_refilled_from(first: Int, classes: [Class], elapsed: Int, is_waiting: [Bool]) -> Bool {
+spec fn has_refilled_from(
+  first: Int,
+  classes: [Class],
+  elapsed: Int,
+  is_backlogged: [Bool],
+) -> Bool {
   read = buckets_read()
   written = buckets_written()
   0 <= first
-    and is_waiting.size == classes.size
+    and is_backlogged.size == classes.size
     and read.size == written.size == classes_read().size == classes.size - first
     and classes_written() == classes_read()
     and every i in 0..read.size {
@@ -156,7 +161,7 @@ spec fn has_refilled_from(first: Int, classes: [Class], elapsed: Int, is_waiting
         read[i].tokens + read[i].income * elapsed + overflow_into(id, classes, read[..i], elapsed)
       classes_read()[i] == id
         and written[i].tokens == min(offered, read[i].capacity)
-        and bucket.is_in_next_tick(read[i], written[i], elapsed, is_waiting[id])
+        and bucket.is_in_next_tick(read[i], written[i], elapsed, is_backlogged[id])
     }
 }
 

@@ -14,7 +14,7 @@ fn sample_plan() -> Plan {
     """)
 }
 
-const nobody_waiting = [false; 5]
+const no_backlog = [false; 5]
 
 fn tokens() -> List<Int> { List.filled_by(5, id => Buckets.get(id).tokens) }
 
@@ -24,12 +24,12 @@ test "a parent only gets the tokens that its children have no room for" {
   with Buckets = edit cells {
     expect tokens() == [40, 26, 14, 9, 16]
     expect charge(plan.path(2), 12, Terms { payers: 3 }) == [12, 0, 0]
-    start_tick(plan, 1, nobody_waiting)
+    start_tick(plan, 1, no_backlog)
     expect charge(plan.path(2), 12, Terms { payers: 3 }) == [4, 8, 0]
     expect tokens() == [40, 18, 0, 9, 16]
 
     // The office earns 1 of its own, and the 3 of voice, which is idle.
-    start_tick(plan, 1, nobody_waiting)
+    start_tick(plan, 1, no_backlog)
     expect tokens() == [40, 22, 2, 9, 16]
   }
 }
@@ -49,11 +49,11 @@ type Action =
   | on_top_due(Leaf, SmallSize)  // That of the class just below the link.
   | send(Leaf, SmallSize)
   | borrow(Leaf, SmallSize)
-  | tick(waiting: List<Leaf>)
+  | tick(backlogged: List<Leaf>)
 
 type Actions = List<Action> where it.size <= 8
 
-fn has_packet_waiting(id: ClassId, leaves: [Leaf]) -> Bool {
+fn has_backlog(id: ClassId, leaves: [Leaf]) -> Bool {
   id > 0 and leaves.any(leaf => leaf.path.has(id))
 }
 
@@ -65,30 +65,30 @@ fn perform(plan: Plan, action: Action) -> List<Int>? {
       charge(plan.path(leaf.path[0]), size, Terms { payers: leaf.path.size - 1, within_due: true })
     :send(leaf, size) => charge(plan.path(leaf.path[0]), size, Terms { payers: 1 })
     :borrow(leaf, size) => charge(plan.path(leaf.path[0]), size, Terms { payers: leaf.path.size })
-    :tick(waiting) => {
-      start_tick(plan, 1, List.filled_by(5, id => has_packet_waiting(id, waiting)))
+    :tick(backlogged) => {
+      start_tick(plan, 1, List.filled_by(5, id => has_backlog(id, backlogged)))
       none
     }
   }
 }
 
-fn buckets_after(actions: [Action], gaps: [Int], is_waiting: [Bool]) -> List<Bucket> {
+fn buckets_after(actions: [Action], gaps: [Int], is_backlogged: [Bool]) -> List<Bucket> {
   plan = sample_plan()
   var cells = full_buckets(plan)
   with Buckets = edit cells {
     for action in actions { _ = perform(plan, action) }
-    for gap in gaps { start_tick(plan, gap, is_waiting) }
+    for gap in gaps { start_tick(plan, gap, is_backlogged) }
     List.filled_by(5, id => Buckets.get(id))
   }
 }
 
-test "skipping idle ticks is the same as going through them, whoever is waiting" (
+test "skipping idle ticks is the same as going through them, whoever is backlogged" (
   actions: List<Action>,
   gap: SmallSize,
-  is_waiting: [Bool; 5],
+  is_backlogged: [Bool; 5],
 ) {
-  expect buckets_after(actions, [gap], is_waiting)
-    == buckets_after(actions, List.filled(gap, 1), is_waiting)
+  expect buckets_after(actions, [gap], is_backlogged)
+    == buckets_after(actions, List.filled(gap, 1), is_backlogged)
 }
 
 // The sample plan, one token at a time, with none of the real code.
@@ -116,10 +116,10 @@ fn Model.perform(edit self, action: Action) -> List<Int>? {
     }
     :send(leaf, size) => @send(leaf.path, size, 1)
     :borrow(leaf, size) => @send(leaf.path, size, leaf.path.size)
-    :tick(waiting) => {
+    :tick(backlogged) => {
       for id in 0..5 {
         rest = min(max(@rest_of_due(id), 0), Model {}.room[id])
-        @owed[id] = if has_packet_waiting(id, waiting) { rest } else { 0 }
+        @owed[id] = if has_backlog(id, backlogged) { rest } else { 0 }
       }
 
       @room = Model {}.room

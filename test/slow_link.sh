@@ -1,7 +1,7 @@
 #!/bin/sh
 # Runs a million packets on 8 ports through 1,000 classes, which offer a quarter more than the link
 # carries. A slow link has the same packets as a fast one, in 125 times as many ticks, with 8,000
-# queues waiting in nearly all of them.
+# queues backlogged in nearly all of them.
 set -e
 
 # Each port offers $1 packets in a tick, and the run is stopped after $2 seconds.
