@@ -3,13 +3,38 @@ import random
 import sorted { SortedMap }
 import ./credit { Credits }
 import ./draw { Drawn, Opening, SentBytes }
-import ./egress { Contender, Departure, Egress, Turn }
+import ./egress { Contender, Egress }
 import ./fronts { Fronts }
 import ./holds { Held, Holds }
 import ./plan { ClassId, Plan }
+import ./ports { Outcome, Ports, Round }
 import ./sources { Sources }
 import ./steps { Step }
 import ./tree { Terms }
+
+// Plays the next round of the first contest that has one, or returns false if none has. `send` is
+// as for `Ports.play`.
+//
+// The last of `contests` is the current step's. The others are those of earlier steps in which a
+// source is waiting, and they go first again if its wait ends.
+pub fn play_round(
+  plan: Plan,
+  edit contests: [Contest],
+  edit ports: Ports,
+  edit credits: Credits,
+  send: fn(edit [Egress], Int),
+) -> Bool {
+  for at in 0..contests.size {
+    round = contests[at].next_round(plan, credits, ports) else continue
+    outcome = ports.play(round, send)
+    contests[at].end_round(plan, edit credits, ports.fronts, round, outcome)
+    senders = round.possible_senders(outcome)
+    for edit contest in contests { contest.notice(plan, credits, senders) }
+    return true
+  }
+
+  false
+}
 
 // It holds the contenders of all the ports, between their turns.
 pub type Contest {
@@ -23,15 +48,6 @@ pub type Contest {
   holds: Holds,
   sources: Sources?,  // Only a plan with priorities or weights has these.
   rng: random.Rng,
-}
-
-// Each queue that has a turn may send until its total for the step would go above `quota`.
-pub data Round { turns: List<Turn>, quota: Int }
-
-// Returns the classes of its turns, but for the nominees that lost their races.
-pub fn Round.possible_senders(self, departures: [Departure]) -> List<ClassId> {
-  turns = @turns.filter(turn => turn.nominated_at is none) + departures.map(sent => sent.turn)
-  turns.map(turn => turn.contender.class)
 }
 
 // `backlogged` includes each class that has a packet.
@@ -73,15 +89,10 @@ pub fn Contest.has_waiting_source(self) -> Bool {
 //
 // A round is for the queues that have sent the least, and lets them get ahead by the largest of
 // their packets. With mixed sizes there are many small rounds, so one mustn't visit every queue.
-pub fn Contest.next_round(
-  edit self,
-  plan: Plan,
-  credits: Credits,
-  fronts: Fronts,
-  ports: [Egress],
-) -> Round? {
-  if @is_interruptible and @step is :saved { return @round_of_one_packet(plan, fronts, ports) }
-  drawn = @draw(plan, fronts, ports.size)
+fn Contest.next_round(edit self, plan: Plan, credits: Credits, ports: Ports) -> Round? {
+  fronts = ports.fronts
+  if @is_interruptible and @step is :saved { return @round_of_one_packet(plan, ports) }
+  drawn = @draw(plan, ports)
   var turns = drawn.turns
   loop {
     if edit @sources is some(sources) {
@@ -98,24 +109,24 @@ pub fn Contest.next_round(
     }
 
     least = try @by_sent_bytes.pop_first()
-    turns = least.value.filter_map(queue => ports[queue.port].turn_for(queue, @step))
+    turns = least.value.filter_map(queue => ports.egresses[queue.port].turn_for(queue, @step))
     turns.retain(turn => @may_go(plan, fronts, turn.terms, turn.top_payer, :queue(turn.contender)))
   }
 }
 
 // Any packet may end a wait for a parent's due, which then goes first. So this sends just one, from
 // a queue that's drawn from those that have sent the least.
-fn Contest.round_of_one_packet(edit self, plan: Plan, fronts: Fronts, ports: [Egress]) -> Round? {
+fn Contest.round_of_one_packet(edit self, plan: Plan, ports: Ports) -> Round? {
   loop {
     if not @by_sent_bytes.has(0) {
-      for turn in @draw(plan, fronts, ports.size).turns { @add_contender(turn.contender) }
+      for turn in @draw(plan, ports).turns { @add_contender(turn.contender) }
     }
 
     least = try @by_sent_bytes.first()?.key
     edit tied = @by_sent_bytes.get(least) else panic("it's the first")
     queue = tied.swap_remove(@rng.below(tied.size))
     if tied.is_empty() { _ = @by_sent_bytes.remove(least) }
-    turn = ports[queue.port].turn_for(queue, @step) else continue
+    turn = ports.egresses[queue.port].turn_for(queue, @step) else continue
     return Round { turns: [turn], quota: least + turn.first_size }
   }
 }
@@ -135,7 +146,8 @@ fn Contest.may_go(
   not terms.within_due or not @holds.hold(plan, fronts, top_payer, queues)
 }
 
-fn Contest.draw(edit self, plan: Plan, fronts: Fronts, port_count: Size) -> Drawn {
+fn Contest.draw(edit self, plan: Plan, ports: Ports) -> Drawn {
+  fronts = ports.fronts
   var openings = replace(edit @first_openings, [])
   openings.append(draw.find_openings(plan, fronts, @step, replace(edit @undrawn, []), @sent))
   openings.retain(opening => {
@@ -144,20 +156,27 @@ fn Contest.draw(edit self, plan: Plan, fronts: Fronts, port_count: Size) -> Draw
 
   if openings.is_empty() { return Drawn { turns: [], largest: 0 } }
   @undrawn = openings.map(opening => opening.class)
-  drawn = draw.draw(openings, fronts, @sent, port_count, @draw_size, edit @rng)
+  drawn = draw.draw(openings, fronts, @sent, ports.egresses.size, @draw_size, edit @rng)
   if drawn.turns.size >= @draw_size { @draw_size *= 2 }
   drawn
 }
 
 // A queue that was held keeps its count of bytes, so it catches up once it's released.
-pub fn Contest.end_round(
+fn Contest.end_round(
   edit self,
   plan: Plan,
   edit credits: Credits,
   fronts: Fronts,
   round: Round,
-  departures: [Departure],
+  outcome: Outcome,
 ) {
+  for contender in outcome.contenders {
+    // If it sent nothing, its class is still among the undrawn.
+    if contender.sent_bytes == 0 { continue }
+    @sent.note(contender)
+    @add_contender(contender)
+  }
+
   for held in @holds.release(plan, fronts, round.turns) {
     match held {
       :queue(contender) => @add_contender(contender)
@@ -166,21 +185,13 @@ pub fn Contest.end_round(
     }
   }
 
-  for departure in departures { @sent.note(departure.contender()) }
-  if edit @sources is some(sources) { sources.count(plan, edit credits, fronts, departures) }
+  for win in outcome.wins { @sent.note(win.contender()) }
+  if edit @sources is some(sources) { sources.count(plan, edit credits, fronts, outcome.wins) }
 }
 
 // Call this after each round, of this step or another, with the classes that may have sent in it.
-pub fn Contest.notice(edit self, plan: Plan, credits: Credits, senders: [ClassId]) {
+fn Contest.notice(edit self, plan: Plan, credits: Credits, senders: [ClassId]) {
   if edit @sources is some(sources) { sources.notice(plan, credits, senders) }
-}
-
-// Takes back a queue that has had its turn. If it sent nothing, its class is still among the
-// undrawn.
-pub fn Contest.enter(edit self, contender: Contender) {
-  if contender.sent_bytes == 0 { return }
-  @sent.note(contender)
-  @add_contender(contender)
 }
 
 fn Contest.add_contender(edit self, contender: Contender) {

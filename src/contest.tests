@@ -12,37 +12,24 @@ fn senders(
   rounds: Int = 1,
 ) -> List<Int> {
   plan = ranked_plan_of("link,,100,100,,, {rows}")
-  var cells = tree.full_buckets(plan), ports = List<Egress>(), rng = random.new(1)
-  for trace in traces_of(plan, classes.map(class => flow(class, 10, 5))) {
-    ports.push(Egress(trace, ports.size, no_mtu))
-  }
-
+  var cells = tree.full_buckets(plan), rng = random.new(1), sent = List<Int>()
+  var ports = Ports(plan, traces_of(plan, classes.map(class => flow(class, 10, 5))), no_mtu)
   with Buckets = edit cells {
-    var fronts = Fronts(plan)
-    for edit port in ports { port.admit_arrivals(plan, 0, edit fronts) }
-    var contest = Contest(plan, fronts, step, fronts.backlogged_leaves(), false, edit rng)
-    var credits = Credits(plan), sent = List<Int>()
+    ports.admit_arrivals(plan, 0)
+    backlogged = ports.fronts.backlogged_leaves()
+    var contests = [Contest(plan, ports.fronts, step, backlogged, false, edit rng)]
+    var credits = Credits(plan)
     for _ in 0..rounds {
-      round = contest.next_round(plan, credits, fronts, ports) else panic("they can send")
-      var departures = List<Departure>()
-      for turn in round.turns { ports[turn.contender.port].add_turn(turn) }
-      for port in order {
-        while ports[port].send_next(round.quota, 0) { sent.push(port) }
-        for contender in ports[port].end_round() { contest.enter(contender) }
-        departures.append(ports[port].take_departures())
-      }
-
-      for port, class in classes {
-        id = plan.find(class) else panic("it's in the plan")
-        fronts.set(id, port, ports[port].first_size(id))
-      }
-
-      contest.end_round(plan, edit credits, fronts, round, departures)
-      contest.notice(plan, credits, round.possible_senders(departures))
+      expect play_round(plan, edit contests, edit ports, edit credits, (playing, quota) => {
+        for number in order {
+          edit port = playing.first_where(each => each.number == number) else continue
+          while port.send_next(quota, 0) { sent.push(number) }
+        }
+      })
     }
-
-    sent
   }
+
+  sent
 }
 
 test "where there's a choice, the first port to get there wins it, and the other sends nothing" {

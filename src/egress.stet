@@ -48,10 +48,10 @@ pub data Turn {
   nominated_at: Int? = none,
 }
 
-// A nominee's packet that was sent, the buckets of its path just before, and what each one paid.
-pub data Departure { turn: Turn, before: List<Bucket>, paid: List<Int> }
+// A nominee that sent its packet, the buckets of its path just before, and what each one paid.
+pub data Win { turn: Turn, before: List<Bucket>, paid: List<Int> }
 
-pub fn Departure.contender(self) -> Contender {
+pub fn Win.contender(self) -> Contender {
   Contender { ..@turn.contender, sent_bytes: @turn.contender.sent_bytes + @turn.first_size }
 }
 
@@ -61,10 +61,10 @@ pub type Egress {
   mtu: PacketSize,
   arrived: Size = 0,  // How many of the trace's packets have arrived.
   queues: Map<ClassId, Queue> = Map(),
-  backlog: Int = 0,                  // The pieces in all its queues.
-  turns: List<Turn> = [],            // Those that are still in this round. The last one goes next.
-  finished: List<Contender> = [],    // Those that have had their turn, and may have more to send.
-  departures: List<Departure> = [],  // Those of this round's nominees.
+  backlog: Int = 0,                // The pieces in all its queues.
+  turns: List<Turn> = [],          // Those that are still in this round. The last one goes next.
+  finished: List<Contender> = [],  // Those that have had their turn, and may have more to send.
+  wins: List<Win> = [],            // Those of this round's nominees.
   rng: random.Rng,
 
   // Each packet's smallest piece that was dropped for its size in this tick.
@@ -174,8 +174,7 @@ pub fn Egress.add_turn(edit self, turn: Turn) { @turns.push(turn) }
 
 pub fn Egress.has_turns(self) -> Bool { not @turns.is_empty() }
 
-// Orders its turns by lot.
-pub fn Egress.start_round(edit self) { @rng.shuffle(edit @turns) }
+pub fn Egress.shuffle_turns(edit self) { @rng.shuffle(edit @turns) }
 
 // Sends one packet, or returns false if this port has finished the round. Each queue sends until
 // it's refused, or its total for this step would go above `quota`. A nominee only tries once.
@@ -190,7 +189,7 @@ pub fn Egress.send_next(edit self, quota: Int, tick: Int) -> Bool {
       if before[turn.terms.payers - 1].sent_this_tick != source_sent { continue }
       paid = queue.send_first(turn.terms, tick) else continue
       @backlog -= 1
-      @departures.push(Departure { turn, before, paid })
+      @wins.push(Win { turn, before, paid })
       return true
     }
 
@@ -209,9 +208,12 @@ pub fn Egress.send_next(edit self, quota: Int, tick: Int) -> Bool {
   false
 }
 
-pub fn Egress.end_round(edit self) -> List<Contender> { replace(edit @finished, []) }
-
-pub fn Egress.take_departures(edit self) -> List<Departure> { replace(edit @departures, []) }
+// Moves what came of its turns to the ends of these lists.
+pub fn Egress.end_round(edit self, edit contenders: List<Contender>, edit wins: List<Win>) {
+  contenders.extend(@finished)
+  @finished.clear()
+  wins.append(replace(edit @wins, []))
+}
 
 // Returns the tokens that each class of the path paid for the piece at the front, or none if the
 // tree refuses it.

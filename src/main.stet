@@ -9,6 +9,7 @@ import ./bucket { PacketSize }
 import ./input { Invalid }
 import ./pieces
 import ./plan as plans
+import ./ports { Mode }
 import ./report
 import ./shaper
 import ./trace
@@ -37,7 +38,7 @@ fn load<T: Owned>(file: cli.File, parse: fn(Str) -> T fails Invalid) -> T {
 fn run(options: Options) {
   plan = load(options.plan, plans.parse)
   traces = cores.map(options.traces, file => load(file, text => trace.parse(text, plan)))
-  mode: shaper.Mode = if options.repeatable { :in_turn } else { :concurrent }
+  mode: Mode = if options.repeatable { :in_turn } else { :concurrent }
   results = shaper.run(plan, traces, mode, options.mtu)
   io.with_stdout(print => print(report.render(plan, results))) catch e {
     fail Failure { exit_code: 3, message: "the report is incomplete: {e.text()}" }

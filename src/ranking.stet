@@ -7,7 +7,7 @@ import random
 import ./bucket { Bucket }
 import ./credit { Credits }
 import ./draw { SentBytes }
-import ./egress { Departure, Turn }
+import ./egress { Turn, Win }
 import ./fronts { Fronts }
 import ./plan { ClassId, Plan }
 import ./steps { Step }
@@ -224,24 +224,18 @@ fn Ranking.take_first_places(edit self, parent: ClassId, wanted: Size) -> List<P
 
 // Settles the credit of each class on the way to a nominee whose packet was sent, and notes whom
 // it passed over.
-pub fn Ranking.count(
-  edit self,
-  plan: Plan,
-  edit credits: Credits,
-  fronts: Fronts,
-  sent: Departure,
-) {
+pub fn Ranking.count(edit self, plan: Plan, edit credits: Credits, fronts: Fronts, win: Win) {
   @sent_packets += 1
-  var borrowed: Int = sent.turn.first_size, class = sent.turn.contender.class
-  for i in 0..sent.turn.terms.payers - 1 {
-    borrowed -= sent.paid[i]
+  var borrowed: Int = win.turn.first_size, class = win.turn.contender.class
+  for i in 0..win.turn.terms.payers - 1 {
+    borrowed -= win.paid[i]
     credits.gain_for(class)
     credits.spend(class, borrowed)
 
     // Queues only drop out during a tick, so a later packet can't pass over anyone new.
     parent = parent_of(plan, class)
     if @visited.add(parent) {
-      var path = copy sent.before[i..]
+      var path = copy win.before[i..]
       for sibling in @places[parent].unordered() {
         is_worse = plan.classes[sibling.class].priority > plan.classes[class].priority
         if is_worse and @could_send(sibling.class, edit path, plan, fronts) {

@@ -1,14 +1,14 @@
 // Drains all the ports through the tree, tick by tick.
 import random
-import tasks
 import ./bucket { PacketSize }
-import ./contest { Contest, Round }
+import ./contest { Contest, play_round }
 import ./credit { Credits }
-import ./egress { Contender, Departure, Egress, Turn }
+import ./egress { Egress }
 import ./forecast
 import ./fronts { Fronts }
 import ./pieces { no_mtu }
 import ./plan { ClassId, Plan }
+import ./ports { Mode, Ports, race }
 import ./starvation { Starvation }
 import ./steps { Step, steps_of }
 import ./tally { Tally }
@@ -23,11 +23,6 @@ pub data ClassResult {
   starvation: Starvation,
   outranked_ticks: Int,
 }
-
-// How the ports go through each round. Concurrent ones race for the last tokens, and the runtime
-// doesn't repeat the order of its tasks, so only ports that go in turn always give the same
-// results.
-pub type Mode = concurrent | in_turn
 
 // Runs until every packet is sent or dropped, and returns a result for each class of the plan.
 pub fn run(
@@ -46,19 +41,16 @@ fn drain(plan: Plan, take traces: List<Trace>, mode: Mode, mtu: PacketSize) -> L
   // Only a refill or a packet that's sent changes a bucket.
   claim never uses Buckets.set except [tree.start_tick, Egress.send_next]
 
-  var ports = List<Egress>()
-  for trace in take traces { ports.push(Egress(trace, ports.size, mtu)) }
   steps = steps_of(plan)
+  var ports = Ports(plan, traces, mtu), is_backlogged = backlog_by_class(plan, ports.fronts)
   var starvation = List.filled(plan.classes.size, Starvation())
-  var fronts = Fronts(plan), is_backlogged = backlog_by_class(plan, fronts)
   var credits = Credits(plan), rng = random.new(1), last_tick = -1
-  while not ports.all(port => port.is_done()) {
-    tick = start_next_tick(plan, edit ports, edit fronts, credits, is_backlogged, last_tick)
-    is_any_source_waiting =
-      drain_tick(plan, steps, edit ports, edit fronts, edit credits, tick, mode, edit rng)
-    is_backlogged = backlog_by_class(plan, fronts)
+  while not ports.are_done() {
+    tick = start_next_tick(plan, edit ports, credits, is_backlogged, last_tick)
+    is_any_source_waiting = drain_tick(plan, steps, edit ports, edit credits, tick, mode, edit rng)
+    is_backlogged = backlog_by_class(plan, ports.fronts)
     if plan.is_ranked { credits.end_tick(is_backlogged) }
-    observe_starvation(plan, ports, fronts, is_any_source_waiting, edit starvation, tick)
+    observe_starvation(plan, ports, is_any_source_waiting, edit starvation, tick)
     last_tick = tick
   }
 
@@ -68,143 +60,56 @@ fn drain(plan: Plan, take traces: List<Trace>, mode: Mode, mtu: PacketSize) -> L
 // Refills the buckets and queues the arrivals. Returns the tick that it started.
 fn start_next_tick(
   plan: Plan,
-  edit ports: [Egress],
-  edit fronts: Fronts,
+  edit ports: Ports,
   credits: Credits,
   is_backlogged: [Bool],
   last_tick: Int,
 ) -> Int {
-  tick = next_tick(plan, ports, fronts, credits, last_tick)
+  tick = next_tick(plan, ports, credits, last_tick)
   tree.start_tick(plan, tick - last_tick, is_backlogged)
-  for edit port in ports { port.admit_arrivals(plan, tick, edit fronts) }
+  ports.admit_arrivals(plan, tick)
   tick
 }
 
 // Skips the ticks in which no packet arrives or can be sent. No class is flagged in those, as every
 // ceiling has room.
-fn next_tick(plan: Plan, ports: [Egress], fronts: Fronts, credits: Credits, last_tick: Int) -> Int {
-  arrival = ports.filter_map(port => port.next_arrival()).min()
-  if not ports.any(port => port.has_backlog()) { return arrival else panic("a port isn't done") }
+fn next_tick(plan: Plan, ports: Ports, credits: Credits, last_tick: Int) -> Int {
+  arrival = ports.next_arrival()
+  if not ports.has_backlog() { return arrival else panic("a port isn't done") }
 
   // On a busy link, a forecast would only add to the cost of each tick.
   if Buckets.get(0).sent_this_tick > 0 { return last_tick + 1 }
   limit = (arrival else Int.max_value()) - last_tick
-  last_tick + forecast.ticks_until_sendable(plan, fronts, credits, limit)
+  last_tick + forecast.ticks_until_sendable(plan, ports.fronts, credits, limit)
 }
 
 // Returns true if it ends with a source waiting for the class whose turn it is.
 fn drain_tick(
   plan: Plan,
   steps: [Step],
-  edit ports: [Egress],
-  edit fronts: Fronts,
+  edit ports: Ports,
   edit credits: Credits,
   tick: Int,
   mode: Mode,
   edit rng: random.Rng,
 ) -> Bool {
-  backlogged = fronts.backlogged_leaves()
+  backlogged = ports.fronts.backlogged_leaves()
   var contests = List<Contest>()
   for step in steps {
-    contests.push(Contest(plan, fronts, step, backlogged, not contests.is_empty(), edit rng))
-    drain_step(plan, edit ports, edit fronts, edit credits, edit contests, tick, mode, edit rng)
+    is_interruptible = not contests.is_empty()
+    contests.push(Contest(plan, ports.fronts, step, backlogged, is_interruptible, edit rng))
+    loop {
+      has_played = play_round(plan, edit contests, edit ports, edit credits, (playing, quota) => {
+        race(edit playing, quota, tick, mode, edit rng)
+      })
+
+      if not has_played { break }
+    }
+
     contests.retain(contest => contest.has_waiting_source())
   }
 
   not contests.is_empty()
-}
-
-// The last of `contests` is this step's. The others are those of earlier steps in which a source
-// is waiting, and they go first again if its wait ends.
-//
-// The order in each round is drawn by lot, as a rotation could fall into step with the traffic.
-fn drain_step(
-  plan: Plan,
-  edit ports: [Egress],
-  edit fronts: Fronts,
-  edit credits: Credits,
-  edit contests: [Contest],
-  tick: Int,
-  mode: Mode,
-  edit rng: random.Rng,
-) {
-  while next_round(plan, credits, fronts, ports, edit contests) is some((at, round)) {
-    count = line_up_at_front(edit ports, round.turns)
-    edit contending = ports[..count]
-    rng.shuffle(edit contending)
-    drain_round(edit contending, round.quota, tick, mode)
-    var departures = List<Departure>()
-    for edit port in contending {
-      for contender in port.end_round() { contests[at].enter(contender) }
-      departures.append(port.take_departures())
-    }
-
-    put_back_in_order(edit ports, count)
-    for turn in round.turns {
-      Contender { class, port, .. } = turn.contender
-      fronts.set(class, port, ports[port].first_size(class))
-    }
-
-    contests[at].end_round(plan, edit credits, fronts, round, departures)
-    senders = round.possible_senders(departures)
-    for edit contest in contests { contest.notice(plan, credits, senders) }
-  }
-}
-
-// Returns the position of the first contest that has a round, and that round.
-fn next_round(
-  plan: Plan,
-  credits: Credits,
-  fronts: Fronts,
-  ports: [Egress],
-  edit contests: [Contest],
-) -> (Size, Round)? {
-  for at, edit contest in contests {
-    if contest.next_round(plan, credits, fronts, ports) is some(round) { return (at, round) }
-  }
-
-  none
-}
-
-// In both modes, a port gives way to the others after each packet. One that's alone needs no task.
-fn drain_round(edit ports: [Egress], quota: Int, tick: Int, mode: Mode) {
-  for edit port in ports { port.start_round() }
-  match mode {
-    :concurrent if ports.size > 1 => tasks.each(edit ports, (_, port) => {
-      while port.send_next(quota, tick) { give_way() }
-    })
-    :concurrent | :in_turn => {
-      var turns = Deque.of(List.filled_by(ports.size, i => i))
-      while turns.pop_front() is some(i) {
-        if ports[i].send_next(quota, tick) { turns.push_back(i) }
-      }
-    }
-  }
-}
-
-fn give_way() {
-  if tasks.sleep(0s) is not :woke { panic("nothing cancels a port") }
-}
-
-// Gives each port its turns, moves those that have any to the front, and returns how many they are.
-fn line_up_at_front(edit ports: [Egress], turns: [Turn]) -> Size {
-  var numbers = List<Size>()
-  for turn in turns {
-    edit port = ports[turn.contender.port]
-    if not port.has_turns() { numbers.push(port.number) }
-    port.add_turn(turn)
-  }
-
-  numbers.sort()
-  for i, number in numbers { ports.swap(i, number) }
-  numbers.size
-}
-
-// Returns every port to the position of its number, after `count` were moved to the front.
-fn put_back_in_order(edit ports: [Egress], count: Size) {
-  for i in 0..count {
-    while ports[i].number != i { ports.swap(i, ports[i].number) }
-  }
 }
 
 // Says for each class whether it's backlogged, which is to have a packet in a queue at or beneath
@@ -225,15 +130,16 @@ fn backlog_by_class(plan: Plan, fronts: Fronts) -> List<Bool> {
 // Judges each class by its smallest packet that's first in a queue, or was dropped for its size.
 fn observe_starvation(
   plan: Plan,
-  ports: [Egress],
-  fronts: Fronts,
+  ports: Ports,
   is_any_source_waiting: Bool,
   edit starvation: [Starvation],
   tick: Int,
 ) {
+  fronts = ports.fronts
+
   // A packet that's in a queue is smaller than any that was too large for it.
   var dropped = Map<ClassId, PacketSize>()
-  for port in ports {
+  for port in ports.egresses {
     for packet in port.too_large {
       if fronts.smallest(packet.class) is not none { continue }
       edit smallest = dropped.get_or_insert(packet.class, packet.size)
@@ -257,12 +163,12 @@ fn observe_starvation(
 
 fn results(
   plan: Plan,
-  ports: [Egress],
+  ports: Ports,
   starvation: [Starvation],
   credits: Credits,
 ) -> List<ClassResult> {
   var tallies = List.filled(plan.classes.size, Tally())
-  for port in ports { port.add_tallies(edit tallies) }
+  for port in ports.egresses { port.add_tallies(edit tallies) }
   for id, class in reverse plan.classes {
     if class.parent is some(parent) { tallies[parent].include(tallies[id], parent) }
   }

@@ -6,7 +6,7 @@ import random
 import sorted { SortedMap, SortedSet }
 import ./credit { Credits }
 import ./draw { Opening, SentBytes }
-import ./egress { Departure, Turn }
+import ./egress { Turn, Win }
 import ./fronts { Fronts }
 import ./holds { Holds }
 import ./plan { ClassId, Plan }
@@ -187,15 +187,9 @@ pub fn Sources.start_round(edit self, plan: Plan, limit: Int?, edit turns: List<
 }
 
 // Settles the credit for the packets that this step's nominees sent.
-pub fn Sources.count(
-  edit self,
-  plan: Plan,
-  edit credits: Credits,
-  fronts: Fronts,
-  departures: [Departure],
-) {
-  for sent in departures {
-    @rankings[sent.turn.top_payer].count(plan, edit credits, fronts, sent)
+pub fn Sources.count(edit self, plan: Plan, edit credits: Credits, fronts: Fronts, wins: [Win]) {
+  for win in wins {
+    @rankings[win.turn.top_payer].count(plan, edit credits, fronts, win)
   }
 }
 
