@@ -42,11 +42,12 @@ pub data Turn {
   terms: Terms,
   first_size: PacketSize,
   top_payer: ClassId,  // The highest class that may pay.
-
-  // If its source has nominated it, this is what had then been sent beneath the source in the tick.
-  // The first nominee to send changes that, which tells the others that they've lost the race.
-  nominated_at: Int? = none,
+  kind: TurnKind = :up_to_quota,
 }
+
+// A nominee is a queue that its source has chosen. It carries the bytes that had then been sent
+// beneath that source in the tick.
+pub type TurnKind = up_to_quota | nominee(source_sent_bytes: Int)
 
 // A nominee that sent its packet, the buckets of its path just before, and what each one paid.
 pub data Win { turn: Turn, before: List<Bucket>, paid: List<Int> }
@@ -176,36 +177,50 @@ pub fn Egress.has_turns(self) -> Bool { not @turns.is_empty() }
 
 pub fn Egress.shuffle_turns(edit self) { @rng.shuffle(edit @turns) }
 
-// Sends one packet, or returns false if this port has finished the round. Each queue sends until
-// it's refused, or its total for this step would go above `quota`. A nominee only tries once.
+// Sends one packet, or returns false if this port has finished the round.
 pub fn Egress.send_next(edit self, quota: Int, tick: Int) -> Bool {
   claim never uses Buckets except [Queue.send_first, tree.snapshot]
 
   while @turns.pop() is some(turn) {
-    edit queue = @queues[turn.contender.class]
-    size = queue.first_size() else continue
-    if turn.nominated_at is some(source_sent) {
-      before = tree.snapshot(queue.path)
-      if before[turn.terms.payers - 1].sent_this_tick != source_sent { continue }
-      paid = queue.send_first(turn.terms, tick) else continue
-      @backlog -= 1
-      @wins.push(Win { turn, before, paid })
-      return true
+    has_sent = match turn.kind {
+      :up_to_quota => @send_within_quota(turn, quota, tick)
+      :nominee(source_sent_bytes) => @send_as_nominee(turn, source_sent_bytes, tick)
     }
 
-    sent_bytes = turn.contender.sent_bytes + size
-    if sent_bytes <= quota and queue.send_first(turn.terms, tick) is not none {
-      @backlog -= 1
-      @turns.push(Turn { ..turn, contender: Contender { ..turn.contender, sent_bytes } })
-      return true
-    }
-
-    // A packet that's refused on one due may still go on a higher one.
-    has_higher_due = turn.terms.within_due and turn.terms.payers < queue.path.ids.size - 1
-    if sent_bytes > quota or has_higher_due { @finished.push(turn.contender) }
+    if has_sent { return true }
   }
 
   false
+}
+
+// The queue keeps its turn until it's refused, or its total for the step would go above `quota`.
+fn Egress.send_within_quota(edit self, turn: Turn, quota: Int, tick: Int) -> Bool {
+  edit queue = @queues[turn.contender.class]
+  size = queue.first_size() else return false
+  sent_bytes = turn.contender.sent_bytes + size
+  if sent_bytes <= quota and queue.send_first(turn.terms, tick) is not none {
+    @backlog -= 1
+    @turns.push(Turn { ..turn, contender: Contender { ..turn.contender, sent_bytes } })
+    return true
+  }
+
+  // A packet that's refused on one due may still go on a higher one.
+  has_higher_due = turn.terms.within_due and turn.terms.payers < queue.path.ids.size - 1
+  if sent_bytes > quota or has_higher_due { @finished.push(turn.contender) }
+  false
+}
+
+// A source's nominees race for one packet. The first to send adds to the bytes that were sent
+// beneath the source, which tells the others that they've lost.
+fn Egress.send_as_nominee(edit self, turn: Turn, source_sent_bytes: Int, tick: Int) -> Bool {
+  edit queue = @queues[turn.contender.class]
+  if queue.packets.is_empty() { return false }
+  before = tree.snapshot(queue.path)
+  if before[turn.terms.payers - 1].sent_this_tick != source_sent_bytes { return false }
+  paid = queue.send_first(turn.terms, tick) else return false
+  @backlog -= 1
+  @wins.push(Win { turn, before, paid })
+  true
 }
 
 // Moves what came of its turns to the ends of these lists.

@@ -32,7 +32,8 @@ pub fn Ports.admit_arrivals(edit self, plan: Plan, tick: Int) {
 
 // ## Rounds
 
-// Each queue that has a turn may send until its total for the step would go above `quota`.
+// Each queue that has a turn may send until its total for the step would go above `quota`, but a
+// source's nominees only send one packet between them.
 pub data Round { turns: List<Turn>, quota: Int }
 
 // `contenders` are the queues that have had their turns, and may have more to send in the step.
@@ -40,7 +41,7 @@ pub data Outcome { contenders: List<Contender> = [], wins: List<Win> = [] }
 
 // Returns the classes of its turns, but for the nominees that lost their races.
 pub fn Round.possible_senders(self, outcome: Outcome) -> List<ClassId> {
-  turns = @turns.filter(turn => turn.nominated_at is none) + outcome.wins.map(win => win.turn)
+  turns = @turns.filter(turn => turn.kind is :up_to_quota) + outcome.wins.map(win => win.turn)
   turns.map(turn => turn.contender.class)
 }
 

@@ -7,7 +7,7 @@ import random
 import ./bucket { Bucket }
 import ./credit { Credits }
 import ./draw { SentBytes }
-import ./egress { Turn, Win }
+import ./egress { Turn, TurnKind, Win }
 import ./fronts { Fronts }
 import ./plan { ClassId, Plan }
 import ./steps { Step }
@@ -196,11 +196,12 @@ fn Ranking.nominees_in(
   sent: SentBytes,
 ) -> List<Turn> {
   terms = @terms(plan, path)
-  (largest, nominated_at) = (terms.largest(path), path[terms.payers - 1].sent_this_tick)
+  largest = terms.largest(path)
+  kind = TurnKind.nominee(path[terms.payers - 1].sent_this_tick)
   var turns = fronts.of(class).filter_map(front => {
     if front.size > largest { return none }
     contender = sent.contender(class, front.port)
-    Turn { contender, terms, first_size: front.size, top_payer: @source, nominated_at }
+    Turn { contender, terms, first_size: front.size, top_payer: @source, kind }
   })
 
   least = turns.map(turn => turn.contender.sent_bytes).min() else return []
