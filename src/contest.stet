@@ -5,7 +5,7 @@ import ./credit { Credits }
 import ./draw { Drawn, Opening, SentBytes }
 import ./egress { Contender, Egress }
 import ./fronts { Fronts }
-import ./holds { Held, Holds }
+import ./holds { Holds }
 import ./plan { ClassId, Plan }
 import ./ports { Outcome, Ports, Round }
 import ./sources { Sources }
@@ -45,10 +45,18 @@ pub type Contest {
   draw_size: Size = 4,  // For each port. It doubles as needed, so that a busy step has few draws.
   by_sent_bytes: SortedMap<Int, List<Contender>> = SortedMap(),
   sent: SentBytes,
-  holds: Holds,
-  sources: Sources?,  // Only a plan with priorities or weights has these.
+  gate: Gate,
   rng: random.Rng,
 }
+
+// What decides when a packet may use an ancestor's due or tokens.
+type Gate =
+  | holds(Holds<Held>)  // Its queue competes like any other, once no deeper due has a packet.
+  | sources(Sources)    // The ancestor chooses among the queues beneath it, by priority and credit.
+
+type Held =
+  | queue(Contender)
+  | undrawn(ClassId)  // All of the class's queues that have sent nothing in the step.
 
 // `backlogged` includes each class that has a packet.
 pub fn Contest.new(
@@ -61,27 +69,18 @@ pub fn Contest.new(
 ) -> Contest {
   sent = SentBytes()
   first_openings = draw.find_openings(plan, fronts, step, backlogged, sent)
-  holds = Holds(plan, first_openings)
-  sources = if plan.is_ranked {
-    Sources(plan, step, first_openings, is_interruptible, rng.next())
+  gate: Gate = if plan.is_ranked {
+    :sources(Sources(plan, step, first_openings, is_interruptible, rng.next()))
   } else {
-    none
+    :holds(Holds<Held>.new(plan, first_openings, :of_all_descendants))
   }
 
-  Contest {
-    step,
-    is_interruptible,
-    first_openings,
-    sent,
-    holds,
-    sources,
-    rng: random.new(rng.next()),
-  }
+  Contest { step, is_interruptible, first_openings, sent, gate, rng: random.new(rng.next()) }
 }
 
 // Says whether a source could pay for some packet, but not for that of the class that it chose.
 pub fn Contest.has_waiting_source(self) -> Bool {
-  @sources is some(sources) and sources.is_any_waiting()
+  @gate is :sources(sources) and sources.is_any_waiting()
 }
 
 // Returns none if no queue can send in this step, unless a source's wait ends. Otherwise a queue
@@ -95,8 +94,8 @@ fn Contest.next_round(edit self, plan: Plan, credits: Credits, ports: Ports) -> 
   drawn = @draw(plan, ports)
   var turns = drawn.turns
   loop {
-    if edit @sources is some(sources) {
-      sources.choose(plan, credits, fronts, @sent, edit @holds)
+    if edit @gate is :sources(sources) {
+      sources.choose(plan, credits, fronts, @sent)
 
       // A nominee joins the queues that have sent the same, or goes first if it has sent less.
       below_next = @by_sent_bytes.first().map(next => next.key - 1)
@@ -110,7 +109,9 @@ fn Contest.next_round(edit self, plan: Plan, credits: Credits, ports: Ports) -> 
 
     least = try @by_sent_bytes.pop_first()
     turns = least.value.filter_map(queue => ports.egresses[queue.port].turn_for(queue, @step))
-    turns.retain(turn => @may_go(plan, fronts, turn.terms, turn.top_payer, :queue(turn.contender)))
+    turns.retain(
+      turn => @gate.lets_through(plan, fronts, turn.terms, turn.top_payer, :queue(turn.contender))
+    )
   }
 }
 
@@ -131,9 +132,9 @@ fn Contest.round_of_one_packet(edit self, plan: Plan, ports: Ports) -> Round? {
   }
 }
 
-// Returns false if it's for a source to decide when the queues send, or they are held for a
-// deeper due.
-fn Contest.may_go(
+// Says whether the queues may have turns on these terms now. If not, the gate sees to them: they
+// come back when their hold ends, or when their source nominates them.
+fn Gate.lets_through(
   edit self,
   plan: Plan,
   fronts: Fronts,
@@ -142,8 +143,10 @@ fn Contest.may_go(
   queues: Held,
 ) -> Bool {
   if terms.payers == 1 { return true }
-  if plan.is_ranked { return false }
-  not terms.within_due or not @holds.hold(plan, fronts, top_payer, queues)
+  match edit self {
+    :holds(holds) => not terms.within_due or not holds.hold(plan, fronts, top_payer, queues)
+    :sources(_) => false
+  }
 }
 
 fn Contest.draw(edit self, plan: Plan, ports: Ports) -> Drawn {
@@ -151,7 +154,7 @@ fn Contest.draw(edit self, plan: Plan, ports: Ports) -> Drawn {
   var openings = replace(edit @first_openings, [])
   openings.append(draw.find_openings(plan, fronts, @step, replace(edit @undrawn, []), @sent))
   openings.retain(opening => {
-    @may_go(plan, fronts, opening.terms, opening.top_payer, :undrawn(opening.class))
+    @gate.lets_through(plan, fronts, opening.terms, opening.top_payer, :undrawn(opening.class))
   })
 
   if openings.is_empty() { return Drawn { turns: [], largest: 0 } }
@@ -177,21 +180,21 @@ fn Contest.end_round(
     @add_contender(contender)
   }
 
-  for held in @holds.release(plan, fronts, round.turns) {
-    match held {
-      :queue(contender) => @add_contender(contender)
-      :undrawn(class) => @undrawn.push(class)
-      :source(source) => if edit @sources is some(sources) { sources.release(source) }
-    }
-  }
-
   for win in outcome.wins { @sent.note(win.contender()) }
-  if edit @sources is some(sources) { sources.count(plan, edit credits, fronts, outcome.wins) }
+  match edit @gate {
+    :holds(holds) => for held in holds.release(plan, fronts, round.turns) {
+      match held {
+        :queue(contender) => @add_contender(contender)
+        :undrawn(class) => @undrawn.push(class)
+      }
+    }
+    :sources(sources) => sources.end_round(plan, edit credits, fronts, round.turns, outcome.wins)
+  }
 }
 
 // Call this after each round, of this step or another, with the classes that may have sent in it.
 fn Contest.notice(edit self, plan: Plan, credits: Credits, senders: [ClassId]) {
-  if edit @sources is some(sources) { sources.notice(plan, credits, senders) }
+  if edit @gate is :sources(sources) { sources.notice(plan, credits, senders) }
 }
 
 fn Contest.add_contender(edit self, contender: Contender) {

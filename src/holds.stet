@@ -1,33 +1,39 @@
-// Keeps queues off a parent's due while a packet could go on the due of one of its descendants.
+// Keeps queues or sources off a parent's due while a packet could go on a deeper one.
 //
 // A queue's nearest due only moves up during a tick, since a packet that passes over a due leaves
 // it with no room or no tokens. So once a parent's due may be used, it may for the rest of the
 // tick.
-//
-// In a plan with priorities or weights, it holds a source just for the packets that can go on their
-// own classes' dues. The sources take care of the order among themselves.
 import sorted { SortedSet }
 import ./draw { Opening }
-import ./egress { Contender, Turn }
+import ./egress { Turn }
 import ./fronts { Fronts }
 import ./plan { ClassId, Plan }
 import ./tree { Buckets, PathReader }
 
-pub type Held =
-  | queue(Contender)
-  | undrawn(ClassId)  // All of the class's queues that have sent nothing in the step.
-  | source(ClassId)
+// Which of the dues beneath a parent it's held for.
+pub type DeeperDues = of_all_descendants | of_leaves
 
-pub type Holds {
+// Says whether these include the due of the class at `at` in a path that goes through `parent`. Of
+// two classes on one path, the deeper has the higher id.
+fn DeeperDues.include(self, path: [ClassId], at: Size, parent: ClassId) -> Bool {
+  match self {
+    :of_all_descendants => path[at] > parent
+    :of_leaves => at == 0
+  }
+}
+
+pub type Holds<T> {
+  dues: DeeperDues,
+
   // For each parent, the classes that may still have a packet for a descendant's due.
   deeper: Map<ClassId, List<ClassId>> = Map(),
-  held: Map<ClassId, List<Held>> = Map(),  // By the parent whose due they're kept off.
-  largest_deeper: Int = 0,                 // The largest packet that anything has been held for.
+  held: Map<ClassId, List<T>> = Map(),  // By the parent whose due they're kept off.
+  largest_deeper: Int = 0,              // The largest packet that anything has been held for.
 }
 
 // `openings` are those of all the classes that can send as the step begins.
-pub fn Holds.new(plan: Plan, openings: [Opening]) -> Holds {
-  var holds = Holds {}
+pub fn Holds.new(plan: Plan, openings: [Opening], dues: DeeperDues) -> Holds<T> {
+  var holds = Holds<T> { dues }
   for opening in openings {
     if not opening.terms.within_due { continue }
     var class = opening.top_payer
@@ -41,15 +47,15 @@ pub fn Holds.new(plan: Plan, openings: [Opening]) -> Holds {
 }
 
 // Returns true, and keeps it, if it has to give way to a deeper due than this parent's.
-pub fn Holds.hold(edit self, plan: Plan, fronts: Fronts, parent: ClassId, held: Held) -> Bool {
+pub fn Holds.hold(edit self, plan: Plan, fronts: Fronts, parent: ClassId, take held: T) -> Bool {
   if not @held.has(parent) and not @has_deeper_packet(plan, fronts, parent) { return false }
   @held.get_or_insert(parent, []).push(held)
   true
 }
 
 // Returns those that needn't be held any more, after a round of these turns.
-pub fn Holds.release(edit self, plan: Plan, fronts: Fronts, turns: [Turn]) -> List<Held> {
-  var released = List<Held>()
+pub fn Holds.release(edit self, plan: Plan, fronts: Fronts, turns: [Turn]) -> List<T> {
+  var released = List<T>()
   if @held.is_empty() { return released }
   for parent in @affected_by(plan, turns).iter() {
     if not @has_deeper_packet(plan, fronts, parent) {
@@ -78,17 +84,15 @@ fn Holds.affected_by(self, plan: Plan, turns: [Turn]) -> SortedSet<ClassId> {
   affected
 }
 
-// Says whether some packet could go on the due of one of the parent's descendants.
+// Says whether some packet could go on one of the dues that the parent is held for.
 fn Holds.has_deeper_packet(edit self, plan: Plan, fronts: Fronts, parent: ClassId) -> Bool {
   edit classes = @deeper.get(parent) else return false
   var path = PathReader()
   while classes.last() is some(class) {
     path.move_to(plan, class)
-
-    // Of two classes on one path, the deeper has the higher id.
     if fronts.smallest(class) is some(size)
         and tree.nearest_due(path.buckets, size) is some(at)
-        and (if plan.is_ranked { at == 0 } else { path.ids[at] > parent }) {
+        and @dues.include(path.ids, at, parent) {
       @largest_deeper = max(@largest_deeper, size)
       return true
     }

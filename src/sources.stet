@@ -18,6 +18,10 @@ pub type Sources {
   step: Step,
   is_interruptible: Bool,  // Whether a source of an earlier step was waiting as this one began.
   open: List<ClassId>,     // The classes that could send as the step began.
+
+  // A source is held for the packets that can go on their own classes' dues. Those that could go on
+  // a deeper parent's are another source's, which `choose` lets go first.
+  holds: Holds<ClassId>,
   rankings: Map<ClassId, Ranking> = Map(),
   undecided: SortedSet<ClassId> = SortedSet(),  // Those that choose before the next round.
   ready: SortedMap<ClassId, PlaceInLine> = SortedMap(),  // Those that have nominees for a round.
@@ -71,7 +75,15 @@ pub fn Sources.new(
 
   first.dedup()
   open = openings.map(opening => opening.class)
-  Sources { step, is_interruptible, open, undecided: SortedSet.of(first), rng: random.new(seed) }
+  holds = Holds<ClassId>.new(plan, openings, :of_leaves)
+  Sources {
+    step,
+    is_interruptible,
+    open,
+    holds,
+    undecided: SortedSet.of(first),
+    rng: random.new(seed),
+  }
 }
 
 pub fn Sources.is_any_waiting(self) -> Bool { not @waiting.is_empty() }
@@ -81,23 +93,13 @@ fn next_source(plan: Plan, step: Step, class: ClassId) -> ClassId? {
   if step is :dues and plan.classes[class].depth > 1 { plan.classes[class].parent } else { none }
 }
 
-// Call this when no packet beneath the source can go on its own class's due any more.
-pub fn Sources.release(edit self, source: ClassId) { _ = @undecided.add(source) }
-
 // Has each source choose that may, deepest first. One that waits, or is done, hands over to the
 // next due above it.
-pub fn Sources.choose(
-  edit self,
-  plan: Plan,
-  credits: Credits,
-  fronts: Fronts,
-  sent: SentBytes,
-  edit holds: Holds,
-) {
+pub fn Sources.choose(edit self, plan: Plan, credits: Credits, fronts: Fronts, sent: SentBytes) {
   while @undecided.pop_last() is some(source) {
     if @step is :dues {
       if is_beneath(plan, @ready.iter().greater_than(source).first()?.key, source) { continue }
-      if holds.hold(plan, fronts, source, :source(source)) { continue }
+      if @holds.hold(plan, fronts, source, source) { continue }
     }
 
     if not @rankings.has(source) {
@@ -186,8 +188,17 @@ pub fn Sources.start_round(edit self, plan: Plan, limit: Int?, edit turns: List<
   }
 }
 
-// Settles the credit for the packets that this step's nominees sent.
-pub fn Sources.count(edit self, plan: Plan, edit credits: Credits, fronts: Fronts, wins: [Win]) {
+// Call this after a round of this step. It frees the sources that needn't be held any more, and
+// settles the credit for the packets that its nominees sent.
+pub fn Sources.end_round(
+  edit self,
+  plan: Plan,
+  edit credits: Credits,
+  fronts: Fronts,
+  turns: [Turn],
+  wins: [Win],
+) {
+  for source in @holds.release(plan, fronts, turns) { _ = @undecided.add(source) }
   for win in wins {
     @rankings[win.turn.top_payer].count(plan, edit credits, fronts, win)
   }
