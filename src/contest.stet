@@ -3,7 +3,7 @@ import random
 import sorted { SortedMap }
 import ./credit { Credits }
 import ./draw { Drawn, Opening, SentBytes }
-import ./egress { Contender, Egress }
+import ./egress { Contender, Egress, Turn }
 import ./fronts { Fronts }
 import ./holds { Holds }
 import ./plan { ClassId, Plan }
@@ -70,7 +70,7 @@ pub fn Contest.new(
   sent = SentBytes()
   first_openings = draw.find_openings(plan, fronts, step, backlogged, sent)
   gate: Gate = if plan.is_ranked {
-    :sources(Sources(plan, step, first_openings, is_interruptible, rng.next()))
+    :sources(Sources(plan, step, first_openings, rng.next()))
   } else {
     :holds(Holds<Held>.new(plan, first_openings, :of_all_descendants))
   }
@@ -85,39 +85,50 @@ pub fn Contest.has_waiting_source(self) -> Bool {
 
 // Returns none if no queue can send in this step, unless a source's wait ends. Otherwise a queue
 // that can't send is out for good, as tokens only come with a tick.
-//
-// A round is for the queues that have sent the least, and lets them get ahead by the largest of
-// their packets. With mixed sizes there are many small rounds, so one mustn't visit every queue.
 fn Contest.next_round(edit self, plan: Plan, credits: Credits, ports: Ports) -> Round? {
-  fronts = ports.fronts
-  if @is_interruptible and @step is :saved { return @round_of_one_packet(plan, ports) }
+  if edit @gate is :sources(sources) { sources.choose(plan, credits, ports.fronts, @sent) }
+  if @is_interruptible { @round_of_one_packet(plan, ports) } else { @full_round(plan, ports) }
+}
+
+// It's for the queues that have sent the least, and lets them get ahead by the largest of their
+// packets. With mixed sizes there are many small rounds, so one mustn't visit every queue.
+fn Contest.full_round(edit self, plan: Plan, ports: Ports) -> Round? {
   drawn = @draw(plan, ports)
   var turns = drawn.turns
   loop {
     if edit @gate is :sources(sources) {
-      sources.choose(plan, credits, fronts, @sent)
-
       // A nominee joins the queues that have sent the same, or goes first if it has sent less.
       below_next = @by_sent_bytes.first().map(next => next.key - 1)
       limit = turns.first()?.contender.sent_bytes else below_next
-      sources.start_round(plan, limit, edit turns)
+      sources.add_nominees(plan, limit, edit turns)
     }
 
-    if turns.map(turn => turn.contender.sent_bytes + turn.first_size).max() is some(quota) {
-      return Round { turns, quota: max(quota, drawn.largest) }
-    }
-
+    if quota_for(turns) is some(quota) { return Round { turns, quota: max(quota, drawn.largest) } }
     least = try @by_sent_bytes.pop_first()
     turns = least.value.filter_map(queue => ports.egresses[queue.port].turn_for(queue, @step))
-    turns.retain(
-      turn => @gate.lets_through(plan, fronts, turn.terms, turn.top_payer, :queue(turn.contender))
-    )
+    turns.retain(turn => {
+      @gate.lets_through(plan, ports.fronts, turn.terms, turn.top_payer, :queue(turn.contender))
+    })
   }
 }
 
-// Any packet may end a wait for a parent's due, which then goes first. So this sends just one, from
-// a queue that's drawn from those that have sent the least.
+// Any packet may end the wait of an earlier step's source, which then goes first. So this sends
+// just one, from a source or a queue that has sent the least. Only the dues have both, and no step
+// comes before them.
 fn Contest.round_of_one_packet(edit self, plan: Plan, ports: Ports) -> Round? {
+  var turns = if edit @gate is :sources(sources) { sources.take_first_nominees(plan) } else { [] }
+  if turns.is_empty() { turns.push(try @draw_one_queue(plan, ports)) }
+  quota = try quota_for(turns)
+  Round { turns, quota }
+}
+
+// Returns the lowest quota that lets each of them send its first packet, if there are any.
+fn quota_for(turns: [Turn]) -> Int? {
+  turns.map(turn => turn.contender.sent_bytes + turn.first_size).max()
+}
+
+// Draws by lot from the queues that can send and have sent the least.
+fn Contest.draw_one_queue(edit self, plan: Plan, ports: Ports) -> Turn? {
   loop {
     if not @by_sent_bytes.has(0) {
       for turn in @draw(plan, ports).turns { @add_contender(turn.contender) }
@@ -127,8 +138,7 @@ fn Contest.round_of_one_packet(edit self, plan: Plan, ports: Ports) -> Round? {
     edit tied = @by_sent_bytes.get(least) else panic("it's the first")
     queue = tied.swap_remove(@rng.below(tied.size))
     if tied.is_empty() { _ = @by_sent_bytes.remove(least) }
-    turn = ports.egresses[queue.port].turn_for(queue, @step) else continue
-    return Round { turns: [turn], quota: least + turn.first_size }
+    if ports.egresses[queue.port].turn_for(queue, @step) is some(turn) { return turn }
   }
 }
 

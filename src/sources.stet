@@ -16,8 +16,7 @@ import ./tree { Buckets }
 
 pub type Sources {
   step: Step,
-  is_interruptible: Bool,  // Whether a source of an earlier step was waiting as this one began.
-  open: List<ClassId>,     // The classes that could send as the step began.
+  open: List<ClassId>,  // The classes that could send as the step began.
 
   // A source is held for the packets that can go on their own classes' dues. Those that could go on
   // a deeper parent's are another source's, which `choose` lets go first.
@@ -31,8 +30,7 @@ pub type Sources {
   rng: random.Rng,
 }
 
-// Any packet may end another source's wait, by leaving no room for its choice. So a source that
-// would then have to give way has a round to itself.
+// Sources go in the order of these fields.
 data PlaceInLine {
   // A due above it was used while it waited, so the two may add up to more than that one. It then
   // goes after the other dues, or it could take the room that their guarantees need.
@@ -41,6 +39,9 @@ data PlaceInLine {
   sent_packets: Int,  // With this, sources that go alone take turns.
   lot: u64,
   source: ClassId,
+
+  // It's late, or a source beneath it is waiting, and any packet may end that wait. So no other
+  // source or queue shares its round.
   goes_alone: Bool,
 }
 
@@ -58,13 +59,7 @@ data Need {
 Need is Ordered
 
 // `openings` are those of all the classes that can send as the step begins.
-pub fn Sources.new(
-  plan: Plan,
-  step: Step,
-  openings: [Opening],
-  is_interruptible: Bool,
-  seed: u64,
-) -> Sources {
+pub fn Sources.new(plan: Plan, step: Step, openings: [Opening], seed: u64) -> Sources {
   var first = openings.filter_map(opening => {
     if opening.terms.payers > 1 {
       opening.top_payer
@@ -76,14 +71,7 @@ pub fn Sources.new(
   first.dedup()
   open = openings.map(opening => opening.class)
   holds = Holds<ClassId>.new(plan, openings, :of_leaves)
-  Sources {
-    step,
-    is_interruptible,
-    open,
-    holds,
-    undecided: SortedSet.of(first),
-    rng: random.new(seed),
-  }
+  Sources { step, open, holds, undecided: SortedSet.of(first), rng: random.new(seed) }
 }
 
 pub fn Sources.is_any_waiting(self) -> Bool { not @waiting.is_empty() }
@@ -93,8 +81,8 @@ fn next_source(plan: Plan, step: Step, class: ClassId) -> ClassId? {
   if step is :dues and plan.classes[class].depth > 1 { plan.classes[class].parent } else { none }
 }
 
-// Has each source choose that may, deepest first. One that waits, or is done, hands over to the
-// next due above it.
+// Call this before each round. It has each source choose that may, deepest first. One that waits,
+// or is done, hands over to the next due above it.
 pub fn Sources.choose(edit self, plan: Plan, credits: Credits, fronts: Fronts, sent: SentBytes) {
   while @undecided.pop_last() is some(source) {
     if @step is :dues {
@@ -143,9 +131,7 @@ fn Sources.join_line(edit self, plan: Plan, source: ClassId) {
     sent_packets: ranking.sent_packets,
     lot: @rng.next(),
     source,
-    goes_alone: is_late
-      or @is_interruptible
-      or is_beneath(plan, @waiting.iter().greater_than(source).first(), source),
+    goes_alone: is_late or is_beneath(plan, @waiting.iter().greater_than(source).first(), source),
   }
 
   if @ready.put(source, place) is not none { panic("a source is withdrawn before it chooses") }
@@ -171,21 +157,36 @@ fn needs_of(plan: Plan, source: ClassId, class: ClassId, room: Int) -> List<Need
 }
 
 // Adds the turns of the nominees that have sent the least to those of the round's queues, if that's
-// at most `limit`, which is none if only sources are left in the contest. If just one is, all its
-// nominees may race.
-pub fn Sources.start_round(edit self, plan: Plan, limit: Int?, edit turns: List<Turn>) {
+// at most `limit`, which is none if only sources are left in the contest.
+pub fn Sources.add_nominees(edit self, plan: Plan, limit: Int?, edit turns: List<Turn>) {
   first = @line.first() else return
   least = first.sent_bytes
   if limit is some(bytes) and (least > bytes or first.is_late) { return }
-  is_last = limit is none and @line.size() == 1
+  has_rivals = limit is not none or @line.size() > 1
   while @line.first() is some(next) and next.sent_bytes == least {
-    PlaceInLine { source, goes_alone, .. } = copy next
-    if goes_alone and not turns.is_empty() { return }
-    @withdraw(plan, source)
-    nominees = @rankings[source].nominees
-    turns.append(nominees.filter(turn => is_last or turn.contender.sent_bytes == least))
-    if goes_alone { return }
+    place = copy next
+    if place.goes_alone and not turns.is_empty() { return }
+    turns.append(@take_nominees(plan, place, has_rivals))
+    if place.goes_alone { return }
   }
+}
+
+// Returns the turns of just the first source's nominees, in a step in which only sources compete.
+pub fn Sources.take_first_nominees(edit self, plan: Plan) -> List<Turn> {
+  first = copy @line.first() else return []
+  @take_nominees(plan, first, has_rivals: @line.size() > 1)
+}
+
+// Against rivals, only those that have sent the least may race.
+fn Sources.take_nominees(
+  edit self,
+  plan: Plan,
+  place: PlaceInLine,
+  has_rivals: Bool,
+) -> List<Turn> {
+  @withdraw(plan, place.source)
+  nominees = @rankings[place.source].nominees
+  nominees.filter(turn => not has_rivals or turn.contender.sent_bytes == place.sent_bytes)
 }
 
 // Call this after a round of this step. It frees the sources that needn't be held any more, and
