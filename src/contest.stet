@@ -1,4 +1,23 @@
-// Decides which queues take part in each round of a step, so that they get equal bytes.
+// Decides who sends next. This is how the modules that take part fit together.
+//
+// A tick goes through its steps (steps.stet), and each step has a *contest*, which is played in
+// *rounds*. The contest gives *turns* to the queues that have sent the least in the step, so that
+// they get equal bytes, and their ports then race to use them (ports.stet). At first no queue has
+// sent anything, so those are given turns a few at a time, by a *draw* (draw.stet).
+//
+// A packet that needs only its own class's due or tokens takes part just like that. Any other has
+// to pass the contest's *gate*, which is of one of two kinds for the whole run:
+//
+// - Without priorities or weights, it's just the *holds* (holds.stet). They keep a queue off a
+//   parent's due until no packet can go on a deeper one.
+// - With them, it's the *sources* (sources.stet). The ancestor whose due or tokens the packet needs
+//   is its source, and takes part in place of the queues beneath it. Each source has a *ranking*
+//   (ranking.stet), which picks its *nominees* by priority and credit (credit.stet). The sources
+//   have holds of their own, and keep the order among their dues themselves.
+//
+// A source *waits* if it can't pay for the class that its ranking picks. Its contest then outlasts
+// its step, since a later packet may leave no room for that class, and so end the wait. The
+// contests that begin meanwhile are *interruptible*, and send one packet in each round.
 import random
 import sorted { SortedMap }
 import ./credit { Credits }
@@ -12,11 +31,8 @@ import ./sources { Sources }
 import ./steps { Step }
 import ./tree { Terms }
 
-// Plays the next round of the first contest that has one, or returns false if none has. `send` is
-// as for `Ports.play`.
-//
-// The last of `contests` is the current step's. The others are those of earlier steps in which a
-// source is waiting, and they go first again if its wait ends.
+// Plays the next round of the first contest that has one, or returns false if none has. `contests`
+// are in the order of their steps, and `send` is as for `Ports.play`.
 pub fn play_round(
   plan: Plan,
   edit contests: [Contest],

@@ -1,4 +1,4 @@
-// Drains all the ports through the tree, tick by tick.
+// Drains all the ports through the tree, tick by tick. contest.stet tells who sends when in a tick.
 import random
 import ./bucket { PacketSize }
 import ./contest { Contest, play_round }
