@@ -1,6 +1,6 @@
 // Drains all the ports through the tree, tick by tick. contest.stet tells who sends when in a tick.
 import random
-import ./bucket { PacketSize }
+import ./bucket { Bucket, PacketSize }
 import ./contest { Contest, play_round }
 import ./credit { Credits }
 import ./egress { Egress }
@@ -50,7 +50,7 @@ fn drain(plan: Plan, take traces: List<Trace>, mode: Mode, mtu: PacketSize) -> L
     is_any_source_waiting = drain_tick(plan, steps, edit ports, edit credits, tick, mode, edit rng)
     is_backlogged = backlog_by_class(plan, ports.fronts)
     if plan.is_ranked { credits.end_tick(is_backlogged) }
-    observe_starvation(plan, ports, is_any_source_waiting, edit starvation, tick)
+    judge_unsent_packets(plan, ports, is_any_source_waiting, edit starvation, tick)
     last_tick = tick
   }
 
@@ -127,8 +127,9 @@ fn backlog_by_class(plan: Plan, fronts: Fronts) -> List<Bool> {
   is_backlogged
 }
 
-// Judges each class by its smallest packet that's first in a queue, or was dropped for its size.
-fn observe_starvation(
+// At a tick's end, checks that each class sent all it could, and flags those that starved. It goes
+// by the class's smallest packet that's first in a queue, or was dropped for its size.
+fn judge_unsent_packets(
   plan: Plan,
   ports: Ports,
   is_any_source_waiting: Bool,
@@ -147,17 +148,29 @@ fn observe_starvation(
     }
   }
 
-  // No ancestor can pay for a packet that the root has no room for.
+  // Neither its class nor an ancestor could send a packet that the root has no room for.
   room = Buckets.get(0).room()
   var path = PathReader()
   for class in fronts.backlogged_leaves() + dropped.keys() {
     size = fronts.smallest(class) else dropped[class]
     if size > room { continue }
     path.move_to(plan, class)
+    if bucket.can_send(path.buckets, size, path.buckets.size) {
+      // It only had to wait for another's turn, which raises no flag.
+      check_left_by_wait(path.buckets, size, is_any_source_waiting)
+    } else {
+      starvation[class].observe(path, size, tick)
+    }
+  }
+}
 
-    // A packet that only had to wait for another's turn raises no flag.
-    if is_any_source_waiting and bucket.can_send(path.buckets, size, path.buckets.size) { continue }
-    starvation[class].observe(path, size, tick)
+// The run-time check that no sendable packet is left. If one fits its ceilings and could be paid
+// for, only a source's wait can excuse it, and no wait holds back what its class's own tokens
+// cover.
+fn check_left_by_wait(path: [Bucket], size: PacketSize, is_any_source_waiting: Bool) {
+  if not is_any_source_waiting { panic("a tick left a packet that could have been sent") }
+  if bucket.can_send(path, size, payers: 1) {
+    panic("a tick left a packet that its class's own tokens could have paid for")
   }
 }
 

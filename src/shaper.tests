@@ -1,4 +1,5 @@
-import ./bucket { Bucket }
+import sim
+import tasks
 import ./flows {
   Burst, Bursts, ClassSeeds, SmallPositive, crowded_plan, crowded_traces, flow, full_link_plan,
   generated_plan, generated_traces, lopsided_run, lowest_ceiling, nested_plan, one_port_each,
@@ -243,6 +244,47 @@ test "a dropped packet goes once all the ceilings that its flag names are raised
     all_but_one[i] = ceilings[i]
     expect offer_below(all_but_one, size).sent_bytes == 0
   }
+}
+
+// ## The check that no sendable packet is left
+
+// Ends a tick without sending web's packet. Web has 20 tokens of its own and 40 of room, and the
+// link has plenty of tokens, and as much room as is given.
+fn is_caught(size: Int, link_room: Int, is_any_source_waiting: Bool) -> Bool {
+  plan = plan_of("link,,10,100, web,link,10,40, guest,link,0,100,")
+  traces = traces_of(plan, [flow("web", size, 1)])
+  tasks.isolated(() => {
+    var cells = tree.full_buckets(plan), starvation = List.filled(3, Starvation())
+    var ports = Ports(plan, traces, no_mtu)
+    with Buckets = edit cells {
+      _ = tree.charge(plan.path(1), 40, tree.Terms { payers: 1 })
+      tree.start_tick(plan, 1, [false; 3])
+      _ = tree.charge(plan.path(2), 100 - link_room, tree.Terms { payers: 1 })
+      ports.admit_arrivals(plan, 0)
+      judge_unsent_packets(plan, ports, is_any_source_waiting, edit starvation, 0)
+    }
+
+    false
+  }) catch stop {
+    stop.reason is :panic
+  }
+}
+
+test "a packet that its class's own tokens cover is caught, even if a source is waiting" {
+  sim.allow_panics(1)
+  expect is_caught(20, link_room: 20, is_any_source_waiting: each(false, true))
+}
+
+test "a packet that has to borrow is caught just if no source is waiting" {
+  sim.allow_panics(1)
+  expect is_caught(21, link_room: 21, is_any_source_waiting: false)
+  expect not is_caught(21, link_room: 21, is_any_source_waiting: true)
+}
+
+test "a packet that a ceiling has no room for may be left" {
+  is_any_source_waiting = each(false, true)
+  expect not is_caught(20, link_room: 19, is_any_source_waiting: is_any_source_waiting)
+  expect not is_caught(41, link_room: 99, is_any_source_waiting: is_any_source_waiting)
 }
 
 // ## Generated plans and traces

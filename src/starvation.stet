@@ -13,9 +13,11 @@ pub type Starvation { pub readonly by_cause: Map<Cause, Starved> = Map() }
 
 pub fn Starvation.new() -> Starvation { Starvation {} }
 
-// Call this at the end of a tick, with the smallest packet that the class had ready and didn't
+// Call this at the end of a tick, with the smallest packet that the class had ready and couldn't
 // send.
 pub fn Starvation.observe(edit self, path: PathReader, unsent: PacketSize, tick: Int) {
+  proved require is_unsendable(path.buckets, unsent)
+
   lender = find_lender(path.buckets, unsent) else return
   for blocker in find_blockers(path.buckets, unsent) {
     cause = Cause { lender: path.ids[lender], blocker: path.ids[blocker] }
@@ -46,9 +48,9 @@ fn is_going_without(leaf: Bucket) -> Bool {
 }
 
 // If the class at the start of `path` is starving, returns the position of the nearest ancestor
-// that could pay for its packet. The ports have sent all they can, so a ceiling is in the way.
+// that could pay for its packet. The class can't send it, so a ceiling is in the way.
 fn find_lender(path: [Bucket], size: PacketSize) -> Size? {
-  require not bucket.can_send(path, size, path.size)
+  proved require is_unsendable(path, size)
   claim (result is not none)
     == (is_going_without(path[0]) and any at in 1..path.size { could_pay(path, at, size) })
   claim if result is some(at) {
@@ -68,7 +70,12 @@ fn find_lender(path: [Bucket], size: PacketSize) -> Size? {
   none
 }
 
-// The ancestor at `at` has the tokens or can borrow them, with room under its ceiling and all
+// A ceiling has no room for the packet, or its class can't get the tokens even by borrowing.
+pub spec fn is_unsendable(path: [Bucket], size: Int) -> Bool {
+  path.is_empty() or not could_pay(path, 0, size)
+}
+
+// The class at `at` has the tokens or can borrow them, with room under its ceiling and all
 // above.
 spec fn could_pay(path: [Bucket], at: Int, size: Int) -> Bool {
   require 0 <= at < path.size
