@@ -44,8 +44,12 @@ pub fn play_round(
     round = contests[at].next_round(plan, credits, ports) else continue
     outcome = ports.play(round, send)
     contests[at].end_round(plan, edit credits, ports.fronts, round, outcome)
-    senders = round.possible_senders(outcome)
-    for edit contest in contests { contest.notice(plan, credits, senders) }
+
+    // A packet that's sent in one step can change a source's choice in any.
+    for edit contest in contests {
+      if edit contest.gate is :sources(sources) { sources.notice(plan, credits, round, outcome) }
+    }
+
     return true
   }
 
@@ -119,7 +123,10 @@ fn Contest.full_round(edit self, plan: Plan, ports: Ports) -> Round? {
       sources.add_nominees(plan, limit, edit turns)
     }
 
-    if quota_for(turns) is some(quota) { return Round { turns, quota: max(quota, drawn.largest) } }
+    if not turns.is_empty() {
+      return Round { quota: max(quota_for(turns), drawn.largest), turns }
+    }
+
     least = try @by_sent_bytes.pop_first()
     turns = least.value.filter_map(queue => ports.egresses[queue.port].turn_for(queue, @step))
     turns.retain(turn => {
@@ -134,13 +141,17 @@ fn Contest.full_round(edit self, plan: Plan, ports: Ports) -> Round? {
 fn Contest.round_of_one_packet(edit self, plan: Plan, ports: Ports) -> Round? {
   var turns = if edit @gate is :sources(sources) { sources.take_first_nominees(plan) } else { [] }
   if turns.is_empty() { turns.push(try @draw_one_queue(plan, ports)) }
-  quota = try quota_for(turns)
-  Round { turns, quota }
+  Round { quota: quota_for(turns), turns }
 }
 
-// Returns the lowest quota that lets each of them send its first packet, if there are any.
-fn quota_for(turns: [Turn]) -> Int? {
-  turns.map(turn => turn.contender.sent_bytes + turn.first_size).max()
+// Returns the lowest quota that lets each of them send its first packet.
+fn quota_for(turns: [Turn]) -> Int {
+  var quota = 0
+  for turn in turns {
+    quota = max(quota, turn.contender.sent_bytes + turn.first_size)
+  }
+
+  quota
 }
 
 // Draws by lot from the queues that can send and have sent the least.
@@ -214,13 +225,8 @@ fn Contest.end_round(
         :undrawn(class) => @undrawn.push(class)
       }
     }
-    :sources(sources) => sources.end_round(plan, edit credits, fronts, round.turns, outcome.wins)
+    :sources(sources) => sources.end_round(plan, edit credits, fronts, round, outcome)
   }
-}
-
-// Call this after each round, of this step or another, with the classes that may have sent in it.
-fn Contest.notice(edit self, plan: Plan, credits: Credits, senders: [ClassId]) {
-  if edit @gate is :sources(sources) { sources.notice(plan, credits, senders) }
 }
 
 fn Contest.add_contender(edit self, contender: Contender) {

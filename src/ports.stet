@@ -24,7 +24,14 @@ pub fn Ports.are_done(self) -> Bool { @egresses.all(port => port.is_done()) }
 
 pub fn Ports.has_backlog(self) -> Bool { @egresses.any(port => port.has_backlog()) }
 
-pub fn Ports.next_arrival(self) -> Int? { @egresses.filter_map(port => port.next_arrival()).min() }
+pub fn Ports.next_arrival(self) -> Int? {
+  var first: Int? = none
+  for port in @egresses {
+    if port.next_arrival() is some(tick) { first = min(tick, first else tick) }
+  }
+
+  first
+}
 
 pub fn Ports.admit_arrivals(edit self, plan: Plan, tick: Int) {
   for edit port in @egresses { port.admit_arrivals(plan, tick, edit @fronts) }
@@ -41,8 +48,12 @@ pub data Outcome { contenders: List<Contender> = [], wins: List<Win> = [] }
 
 // Returns the classes of its turns, but for the nominees that lost their races.
 pub fn Round.possible_senders(self, outcome: Outcome) -> List<ClassId> {
-  turns = @turns.filter(turn => turn.kind is :up_to_quota) + outcome.wins.map(win => win.turn)
-  turns.map(turn => turn.contender.class)
+  var classes = outcome.wins.map(win => win.turn.contender.class)
+  for turn in @turns {
+    if turn.kind is :up_to_quota { classes.push(turn.contender.class) }
+  }
+
+  classes
 }
 
 // Hands out a round's turns, and calls `send` with the ports that got any and the round's quota. It
@@ -95,11 +106,16 @@ pub type Mode = concurrent | in_turn
 pub fn race(edit ports: [Egress], quota: Int, tick: Int, mode: Mode, edit rng: random.Rng) {
   rng.shuffle(edit ports)
   for edit port in ports { port.shuffle_turns() }
+  if ports.size == 1 {
+    while ports[0].send_next(quota, tick) {}
+    return
+  }
+
   match mode {
-    :concurrent if ports.size > 1 => tasks.each(edit ports, (_, port) => {
+    :concurrent => tasks.each(edit ports, (_, port) => {
       while port.send_next(quota, tick) { give_way() }
     })
-    :concurrent | :in_turn => {
+    :in_turn => {
       var sending = Deque.of(List.filled_by(ports.size, i => i))
       while sending.pop_front() is some(i) {
         if ports[i].send_next(quota, tick) { sending.push_back(i) }

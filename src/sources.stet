@@ -6,10 +6,11 @@ import random
 import sorted { SortedMap, SortedSet }
 import ./credit { Credits }
 import ./draw { Opening, SentBytes }
-import ./egress { Turn, Win }
+import ./egress { Turn }
 import ./fronts { Fronts }
 import ./holds { Holds }
 import ./plan { ClassId, Plan }
+import ./ports { Outcome, Round }
 import ./ranking { Ranking }
 import ./steps { Step }
 import ./tree { Buckets }
@@ -196,22 +197,23 @@ pub fn Sources.end_round(
   plan: Plan,
   edit credits: Credits,
   fronts: Fronts,
-  turns: [Turn],
-  wins: [Win],
+  round: Round,
+  outcome: Outcome,
 ) {
-  for source in @holds.release(plan, fronts, turns) { _ = @undecided.add(source) }
-  for win in wins {
+  for source in @holds.release(plan, fronts, round.turns) { _ = @undecided.add(source) }
+  for win in outcome.wins {
     @rankings[win.turn.top_payer].count(plan, edit credits, fronts, win)
   }
 }
 
-// Has each source choose again whose choice may have changed, now that these leaves may have sent.
-pub fn Sources.notice(edit self, plan: Plan, credits: Credits, senders: [ClassId]) {
+// Call this after a round of any step. It has each source choose again whose choice may have
+// changed.
+pub fn Sources.notice(edit self, plan: Plan, credits: Credits, round: Round, outcome: Outcome) {
   if @rankings.is_empty() { return }
 
   // They're sorted so that a ceiling which can't bind has no say in the lots.
   var changed = SortedSet<(ClassId, ClassId)>()
-  for leaf in senders {
+  for leaf in round.possible_senders(outcome) {
     for ancestor in plan.path(leaf).ids[1..] {
       if @rankings.get(ancestor) is some(ranking) and not ranking.is_done() {
         _ = changed.add((ancestor, leaf))
