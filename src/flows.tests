@@ -1,5 +1,6 @@
 // Makes plans and traces for the tests.
 import random
+import ./bucket { PacketSize }
 import ./plan { Plan }
 import ./trace { Trace }
 
@@ -43,6 +44,16 @@ pub fn piece_sizes(size: Int, mtu: Int) -> List<Int> {
 // Counts a class's ceiling as no higher than any ancestor's, without the program's own figure.
 pub fn lowest_ceiling(plan: Plan, class: Size) -> Int {
   plan.path(class).ids.map(id => plan.classes[id].ceiling).min() else panic("a path isn't empty")
+}
+
+// Uses up the tokens that the named classes start with, one in each tick from the first.
+pub fn emptying(plan: Plan, names: [Str]) -> Text {
+  rows = List.filled_by(names.size, i => {
+    class = plan.find(names[i]) else panic("it's in the plan")
+    flow(names[i], lowest_ceiling(plan, class), 1, from: i)
+  })
+
+  rows.join("")
 }
 
 // ## Generated plans and traces
@@ -98,7 +109,7 @@ pub fn generated_traces(plan: Plan, ports: [Bursts]) -> List<Trace> {
 // Stet's generated values lean toward small plans, in which few queues compete. This draws a deeper
 // tree, with ceilings that range from less than a packet to dozens of them. A `scale` above 1,
 // here and for the traces, makes ceilings and packets larger but not rates, so delays are longer.
-pub fn crowded_plan(edit rng: random.Rng, scale: Int = 1) -> Plan {
+fn crowded_plan(edit rng: random.Rng, scale: Int) -> Plan {
   size = rng.between(4, 9)
   parents = List.filled_by(size, i => rng.between(max(i - 4, 0), max(i - 1, 0)))
   var rates = List.filled_by(size, _ => if rng.chance(0.4) { 0 } else { rng.between(1, 20) })
@@ -117,7 +128,7 @@ pub fn crowded_plan(edit rng: random.Rng, scale: Int = 1) -> Plan {
 
 // Draws a link that has no room above its rate, so the dues that are owed often don't fit under it.
 // Each group has a class with a rate of its own, and one that relies on the group's.
-pub fn full_link_plan(edit rng: random.Rng) -> Plan {
+fn full_link_plan(edit rng: random.Rng) -> Plan {
   var rows = "", link_rate = 0
   for i in 0..rng.between(2, 3) {
     own_rate = rng.between(1, 10)
@@ -130,7 +141,7 @@ pub fn full_link_plan(edit rng: random.Rng) -> Plan {
 }
 
 // Draws a priority and a weight for each class but the root. Many siblings get the same priority.
-pub fn with_ranks(plan: Plan, edit rng: random.Rng) -> Plan {
+fn with_ranks(plan: Plan, edit rng: random.Rng) -> Plan {
   priorities = rng.between(1, 3)
   rows = plan.classes.map(class => {
     queue = if class.is_leaf { "{class.queue_limit}" } else { "" }
@@ -161,7 +172,7 @@ pub fn with_raised_ceilings(plan: Plan, edit rng: random.Rng) -> Plan {
 
 // Draws two sites, each with two teams of two classes, below a link that has no room above its
 // rate. So several sources compete, and queues move from a team's due to its site's.
-pub fn nested_plan(edit rng: random.Rng) -> Plan {
+fn nested_plan(edit rng: random.Rng) -> Plan {
   var rows = "", link_rate = rng.between(1, 5)
   for site in ["s", "t"] {
     var site_rate = rng.below(12)
@@ -181,7 +192,7 @@ pub fn nested_plan(edit rng: random.Rng) -> Plan {
 
 // Draws the traces of three ports, which have no size of packet in common. They have two busy
 // spells, and the second may begin before the queues have drained, or after an idle stretch.
-pub fn crowded_traces(plan: Plan, edit rng: random.Rng, scale: Int = 1) -> List<Trace> {
+fn crowded_traces(plan: Plan, edit rng: random.Rng, scale: Int) -> List<Trace> {
   leaves = plan.classes.filter(class => class.is_leaf)
   size_count = scale * rng.between(1, 6)
   second_spell = scale * rng.between(4, 20)
@@ -195,6 +206,38 @@ pub fn crowded_traces(plan: Plan, edit rng: random.Rng, scale: Int = 1) -> List<
   }
 
   traces_of(plan, ports)
+}
+
+pub table PlanKind | scale: Int {
+  crowded          | 1
+  slow             | 10
+  full_link        | 1
+  nested           | 1
+}
+
+// Draws a plan of this kind, and crowded traces for it. Each scale is the kind's own by default.
+pub fn crowded_run(
+  kind: PlanKind,
+  edit rng: random.Rng,
+  is_ranked: Bool,
+  plan_scale: Int? = none,
+  trace_scale: Int? = none,
+) -> (Plan, List<Trace>) {
+  unranked = match kind {
+    :crowded | :slow => crowded_plan(edit rng, plan_scale else kind.scale)
+    :full_link => full_link_plan(edit rng)
+    :nested => nested_plan(edit rng)
+  }
+
+  plan = if is_ranked { with_ranks(unranked, edit rng) } else { unranked }
+  (plan, crowded_traces(plan, edit rng, trace_scale else kind.scale))
+}
+
+// Draws an MTU too. Most of the packets are cut, and some of the ceilings are below it.
+pub fn cut_run(kind: PlanKind, is_ranked: Bool, seed: u16) -> (Plan, List<Trace>, PacketSize) {
+  var rng = random.new(seed)
+  (plan, ports) = crowded_run(kind, edit rng, is_ranked, trace_scale: 2)
+  (plan, ports, rng.between(1, 14))
 }
 
 // Moves all of each class's packets to one of three ports.
@@ -264,4 +307,35 @@ pub fn lopsided_run(edit rng: random.Rng) -> (Plan, List<Trace>) {
 
   plan = ranked_plan_of(rows)
   (plan, traces_of(plan, ports))
+}
+
+// ## Parts of plans
+
+// Where the rate is that a class named slow relies on.
+pub type Guarantee = own | own_below_parent | parent | idle_sibling | grandparent
+
+pub fn Guarantee.rows(self, rate: Int) -> Text {
+  office = "office,link,{rate},30,"
+  match self {
+    :own => "slow,link,{rate},30,"
+    :own_below_parent => "{office} slow,office,{rate},30,"
+    :parent => "{office} slow,office,0,30,"
+    :idle_sibling => "{office} idle,office,{rate},30, slow,office,0,30,"
+    :grandparent => "{office} team,office,0,30, slow,team,0,30,"
+  }
+}
+
+// Draws up to four more classes, with any priority, weight and traffic. Returns their rows and
+// their packets. Each has a rate of at most 2, and most have priority 1.
+pub fn bystanders(parent: Str, ceiling: Int, edit rng: random.Rng) -> (Text, Text) {
+  var rows = "", packets = ""
+  for i in 0..rng.between(1, 4) {
+    priority = if rng.chance(0.7) { 1 } else { rng.below(3) }
+    weight = rng.between(1, if rng.chance(0.7) { 3 } else { 1000 })
+    rows.add(" c{i},{parent},{rng.below(3)},{rng.between(4, ceiling)},5,{priority},{weight}")
+    size = rng.between(1, if rng.chance(0.7) { 8 } else { ceiling })
+    packets.add(flow("c{i}", size, rng.between(1, 4), rng.between(1, 50), from: rng.between(4, 9)))
+  }
+
+  (rows, packets)
 }

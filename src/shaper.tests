@@ -1,10 +1,10 @@
 import sim
 import tasks
 import ./flows {
-  Burst, Bursts, ClassSeeds, SmallPositive, crowded_plan, crowded_traces, flow, full_link_plan,
-  generated_plan, generated_traces, lopsided_run, lowest_ceiling, nested_plan, one_port_each,
+  Burst, Bursts, ClassSeeds, Guarantee, PlanKind, SmallPositive, bystanders, crowded_run, cut_run,
+  emptying, flow, generated_plan, generated_traces, lopsided_run, lowest_ceiling, one_port_each,
   piece_sizes, plan_of, ranked_plan_of, repeated_packets, traces_of, waiting_run,
-  with_raised_ceilings, with_ranks,
+  with_raised_ceilings,
 }
 import ./referee { Referee }
 import ./report
@@ -362,8 +362,7 @@ test "ports that go in turn give the same results in any order of tasks" (
 // Outside a simulation, a test's tasks run in their usual order.
 test "ports that go in turn give the results of a race in which no port is held up" (seed: u16) {
   var rng = random.new(seed)
-  plan = crowded_plan(edit rng)
-  ports = crowded_traces(plan, edit rng)
+  (plan, ports) = crowded_run(:crowded, edit rng, is_ranked: false)
   expect run(plan, ports, :in_turn) == run(plan, ports, :concurrent)
 }
 
@@ -464,20 +463,6 @@ test "one queue gets just what a slow model gives it" (seeds: ClassSeeds, bursts
 
 type UpToLink = Int where 1 <= it <= 100
 
-// Where the rate is that a class named slow relies on.
-type Guarantee = own | own_below_parent | parent | idle_sibling | grandparent
-
-fn Guarantee.rows(self, rate: Int) -> Text {
-  office = "office,link,{rate},30,"
-  match self {
-    :own => "slow,link,{rate},30,"
-    :own_below_parent => "{office} slow,office,{rate},30,"
-    :parent => "{office} slow,office,0,30,"
-    :idle_sibling => "{office} idle,office,{rate},30, slow,office,0,30,"
-    :grandparent => "{office} team,office,0,30, slow,team,0,30,"
-  }
-}
-
 // The rival could fill the link's ceiling by itself in every tick. The link is wide enough that
 // whole packets are no excuse.
 test "a backlogged class or parent is never a packet behind its rate, whatever the packets' sizes" (
@@ -542,9 +527,7 @@ test "the ticks that are run depend on the packets, and not on how long they wai
   is_ranked: Bool,
 ) {
   var rng = random.new(seed)
-  unranked = crowded_plan(edit rng, scale: 100)
-  plan = if is_ranked { with_ranks(unranked, edit rng) } else { unranked }
-  ports = crowded_traces(plan, edit rng, scale: 100)
+  (plan, ports) = crowded_run(:slow, edit rng, is_ranked, plan_scale: 100, trace_scale: 100)
   tally = run(plan, ports)[0].tally
   expect recorded_ticks(plan).size <= tally.offered + 2 * tally.sent()
 }
@@ -685,16 +668,6 @@ test "over 1,000 ticks, a better priority loses no large packet to its sibling's
   expect got["video"].tally.sent() == 1000
 }
 
-// Uses up the tokens that the named classes start with, one in each tick from the first.
-fn emptying(plan: Plan, names: [Str]) -> Text {
-  rows = List.filled_by(names.size, i => {
-    class = plan.find(names[i]) else panic("it's in the plan")
-    flow(names[i], lowest_ceiling(plan, class), 1, from: i)
-  })
-
-  rows.join("")
-}
-
 // The office's due can't cover video's packet. Once guest has sent 50 of its saved tokens, that
 // packet doesn't fit under the link, so backup has the due before guest goes on.
 test "a due that was waiting goes before a later step as soon as its wait ends" {
@@ -748,21 +721,6 @@ test "two siblings borrow in proportion to their weights, however long the run i
     lead += tick.sent_by(ids[0]) * weights.1 - tick.sent_by(ids[1]) * weights.0
     expect lead.abs() <= size * (weights.0 + weights.1) + 2 * weights.0 * weights.1
   }
-}
-
-// Draws up to four more classes, with any priority, weight and traffic. Returns their rows and
-// their packets. Each has a rate of at most 2, and most have the same priority as a and b.
-fn bystanders(parent: Str, ceiling: Int, edit rng: random.Rng) -> (Text, Text) {
-  var rows = "", packets = ""
-  for i in 0..rng.between(1, 4) {
-    priority = if rng.chance(0.7) { 1 } else { rng.below(3) }
-    weight = rng.between(1, if rng.chance(0.7) { 3 } else { 1000 })
-    rows.add(" c{i},{parent},{rng.below(3)},{rng.between(4, ceiling)},5,{priority},{weight}")
-    size = rng.between(1, if rng.chance(0.7) { 8 } else { ceiling })
-    packets.add(flow("c{i}", size, rng.between(1, 4), rng.between(1, 50), from: rng.between(4, 9)))
-  }
-
-  (rows, packets)
 }
 
 // a and b have packets of one size, and the link's ceiling, so either could go whenever the other
@@ -950,8 +908,8 @@ test "the referee accepts every packet and the report, where many queues compete
   mode: Mode,
 ) {
   var rng = random.new(seed)
-  plan = crowded_plan(edit rng)
-  judge_run(plan, crowded_traces(plan, edit rng), mode)
+  (plan, ports) = crowded_run(:crowded, edit rng, is_ranked: false)
+  judge_run(plan, ports, mode)
 }
 
 test "the referee accepts every packet and the report, where packets wait long for tokens" (
@@ -959,8 +917,8 @@ test "the referee accepts every packet and the report, where packets wait long f
   mode: Mode,
 ) {
   var rng = random.new(seed)
-  plan = crowded_plan(edit rng, scale: 10)
-  judge_run(plan, crowded_traces(plan, edit rng, scale: 10), mode)
+  (plan, ports) = crowded_run(:slow, edit rng, is_ranked: false)
+  judge_run(plan, ports, mode)
 }
 
 test "the referee accepts every packet and the report, where the dues don't fit under the link" (
@@ -968,37 +926,17 @@ test "the referee accepts every packet and the report, where the dues don't fit 
   mode: Mode,
 ) {
   var rng = random.new(seed)
-  plan = full_link_plan(edit rng)
-  judge_run(plan, crowded_traces(plan, edit rng), mode)
-}
-
-type Shape = crowded | slow | full_link | nested
-
-fn Shape.scale(self) -> Int {
-  if self is :slow { 10 } else { 1 }
-}
-
-fn plan_in(shape: Shape, edit rng: random.Rng) -> Plan {
-  match shape {
-    :crowded | :slow => crowded_plan(edit rng, shape.scale())
-    :full_link => full_link_plan(edit rng)
-    :nested => nested_plan(edit rng)
-  }
-}
-
-fn ranked_run(shape: Shape, seed: u16) -> (Plan, List<Trace>) {
-  var rng = random.new(seed)
-  unranked = plan_in(shape, edit rng)
-  plan = with_ranks(unranked, edit rng)
-  (plan, crowded_traces(plan, edit rng, shape.scale()))
+  (plan, ports) = crowded_run(:full_link, edit rng, is_ranked: false)
+  judge_run(plan, ports, mode)
 }
 
 test "the referee accepts every packet and the report, with priorities and weights" (
-  shape: Shape,
+  kind: PlanKind,
   seed: u16,
   mode: Mode,
 ) {
-  (plan, ports) = ranked_run(shape, seed)
+  var rng = random.new(seed)
+  (plan, ports) = crowded_run(kind, edit rng, is_ranked: true)
   judge_run(plan, ports, mode)
 }
 
@@ -1006,7 +944,8 @@ test "the referee accepts every packet and the report, where several sources com
   seed: u16,
   mode: Mode,
 ) {
-  (plan, ports) = ranked_run(:nested, seed)
+  var rng = random.new(seed)
+  (plan, ports) = crowded_run(:nested, edit rng, is_ranked: true)
   judge_run(plan, ports, mode)
 }
 
@@ -1049,10 +988,11 @@ test "a run ends, though a team chooses again before its site's nominee has had 
 }
 
 test "with priorities and weights, ports that go in turn repeat the results of an even race" (
-  shape: Shape,
+  kind: PlanKind,
   seed: u16,
 ) {
-  (plan, ports) = ranked_run(shape, seed)
+  var rng = random.new(seed)
+  (plan, ports) = crowded_run(kind, edit rng, is_ranked: true)
   expect simulate(only: [], () => run(plan, ports, :in_turn)) == run(plan, ports, :concurrent)
 }
 
@@ -1069,14 +1009,12 @@ fn expect_same_with_raised_ceilings(plan: Plan, ports: [Trace], edit rng: random
 }
 
 test "raising a ceiling that's as high as an ancestor's changes nothing that's sent or dropped" (
-  shape: Shape,
+  kind: PlanKind,
   is_ranked: Bool,
   seed: u16,
 ) {
   var rng = random.new(seed)
-  unranked = plan_in(shape, edit rng)
-  plan = if is_ranked { with_ranks(unranked, edit rng) } else { unranked }
-  ports = crowded_traces(plan, edit rng, shape.scale())
+  (plan, ports) = crowded_run(kind, edit rng, is_ranked)
   expect_same_with_raised_ceilings(plan, ports, edit rng)
 }
 
@@ -1109,22 +1047,14 @@ test "a class whose pieces are too large for it is flagged by the smallest of th
   }
 }
 
-// Most of its packets are cut, and some of its ceilings are below the MTU.
-fn cut_run(shape: Shape, is_ranked: Bool, seed: u16) -> (Plan, List<Trace>, PacketSize) {
-  var rng = random.new(seed)
-  unranked = plan_in(shape, edit rng)
-  plan = if is_ranked { with_ranks(unranked, edit rng) } else { unranked }
-  (plan, crowded_traces(plan, edit rng, scale: 2), rng.between(1, 14))
-}
-
 // Whole pieces have one size on every port, so the referee needs each class to be on just one.
 test "the referee accepts every piece and the report, where packets are cut" (
-  shape: Shape,
+  kind: PlanKind,
   is_ranked: Bool,
   seed: u16,
   mode: Mode,
 ) {
-  (plan, ports, mtu) = cut_run(shape, is_ranked, seed)
+  (plan, ports, mtu) = cut_run(kind, is_ranked, seed)
   judge_run(plan, one_port_each(plan, ports), mode, mtu)
 }
 
@@ -1134,11 +1064,11 @@ fn ClassResult.apart_from_packets(self) -> (ClassResult, Map<ClassId, Int>, Int?
 }
 
 test "pieces fare just as they would if the traces listed them as packets" (
-  shape: Shape,
+  kind: PlanKind,
   is_ranked: Bool,
   seed: u16,
 ) {
-  (plan, ports, mtu) = cut_run(shape, is_ranked, seed)
+  (plan, ports, mtu) = cut_run(kind, is_ranked, seed)
   listed = ports.map(port => {
     rows = port.packets.flat_map(packet => {
       name = plan.classes[packet.class].name
@@ -1152,19 +1082,19 @@ test "pieces fare just as they would if the traces listed them as packets" (
     == run(plan, traces_of(plan, listed), :in_turn).map(class => class.apart_from_packets())
 }
 
-test "an MTU changes nothing if no packet is larger" (shape: Shape, is_ranked: Bool, seed: u16) {
-  (plan, ports, _) = cut_run(shape, is_ranked, seed)
+test "an MTU changes nothing if no packet is larger" (kind: PlanKind, is_ranked: Bool, seed: u16) {
+  (plan, ports, _) = cut_run(kind, is_ranked, seed)
   sizes = ports.flat_map(port => port.packets.map(packet => packet.size))
   largest = sizes.max() else panic("there's a packet")
   expect run(plan, ports, :in_turn, largest + each(0, 1)) == run(plan, ports, :in_turn)
 }
 
 test "each packet counts once, where several ports race to send one class's pieces" (
-  shape: Shape,
+  kind: PlanKind,
   is_ranked: Bool,
   seed: u16,
 ) {
-  (plan, ports, mtu) = cut_run(shape, is_ranked, seed)
+  (plan, ports, mtu) = cut_run(kind, is_ranked, seed)
   var cells = tree.full_buckets(plan)
   results = with Buckets = edit cells {
     always(
