@@ -313,7 +313,29 @@ fn are_buckets_sound(plan: Plan) -> Bool {
   true
 }
 
-test "the rules hold at every step, in any order of the ports" (
+// Runs the ports in many orders, and checks the buckets at every moment. Afterward, each packet has
+// to count once in its class and in each ancestor.
+fn run_and_count(plan: Plan, ports: [Trace], mode: Mode, mtu: PacketSize) -> List<ClassResult> {
+  var cells = tree.full_buckets(plan)
+  results = with Buckets = edit cells {
+    always(
+      () => are_buckets_sound(plan),
+      () => simulate(only: [], () => drain(plan, ports, mode, mtu)),
+    )
+  }
+
+  for id, class in results {
+    offered =
+      ports.flat_map(port => port.packets.filter(packet => plan.path(packet.class).ids.has(id)))
+    dropped = class.tally.dropped_when_full + class.tally.dropped_as_too_large
+    expect class.tally.offered == offered.size and class.tally.sent() + dropped == offered.size
+    expect (class.sent_bytes == offered.sum(packet => packet.size)) == (dropped == 0)
+  }
+
+  results
+}
+
+test "the rules hold at every moment, in any order of the ports" (
   seeds: ClassSeeds,
   a: Bursts,
   b: Bursts,
@@ -322,21 +344,9 @@ test "the rules hold at every step, in any order of the ports" (
 ) {
   plan = generated_plan(seeds)
   ports = generated_traces(plan, [a, b, c])
-  var cells = tree.full_buckets(plan)
-  results = with Buckets = edit cells {
-    always(
-      () => are_buckets_sound(plan),
-      () => simulate(only: [], () => drain(plan, ports, mode, no_mtu)),
-    )
-  }
-
+  results = run_and_count(plan, ports, mode, no_mtu)
   for id, class in plan.classes {
     ClassResult { sent_bytes, peak, tally, .. } = results[id]
-    offered =
-      ports.flat_map(each => each.packets.filter(packet => plan.path(packet.class).ids.has(id)))
-    dropped = tally.dropped_when_full + tally.dropped_as_too_large
-    expect tally.offered == offered.size and tally.sent() + dropped == offered.size
-    if dropped == 0 { expect sent_bytes == offered.sum(packet => packet.size) }
     expect tally.borrowed.all((lender, _) => plan.path(id).ids[1..].has(lender))
 
     // What it didn't borrow was earned, or was in the buckets of its subtree at the start.
@@ -1095,19 +1105,5 @@ test "each packet counts once, where several ports race to send one class's piec
   seed: u16,
 ) {
   (plan, ports, mtu) = cut_run(kind, is_ranked, seed)
-  var cells = tree.full_buckets(plan)
-  results = with Buckets = edit cells {
-    always(
-      () => are_buckets_sound(plan),
-      () => simulate(only: [], () => drain(plan, ports, :concurrent, mtu)),
-    )
-  }
-
-  for id, class in results {
-    offered =
-      ports.flat_map(port => port.packets.filter(packet => plan.path(packet.class).ids.has(id)))
-    dropped = class.tally.dropped_when_full + class.tally.dropped_as_too_large
-    expect class.tally.offered == offered.size and class.tally.sent() + dropped == offered.size
-    expect (class.sent_bytes == offered.sum(packet => packet.size)) == (dropped == 0)
-  }
+  _ = run_and_count(plan, ports, :concurrent, mtu)
 }
