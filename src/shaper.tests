@@ -2,26 +2,17 @@ import sim
 import tasks
 import ./flows {
   Burst, Bursts, ClassSeeds, Guarantee, PlanKind, SmallPositive, bystanders, crowded_run, cut_run,
-  emptying, flow, generated_plan, generated_traces, lopsided_run, lowest_ceiling, one_port_each,
-  piece_sizes, plan_of, ranked_plan_of, repeated_packets, traces_of, waiting_run,
-  with_raised_ceilings,
+  emptying, flow, generated_plan, generated_traces, lopsided_run, one_port_each, piece_sizes,
+  plan_of, ranked_plan_of, repeated_packets, traces_of, waiting_run, with_raised_ceilings,
 }
+import ./recording { recorded_ticks, sent_between }
 import ./referee { Referee }
 import ./report
+import ./runs { run_plain, run_ranked, throughput }
 import ./starvation { Cause, Starved }
-import ./trace { Packet }
-
-fn shape(rows: Str, ports: [Text]) -> Map<Text, ClassResult> { shape_plan(plan_of(rows), ports) }
-
-fn shape_plan(plan: Plan, ports: [Text]) -> Map<Text, ClassResult> {
-  results = run(plan, traces_of(plan, ports))
-  Map.of_pairs(List.filled_by(results.size, id => (plan.classes[id].name, results[id])))
-}
-
-fn ClassResult.throughput(self) -> Int { @sent_bytes / (@tally.active_ticks() else 1) }
 
 test "ports share one ceiling" {
-  got = shape("link,,100,100, web,link,10,30,", List.filled(3, flow("web", 10, 4)))
+  got = run_plain("link,,100,100, web,link,10,30,", List.filled(3, flow("web", 10, 4)))
   expect got["web"].sent_bytes == 120 and got["link"].sent_bytes == 120
   expect got["web"].peak == 30 and got["web"].tally.active_ticks() == 4
 
@@ -30,7 +21,7 @@ test "ports share one ceiling" {
 }
 
 test "each port has its own queue, which drops from the tail" {
-  got = shape("link,,10,10,2", [flow("link", 10, 5), flow("link", 10, 2) + flow("link", 11, 1)])
+  got = run_plain("link,,10,10,2", [flow("link", 10, 5), flow("link", 10, 2) + flow("link", 11, 1)])
   tally = got["link"].tally
   expect tally.offered == 8 and tally.sent() == 4
   expect tally.dropped_when_full == 3 and tally.dropped_as_too_large == 1
@@ -38,15 +29,15 @@ test "each port has its own queue, which drops from the tail" {
 }
 
 test "a class saves up for packets that are larger than its rate" {
-  got = shape("link,,20,100, large,link,10,15, greedy,link,10,100,5", [
+  got = run_plain("link,,20,100, large,link,10,15, greedy,link,10,100,5", [
     flow("large", 15, 102),
     flow("greedy", 10, 5, ticks: 200),
   ])
-  expect got["large"].throughput() == 10
+  expect throughput(got["large"]) == 10
 }
 
 test "a class below its rate loses nothing on a busy link, though its packets are above the rate" {
-  got = shape("link,,12500,12500, video,link,1000,3000,50 web,link,11500,12500,200", [
+  got = run_plain("link,,12500,12500, video,link,1000,3000,50 web,link,11500,12500,200", [
     flow("web", 500, 30, ticks: 1000),
     List.filled_by(500, i => "{2 * i},video,1500\n").join(""),
   ])
@@ -54,22 +45,22 @@ test "a class below its rate loses nothing on a busy link, though its packets ar
 }
 
 test "a class gets its rate on a busy link, though its packets don't divide the rate" {
-  got = shape("link,,12500,12500, video,link,2900,6000, web,link,9600,12500,", [
+  got = run_plain("link,,12500,12500, video,link,2900,6000, web,link,9600,12500,", [
     flow("web", 400, 30, ticks: 300),
     flow("video", 1500, 290),
   ])
-  expect got["video"].throughput() >= 2900
+  expect throughput(got["video"]) >= 2900
 }
 
 test "a packet that's beyond its class's due costs the other classes none of theirs" {
-  got = shape("link,,125,125, video,link,10,15, web,link,115,125, bulk,link,0,125,", [
+  got = run_plain("link,,125,125, video,link,10,15, web,link,115,125, bulk,link,0,125,", [
     flow("web", 5, 25, ticks: 100) + flow("bulk", 120, 1) + flow("video", 15, 60),
   ])
-  expect got["video"].throughput() == 10
+  expect throughput(got["video"]) == 10
 }
 
 test "a class within its rate never waits for a borrower" {
-  got = shape("link,,100,100, voice,link,70,70, bulk,link,0,30,20 spare,link,0,100,20", [
+  got = run_plain("link,,100,100, voice,link,70,70, bulk,link,0,30,20 spare,link,0,100,20", [
     flow("bulk", 10, 9, ticks: 50),
     flow("voice", 35, 2, ticks: 50),
     flow("spare", 5, 9, ticks: 50),
@@ -78,40 +69,40 @@ test "a class within its rate never waits for a borrower" {
 }
 
 test "a parent's rate is guaranteed to its children together" {
-  got = shape("link,,100,100, office,link,90,100, web,office,0,100, guest,link,0,100,", [
+  got = run_plain("link,,100,100, office,link,90,100, web,office,0,100, guest,link,0,100,", [
     flow("guest", 10, 300),
     flow("web", 10, 450),
   ])
-  expect got["web"].throughput() >= 90
+  expect throughput(got["web"]) >= 90
 }
 
 test "a parent gets its rate on a busy link, though its child's packets are above that rate" {
   classes =
     "link,,12500,12500, office,link,1000,3000, mail,office,0,3000,4 " + "web,link,11500,12500,200"
-  got = shape(classes, [flow("mail", 1500, 1, ticks: 1000), flow("web", 100, 140, ticks: 1000)])
-  expect got["office"].throughput() >= 1000 and got["web"].throughput() >= 11_490
+  got = run_plain(classes, [flow("mail", 1500, 1, ticks: 1000), flow("web", 100, 140, ticks: 1000)])
+  expect throughput(got["office"]) >= 1000 and throughput(got["web"]) >= 11_490
 }
 
 test "spare tokens are shared by bytes, whatever the packets' size and port" {
-  got = shape("link,,120,120, a,link,0,120, b,link,0,120, c,link,0,120,", [
+  got = run_plain("link,,120,120, a,link,0,120, b,link,0,120, c,link,0,120,", [
     flow("a", 20, 40) + flow("b", 2, 400),
     flow("c", 10, 80),
   ])
-  for name in ["a", "b", "c"] { expect got[name].throughput() == 40 }
+  for name in ["a", "b", "c"] { expect throughput(got[name]) == 40 }
 }
 
 // The first of stuck's packets uses up its own tokens, and the link never has enough for the other.
 test "a packet that nobody can pay for doesn't change how the others share" {
-  got = shape("link,,120,300, a,link,0,150, b,link,0,150, c,link,0,150, stuck,link,0,300,", [
+  got = run_plain("link,,120,300, a,link,0,150, b,link,0,150, c,link,0,150, stuck,link,0,300,", [
     flow("a", 10, 1000),
     flow("b", 10, 1000) + flow("c", 10, 1000),
     "20,stuck,300\n".repeat(2),
   ])
-  for name in ["a", "b", "c"] { expect got[name].throughput() == 40 }
+  for name in ["a", "b", "c"] { expect throughput(got[name]) == 40 }
 }
 
 test "no port always wins when there's only room for one packet" {
-  got = shape("link,,10,10, a,link,0,10,1 b,link,0,10,1", [
+  got = run_plain("link,,10,10, a,link,0,10,1 b,link,0,10,1", [
     flow("a", 10, 1, ticks: 200),
     flow("b", 10, 1, ticks: 200),
   ])
@@ -146,17 +137,17 @@ test "a queue that wins the lot gets as many bytes as the largest packet, drawn 
 test "large packets get as much when the ports take turns as when they race" {
   plan = plan_of("link,,200,200, large,link,0,200, small,link,0,200,")
   ports = traces_of(plan, [flow("large", 150, 100), flow("small", 10, 900)])
-  expect run(plan, ports, :in_turn)[1].throughput() == run(plan, ports)[1].throughput()
+  expect throughput(run(plan, ports, :in_turn)[1]) == throughput(run(plan, ports)[1])
 }
 
 test "an idle stretch takes no time, and fills the buckets" {
-  got = shape("link,,1,50,", ["0,link,50\n1000000000000000000,link,50\n"])
+  got = run_plain("link,,1,50,", ["0,link,50\n1000000000000000000,link,50\n"])
   expect got["link"].sent_bytes == 100 and got["link"].tally.delays()?.max == 0
 }
 
 // The bucket starts with a packet's worth of tokens, and one more.
 test "a long wait for tokens takes no time either" {
-  got = shape("link,,1,1000000,", [flow("link", 1_000_000, 1000)])
+  got = run_plain("link,,1,1000000,", [flow("link", 1_000_000, 1000)])
   expect got["link"].tally.sent() == 1000 and got["link"].tally.delays()?.max == 998_999_999
 }
 
@@ -167,7 +158,7 @@ fn ClassResult.starved(self) -> List<(Cause, Starved)> {
 }
 
 test "a class is flagged when a sibling uses up their parent's ceiling, below an idle link" {
-  got = shape("link,,100,100, office,link,20,20, voice,office,20,20, backup,office,0,20,", [
+  got = run_plain("link,,100,100, office,link,20,20, voice,office,20,20, backup,office,0,20,", [
     flow("voice", 20, 1, ticks: 6),
     "2,backup,5\n",
     "2,backup,5\n",
@@ -178,7 +169,7 @@ test "a class is flagged when a sibling uses up their parent's ceiling, below an
 }
 
 test "a class isn't flagged when no ancestor has anything to spare" {
-  got = shape("link,,20,20, voice,link,20,20, backup,link,0,20,", [
+  got = run_plain("link,,20,20, voice,link,20,20, backup,link,0,20,", [
     flow("voice", 20, 1, ticks: 6),
     "2,backup,5\n",
   ])
@@ -187,25 +178,25 @@ test "a class isn't flagged when no ancestor has anything to spare" {
 
 test "a class at its own ceiling is flagged only if whole packets leave it below its rate" {
   plan = "link,,100,100, web,link,20,20,"
-  expect shape(plan, [flow("web", 10, 9)])["web"].starved().is_empty()
-  expect shape(plan, [flow("web", 15, 9)])["web"].starved()
+  expect run_plain(plan, [flow("web", 10, 9)])["web"].starved().is_empty()
+  expect run_plain(plan, [flow("web", 15, 9)])["web"].starved()
     == [(Cause { lender: 0, blocker: 1 }, Starved { ticks: 8, first_tick: 0 })]
 }
 
 test "a class isn't flagged for one tick below its rate, if it can catch up" {
-  got = shape("link,,100,100, web,link,20,30,", ["0,web,30\n0,web,15\n0,web,30\n"])
-  expect got["web"].throughput() == 25 and got["web"].starved().is_empty()
+  got = run_plain("link,,100,100, web,link,20,30,", ["0,web,30\n0,web,15\n0,web,30\n"])
+  expect throughput(got["web"]) == 25 and got["web"].starved().is_empty()
 }
 
 test "a class whose packets are too large for it is flagged, if an ancestor could send them" {
   plan = "link,,100,100, web,link,20,20,"
-  expect shape(plan, [flow("web", 100, 2, ticks: 3) + "7,web,1\n"])["web"].starved()
+  expect run_plain(plan, [flow("web", 100, 2, ticks: 3) + "7,web,1\n"])["web"].starved()
     == [(Cause { lender: 0, blocker: 1 }, Starved { ticks: 3, first_tick: 0 })]
-  expect shape(plan, [flow("web", 101, 1)])["web"].starved().is_empty()
+  expect run_plain(plan, [flow("web", 101, 1)])["web"].starved().is_empty()
 }
 
 test "the smallest packet on any port is the one that an ancestor has to have room for" {
-  got = shape("link,,100,100, web,link,20,20,", [
+  got = run_plain("link,,100,100, web,link,20,20,", [
     flow("web", 101, 1),
     flow("web", 21, 1),
     flow("web", 102, 1),
@@ -214,7 +205,7 @@ test "the smallest packet on any port is the one that an ancestor has to have ro
 }
 
 test "what an ancestor has to spare includes what it could borrow" {
-  got = shape("link,,100,100, office,link,0,30, web,office,0,20,", [
+  got = run_plain("link,,100,100, office,link,0,30, web,office,0,20,", [
     flow("web", 20, 3) + "3,web,25\n",
   ])
   expect got["web"].tally.borrowed[1] == 30  // That's all that the office ever has.
@@ -228,7 +219,7 @@ type Ceilings = List<SmallPositive> where 1 <= it.size <= 5
 fn offer_below(ceilings: [SmallPositive], size: Int) -> ClassResult {
   rows = List.filled_by(ceilings.size, i => "c{i + 1},c{i},0,{ceilings[i]},")
   leaf = "c{ceilings.size}"
-  shape("c0,,100,100, {rows.join(" ")}", [flow(leaf, size, 1)])[leaf]
+  run_plain("c0,,100,100, {rows.join(" ")}", [flow(leaf, size, 1)])[leaf]
 }
 
 test "a dropped packet goes once all the ceilings that its flag names are raised, and no sooner" (
@@ -406,69 +397,6 @@ test "a class that stays within its rate only starts to wait when some class is 
   expect got.sent_bytes == 12 * polite.rate and got.tally.delays()?.max == 0
 }
 
-// With one queue, there's only one right answer. This works it out a tick and a token at a time.
-// Returns the bytes sent, each sent packet's delay, and the tokens that each class paid.
-fn model_one_queue(plan: Plan, leaf: Size, packets: [Packet]) -> (Int, List<Int>, List<Int>) {
-  classes = plan.classes
-  full = List.filled_by(classes.size, id => classes[id].rate + lowest_ceiling(plan, id))
-  ceiling = lowest_ceiling(plan, leaf)
-  var tokens = copy full, paid = classes.map(_ => 0), queue = List<Packet>(), delays = List<Int>()
-  var tick = 0, sent_bytes = 0
-  while not queue.is_empty() or packets.any(packet => packet.tick >= tick) {
-    for id, class in classes {
-      for _ in 0
-          ..class.rate - classes.filter(child => child.parent == id).sum(child => child.rate) {
-        if plan.path(id).ids.first_where(above => tokens[above] < full[above]) is some(holder) {
-          tokens[holder] += 1
-        }
-      }
-    }
-
-    for packet in packets {
-      if packet.tick == tick and packet.size <= ceiling and queue.size < classes[leaf].queue_limit {
-        queue.push(packet)
-      }
-    }
-
-    var room: Int = ceiling
-    while not queue.is_empty()
-        and queue[0].size <= min(room, plan.path(leaf).ids.sum(id => tokens[id])) {
-      packet = queue.remove(0)
-      for _ in 0..packet.size {
-        payer =
-          plan.path(leaf).ids.first_where(id => tokens[id] > 0) else panic("they were counted")
-        tokens[payer] -= 1
-        paid[payer] += 1
-      }
-
-      room -= packet.size
-      sent_bytes += packet.size
-      delays.push(tick - packet.tick)
-    }
-
-    tick += 1
-  }
-
-  (sent_bytes, delays, paid)
-}
-
-test "one queue gets just what a slow model gives it" (seeds: ClassSeeds, bursts: Bursts) {
-  plan = generated_plan(seeds)
-  ports = generated_traces(plan, [bursts.map(burst => Burst { ..burst, leaf: bursts[0].leaf })])
-  first = ports[0].packets.first() else return
-  (sent_bytes, delays, paid) = model_one_queue(plan, first.class, ports[0].packets)
-  results = run(plan, ports)
-  path = plan.path(first.class).ids
-  for i, id in path {
-    tally = results[id].tally
-    expect results[id].sent_bytes == sent_bytes and tally.sent() == delays.size
-    expect tally.delays()?.max == delays.max()
-    if tally.delays() is some(got) { expect got.mean == F64(delays.sum()) / F64(delays.size) }
-    lenders = path[i + 1..].filter(lender => paid[lender] > 0)
-    expect tally.borrowed == Map.of(lenders, lender => (lender, paid[lender]))
-  }
-}
-
 // ## Guarantees on a busy link
 
 type UpToLink = Int where 1 <= it <= 100
@@ -497,38 +425,6 @@ test "a backlogged class or parent is never a packet behind its rate, whatever t
     sent += ticks[tick].sent_by(plan.find("slow") else panic("it's in the plan"))
     expect sent > rate * (tick + 1) - size
   }
-}
-
-data Send { class: ClassId, size: Int, borrowed: Int }
-data Tick { sends: List<Send>, is_anyone_owed: Bool }
-
-fn Tick.sent_by(self, class: ClassId) -> Int {
-  @sends.sum(send => if send.class == class { send.size } else { 0 })
-}
-
-// Returns what was charged, in order, in each tick that the test's one run didn't skip. The root's
-// refill is the last of a tick.
-fn recorded_ticks(plan: Plan) -> List<Tick> {
-  var ticks = List<Tick>(), owed = plan.classes.map(_ => 0), charged = plan.classes.map(_ => 0)
-  var tokens = plan.classes.map(_ => 0)
-  for call in Buckets.set.calls {
-    (class, bucket) = (call.args.class, call.args.bucket)
-    if bucket.sent_this_tick == 0 {
-      owed[class] = bucket.owed
-      if class == 0 {
-        ticks.push(Tick { sends: [], is_anyone_owed: owed.sum() > 0 })
-      }
-    } else if plan.classes[class].is_leaf {
-      size = bucket.charged - charged[class]
-      borrowed = size - (tokens[class] - bucket.tokens)
-      ticks[ticks.size - 1].sends.push(Send { class, size, borrowed })
-      charged[class] = bucket.charged
-    }
-
-    tokens[class] = bucket.tokens
-  }
-
-  ticks
 }
 
 // A packet is worth the tick in which it arrives, the one in which it's sent, and the one after.
@@ -586,22 +482,12 @@ test "the work for a tick doesn't grow with the queues that stay backlogged thro
 
 // ## Priorities and weights
 
-fn shape_ranked(rows: Str, ports: [Text]) -> Map<Text, ClassResult> {
-  shape_plan(ranked_plan_of(rows), ports)
-}
-
-// Adds up what a class sent from tick `from` up to `to`, in the test's one run.
-fn sent_between(plan: Plan, name: Str, from: Size, to: Size) -> Int {
-  class = plan.find(name) else panic("it's in the plan")
-  recorded_ticks(plan)[from..to].sum(tick => tick.sent_by(class))
-}
-
 test "a better priority borrows first, and a worse one still gets its rate" {
-  got = shape_ranked("link,,100,100,,, backup,link,20,100,,7,1000 video,link,0,100,,0,", [
+  got = run_ranked("link,,100,100,,, backup,link,20,100,,7,1000 video,link,0,100,,0,", [
     flow("backup", 10, 110),
     flow("video", 10, 400),
   ])
-  expect got["video"].throughput() >= 75 and got["backup"].throughput() <= 25
+  expect throughput(got["video"]) >= 75 and throughput(got["backup"]) <= 25
 }
 
 test "a class on four ports gets one share, which its queues split evenly" {
@@ -615,11 +501,11 @@ test "a class on four ports gets one share, which its queues split evenly" {
 }
 
 test "a packet that doesn't fit holds nobody back" {
-  got = shape_ranked(
+  got = run_ranked(
     "link,,100,100,,, voice,link,60,60,,, video,link,0,100,,0, backup,link,0,40,,7,",
     [flow("voice", 60, 1, ticks: 20) + flow("video", 50, 1) + flow("backup", 40, 20)],
   )
-  expect got["backup"].throughput() == 40 and got["video"].tally.delays()?.max == 20
+  expect throughput(got["backup"]) == 40 and got["video"].tally.delays()?.max == 20
 }
 
 // The first three ticks use up the leaves' own tokens. Then video sends 60 while web sends 41,
@@ -637,10 +523,9 @@ test "a source chooses again as soon as packets from outside it leave no room fo
 fn ClassResult.borrowed(self) -> Int { @tally.borrowed.values().sum() }
 
 test "over 1,000 ticks, a ceiling that means no limit leaves the better priority its packets" {
-  got = shape_ranked(
-    "link,,12500,12500,,, video,link,0,12500,10,0, backup,link,0,1000000000,10,7,",
-    [flow("video", 1250, 10, ticks: 1000) + flow("backup", 1250, 10, ticks: 1000)],
-  )
+  got = run_ranked("link,,12500,12500,,, video,link,0,12500,10,0, backup,link,0,1000000000,10,7,", [
+    flow("video", 1250, 10, ticks: 1000) + flow("backup", 1250, 10, ticks: 1000),
+  ])
   expect got["video"].tally.sent() == 9990
 }
 
@@ -662,7 +547,7 @@ test "over 1,000 ticks, siblings with rates of their own borrow 8 to 1" {
     ),
   ]
   for (rows, count, gold, bronze) in cases {
-    got = shape_ranked(rows, [
+    got = run_ranked(rows, [
       flow("gold", 1500, count, ticks: 1000) + flow("bronze", 1500, count, ticks: 1000),
     ])
     expect (got["gold"].borrowed() - gold).abs() <= 1500
@@ -671,7 +556,7 @@ test "over 1,000 ticks, siblings with rates of their own borrow 8 to 1" {
 }
 
 test "over 1,000 ticks, a better priority loses no large packet to its sibling's small ones" {
-  got = shape_ranked(
+  got = run_ranked(
     "link,,12500,12500,,, office,link,1000,2000,,, video,office,0,2000,4,0, backup,office,0,2000,40,7,",
     [flow("video", 1500, 1, ticks: 1000) + flow("backup", 100, 30, ticks: 1000)],
   )
