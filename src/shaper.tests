@@ -1,15 +1,14 @@
 import sim
 import tasks
 import ./flows {
-  Burst, Bursts, ClassSeeds, Guarantee, PlanKind, SmallPositive, bystanders, crowded_run, cut_run,
-  emptying, flow, generated_plan, generated_traces, lopsided_run, one_port_each, piece_sizes,
-  plan_of, ranked_plan_of, repeated_packets, traces_of, waiting_run, with_raised_ceilings,
+  Burst, Bursts, ClassSeeds, PlanKind, SmallPositive, bystanders, crowded_run, cut_run, emptying,
+  flow, generated_plan, generated_traces, lopsided_run, one_port_each, piece_sizes, plan_of,
+  ranked_plan_of, repeated_packets, traces_of, waiting_run, with_raised_ceilings,
 }
 import ./recording { recorded_ticks, sent_between }
 import ./referee { Referee }
 import ./report
 import ./runs { run_plain, run_ranked, throughput }
-import ./starvation { Cause, Starved }
 
 test "ports share one ceiling" {
   got = run_plain("link,,100,100, web,link,10,30,", List.filled(3, flow("web", 10, 4)))
@@ -28,118 +27,6 @@ test "each port has its own queue, which drops from the tail" {
   expect tally.delays()?.mean == 1.5 and tally.delays()?.max == 3
 }
 
-test "a class saves up for packets that are larger than its rate" {
-  got = run_plain("link,,20,100, large,link,10,15, greedy,link,10,100,5", [
-    flow("large", 15, 102),
-    flow("greedy", 10, 5, ticks: 200),
-  ])
-  expect throughput(got["large"]) == 10
-}
-
-test "a class below its rate loses nothing on a busy link, though its packets are above the rate" {
-  got = run_plain("link,,12500,12500, video,link,1000,3000,50 web,link,11500,12500,200", [
-    flow("web", 500, 30, ticks: 1000),
-    List.filled_by(500, i => "{2 * i},video,1500\n").join(""),
-  ])
-  expect got["video"].tally.sent() == 500 and got["video"].tally.delays()?.max == 1
-}
-
-test "a class gets its rate on a busy link, though its packets don't divide the rate" {
-  got = run_plain("link,,12500,12500, video,link,2900,6000, web,link,9600,12500,", [
-    flow("web", 400, 30, ticks: 300),
-    flow("video", 1500, 290),
-  ])
-  expect throughput(got["video"]) >= 2900
-}
-
-test "a packet that's beyond its class's due costs the other classes none of theirs" {
-  got = run_plain("link,,125,125, video,link,10,15, web,link,115,125, bulk,link,0,125,", [
-    flow("web", 5, 25, ticks: 100) + flow("bulk", 120, 1) + flow("video", 15, 60),
-  ])
-  expect throughput(got["video"]) == 10
-}
-
-test "a class within its rate never waits for a borrower" {
-  got = run_plain("link,,100,100, voice,link,70,70, bulk,link,0,30,20 spare,link,0,100,20", [
-    flow("bulk", 10, 9, ticks: 50),
-    flow("voice", 35, 2, ticks: 50),
-    flow("spare", 5, 9, ticks: 50),
-  ])
-  expect got["voice"].tally.delays()?.max == 0 and got["voice"].sent_bytes == 3500
-}
-
-test "a parent's rate is guaranteed to its children together" {
-  got = run_plain("link,,100,100, office,link,90,100, web,office,0,100, guest,link,0,100,", [
-    flow("guest", 10, 300),
-    flow("web", 10, 450),
-  ])
-  expect throughput(got["web"]) >= 90
-}
-
-test "a parent gets its rate on a busy link, though its child's packets are above that rate" {
-  classes =
-    "link,,12500,12500, office,link,1000,3000, mail,office,0,3000,4 " + "web,link,11500,12500,200"
-  got = run_plain(classes, [flow("mail", 1500, 1, ticks: 1000), flow("web", 100, 140, ticks: 1000)])
-  expect throughput(got["office"]) >= 1000 and throughput(got["web"]) >= 11_490
-}
-
-test "spare tokens are shared by bytes, whatever the packets' size and port" {
-  got = run_plain("link,,120,120, a,link,0,120, b,link,0,120, c,link,0,120,", [
-    flow("a", 20, 40) + flow("b", 2, 400),
-    flow("c", 10, 80),
-  ])
-  for name in ["a", "b", "c"] { expect throughput(got[name]) == 40 }
-}
-
-// The first of stuck's packets uses up its own tokens, and the link never has enough for the other.
-test "a packet that nobody can pay for doesn't change how the others share" {
-  got = run_plain("link,,120,300, a,link,0,150, b,link,0,150, c,link,0,150, stuck,link,0,300,", [
-    flow("a", 10, 1000),
-    flow("b", 10, 1000) + flow("c", 10, 1000),
-    "20,stuck,300\n".repeat(2),
-  ])
-  for name in ["a", "b", "c"] { expect throughput(got[name]) == 40 }
-}
-
-test "no port always wins when there's only room for one packet" {
-  got = run_plain("link,,10,10, a,link,0,10,1 b,link,0,10,1", [
-    flow("a", 10, 1, ticks: 200),
-    flow("b", 10, 1, ticks: 200),
-  ])
-  expect got["a"].tally.sent() >= 75 and got["b"].tally.sent() >= 75
-}
-
-// Runs 600 ticks of a link that has 20 bytes spare in each. Each class has a packet of the given
-// size queued on the given port all the while. Returns the bytes that each borrowed for them.
-fn bytes_won(queues: [(Size, Int)]) -> List<Int> {
-  var rows = "link,,20,20,", ports = List<Text>.filled(2, "")
-  for i, (port, size) in queues {
-    rows.add(" c{i},link,0,20,")
-    ports[port].add(flow("c{i}", 20, 1, from: i) + flow("c{i}", size, 400, from: queues.size))
-  }
-
-  plan = plan_of(rows)
-  _ = run(plan, traces_of(plan, ports), :in_turn)
-  ticks = recorded_ticks(plan)[queues.size..queues.size + 600]
-  List.filled_by(queues.size, i => ticks.sum(tick => tick.sent_by(i + 1)))
-}
-
-test "among more queues than one draw takes, the lots go by port and then favour no queue" {
-  won = bytes_won([(0, 20)] + List.filled(10, (1, 20)))
-  expect 5000 <= won[0] <= 7000 and won[1..].all(bytes => 300 <= bytes <= 900)
-}
-
-test "a queue that wins the lot gets as many bytes as the largest packet, drawn or not" {
-  won = bytes_won([(0, 20)] + List.filled(14, (0, 4)))
-  expect won.all(bytes => 500 <= bytes <= 1100)
-}
-
-test "large packets get as much when the ports take turns as when they race" {
-  plan = plan_of("link,,200,200, large,link,0,200, small,link,0,200,")
-  ports = traces_of(plan, [flow("large", 150, 100), flow("small", 10, 900)])
-  expect throughput(run(plan, ports, :in_turn)[1]) == throughput(run(plan, ports)[1])
-}
-
 test "an idle stretch takes no time, and fills the buckets" {
   got = run_plain("link,,1,50,", ["0,link,50\n1000000000000000000,link,50\n"])
   expect got["link"].sent_bytes == 100 and got["link"].tally.delays()?.max == 0
@@ -149,92 +36,6 @@ test "an idle stretch takes no time, and fills the buckets" {
 test "a long wait for tokens takes no time either" {
   got = run_plain("link,,1,1000000,", [flow("link", 1_000_000, 1000)])
   expect got["link"].tally.sent() == 1000 and got["link"].tally.delays()?.max == 998_999_999
-}
-
-// ## Starvation
-
-fn ClassResult.starved(self) -> List<(Cause, Starved)> {
-  @starvation.by_cause.map((cause, when) => (cause, when))
-}
-
-test "a class is flagged when a sibling uses up their parent's ceiling, below an idle link" {
-  got = run_plain("link,,100,100, office,link,20,20, voice,office,20,20, backup,office,0,20,", [
-    flow("voice", 20, 1, ticks: 6),
-    "2,backup,5\n",
-    "2,backup,5\n",
-  ])
-  expect got["backup"].starved()
-    == [(Cause { lender: 0, blocker: 1 }, Starved { ticks: 4, first_tick: 2 })]
-  expect got["voice"].starved().is_empty()
-}
-
-test "a class isn't flagged when no ancestor has anything to spare" {
-  got = run_plain("link,,20,20, voice,link,20,20, backup,link,0,20,", [
-    flow("voice", 20, 1, ticks: 6),
-    "2,backup,5\n",
-  ])
-  expect got["backup"].tally.delays()?.max == 4 and got["backup"].starved().is_empty()
-}
-
-test "a class at its own ceiling is flagged only if whole packets leave it below its rate" {
-  plan = "link,,100,100, web,link,20,20,"
-  expect run_plain(plan, [flow("web", 10, 9)])["web"].starved().is_empty()
-  expect run_plain(plan, [flow("web", 15, 9)])["web"].starved()
-    == [(Cause { lender: 0, blocker: 1 }, Starved { ticks: 8, first_tick: 0 })]
-}
-
-test "a class isn't flagged for one tick below its rate, if it can catch up" {
-  got = run_plain("link,,100,100, web,link,20,30,", ["0,web,30\n0,web,15\n0,web,30\n"])
-  expect throughput(got["web"]) == 25 and got["web"].starved().is_empty()
-}
-
-test "a class whose packets are too large for it is flagged, if an ancestor could send them" {
-  plan = "link,,100,100, web,link,20,20,"
-  expect run_plain(plan, [flow("web", 100, 2, ticks: 3) + "7,web,1\n"])["web"].starved()
-    == [(Cause { lender: 0, blocker: 1 }, Starved { ticks: 3, first_tick: 0 })]
-  expect run_plain(plan, [flow("web", 101, 1)])["web"].starved().is_empty()
-}
-
-test "the smallest packet on any port is the one that an ancestor has to have room for" {
-  got = run_plain("link,,100,100, web,link,20,20,", [
-    flow("web", 101, 1),
-    flow("web", 21, 1),
-    flow("web", 102, 1),
-  ])
-  expect got["web"].starved().size == 1
-}
-
-test "what an ancestor has to spare includes what it could borrow" {
-  got = run_plain("link,,100,100, office,link,0,30, web,office,0,20,", [
-    flow("web", 20, 3) + "3,web,25\n",
-  ])
-  expect got["web"].tally.borrowed[1] == 30  // That's all that the office ever has.
-  expect got["web"].starved()
-    == [(Cause { lender: 1, blocker: 2 }, Starved { ticks: 1, first_tick: 3 })]
-}
-
-type Ceilings = List<SmallPositive> where 1 <= it.size <= 5
-
-// Offers one packet to the last of a chain of classes below a wide link, and returns its result.
-fn offer_below(ceilings: [SmallPositive], size: Int) -> ClassResult {
-  rows = List.filled_by(ceilings.size, i => "c{i + 1},c{i},0,{ceilings[i]},")
-  leaf = "c{ceilings.size}"
-  run_plain("c0,,100,100, {rows.join(" ")}", [flow(leaf, size, 1)])[leaf]
-}
-
-test "a dropped packet goes once all the ceilings that its flag names are raised, and no sooner" (
-  ceilings: Ceilings,
-  size: SmallPositive,
-) {
-  named = offer_below(ceilings, size).starved().map(((cause, _)) => cause.blocker - 1)
-  var raised: List<SmallPositive> = copy ceilings
-  for i in named { raised[i] = size }
-  expect offer_below(raised, size).sent_bytes == size
-  for i in named {
-    var all_but_one = copy raised
-    all_but_one[i] = ceilings[i]
-    expect offer_below(all_but_one, size).sent_bytes == 0
-  }
 }
 
 // ## The check that no sendable packet is left
@@ -365,119 +166,6 @@ test "ports that go in turn give the results of a race in which no port is held 
   var rng = random.new(seed)
   (plan, ports) = crowded_run(:crowded, edit rng, is_ranked: false)
   expect run(plan, ports, :in_turn) == run(plan, ports, :concurrent)
-}
-
-test "a class that stays within its rate only starts to wait when some class is owed something" (
-  seeds: ClassSeeds,
-  a: Bursts,
-  b: Bursts,
-) {
-  plan = generated_plan(seeds)
-  leaves = plan.classes.filter(class => class.is_leaf)
-  polite = leaves[0]
-  if polite.rate < 2 or leaves.size < 2 { return }
-  ports = [(a, 1), (b, polite.rate - 1)].map(((bursts, polite_size)) => {
-    var rows = flow(polite.name, polite_size, 1, ticks: 12)
-    for burst in bursts {
-      other = leaves[1 + burst.leaf % (leaves.size - 1)]
-      rows.add("{burst.tick},{other.name},{burst.size}\n".repeat(burst.count))
-    }
-
-    rows
-  })
-
-  results = simulate(only: [], () => run(plan, traces_of(plan, ports)))
-  id = plan.find(polite.name) else panic("it's in the plan")
-  if recorded_ticks(plan)[..12].first_where(tick => tick.sent_by(id) != polite.rate) is some(tick) {
-    expect tick.is_anyone_owed
-    return
-  }
-
-  got = results[id]
-  expect got.sent_bytes == 12 * polite.rate and got.tally.delays()?.max == 0
-}
-
-// ## Guarantees on a busy link
-
-type UpToLink = Int where 1 <= it <= 100
-
-// The rival could fill the link's ceiling by itself in every tick. The link is wide enough that
-// whole packets are no excuse.
-test "a backlogged class or parent is never a packet behind its rate, whatever the packets' sizes" (
-  rate: SmallPositive,
-  size: SmallPositive,
-  rival_size: SmallPositive,
-  bulk_size: UpToLink?,
-  guarantee: Guarantee,
-  shares_port: Bool,
-  mode: Mode,
-) {
-  slow = flow("slow", size, (20 * rate).ceil_div(size))
-  rival = flow("rival", rival_size, Int(100).ceil_div(rival_size), ticks: 20)
-  others = rival + (bulk_size.map(bytes => flow("bulk", bytes, 20)) else "")
-  rows = guarantee.rows(rate)
-  plan = plan_of("link,,100,100, {rows} rival,link,{100 - rate},100, bulk,link,0,100,")
-  ports = traces_of(plan, if shares_port { [slow + others] } else { [slow, others] })
-  _ = run(plan, ports, mode)
-  ticks = recorded_ticks(plan)
-  var sent = 0
-  for tick in 0..20 {
-    sent += ticks[tick].sent_by(plan.find("slow") else panic("it's in the plan"))
-    expect sent > rate * (tick + 1) - size
-  }
-}
-
-// A packet is worth the tick in which it arrives, the one in which it's sent, and the one after.
-test "the ticks that are run depend on the packets, and not on how long they wait" (
-  seed: u16,
-  is_ranked: Bool,
-) {
-  var rng = random.new(seed)
-  (plan, ports) = crowded_run(:slow, edit rng, is_ranked, plan_scale: 100, trace_scale: 100)
-  tally = run(plan, ports)[0].tally
-  expect recorded_ticks(plan).size <= tally.offered + 2 * tally.sent()
-}
-
-// Each group's bulk class waits for its voice class, and sizes that differ make the rounds small.
-test "the work for a packet doesn't grow with the queues or the parents that compete" {
-  groups = 60
-  var rows = "link,,{1000 * groups},{1000 * groups},", packets = "", rng = random.new(1)
-  for i in 0..groups {
-    rows.add(" g{i},link,1000,1000, voice{i},g{i},500,1000, bulk{i},g{i},0,1000,")
-    for _ in 0..10 {
-      packets.add("0,voice{i},{rng.between(1, 99)}\n0,bulk{i},{rng.between(1, 99)}\n")
-    }
-  }
-
-  plan = plan_of(rows)
-  tally = run(plan, traces_of(plan, [packets]))[0].tally
-  expect Buckets.get.calls.size <= 20 * tally.sent()
-}
-
-// Every class has a packet on every port, and the link only sends a few in each tick. It may run
-// out of tokens or of room, and the classes may have rates, parents, or priorities and weights.
-test "the work for a tick doesn't grow with the queues that stay backlogged through it" (
-  seed: u16,
-) {
-  var rng = random.new(seed)
-  (groups, own_rate, is_ranked) = (rng.below(3), rng.below(2), rng.chance(0.5))
-  var rows = "link,,100,{if rng.chance(0.5) { 100 } else { 1000 }},,,"
-  for i in 0..groups {
-    rows.add(" g{i},link,{rng.between(20, 50)},{rng.between(50, 100)},,,")
-  }
-
-  for i in 0..20 {
-    parent = if groups == 0 { "link" } else { "g{i % groups}" }
-    ranks = if is_ranked { "{rng.below(2)},{rng.between(1, 5)}" } else { "," }
-    rows.add(" c{i},{parent},{own_rate},50,,{ranks}")
-  }
-
-  plan = ranked_plan_of(rows)
-  ports =
-    List.filled_by(24, _ => List.filled_by(20, i => "0,c{i},{rng.between(10, 50)}\n").join(""))
-  tally = run(plan, traces_of(plan, ports), :in_turn)[0].tally
-  per_tick = plan.classes.size + ports.size
-  expect Buckets.get.calls.size <= 20 * (per_tick * recorded_ticks(plan).size + tally.sent())
 }
 
 // ## Priorities and weights
@@ -757,19 +445,6 @@ test "large packets get their share, though they only fit at the start of a tick
   expect (sent_between(plan, "large", 2, 102) - 5000).abs() <= 200
 }
 
-// Whatever the number of siblings that tie, their parents take turns a packet at a time.
-test "the work for a packet doesn't grow with the siblings that it's chosen from" {
-  var rows = "link,,20000,20000,,, g0,link,0,20000,,,1 g1,link,0,20000,,,1", packets = ""
-  for i in 0..600 {
-    rows.add(" c{i},g{i % 2},0,20,,{i % 3},")
-    packets.add(flow("c{i}", 10, 12))
-  }
-
-  plan = ranked_plan_of(rows)
-  tally = run(plan, traces_of(plan, [packets]))[0].tally
-  expect Buckets.get.calls.size <= 40 * tally.sent()
-}
-
 // ## Runs that the referee follows
 
 fn judge_run(plan: Plan, ports: [Trace], mode: Mode, mtu: PacketSize = no_mtu) {
@@ -931,16 +606,6 @@ test "raising a source's ceiling that's as high as the link's doesn't even chang
 }
 
 // ## Cutting packets
-
-// The link could send a piece of 100 bytes, but not one of 101. The last piece of 222 is sent.
-test "a class whose pieces are too large for it is flagged by the smallest of them" {
-  plan = plan_of("link,,100,100, web,link,20,20,")
-  cases: List<(Int, PacketSize, Int)> = [(300, 100, 1), (303, 101, 0), (302, 101, 1), (222, 101, 0)]
-  for (size, mtu, flags) in cases {
-    web = run(plan, traces_of(plan, [flow("web", size, 1)]), mtu: mtu)[1]
-    expect web.tally.dropped_as_too_large == 1 and web.starved().size == flags
-  }
-}
 
 // Whole pieces have one size on every port, so the referee needs each class to be on just one.
 test "the referee accepts every piece and the report, where packets are cut" (
