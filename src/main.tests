@@ -281,7 +281,7 @@ test "a class's ports share what it's owed" with scenarios {
   expect_report(classes, ports, report)
 }
 
-test "a class within its rate may wait for one that's owed, and is then owed in its turn"
+test "a class within its rate may be delayed by one that's owed, and is then owed in its turn"
     with scenarios {
   classes = "link,,12500,12500, video,link,1000,3000, web,link,11500,12500,"
   ports: List<Text> = [flow("web", 500, 23, ticks: 6), "0,video,1500\n3,video,1500\n"]

@@ -7,6 +7,25 @@ import ./recording { recorded_ticks }
 import ./runs { run_plain, throughput }
 import ./shaper { run }
 
+// ## Ports and queues
+
+test "ports share one ceiling" {
+  got = run_plain("link,,100,100, web,link,10,30,", List.filled(3, flow("web", 10, 4)))
+  expect got["web"].sent_bytes == 120 and got["link"].sent_bytes == 120
+  expect got["web"].peak == 30 and got["web"].tally.active_ticks() == 4
+
+  // It starts with 40 tokens, and earns 10 in each of three more ticks.
+  expect got["web"].tally.borrowed == Map.of_pairs([(0, 50)])
+}
+
+test "each port has its own queue, which drops from the tail" {
+  got = run_plain("link,,10,10,2", [flow("link", 10, 5), flow("link", 10, 2) + flow("link", 11, 1)])
+  tally = got["link"].tally
+  expect tally.offered == 8 and tally.sent() == 4
+  expect tally.dropped_when_full == 3 and tally.dropped_as_too_large == 1
+  expect tally.delays()?.mean == 1.5 and tally.delays()?.max == 3
+}
+
 // ## Guarantees
 
 test "a class saves up for packets that are larger than its rate" {
@@ -40,7 +59,7 @@ test "a packet that's beyond its class's due costs the other classes none of the
   expect throughput(got["video"]) == 10
 }
 
-test "a class within its rate never waits for a borrower" {
+test "a class within its rate is never delayed by a borrower" {
   got = run_plain("link,,100,100, voice,link,70,70, bulk,link,0,30,20 spare,link,0,100,20", [
     flow("bulk", 10, 9, ticks: 50),
     flow("voice", 35, 2, ticks: 50),
@@ -64,7 +83,7 @@ test "a parent gets its rate on a busy link, though its child's packets are abov
   expect throughput(got["office"]) >= 1000 and throughput(got["web"]) >= 11_490
 }
 
-test "a class that stays within its rate only starts to wait when some class is owed something" (
+test "a class that stays within its rate is only delayed when some class is owed something" (
   seeds: ClassSeeds,
   a: Bursts,
   b: Bursts,

@@ -1,12 +1,24 @@
-// Counts the ticks that a run goes through and the buckets that it reads, as a measure of its time.
+// Checks what a run costs, by the ticks that it goes through and the buckets that it reads.
 import random
 import ./flows { crowded_run, flow, plan_of, ranked_plan_of, traces_of }
 import ./recording { recorded_ticks }
 import ./shaper { run }
+import ./runs { run_plain }
 import ./tree { Buckets }
 
+test "an idle stretch takes no time, and fills the buckets" {
+  got = run_plain("link,,1,50,", ["0,link,50\n1000000000000000000,link,50\n"])
+  expect got["link"].sent_bytes == 100 and got["link"].tally.delays()?.max == 0
+}
+
+// The bucket starts with a packet's worth of tokens, and one more.
+test "a long stretch without enough tokens takes no time either" {
+  got = run_plain("link,,1,1000000,", [flow("link", 1_000_000, 1000)])
+  expect got["link"].tally.sent() == 1000 and got["link"].tally.delays()?.max == 998_999_999
+}
+
 // A packet is worth the tick in which it arrives, the one in which it's sent, and the one after.
-test "the ticks that are run depend on the packets, and not on how long they wait" (
+test "the ticks that are run depend on the packets, and not on how long they are queued" (
   seed: u16,
   is_ranked: Bool,
 ) {
