@@ -60,13 +60,47 @@ test "a report that was worked out by hand" with scenarios {
 const readme: [u8] = embed "../README.md"
 const examples = embed "../examples/"
 
-test "the README's example prints the report that it shows" with scenarios {
+// Runs one of the README's commands, as from the top of the project.
+fn run_example(args: Str) -> CommandResult { run_command(args.replace("examples/", "")) }
+
+fn with_examples(scene: fn()) {
   scenarios.run(main, autostart: false, () => {
     for (name, bytes) in examples { write_file(name, bytes) }
-    result = run_command("--repeatable plan.csv eth0.csv eth1.csv")
-    indented = result.stdout.lines().map(line => if line.is_empty() { "" } else { "    {line}" })
-    expect result.exit_code == 0 and readme.contains("prints:\n\n{indented.join("\n")}\n\n-")
+    scene()
   })
+}
+
+// Returns the text as a block of the README would show it.
+fn indented(text: Str) -> Text {
+  text.lines().map(line => if line.is_empty() { "" } else { "    {line}" }).join("\n")
+}
+
+fn readme_commands() -> List<Text> {
+  readme.utf8_lossy().lines().filter_map(line => copy line.strip_prefix("    tmp/linkshare "))
+}
+
+test "the README's first example prints the report that it shows" with scenarios {
+  with_examples(() => {
+    result = run_example(readme_commands()[0])
+    expect result.exit_code == 0 and readme.contains("prints:\n\n{indented(result.stdout)}\n\n-")
+  })
+}
+
+test "every command in the README runs, on the files that it names" with scenarios {
+  with_examples(() => {
+    expect readme_commands().size == 3
+    for args in readme_commands() {
+      expect args.words().all(word => word.starts_with("examples/") == word.ends_with(".csv"))
+      expect run_example(args).exit_code == 0
+    }
+  })
+}
+
+test "the README shows the example plans as they are" {
+  for name in ["plan.csv", "ranked.csv"] {
+    (_, bytes) = examples.first_where(file => file.0 == name) else panic("it's an example")
+    expect readme.contains("examples/{name}:\n\n{indented(bytes.utf8_lossy())}\n\n")
+  }
 }
 
 test "a port may have no packets" with scenarios {

@@ -494,7 +494,7 @@ fn Referee.settle_credit(edit self) {
   @borrowers.clear()
 }
 
-// Follows the three steps in NOTES.md, for a set of siblings with one priority.
+// Follows the limit on credit in NOTES.md, for a set of siblings with one priority.
 fn Referee.limit_credit(edit self, siblings: [ClassId]) {
   highest = siblings.map(id => lowest_ceiling(@plan, id)).max() else panic("there's a sibling")
   heaviest = siblings.map(id => @plan.classes[id].weight).max() else panic("there's a sibling")
