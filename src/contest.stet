@@ -56,7 +56,7 @@ pub fn play_round(
   false
 }
 
-// It holds the contenders of all the ports, between their turns.
+// It keeps the contenders of all the ports, between their turns.
 pub type Contest {
   step: Step,
   is_interruptible: Bool,  // Whether a source of an earlier step was waiting as this one began.

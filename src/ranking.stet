@@ -204,7 +204,7 @@ fn Ranking.nominees_in(
     Turn { contender, terms, first_size: front.size, top_payer: @source, kind }
   })
 
-  least = turns.map(turn => turn.contender.sent_bytes).min() else return []
+  least = turns.min_by(turn => turn.contender.sent_bytes)?.contender.sent_bytes else return []
   turns.retain(turn => turn.contender.sent_bytes == least)
   @rng.sample(turns, min(wanted, turns.size))
 }

@@ -125,10 +125,10 @@ fn Sources.join_line(edit self, plan: Plan, source: ClassId) {
   }
 
   ranking = @rankings[source]
+  least = ranking.nominees.min_by(turn => turn.contender.sent_bytes) else panic("it has one")
   place = PlaceInLine {
     is_late,
-    sent_bytes: ranking.nominees.map(turn => turn.contender.sent_bytes).min()
-      else panic("it has one"),
+    sent_bytes: least.contender.sent_bytes,
     sent_packets: ranking.sent_packets,
     lot: @rng.next(),
     source,
@@ -149,8 +149,8 @@ fn Sources.withdraw(edit self, plan: Plan, source: ClassId) {
 }
 
 fn Sources.needs_of_nominees(self, plan: Plan, source: ClassId) -> List<Need> {
-  room = @rankings[source].nominees.map(turn => turn.first_size).max() else panic("it has one")
-  needs_of(plan, source, source, room)
+  largest = @rankings[source].nominees.max_by(turn => turn.first_size) else panic("it has one")
+  needs_of(plan, source, source, largest.first_size)
 }
 
 fn needs_of(plan: Plan, source: ClassId, class: ClassId, room: Int) -> List<Need> {
